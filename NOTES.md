@@ -1,0 +1,29 @@
+# Notes
+
+## Open questions about the spec
+- **What is a sound mesh?** Taken to be closed and not crossing itself, with each edge shared by
+  exactly two triangles, all wound counterclockwise as seen from outside. A flipped triangle, a
+  repeated triangle and a T-junction all show as loose ends, and nothing is welded or repaired.
+- **Does a face that lies in the plane belong to the section?** Taken as yes, whichever side the
+  hull is on, so that a cut at the flat of bottom, the deck or the transom gives that face.
+- **Is an undecked hull closed at a plane that holds its rim?** Taken as no. The plane runs along a
+  hole, so the section has loose ends and no area. Any plane below the rim closes.
+
+## Rules that must always hold
+1. The order of the triangles never changes the outlines of a sound mesh.
+2. A vertex that lies exactly on a plane never doubles a segment or loses one.
+3. A section with an open chain has no area, and every other section has one.
+4. Every hole that a plane cuts shows as loose ends on that hole's edges, and a closed surface shows
+   none.
+5. An outline is handed over once, by the push that closes it.
+6. The mesh isn't kept: memory goes with the chains that are open, and not with the triangles pushed.
+
+## Other rules
+- A plane that only grazes the hull, at a point or along a ridge, gives no outline there.
+- Outlines keep a point for each edge that they cross, even along a straight side.
+- A triangle with a repeated corner is ignored.
+- A plane that's listed twice gets two sections.
+- Where more than two triangles share an edge, the order may decide whether outlines that touch there
+  come as one or as two. It doesn't change the area or the loose ends.
+- A surface that's wound inside out has negative areas, and its faces that lie in a plane are left
+  out of that section.
