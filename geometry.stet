@@ -1,0 +1,61 @@
+// Points, triangles and planes on the integer grid. Which side of a plane a point is on is always
+// decided exactly, and floats appear only in the positions that are reported.
+
+// A point of the grid.
+pub data Point { x: i32, y: i32, z: i32 }
+
+Point is Ordered
+
+// Its corners run counterclockwise as seen from outside the hull.
+pub data Triangle { a: Point, b: Point, c: Point }
+
+// A direction, of any length. The side of a plane that its normal points to is called "above".
+pub data Normal { x: i32, y: i32, z: i32 }
+
+// The points where normal.x * x + normal.y * y + normal.z * z equals the offset.
+pub data Plane { normal: Normal, offset: Int }
+
+// A place in space, in grid units, which may be between the grid's points.
+pub data Position { x: F64, y: F64, z: F64 }
+
+// The place where a plane meets an edge of the mesh. It's named by the edge and not by its
+// position, so the two triangles that share the edge agree on it exactly. `upper` is on or above
+// the plane. An edge that lies in the plane has a crossing at each end, and `upper` is then that
+// end.
+pub data Crossing { upper: Point, lower: Point }
+
+Crossing is Ordered
+
+// Returns the offset of the plane with this normal that passes through the point.
+pub fn Normal.level_of(self, point: Point) -> i128 {
+  i128(Int(@x) * point.x) + Int(@y) * point.y + Int(@z) * point.z
+}
+
+// This is positive above the plane, zero on it and negative below it.
+pub fn Plane.height_of(self, point: Point) -> i128 { @normal.level_of(point) - @offset }
+
+// Returns where the plane meets an edge that it crosses. A coordinate that's a whole number is
+// exact.
+pub fn Plane.position_of(self, crossing: Crossing) -> Position {
+  Crossing { upper, lower } = crossing
+  height = @height_of(upper)
+  if height == 0 {
+    return Position { x: F64(upper.x), y: F64(upper.y), z: F64(upper.z) }
+  }
+
+  drop = height - @height_of(lower)
+  Position {
+    x: interpolate(upper.x, lower.x, height, drop),
+    y: interpolate(upper.y, lower.y, height, drop),
+    z: interpolate(upper.z, lower.z, height, drop),
+  }
+}
+
+// Returns the number that's part / whole of the way from `from` to `to`.
+fn interpolate(from: i32, to: i32, part: i128, whole: i128) -> F64 {
+  require 0 < part < whole <= 1 << 66
+
+  scaled = (Int(to) - from) * part
+  steps = scaled / whole
+  F64(from + steps) + F64(scaled - steps * whole) / F64(whole)
+}
