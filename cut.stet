@@ -1,0 +1,67 @@
+// Cuts one triangle with one plane, without looking at its neighbors.
+//
+// What lies exactly in the plane is treated as if it were nudged off it: a vertex goes up, and the
+// middle of an edge sags down. Every triangle that shares the vertex or the edge nudges it the same
+// way, so their segments always join up. The nudge leaves segments of no length around a vertex,
+// and a loop of no width along a valley, which outline.stet removes.
+
+import ./geometry { Crossing, Normal, Plane, Point, Triangle }
+
+// A piece of an outline. Seen from above the plane, the hull's inside is on its left.
+pub data Segment { from: Crossing, to: Crossing }
+
+// Returns the segment that starts on each of the triangle's edges, if one does.
+pub fn segments(triangle: Triangle, plane: Plane) -> [Segment?; 3] {
+  Triangle { a, b, c } = triangle
+  if a == b or b == c or c == a { return [none, none, none] }
+
+  first = Corner { point: a, height: plane.height_of(a) }
+  second = Corner { point: b, height: plane.height_of(b) }
+  third = Corner { point: c, height: plane.height_of(c) }
+
+  // A face in the plane is nudged away from the hull's inside, which puts it in the section.
+  is_flat = first.height == 0 and second.height == 0 and third.height == 0
+  rises = if is_flat {
+    faces_up(triangle, plane.normal)
+  } else {
+    first.height > 0 or second.height > 0 or third.height > 0
+  }
+
+  [
+    segment_from(first, second, third, rises),
+    segment_from(second, third, first, rises),
+    segment_from(third, first, second, rises),
+  ]
+}
+
+type Corner { point: Point, height: i128 }
+
+// Returns the segment that starts on the edge from `start` to `next`. `rises` says whether some of
+// the triangle's inside is above the plane.
+fn segment_from(start: Corner, next: Corner, previous: Corner, rises: Bool) -> Segment? {
+  if not descends(start, next) { return none }
+
+  to = if next.height == 0 and rises {
+    Crossing { upper: next.point, lower: start.point }  // It runs along the edge.
+  } else if descends(start, previous) {
+    Crossing { upper: start.point, lower: previous.point }
+  } else {
+    Crossing { upper: previous.point, lower: next.point }
+  }
+
+  Segment { from: Crossing { upper: start.point, lower: next.point }, to }
+}
+
+// Returns whether the nudged edge goes down through the plane.
+fn descends(from: Corner, to: Corner) -> Bool {
+  if from.height == 0 { to.height <= 0 } else { from.height > 0 and to.height < 0 }
+}
+
+// Returns whether the triangle's outside faces the way that the normal points.
+fn faces_up(triangle: Triangle, normal: Normal) -> Bool {
+  Triangle { a, b, c } = triangle
+  (ux, uy, uz) = (i128(b.x) - a.x, i128(b.y) - a.y, i128(b.z) - a.z)
+  (vx, vy, vz) = (i128(c.x) - a.x, i128(c.y) - a.y, i128(c.z) - a.z)
+  (uy * vz - uz * vy) * normal.x + (uz * vx - ux * vz) * normal.y + (ux * vy - uy * vx) * normal.z
+    > 0
+}
