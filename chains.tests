@@ -1,0 +1,62 @@
+import ./geometry { Point }
+
+// With so few crossings, generated segments often meet, and several often meet at one crossing.
+type Stop = Int where 0 <= it <= 4
+
+fn crossing(stop: Int) -> Crossing {
+  Crossing { upper: Point { x: i32(stop), y: 0, z: 1 }, lower: Point { x: 0, y: 0, z: -1 } }
+}
+
+fn Chains.join(edit self, from: Int, to: Int) -> List<Int>? {
+  closed = try @add(Segment { from: crossing(from), to: crossing(to) })
+  closed.map(stop => Int(stop.upper.x))
+}
+
+test "a chain comes out with the segment that closes it, and not before" {
+  var chains = Chains.new()
+  expect chains.join(2, 3) is none and chains.join(0, 1) is none and chains.join(1, 2) is none
+  expect chains.ends.list() == [(crossing(0), :start), (crossing(3), :end)]
+  expect chains.join(3, 0) == [0, 1, 2, 3]
+  expect chains.ends.is_empty() and chains.links.is_empty()
+}
+
+test "segments that run against each other aren't joined" {
+  var chains = Chains.new()
+  expect chains.join(0, 1) is none and chains.join(0, 1) is none
+  expect chains.ends.list().map(((_, tip)) => tip) == [:start, :start, :end, :end]
+}
+
+test "closed chains' links are used again while another chain stays open" {
+  var chains = Chains.new()
+  _ = chains.join(8, 9)
+  for _ in 0..100 {
+    expect chains.join(0, 1) is none and chains.join(2, 0) is none
+    expect chains.join(1, 2) == [2, 0, 1]
+  }
+
+  expect chains.links.size == 4
+}
+
+test "each segment is in one closed chain, or else is held with the right loose ends" (
+  steps: List<(Stop, Stop)>,
+) {
+  var chains = Chains.new(), held = List<(Int, Int)>()
+  for (from, to) in steps {
+    held.push((from, to))
+    if chains.join(from, to) is some(stops) {
+      for at, stop in stops {
+        segment = (stop, stops[(at + 1) % stops.size])
+        held.remove(held.find(segment) else panic("{segment} isn't held"))
+      }
+    }
+
+    tips = chains.ends.list()
+    for stop in 0..=4 {
+      surplus = held.count(pair => pair.0 == stop) - held.count(pair => pair.1 == stop)
+      expect tips.count(tip => tip == (crossing(stop), :start)) == max(surplus, 0)
+      expect tips.count(tip => tip == (crossing(stop), :end)) == max(-surplus, 0)
+    }
+
+    expect tips.is_empty() == held.is_empty()
+  }
+}
