@@ -18,6 +18,8 @@ pub data Plane { normal: Normal, offset: Int }
 // A place in space, in grid units, which may be between the grid's points.
 pub data Position { x: F64, y: F64, z: F64 }
 
+Position is Ordered
+
 // The place where a plane meets an edge of the mesh. It's named by the edge and not by its
 // position, so the two triangles that share the edge agree on it exactly. `upper` is on or above
 // the plane. An edge that lies in the plane has a crossing at each end, and `upper` is then that

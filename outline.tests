@@ -1,0 +1,59 @@
+import ./geometry { Point }
+
+const up = Normal { x: 0, y: 0, z: 1 }
+
+fn at(x: F64, y: F64, z: F64 = 0.0) -> Position { Position { x, y, z } }
+
+// A crossing at a vertex in the plane z = 0. `depth` tells its edges apart.
+fn vertex(x: i32, y: i32, depth: i32) -> Crossing {
+  Crossing { upper: Point { x, y, z: 0 }, lower: Point { x, y, z: -depth } }
+}
+
+test "an outline has the same points wherever its chain begins, with each vertex once" {
+  var chain = [vertex(0, 0, 2), vertex(0, 0, 1), vertex(4, 0, 1), vertex(4, 0, 2), vertex(0, 3, 1)]
+  chain.rotate_left(each(0..5))
+  expect points_of(Plane { normal: up, offset: 0 }, chain)
+    == [at(0.0, 0.0), at(4.0, 0.0), at(0.0, 3.0)]
+}
+
+test "so does one that passes through its least vertex twice" {
+  var chain = [
+    vertex(0, 0, 1),
+    vertex(4, 1, 1),
+    vertex(4, 2, 1),
+    vertex(0, 0, 2),
+    vertex(4, 3, 1),
+    vertex(4, 4, 1),
+  ]
+
+  chain.rotate_left(each(0..6))
+  expect points_of(Plane { normal: up, offset: 0 }, chain)[1] == at(4.0, 3.0)
+}
+
+test "an area's sign is as seen from the side that the normal points to" {
+  corners = [at(0.0, 0.0), at(4.0, 0.0), at(0.0, 3.0)]
+  expect Area.inside(up, corners).value() == 6.0
+  expect Area.inside(up, corners.reversed()).value() == -6.0
+  expect Area.inside(Normal { x: 0, y: 0, z: -7 }, corners).value() == -6.0
+  expect Area.inside(Normal { x: 1, y: 0, z: 0 }, corners.map(p => at(0.0, p.x, p.y))).value()
+    == 6.0
+  expect Area.inside(Normal { x: 0, y: 1, z: 0 }, corners.map(p => at(p.y, 0.0, p.x))).value()
+    == 6.0
+}
+
+test "a sloping area is measured in its own plane" {
+  // This is 2 wide and 5 long.
+  corners = [at(0.0, 0.0, 3.0), at(0.0, 4.0, 0.0), at(-2.0, 4.0, 0.0), at(-2.0, 0.0, 3.0)]
+  expect Area.inside(Normal { x: 0, y: 3, z: 4 }, corners).value() == 10.0
+}
+
+test "a small area is exact far from the origin" {
+  far = 2_147_483_000.25
+  expect Area.inside(up, [at(far, far), at(far + 0.5, far), at(far, far + 0.5)]).value() == 0.125
+}
+
+test "a point or a line is a graze, and a figure eight isn't" {
+  expect is_graze(up, [at(1.0, 1.0)]) and is_graze(up, [at(1.0, 1.0), at(2.0, 3.0)])
+  expect is_graze(up, [at(0.0, 0.0), at(2.0, 4.0), at(1.0, 2.0)])
+  expect not is_graze(up, [at(0.0, 0.0), at(2.0, 2.0), at(2.0, 0.0), at(0.0, 2.0)])
+}
