@@ -1,0 +1,84 @@
+import ./shapes { box, flipped, plane, point, quad, slice, spindle }
+
+fn barge() -> List<Triangle> { box(point(0, 0, 0), point(10, 4, 2)) }
+
+test "sections come in the planes' order, whatever their normals and offsets" {
+  planes = [plane(1, 0, 0, 7), plane(0, 0, 2, 1), plane(1, 0, 0, 11), plane(0, -1, 0, -1)]
+  sliced = slice(barge(), planes + [planes[0]])
+  expect sliced.areas() == [8.0, 40.0, 0.0, 20.0, 8.0]
+  expect sliced.sections.map(section => section.outline_count) == [1, 1, 0, 1, 1]
+  expect sliced.outlines.map(outline => outline.plane) == [0, 1, 3, 4]
+}
+
+test "an outline is handed over by the push that closes it, and only then" {
+  var slicer = Slicer.new([plane(0, 0, 1, 1)])
+  mesh = barge()
+  expect slicer.push(mesh[..7]).is_empty() and slicer.report()[0].area is none
+  expect slicer.push(mesh[7..8]).map(outline => outline.area) == [40.0]
+  expect slicer.push(mesh[8..]).is_empty() and slicer.report()[0].area == 40.0
+}
+
+test "a face in the plane is the section, from either side" {
+  side = each(1, -1)
+  expect slice(barge(), [plane(0, 0, side, 0), plane(0, 0, side, 2 * side)]).areas() == [40.0, 40.0]
+  expect slice(barge(), [plane(0, 0, 1, 0)]).drawn() == ["0,0,0 10,0,0 10,4,0 0,4,0"]
+}
+
+test "a ring of vertices in the plane gives each segment once" {
+  ring = [point(1, 0, 0), point(0, 1, 0), point(-1, 0, 0), point(0, -1, 0)]
+  sliced = slice(spindle(ring, point(0, 0, 1), point(0, 0, -1)), [plane(0, 0, 1, 0)])
+  expect sliced.drawn() == ["-1,0,0 0,-1,0 1,0,0 0,1,0"] and sliced.areas() == [2.0]
+}
+
+test "a plane that grazes a corner or an edge finds nothing" {
+  side = each(1, -1)
+  sliced = slice(barge(), [plane(side, side, side, 0), plane(0, side, side, 0)])
+  expect sliced.outlines.is_empty() and sliced.areas() == [0.0, 0.0]
+}
+
+test "a hollow is taken off the area" {
+  tank = flipped(box(point(2, 1, 1), point(5, 3, 2)))
+  sliced = slice(box(point(0, 0, 0), point(10, 4, 3)) + tank, [plane(1, 0, 0, 3)])
+  expect sliced.outlines.map(outline => outline.area) == [12.0, -2.0] and sliced.areas() == [10.0]
+}
+
+test "a hole takes the area from the sections that cut it, even if another outline closes" {
+  holed = barge()[1..] + box(point(20, 0, 0), point(21, 1, 2))
+  sliced = slice(holed, [plane(0, 0, 1, 1), plane(1, 0, 0, 5)])
+  expect sliced.areas() == [none, 8.0] and sliced.sections[0].outline_count == 1
+  expect sliced.sections[0].loose_ends.map(end => (end.position.y, end.edge.upper, end.tip))
+    == [(0.0, point(0, 0, 2), :start), (2.0, point(0, 4, 2), :end)]
+}
+
+test "a flipped or repeated triangle leaves loose ends" {
+  mesh = barge()
+  expect slice(flipped(mesh[..1]) + mesh[1..], [plane(0, 0, 1, 1)]).sections[0].loose_ends.size == 4
+  expect slice(mesh + mesh[..1], [plane(0, 0, 1, 1)]).sections[0].loose_ends.size == 2
+}
+
+test "an undecked hull is open at its rim, and closed below it" {
+  expect slice(barge()[..10], [plane(0, 0, 1, 2), plane(0, 0, 1, 1)]).areas() == [none, 40.0]
+}
+
+test "a hull that's inside out has negative areas, and none at a face" {
+  expect slice(flipped(barge()), [plane(0, 0, 1, 1), plane(0, 0, 1, 0)]).areas() == [-40.0, 0.0]
+}
+
+test "the whole grid can be used" {
+  (low, high) = (-2_147_483_648, 2_147_483_647)
+  planes = [plane(1, 0, 0, high), plane(0, low, 0, 1), plane(low, low, low, Int.min_value())]
+  sliced = slice(box(point(low, low, low), point(high, high, high)), planes)
+  width = F64(high - low)
+  expect sliced.areas()[..2] == [width * width, width * width]
+
+  // The third cuts off a corner, leaving a triangle with equal sides.
+  leg = F64(3 * high - (1 << 32))
+  expect sliced.sections[2].area is some(area)
+    and (area / (leg * leg * 0.75.sqrt()) - 1.0).abs() < 1e-15
+}
+
+test "a normal can't be zero, but there may be no planes or no triangles" {
+  expect Slicer.new([plane(1, 0, 0, 0), plane(0, 0, 0, 0)]) fails ZeroNormal { plane: 1 }
+  expect slice(barge(), []).sections.is_empty()
+  expect slice([], [plane(1, 0, 0, 0)]).areas() == [0.0]
+}

@@ -1,0 +1,61 @@
+// Meshes and helpers that the tests share.
+
+import arrays
+import ./geometry { Normal, Plane, Point, Triangle }
+import ./hull { Slicer }
+import ./section { Outline, Section }
+
+pub fn point(x: Int, y: Int, z: Int) -> Point { Point { x: i32(x), y: i32(y), z: i32(z) } }
+
+pub fn plane(x: Int, y: Int, z: Int, offset: Int) -> Plane {
+  Plane { normal: Normal { x: i32(x), y: i32(y), z: i32(z) }, offset }
+}
+
+pub fn quad(a: Point, b: Point, c: Point, d: Point) -> List<Triangle> {
+  [Triangle { a, b, c }, Triangle { a, b: c, c: d }]
+}
+
+pub fn flipped(mesh: [Triangle]) -> List<Triangle> {
+  mesh.map(t => Triangle { ..t, b: t.c, c: t.b })
+}
+
+// Two triangles for each face, in the order -x, +x, -y, +y, -z, +z.
+pub fn box(low: Point, high: Point) -> List<Triangle> {
+  bottom = [low, Point { ..low, x: high.x }, Point { ..high, z: low.z }, Point { ..low, y: high.y }]
+  [a, b, c, d] = bottom
+  [e, f, g, h] = arrays.map(bottom, corner => Point { ..corner, z: high.z })
+  quad(a, e, h, d)
+    + quad(b, c, g, f)
+    + quad(a, b, f, e)
+    + quad(c, d, h, g)
+    + quad(a, d, c, b)
+    + quad(e, f, g, h)
+}
+
+// Two cones that share a ring, which runs counterclockwise as seen from the top one's tip.
+pub fn spindle(ring: [Point], top: Point, bottom: Point) -> List<Triangle> {
+  var mesh = List<Triangle>()
+  for at, a in ring {
+    b = ring[(at + 1) % ring.size]
+    mesh.extend([Triangle { a, b, c: top }, Triangle { a: b, b: a, c: bottom }])
+  }
+
+  mesh
+}
+
+pub data Sliced { outlines: List<Outline>, sections: List<Section> }
+
+// Slices a whole mesh. The outlines are sorted, so that two results can be compared.
+pub fn slice(mesh: [Triangle], planes: [Plane], batch_size: Int = 1000) -> Sliced {
+  var slicer = Slicer.new(planes), outlines = List<Outline>()
+  for batch in mesh.chunks(batch_size) { outlines.append(slicer.push(batch)) }
+  outlines.sort_by(outline => (outline.plane, outline.points))
+  Sliced { outlines, sections: slicer.report() }
+}
+
+pub fn Sliced.areas(self) -> List<F64?> { @sections.map(section => section.area) }
+
+// Returns each outline's points as text.
+pub fn Sliced.drawn(self) -> List<Text> {
+  @outlines.map(outline => outline.points.map(p => "{p.x},{p.y},{p.z}").join(" "))
+}
