@@ -82,3 +82,12 @@ test "a normal can't be zero, but there may be no planes or no triangles" {
   expect slice(barge(), []).sections.is_empty()
   expect slice([], [plane(1, 0, 0, 0)]).areas() == [0.0]
 }
+
+test "an outline isn't taken for a graze because two of its points round to nearly the same" {
+  // The plane passes a billionth of a unit under the corner with the least x. The crossings
+  // beside that corner then differ only in z, which is the one coordinate that's near zero.
+  far = 1_000_000_000
+  ring = [point(far, far, 0), point(far + 9, far - 4, each(-1, -3)), point(far + 9, far + 4, -2)]
+  mesh = spindle(ring, point(far + 5, far, 5), point(far + 1, far, -5))
+  expect slice(mesh, [plane(1, 0, far, far - 1)]).sections[0].outline_count == 1
+}

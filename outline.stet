@@ -52,8 +52,13 @@ pub fn Area.value(self) -> F64 {
 // Returns whether the points of a closed chain are all on one line, as they are where a plane only
 // grazes the hull. The area alone wouldn't do, since the lobes of a figure eight can cancel.
 pub fn is_graze(normal: Normal, points: [Position]) -> Bool {
-  [first, second, ..] = points else return true
-  points[2..].all(point => Area.inside(normal, [first, second, point]).value() == 0.0)
+  first = points.first() else return true
+
+  // Points that differ can still have the same shadow, once they're rounded.
+  second =
+    points.first_where(point => shadow(normal, point) != shadow(normal, first)) else return true
+
+  points.all(point => Area.inside(normal, [first, second, point]).value() == 0.0)
 }
 
 // Drops the coordinate in which the normal is longest, and orders the other two so that
