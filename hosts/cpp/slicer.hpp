@@ -1,0 +1,128 @@
+// The slicer as a C++17 class. It owns the library's handle, and returns ordinary C++ values.
+// The generated hull.h describes each field.
+#pragma once
+
+#include <cstddef>
+#include <cstdint>
+#include <memory>
+#include <new>
+#include <optional>
+#include <stdexcept>
+#include <string>
+#include <type_traits>
+#include <vector>
+
+// Without this the C types are hidden symbols, and GCC warns about every struct that holds one.
+#ifndef STET_HIDES_NOTHING
+#define STET_HIDES_NOTHING
+#endif
+#include "hull.h"
+
+namespace hull {
+
+using Point = hull_Point;
+using Triangle = hull_Triangle;
+using Plane = hull_Plane;
+using Position = hull_Position;
+using LooseEnd = hull_LooseEnd;
+
+inline Plane station(int64_t x) { return {{1, 0, 0}, x}; }
+inline Plane buttock(int64_t y) { return {{0, 1, 0}, y}; }
+inline Plane waterline(int64_t z) { return {{0, 0, 1}, z}; }
+
+struct Outline {
+  size_t plane;
+  std::vector<Position> points;
+  double area;
+};
+
+struct Section {
+  size_t plane;
+  std::optional<double> area;  // Empty if there are loose ends.
+  size_t outline_count;
+  std::vector<LooseEnd> loose_ends;
+};
+
+// Use a Slicer on one thread at a time. Separate ones share nothing.
+//
+// A call that runs out of memory throws std::bad_alloc. The work so far is then lost, so later calls
+// throw std::logic_error and don't report on part of a mesh. So do calls after a move.
+class Slicer {
+ public:
+  // Throws std::invalid_argument if a normal is zero. `memory_limit` is in bytes, and 0 means none.
+  explicit Slicer(const std::vector<Plane> &planes, size_t memory_limit = 0)
+      : state_(std::make_unique<State>()) {
+    state_->heap.limit = memory_limit;
+    hull_SlicerOrZeroNormal made;
+    check(hull_try_Slicer_new(&state_->heap, {planes.data(), planes.size()}, &made));
+    if (made.kind == hull_SlicerOrZeroNormal_failed) {
+      throw std::invalid_argument("plane " + std::to_string(made.failed.plane) + " has a zero normal");
+    }
+    state_->slicer = made.ok;
+  }
+
+  // Returns the outlines that these triangles close. The triangles can be freed afterward.
+  [[nodiscard]] std::vector<Outline> push(const Triangle *triangles, size_t count) {
+    auto state = take_state();
+    hull_OutlineList closed;
+    check(hull_try_Slicer_push(&state->heap, &state->slicer, {triangles, count}, &closed));
+
+    std::vector<Outline> outlines;
+    for (size_t i = 0; i < closed.size; i++) {
+      const hull_Outline &outline = closed.data[i];
+      outlines.push_back({size_t(outline.plane), to_vector(outline.points), outline.area});
+    }
+    check(hull_try_drop_OutlineList(&state->heap, &closed));
+    state_ = std::move(state);
+    return outlines;
+  }
+
+  [[nodiscard]] std::vector<Outline> push(const std::vector<Triangle> &triangles) {
+    return push(triangles.data(), triangles.size());
+  }
+
+  // Returns a section for each plane, in the planes' order.
+  [[nodiscard]] std::vector<Section> report() {
+    auto state = take_state();
+    hull_SectionList found;
+    check(hull_try_Slicer_report(&state->heap, &state->slicer, &found));
+
+    std::vector<Section> sections;
+    for (size_t i = 0; i < found.size; i++) {
+      const hull_Section &section = found.data[i];
+      auto area = section.area.is_some ? std::optional(section.area.value) : std::nullopt;
+      sections.push_back(
+          {size_t(section.plane), area, size_t(section.outline_count), to_vector(section.loose_ends)});
+    }
+    check(hull_try_drop_SectionList(&state->heap, &found));
+    state_ = std::move(state);
+    return sections;
+  }
+
+ private:
+  struct State {
+    hull_Heap heap{};
+    hull_Slicer slicer{};
+    ~State() { hull_free_heap(&heap); }  // This frees the slicer too.
+  };
+
+  // A call holds the state while it runs and puts it back last, so any exception frees it.
+  std::unique_ptr<State> take_state() {
+    if (!state_) throw std::logic_error("this slicer was moved, or lost in an earlier failure");
+    return std::move(state_);
+  }
+
+  static void check(hull_TryStatus status) {
+    if (status == hull_OUT_OF_MEMORY) throw std::bad_alloc();
+    if (status != hull_RETURNED) throw std::runtime_error(hull_stopped());
+  }
+
+  template <class List>
+  static auto to_vector(const List &list) -> std::vector<std::decay_t<decltype(*list.data)>> {
+    return {list.data, list.data + list.size};
+  }
+
+  std::unique_ptr<State> state_;
+};
+
+}  // namespace hull

@@ -1,0 +1,122 @@
+// Tests the library through its C++ class.
+#include "slicer.hpp"
+
+#include <algorithm>
+#include <cstdio>
+#include <cstdlib>
+#include <future>
+#include <random>
+
+#include "wigley.hpp"
+
+#define EXPECT(condition) \
+  ((condition) ? void() : (std::printf("FAILED at line %d: %s\n", __LINE__, #condition), std::exit(1)))
+
+template <class Exception, class Action>
+static bool throws(Action action) {
+  try {
+    action();
+  } catch (const Exception &) {
+    return true;
+  }
+  return false;
+}
+
+static std::vector<hull::Triangle> whole_mesh() {
+  Wigley wigley{100, 50};
+  std::vector<hull::Triangle> mesh;
+  for (int64_t n = 0; n < wigley.triangle_count(); n++) mesh.push_back(wigley.triangle(n));
+  return mesh;
+}
+
+// The first of each kind holds vertices of the mesh. The last is a diagonal.
+static const std::vector<hull::Plane> planes = {
+    hull::station(50'000'000), hull::station(12'345'678), hull::waterline(Wigley::depth),
+    hull::waterline(1'234'567), hull::buttock(0), hull::buttock(1'000'001), {{0, 1, 1}, 4'000'000},
+};
+
+// Slices the mesh in a random order and in random batches. Returns each outline's numbers, sorted.
+static std::vector<std::vector<double>> outlines_in_order(unsigned seed) {
+  std::mt19937 rng(seed);
+  auto mesh = whole_mesh();
+  std::shuffle(mesh.begin(), mesh.end(), rng);
+
+  hull::Slicer slicer(planes);
+  std::vector<std::vector<double>> outlines;
+  for (size_t at = 0, count; at < mesh.size(); at += count) {
+    count = std::min<size_t>(rng() % 100, mesh.size() - at);
+    for (const auto &outline : slicer.push(&mesh[at], count)) {
+      auto &numbers = outlines.emplace_back(std::vector{double(outline.plane), outline.area});
+      for (auto point : outline.points) numbers.insert(numbers.end(), {point.x, point.y, point.z});
+    }
+  }
+  std::sort(outlines.begin(), outlines.end());
+  return outlines;
+}
+
+static void areas_match_the_smooth_hull() {
+  hull::Slicer slicer(planes);
+  auto outlines = slicer.push(whole_mesh());
+  auto sections = slicer.report();
+  EXPECT(outlines.size() == planes.size() && sections.size() == planes.size());
+  for (const auto &outline : outlines) EXPECT(sections[outline.plane].area == outline.area);
+
+  auto is_near = [&](size_t plane, double area) { return std::abs(*sections[plane].area / area - 1) < 1e-3; };
+  EXPECT(is_near(0, Wigley::station_area(50'000'000)));
+  EXPECT(is_near(1, Wigley::station_area(12'345'678)));
+  EXPECT(is_near(2, 2.0 / 3 * Wigley::length * Wigley::beam));
+  EXPECT(sections[4].area == double(Wigley::length * Wigley::depth));
+}
+
+static void order_and_other_threads_change_nothing() {
+  std::vector<std::future<std::vector<std::vector<double>>>> runs;
+  for (unsigned seed = 1; seed <= 4; seed++) {
+    runs.push_back(std::async(std::launch::async, outlines_in_order, seed));
+  }
+  auto expected = outlines_in_order(0);
+  EXPECT(expected.size() == planes.size());
+  for (auto &run : runs) EXPECT(run.get() == expected);
+}
+
+static void a_hole_is_reported_until_it_is_patched() {
+  auto mesh = whole_mesh();
+  auto lost = mesh.begin() + 12 * 202 + 20;  // This is in the column that the second station cuts.
+  hull::Triangle patch = *lost;
+  mesh.erase(lost);
+
+  hull::Slicer slicer({planes[0], planes[1]});
+  EXPECT(slicer.push(mesh).size() == 1);
+  auto sections = slicer.report();
+  EXPECT(sections[0].area && sections[0].loose_ends.empty());
+  EXPECT(!sections[1].area && sections[1].outline_count == 0 && sections[1].loose_ends.size() == 2);
+  for (const auto &end : sections[1].loose_ends) {
+    EXPECT(end.position.x == 12'345'678 && end.edge.lower.y == patch.a.y && end.edge.lower.z == patch.a.z);
+  }
+
+  EXPECT(slicer.push(&patch, 1).size() == 1 && slicer.report()[1].area);
+}
+
+static void failures_are_exceptions() {
+  EXPECT(throws<std::invalid_argument>([] { hull::Slicer({hull::station(0), {{0, 0, 0}, 1}}); }));
+
+  hull::Slicer starved(planes, 100'000);
+  EXPECT(throws<std::bad_alloc>([&] { (void)starved.push(whole_mesh()); }));
+  EXPECT(throws<std::logic_error>([&] { (void)starved.report(); }));
+}
+
+static void empty_input_and_moves_are_fine() {
+  hull::Slicer slicer(std::vector<hull::Plane>{});
+  EXPECT(slicer.push(whole_mesh()).empty() && slicer.report().empty());
+
+  slicer = hull::Slicer(planes);
+  EXPECT(slicer.push(nullptr, 0).empty() && slicer.report()[0].area == 0.0);
+}
+
+int main() {
+  areas_match_the_smooth_hull();
+  order_and_other_threads_change_nothing();
+  a_hole_is_reported_until_it_is_patched();
+  failures_are_exceptions();
+  empty_input_and_moves_are_fine();
+  std::puts("The C++ tests passed.");
+}
