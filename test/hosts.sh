@@ -12,3 +12,6 @@ build() {
 
 build slicer_test
 dist/slicer_test
+
+build sections
+sh hosts/cpp/sections_test.sh dist/sections

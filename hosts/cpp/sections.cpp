@@ -1,0 +1,128 @@
+// A small caller. It reads triangles from standard input, nine integers to a line, and prints each
+// outline as it closes, and then each section. It exits with 1 if a section is open, and with 2 if
+// it couldn't do the job.
+#include <algorithm>
+#include <charconv>
+#include <cstdio>
+#include <iostream>
+#include <string_view>
+
+#include "slicer.hpp"
+
+static const char usage[] =
+    "usage: sections PLANE... < TRIANGLES\n"
+    "A plane is x=D, y=D, z=D, or A,B,C=D for the points where Ax + By + Cz = D.\n";
+
+// Each of these consumes the start of the text, and returns whether that was what it wanted.
+static bool skip(std::string_view &text, std::string_view prefix) {
+  if (text.substr(0, prefix.size()) != prefix) return false;
+  text.remove_prefix(prefix.size());
+  return true;
+}
+
+static bool skip_blanks(std::string_view &text) {
+  size_t count = std::min(text.find_first_not_of(" \t\r"), text.size());
+  text.remove_prefix(count);
+  return count > 0;
+}
+
+template <class Integer>
+static bool read(std::string_view &text, Integer &number) {
+  auto [end, error] = std::from_chars(text.data(), text.data() + text.size(), number);
+  text.remove_prefix(end - text.data());
+  return error == std::errc();
+}
+
+static std::optional<hull::Plane> parse_plane(std::string_view text) {
+  hull::Plane plane{};
+  auto &[x, y, z] = plane.normal;
+  if (skip(text, "x")) x = 1;
+  else if (skip(text, "y")) y = 1;
+  else if (skip(text, "z")) z = 1;
+  else if (!(read(text, x) && skip(text, ",") && read(text, y) && skip(text, ",") && read(text, z))) return {};
+
+  if (!skip(text, "=") || !read(text, plane.offset) || !text.empty()) return {};
+  return plane;
+}
+
+static std::optional<hull::Triangle> parse_triangle(std::string_view text) {
+  hull::Triangle triangle;
+  for (hull::Point *corner : {&triangle.a, &triangle.b, &triangle.c}) {
+    for (int32_t *coordinate : {&corner->x, &corner->y, &corner->z}) {
+      if (!read(text, *coordinate) || !(text.empty() || skip_blanks(text))) return {};
+    }
+  }
+  if (!text.empty()) return {};
+  return triangle;
+}
+
+static void print_outlines(const std::vector<hull::Outline> &outlines, char **names) {
+  for (const auto &outline : outlines) {
+    std::printf("%s: outline of area %.15g:", names[outline.plane], outline.area);
+    for (auto [x, y, z] : outline.points) std::printf(" %.15g,%.15g,%.15g", x, y, z);
+    std::printf("\n");
+  }
+}
+
+static void print_section(const hull::Section &section, const char *name) {
+  if (section.area) std::printf("%s: area %.15g\n", name, *section.area);
+  else std::printf("%s: open, so it has no area\n", name);
+
+  for (const auto &[at, edge, tip] : section.loose_ends) {
+    std::printf("  a chain %s at %.15g,%.15g,%.15g, on the edge from %d,%d,%d to %d,%d,%d\n",
+                tip == hull_Tip_start ? "starts" : "ends", at.x, at.y, at.z, edge.upper.x, edge.upper.y,
+                edge.upper.z, edge.lower.x, edge.lower.y, edge.lower.z);
+  }
+}
+
+// Returns whether every section is closed.
+static bool slice_input(const std::vector<hull::Plane> &planes, char **names) {
+  hull::Slicer slicer(planes);
+  std::vector<hull::Triangle> batch;
+  std::string line;
+  for (size_t number = 1; std::getline(std::cin, line); number++) {
+    std::string_view text = line;
+    skip_blanks(text);
+    if (text.empty() || text[0] == '#') continue;
+
+    auto triangle = parse_triangle(text);
+    if (!triangle) throw std::runtime_error("line " + std::to_string(number) + " isn't nine 32-bit integers");
+    batch.push_back(*triangle);
+    if (batch.size() == 4096) {
+      print_outlines(slicer.push(batch), names);
+      batch.clear();
+    }
+  }
+  if (std::cin.bad()) throw std::runtime_error("couldn't read the triangles");
+  print_outlines(slicer.push(batch), names);
+
+  bool is_closed = true;
+  for (const auto &section : slicer.report()) {
+    print_section(section, names[section.plane]);
+    if (!section.area) is_closed = false;
+  }
+  if (std::fflush(stdout) != 0 || std::ferror(stdout)) throw std::runtime_error("couldn't write the sections");
+  return is_closed;
+}
+
+int main(int argc, char **argv) try {
+  std::ios::sync_with_stdio(false);
+  if (argc < 2) {
+    std::fputs(usage, stderr);
+    return 2;
+  }
+
+  std::vector<hull::Plane> planes;
+  for (int i = 1; i < argc; i++) {
+    auto plane = parse_plane(argv[i]);
+    if (!plane) {
+      std::fprintf(stderr, "sections: %s isn't a plane\n%s", argv[i], usage);
+      return 2;
+    }
+    planes.push_back(*plane);
+  }
+  return slice_input(planes, argv + 1) ? 0 : 1;
+} catch (const std::exception &error) {
+  std::fprintf(stderr, "sections: %s\n", error.what());
+  return 2;
+}

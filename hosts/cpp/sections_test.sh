@@ -1,0 +1,37 @@
+#!/bin/sh
+# Tests the small caller, whose path is the argument.
+set -eu
+sections=$1
+skiff=$(dirname "$0")/skiff.txt
+
+# Takes the exit code and the output that are expected, and then the caller's arguments.
+expect() {
+  wanted="$2
+exit $1"
+  shift 2
+  got=$("$sections" "$@" 2>&1 && echo "exit 0" || echo "exit $?")
+  [ "$got" = "$wanted" ] || { printf 'FAILED: sections %s\n%s\n' "$*" "$got"; exit 1; }
+}
+
+expect 0 'x=0: outline of area 4800: 0,-80,60 0,0,0 0,80,60
+0,0,2=60: outline of area 20000: 0,-40,30 150,-40,30 350,0,30 150,40,30 0,40,30
+x=0: area 4800
+0,0,2=60: area 20000
+z=0: area 0' x=0 0,0,2=60 z=0 < "$skiff"
+
+sed '$d' "$skiff" | expect 1 'z=30: open, so it has no area
+  a chain starts at 150,40,30, on the edge from 0,80,60 to 300,0,0
+  a chain ends at 350,0,30, on the edge from 400,0,60 to 300,0,0' z=30
+
+for line in '1 2 3' '0 0 0 0 0 0 0 0 0 0' '0 0 0 0 0 0 0 0 2147483648' '0 0 0 0 0 0 0 0-1' '0 0 0 0 0 0 0 0 1.5'; do
+  printf '\n%s\n' "$line" | expect 2 "sections: line 2 isn't nine 32-bit integers" y=1
+done
+
+usage=$("$sections" 2>&1 || true)
+for plane in x x=1.5 w=1 1,2=3 1,2,2147483648=0; do
+  expect 2 "sections: $plane isn't a plane
+$usage" "$plane" < "$skiff"
+done
+
+expect 2 'sections: plane 1 has a zero normal' x=1 0,0,0=1 < "$skiff"
+echo "The caller's tests passed."
