@@ -15,3 +15,6 @@ dist/slicer_test
 
 build sections
 sh hosts/cpp/sections_test.sh dist/sections
+
+build stream_test
+dist/stream_test
