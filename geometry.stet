@@ -30,7 +30,9 @@ Crossing is Ordered
 
 // Returns the offset of the plane with this normal that passes through the point.
 pub fn Normal.level_of(self, point: Point) -> i128 {
-  i128(Int(@x) * point.x) + Int(@y) * point.y + Int(@z) * point.z
+  // Each product fits in an Int, though their sum may not.
+  (x, y, z) = (Int(@x) * point.x, Int(@y) * point.y, Int(@z) * point.z)
+  i128(x) + y + z
 }
 
 // This is positive above the plane, zero on it and negative below it.
