@@ -6,12 +6,31 @@
 // and a loop of no width along a valley, which outline.stet removes.
 
 import ./geometry { Crossing, Normal, Plane, Point, Triangle }
+import ./rules { is_cut, net_starts, sides_along }
 
 // A piece of an outline. Seen from above the plane, the hull's inside is on its left.
 pub data Segment { from: Crossing, to: Crossing }
 
 // Returns the segment that starts on each of the triangle's edges, if one does.
 pub fn segments(triangle: Triangle, plane: Plane) -> [Segment?; 3] {
+  // **Never doubled, never missing.** One segment starts on each cut edge that the triangle runs
+  // down, one ends on each that it runs up, and there are no others.
+  claim every edge: Crossing {
+    if triangle.a != triangle.b
+        and triangle.b != triangle.c
+        and triangle.c != triangle.a
+        and is_cut(plane, edge) {
+      starts_at(result, edge) == sides_along(triangle, edge.upper, edge.lower)
+        and ends_at(result, edge) == sides_along(triangle, edge.lower, edge.upper)
+    } else {
+      starts_at(result, edge) == 0 and ends_at(result, edge) == 0
+    }
+  }
+
+  claim every edge: Crossing {
+    starts_at(result, edge) - ends_at(result, edge) == net_starts(triangle, plane, edge)
+  }
+
   Triangle { a, b, c } = triangle
   if a == b or b == c or c == a { return [none, none, none] }
 
@@ -32,6 +51,14 @@ pub fn segments(triangle: Triangle, plane: Plane) -> [Segment?; 3] {
     segment_from(second, third, first, rises),
     segment_from(third, first, second, rises),
   ]
+}
+
+pub spec fn starts_at(found: [Segment?], edge: Crossing) -> Int {
+  found.count(one => one is some(segment) and segment.from == edge)
+}
+
+pub spec fn ends_at(found: [Segment?], edge: Crossing) -> Int {
+  found.count(one => one is some(segment) and segment.to == edge)
 }
 
 type Corner { point: Point, height: i128 }

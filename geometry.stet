@@ -1,6 +1,8 @@
 // Points, triangles and planes on the integer grid. Which side of a plane a point is on is always
 // decided exactly, and floats appear only in the positions that are reported.
 
+import ./rules
+
 // A point of the grid.
 pub data Point { x: i32, y: i32, z: i32 }
 
@@ -36,7 +38,11 @@ pub fn Normal.level_of(self, point: Point) -> i128 {
 }
 
 // This is positive above the plane, zero on it and negative below it.
-pub fn Plane.height_of(self, point: Point) -> i128 { @normal.level_of(point) - @offset }
+pub fn Plane.height_of(self, point: Point) -> i128 {
+  claim result == rules.height(self, point)
+
+  @normal.level_of(point) - @offset
+}
 
 // Returns where the plane meets an edge that it crosses. A coordinate that's a whole number is
 // exact.

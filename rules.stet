@@ -1,0 +1,33 @@
+// The terms that the claims are written in. They describe a whole mesh by its edges, in exact
+// arithmetic, and share no code with the slicer.
+
+import ./geometry { Crossing, Plane, Point, Triangle }
+
+pub spec fn height(plane: Plane, point: Point) -> Int {
+  Int(plane.normal.x) * point.x
+    + Int(plane.normal.y) * point.y
+    + Int(plane.normal.z) * point.z
+    - plane.offset
+}
+
+// An edge is cut if it passes through the plane, lies in it, or goes down from it.
+pub spec fn is_cut(plane: Plane, edge: Crossing) -> Bool {
+  (upper, lower) = (height(plane, edge.upper), height(plane, edge.lower))
+  (upper > 0 and lower < 0) or (upper == 0 and lower <= 0)
+}
+
+// How many of a triangle's sides run from the one point to the other.
+pub spec fn sides_along(triangle: Triangle, from: Point, to: Point) -> Int {
+  Triangle { a, b, c } = triangle
+  Int(a == from and b == to) + Int(b == from and c == to) + Int(c == from and a == to)
+}
+
+// How many more of a triangle's sides run down the edge than up it.
+pub spec fn net_sides(triangle: Triangle, edge: Crossing) -> Int {
+  sides_along(triangle, edge.upper, edge.lower) - sides_along(triangle, edge.lower, edge.upper)
+}
+
+// How many more segments a triangle starts at an edge than it ends there.
+pub spec fn net_starts(triangle: Triangle, plane: Plane, edge: Crossing) -> Int {
+  if is_cut(plane, edge) { net_sides(triangle, edge) } else { 0 }
+}
