@@ -24,6 +24,13 @@ pub fn Chains.new() -> Chains { Chains {} }
 
 // Adds a segment. If that closes a chain, it returns the chain's crossings, in order.
 pub fn Chains.add(edit self, segment: Segment) -> List<Crossing>? {
+  claim every crossing: Crossing {
+    @ends.surplus(crossing)
+      == (old self).ends.surplus(crossing)
+        + Int(segment.from == crossing)
+        - Int(segment.to == crossing)
+  }
+
   link = @new_link(segment.from)
   var first = link, last = link
   if @ends.meet(segment.from, :start, link) is some(before) {

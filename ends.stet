@@ -17,14 +17,28 @@ pub type Ends {
   // More tips at the same crossing, which only happens if more than two triangles share its edge.
   others: Map<Crossing, List<Size>> = Map(),
 }
+  claim every _, tips in @waiting { tips.surplus != 0 }
 
 type Waiting { surplus: Int, link: Size }
 
-pub fn Ends.new() -> Ends { Ends {} }
+// How many starts wait at a crossing, or minus how many ends do.
+pub spec fn Ends.surplus(self, crossing: Crossing) -> Int {
+  if @waiting.get(crossing) is some(tips) { tips.surplus } else { 0 }
+}
+
+pub fn Ends.new() -> Ends {
+  claim every crossing: Crossing { result.surplus(crossing) == 0 }
+
+  Ends {}
+}
 
 // Takes away an opposite tip that's waiting at the crossing, and returns its link. If there's none,
 // the new tip waits there.
 pub fn Ends.meet(edit self, crossing: Crossing, tip: Tip, link: Size) -> Size? {
+  claim every other: Crossing {
+    @surplus(other) == (old self).surplus(other) + if other == crossing { tip.weight() } else { 0 }
+  }
+
   edit waiting = @waiting.get_or_insert(crossing, Waiting { surplus: 0, link })
   before = waiting.surplus
   waiting.surplus += tip.weight()
@@ -47,10 +61,21 @@ pub fn Ends.meet(edit self, crossing: Crossing, tip: Tip, link: Size) -> Size? {
   partner
 }
 
-pub fn Ends.is_empty(self) -> Bool { @waiting.is_empty() }
+pub fn Ends.is_empty(self) -> Bool {
+  claim result == every crossing: Crossing { @surplus(crossing) == 0 }
+
+  @waiting.is_empty()
+}
 
 // Returns every waiting tip, in the order of their crossings.
 pub fn Ends.list(self) -> List<(Crossing, Tip)> {
+  claim every (crossing, tip) in result { @surplus(crossing) * tip.weight() > 0 }
+  claim every crossing: Crossing {
+    if @surplus(crossing) != 0 {
+      any found in result { found.0 == crossing }
+    }
+  }
+
   var tips = List<(Crossing, Tip)>()
   for crossing, waiting in @waiting {
     tip: Tip = if waiting.surplus > 0 { :start } else { :end }
