@@ -1,7 +1,8 @@
 // Parallel planes, such as a hull's stations. They're sorted, so that a triangle only meets those
 // that it touches.
 
-import ./geometry { Normal, Plane, Triangle }
+import ./geometry { Crossing, Normal, Plane, Triangle }
+import ./rules { net_starts }
 import ./section { Builder, Outline }
 
 pub type Stack {
@@ -12,19 +13,35 @@ pub type Stack {
   // How many planes were below the last triangle. The next one is usually its neighbor.
   recent: Size = 0,
 }
+  claim @offsets.is_sorted() and @recent <= @offsets.size and @builders.size == @offsets.size
+  claim every at, builder in @builders {
+    builder.plane == Plane { normal: @normal, offset: @offsets[at] }
+  }
 
 // Each offset comes with its plane's index in the caller's list.
-pub fn Stack.new(normal: Normal, take planes: List<(Int, Size)>) -> Stack {
-  planes.sort()
+pub fn Stack.new(normal: Normal, planes: [(Int, Size)]) -> Stack {
+  claim every builder in result.builders {
+    builder.plane.normal == normal and planes.has((builder.plane.offset, builder.index))
+  }
+
+  claim every builder in result.builders {
+    every edge: Crossing { builder.surplus(edge) == 0 }
+  }
+
+  sorted = planes.sorted_by(((offset, _)) => offset)
   Stack {
     normal,
-    offsets: planes.map(((offset, _)) => offset),
-    builders: planes.map(((offset, index)) => Builder.new(index, Plane { normal, offset })),
+    offsets: sorted.map(((offset, _)) => offset),
+    builders: sorted.map(((offset, index)) => Builder.new(index, Plane { normal, offset })),
   }
 }
 
 // Cuts the triangle with each plane that it touches, and appends any outlines that it closes.
 pub fn Stack.add(edit self, triangle: Triangle, edit closed: List<Outline>) {
+  // No plane is skipped that cuts the triangle.
+  claim @builders.size == old @builders.size
+  claim every at, builder in @builders { has_taken(builder, (old @builders)[at], triangle) }
+
   a = @normal.level_of(triangle.a)
   b = @normal.level_of(triangle.b)
   c = @normal.level_of(triangle.c)
@@ -32,14 +49,31 @@ pub fn Stack.add(edit self, triangle: Triangle, edit closed: List<Outline>) {
 
   @recent = count_below(@offsets, lowest, @recent)
   for at in @recent..@offsets.size {
+    invariant @builders.size == old @builders.size
+    invariant every i, builder in @builders {
+      if i < at {
+        has_taken(builder, (old @builders)[i], triangle)
+      } else {
+        identical(builder, (old @builders)[i])
+      }
+    }
+
     if @offsets[at] > highest { break }
     @builders[at].add(triangle, edit closed)
   }
 }
 
+spec fn has_taken(after: Builder, before: Builder, triangle: Triangle) -> Bool {
+  after.index == before.index and after.plane == before.plane and every edge: Crossing {
+    after.surplus(edge) == before.surplus(edge) + net_starts(triangle, before.plane, edge)
+  }
+}
+
 // Returns how many of the sorted offsets are less than the level. It tries `guess` first.
 fn count_below(offsets: [Int], level: i128, guess: Size) -> Size {
-  require guess <= offsets.size
+  proved require guess <= offsets.size and offsets.is_sorted()
+  claim result <= offsets.size
+  claim every at, offset in offsets { (offset < level) == (at < result) }
 
   if (guess == 0 or offsets[guess - 1] < level)
       and (guess == offsets.size or offsets[guess] >= level) {
