@@ -5,8 +5,12 @@ import ./geometry { Crossing }
 // Which end of a chain this is, going in the outline's direction.
 pub type Tip = start | end
 
+pub spec fn Tip.agrees_with(self, surplus: Int) -> Bool {
+  if self is :start { surplus > 0 } else { surplus < 0 }
+}
+
 // Returns what a tip adds to its crossing's surplus.
-pub fn Tip.weight(self) -> Int {
+fn Tip.weight(self) -> Int {
   if self is :start { 1 } else { -1 }
 }
 
@@ -69,7 +73,7 @@ pub fn Ends.is_empty(self) -> Bool {
 
 // Returns every waiting tip, in the order of their crossings.
 pub fn Ends.list(self) -> List<(Crossing, Tip)> {
-  claim every (crossing, tip) in result { @surplus(crossing) * tip.weight() > 0 }
+  claim every (crossing, tip) in result { tip.agrees_with(@surplus(crossing)) }
   claim every crossing: Crossing {
     if @surplus(crossing) != 0 {
       any found in result { found.0 == crossing }

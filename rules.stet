@@ -31,3 +31,24 @@ pub spec fn net_sides(triangle: Triangle, edge: Crossing) -> Int {
 pub spec fn net_starts(triangle: Triangle, plane: Plane, edge: Crossing) -> Int {
   if is_cut(plane, edge) { net_sides(triangle, edge) } else { 0 }
 }
+
+// How many more of a mesh's triangles run down the edge than up it. It's zero if they pair off.
+pub spec fn unpaired(mesh: [Triangle], edge: Crossing) -> Int {
+  mesh.sum(triangle => net_sides(triangle, edge))
+}
+
+pub spec fn is_closed(mesh: [Triangle]) -> Bool {
+  every edge: Crossing { unpaired(mesh, edge) == 0 }
+}
+
+// How many loose starts a plane's section has at an edge, or minus how many loose ends.
+pub spec fn loose_starts(mesh: [Triangle], plane: Plane, edge: Crossing) -> Int {
+  if is_cut(plane, edge) { unpaired(mesh, edge) } else { 0 }
+}
+
+// The order of the triangles doesn't change where the loose ends are, even in a broken mesh.
+pub proof fn order_is_ignored(a: [Triangle], b: [Triangle], plane: Plane, edge: Crossing) {
+  require is_permutation(a, b)
+
+  claim loose_starts(a, plane, edge) == loose_starts(b, plane, edge)
+}

@@ -86,7 +86,7 @@ fn Builder.close(edit self, crossings: [Crossing], edit closed: List<Outline>) {
 pub fn Builder.report(self) -> Section {
   claim result.plane == @index
   claim (result.area is none) == (result.loose_ends.size > 0)
-  claim every end in result.loose_ends { @surplus(end.edge) * end.tip.weight() > 0 }
+  claim every end in result.loose_ends { end.tip.agrees_with(@surplus(end.edge)) }
   claim every edge: Crossing {
     if @surplus(edge) != 0 {
       any end in result.loose_ends { end.edge == edge }

@@ -18,8 +18,13 @@ pub type Stack {
     builder.plane == Plane { normal: @normal, offset: @offsets[at] }
   }
 
+pub spec fn Stack.has_plane(self, index: Int) -> Bool {
+  any builder in @builders { builder.index == index }
+}
+
 // Each offset comes with its plane's index in the caller's list.
 pub fn Stack.new(normal: Normal, planes: [(Int, Size)]) -> Stack {
+  claim every (_, index) in planes { result.has_plane(index) }
   claim every builder in result.builders {
     builder.plane.normal == normal and planes.has((builder.plane.offset, builder.index))
   }
