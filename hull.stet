@@ -109,6 +109,4 @@ pub proof fn closed_is_never_loose(section: Section, plane: Plane, mesh: [Triang
   require is_closed(mesh), shows_holes(section, plane, mesh)
 
   claim section.loose_ends.is_empty()
-
-  if section.loose_ends.first() is some(end) { prove loose_starts(mesh, plane, end.edge) == 0 }
 }

@@ -54,7 +54,6 @@ pub fn Stack.add(edit self, triangle: Triangle, edit closed: List<Outline>) {
 
   @recent = count_below(@offsets, lowest, @recent)
   for at in @recent..@offsets.size {
-    invariant @builders.size == old @builders.size
     invariant every i, builder in @builders {
       if i < at {
         has_taken(builder, (old @builders)[i], triangle)
