@@ -1,7 +1,6 @@
 // Compares the slicer with plain models that keep the whole mesh. The meshes are on tiny grids, so
 // that vertices, edges and faces land in the planes all the time.
 
-import arrays
 import random { Rng }
 import ./geometry { Point, Triangle }
 import ./shapes { Sliced, box, plane, point, quad, slice }
@@ -86,12 +85,7 @@ fn contour(land: [Triangle], level: Int) -> List<Line> {
   lines.filter(((a, b)) => not lines.has((b, a))).sorted()
 }
 
-fn tilted(mesh: [Triangle], dx: Int, dy: Int) -> List<Triangle> {
-  mesh.map(t => {
-    [a, b, c] = arrays.map([t.a, t.b, t.c], p => point(p.x, p.y, p.z + dx * p.x + dy * p.y))
-    Triangle { a, b, c }
-  })
-}
+fn tilted(p: Point, dx: Int, dy: Int) -> Point { point(p.x, p.y, p.z + dx * p.x + dy * p.y) }
 
 test "an island's outlines have just the model's segments, in any order of triangles" (seed: u64) {
   var rng = random.new(seed)
@@ -99,7 +93,9 @@ test "an island's outlines have just the model's segments, in any order of trian
   heights = List.filled_by(cells * cells, _ => 2 * rng.below(steps))
   land = hills(edit rng, (x, y) => heights[x * cells + y])
   (dx, dy) = (rng.below(5) - 2, rng.below(5) - 2)
-  mesh = tilted(island(land), dx, dy)
+  mesh = island(land).map(t => {
+    Triangle { a: tilted(t.a, dx, dy), b: tilted(t.b, dx, dy), c: tilted(t.c, dx, dy) }
+  })
 
   for level in 0..=6 {
     expected = contour(land, level)

@@ -1,6 +1,5 @@
 // Meshes and helpers that the tests share.
 
-import arrays
 import ./geometry { Normal, Plane, Point, Triangle }
 import ./hull { Slicer }
 import ./section { Outline, Section }
@@ -21,9 +20,10 @@ pub fn flipped(mesh: [Triangle]) -> List<Triangle> {
 
 // Two triangles for each face, in the order -x, +x, -y, +y, -z, +z.
 pub fn box(low: Point, high: Point) -> List<Triangle> {
-  bottom = [low, Point { ..low, x: high.x }, Point { ..high, z: low.z }, Point { ..low, y: high.y }]
-  [a, b, c, d] = bottom
-  [e, f, g, h] = arrays.map(bottom, corner => Point { ..corner, z: high.z })
+  (a, b, c, d) =
+    (low, Point { ..low, x: high.x }, Point { ..high, z: low.z }, Point { ..low, y: high.y })
+  (e, f, g, h) =
+    (Point { ..a, z: high.z }, Point { ..b, z: high.z }, high, Point { ..d, z: high.z })
   quad(a, e, h, d)
     + quad(b, c, g, f)
     + quad(a, b, f, e)
