@@ -56,6 +56,19 @@ test "a flipped or repeated triangle leaves loose ends" {
   expect slice(mesh + mesh[..1], [plane(0, 0, 1, 1)]).sections[0].loose_ends.size == 2
 }
 
+test "a T-junction is a crack, which a triangle of no area can seal" {
+  // The deck's first triangle is split at the middle of its side along y = 0.
+  mesh = barge()
+  Triangle { a, b, c } = mesh[10]
+  middle = point(5, 0, 2)
+  cracked = mesh[..10] + mesh[11..] + [Triangle { a, b: middle, c }, Triangle { a: middle, b, c }]
+  planes = [plane(1, 0, 0, 3), plane(1, 0, 0, 5), plane(0, 0, 1, 2), plane(0, 1, 0, 0)]
+  expect slice(cracked, planes).areas() == [none, none, none, none]
+
+  sealed = slice(cracked + [Triangle { a, b, c: middle }], planes)
+  expect sealed.areas() == [8.0, 8.0, 40.0, 20.0] and sealed.outlines.size == 4
+}
+
 test "an undecked hull is open at its rim, and closed below it" {
   expect slice(barge()[..10], [plane(0, 0, 1, 2), plane(0, 0, 1, 1)]).areas() == [none, 40.0]
 }
