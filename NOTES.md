@@ -20,6 +20,8 @@
 
 ## Other rules
 - A plane that only grazes the hull, at a point or along a ridge, gives no outline there.
+- A hole that only touches a plane at a vertex shows there if it lies below the plane, and not if it
+  lies above.
 - Outlines keep a point for each edge that they cross, even along a straight side.
 - A triangle with a repeated corner is ignored.
 - A plane that's listed twice gets two sections.
