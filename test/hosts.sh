@@ -18,3 +18,12 @@ sh hosts/cpp/sections_test.sh dist/sections
 
 build stream_test
 dist/stream_test
+
+# These digests pin every number that comes back, and the push that gives it.
+build bench
+expect_digest() {
+  dist/bench "$1" 1000 200 100 | grep "digest $2" || { echo "FAILED: the $1 digest changed"; exit 1; }
+}
+expect_digest ordered 5e3fa846832bf22a
+expect_digest patches 9eaf4fc0cb684b75
+expect_digest scattered 7a5b9e7c37b757f1

@@ -10,18 +10,18 @@ struct Wigley {
   // In micrometers. The bow is at x = length, the keel at z = 0 and the deck at z = depth.
   static constexpr int64_t length = 100'000'000, beam = 10'000'000, depth = 6'250'000;
 
-  int64_t columns, rows;
+  // How many cells there are along the hull, down each side and across the deck.
+  int64_t columns, rows, planks = 1;
 
-  // Each column has two triangles for each cell of its two sides, and two of the deck.
-  int64_t triangle_count() const { return columns * (4 * rows + 2); }
+  // Each column is a ring of cells, and each cell is two triangles.
+  int64_t ring_size() const { return 2 * rows + planks; }
+  int64_t triangle_count() const { return 2 * columns * ring_size(); }
 
   // The triangles are numbered from stern to bow.
   hull::Triangle triangle(int64_t number) const {
-    int64_t ring_size = 2 * rows + 1;
-    int64_t column = number / 2 / ring_size, step = number / 2 % ring_size;
-    hull::Point a = point(column, step), b = point(column, (step + 1) % ring_size);
-    hull::Point c = point(column + 1, (step + 1) % ring_size), d = point(column + 1, step);
-    return number % 2 ? hull::Triangle{a, b, c} : hull::Triangle{a, c, d};
+    int64_t column = number / 2 / ring_size(), step = number / 2 % ring_size(), next = (step + 1) % ring_size();
+    hull::Point a = point(column, step), c = point(column + 1, next);
+    return number % 2 ? hull::Triangle{a, point(column, next), c} : hull::Triangle{a, c, point(column + 1, step)};
   }
 
   // The smooth hull's area at a station.
@@ -30,11 +30,15 @@ struct Wigley {
  private:
   static double taper(double along) { return 4 * along * (1 - along); }
 
-  // A station's steps go down one side from the deck to the keel, and up the other.
+  // A station's steps go down one side from the deck to the keel, up the other, and across the deck.
   hull::Point point(int64_t column, int64_t step) const {
+    int32_t x = int32_t(length * column / columns);
+    double half_beam = beam / 2.0 * taper(double(column) / double(columns));
+    if (step > 2 * rows) {
+      return {x, int32_t(std::lround(half_beam * (1 - 2.0 * double(step - 2 * rows) / double(planks)))), depth};
+    }
     double up = double(step - rows) / double(rows);
-    double y = beam / 2.0 * taper(double(column) / double(columns)) * up * (2 - std::abs(up));
-    return {int32_t(length * column / columns), int32_t(std::lround(y)),
+    return {x, int32_t(std::lround(half_beam * up * (2 - std::abs(up)))),
             int32_t(depth * std::abs(step - rows) / rows)};
   }
 };
