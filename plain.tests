@@ -1,0 +1,142 @@
+// The slicer with nothing done for speed. The real one has to give just the same answers, bit for
+// bit and push for push, even for a broken mesh.
+
+import math { ExactSum }
+import ./cut
+import ./ends { Tip }
+import ./geometry { Crossing, Normal, Plane, Position, Triangle }
+import ./section { LooseEnd, Outline, Section }
+
+pub type PlainSlicer { sections: List<PlainSection> }
+
+type PlainSection {
+  index: Size,
+  plane: Plane,
+  // Each segment's start, and the number of the segment that follows it.
+  segments: List<(Crossing, Size?)> = [],
+  // The segments that have a loose tip at each crossing, with the latest last.
+  tips: Map<(Crossing, Tip), List<Size>> = Map(),
+  outlines: List<List<Position>> = [],
+}
+
+pub fn PlainSlicer.new(planes: [Plane]) -> PlainSlicer {
+  sections = List.filled_by(planes.size, index => PlainSection { index, plane: planes[index] })
+  PlainSlicer { sections }
+}
+
+// Outlines come by normal, then by the triangle that closed them, and then by offset.
+pub fn PlainSlicer.push(edit self, triangles: [Triangle]) -> List<Outline> {
+  normals = @sections.map(section => section.plane.normal)
+  var closed = List<((Int, Int, Int), Outline)>()
+  for edit section in @sections {
+    plane = section.plane
+    for at, triangle in triangles {
+      for found in cut.segments(triangle, plane) {
+        segment = found else continue
+        points = points_of(plane, section.join(segment.from, segment.to) else continue)
+        if is_graze(plane.normal, points) { continue }
+
+        section.outlines.push(points)
+        rank = (normals.find(plane.normal) else panic("it's listed"), at, plane.offset)
+        closed.push(
+          (rank, Outline { plane: section.index, points, area: area(plane.normal, [points]) })
+        )
+      }
+    }
+  }
+
+  closed.sorted_by(((rank, _)) => rank).map(((_, outline)) => outline)
+}
+
+pub fn PlainSlicer.report(self) -> List<Section> { @sections.map(section => section.report()) }
+
+fn PlainSection.report(self) -> Section {
+  var loose_ends = List<LooseEnd>()
+  for (edge, tip), waiting in @tips {
+    for _ in waiting {
+      loose_ends.push(LooseEnd { position: position_of(@plane, edge), edge, tip })
+    }
+  }
+
+  Section {
+    plane: @index,
+    area: if loose_ends.is_empty() { some(area(@plane.normal, @outlines)) } else { none },
+    outline_count: @outlines.size,
+    loose_ends: loose_ends.sorted_by(end => end.edge),
+  }
+}
+
+// Adds a segment, and returns the crossings of the chain that it closes.
+fn PlainSection.join(edit self, from: Crossing, to: Crossing) -> List<Crossing>? {
+  added = @segments.size
+  @segments.push((from, none))
+  match @tips.get_or_insert((from, :end), []).pop() {
+    some(before) => @segments[before].1 = added
+    none => @tips.get_or_insert((from, :start), []).push(added)
+  }
+
+  match @tips.get_or_insert((to, :start), []).pop() {
+    some(after) => @segments[added].1 = after
+    none => @tips.get_or_insert((to, :end), []).push(added)
+  }
+
+  var crossings = List<Crossing>(), at = added
+  loop {
+    at = try @segments[at].1
+    crossings.push(@segments[at].0)
+    if at == added { return crossings }
+  }
+}
+
+fn points_of(plane: Plane, crossings: [Crossing]) -> List<Position> {
+  least = crossings.find_min_by(crossing => (position_of(plane, crossing), crossing))
+  var points = crossings.map(crossing => position_of(plane, crossing))
+  points.rotate_left(least else panic("a chain has a segment"))
+  points.dedup()
+  if points.size > 1 and points.first() == points.last() { _ = points.pop() }
+  points
+}
+
+pub fn position_of(plane: Plane, crossing: Crossing) -> Position {
+  Crossing { upper, lower } = crossing
+  height = plane.height_of(upper)
+  drop = height - plane.height_of(lower)
+  Position {
+    x: interpolate(upper.x, lower.x, height, drop),
+    y: interpolate(upper.y, lower.y, height, drop),
+    z: interpolate(upper.z, lower.z, height, drop),
+  }
+}
+
+fn interpolate(from: i32, to: i32, part: i128, whole: i128) -> F64 {
+  if part == 0 { return F64(from) }
+  scaled = (Int(to) - from) * part
+  F64(from + scaled / whole) + F64(scaled % whole) / F64(whole)
+}
+
+pub fn area(normal: Normal, outlines: [List<Position>]) -> F64 {
+  var twice_shadow = ExactSum.new()
+  for points in outlines {
+    for at, point in points {
+      (from, to) = (shadow(normal, point), shadow(normal, points[(at + 1) % points.size]))
+      twice_shadow.add_product(from.0, to.1)
+      twice_shadow.add_product(-from.1, to.0)
+    }
+  }
+
+  (x, y, z) = (F64(normal.x), F64(normal.y), F64(normal.z))
+  stretch = (x * x + y * y + z * z).sqrt() / max(x.abs(), max(y.abs(), z.abs()))
+  twice_shadow.value() / 2.0 * stretch
+}
+
+fn is_graze(normal: Normal, points: [Position]) -> Bool {
+  second =
+    points.first_where(point => shadow(normal, point) != shadow(normal, points[0])) else return true
+  points.all(point => area(normal, [[points[0], second, point]]) == 0.0)
+}
+
+fn shadow(normal: Normal, point: Position) -> (F64, F64) {
+  views = [(normal.x, point.y, point.z), (normal.y, point.z, point.x), (normal.z, point.x, point.y)]
+  (toward, u, v) = views.min_by(view => -Int(view.0).abs()) else panic("there are three")
+  if toward > 0 { (u, v) } else { (v, u) }
+}

@@ -1,0 +1,111 @@
+// Compares the slicer with the plain one, after every push.
+
+import random { Rng }
+import ./geometry { Plane, Point, Triangle }
+import ./hull { Slicer }
+import ./plain { PlainSlicer }
+import ./shapes { box, flipped, plane, point }
+
+fn expect_same(mesh: [Triangle], planes: [Plane], batch_size: Int) {
+  var slicer = Slicer.new(planes), model = PlainSlicer.new(planes)
+  for batch in mesh.chunks(batch_size) {
+    expect slicer.push(batch) == model.push(batch)
+    expect slicer.report() == model.report()
+  }
+}
+
+fn pick<T: Copy>(choices: [T], edit rng: Rng) -> T { choices[rng.below(choices.size)] }
+
+// Returns a number of up to this many bits, with either sign.
+fn signed(bits: Int, edit rng: Rng) -> Int { rng.below(2 << bits) - (1 << bits) }
+
+// Returns a few families of parallel planes, which pass through the mesh's corners or between them.
+fn planes_through(mesh: [Triangle], edit rng: Rng) -> List<Plane> {
+  var planes = List<Plane>()
+  for _ in 0..3 {
+    bits = pick([0, 1, 20, 31], edit rng)
+    var parts = List.filled_by(3, _ => rng.below(2) * signed(bits, edit rng))
+    parts[rng.below(3)] |= 1
+    normal = plane(parts[0], parts[1], parts[2], 0).normal
+    for _ in 0..pick([1, 2, 5], edit rng) {
+      Triangle { a, b, .. } = pick(mesh, edit rng)
+      (level, other) = (normal.level_of(a), normal.level_of(b))
+      offset = pick([level, level, level + 1, level - 1, (level + other) / 2], edit rng)
+      planes.push(Plane { normal, offset: Int(offset.clamp(Int.min_value(), Int.max_value())) })
+    }
+  }
+
+  rng.shuffle(edit planes)
+  planes
+}
+
+fn middle(a: Point, b: Point) -> Point {
+  point((Int(a.x) + b.x) / 2, (Int(a.y) + b.y) / 2, (Int(a.z) + b.z) / 2)
+}
+
+// Returns a box of any size, anywhere on the grid, whose triangles are quartered this many times.
+fn fine_box(splits: Int, edit rng: Rng) -> List<Triangle> {
+  (place, size) = pick([(3, 4), (30, 4), (26, 14), (0, 31)], edit rng)
+  center = List.filled_by(3, _ => signed(place, edit rng) + 1)
+  low = center.map(at => at - 1 - rng.below((1 << size) - 1))
+  high = center.map(at => at + rng.below((1 << size) - 1))
+  var mesh = box(point(low[0], low[1], low[2]), point(high[0], high[1], high[2]))
+  for _ in 0..splits {
+    mesh = mesh.flat_map(t => {
+      (a, b, c) = (middle(t.b, t.c), middle(t.c, t.a), middle(t.a, t.b))
+      [
+        Triangle { a: t.a, b: c, c: b },
+        Triangle { a: c, b: t.b, c: a },
+        Triangle { a: b, b: a, c: t.c },
+        Triangle { a, b, c },
+      ]
+    })
+  }
+
+  mesh
+}
+
+test "a box gives the plain answers, with triangles lost, flipped or repeated" (seed: u64) {
+  var rng = random.new(seed)
+  var mesh = fine_box(rng.below(3), edit rng)
+  planes = planes_through(mesh, edit rng)
+  if rng.below(2) == 0 { rng.shuffle(edit mesh) }
+  part = copy mesh[..rng.below(mesh.size)]
+  match rng.below(5) {
+    0 => mesh = part
+    1 => mesh.append(flipped(part))
+    2 => mesh.append(part + mesh)
+    else => {}
+  }
+
+  if rng.below(2) == 0 { rng.shuffle(edit mesh) }
+  expect_same(mesh, planes, 1 + mesh.size / (1 + rng.below(4)))
+}
+
+test "a tangle of triangles on a few corners gives the plain answers" (seed: u64) {
+  var rng = random.new(seed)
+  bits = pick([0, 1, 15, 31], edit rng)
+  corners = List.filled_by(4 + rng.below(4), _ => {
+    point(
+      signed(bits, edit rng),
+      signed(bits, edit rng),
+      signed(pick([0, bits], edit rng), edit rng),
+    )
+  })
+
+  mesh = List.filled_by(1 + rng.below(80), _ => {
+    Triangle { a: pick(corners, edit rng), b: pick(corners, edit rng), c: pick(corners, edit rng) }
+  })
+
+  expect_same(mesh, planes_through(mesh, edit rng), 1 + rng.below(40))
+}
+
+test "thousands of triangles at a time give the plain answers" {
+  set_time_limit(120s)
+  var rng = random.new(u64(each(0..4)))
+  var mesh = fine_box(5, edit rng)
+  if each(false, true) { rng.shuffle(edit mesh) }
+  top = mesh.map(t => t.a.z).max() else panic("a box has triangles")
+  deck = [plane(0, 0, 1, top), plane(0, 0, -1, -Int(top))]
+  expect_same(mesh, planes_through(mesh, edit rng) + deck, 5001)
+}
