@@ -30,6 +30,27 @@ pub data Crossing { upper: Point, lower: Point }
 
 Crossing is Ordered
 
+// Reads a triangle from a list that has nine coordinates for each.
+pub inline fn triangle_at(coordinates: [i32], number: Size) -> Triangle {
+  own = coordinates.chunk(number, 9)
+  Triangle { a: point_at(own, 0), b: point_at(own, 1), c: point_at(own, 2) }
+}
+
+pub inline fn point_at(coordinates: [i32], number: Size) -> Point {
+  own = coordinates.chunk(number, 3)
+  Point { x: own[0], y: own[1], z: own[2] }
+}
+
+// Replaces a list's contents with the triangles' coordinates.
+pub fn flatten(triangles: [Triangle], edit coordinates: List<i32>) {
+  coordinates.clear()
+  coordinates.grow_to(9 * triangles.size, 0)
+  for at, Triangle { a, b, c } in triangles {
+    edit own = coordinates.chunk(at, 9)
+    for k, coordinate in [a.x, a.y, a.z, b.x, b.y, b.z, c.x, c.y, c.z] { own[k] = coordinate }
+  }
+}
+
 // Returns the offset of the plane with this normal that passes through the point.
 pub fn Normal.level_of(self, point: Point) -> i128 {
   // Each product fits in an Int, though their sum may not.

@@ -4,6 +4,7 @@
 import ./geometry { Crossing, Normal, Plane, Triangle }
 import ./rules { is_closed, loose_starts }
 import ./section { Builder, Outline, Section }
+import ./sieve { Candidate, Sieve }
 import ./stack { Stack }
 
 // The plane at this index has a normal of (0, 0, 0), so it isn't a plane.
@@ -12,12 +13,17 @@ pub data ZeroNormal { plane: Size }
 // The sections of one mesh, as far as it has been pushed.
 pub type Slicer {
   stacks: List<Stack>,
+  // A sieve for each stack.
+  sieves: List<Sieve>,
+  // For each plane, the index of the first that has its normal. A push's outlines are in that
+  // order.
+  ranks: List<Size>,
   // These are only for the claims, and aren't stored.
   planes: ProofOnly<List<Plane>>,
   mesh: ProofOnly<List<Triangle>> = proof_only([]),
 }
-  claim every stack in @stacks { is_current(stack, @planes, @mesh) }
-  claim every index in 0..@planes.size {
+  tested claim every stack in @stacks { is_current(stack, @planes, @mesh) }
+  tested claim every index in 0..@planes.size {
     any stack in @stacks { stack.has_plane(index) }
   }
 
@@ -49,8 +55,11 @@ export fn Slicer.new(planes: [Plane]) -> Slicer fails ZeroNormal {
     parallel.get_or_insert(plane.normal, []).push((plane.offset, index))
   }
 
+  stacks = parallel.map((normal, offsets) => Stack.new(normal, offsets))
   Slicer {
-    stacks: parallel.map((normal, offsets) => Stack.new(normal, offsets)),
+    sieves: stacks.map(stack => stack.sieve()),
+    stacks,
+    ranks: planes.map(plane => (parallel.get(plane.normal) else panic("it was added"))[0].1),
     planes: proof_only(planes),
   }
 }
@@ -58,33 +67,53 @@ export fn Slicer.new(planes: [Plane]) -> Slicer fails ZeroNormal {
 // Takes any number of triangles, in any order, and returns the outlines that they close. The slicer
 // keeps neither.
 export fn Slicer.push(edit self, triangles: [Triangle]) -> List<Outline> {
-  claim @planes == old @planes and @mesh == old @mesh + triangles
+  tested claim @planes == old @planes and @mesh == old @mesh + triangles
 
-  var closed = List<Outline>()
-  for edit stack in @stacks {
-    for at, triangle in triangles {
-      invariant is_current(stack, @planes, @mesh + triangles[..at])
-
-      stack.add(triangle, edit closed)
-    }
+  var closed = List<Outline>(), coordinates = List<i32>()
+  for batch in triangles.chunks(4096) {
+    geometry.flatten(batch, edit coordinates)
+    @add(coordinates, edit closed)
   }
 
   @mesh = proof_only(@mesh + triangles)
-  closed
+  closed.sorted_by(outline => @ranks[outline.plane])
+}
+
+// The same as push, for triangles that are given as nine coordinates each. That's how a list of
+// them lies in C, and this reads it in place, where push has to copy it.
+export fn Slicer.push_coordinates(edit self, coordinates: [i32]) -> List<Outline> {
+  require coordinates.size % 9 == 0
+
+  var closed = List<Outline>()
+  @add(coordinates, edit closed)
+  closed.sorted_by(outline => @ranks[outline.plane])
+}
+
+fn Slicer.add(edit self, coordinates: [i32], edit closed: List<Outline>) {
+  var rest = coordinates, candidates = List<Candidate>()
+  while not rest.is_empty() {
+    candidates.clear()
+    count = sieve.sift(@sieves, rest, 1024, edit candidates)
+    for Candidate { sieve: number, triangle } in candidates {
+      @stacks[number].add(geometry.triangle_at(rest, triangle), @sieves[number], edit closed)
+    }
+
+    rest = rest[9 * count..]
+  }
 }
 
 // Returns a section for each plane, in the planes' order. Call it after the last push. Before that,
 // it describes the triangles so far as if they were the whole mesh, and pushing can go on.
 export fn Slicer.report(self) -> List<Section> {
-  claim every index in 0..@planes.size {
+  tested claim every index in 0..@planes.size {
     any section in result { section.plane == index }
   }
 
   // **No area for an open section,** and one for every other.
-  claim every section in result { (section.area is none) == (section.loose_ends.size > 0) }
+  tested claim every section in result { (section.area is none) == (section.loose_ends.size > 0) }
 
   // **Holes show.** The loose ends are on just the cut edges whose triangles don't pair off.
-  claim every section in result {
+  tested claim every section in result {
     section.plane < @planes.size and shows_holes(section, @planes[section.plane], @mesh)
   }
 

@@ -4,20 +4,18 @@ import random { Rng }
 import ./geometry { Plane, Point, Triangle }
 import ./hull { Slicer }
 import ./plain { PlainSlicer }
-import ./shapes { box, flipped, plane, point }
+import ./shapes { box, flipped, pick, plane, point, signed }
 
 fn expect_same(mesh: [Triangle], planes: [Plane], batch_size: Int) {
   var slicer = Slicer.new(planes), model = PlainSlicer.new(planes)
+  var flat = Slicer.new(planes), coordinates = List<i32>()
   for batch in mesh.chunks(batch_size) {
-    expect slicer.push(batch) == model.push(batch)
+    closed = model.push(batch)
+    geometry.flatten(batch, edit coordinates)
+    expect slicer.push(batch) == closed and flat.push_coordinates(coordinates) == closed
     expect slicer.report() == model.report()
   }
 }
-
-fn pick<T: Copy>(choices: [T], edit rng: Rng) -> T { choices[rng.below(choices.size)] }
-
-// Returns a number of up to this many bits, with either sign.
-fn signed(bits: Int, edit rng: Rng) -> Int { rng.below(2 << bits) - (1 << bits) }
 
 // Returns a few families of parallel planes, which pass through the mesh's corners or between them.
 fn planes_through(mesh: [Triangle], edit rng: Rng) -> List<Plane> {

@@ -1,5 +1,6 @@
 // Meshes and helpers that the tests share.
 
+import random { Rng }
 import ./geometry { Normal, Plane, Point, Triangle }
 import ./hull { Slicer }
 import ./section { Outline, Section }
@@ -9,6 +10,11 @@ pub fn point(x: Int, y: Int, z: Int) -> Point { Point { x: i32(x), y: i32(y), z:
 pub fn plane(x: Int, y: Int, z: Int, offset: Int) -> Plane {
   Plane { normal: Normal { x: i32(x), y: i32(y), z: i32(z) }, offset }
 }
+
+pub fn pick<T: Copy>(choices: [T], edit rng: Rng) -> T { choices[rng.below(choices.size)] }
+
+// Returns a number of up to this many bits, with either sign.
+pub fn signed(bits: Int, edit rng: Rng) -> Int { rng.below(2 << bits) - (1 << bits) }
 
 pub fn quad(a: Point, b: Point, c: Point, d: Point) -> List<Triangle> {
   [Triangle { a, b, c }, Triangle { a, b: c, c: d }]

@@ -4,16 +4,15 @@
 import ./geometry { Crossing, Normal, Plane, Triangle }
 import ./rules { net_starts }
 import ./section { Builder, Outline }
+import ./sieve { Sieve }
 
 pub type Stack {
   normal: Normal,
   // The planes' offsets, kept apart from the builders so that searching them stays in the cache.
   offsets: List<Int>,
   pub readonly builders: List<Builder>,
-  // How many planes were below the last triangle. The next one is usually its neighbor.
-  recent: Size = 0,
 }
-  claim @offsets.is_sorted() and @recent <= @offsets.size and @builders.size == @offsets.size
+  claim @offsets.is_sorted() and @builders.size == @offsets.size
   claim every at, builder in @builders {
     builder.plane == Plane { normal: @normal, offset: @offsets[at] }
   }
@@ -41,8 +40,10 @@ pub fn Stack.new(normal: Normal, planes: [(Int, Size)]) -> Stack {
   }
 }
 
+pub fn Stack.sieve(self) -> Sieve { Sieve.new(@normal, @offsets) }
+
 // Cuts the triangle with each plane that it touches, and appends any outlines that it closes.
-pub fn Stack.add(edit self, triangle: Triangle, edit closed: List<Outline>) {
+pub fn Stack.add(edit self, triangle: Triangle, guide: Sieve, edit closed: List<Outline>) {
   // No plane is skipped that cuts the triangle.
   claim @builders.size == old @builders.size
   claim every at, builder in @builders { has_taken(builder, (old @builders)[at], triangle) }
@@ -52,8 +53,7 @@ pub fn Stack.add(edit self, triangle: Triangle, edit closed: List<Outline>) {
   c = @normal.level_of(triangle.c)
   (lowest, highest) = (min(a, min(b, c)), max(a, max(b, c)))
 
-  @recent = count_below(@offsets, lowest, @recent)
-  for at in @recent..@offsets.size {
+  for at in count_below(@offsets, lowest, guide.guess(Int.wrap(lowest)))..@offsets.size {
     invariant every i, builder in @builders {
       if i < at {
         has_taken(builder, (old @builders)[i], triangle)
@@ -75,7 +75,8 @@ spec fn has_taken(after: Builder, before: Builder, triangle: Triangle) -> Bool {
 
 // Returns how many of the sorted offsets are less than the level. It tries `guess` first.
 fn count_below(offsets: [Int], level: i128, guess: Size) -> Size {
-  proved require guess <= offsets.size and offsets.is_sorted()
+  require guess <= offsets.size
+  proved require offsets.is_sorted()
   claim result <= offsets.size
   claim every at, offset in offsets { (offset < level) == (at < result) }
 

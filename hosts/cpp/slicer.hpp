@@ -65,7 +65,9 @@ class Slicer {
   [[nodiscard]] std::vector<Outline> push(const Triangle *triangles, size_t count) {
     auto state = take_state();
     hull_OutlineList closed;
-    check(hull_try_Slicer_push(&state->heap, &state->slicer, {triangles, count}, &closed));
+    static_assert(sizeof(Triangle) == 9 * sizeof(int32_t));
+    auto coordinates = reinterpret_cast<const int32_t *>(triangles);
+    check(hull_try_Slicer_push_coordinates(&state->heap, &state->slicer, {coordinates, 9 * count}, &closed));
 
     std::vector<Outline> outlines;
     for (size_t i = 0; i < closed.size; i++) {
