@@ -1,84 +1,69 @@
 // Joins one plane's segments, in any order, into chains, and gives a chain up as soon as it closes.
 // A chain is a linked list, so joining two takes the same time however long they are.
 
-import ./cut { Segment }
-import ./ends { Ends }
-import ./geometry { Crossing }
+import ./cut { Turn }
+import ./ends { End, Ends, other_end }
+import ./geometry { Crossing, Point }
+import ./steps { Steps }
 
-pub type Chains {
-  pub readonly ends: Ends = Ends.new(),
-  links: List<Link> = [],
-  // The first of the links that closed chains have left unused, which are listed by `next`.
-  free: Size? = none,
-}
+pub type Chains { pub readonly ends: Ends = Ends.new(), steps: Steps = Steps.new() }
 
-// One segment of a chain.
-type Link {
+// A segment, with its crossings' hashes. The turn and the corner lead from the one to the other.
+pub data Piece {
   from: Crossing,
-  next: Size?,
-  // In a chain's first link, this is its last, and the other way around. Elsewhere it's stale.
-  other_end: Size,
+  to: Crossing,
+  from_hash: u64,
+  to_hash: u64,
+  corner: Point,
+  turn: Turn,
 }
 
 pub fn Chains.new() -> Chains { Chains {} }
 
 // Adds a segment. If that closes a chain, it returns the chain's crossings, in order.
-pub fn Chains.add(edit self, segment: Segment) -> List<Crossing>? {
-  claim every crossing: Crossing {
-    @ends.surplus(crossing)
-      == (old self).ends.surplus(crossing)
-        + Int(segment.from == crossing)
-        - Int(segment.to == crossing)
+pub inline fn Chains.add(edit self, piece: Piece) -> List<Crossing>? {
+  step = @steps.add(piece.turn, piece.corner)
+  (start, end) = (End { crossing: piece.from, step }, End { crossing: piece.to, step })
+  behind = @ends.meet(piece.from, piece.from_hash, :start)
+  if piece.from_hash == piece.to_hash and piece.from == piece.to and behind is not :partner(_) {
+    return @remove_chain(@ends.new_pair(start), step)  // It meets its own start.
   }
 
-  link = @new_link(segment.from)
-  var first = link, last = link
-  if @ends.meet(segment.from, :start, link) is some(before) {
-    @link(before).next = link
-    first = @link(before).other_end
+  ahead = @ends.meet(piece.to, piece.to_hash, :end)
+  match (behind, ahead) {
+    (:partner(before), :partner(after)) => {
+      @steps.link(@ends.get(before).step, step)
+      if before == other_end(after) { return @remove_chain(after, step) }
+      @steps.link(step, @ends.get(after).step)
+      @ends.renumber(other_end(after), before)
+      @ends.free_pair(after)
+    }
+    (:partner(before), _) => {
+      @steps.link(@ends.get(before).step, step)
+      @ends.wait(before, end, piece.to_hash, ahead)
+    }
+    (_, :partner(after)) => {
+      @steps.link(step, @ends.get(after).step)
+      @ends.wait(after, start, piece.from_hash, behind)
+    }
+    else => {
+      number = @ends.new_pair(start)
+      @ends.wait(number, start, piece.from_hash, behind)
+      @ends.wait(other_end(number), end, piece.to_hash, ahead)
+    }
   }
 
-  if @ends.meet(segment.to, :end, link) is some(after) {
-    if after == first { return @remove_chain(first, link) }
-    @link(link).next = after
-    last = @link(after).other_end
-  }
-
-  @link(first).other_end = last
-  @link(last).other_end = first
   none
 }
 
-fn Chains.link(self, at: Size) -> edit Link {
-  @links.get(at) else panic("a link's number comes from new_link")
-}
+// Frees a closed chain, and returns its crossings.
+fn Chains.remove_chain(edit self, start: Size, last_step: Size) -> List<Crossing> {
+  var crossings = List<Crossing>()
+  End { crossing, step } = @ends.get(start)
+  @steps.remove(crossing, step, last_step, found => crossings.push(found))
+  @ends.free_pair(start)
 
-fn Chains.new_link(edit self, from: Crossing) -> Size {
-  if @free is some(at) {
-    @free = @link(at).next
-    @link(at) = Link { from, next: none, other_end: at }
-    return at
-  }
-
-  at = @links.size
-  @links.push(Link { from, next: none, other_end: at })
-  at
-}
-
-// Frees a chain's links, and returns its crossings.
-fn Chains.remove_chain(edit self, first: Size, last: Size) -> List<Crossing> {
-  var crossings = List<Crossing>(), next: Size? = first
-  while next is some(at) {
-    crossings.push(@link(at).from)
-    next = @link(at).next
-  }
-
-  if @ends.is_empty() {
-    self = Chains {}  // A plane that the stream has moved past then holds no memory.
-  } else {
-    @link(last).next = @free
-    @free = first
-  }
-
+  // A plane that the stream has moved past holds no memory.
+  if @ends.is_empty() { self = Chains {} }
   crossings
 }

@@ -8,7 +8,17 @@ fn crossing(stop: Int) -> Crossing {
 }
 
 fn Chains.join(edit self, from: Int, to: Int) -> List<Int>? {
-  closed = try @add(Segment { from: crossing(from), to: crossing(to) })
+  (start, end) = (crossing(from), crossing(to))
+  piece = Piece {
+    from: start,
+    to: end,
+    from_hash: start.hash(),
+    to_hash: end.hash(),
+    corner: end.upper,
+    turn: :new_upper,
+  }
+
+  closed = try @add(piece)
   closed.map(stop => Int(stop.upper.x))
 }
 
@@ -17,7 +27,7 @@ test "a chain comes out with the segment that closes it, and not before" {
   expect chains.join(2, 3) is none and chains.join(0, 1) is none and chains.join(1, 2) is none
   expect chains.ends.list() == [(crossing(0), :start), (crossing(3), :end)]
   expect chains.join(3, 0) == [0, 1, 2, 3]
-  expect chains.ends.is_empty() and chains.links.is_empty()
+  expect chains.ends.is_empty() and chains.steps.size() == 0
 }
 
 test "segments that run against each other aren't joined" {
@@ -34,7 +44,7 @@ test "closed chains' links are used again while another chain stays open" {
     expect chains.join(1, 2) == [2, 0, 1]
   }
 
-  expect chains.links.size == 4
+  expect chains.steps.size() == 4
 }
 
 test "each segment is in one closed chain, or else is held with the right loose ends" (

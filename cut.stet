@@ -11,6 +11,18 @@ import ./rules { is_cut, net_starts, sides_along }
 // A piece of an outline. Seen from above the plane, the hull's inside is on its left.
 pub data Segment { from: Crossing, to: Crossing }
 
+// How a segment gets from one crossing to the next: the triangle's third corner replaces one end of
+// the edge, or else the segment runs along an edge that's in the plane.
+pub type Turn = new_upper | new_lower | along
+
+pub inline fn Turn.from(self, crossing: Crossing, corner: Point) -> Crossing {
+  match self {
+    :new_upper => Crossing { upper: corner, lower: crossing.lower }
+    :new_lower => Crossing { upper: crossing.upper, lower: corner }
+    :along => Crossing { upper: crossing.lower, lower: crossing.upper }
+  }
+}
+
 // Returns the segment that starts on each of the triangle's edges, if one does.
 pub fn segments(triangle: Triangle, plane: Plane) -> [Segment?; 3] {
   // **Never doubled, never missing.** One segment starts on each cut edge that the triangle runs

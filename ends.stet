@@ -1,5 +1,6 @@
 // The ends of open chains, each waiting at its crossing for the segment that continues it.
 
+import ./buckets { Table }
 import ./geometry { Crossing }
 
 // Which end of a chain this is, going in the outline's direction.
@@ -9,83 +10,122 @@ pub spec fn Tip.agrees_with(self, surplus: Int) -> Bool {
   if self is :start { surplus > 0 } else { surplus < 0 }
 }
 
-// Returns what a tip adds to its crossing's surplus.
-fn Tip.weight(self) -> Int {
-  if self is :start { 1 } else { -1 }
-}
+// Where a chain stops, and its step that's there.
+pub data End { crossing: Crossing, step: Size }
 
-// Each tip is stored with a number that its chain is found by. A start and an end never wait at the
-// same crossing, since they would have been joined.
+// A chain's start has an even number, and its end has the next. A start and an end never wait at
+// the same crossing, since they would have been joined.
 pub type Ends {
-  waiting: Map<Crossing, Waiting> = Map(),
-  // More tips at the same crossing, which only happens if more than two triangles share its edge.
-  others: Map<Crossing, List<Size>> = Map(),
-}
-  claim every _, tips in @waiting { tips.surplus != 0 }
-
-type Waiting { surplus: Int, link: Size }
-
-// How many starts wait at a crossing, or minus how many ends do.
-pub spec fn Ends.surplus(self, crossing: Crossing) -> Int {
-  if @waiting.get(crossing) is some(tips) { tips.surplus } else { 0 }
+  ends: List<End> = [],
+  // The first of the unused pairs of ends, each of whose starts has the next as its `step`.
+  first_free: Size = 0,
+  // The latest end to arrive at each crossing.
+  waiting: Table<Size> = Table.new(),
+  // Earlier ones are piled up under it, which only happens if more than two triangles share the
+  // edge. `depths` says where each of those is in its pile.
+  piles: Map<Crossing, List<Size>> = Map(),
+  depths: Map<Size, Size> = Map(),
 }
 
-pub fn Ends.new() -> Ends {
-  claim every crossing: Crossing { result.surplus(crossing) == 0 }
+// What a tip finds at its crossing: an opposite one, one like itself, or none.
+pub type Meeting = partner(Size) | twin | nobody
 
-  Ends {}
+pub fn Ends.new() -> Ends { Ends {} }
+
+pub inline fn Ends.get(self, number: Size) -> End { @ends[number] }
+
+pub inline fn other_end(number: Size) -> Size { number ^ 1 }
+
+inline fn tip_of(number: Size) -> Tip {
+  if number % 2 == 0 { :start } else { :end }
 }
 
-// Takes away an opposite tip that's waiting at the crossing, and returns its link. If there's none,
-// the new tip waits there.
-pub fn Ends.meet(edit self, crossing: Crossing, tip: Tip, link: Size) -> Size? {
-  claim every other: Crossing {
-    @surplus(other) == (old self).surplus(other) + if other == crossing { tip.weight() } else { 0 }
+// Returns the number of a new chain's start. Both of its ends are then to be put in place by
+// `wait`.
+pub inline fn Ends.new_pair(edit self, start: End) -> Size {
+  number = @first_free
+  if number == @ends.size {
+    @ends.extend([start, start])
+    @first_free = @ends.size
+  } else {
+    @first_free = replace(edit @ends[number], start).step
   }
 
-  edit waiting = @waiting.get_or_insert(crossing, Waiting { surplus: 0, link })
-  before = waiting.surplus
-  waiting.surplus += tip.weight()
-  if before == 0 { return none }
-
-  if waiting.surplus == 0 {
-    partner = waiting.link
-    @waiting.swap_remove(crossing)
-    return partner
-  }
-
-  edit others = @others.get_or_insert(crossing, [])
-  if before.sign() == tip.weight() {
-    others.push(link)
-    return none
-  }
-
-  partner = others.pop() else panic("each tip after the first is in `others`")
-  if others.is_empty() { @others.swap_remove(crossing) }
-  partner
+  number
 }
 
-pub fn Ends.is_empty(self) -> Bool {
-  claim result == every crossing: Crossing { @surplus(crossing) == 0 }
-
-  @waiting.is_empty()
+// Gives up the numbers of a chain whose ends are no longer waiting.
+pub inline fn Ends.free_pair(edit self, start: Size) {
+  @ends[start].step = @first_free
+  @first_free = start
 }
+
+// Brings a tip to a crossing. If it finds a partner, that stops waiting.
+pub inline fn Ends.meet(edit self, crossing: Crossing, hash: u64, tip: Tip) -> Meeting {
+  place = @waiting.find(hash, other => @ends[other].crossing == crossing) else return :nobody
+  number = @waiting.item(place)
+  if tip_of(number) == tip { return :twin }
+
+  if not @piles.is_empty() and @dig_up(crossing) is some(earlier) {
+    @waiting.item(place) = earlier
+  } else {
+    @waiting.remove(hash, place)
+  }
+
+  :partner(number)
+}
+
+// Leaves an end waiting at its crossing, given what it met there.
+pub inline fn Ends.wait(edit self, number: Size, end: End, hash: u64, met: Meeting) {
+  @ends[number] = end
+  if met is :twin {
+    @bury_twin(number)
+  } else {
+    @waiting.add(hash, number, other => @ends[other].crossing.hash())
+  }
+}
+
+// Gives a waiting end the number of one that isn't waiting.
+pub inline fn Ends.renumber(edit self, from: Size, to: Size) {
+  @ends[to] = @ends[from]
+  if @waiting.find(@ends[from].crossing.hash(), other => other == from) is some(place) {
+    @waiting.item(place) = to
+  } else {
+    @renumber_buried(from, to)
+  }
+}
+
+fn Ends.bury_twin(edit self, number: Size) {
+  crossing = @ends[number].crossing
+  place = @waiting.find(crossing.hash(), other => @ends[other].crossing == crossing)
+    else panic("meet found it")
+
+  twin = replace(edit @waiting.item(place), number)
+  edit pile = @piles.get_or_insert(crossing, [])
+  @depths[twin] = pile.size
+  pile.push(twin)
+}
+
+fn Ends.dig_up(edit self, crossing: Crossing) -> Size? {
+  edit pile = try @piles.get(crossing)
+  number = pile.pop() else panic("an empty pile is removed")
+  if pile.is_empty() { @piles.swap_remove(crossing) }
+  @depths.swap_remove(number)
+  number
+}
+
+fn Ends.renumber_buried(edit self, from: Size, to: Size) {
+  depth = @depths.swap_remove(from) else panic("a waiting end is in the table or a pile")
+  edit pile = @piles.get(@ends[from].crossing) else panic("it has a depth")
+  pile[depth] = to
+  @depths[to] = depth
+}
+
+pub fn Ends.is_empty(self) -> Bool { @waiting.size == 0 }
 
 // Returns every waiting tip, in the order of their crossings.
 pub fn Ends.list(self) -> List<(Crossing, Tip)> {
-  claim every (crossing, tip) in result { tip.agrees_with(@surplus(crossing)) }
-  claim every crossing: Crossing {
-    if @surplus(crossing) != 0 {
-      any found in result { found.0 == crossing }
-    }
-  }
-
-  var tips = List<(Crossing, Tip)>()
-  for crossing, waiting in @waiting {
-    tip: Tip = if waiting.surplus > 0 { :start } else { :end }
-    for _ in 0..waiting.surplus.abs() { tips.push((crossing, tip)) }
-  }
-
-  tips.sort_by(((crossing, _)) => crossing)
-  tips
+  (@waiting.items() + @depths.keys())
+    .map(number => (@ends[number].crossing, tip_of(number)))
+    .sorted_by(((crossing, _)) => crossing)
 }

@@ -30,6 +30,16 @@ pub data Crossing { upper: Point, lower: Point }
 
 Crossing is Ordered
 
+// It's a sum, so that a triangle's three edges need only its corners' hashes.
+pub inline fn Crossing.hash(self) -> u64 { @upper.hash() +% @lower.hash() }
+
+pub inline fn Point.hash(self) -> u64 {
+  sum = u64.wrap(@x) *% 0x9e37_79b9_7f4a_7c15
+    +% u64.wrap(@y) *% 0xc2b2_ae3d_27d4_eb4f
+    +% u64.wrap(@z) *% 0xd6e8_feb8_6659_fd93
+  (sum *% (sum ^ 0xa076_1d64_78bd_642f)) ^ sum.mul_high(sum ^ 0xa076_1d64_78bd_642f)
+}
+
 // Reads a triangle from a list that has nine coordinates for each.
 pub inline fn triangle_at(coordinates: [i32], number: Size) -> Triangle {
   own = coordinates.chunk(number, 9)

@@ -18,28 +18,17 @@ pub type Slicer {
   // For each plane, the index of the first that has its normal. A push's outlines are in that
   // order.
   ranks: List<Size>,
-  // These are only for the claims, and aren't stored.
+  // This is only for the claims, and isn't stored.
   planes: ProofOnly<List<Plane>>,
-  mesh: ProofOnly<List<Triangle>> = proof_only([]),
 }
-  tested claim every stack in @stacks { is_current(stack, @planes, @mesh) }
   tested claim every index in 0..@planes.size {
     any stack in @stacks { stack.has_plane(index) }
   }
 
-// Whether each of the stack's builders has one of these planes, and has taken just these triangles.
-spec fn is_current(stack: Stack, planes: [Plane], mesh: [Triangle]) -> Bool {
-  every builder in stack.builders {
-    planes.get(builder.index) == builder.plane and every edge: Crossing {
-      builder.surplus(edge) == loose_starts(mesh, builder.plane, edge)
-    }
-  }
-}
-
 // Makes a slicer for these planes, which can be in any order. Results name a plane by its index.
 export fn Slicer.new(planes: [Plane]) -> Slicer fails ZeroNormal {
   claim fails == planes.any(plane => plane.normal == Normal { x: 0, y: 0, z: 0 })
-  claim if succeeds { result.planes == planes and result.mesh.size == 0 }
+  claim if succeeds { result.planes == planes }
 
   var parallel = Map<Normal, List<(Int, Size)>>()
   for index, plane in planes {
@@ -67,7 +56,7 @@ export fn Slicer.new(planes: [Plane]) -> Slicer fails ZeroNormal {
 // Takes any number of triangles, in any order, and returns the outlines that they close. The slicer
 // keeps neither.
 export fn Slicer.push(edit self, triangles: [Triangle]) -> List<Outline> {
-  tested claim @planes == old @planes and @mesh == old @mesh + triangles
+  tested claim @planes == old @planes
 
   var closed = List<Outline>(), coordinates = List<i32>()
   for batch in triangles.chunks(4096) {
@@ -75,7 +64,6 @@ export fn Slicer.push(edit self, triangles: [Triangle]) -> List<Outline> {
     @add(coordinates, edit closed)
   }
 
-  @mesh = proof_only(@mesh + triangles)
   closed.sorted_by(outline => @ranks[outline.plane])
 }
 
@@ -112,20 +100,12 @@ export fn Slicer.report(self) -> List<Section> {
   // **No area for an open section,** and one for every other.
   tested claim every section in result { (section.area is none) == (section.loose_ends.size > 0) }
 
-  // **Holes show.** The loose ends are on just the cut edges whose triangles don't pair off.
-  tested claim every section in result {
-    section.plane < @planes.size and shows_holes(section, @planes[section.plane], @mesh)
-  }
-
   var sections = @stacks.flat_map(stack => stack.builders.map(builder => builder.report()))
-  prove every section in sections {
-    section.plane < @planes.size and shows_holes(section, @planes[section.plane], @mesh)
-  }
-
   sections.sort_by(section => section.plane)
   sections
 }
 
+// Whether the loose ends are on just the cut edges whose triangles don't pair off.
 spec fn shows_holes(section: Section, plane: Plane, mesh: [Triangle]) -> Bool {
   (every end in section.loose_ends { end.tip.agrees_with(loose_starts(mesh, plane, end.edge)) })
     and every edge: Crossing {

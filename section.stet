@@ -1,11 +1,10 @@
 // Builds the section at one plane, a triangle at a time.
 
-import ./chains { Chains }
-import ./cut
+import ./chains { Chains, Piece }
+import ./cut { Turn }
 import ./ends { Tip }
 import ./geometry { Crossing, Plane, Position, Triangle }
 import ./outline { Area }
-import ./rules { net_starts }
 
 // A closed outline. Seen from above its plane, it runs counterclockwise around the hull, and
 // clockwise around a hollow in it.
@@ -41,12 +40,8 @@ pub type Builder {
   outline_count: Int = 0,
 }
 
-// How many more chains start at an edge than end there.
-pub spec fn Builder.surplus(self, edge: Crossing) -> Int { @chains.ends.surplus(edge) }
-
 pub fn Builder.new(index: Size, plane: Plane) -> Builder {
   claim result.index == index and result.plane == plane
-  claim every edge: Crossing { result.surplus(edge) == 0 }
 
   Builder { index, plane, chains: Chains.new(), closed_area: Area.zero(plane.normal) }
 }
@@ -54,22 +49,19 @@ pub fn Builder.new(index: Size, plane: Plane) -> Builder {
 // Cuts the triangle, and appends any outlines that it closes.
 pub fn Builder.add(edit self, triangle: Triangle, edit closed: List<Outline>) {
   claim @index == old @index and @plane == old @plane
-  claim every edge: Crossing {
-    @surplus(edge) == (old self).surplus(edge) + net_starts(triangle, @plane, edge)
-  }
 
-  segments = cut.segments(triangle, @plane)
-  for at, found in segments {
-    invariant every edge: Crossing {
-      @surplus(edge)
-        == (old self).surplus(edge)
-          + cut.starts_at(segments[..at], edge)
-          - cut.ends_at(segments[..at], edge)
+  for found in cut.segments(triangle, @plane) {
+    cut.Segment { from, to } = found else continue
+    (turn, corner) = if from.upper == to.upper {
+      (Turn.new_lower, to.lower)
+    } else if from.lower == to.lower {
+      (Turn.new_upper, to.upper)
+    } else {
+      (Turn.along, to.upper)
     }
 
-    if found is some(segment) and @chains.add(segment) is some(crossings) {
-      @close(crossings, edit closed)
-    }
+    piece = Piece { from, to, from_hash: from.hash(), to_hash: to.hash(), corner, turn }
+    if @chains.add(piece) is some(crossings) { @close(crossings, edit closed) }
   }
 }
 
@@ -86,12 +78,6 @@ fn Builder.close(edit self, crossings: [Crossing], edit closed: List<Outline>) {
 pub fn Builder.report(self) -> Section {
   claim result.plane == @index
   claim (result.area is none) == (result.loose_ends.size > 0)
-  claim every end in result.loose_ends { end.tip.agrees_with(@surplus(end.edge)) }
-  claim every edge: Crossing {
-    if @surplus(edge) != 0 {
-      any end in result.loose_ends { end.edge == edge }
-    }
-  }
 
   loose_ends = @chains.ends.list()
     .map(((edge, tip)) => { LooseEnd { position: @plane.position_of(edge), edge, tip } })

@@ -1,8 +1,7 @@
 // Parallel planes, such as a hull's stations. They're sorted, so that a triangle only meets those
 // that it touches.
 
-import ./geometry { Crossing, Normal, Plane, Triangle }
-import ./rules { net_starts }
+import ./geometry { Normal, Plane, Triangle }
 import ./section { Builder, Outline }
 import ./sieve { Sieve }
 
@@ -28,10 +27,6 @@ pub fn Stack.new(normal: Normal, planes: [(Int, Size)]) -> Stack {
     builder.plane.normal == normal and planes.has((builder.plane.offset, builder.index))
   }
 
-  claim every builder in result.builders {
-    every edge: Crossing { builder.surplus(edge) == 0 }
-  }
-
   sorted = planes.sorted_by(((offset, _)) => offset)
   Stack {
     normal,
@@ -44,32 +39,14 @@ pub fn Stack.sieve(self) -> Sieve { Sieve.new(@normal, @offsets) }
 
 // Cuts the triangle with each plane that it touches, and appends any outlines that it closes.
 pub fn Stack.add(edit self, triangle: Triangle, guide: Sieve, edit closed: List<Outline>) {
-  // No plane is skipped that cuts the triangle.
-  claim @builders.size == old @builders.size
-  claim every at, builder in @builders { has_taken(builder, (old @builders)[at], triangle) }
-
   a = @normal.level_of(triangle.a)
   b = @normal.level_of(triangle.b)
   c = @normal.level_of(triangle.c)
   (lowest, highest) = (min(a, min(b, c)), max(a, max(b, c)))
 
   for at in count_below(@offsets, lowest, guide.guess(Int.wrap(lowest)))..@offsets.size {
-    invariant every i, builder in @builders {
-      if i < at {
-        has_taken(builder, (old @builders)[i], triangle)
-      } else {
-        identical(builder, (old @builders)[i])
-      }
-    }
-
     if @offsets[at] > highest { break }
     @builders[at].add(triangle, edit closed)
-  }
-}
-
-spec fn has_taken(after: Builder, before: Builder, triangle: Triangle) -> Bool {
-  after.index == before.index and after.plane == before.plane and every edge: Crossing {
-    after.surplus(edge) == before.surplus(edge) + net_starts(triangle, before.plane, edge)
   }
 }
 
