@@ -48,7 +48,7 @@ pub inline fn Table.item(self, place: Place) -> edit T { @buckets[place.bucket].
 
 // Adds an item, without looking for an equal one.
 pub inline fn Table.add(edit self, hash: u64, item: T, hash_of: fn(T) -> u64) {
-  if @size >= 5 * @buckets.size { @grow(item, hash_of) }
+  if @size >= 4 * @buckets.size { @grow(item, hash_of) }
   @insert(hash, item)
   @size += 1
 }
@@ -69,16 +69,15 @@ pub fn Table.items(self) -> List<T> {
   items
 }
 
-// Starts to fetch a hash's bucket, which may end in the cache line where the next one begins.
-pub inline fn Table.prefetch(self, hash: u64) {
-  @buckets.prefetch(@home(hash))
-  @buckets.prefetch(@home(hash) + 1)
-}
+pub inline fn Table.prefetch(self, hash: u64) { @buckets.prefetch(@home(hash)) }
 
 // Returns the item that most likely has this hash, without comparing any.
 pub inline fn Table.guess(self, hash: u64) -> T? {
   bucket = try @buckets.get(@home(hash))
-  try bucket.items.get(matching(bucket.tags, hash).trailing_zeros() / 8)
+  matches = matching(bucket.tags, hash)
+  if matches != 0 { return bucket.items[matches.trailing_zeros() / 8] }
+  if bucket.tags >= one_overflow { @buckets.prefetch(@home(hash) + 1) }
+  none
 }
 
 inline fn Table.insert(edit self, hash: u64, item: T) {

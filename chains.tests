@@ -14,7 +14,6 @@ fn Chains.join(edit self, from: Int, to: Int) -> List<Int>? {
     to: end,
     from_hash: start.hash(),
     to_hash: end.hash(),
-    corner: end.upper,
     turn: :new_upper,
   }
 

@@ -97,7 +97,7 @@ fn descends(from: Corner, to: Corner) -> Bool {
 }
 
 // Returns whether the triangle's outside faces the way that the normal points.
-fn faces_up(triangle: Triangle, normal: Normal) -> Bool {
+pub fn faces_up(triangle: Triangle, normal: Normal) -> Bool {
   Triangle { a, b, c } = triangle
   (ux, uy, uz) = (i128(b.x) - a.x, i128(b.y) - a.y, i128(b.z) - a.z)
   (vx, vy, vz) = (i128(c.x) - a.x, i128(c.y) - a.y, i128(c.z) - a.z)

@@ -1,5 +1,6 @@
 // The ends of open chains, each waiting at its crossing for the segment that continues it.
 
+import hint
 import ./buckets { Table }
 import ./geometry { Crossing }
 
@@ -76,8 +77,16 @@ pub inline fn Ends.meet(edit self, crossing: Crossing, hash: u64, tip: Tip) -> M
 }
 
 // Leaves an end waiting at its crossing, given what it met there.
-pub inline fn Ends.wait(edit self, number: Size, end: End, hash: u64, met: Meeting) {
-  @ends[number] = end
+pub inline fn Ends.wait(
+  edit self,
+  number: Size,
+  crossing: Crossing,
+  step: Size,
+  hash: u64,
+  met: Meeting,
+) {
+  @ends[number].crossing = crossing
+  @ends[number].step = step
   if met is :twin {
     @bury_twin(number)
   } else {
@@ -96,6 +105,7 @@ pub inline fn Ends.renumber(edit self, from: Size, to: Size) {
 }
 
 fn Ends.bury_twin(edit self, number: Size) {
+  hint.no_inline()
   crossing = @ends[number].crossing
   place = @waiting.find(crossing.hash(), other => @ends[other].crossing == crossing)
     else panic("meet found it")
@@ -107,6 +117,7 @@ fn Ends.bury_twin(edit self, number: Size) {
 }
 
 fn Ends.dig_up(edit self, crossing: Crossing) -> Size? {
+  hint.no_inline()
   edit pile = try @piles.get(crossing)
   number = pile.pop() else panic("an empty pile is removed")
   if pile.is_empty() { @piles.swap_remove(crossing) }
@@ -115,6 +126,7 @@ fn Ends.dig_up(edit self, crossing: Crossing) -> Size? {
 }
 
 fn Ends.renumber_buried(edit self, from: Size, to: Size) {
+  hint.no_inline()
   depth = @depths.swap_remove(from) else panic("a waiting end is in the table or a pile")
   edit pile = @piles.get(@ends[from].crossing) else panic("it has a depth")
   pile[depth] = to
@@ -129,3 +141,18 @@ pub fn Ends.list(self) -> List<(Crossing, Tip)> {
     .map(number => (@ends[number].crossing, tip_of(number)))
     .sorted_by(((crossing, _)) => crossing)
 }
+
+// Returns whether so few are waiting that they're likely to be in the cache.
+pub inline fn Ends.are_few(self) -> Bool { @waiting.size < 32 }
+
+// Returns the end that most likely waits at a crossing with this hash.
+pub inline fn Ends.guess(self, hash: u64) -> Size? { @waiting.guess(hash) }
+
+pub inline fn Ends.prefetch_bucket(self, hash: u64) { @waiting.prefetch(hash) }
+
+pub inline fn Ends.prefetch_pair(self, number: Size) {
+  @ends.prefetch(number & ~1)
+  @ends.prefetch(number | 1)
+}
+
+pub inline fn Ends.prefetch_free(self) { @prefetch_pair(@first_free) }

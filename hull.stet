@@ -1,9 +1,11 @@
 // Slices a stream of hull triangles at chosen planes, and stitches the pieces into closed outlines
 // without keeping the mesh.
 
+import hint
+import ./chains { Piece }
 import ./geometry { Crossing, Normal, Plane, Triangle }
 import ./rules { is_closed, loose_starts }
-import ./section { Builder, Outline, Section }
+import ./section { Builder, Cut, Outline, Section }
 import ./sieve { Candidate, Sieve }
 import ./stack { Stack }
 
@@ -12,18 +14,21 @@ pub data ZeroNormal { plane: Size }
 
 // The sections of one mesh, as far as it has been pushed.
 pub type Slicer {
+  // A builder for each plane, in the caller's order.
+  builders: List<Builder>,
+  // A stack and a sieve for each normal.
   stacks: List<Stack>,
-  // A sieve for each stack.
   sieves: List<Sieve>,
-  // For each plane, the index of the first that has its normal. A push's outlines are in that
-  // order.
+  // For each plane, the first that has its normal. A push's outlines are sorted by that.
   ranks: List<Size>,
+  // These are empty between calls, and kept so that a push needn't allocate.
+  candidates: List<Candidate> = [],
+  cuts: List<Cut> = [],
+  pieces: List<(Size, Piece)> = [],
   // This is only for the claims, and isn't stored.
   planes: ProofOnly<List<Plane>>,
 }
-  tested claim every index in 0..@planes.size {
-    any stack in @stacks { stack.has_plane(index) }
-  }
+  claim @builders.size == @planes.size
 
 // Makes a slicer for these planes, which can be in any order. Results name a plane by its index.
 export fn Slicer.new(planes: [Plane]) -> Slicer fails ZeroNormal {
@@ -32,20 +37,13 @@ export fn Slicer.new(planes: [Plane]) -> Slicer fails ZeroNormal {
 
   var parallel = Map<Normal, List<(Int, Size)>>()
   for index, plane in planes {
-    invariant every normal, offsets in parallel {
-      every (offset, at) in offsets { planes.get(at) == Plane { normal, offset } }
-    }
-
-    invariant every at in 0..index {
-      parallel.get(planes[at].normal) is some(offsets) and offsets.has((planes[at].offset, at))
-    }
-
     if plane.normal == Normal { x: 0, y: 0, z: 0 } { fail ZeroNormal { plane: index } }
     parallel.get_or_insert(plane.normal, []).push((plane.offset, index))
   }
 
   stacks = parallel.map((normal, offsets) => Stack.new(normal, offsets))
   Slicer {
+    builders: planes.map(plane => Builder.new(plane)),
     sieves: stacks.map(stack => stack.sieve()),
     stacks,
     ranks: planes.map(plane => (parallel.get(plane.normal) else panic("it was added"))[0].1),
@@ -77,17 +75,46 @@ export fn Slicer.push_coordinates(edit self, coordinates: [i32]) -> List<Outline
   closed.sorted_by(outline => @ranks[outline.plane])
 }
 
+// The work goes in stages of about this many cuts, so that their waits for memory can overlap.
+const stage_size = 128
+
 fn Slicer.add(edit self, coordinates: [i32], edit closed: List<Outline>) {
-  var rest = coordinates, candidates = List<Candidate>()
+  var rest = coordinates
   while not rest.is_empty() {
-    candidates.clear()
-    count = sieve.sift(@sieves, rest, 1024, edit candidates)
-    for Candidate { sieve: number, triangle } in candidates {
-      @stacks[number].add(geometry.triangle_at(rest, triangle), @sieves[number], edit closed)
+    count = sieve.sift(@sieves, rest, stage_size, edit @candidates)
+    var done: Size = 0
+    while done < @candidates.size {
+      done += find_cuts(@candidates[done..], @stacks, @sieves, rest, edit @cuts)
+      section.pieces_of(@cuts, rest, edit @pieces)
+      section.add_pieces(edit @builders, @pieces, edit closed)
+      @pieces.clear()
+      @cuts.clear()
     }
 
+    @candidates.clear()
     rest = rest[9 * count..]
   }
+}
+
+// Finds exactly which planes cut the candidates, until there's a stage of work. Returns how many
+// candidates it went through.
+fn find_cuts(
+  candidates: [Candidate],
+  stacks: [Stack],
+  sieves: [Sieve],
+  coordinates: [i32],
+  edit cuts: List<Cut>,
+) -> Size {
+  hint.no_inline()
+  for done, Candidate { sieve: number, triangle: at } in candidates {
+    if cuts.size >= stage_size { return done }
+
+    stacks[number].each_touched(coordinates.chunk(at, 9), sieves[number], (plane, pattern) => {
+      cuts.push(Cut { plane, triangle: at, pattern })
+    })
+  }
+
+  candidates.size
 }
 
 // Returns a section for each plane, in the planes' order. Call it after the last push. Before that,
@@ -100,9 +127,7 @@ export fn Slicer.report(self) -> List<Section> {
   // **No area for an open section,** and one for every other.
   tested claim every section in result { (section.area is none) == (section.loose_ends.size > 0) }
 
-  var sections = @stacks.flat_map(stack => stack.builders.map(builder => builder.report()))
-  sections.sort_by(section => section.plane)
-  sections
+  List.filled_by(@builders.size, index => @builders[index].report(index))
 }
 
 // Whether the loose ends are on just the cut edges whose triangles don't pair off.

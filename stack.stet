@@ -1,68 +1,104 @@
 // Parallel planes, such as a hull's stations. They're sorted, so that a triangle only meets those
 // that it touches.
 
-import ./geometry { Normal, Plane, Triangle }
-import ./section { Builder, Outline }
+import hint
+import ./cut
+import ./geometry { Normal }
+import ./routes { Pattern }
 import ./sieve { Sieve }
 
 pub type Stack {
   normal: Normal,
-  // The planes' offsets, kept apart from the builders so that searching them stays in the cache.
+  // Whether every point's level along the normal fits in an Int.
+  has_narrow_levels: Bool,
   offsets: List<Int>,
-  pub readonly builders: List<Builder>,
+  // The planes' indexes in the caller's list.
+  indexes: List<Size>,
 }
-  claim @offsets.is_sorted() and @builders.size == @offsets.size
-  claim every at, builder in @builders {
-    builder.plane == Plane { normal: @normal, offset: @offsets[at] }
-  }
-
-pub spec fn Stack.has_plane(self, index: Int) -> Bool {
-  any builder in @builders { builder.index == index }
-}
+  claim @offsets.is_sorted() and @indexes.size == @offsets.size
 
 // Each offset comes with its plane's index in the caller's list.
 pub fn Stack.new(normal: Normal, planes: [(Int, Size)]) -> Stack {
-  claim every (_, index) in planes { result.has_plane(index) }
-  claim every builder in result.builders {
-    builder.plane.normal == normal and planes.has((builder.plane.offset, builder.index))
-  }
-
   sorted = planes.sorted_by(((offset, _)) => offset)
   Stack {
     normal,
+    has_narrow_levels: Int(normal.x).abs() + Int(normal.y).abs() + Int(normal.z).abs() < 1 << 32,
     offsets: sorted.map(((offset, _)) => offset),
-    builders: sorted.map(((offset, index)) => Builder.new(index, Plane { normal, offset })),
+    indexes: sorted.map(((_, index)) => index),
   }
 }
 
 pub fn Stack.sieve(self) -> Sieve { Sieve.new(@normal, @offsets) }
 
-// Cuts the triangle with each plane that it touches, and appends any outlines that it closes.
-pub fn Stack.add(edit self, triangle: Triangle, guide: Sieve, edit closed: List<Outline>) {
-  a = @normal.level_of(triangle.a)
-  b = @normal.level_of(triangle.b)
-  c = @normal.level_of(triangle.c)
-  (lowest, highest) = (min(a, min(b, c)), max(a, max(b, c)))
+// Visits the index of each plane that the triangle touches, from the lowest, with the sides of it
+// that the corners are on. The stack's sieve only speeds up the search.
+pub inline fn Stack.each_touched(self, corners: [i32], guide: Sieve, visit: fn(Size, Pattern)) {
+  if not @has_narrow_levels {
+    hint.cold_path()
+    for (plane, pattern) in @touched_wide(corners) { visit(plane, pattern) }
+    return
+  }
 
-  for at in count_below(@offsets, lowest, guide.guess(Int.wrap(lowest)))..@offsets.size {
-    if @offsets[at] > highest { break }
-    @builders[at].add(triangle, edit closed)
+  (a, b, c) = (@level_of(corners, 0), @level_of(corners, 1), @level_of(corners, 2))
+  (lowest, highest) = (min(a, min(b, c)), max(a, max(b, c)))
+  for at in count_below(@offsets, lowest, guide.guess(lowest))..@offsets.size {
+    offset = @offsets[at]
+    if offset > highest { break }
+    visit(@indexes[at], @pattern(corners, side(a, offset), side(b, offset), side(c, offset)))
   }
 }
 
-// Returns how many of the sorted offsets are less than the level. It tries `guess` first.
-fn count_below(offsets: [Int], level: i128, guess: Size) -> Size {
+// The same for a normal that's so long that a level may not fit in an Int.
+fn Stack.touched_wide(self, corners: [i32]) -> List<(Size, Pattern)> {
+  hint.no_inline()
+  triangle = geometry.triangle_at(corners, 0)
+  a = @normal.level_of(triangle.a)
+  b = @normal.level_of(triangle.b)
+  c = @normal.level_of(triangle.c)
+  var touched = List<(Size, Pattern)>()
+  for at in @offsets.partition_point(offset => offset < min(a, min(b, c)))..@offsets.size {
+    offset = i128(@offsets[at])
+    if offset > max(a, max(b, c)) { break }
+    touched.push(
+      (@indexes[at], @pattern(corners, side(a, offset), side(b, offset), side(c, offset)))
+    )
+  }
+
+  touched
+}
+
+inline fn Stack.level_of(self, corners: [i32], corner: Size) -> Int {
+  point = geometry.point_at(corners, corner)
+  Int(@normal.x) * point.x + Int(@normal.y) * point.y + Int(@normal.z) * point.z
+}
+
+inline fn side<Level: Ordered>(level: Level, offset: Level) -> Int {
+  Int(level >= offset) + Int(level > offset)
+}
+
+inline fn Stack.pattern(self, corners: [i32], a: Int, b: Int, c: Int) -> Pattern {
+  sides = 9 * a + 3 * b + c
+  if sides == routes.face_up and not @faces_up(corners) { routes.face_down } else { sides }
+}
+
+fn Stack.faces_up(self, corners: [i32]) -> Bool {
+  hint.no_inline()  // Otherwise it's worked out for every triangle, in case it's needed.
+  cut.faces_up(geometry.triangle_at(corners, 0), @normal)
+}
+
+// Returns how many of the sorted offsets are less than the level. It's quick if that's `guess`, or
+// one more.
+inline fn count_below(offsets: [Int], level: Int, guess: Size) -> Size {
   require guess <= offsets.size
   proved require offsets.is_sorted()
   claim result <= offsets.size
   claim every at, offset in offsets { (offset < level) == (at < result) }
 
-  if (guess == 0 or offsets[guess - 1] < level)
-      and (guess == offsets.size or offsets[guess] >= level) {
-    return guess
+  count = if guess < offsets.size { guess + Int(offsets[guess] < level) } else { guess }
+  if (count == 0 or offsets[count - 1] < level)
+      and (count == offsets.size or offsets[count] >= level) {
+    return count
   }
 
-  // The search is much faster on Ints, and a level that isn't one is beyond every offset.
-  narrow = Int.of(level) else return if level > 0 { offsets.size } else { 0 }
-  offsets.partition_point(offset => offset < narrow)
+  offsets.partition_point(offset => offset < level)
 }

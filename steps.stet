@@ -75,3 +75,5 @@ pub inline fn Steps.remove(
   @link(last, @first_free)
   @first_free = first
 }
+
+pub inline fn Steps.prefetch(self, at: Size) { @steps.prefetch(at) }

@@ -1,0 +1,56 @@
+// A triangle's segments depend only on which side of the plane each corner is on, so they're worked
+// out once for each pattern of sides, as the library is built.
+
+import ./cut { Segment, Turn }
+import ./geometry { Normal, Plane, Point, Triangle }
+
+// A triangle's corners are numbered from 0.
+type Corner = u8 where it < 3
+
+// A segment, by the corners of the edge that it starts on and the edge that it ends on.
+pub data Route {
+  from_upper: Corner,
+  from_lower: Corner,
+  to_upper: Corner,
+  to_lower: Corner,
+  turn: Turn,
+}
+
+// Three digits in base 3, each of which is 0 for a corner below the plane, 1 on it or 2 above it.
+// A face in the plane is 111 if it looks up, and has a pattern after all the others if it doesn't.
+pub type Pattern = Int where 0 <= it < 28
+
+pub const face_up: Pattern = 13
+pub const face_down: Pattern = 27
+
+pub const by_pattern: List<List<Route>> = List.filled_by(28, pattern => routes_of(pattern))
+
+// Cuts a sample triangle, each of whose corners has its number as its x.
+fn routes_of(pattern: Int) -> List<Route> {
+  (sides, y) = if pattern == face_down { (face_up, -1) } else { (pattern, 1) }
+  sample = Triangle {
+    a: Point { x: 0, y: 0, z: i32(sides / 9 - 1) },
+    b: Point { x: 1, y: 0, z: i32(sides / 3 % 3 - 1) },
+    c: Point { x: 2, y: i32(y), z: i32(sides % 3 - 1) },
+  }
+
+  cut.segments(sample, Plane { normal: Normal { x: 0, y: 0, z: 1 }, offset: 0 })
+    .filter_map(found => found.map(segment => route_of(segment)))
+}
+
+fn route_of(segment: Segment) -> Route {
+  Segment { from, to } = segment
+  Route {
+    from_upper: u8(from.upper.x),
+    from_lower: u8(from.lower.x),
+    to_upper: u8(to.upper.x),
+    to_lower: u8(to.lower.x),
+    turn: if from.upper == to.upper {
+      :new_lower
+    } else if from.lower == to.lower {
+      :new_upper
+    } else {
+      :along
+    },
+  }
+}
