@@ -12,27 +12,30 @@ pub type Chains { pub readonly ends: Ends = Ends.new(), steps: Steps = Steps.new
 // A segment, with its crossings' hashes.
 pub data Piece { from: Crossing, to: Crossing, from_hash: u64, to_hash: u64, turn: Turn }
 
+// A chain that has closed, and its first and last steps.
+pub type Ring { pub readonly start: Crossing, first: Size, last: Size }
+
 pub fn Chains.new() -> Chains { Chains {} }
 
-// Adds a segment. If that closes a chain, it returns the chain's crossings, in order.
-pub fn Chains.add(edit self, piece: Piece) -> List<Crossing>? {
+// Adds a segment. If that closes a chain, it returns the chain, which is then to be removed.
+pub fn Chains.add(edit self, piece: Piece) -> Ring? {
   hint.no_inline()
   step =
     @steps.add(piece.turn, if piece.turn is :new_upper { piece.to.upper } else { piece.to.lower })
   behind = @ends.meet(piece.from, piece.from_hash, :start)
   if piece.from_hash == piece.to_hash and piece.from == piece.to and behind is not :partner(_) {
-    // It meets its own start.
-    return @remove_chain(@ends.new_pair(End { crossing: piece.from, step }), step)
+    return Ring { start: piece.from, first: step, last: step }  // It meets its own start.
   }
 
   ahead = @ends.meet(piece.to, piece.to_hash, :end)
   match (behind, ahead) {
     (:partner(before), :partner(after)) => {
       @steps.link(@ends.get(before).step, step)
-      if before == other_end(after) { return @remove_chain(after, step) }
-      @steps.link(step, @ends.get(after).step)
-      @ends.renumber(other_end(after), before)
+      first = @ends.get(after).step
       @ends.free_pair(after)
+      if before == other_end(after) { return Ring { start: piece.to, first, last: step } }
+      @steps.link(step, first)
+      @ends.renumber(other_end(after), before)
     }
     (:partner(before), _) => {
       @steps.link(@ends.get(before).step, step)
@@ -43,7 +46,7 @@ pub fn Chains.add(edit self, piece: Piece) -> List<Crossing>? {
       @ends.wait(after, piece.from, step, piece.from_hash, behind)
     }
     else => {
-      number = @ends.new_pair(End { crossing: piece.from, step })
+      number = @ends.new_pair()
       @ends.wait(number, piece.from, step, piece.from_hash, behind)
       @ends.wait(other_end(number), piece.to, step, piece.to_hash, ahead)
     }
@@ -52,17 +55,19 @@ pub fn Chains.add(edit self, piece: Piece) -> List<Crossing>? {
   none
 }
 
-// Frees a closed chain, and returns its crossings.
-fn Chains.remove_chain(edit self, start: Size, last_step: Size) -> List<Crossing> {
-  hint.no_inline()
-  var crossings = List<Crossing>()
-  End { crossing, step } = @ends.get(start)
-  @steps.remove(crossing, step, last_step, found => crossings.push(found))
-  @ends.free_pair(start)
+// Returns how many segments a chain that has just closed is sure to have.
+pub fn Chains.least_ring_size(self) -> Size {
+  if @ends.is_empty() { @steps.in_use() } else { 1 }
+}
 
-  // A plane that the stream has moved past holds no memory.
+// Frees a closed chain, and visits its crossings after the start, in order.
+pub inline fn Chains.remove(edit self, ring: Ring, visit: fn(Crossing)) {
+  // Fetching the steps in order is much faster than following their links through memory.
+  for at in 0..@least_ring_size() by 4 { @steps.prefetch(at) }
+  @steps.remove(ring.start, ring.first, ring.last, visit)
+
+  // A plane that the stream has moved past then holds no memory.
   if @ends.is_empty() { self = Chains {} }
-  crossings
 }
 
 // These three start to fetch what adding a segment will need, given its hashes. Each reads what the

@@ -17,8 +17,10 @@ fn Chains.join(edit self, from: Int, to: Int) -> List<Int>? {
     turn: :new_upper,
   }
 
-  closed = try @add(piece)
-  closed.map(stop => Int(stop.upper.x))
+  ring = try @add(piece)
+  var stops: List<Int> = [ring.start.upper.x]
+  @remove(ring, stop => stops.push(stop.upper.x))
+  stops
 }
 
 test "a chain comes out with the segment that closes it, and not before" {

@@ -2,7 +2,7 @@
 
 import hint
 import ./buckets { Table }
-import ./geometry { Crossing }
+import ./geometry { Crossing, Point }
 
 // Which end of a chain this is, going in the outline's direction.
 pub type Tip = start | end
@@ -13,6 +13,9 @@ pub spec fn Tip.agrees_with(self, surplus: Int) -> Bool {
 
 // Where a chain stops, and its step that's there.
 pub data End { crossing: Crossing, step: Size }
+
+const origin = Point { x: 0, y: 0, z: 0 }
+const unused = End { crossing: Crossing { upper: origin, lower: origin }, step: 0 }
 
 // A chain's start has an even number, and its end has the next. A start and an end never wait at
 // the same crossing, since they would have been joined.
@@ -43,13 +46,13 @@ inline fn tip_of(number: Size) -> Tip {
 
 // Returns the number of a new chain's start. Both of its ends are then to be put in place by
 // `wait`.
-pub inline fn Ends.new_pair(edit self, start: End) -> Size {
+pub inline fn Ends.new_pair(edit self) -> Size {
   number = @first_free
   if number == @ends.size {
-    @ends.extend([start, start])
+    @ends.grow_by(2, unused)
     @first_free = @ends.size
   } else {
-    @first_free = replace(edit @ends[number], start).step
+    @first_free = @ends[number].step
   }
 
   number

@@ -1,6 +1,7 @@
 // Points, triangles and planes on the integer grid. Which side of a plane a point is on is always
 // decided exactly, and floats appear only in the positions that are reported.
 
+import hint
 import ./rules
 
 // A point of the grid.
@@ -68,6 +69,16 @@ pub fn Normal.level_of(self, point: Point) -> i128 {
   i128(x) + y + z
 }
 
+// Returns whether every point's level fits in an Int, which is far quicker than an i128.
+pub inline fn Normal.is_short(self) -> Bool {
+  Int(@x).abs() + Int(@y).abs() + Int(@z).abs() < 1 << 32
+}
+
+// The same as level_of, for a short normal.
+pub inline fn Normal.short_level_of(self, point: Point) -> Int {
+  Int(@x) * point.x + Int(@y) * point.y + Int(@z) * point.z
+}
+
 // This is positive above the plane, zero on it and negative below it.
 pub fn Plane.height_of(self, point: Point) -> i128 {
   claim result == rules.height(self, point)
@@ -77,7 +88,35 @@ pub fn Plane.height_of(self, point: Point) -> i128 {
 
 // Returns where the plane meets an edge that it crosses. A coordinate that's a whole number is
 // exact.
-pub fn Plane.position_of(self, crossing: Crossing) -> Position {
+pub inline fn Plane.position_of(self, crossing: Crossing) -> Position {
+  Crossing { upper, lower } = crossing
+  if not @normal.is_short() { return @wide_position_of(crossing) }
+
+  level = @normal.short_level_of(upper)
+  (x, y, z) = (F64(upper.x), F64(upper.y), F64(upper.z))
+  if level == @offset { return Position { x, y, z } }
+
+  // Floats divide faster than integers, and give the same answers while every number is below 2^52.
+  drop = level.checked_sub(@normal.short_level_of(lower)) else return @wide_position_of(crossing)
+  (part, whole) = (F64(level - @offset), F64(drop))
+  (dx, dy, dz) = (F64(lower.x) - x, F64(lower.y) - y, F64(lower.z) - z)
+  if (dx.abs() + dy.abs() + dz.abs()) * whole >= F64(1 << 52) { return @wide_position_of(crossing) }
+
+  Position {
+    x: advance(x, dx * part, whole),
+    y: advance(y, dy * part, whole),
+    z: advance(z, dz * part, whole),
+  }
+}
+
+// Returns from + scaled / whole, rounded just as interpolate does it.
+inline fn advance(from: F64, scaled: F64, whole: F64) -> F64 {
+  steps = (scaled / whole).trunc()
+  (from + steps) + (scaled - steps * whole) / whole
+}
+
+fn Plane.wide_position_of(self, crossing: Crossing) -> Position {
+  hint.no_inline()
   Crossing { upper, lower } = crossing
   height = @height_of(upper)
   if height == 0 {

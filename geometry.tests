@@ -1,3 +1,7 @@
+import random
+import ./plain
+import ./shapes { point, signed }
+
 const low: i32 = -2_147_483_648
 const high: i32 = 2_147_483_647
 
@@ -27,4 +31,39 @@ test "an edge that lies in the plane has a crossing at each end" {
   b = Point { x: 3, y: 0, z: 5 }
   expect plane.position_of(Crossing { upper: a, lower: b }) == Position { x: 1.0, y: 2.0, z: 0.0 }
   expect plane.position_of(Crossing { upper: b, lower: a }) == Position { x: 3.0, y: 0.0, z: 5.0 }
+}
+
+fn bits(position: Position) -> [u64; 3] {
+  [position.x.bits(), position.y.bits(), position.z.bits()]
+}
+
+test "a crossing's position has the plain one's bits, for numbers of every size" (seed: u64) {
+  var rng = random.new(seed)
+  for _ in 0..100 {
+    (normal_bits, edge_bits) = (rng.below(32), rng.below(32))
+    normal = Normal {
+      x: i32(signed(normal_bits, edit rng)),
+      y: i32(signed(normal_bits, edit rng)),
+      z: i32(signed(normal_bits, edit rng)),
+    }
+
+    [lower, upper] = List
+        .filled_by(
+          2,
+          _ => point(
+            signed(edge_bits, edit rng),
+            signed(edge_bits, edit rng),
+            signed(edge_bits, edit rng),
+          ),
+        )
+        .sorted_by(end => normal.level_of(end))
+      else panic("there are two")
+    (bottom, top) = (normal.level_of(lower), normal.level_of(upper))
+    for level in [bottom + 1, bottom + (top - bottom) * rng.below(1000) / 1000, top - 1, top] {
+      if not (bottom < level <= top) { continue }
+      plane = Plane { normal, offset: Int.of(level) else continue }
+      crossing = Crossing { upper, lower }
+      expect bits(plane.position_of(crossing)) == bits(plain.position_of(plane, crossing))
+    }
+  }
 }

@@ -1,23 +1,41 @@
 // Turns a closed chain into the points of an outline, and measures it.
 
+import hint
 import math { ExactSum }
 import ./geometry { Crossing, Normal, Plane, Position }
 
-// Returns a closed chain's points, in the same form whichever crossing the chain begins with. They
+// Collects a closed chain's points, in the same form whichever crossing the chain begins with. They
 // start at the least one, and none is repeated by the next, or by the first at the end.
-pub fn points_of(plane: Plane, crossings: [Crossing]) -> List<Position> {
-  var points = crossings.map(crossing => plane.position_of(crossing))
+pub type Tracer {
+  plane: Plane,
+  points: List<Position>,
+  // Where the least point is. An outline can pass through a vertex twice, so its crossing breaks a
+  // tie.
+  least: Size = 0,
+  least_crossing: Crossing,
+}
 
-  // An outline can pass through a vertex twice, so the crossing breaks a tie.
-  var least = 0
-  for at, point in points {
-    if (point, crossings[at]) < (points[least], crossings[least]) { least = at }
+// Begins at a chain's first crossing, with room for this many.
+pub inline fn Tracer.new(plane: Plane, first: Crossing, room: Size) -> Tracer {
+  var points = List<Position>()
+  points.reserve_exact(room)
+  points.push(plane.position_of(first))
+  Tracer { plane, points, least_crossing: first }
+}
+
+pub inline fn Tracer.add(edit self, crossing: Crossing) {
+  point = @plane.position_of(crossing)
+  if point != @points[@points.size - 1] { @points.push(point) }
+  if point.x <= @points[@least].x and (point, crossing) < (@points[@least], @least_crossing) {
+    @least = @points.size - 1
+    @least_crossing = crossing
   }
+}
 
-  points.rotate_left(least)
-  points.dedup()
-  if points.size > 1 and points.first() == points.last() { _ = points.pop() }
-  points
+pub inline fn Tracer.finish(take self) -> List<Position> {
+  if @points.size > 1 and @points.first() == @points.last() { _ = @points.pop() }
+  @points.rotate_left(@least)
+  take @points
 }
 
 // A signed area in one plane. It's kept as twice the area of its shadow along an axis, with nothing
@@ -28,16 +46,42 @@ pub fn Area.zero(normal: Normal) -> Area { Area { normal, twice_shadow: ExactSum
 
 // It's positive if the points run counterclockwise as seen from above.
 pub fn Area.inside(normal: Normal, points: [Position]) -> Area {
-  var area = Area.zero(normal)
-  var from = shadow(normal, points.last() else return area)
-  for point in points {
-    to = shadow(normal, point)
-    area.twice_shadow.add_product(from.0, to.1)
-    area.twice_shadow.add_product(-from.1, to.0)
-    from = to
+  var area = Area.zero(normal), last = points.last() else return area
+  for part in points.chunks(run_size) {
+    if part.size < 32 { area.add_sides(last, part) } else { area.add_run(last, part) }
+    last = part[part.size - 1]
   }
 
   area
+}
+
+// Adds the sides that lead from `start` through the points.
+fn Area.add_sides(edit self, start: Position, points: [Position]) {
+  var from = shadow(@normal, start)
+  for point in points {
+    to = shadow(@normal, point)
+    @twice_shadow.add_product(from.0, to.1)
+    @twice_shadow.add_product(-from.1, to.0)
+    from = to
+  }
+}
+
+const run_size = 1024
+
+// The same as one dot product, which is several times faster for a long run.
+fn Area.add_run(edit self, start: Position, points: [Position]) {
+  require points.size <= run_size
+
+  hint.no_inline()
+  var left = [0.0; 2 * run_size], right = [0.0; 2 * run_size], from = shadow(@normal, start)
+  for at, point in points {
+    to = shadow(@normal, point)
+    (left[2 * at], right[2 * at]) = (from.0, to.1)
+    (left[2 * at + 1], right[2 * at + 1]) = (-from.1, to.0)
+    from = to
+  }
+
+  @twice_shadow.add_dot(left[..2 * points.size], right[..2 * points.size])
 }
 
 pub fn Area.add(edit self, other: Area) { @twice_shadow.merge(other.twice_shadow) }
@@ -58,7 +102,15 @@ pub fn is_graze(normal: Normal, points: [Position]) -> Bool {
   second =
     points.first_where(point => shadow(normal, point) != shadow(normal, first)) else return true
 
-  points.all(point => Area.inside(normal, [first, second, point]).value() == 0.0)
+  // Many outlines begin with a long straight side, which a point from further on is off.
+  is_in_line(normal, first, second, points[2 * points.size / 3])
+    and points.all(point => is_in_line(normal, first, second, point))
+}
+
+fn is_in_line(normal: Normal, a: Position, b: Position, c: Position) -> Bool {
+  var area = Area.zero(normal)
+  area.add_sides(c, [a, b, c])
+  area.value() == 0.0
 }
 
 // Drops the coordinate in which the normal is longest, and orders the other two so that

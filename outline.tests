@@ -1,3 +1,5 @@
+import random
+import ./plain
 import ./geometry { Point }
 
 const up = Normal { x: 0, y: 0, z: 1 }
@@ -7,6 +9,12 @@ fn at(x: F64, y: F64, z: F64 = 0.0) -> Position { Position { x, y, z } }
 // A crossing at a vertex in the plane z = 0. `depth` tells its edges apart.
 fn vertex(x: i32, y: i32, depth: i32) -> Crossing {
   Crossing { upper: Point { x, y, z: 0 }, lower: Point { x, y, z: -depth } }
+}
+
+fn points_of(plane: Plane, chain: [Crossing]) -> List<Position> {
+  var tracer = Tracer.new(plane, chain[0], 0)
+  for crossing in chain[1..] { tracer.add(crossing) }
+  tracer.finish()
 }
 
 test "an outline has the same points wherever its chain begins, with each vertex once" {
@@ -56,4 +64,11 @@ test "a point or a line is a graze, and a figure eight isn't" {
   expect is_graze(up, [at(1.0, 1.0)]) and is_graze(up, [at(1.0, 1.0), at(2.0, 3.0)])
   expect is_graze(up, [at(0.0, 0.0), at(2.0, 4.0), at(1.0, 2.0)])
   expect not is_graze(up, [at(0.0, 0.0), at(2.0, 2.0), at(2.0, 0.0), at(0.0, 2.0)])
+}
+
+test "a long outline has the plain area" (seed: u64) {
+  var rng = random.new(seed)
+  size = [31, 32, run_size, run_size + 1, 2 * run_size + 100][rng.below(5)]
+  points = List.filled_by(size, _ => at(2e9 * rng.float().powi(20), 1e9 + rng.float()))
+  expect Area.inside(up, points).value() == plain.area(up, [points])
 }

@@ -1,10 +1,10 @@
 // Builds the section at one plane, a triangle at a time.
 
 import hint
-import ./chains { Chains, Piece }
+import ./chains { Chains, Piece, Ring }
 import ./ends { Tip }
 import ./geometry { Crossing, Plane, Position, Triangle, point_at }
-import ./outline { Area }
+import ./outline { Area, Tracer }
 import ./routes { Pattern, Route }
 
 // A closed outline. Seen from above its plane, it runs counterclockwise around the hull, and
@@ -84,8 +84,8 @@ pub fn add_pieces(edit builders: [Builder], pieces: [(Size, Piece)], edit closed
   hint.no_inline()
   prefetch(builders, pieces)
   for (plane, piece) in pieces {
-    if builders[plane].chains.add(piece) is some(crossings) {
-      builders[plane].close(plane, crossings, edit closed)
+    if builders[plane].chains.add(piece) is some(ring) {
+      builders[plane].close(plane, ring, edit closed)
     }
   }
 }
@@ -109,11 +109,14 @@ fn prefetch(builders: [Builder], pieces: [(Size, Piece)]) {
   }
 }
 
-fn Builder.close(edit self, index: Size, crossings: [Crossing], edit closed: List<Outline>) {
+fn Builder.close(edit self, index: Size, ring: Ring, edit closed: List<Outline>) {
   hint.no_inline()
-  points = outline.points_of(@plane, crossings)
+  var tracer = Tracer.new(@plane, ring.start, @chains.least_ring_size())
+  @chains.remove(ring, crossing => tracer.add(crossing))
+  var points = tracer.finish()
   if outline.is_graze(@plane.normal, points) { return }
 
+  points.shrink_to_fit()
   area = Area.inside(@plane.normal, points)
   @closed_area.add(area)
   @outline_count += 1

@@ -9,8 +9,6 @@ import ./sieve { Sieve }
 
 pub type Stack {
   normal: Normal,
-  // Whether every point's level along the normal fits in an Int.
-  has_narrow_levels: Bool,
   offsets: List<Int>,
   // The planes' indexes in the caller's list.
   indexes: List<Size>,
@@ -22,7 +20,6 @@ pub fn Stack.new(normal: Normal, planes: [(Int, Size)]) -> Stack {
   sorted = planes.sorted_by(((offset, _)) => offset)
   Stack {
     normal,
-    has_narrow_levels: Int(normal.x).abs() + Int(normal.y).abs() + Int(normal.z).abs() < 1 << 32,
     offsets: sorted.map(((offset, _)) => offset),
     indexes: sorted.map(((_, index)) => index),
   }
@@ -33,13 +30,15 @@ pub fn Stack.sieve(self) -> Sieve { Sieve.new(@normal, @offsets) }
 // Visits the index of each plane that the triangle touches, from the lowest, with the sides of it
 // that the corners are on. The stack's sieve only speeds up the search.
 pub inline fn Stack.each_touched(self, corners: [i32], guide: Sieve, visit: fn(Size, Pattern)) {
-  if not @has_narrow_levels {
+  if not @normal.is_short() {
     hint.cold_path()
     for (plane, pattern) in @touched_wide(corners) { visit(plane, pattern) }
     return
   }
 
-  (a, b, c) = (@level_of(corners, 0), @level_of(corners, 1), @level_of(corners, 2))
+  a = @normal.short_level_of(geometry.point_at(corners, 0))
+  b = @normal.short_level_of(geometry.point_at(corners, 1))
+  c = @normal.short_level_of(geometry.point_at(corners, 2))
   (lowest, highest) = (min(a, min(b, c)), max(a, max(b, c)))
   for at in count_below(@offsets, lowest, guide.guess(lowest))..@offsets.size {
     offset = @offsets[at]
@@ -65,11 +64,6 @@ fn Stack.touched_wide(self, corners: [i32]) -> List<(Size, Pattern)> {
   }
 
   touched
-}
-
-inline fn Stack.level_of(self, corners: [i32], corner: Size) -> Int {
-  point = geometry.point_at(corners, corner)
-  Int(@normal.x) * point.x + Int(@normal.y) * point.y + Int(@normal.z) * point.z
 }
 
 inline fn side<Level: Ordered>(level: Level, offset: Level) -> Int {

@@ -24,6 +24,8 @@ pub fn Steps.new() -> Steps { Steps {} }
 // Returns how many steps it has memory for, whether they're in use or free.
 pub fn Steps.size(self) -> Size { @steps.size }
 
+pub fn Steps.in_use(self) -> Size { @steps.size - @free_count }
+
 // Returns the number of a new step, which leads nowhere yet.
 pub inline fn Steps.add(edit self, turn: Turn, corner: Point) -> Size {
   step = Step { corner, link: i32(Int(turn)) }
@@ -55,7 +57,7 @@ inline fn Steps.next(self, at: Size) -> Size {
   if distance == far { @far_links.get(at) else panic("link stored it") } else { at + distance }
 }
 
-// Frees the steps from `first` to `last`, and visits the crossing that each of them starts at.
+// Frees the steps from `first` to `last`, and visits the crossings between them.
 pub inline fn Steps.remove(
   edit self,
   start: Crossing,
@@ -64,14 +66,14 @@ pub inline fn Steps.remove(
   visit: fn(Crossing),
 ) {
   var crossing = start, at = first
-  loop {
-    visit(crossing)
-    @free_count += 1
-    if at == last { break }
+  while at != last {
     crossing = Turn.all[@steps[at].link & 3].from(crossing, @steps[at].corner)
     at = @next(at)
+    @free_count += 1
+    visit(crossing)
   }
 
+  @free_count += 1
   @link(last, @first_free)
   @first_free = first
 }

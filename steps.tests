@@ -17,7 +17,7 @@ test "steps that were removed are used again" {
     steps.link(first, last)
     var uppers = List<Point>()
     steps.remove(Crossing { upper: a, lower: b }, first, last, found => uppers.push(found.upper))
-    expect uppers == [a, c]
+    expect uppers == [c] and steps.in_use() == 0
   }
 
   expect steps.steps.size == 2

@@ -69,11 +69,14 @@ class Slicer {
     auto coordinates = reinterpret_cast<const int32_t *>(triangles);
     check(hull_try_Slicer_push_coordinates(&state->heap, &state->slicer, {coordinates, 9 * count}, &closed));
 
+    // Each outline is freed once it's copied, so that the next copy can have its memory.
     std::vector<Outline> outlines;
     for (size_t i = 0; i < closed.size; i++) {
-      const hull_Outline &outline = closed.data[i];
+      hull_Outline &outline = closed.data[i];
       outlines.push_back({size_t(outline.plane), to_vector(outline.points), outline.area});
+      check(hull_try_drop_Outline(&state->heap, &outline));
     }
+    closed.size = 0;
     check(hull_try_drop_OutlineList(&state->heap, &closed));
     state_ = std::move(state);
     return outlines;
