@@ -1,7 +1,7 @@
 // The ends of open chains, each waiting at its crossing for the segment that continues it.
 
 import hint
-import ./buckets { Table }
+import ./slots { Table }
 import ./geometry { Crossing, Point }
 
 // Which end of a chain this is, going in the outline's direction.
@@ -24,12 +24,27 @@ pub type Ends {
   // The first of the unused pairs of ends, each of whose starts has the next as its `step`.
   first_free: Size = 0,
   // The latest end to arrive at each crossing.
-  waiting: Table<Size> = Table.new(),
+  waiting: Table<Entry> = Table.new(u64.max_value()),
   // Earlier ones are piled up under it, which only happens if more than two triangles share the
   // edge. `depths` says where each of those is in its pile.
   piles: Map<Crossing, List<Size>> = Map(),
   depths: Map<Size, Size> = Map(),
 }
+
+// An end's number, under the high bits of its crossing's hash. Memory runs out before the numbers
+// do, since one plane's ends would take 35 terabytes.
+type Entry = u64
+
+const number_mask: u64 = (1 << 40) - 1
+
+inline fn entry_of(hash: u64, number: Size) -> Entry {
+  require number < number_mask
+
+  short_hash(hash) | u64(number)
+}
+
+inline fn short_hash(hash: u64) -> u64 { hash & ~number_mask }
+inline fn number_in(entry: Entry) -> Size { Int(entry & number_mask) }
 
 // What a tip finds at its crossing: an opposite one, one like itself, or none.
 pub type Meeting = partner(Size) | twin | nobody
@@ -66,17 +81,23 @@ pub inline fn Ends.free_pair(edit self, start: Size) {
 
 // Brings a tip to a crossing. If it finds a partner, that stops waiting.
 pub inline fn Ends.meet(edit self, crossing: Crossing, hash: u64, tip: Tip) -> Meeting {
-  place = @waiting.find(hash, other => @ends[other].crossing == crossing) else return :nobody
-  number = @waiting.item(place)
+  slot = @slot_at(crossing, hash) else return :nobody
+  number = number_in(@waiting.item(slot))
   if tip_of(number) == tip { return :twin }
 
   if not @piles.is_empty() and @dig_up(crossing) is some(earlier) {
-    @waiting.item(place) = earlier
+    @waiting.item(slot) = entry_of(hash, earlier)
   } else {
-    @waiting.remove(hash, place)
+    @waiting.remove(slot, short_hash)
   }
 
   :partner(number)
+}
+
+inline fn Ends.slot_at(self, crossing: Crossing, hash: u64) -> Size? {
+  @waiting.find(short_hash(hash), entry => {
+    short_hash(entry) == short_hash(hash) and @ends[number_in(entry)].crossing == crossing
+  })
 }
 
 // Leaves an end waiting at its crossing, given what it met there.
@@ -93,15 +114,16 @@ pub inline fn Ends.wait(
   if met is :twin {
     @bury_twin(number)
   } else {
-    @waiting.add(hash, number, other => @ends[other].crossing.hash())
+    @waiting.add(short_hash(hash), entry_of(hash, number), short_hash)
   }
 }
 
 // Gives a waiting end the number of one that isn't waiting.
 pub inline fn Ends.renumber(edit self, from: Size, to: Size) {
   @ends[to] = @ends[from]
-  if @waiting.find(@ends[from].crossing.hash(), other => other == from) is some(place) {
-    @waiting.item(place) = to
+  hash = @ends[from].crossing.hash()
+  if @waiting.find(short_hash(hash), entry => number_in(entry) == from) is some(slot) {
+    @waiting.item(slot) = entry_of(hash, to)
   } else {
     @renumber_buried(from, to)
   }
@@ -110,10 +132,8 @@ pub inline fn Ends.renumber(edit self, from: Size, to: Size) {
 fn Ends.bury_twin(edit self, number: Size) {
   hint.no_inline()
   crossing = @ends[number].crossing
-  place = @waiting.find(crossing.hash(), other => @ends[other].crossing == crossing)
-    else panic("meet found it")
-
-  twin = replace(edit @waiting.item(place), number)
+  slot = @slot_at(crossing, crossing.hash()) else panic("meet found it")
+  twin = number_in(replace(edit @waiting.item(slot), entry_of(crossing.hash(), number)))
   edit pile = @piles.get_or_insert(crossing, [])
   @depths[twin] = pile.size
   pile.push(twin)
@@ -140,7 +160,7 @@ pub fn Ends.is_empty(self) -> Bool { @waiting.size == 0 }
 
 // Returns every waiting tip, in the order of their crossings.
 pub fn Ends.list(self) -> List<(Crossing, Tip)> {
-  (@waiting.items() + @depths.keys())
+  (@waiting.items().map(number_in) + @depths.keys())
     .map(number => (@ends[number].crossing, tip_of(number)))
     .sorted_by(((crossing, _)) => crossing)
 }
@@ -149,7 +169,10 @@ pub fn Ends.list(self) -> List<(Crossing, Tip)> {
 pub inline fn Ends.are_few(self) -> Bool { @waiting.size < 32 }
 
 // Returns the end that most likely waits at a crossing with this hash.
-pub inline fn Ends.guess(self, hash: u64) -> Size? { @waiting.guess(hash) }
+pub inline fn Ends.guess(self, hash: u64) -> Size? {
+  slot = try @waiting.find(short_hash(hash), entry => short_hash(entry) == short_hash(hash))
+  number_in(@waiting.item(slot))
+}
 
 pub inline fn Ends.prefetch_bucket(self, hash: u64) { @waiting.prefetch(hash) }
 
