@@ -19,7 +19,7 @@ pub inline fn Turn.from(self, crossing: Crossing, corner: Point) -> Crossing {
   match self {
     :new_upper => Crossing { upper: corner, lower: crossing.lower }
     :new_lower => Crossing { upper: crossing.upper, lower: corner }
-    :along => Crossing { upper: crossing.lower, lower: crossing.upper }
+    :along => crossing.reversed()
   }
 }
 
@@ -97,7 +97,7 @@ fn descends(from: Corner, to: Corner) -> Bool {
 }
 
 // Returns whether the triangle's outside faces the way that the normal points.
-pub fn faces_up(triangle: Triangle, normal: Normal) -> Bool {
+fn faces_up(triangle: Triangle, normal: Normal) -> Bool {
   Triangle { a, b, c } = triangle
   (ux, uy, uz) = (i128(b.x) - a.x, i128(b.y) - a.y, i128(b.z) - a.z)
   (vx, vy, vz) = (i128(c.x) - a.x, i128(c.y) - a.y, i128(c.z) - a.z)

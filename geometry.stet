@@ -31,14 +31,21 @@ pub data Crossing { upper: Point, lower: Point }
 
 Crossing is Ordered
 
+pub inline fn Crossing.reversed(self) -> Crossing { Crossing { upper: @lower, lower: @upper } }
+
 // It's a sum, so that a triangle's three edges need only its corners' hashes.
 pub inline fn Crossing.hash(self) -> u64 { @upper.hash() +% @lower.hash() }
 
 pub inline fn Point.hash(self) -> u64 {
-  sum = u64.wrap(@x) *% 0x9e37_79b9_7f4a_7c15
-    +% u64.wrap(@y) *% 0xc2b2_ae3d_27d4_eb4f
-    +% u64.wrap(@z) *% 0xd6e8_feb8_6659_fd93
-  (sum *% (sum ^ 0xa076_1d64_78bd_642f)) ^ sum.mul_high(sum ^ 0xa076_1d64_78bd_642f)
+  mix(
+    u64.wrap(@x) +% u64.wrap(@y) *% 0xc2b2_ae3d_27d4_eb4f +% u64.wrap(@z) *% 0xd6e8_feb8_6659_fd93
+  )
+}
+
+// Scrambles a number. It's far from linear, so sums of its results are well spread too.
+pub inline fn mix(number: u64) -> u64 {
+  (a, b) = (number *% 0x9e37_79b9_7f4a_7c15, number ^ 0xa076_1d64_78bd_642f)
+  (a *% b) ^ a.mul_high(b)
 }
 
 // Reads a triangle from a list that has nine coordinates for each.
@@ -77,6 +84,52 @@ pub inline fn Normal.is_short(self) -> Bool {
 // The same as level_of, for a short normal.
 pub inline fn Normal.short_level_of(self, point: Point) -> Int {
   Int(@x) * point.x + Int(@y) * point.y + Int(@z) * point.z
+}
+
+// A plane as it's seen from above, along the axis in which its normal is longest. The other two
+// axes are in the order that keeps counterclockwise counterclockwise.
+pub data View { across: Axis, up: Axis }
+
+// 0 for x, 1 for y and 2 for z.
+pub type Axis = u8 where it < 3
+
+pub fn Normal.view(self) -> View {
+  (x, y, z) = (Int(@x).abs(), Int(@y).abs(), Int(@z).abs())
+  (toward, view) = if x >= y and x >= z {
+    (@x, View { across: 1, up: 2 })
+  } else if y >= z {
+    (@y, View { across: 2, up: 0 })
+  } else {
+    (@z, View { across: 0, up: 1 })
+  }
+
+  if toward > 0 { view } else { View { across: view.up, up: view.across } }
+}
+
+// Packs the two coordinates that the view shows. For a point of the plane, that loses nothing.
+pub inline fn View.pack(self, point: [i32]) -> u64 {
+  (u64(u32.wrap(point[@across])) << 32) | u64(u32.wrap(point[@up]))
+}
+
+// Returns the point of the plane that its view packed.
+pub fn Plane.unpack(self, packed: u64) -> Point {
+  View { across, up } = @normal.view()
+  hidden = 3 - across - up
+  var point = [i32(0); 3]
+  point[across] = i32.wrap(packed >> 32)
+  point[up] = i32.wrap(packed)
+  point[hidden] = i32(-@height_of(point_at(point, 0)) / [@normal.x, @normal.y, @normal.z][hidden])
+  point_at(point, 0)
+}
+
+// Returns whether a triangle's nine coordinates run counterclockwise in the view.
+pub fn View.is_counterclockwise(self, corners: [i32]) -> Bool {
+  require corners.size == 9
+
+  hint.no_inline()  // Otherwise it's worked out for every triangle, in case it's needed.
+  (ux, uy) = (Int(corners[3 + @across]) - corners[@across], Int(corners[3 + @up]) - corners[@up])
+  (vx, vy) = (Int(corners[6 + @across]) - corners[@across], Int(corners[6 + @up]) - corners[@up])
+  i128(ux) * vy > i128(uy) * vx
 }
 
 // This is positive above the plane, zero on it and negative below it.

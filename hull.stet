@@ -1,13 +1,12 @@
 // Slices a stream of hull triangles at chosen planes, and stitches the pieces into closed outlines
 // without keeping the mesh.
 
-import hint
-import ./chains { Piece }
 import ./geometry { Crossing, Normal, Plane, Triangle }
 import ./rules { is_closed, loose_starts }
-import ./section { Builder, Cut, Outline, Section }
-import ./sieve { Candidate, Sieve }
+import ./section { Builder, Outline, Section }
+import ./sieve { Sieve }
 import ./stack { Stack }
+import ./stages { Stages }
 
 // The plane at this index has a normal of (0, 0, 0), so it isn't a plane.
 pub data ZeroNormal { plane: Size }
@@ -21,10 +20,7 @@ pub type Slicer {
   sieves: List<Sieve>,
   // For each plane, the first that has its normal. A push's outlines are sorted by that.
   ranks: List<Size>,
-  // These are empty between calls, and kept so that a push needn't allocate.
-  candidates: List<Candidate> = [],
-  cuts: List<Cut> = [],
-  pieces: List<(Size, Piece)> = [],
+  stages: Stages = Stages.new(),
   // This is only for the claims, and isn't stored.
   planes: ProofOnly<List<Plane>>,
 }
@@ -43,7 +39,7 @@ export fn Slicer.new(planes: [Plane]) -> Slicer fails ZeroNormal {
 
   stacks = parallel.map((normal, offsets) => Stack.new(normal, offsets))
   Slicer {
-    builders: planes.map(plane => Builder.new(plane)),
+    builders: List.filled_by(planes.size, index => Builder.new(index, planes[index])),
     sieves: stacks.map(stack => stack.sieve()),
     stacks,
     ranks: planes.map(plane => (parallel.get(plane.normal) else panic("it was added"))[0].1),
@@ -75,46 +71,8 @@ export fn Slicer.push_coordinates(edit self, coordinates: [i32]) -> List<Outline
   closed.sorted_by(outline => @ranks[outline.plane])
 }
 
-// The work goes in stages of about this many cuts, so that their waits for memory can overlap.
-const stage_size = 128
-
 fn Slicer.add(edit self, coordinates: [i32], edit closed: List<Outline>) {
-  var rest = coordinates
-  while not rest.is_empty() {
-    count = sieve.sift(@sieves, rest, stage_size, edit @candidates)
-    var done: Size = 0
-    while done < @candidates.size {
-      done += find_cuts(@candidates[done..], @stacks, @sieves, rest, edit @cuts)
-      section.pieces_of(@cuts, rest, edit @pieces)
-      section.add_pieces(edit @builders, @pieces, edit closed)
-      @pieces.clear()
-      @cuts.clear()
-    }
-
-    @candidates.clear()
-    rest = rest[9 * count..]
-  }
-}
-
-// Finds exactly which planes cut the candidates, until there's a stage of work. Returns how many
-// candidates it went through.
-fn find_cuts(
-  candidates: [Candidate],
-  stacks: [Stack],
-  sieves: [Sieve],
-  coordinates: [i32],
-  edit cuts: List<Cut>,
-) -> Size {
-  hint.no_inline()
-  for done, Candidate { sieve: number, triangle: at } in candidates {
-    if cuts.size >= stage_size { return done }
-
-    stacks[number].each_touched(coordinates.chunk(at, 9), sieves[number], (plane, pattern) => {
-      cuts.push(Cut { plane, triangle: at, pattern })
-    })
-  }
-
-  candidates.size
+  @stages.run(coordinates, @sieves, @stacks, edit @builders, edit closed)
 }
 
 // Returns a section for each plane, in the planes' order. Call it after the last push. Before that,

@@ -2,7 +2,7 @@
 
 import hint
 import math { ExactSum }
-import ./geometry { Crossing, Normal, Plane, Position }
+import ./geometry { Crossing, Normal, Plane, Position, View }
 
 // Collects a closed chain's points, in the same form whichever crossing the chain begins with. They
 // start at the least one, and none is repeated by the next, or by the first at the end.
@@ -40,9 +40,11 @@ pub inline fn Tracer.finish(take self) -> List<Position> {
 
 // A signed area in one plane. It's kept as twice the area of its shadow along an axis, with nothing
 // rounded, so a total doesn't depend on the order of its parts, or suffer far from the origin.
-pub type Area { normal: Normal, twice_shadow: ExactSum }
+pub type Area { normal: Normal, view: View, twice_shadow: ExactSum }
 
-pub fn Area.zero(normal: Normal) -> Area { Area { normal, twice_shadow: ExactSum.new() } }
+pub fn Area.zero(normal: Normal) -> Area {
+  Area { normal, view: normal.view(), twice_shadow: ExactSum.new() }
+}
 
 // It's positive if the points run counterclockwise as seen from above.
 pub fn Area.inside(normal: Normal, points: [Position]) -> Area {
@@ -57,9 +59,9 @@ pub fn Area.inside(normal: Normal, points: [Position]) -> Area {
 
 // Adds the sides that lead from `start` through the points.
 fn Area.add_sides(edit self, start: Position, points: [Position]) {
-  var from = shadow(@normal, start)
+  var from = shadow(@view, start)
   for point in points {
-    to = shadow(@normal, point)
+    to = shadow(@view, point)
     @twice_shadow.add_product(from.0, to.1)
     @twice_shadow.add_product(-from.1, to.0)
     from = to
@@ -73,9 +75,9 @@ fn Area.add_run(edit self, start: Position, points: [Position]) {
   require points.size <= run_size
 
   hint.no_inline()
-  var left = [0.0; 2 * run_size], right = [0.0; 2 * run_size], from = shadow(@normal, start)
+  var left = [0.0; 2 * run_size], right = [0.0; 2 * run_size], from = shadow(@view, start)
   for at, point in points {
-    to = shadow(@normal, point)
+    to = shadow(@view, point)
     (left[2 * at], right[2 * at]) = (from.0, to.1)
     (left[2 * at + 1], right[2 * at + 1]) = (-from.1, to.0)
     from = to
@@ -97,10 +99,10 @@ pub fn Area.value(self) -> F64 {
 // grazes the hull. The area alone wouldn't do, since the lobes of a figure eight can cancel.
 pub fn is_graze(normal: Normal, points: [Position]) -> Bool {
   first = points.first() else return true
+  view = normal.view()
 
   // Points that differ can still have the same shadow, once they're rounded.
-  second =
-    points.first_where(point => shadow(normal, point) != shadow(normal, first)) else return true
+  second = points.first_where(point => shadow(view, point) != shadow(view, first)) else return true
 
   // Many outlines begin with a long straight side, which a point from further on is off.
   is_in_line(normal, first, second, points[2 * points.size / 3])
@@ -113,17 +115,7 @@ fn is_in_line(normal: Normal, a: Position, b: Position, c: Position) -> Bool {
   area.value() == 0.0
 }
 
-// Drops the coordinate in which the normal is longest, and orders the other two so that
-// counterclockwise stays counterclockwise.
-fn shadow(normal: Normal, point: Position) -> (F64, F64) {
-  (x, y, z) = (Int(normal.x).abs(), Int(normal.y).abs(), Int(normal.z).abs())
-  (toward, u, v) = if x >= y and x >= z {
-    (normal.x, point.y, point.z)
-  } else if y >= z {
-    (normal.y, point.z, point.x)
-  } else {
-    (normal.z, point.x, point.y)
-  }
-
-  if toward > 0 { (u, v) } else { (v, u) }
+inline fn shadow(view: View, point: Position) -> (F64, F64) {
+  coordinates = [point.x, point.y, point.z]
+  (coordinates[view.across], coordinates[view.up])
 }

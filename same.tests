@@ -107,3 +107,20 @@ test "thousands of triangles at a time give the plain answers" {
   deck = [plane(0, 0, 1, top), plane(0, 0, -1, -Int(top))]
   expect_same(mesh, planes_through(mesh, edit rng) + deck, 5001)
 }
+
+test "faces in a sloping plane give the plain answers, however they overlap" (seed: u64) {
+  var rng = random.new(seed)
+  (a, b, c) = (signed(2, edit rng), signed(2, edit rng), signed(2, edit rng) | 1)
+  origin = point(signed(30, edit rng), signed(30, edit rng), signed(30, edit rng))
+  corners = List.filled_by(7, n => {
+    (u, v, rise) = (signed(3, edit rng), signed(3, edit rng), if n < 2 { 1 - 2 * n } else { 0 })
+    point(origin.x + c * u, origin.y + c * v, origin.z - a * u - b * v + rise)
+  })
+
+  mesh = List.filled_by(1 + rng.below(60), _ => {
+    Triangle { a: pick(corners, edit rng), b: pick(corners, edit rng), c: pick(corners, edit rng) }
+  })
+
+  offset = a * origin.x + b * origin.y + c * origin.z
+  expect_same(mesh, [plane(a, b, c, offset)], 1 + rng.below(20))
+}

@@ -3,9 +3,9 @@
 import hint
 import ./chains { Chains, Piece, Ring }
 import ./ends { Tip }
-import ./geometry { Crossing, Plane, Position, Triangle, point_at }
+import ./geometry { Crossing, Plane, Position, View, point_at }
 import ./outline { Area, Tracer }
-import ./routes { Pattern, Route }
+import ./sheet { Edge, Sheet }
 
 // A closed outline. Seen from above its plane, it runs counterclockwise around the hull, and
 // clockwise around a hollow in it.
@@ -33,83 +33,88 @@ pub data Section {
   loose_ends: List<LooseEnd>,
 }
 
-// A triangle, and a plane that it touches. Both are given by index.
-pub data Cut { plane: Size, triangle: Size, pattern: Pattern }
-
-pub type Builder { chains: Chains, plane: Plane, closed_area: Area, outline_count: Int = 0 }
-
-pub fn Builder.new(plane: Plane) -> Builder {
-  Builder { chains: Chains.new(), plane, closed_area: Area.zero(plane.normal) }
+// An edge has a segment in the sheet, or ends in the chains, but never both.
+pub type Builder {
+  pub readonly chains: Chains = Chains.new(),
+  pub readonly sheet: Sheet = Sheet.new(),
+  view: View,
+  index: Size,
+  plane: Plane,
+  outline_count: Int = 0,
+  closed_area: Area,
 }
 
-// Appends the cuts' segments, each with its plane.
-pub fn pieces_of(cuts: [Cut], coordinates: [i32], edit pieces: List<(Size, Piece)>) {
-  hint.no_inline()
-  for cut in cuts {
-    corners = coordinates.chunk(cut.triangle, 9)
-    hashes = [point_at(corners, 0).hash(), point_at(corners, 1).hash(), point_at(corners, 2).hash()]
-    if (hashes[0] == hashes[1] or hashes[1] == hashes[2] or hashes[2] == hashes[0])
-        and repeats_a_corner(corners) {
-      continue
-    }
+pub fn Builder.new(index: Size, plane: Plane) -> Builder {
+  Builder { view: plane.normal.view(), index, plane, closed_area: Area.zero(plane.normal) }
+}
 
-    for route in routes.by_pattern[cut.pattern] {
-      piece = Piece {
-        from: Crossing {
-          upper: point_at(corners, route.from_upper),
-          lower: point_at(corners, route.from_lower),
-        },
-        to: Crossing {
-          upper: point_at(corners, route.to_upper),
-          lower: point_at(corners, route.to_lower),
-        },
-        from_hash: hashes[route.from_upper] +% hashes[route.from_lower],
-        to_hash: hashes[route.to_upper] +% hashes[route.to_lower],
-        turn: route.turn,
-      }
-
-      pieces.push((cut.plane, piece))
-    }
+// Adds a segment, and appends the outline if it closes one.
+pub inline fn Builder.add(edit self, piece: Piece, edit closed: List<Outline>) {
+  if not @sheet.is_empty() {
+    @call_up(piece.from, edit closed)
+    @call_up(piece.to, edit closed)
   }
+
+  if @chains.add(piece) is some(ring) { @close(ring, edit closed) }
 }
 
-fn repeats_a_corner(corners: [i32]) -> Bool {
-  hint.no_inline()
-  Triangle { a, b, c } = geometry.triangle_at(corners, 0)
-  a == b or b == c or c == a
+// Returns the sides of a triangle that lies in the plane.
+pub inline fn Builder.edges_of(self, corners: [i32]) -> [Edge; 3] {
+  (a, b, c) = (@view.pack(corners[0..3]), @view.pack(corners[3..6]), @view.pack(corners[6..9]))
+  [Edge { from: a, to: b }, Edge { from: b, to: c }, Edge { from: c, to: a }]
 }
 
-// Gives each segment to its plane's builder, and appends any outlines that they close.
-pub fn add_pieces(edit builders: [Builder], pieces: [(Size, Piece)], edit closed: List<Outline>) {
+// Adds the three segments of a face that lies in the plane and looks up.
+pub fn Builder.add_face(edit self, corners: [i32], edit closed: List<Outline>) {
+  require corners.size == 9
+
   hint.no_inline()
-  prefetch(builders, pieces)
-  for (plane, piece) in pieces {
-    if builders[plane].chains.add(piece) is some(ring) {
-      builders[plane].close(plane, ring, edit closed)
+  edges = @edges_of(corners)
+  hashes = [edges[0].hash(), edges[1].hash(), edges[2].hash()]
+  for side in 0..3 {
+    waited = @sheet.remove(edges[side], hashes[side])
+    if waited == false { continue }
+
+    start = Crossing { upper: point_at(corners, side), lower: point_at(corners, (side + 1) % 3) }
+    if waited is none and @chains.ends.guess(start.hash()) is none {
+      @sheet.add(edges[side], hashes[side])
+    } else {
+      if waited == true { @chain_along(start, edit closed) }
+      @chain_along(start, edit closed)
     }
   }
 }
 
-// Where triangles are scattered, adding a segment misses the cache three times in a row. This takes
-// all of the segments through each miss together.
-fn prefetch(builders: [Builder], pieces: [(Size, Piece)]) {
+// Moves any segment that the sheet has along this edge to the chains.
+fn Builder.call_up(edit self, crossing: Crossing, edit closed: List<Outline>) {
   hint.no_inline()
-  if pieces.all(((plane, _)) => builders[plane].chains.ends.are_few()) { return }
+  Crossing { upper, lower } = crossing
+  if @plane.height_of(lower) != 0 { return }
 
-  for (plane, piece) in pieces {
-    builders[plane].chains.prefetch_buckets(piece.from_hash, piece.to_hash)
+  edge = Edge {
+    from: @view.pack([upper.x, upper.y, upper.z]),
+    to: @view.pack([lower.x, lower.y, lower.z]),
   }
 
-  for (plane, piece) in pieces {
-    builders[plane].chains.prefetch_partners(piece.from_hash, piece.to_hash)
-  }
-
-  for (plane, piece) in pieces {
-    builders[plane].chains.prefetch_join(piece.from_hash, piece.to_hash)
-  }
+  is_same_way = @sheet.remove(edge, edge.hash()) else return
+  @chain_along(if is_same_way { crossing } else { crossing.reversed() }, edit closed)
 }
 
-fn Builder.close(edit self, index: Size, ring: Ring, edit closed: List<Outline>) {
+// Gives the chains a segment that runs along an edge in the plane.
+fn Builder.chain_along(edit self, from: Crossing, edit closed: List<Outline>) {
+  hint.no_inline()
+  piece = Piece {
+    from,
+    to: from.reversed(),
+    from_hash: from.hash(),
+    to_hash: from.hash(),
+    turn: :along,
+  }
+
+  if @chains.add(piece) is some(ring) { @close(ring, edit closed) }
+}
+
+fn Builder.close(edit self, ring: Ring, edit closed: List<Outline>) {
   hint.no_inline()
   var tracer = Tracer.new(@plane, ring.start, @chains.least_ring_size())
   @chains.remove(ring, crossing => tracer.add(crossing))
@@ -120,15 +125,18 @@ fn Builder.close(edit self, index: Size, ring: Ring, edit closed: List<Outline>)
   area = Area.inside(@plane.normal, points)
   @closed_area.add(area)
   @outline_count += 1
-  closed.push(Outline { plane: index, points, area: area.value() })
+  closed.push(Outline { plane: @index, points, area: area.value() })
 }
 
 pub fn Builder.report(self, index: Size) -> Section {
   claim result.plane == index
   claim (result.area is none) == (result.loose_ends.size > 0)
 
-  loose_ends = @chains.ends.list()
-    .map(((edge, tip)) => { LooseEnd { position: @plane.position_of(edge), edge, tip } })
+  var tips = @chains.ends.list()
+  for start in @sheet.starts(@plane) { tips.extend([(start, :start), (start.reversed(), :end)]) }
+  tips.sort_by(((edge, _)) => edge)
+  loose_ends =
+    tips.map(((edge, tip)) => { LooseEnd { position: @plane.position_of(edge), edge, tip } })
 
   area = if loose_ends.is_empty() { some(@closed_area.value()) } else { none }
   Section { plane: index, area, outline_count: @outline_count, loose_ends }

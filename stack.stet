@@ -2,13 +2,13 @@
 // that it touches.
 
 import hint
-import ./cut
-import ./geometry { Normal }
+import ./geometry { Normal, View }
 import ./routes { Pattern }
 import ./sieve { Sieve }
 
 pub type Stack {
   normal: Normal,
+  view: View,
   offsets: List<Int>,
   // The planes' indexes in the caller's list.
   indexes: List<Size>,
@@ -20,6 +20,7 @@ pub fn Stack.new(normal: Normal, planes: [(Int, Size)]) -> Stack {
   sorted = planes.sorted_by(((offset, _)) => offset)
   Stack {
     normal,
+    view: normal.view(),
     offsets: sorted.map(((offset, _)) => offset),
     indexes: sorted.map(((_, index)) => index),
   }
@@ -72,12 +73,11 @@ inline fn side<Level: Ordered>(level: Level, offset: Level) -> Int {
 
 inline fn Stack.pattern(self, corners: [i32], a: Int, b: Int, c: Int) -> Pattern {
   sides = 9 * a + 3 * b + c
-  if sides == routes.face_up and not @faces_up(corners) { routes.face_down } else { sides }
-}
-
-fn Stack.faces_up(self, corners: [i32]) -> Bool {
-  hint.no_inline()  // Otherwise it's worked out for every triangle, in case it's needed.
-  cut.faces_up(geometry.triangle_at(corners, 0), @normal)
+  if sides == routes.face_up and not @view.is_counterclockwise(corners) {
+    routes.face_down
+  } else {
+    sides
+  }
 }
 
 // Returns how many of the sorted offsets are less than the level. It's quick if that's `guess`, or

@@ -1,0 +1,71 @@
+// The faces that lie in a plane and look up, such as a deck's. Each gives a segment along each of
+// its edges, and two neighbors' segments only make a loop of no width. So a segment waits here, in
+// far less room than a chain takes, until its neighbor cancels it or something else needs its edge.
+
+import hint
+import ./geometry { Crossing, Plane }
+import ./slots { Table }
+
+pub type Sheet {
+  // The segments are shared out by hash, so that only a few are copied when a table grows.
+  tables: List<Table<Edge>> = [],
+  size: Size = 0,
+}
+
+// A segment, by its ends as their plane's view packs them.
+pub data Edge { from: u64, to: u64 }
+
+const table_count = 32
+
+pub fn Sheet.new() -> Sheet { Sheet {} }
+
+pub inline fn Sheet.is_empty(self) -> Bool { @size == 0 }
+
+// Returns whether so few segments are waiting that they're likely to be in the cache.
+pub inline fn Sheet.is_small(self) -> Bool { @size < 4096 }
+
+// It's the same in both directions.
+pub inline fn Edge.hash(self) -> u64 { geometry.mix(@from) +% geometry.mix(@to) }
+
+// Takes away the segment that waits along an edge, and returns whether it ran the same way.
+pub inline fn Sheet.remove(edit self, edge: Edge, hash: u64) -> Bool? {
+  if @size == 0 { return none }
+
+  edit held = @tables[Int(hash % table_count)]
+  slot = try held.find(hash, other => {
+    (other.from ^ other.to) == (edge.from ^ edge.to)
+      and (other.from == edge.to or other.from == edge.from)
+  })
+
+  is_same_way = held.item(slot).from == edge.from
+  held.remove(slot, other => other.hash())
+  @size -= 1
+  if @size == 0 { @release() }
+  is_same_way
+}
+
+// Adds a segment along an edge that has none.
+pub inline fn Sheet.add(edit self, edge: Edge, hash: u64) {
+  if @size == 0 { @make_tables() }
+  @tables[Int(hash % table_count)].add(hash, edge, other => other.hash())
+  @size += 1
+}
+
+fn Sheet.make_tables(edit self) {
+  hint.no_inline()
+  @tables = List.filled(table_count, Table.new(Edge { from: 0, to: 0 }))
+}
+
+fn Sheet.release(edit self) {
+  hint.no_inline()
+  @tables = []
+}
+
+pub inline fn Sheet.prefetch(self, hash: u64) { @tables[Int(hash % table_count)].prefetch(hash) }
+
+// Returns the crossing that each waiting segment starts at.
+pub fn Sheet.starts(self, plane: Plane) -> List<Crossing> {
+  @tables.flat_map(held => held.items()).map(edge => {
+    Crossing { upper: plane.unpack(edge.from), lower: plane.unpack(edge.to) }
+  })
+}
