@@ -1,6 +1,7 @@
 // Finds the few triangles that may touch a plane, from the boxes around them, in floats. It lets
 // through some that only come close, and never drops one that touches.
 
+import hint
 import masks
 import ./boxes { Boxes, Row, Side, block_size, lanes, lesser }
 import ./geometry { Normal }
@@ -11,6 +12,7 @@ pub type Sieve {
   weights: [F32; 3],
   low_sides: [Side; 3],
   high_sides: [Side; 3],
+  offsets: List<F32>,
   // The levels from the lowest plane to the highest are divided into equal cells.
   lowest: F32,
   highest: F32,
@@ -18,7 +20,7 @@ pub type Sieve {
   last_cell: F32,
   // For each cell, how many planes are in earlier cells.
   planes_before: List<Size> = [],
-  // For each cell, the offsets of the two planes after those, packed so that one load gets both.
+  // For each cell, the next two different offsets after theirs, packed so that one load gets both.
   next_offsets: List<u64> = [],
 }
 
@@ -30,24 +32,27 @@ pub fn Sieve.new(normal: Normal, offsets: [Int]) -> Sieve {
   require offsets.size > 0
 
   (x, y, z) = (3 * Int(normal.x < 0), 3 * Int(normal.y < 0), 3 * Int(normal.z < 0))
-  var rounded = offsets.map(offset => F32(offset))
+  rounded = offsets.map(offset => F32(offset))
   (lowest, highest, last_cell) = (rounded[0], rounded[rounded.size - 1], F32(4 * rounded.size))
   var sieve = Sieve {
     weights: [F32(normal.x).abs(), F32(normal.y).abs(), F32(normal.z).abs()],
     low_sides: [x, 1 + y, 2 + z],
     high_sides: [3 - x, 4 - y, 5 - z],
+    offsets: rounded,
     lowest,
     highest,
     cells_per_level: if lowest < highest { last_cell / (highest - lowest) } else { 0.0 },
     last_cell,
   }
 
-  rounded.grow_by(2, F32.infinity())
-  var before: Size = 0
+  var before: Size = 0, beyond: Size = 0
   for cell in 0..=last_cell.to_int_clamped() {
     while before < offsets.size and sieve.cell_of(rounded[before]) < cell { before += 1 }
+    first = rounded.get(before) else F32.infinity()
+    while beyond < rounded.size and rounded[beyond] <= first { beyond += 1 }
+    second = rounded.get(beyond) else F32.infinity()
     sieve.planes_before.push(before)
-    sieve.next_offsets.push(u64(rounded[before].bits()) | (u64(rounded[before + 1].bits()) << 32))
+    sieve.next_offsets.push(u64(first.bits()) | (u64(second.bits()) << 32))
   }
 
   sieve
@@ -64,7 +69,26 @@ pub fn Sieve.guess(self, level: Int) -> Size { @planes_before[@cell_of(F32(level
 
 // Sifts triangles of nine coordinates each, a block at a time, until it has found `enough`
 // candidates. Returns how many triangles it went through. Each sieve's candidates are in order.
-pub simd fn sift(
+pub fn sift(
+  sieves: [Sieve],
+  coordinates: [i32],
+  enough: Size,
+  edit found: List<Candidate>,
+) -> Size {
+  count = coordinates.size / 9
+  if count > 8 or count * sieves.size > 8 {
+    return sift_blocks(sieves, coordinates, enough, edit found)
+  }
+
+  // So few are quicker to cut than to sift.
+  for sieve in 0..sieves.size {
+    for triangle in 0..count { found.push(Candidate { sieve, triangle }) }
+  }
+
+  count
+}
+
+simd fn sift_blocks(
   sieves: [Sieve],
   coordinates: [i32],
   enough: Size,
@@ -131,9 +155,11 @@ inline fn Sieve.span(self, sides: [F32], at: Size, margins: Row) -> (Row, Row) {
 // Returns whether a plane may be between two levels, given the next offsets of the lower one's
 // cell.
 inline fn may_hold(low: F32, high: F32, offsets: u64) -> Bool {
-  (first, second) = (F32.from_bits(u32.wrap(offsets)), F32.from_bits(u32(offsets >> 32)))
-  (if first < low { second } else { first }) <= high
+  first = F32.from_bits(u32.wrap(offsets))
+  (if first < low { second_of(offsets) } else { first }) <= high
 }
+
+inline fn second_of(offsets: u64) -> F32 { F32.from_bits(u32(offsets >> 32)) }
 
 // Returns a bit for each row whose box may touch a plane.
 inline fn Sieve.sift_rows(self, block: Boxes, margins: Row) -> u64 {
@@ -145,7 +171,22 @@ inline fn Sieve.sift_rows(self, block: Boxes, margins: Row) -> u64 {
   var cells = [u32(0); lanes], offsets = [u64(0); lanes]
   for k in 0..lanes { cells[k] = @cell_of(low[k]) }
   for k in 0..lanes { offsets[k] = @next_offsets[cells[k]] }
-  masks.bitmask_x16(k => may_hold(low[k], high[k], offsets[k]))
+  rows = masks.bitmask_x16(k => may_hold(low[k], high[k], offsets[k]))
+  crowded = masks.bitmask_x16(k => second_of(offsets[k]) < low[k])
+  if crowded == 0 { rows } else { rows & ~@clear_rows(crowded, low, high) }
+}
+
+// Where planes are bunched, a cell's two offsets can both be too low to tell anything. This
+// searches all of the offsets for each such row, and returns those that no plane touches.
+fn Sieve.clear_rows(self, rows: u64, low: Row, high: Row) -> u64 {
+  hint.no_inline()
+  var clear: u64 = 0
+  each_row(rows, row => {
+    next = @offsets.get(@offsets.partition_point(offset => offset < low[row])) else F32.infinity()
+    if next > high[row] { clear |= u64(1) << row }
+  })
+
+  clear
 }
 
 // Scratch space, with an item for each triangle of the rows that are being sifted.

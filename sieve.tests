@@ -38,6 +38,10 @@ test "triangles that are well clear of the planes are dropped" {
   along = Normal { x: 1, y: 0, z: 0 }
   expect kept(mesh, along, [2565]) == [256]
   expect kept(mesh, along, [15, 2560, 5995]) == [1, 255, 256, 599]
+  expect kept(mesh, along, [15, 15, 15]) == [1]
+
+  // A distant plane crowds the others into one cell, but whole rows are still dropped.
+  expect kept(mesh, along, [15, 25, 2565, 1 << 50]).all(at => at < 16 or 256 <= at < 272)
 }
 
 test "sifting stops after the block that gives enough candidates" {
