@@ -50,7 +50,7 @@ export fn Slicer.new(planes: [Plane]) -> Slicer fails ZeroNormal {
 // Takes any number of triangles, in any order, and returns the outlines that they close. The slicer
 // keeps neither.
 export fn Slicer.push(edit self, triangles: [Triangle]) -> List<Outline> {
-  tested claim @planes == old @planes
+  claim @planes == old @planes
 
   var closed = List<Outline>(), coordinates = List<i32>()
   for batch in triangles.chunks(4096) {
@@ -78,17 +78,18 @@ fn Slicer.add(edit self, coordinates: [i32], edit closed: List<Outline>) {
 // Returns a section for each plane, in the planes' order. Call it after the last push. Before that,
 // it describes the triangles so far as if they were the whole mesh, and pushing can go on.
 export fn Slicer.report(self) -> List<Section> {
-  tested claim every index in 0..@planes.size {
+  claim every index in 0..@planes.size {
     any section in result { section.plane == index }
   }
 
   // **No area for an open section,** and one for every other.
-  tested claim every section in result { (section.area is none) == (section.loose_ends.size > 0) }
+  claim every section in result { (section.area is none) == (section.loose_ends.size > 0) }
 
   List.filled_by(@builders.size, index => @builders[index].report(index))
 }
 
-// Whether the loose ends are on just the cut edges whose triangles don't pair off.
+// Whether the loose ends are on just the cut edges whose triangles don't pair off. That report's
+// sections do this is only tested, in model.tests.
 spec fn shows_holes(section: Section, plane: Plane, mesh: [Triangle]) -> Bool {
   (every end in section.loose_ends { end.tip.agrees_with(loose_starts(mesh, plane, end.edge)) })
     and every edge: Crossing {
