@@ -72,9 +72,9 @@ pub inline fn Chains.remove(edit self, ring: Ring, visit: fn(Crossing)) {
 
 // These three start to fetch what adding a segment will need, given its hashes. Each reads what the
 // one before it fetched.
-pub inline fn Chains.prefetch_buckets(self, from: u64, to: u64) {
-  @ends.prefetch_bucket(from)
-  @ends.prefetch_bucket(to)
+pub inline fn Chains.prefetch_slots(self, from: u64, to: u64) {
+  @ends.prefetch_slot(from)
+  @ends.prefetch_slot(to)
 }
 
 pub inline fn Chains.prefetch_partners(self, from: u64, to: u64) {
@@ -92,5 +92,5 @@ pub inline fn Chains.prefetch_join(self, from: u64, to: u64) {
   before = @ends.guess(from) else return
   @steps.prefetch(@ends.get(before).step)
   after = @ends.guess(to) else return
-  @ends.prefetch_bucket(@ends.get(other_end(after)).crossing.hash())
+  @ends.prefetch_slot(@ends.get(other_end(after)).crossing.hash())
 }

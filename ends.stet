@@ -174,7 +174,7 @@ pub inline fn Ends.guess(self, hash: u64) -> Size? {
   number_in(@waiting.item(slot))
 }
 
-pub inline fn Ends.prefetch_bucket(self, hash: u64) { @waiting.prefetch(hash) }
+pub inline fn Ends.prefetch_slot(self, hash: u64) { @waiting.prefetch(hash) }
 
 pub inline fn Ends.prefetch_pair(self, number: Size) {
   @ends.prefetch(number & ~1)

@@ -1,4 +1,4 @@
-// Builds the section at one plane, a triangle at a time.
+// Builds the section at one plane, a segment or a face at a time.
 
 import hint
 import ./chains { Chains, Piece, Ring }
@@ -51,8 +51,8 @@ pub fn Builder.new(index: Size, plane: Plane) -> Builder {
 // Adds a segment, and appends the outline if it closes one.
 pub inline fn Builder.add(edit self, piece: Piece, edit closed: List<Outline>) {
   if not @sheet.is_empty() {
-    @call_up(piece.from, edit closed)
-    @call_up(piece.to, edit closed)
+    @move_to_chains(piece.from, edit closed)
+    @move_to_chains(piece.to, edit closed)
   }
 
   if @chains.add(piece) is some(ring) { @close(ring, edit closed) }
@@ -73,20 +73,22 @@ pub fn Builder.add_face(edit self, corners: [i32], edit closed: List<Outline>) {
   hashes = [edges[0].hash(), edges[1].hash(), edges[2].hash()]
   for side in 0..3 {
     waited = @sheet.remove(edges[side], hashes[side])
-    if waited == false { continue }
+    if waited is :opposite { continue }
 
     start = Crossing { upper: point_at(corners, side), lower: point_at(corners, (side + 1) % 3) }
-    if waited is none and @chains.ends.guess(start.hash()) is none {
+
+    // A wrong guess only sends the segment to the chains, which can take any.
+    if waited is :nothing and @chains.ends.guess(start.hash()) is none {
       @sheet.add(edges[side], hashes[side])
     } else {
-      if waited == true { @chain_along(start, edit closed) }
+      if waited is :same { @chain_along(start, edit closed) }
       @chain_along(start, edit closed)
     }
   }
 }
 
 // Moves any segment that the sheet has along this edge to the chains.
-fn Builder.call_up(edit self, crossing: Crossing, edit closed: List<Outline>) {
+fn Builder.move_to_chains(edit self, crossing: Crossing, edit closed: List<Outline>) {
   hint.no_inline()
   Crossing { upper, lower } = crossing
   if @plane.height_of(lower) != 0 { return }
@@ -96,8 +98,11 @@ fn Builder.call_up(edit self, crossing: Crossing, edit closed: List<Outline>) {
     to: @view.pack([lower.x, lower.y, lower.z]),
   }
 
-  is_same_way = @sheet.remove(edge, edge.hash()) else return
-  @chain_along(if is_same_way { crossing } else { crossing.reversed() }, edit closed)
+  match @sheet.remove(edge, edge.hash()) {
+    :same => @chain_along(crossing, edit closed)
+    :opposite => @chain_along(crossing.reversed(), edit closed)
+    :nothing => {}
+  }
 }
 
 // Gives the chains a segment that runs along an edge in the plane.

@@ -15,6 +15,9 @@ pub type Sheet {
 // A segment, by its ends as their plane's view packs them.
 pub data Edge { from: u64, to: u64 }
 
+// What waits along an edge: a segment that runs the same way, one that runs against it, or neither.
+pub type Waiting = same | opposite | nothing
+
 const table_count = 32
 
 pub fn Sheet.new() -> Sheet { Sheet {} }
@@ -27,21 +30,22 @@ pub inline fn Sheet.is_small(self) -> Bool { @size < 4096 }
 // It's the same in both directions.
 pub inline fn Edge.hash(self) -> u64 { geometry.mix(@from) +% geometry.mix(@to) }
 
-// Takes away the segment that waits along an edge, and returns whether it ran the same way.
-pub inline fn Sheet.remove(edit self, edge: Edge, hash: u64) -> Bool? {
-  if @size == 0 { return none }
+// Takes away the segment that waits along an edge, if there is one.
+pub inline fn Sheet.remove(edit self, edge: Edge, hash: u64) -> Waiting {
+  if @size == 0 { return :nothing }
 
   edit held = @tables[Int(hash % table_count)]
-  slot = try held.find(hash, other => {
+  found = held.find(hash, other => {
     (other.from ^ other.to) == (edge.from ^ edge.to)
       and (other.from == edge.to or other.from == edge.from)
   })
 
+  slot = found else return :nothing
   is_same_way = held.item(slot).from == edge.from
   held.remove(slot, other => other.hash())
   @size -= 1
   if @size == 0 { @release() }
-  is_same_way
+  if is_same_way { :same } else { :opposite }
 }
 
 // Adds a segment along an edge that has none.

@@ -52,6 +52,7 @@ pub inline fn Table.remove(edit self, slot: Size, hash_of: fn(T) -> u64) {
 
 pub fn Table.items(self) -> List<T> { @slots.filter(item => item != @vacant) }
 
+// Starts to fetch the slots that a search will most likely read.
 pub inline fn Table.prefetch(self, hash: u64) {
   @slots.prefetch(@home(hash))
   @slots.prefetch(@home(hash) + 3)

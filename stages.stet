@@ -130,7 +130,7 @@ fn prefetch_pieces(pieces: [(Size, Piece)], builders: [Builder]) {
   if pieces.all(((plane, _)) => builders[plane].chains.ends.are_few()) { return }
 
   for (plane, piece) in pieces {
-    builders[plane].chains.prefetch_buckets(piece.from_hash, piece.to_hash)
+    builders[plane].chains.prefetch_slots(piece.from_hash, piece.to_hash)
   }
 
   for (plane, piece) in pieces {

@@ -49,8 +49,8 @@ int main(int argc, char **argv) {
 
   // The limits grow with the outlines, and not with the mesh, which at 5,000 columns is 720 MB.
   size_t columns = wigley.columns;
-  auto in_order = stream("Stern to bow", wigley, planes, 1, (4 << 20) + columns * 10'000);
-  auto scattered = stream("Scattered", wigley, planes, wigley.triangle_count() * 0.618, (120 << 20) + columns * 16'000);
+  auto in_order = stream("Stern to bow", wigley, planes, 1, (2 << 20) + columns * 4'000);
+  auto scattered = stream("Scattered", wigley, planes, wigley.triangle_count() * 0.618, (50 << 20) + columns * 10'000);
   if (scattered != in_order) throw std::runtime_error("the order changed an area");
 
   for (size_t n = 0; n < 99; n++) {
