@@ -1,7 +1,6 @@
 // Joins one plane's segments, in any order, into chains, and gives a chain up as soon as it closes.
 // A chain is a linked list, so joining two takes the same time however long they are.
 
-import hint
 import ./cut { Turn }
 import ./ends { End, Ends, other_end }
 import ./geometry { Crossing }
@@ -19,7 +18,6 @@ pub fn Chains.new() -> Chains { Chains {} }
 
 // Adds a segment. If that closes a chain, it returns the chain, which is then to be removed.
 pub fn Chains.add(edit self, piece: Piece) -> Ring? {
-  hint.no_inline()
   step =
     @steps.add(piece.turn, if piece.turn is :new_upper { piece.to.upper } else { piece.to.lower })
   behind = @ends.meet(piece.from, piece.from_hash, :start)

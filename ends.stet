@@ -1,6 +1,5 @@
 // The ends of open chains, each waiting at its crossing for the segment that continues it.
 
-import hint
 import ./slots { Table }
 import ./geometry { Crossing, Point }
 
@@ -130,7 +129,6 @@ pub inline fn Ends.renumber(edit self, from: Size, to: Size) {
 }
 
 fn Ends.bury_twin(edit self, number: Size) {
-  hint.no_inline()
   crossing = @ends[number].crossing
   slot = @slot_at(crossing, crossing.hash()) else panic("meet found it")
   twin = number_in(replace(edit @waiting.item(slot), entry_of(crossing.hash(), number)))
@@ -140,7 +138,6 @@ fn Ends.bury_twin(edit self, number: Size) {
 }
 
 fn Ends.dig_up(edit self, crossing: Crossing) -> Size? {
-  hint.no_inline()
   edit pile = try @piles.get(crossing)
   number = pile.pop() else panic("an empty pile is removed")
   if pile.is_empty() { @piles.swap_remove(crossing) }
@@ -149,7 +146,6 @@ fn Ends.dig_up(edit self, crossing: Crossing) -> Size? {
 }
 
 fn Ends.renumber_buried(edit self, from: Size, to: Size) {
-  hint.no_inline()
   depth = @depths.swap_remove(from) else panic("a waiting end is in the table or a pile")
   edit pile = @piles.get(@ends[from].crossing) else panic("it has a depth")
   pile[depth] = to

@@ -1,7 +1,6 @@
 // Points, triangles and planes on the integer grid. Which side of a plane a point is on is always
 // decided exactly, and floats appear only in the positions that are reported.
 
-import hint
 import ./rules
 
 // A point of the grid.
@@ -126,7 +125,6 @@ pub fn Plane.unpack(self, packed: u64) -> Point {
 pub fn View.is_counterclockwise(self, corners: [i32]) -> Bool {
   require corners.size == 9
 
-  hint.no_inline()  // Otherwise it's worked out for every triangle, in case it's needed.
   (ux, uy) = (Int(corners[3 + @across]) - corners[@across], Int(corners[3 + @up]) - corners[@up])
   (vx, vy) = (Int(corners[6 + @across]) - corners[@across], Int(corners[6 + @up]) - corners[@up])
   i128(ux) * vy > i128(uy) * vx
@@ -169,7 +167,6 @@ inline fn advance(from: F64, scaled: F64, whole: F64) -> F64 {
 }
 
 fn Plane.wide_position_of(self, crossing: Crossing) -> Position {
-  hint.no_inline()
   Crossing { upper, lower } = crossing
   height = @height_of(upper)
   if height == 0 {

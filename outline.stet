@@ -1,6 +1,5 @@
 // Turns a closed chain into the points of an outline, and measures it.
 
-import hint
 import math { ExactSum }
 import ./geometry { Crossing, Normal, Plane, Position, View }
 
@@ -74,7 +73,6 @@ const run_size = 1024
 fn Area.add_run(edit self, start: Position, points: [Position]) {
   require points.size <= run_size
 
-  hint.no_inline()
   var left = [0.0; 2 * run_size], right = [0.0; 2 * run_size], from = shadow(@view, start)
   for at, point in points {
     to = shadow(@view, point)

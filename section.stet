@@ -1,6 +1,5 @@
 // Builds the section at one plane, a segment or a face at a time.
 
-import hint
 import ./chains { Chains, Piece, Ring }
 import ./ends { Tip }
 import ./geometry { Crossing, Plane, Position, View, point_at }
@@ -37,7 +36,7 @@ pub data Section {
 pub type Builder {
   pub readonly chains: Chains = Chains.new(),
   pub readonly sheet: Sheet = Sheet.new(),
-  view: View,
+  pub readonly view: View,
   index: Size,
   plane: Plane,
   outline_count: Int = 0,
@@ -68,7 +67,6 @@ pub inline fn Builder.edges_of(self, corners: [i32]) -> [Edge; 3] {
 pub fn Builder.add_face(edit self, corners: [i32], edit closed: List<Outline>) {
   require corners.size == 9
 
-  hint.no_inline()
   edges = @edges_of(corners)
   hashes = [edges[0].hash(), edges[1].hash(), edges[2].hash()]
   for side in 0..3 {
@@ -89,7 +87,6 @@ pub fn Builder.add_face(edit self, corners: [i32], edit closed: List<Outline>) {
 
 // Moves any segment that the sheet has along this edge to the chains.
 fn Builder.move_to_chains(edit self, crossing: Crossing, edit closed: List<Outline>) {
-  hint.no_inline()
   Crossing { upper, lower } = crossing
   if @plane.height_of(lower) != 0 { return }
 
@@ -107,7 +104,6 @@ fn Builder.move_to_chains(edit self, crossing: Crossing, edit closed: List<Outli
 
 // Gives the chains a segment that runs along an edge in the plane.
 fn Builder.chain_along(edit self, from: Crossing, edit closed: List<Outline>) {
-  hint.no_inline()
   piece = Piece {
     from,
     to: from.reversed(),
@@ -120,7 +116,6 @@ fn Builder.chain_along(edit self, from: Crossing, edit closed: List<Outline>) {
 }
 
 fn Builder.close(edit self, ring: Ring, edit closed: List<Outline>) {
-  hint.no_inline()
   var tracer = Tracer.new(@plane, ring.start, @chains.least_ring_size())
   @chains.remove(ring, crossing => tracer.add(crossing))
   var points = tracer.finish()

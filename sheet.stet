@@ -2,7 +2,6 @@
 // its edges, and two neighbors' segments only make a loop of no width. So a segment waits here, in
 // far less room than a chain takes, until its neighbor cancels it or something else needs its edge.
 
-import hint
 import ./geometry { Crossing, Plane }
 import ./slots { Table }
 
@@ -56,14 +55,10 @@ pub inline fn Sheet.add(edit self, edge: Edge, hash: u64) {
 }
 
 fn Sheet.make_tables(edit self) {
-  hint.no_inline()
   @tables = List.filled(table_count, Table.new(Edge { from: 0, to: 0 }))
 }
 
-fn Sheet.release(edit self) {
-  hint.no_inline()
-  @tables = []
-}
+fn Sheet.release(edit self) { @tables = [] }
 
 pub inline fn Sheet.prefetch(self, hash: u64) { @tables[Int(hash % table_count)].prefetch(hash) }
 

@@ -1,7 +1,6 @@
 // Finds the few triangles that may touch a plane, from the boxes around them, in floats. It lets
 // through some that only come close, and never drops one that touches.
 
-import hint
 import masks
 import ./boxes { Boxes, Row, Side, block_size, lanes, lesser }
 import ./geometry { Normal }
@@ -179,7 +178,6 @@ inline fn Sieve.sift_rows(self, block: Boxes, margins: Row) -> u64 {
 // Where planes are bunched, a cell's two offsets can both be too low to tell anything. This
 // searches all of the offsets for each such row, and returns those that no plane touches.
 fn Sieve.clear_rows(self, rows: u64, low: Row, high: Row) -> u64 {
-  hint.no_inline()
   var clear: u64 = 0
   each_row(rows, row => {
     next = @offsets.get(@offsets.partition_point(offset => offset < low[row])) else F32.infinity()

@@ -2,8 +2,6 @@
 // index, and its slot can be fetched from memory before it's needed. It probes linearly, so a
 // search seldom leaves its first cache line.
 
-import hint
-
 pub type Table<T: Plain + Equal> {
   slots: List<T>,
   pub readonly size: Size,
@@ -65,7 +63,6 @@ inline fn Table.insert(edit self, hash: u64, item: T) {
 }
 
 fn Table.grow(edit self, hash_of: fn(T) -> u64) {
-  hint.no_inline()
   before = replace(edit @slots, List.filled(max(32, 2 * @slots.size), @vacant))
   for item in before {
     if item != @vacant { @insert(hash_of(item), item) }

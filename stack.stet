@@ -1,14 +1,12 @@
 // Parallel planes, such as a hull's stations. They're sorted, so that a triangle only meets those
 // that it touches.
 
-import hint
-import ./geometry { Normal, View }
+import ./geometry { Normal }
 import ./routes { Pattern }
 import ./sieve { Sieve }
 
 pub type Stack {
   normal: Normal,
-  view: View,
   offsets: List<Int>,
   // The planes' indexes in the caller's list.
   indexes: List<Size>,
@@ -20,7 +18,6 @@ pub fn Stack.new(normal: Normal, planes: [(Int, Size)]) -> Stack {
   sorted = planes.sorted_by(((offset, _)) => offset)
   Stack {
     normal,
-    view: normal.view(),
     offsets: sorted.map(((offset, _)) => offset),
     indexes: sorted.map(((_, index)) => index),
   }
@@ -32,7 +29,6 @@ pub fn Stack.sieve(self) -> Sieve { Sieve.new(@normal, @offsets) }
 // that the corners are on. The stack's sieve only speeds up the search.
 pub inline fn Stack.each_touched(self, corners: [i32], guide: Sieve, visit: fn(Size, Pattern)) {
   if not @normal.is_short() {
-    hint.cold_path()
     for (plane, pattern) in @touched_wide(corners) { visit(plane, pattern) }
     return
   }
@@ -44,13 +40,12 @@ pub inline fn Stack.each_touched(self, corners: [i32], guide: Sieve, visit: fn(S
   for at in count_below(@offsets, lowest, guide.guess(lowest))..@offsets.size {
     offset = @offsets[at]
     if offset > highest { break }
-    visit(@indexes[at], @pattern(corners, side(a, offset), side(b, offset), side(c, offset)))
+    visit(@indexes[at], pattern_of(a, b, c, offset))
   }
 }
 
 // The same for a normal that's so long that a level may not fit in an Int.
 fn Stack.touched_wide(self, corners: [i32]) -> List<(Size, Pattern)> {
-  hint.no_inline()
   triangle = geometry.triangle_at(corners, 0)
   a = @normal.level_of(triangle.a)
   b = @normal.level_of(triangle.b)
@@ -59,9 +54,7 @@ fn Stack.touched_wide(self, corners: [i32]) -> List<(Size, Pattern)> {
   for at in @offsets.partition_point(offset => offset < min(a, min(b, c)))..@offsets.size {
     offset = i128(@offsets[at])
     if offset > max(a, max(b, c)) { break }
-    touched.push(
-      (@indexes[at], @pattern(corners, side(a, offset), side(b, offset), side(c, offset)))
-    )
+    touched.push((@indexes[at], pattern_of(a, b, c, offset)))
   }
 
   touched
@@ -71,13 +64,9 @@ inline fn side<Level: Ordered>(level: Level, offset: Level) -> Int {
   Int(level >= offset) + Int(level > offset)
 }
 
-inline fn Stack.pattern(self, corners: [i32], a: Int, b: Int, c: Int) -> Pattern {
-  sides = 9 * a + 3 * b + c
-  if sides == routes.face_up and not @view.is_counterclockwise(corners) {
-    routes.face_down
-  } else {
-    sides
-  }
+// A face in the plane is taken to look up.
+inline fn pattern_of<Level: Ordered>(a: Level, b: Level, c: Level, offset: Level) -> Pattern {
+  9 * side(a, offset) + 3 * side(b, offset) + side(c, offset)
 }
 
 // Returns how many of the sorted offsets are less than the level. It's quick if that's `guess`, or

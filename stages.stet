@@ -2,7 +2,6 @@
 // segments, and join them. Each stage is a short loop over about a hundred items, so that their
 // waits for memory can overlap.
 
-import hint
 import ./chains { Piece }
 import ./geometry { Crossing, Triangle, point_at }
 import ./routes { Pattern }
@@ -45,7 +44,7 @@ pub fn Stages.run(
     var done: Size = 0
     while done < @candidates.size {
       done += find_cuts(@candidates[done..], rest, sieves, stacks, edit @cuts)
-      make_pieces(@cuts, rest, edit @pieces, edit @faces)
+      make_pieces(@cuts, rest, builders, edit @pieces, edit @faces)
       prefetch_pieces(@pieces, builders)
       prefetch_faces(@faces, rest, builders)
       join(@pieces, @faces, rest, edit builders, edit closed)
@@ -64,7 +63,6 @@ fn find_cuts(
   stacks: [Stack],
   edit cuts: List<Cut>,
 ) -> Size {
-  hint.no_inline()
   cuts.clear()
   for done, Candidate { sieve: number, triangle } in candidates {
     if cuts.size >= 2 * stage_size { return done }
@@ -82,24 +80,25 @@ fn find_cuts(
 fn make_pieces(
   cuts: [Cut],
   coordinates: [i32],
+  builders: [Builder],
   edit pieces: List<(Size, Piece)>,
   edit faces: List<Face>,
 ) {
-  hint.no_inline()
   pieces.clear()
   faces.clear()
   for Cut { plane, triangle, pattern } in cuts {
-    if pattern == routes.face_up {
+    corners = coordinates.chunk(triangle, 9)
+    is_flat = pattern == routes.face_up
+    if is_flat and builders[plane].view.is_counterclockwise(corners) {
       faces.push(Face { plane, triangle, after: pieces.size })
       continue
     }
 
-    corners = coordinates.chunk(triangle, 9)
     hashes = [point_at(corners, 0).hash(), point_at(corners, 1).hash(), point_at(corners, 2).hash()]
     may_repeat = hashes[0] == hashes[1] or hashes[1] == hashes[2] or hashes[2] == hashes[0]
     if may_repeat and repeats_a_corner(corners) { continue }
 
-    for route in routes.by_pattern[pattern] {
+    for route in routes.by_pattern[if is_flat { routes.face_down } else { pattern }] {
       piece = Piece {
         from: edge_of(corners, route.from_upper, route.from_lower),
         to: edge_of(corners, route.to_upper, route.to_lower),
@@ -118,7 +117,6 @@ inline fn edge_of(corners: [i32], upper: Size, lower: Size) -> Crossing {
 }
 
 fn repeats_a_corner(corners: [i32]) -> Bool {
-  hint.no_inline()
   Triangle { a, b, c } = geometry.triangle_at(corners, 0)
   a == b or b == c or c == a
 }
@@ -126,7 +124,6 @@ fn repeats_a_corner(corners: [i32]) -> Bool {
 // Where triangles are scattered, adding a segment misses the cache three times in a row. This takes
 // all of the segments through each miss together.
 fn prefetch_pieces(pieces: [(Size, Piece)], builders: [Builder]) {
-  hint.no_inline()
   if pieces.all(((plane, _)) => builders[plane].chains.ends.are_few()) { return }
 
   for (plane, piece) in pieces {
@@ -143,7 +140,6 @@ fn prefetch_pieces(pieces: [(Size, Piece)], builders: [Builder]) {
 }
 
 fn prefetch_faces(faces: [Face], coordinates: [i32], builders: [Builder]) {
-  hint.no_inline()
   for Face { plane, triangle, .. } in faces {
     builder = builders[plane]
     if builder.sheet.is_small() { continue }
@@ -160,7 +156,6 @@ fn join(
   edit builders: [Builder],
   edit closed: List<Outline>,
 ) {
-  hint.no_inline()
   var done: Size = 0
   for face in faces {
     for (plane, piece) in pieces[done..face.after] { builders[plane].add(piece, edit closed) }

@@ -1,7 +1,6 @@
 // The segments of one plane's open chains, as linked lists. A segment's two edges share a corner,
 // so given where it starts, one more corner says where it ends.
 
-import hint
 import ./cut { Turn }
 import ./geometry { Crossing, Point }
 
@@ -44,7 +43,6 @@ pub inline fn Steps.add(edit self, turn: Turn, corner: Point) -> Size {
 pub inline fn Steps.link(edit self, from: Size, to: Size) {
   var distance = to - from
   if distance.abs() >= -far {
-    hint.cold_path()
     @far_links[from] = to
     distance = far
   }
