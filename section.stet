@@ -35,7 +35,7 @@ pub data Section {
 // An edge has a segment in the sheet, or ends in the chains, but never both.
 pub type Builder {
   pub readonly chains: Chains = Chains.new(),
-  pub readonly sheet: Sheet = Sheet.new(),
+  sheet: Sheet = Sheet.new(),
   pub readonly view: View,
   index: Size,
   plane: Plane,
@@ -58,9 +58,18 @@ pub inline fn Builder.add(edit self, piece: Piece, edit closed: List<Outline>) {
 }
 
 // Returns the sides of a triangle that lies in the plane.
-pub inline fn Builder.edges_of(self, corners: [i32]) -> [Edge; 3] {
+inline fn Builder.edges_of(self, corners: [i32]) -> [Edge; 3] {
   (a, b, c) = (@view.pack(corners[0..3]), @view.pack(corners[3..6]), @view.pack(corners[6..9]))
   [Edge { from: a, to: b }, Edge { from: b, to: c }, Edge { from: c, to: a }]
+}
+
+// Starts to fetch what add_face will need.
+pub inline fn Builder.prefetch_face(self, corners: [i32]) {
+  if @sheet.is_small() { return }
+  for edge in @edges_of(corners) { @sheet.prefetch(edge.hash()) }
+  (a, b, c) =
+    (point_at(corners, 0).hash(), point_at(corners, 1).hash(), point_at(corners, 2).hash())
+  for hash in [a +% b, b +% c, c +% a] { @chains.ends.prefetch_slot(hash) }
 }
 
 // Adds the three segments of a face that lies in the plane and looks up.

@@ -46,7 +46,6 @@ pub fn Stages.run(
       done += find_cuts(@candidates[done..], rest, sieves, stacks, edit @cuts)
       make_pieces(@cuts, rest, builders, edit @pieces, edit @faces)
       prefetch_pieces(@pieces, builders)
-      prefetch_faces(@faces, rest, builders)
       join(@pieces, @faces, rest, edit builders, edit closed)
     }
 
@@ -139,16 +138,6 @@ fn prefetch_pieces(pieces: [(Size, Piece)], builders: [Builder]) {
   }
 }
 
-fn prefetch_faces(faces: [Face], coordinates: [i32], builders: [Builder]) {
-  for Face { plane, triangle, .. } in faces {
-    builder = builders[plane]
-    if builder.sheet.is_small() { continue }
-    for edge in builder.edges_of(coordinates.chunk(triangle, 9)) {
-      builder.sheet.prefetch(edge.hash())
-    }
-  }
-}
-
 fn join(
   pieces: [(Size, Piece)],
   faces: [Face],
@@ -157,10 +146,16 @@ fn join(
   edit closed: List<Outline>,
 ) {
   var done: Size = 0
-  for face in faces {
-    for (plane, piece) in pieces[done..face.after] { builders[plane].add(piece, edit closed) }
-    builders[face.plane].add_face(coordinates.chunk(face.triangle, 9), edit closed)
-    done = face.after
+  for group in faces.chunks(32) {
+    for face in group {
+      builders[face.plane].prefetch_face(coordinates.chunk(face.triangle, 9))
+    }
+
+    for face in group {
+      for (plane, piece) in pieces[done..face.after] { builders[plane].add(piece, edit closed) }
+      builders[face.plane].add_face(coordinates.chunk(face.triangle, 9), edit closed)
+      done = face.after
+    }
   }
 
   for (plane, piece) in pieces[done..] { builders[plane].add(piece, edit closed) }
