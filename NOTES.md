@@ -25,6 +25,8 @@
 - Outlines keep a point for each edge that they cross, even along a straight side.
 - A triangle with a repeated corner is ignored.
 - A plane that's listed twice gets two sections.
+- A push's outlines come by normal, in the order that the normals are first listed, then by the
+  triangle that closed them, and then by offset.
 - Where more than two triangles share an edge, the order may decide whether outlines that touch there
   come as one or as two. It doesn't change the area or the loose ends.
 - A surface that's wound inside out has negative areas, and its faces that lie in a plane are left

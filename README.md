@@ -56,31 +56,58 @@ int main() {
   hollow it runs clockwise, and its area is negative.
 - **Precision.** What's cut and what joins is decided in exact integers. The points are doubles,
   within a millionth of a grid unit, and an area is that of those points.
-- **Memory** goes with the chains that are open at once: about 60 bytes a segment, and more for each
-  loose end. A `Slicer` takes an optional limit, past which it throws `std::bad_alloc`.
-- **Speed.** With 118 stations, waterlines and buttocks, one core slices 200 million triangles in
-  10 seconds in mesh order, and in 21 if they're scattered. Each distinct normal adds a pass.
+- **Memory** goes with the chains that are open at once: 16 bytes a segment, and about 100 more for
+  each chain. A `Slicer` takes an optional limit, past which it throws `std::bad_alloc`.
+- **From plain C,** `hull_Slicer_push_coordinates` reads the triangles in place, as the C++ class
+  does. `hull_Slicer_push` gives the same answers, and copies them first.
 
-NOTES.md has the finer rules. The code reads in this order: geometry, cut, ends, chains, outline,
-section, stack and hull. rules.stet has the terms that the claims use.
+NOTES.md has the finer rules.
+
+## Speed
+
+Push a few thousand triangles at a time, and keep neighbors together if you can. These times are for
+one core of a shared machine, where they vary by about a quarter. The hull is cut at 200 stations, 40
+waterlines, 21 buttocks and 12 heeled waterplanes, and one of the waterlines lies in its deck.
+
+| Triangles | Stern to bow | Shuffled patches | Scattered | `bench`'s sizes |
+|-|-|-|-|-|
+| 50 million | 0.9 s, 59 MB | 1.4 s, 88 MB | 3.1 s, 225 MB | `10000 1250 1` |
+| 200 million | 2.0 s, 100 MB | 3.1 s, 175 MB | 7.3 s, 446 MB | `20000 2500 1` |
+| 200 million, a fifth in the deck | 6.7 s, 101 MB | 14 s, 276 MB | 36 s, 1.5 GB | `20000 2000 1000` |
+
+`sh test/hosts.sh` builds the benchmark, and `dist/bench scattered 20000 2500 1` runs it. A triangle
+that lies in a plane costs the most, since each of its edges is kept until its neighbor comes.
+
+## The code
+
+| Job | Modules |
+|-|-|
+| Say how one triangle is cut | geometry, cut and routes |
+| Find the triangles that touch a plane | boxes and sieve, roughly, and then stack, exactly |
+| Join their segments | slots, steps, ends and chains, and sheet for faces in the plane |
+| Make outlines and sections | outline and section |
+| Put those together | stages and hull |
+
+rules.stet has the terms that the claims use, and plain.tests has the same slicer with no tuning.
 
 ## What's proved
 
 For any planes and triangles, in calls that return:
 
-- Every plane gets a section, and a section has an area exactly when it has no loose ends.
-- Loose ends are reported on just those edges that the plane cuts and whose triangles don't pair off
-  in opposite directions. So the order of the triangles never changes which edges those are, and a
-  closed surface has an area at every plane, whatever vertices, edges or faces lie in it.
-- A triangle with three different corners gives one segment end on each place where the plane cuts
-  its edges, and no others, even where a corner is on the plane.
+- Every plane gets a section, and a section has an area exactly when it reports no loose ends.
+- The rule for cutting, `cut.segments`, gives a triangle with three different corners one segment end
+  on each place where the plane cuts its edges, and no others, even where a corner is on the plane.
+  The slicer cuts by a table that's made from that rule, and that it follows the rule is only tested.
 
 ## What's only tested
 
+- That no triangle that touches a plane is missed.
+- That loose ends are reported on just those edges that the plane cuts and whose triangles don't pair
+  off, so that holes show in any order, and a closed surface has an area at every plane.
 - That the segments are linked into the right outlines, each handed over once, with none doubled or
   lost, and the same in any order. The tests compare them with a model that clips the whole mesh.
 - The values of points and areas, the dropping of grazes, the number of loose ends on one edge, and
-  the order of the report.
+  the order of the report. The tests compare every push with the plain slicer's.
 - The C++ class, the caller and the use of memory. test/hosts.sh runs these, and streams 20 million
   triangles under a memory limit.
 
