@@ -104,3 +104,21 @@ test "an outline isn't taken for a graze because two of its points round to near
   mesh = spindle(ring, point(far + 5, far, 5), point(far + 1, far, -5))
   expect slice(mesh, [plane(1, 0, far, far - 1)]).sections[0].outline_count == 1
 }
+
+test "two corners that share a hash aren't taken for one" {
+  (a, b) = (point(0, 0, 0), point(486_529, -1_547_834, -103_385))
+  expect a.hash() == b.hash()
+
+  // Their edges to any third corner then share a hash too.
+  mesh = spindle([a, b, point(900_000, 0, 0)], point(400_000, 0, 1), point(400_000, 0, -200_000))
+  sliced = slice(mesh, [plane(0, 0, 1, -50_000), plane(0, 0, 1, -150_000), plane(0, 1, 0, -9)])
+  expect sliced.sections.all(section => section.area is not none and section.outline_count == 1)
+}
+
+test "a level fits for the longest short normal, and the shortest long one" {
+  (low, high) = (-2_147_483_648, 2_147_483_647)
+  mesh = box(point(low, low, low), point(high, high, high))
+  section = slice(mesh, [plane(low, low + each(0, 1), 0, 0)]).sections[0]
+  expect section.area is some(area)
+    and (area / (F64(high - low).powi(2) * 2.0.sqrt()) - 1.0).abs() < 1e-9
+}

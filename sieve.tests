@@ -49,3 +49,23 @@ test "sifting stops after the block that gives enough candidates" {
   sieves = [Sieve.new(Normal { x: 1, y: 0, z: 0 }, [0])]
   expect sift(sieves, List.filled(9 * 1000, i32(0)), 300, edit found) == 512 and found.size == 512
 }
+
+// A coordinate or a normal's part that's just over a power of two, and that loses as much as it can
+// by being rounded.
+fn rounds_down_most(edit rng: random.Rng) -> Int { (1 << 30) + 128 * rng.below(1 << 13) + 63 }
+
+test "a triangle is kept when all five roundings of its level go the same way" {
+  var rng = random.new(5)
+  (axis, normal_sign, point_sign) = (each(0..3), each(1, -1), each(1, -1))
+  others = [0, 1][..each(0, 2)]  // A single plane has a path of its own.
+  for _ in 0..50 {
+    // Each small term is just under half a step of the large one, so adding it changes nothing.
+    var parts = [rounds_down_most(edit rng), 1 << 18, 1 << 18].map(n => normal_sign * n)
+    var at = [rounds_down_most(edit rng), (1 << 18) - 1, (1 << 18) - 1].map(n => point_sign * n)
+    parts.rotate_left(axis)
+    at.rotate_left(axis)
+    (normal, a) = (plane(parts[0], parts[1], parts[2], 0).normal, point(at[0], at[1], at[2]))
+    offsets = (others + [Int(normal.level_of(a))]).sorted()
+    expect kept(List.filled(9, Triangle { a, b: a, c: a }), normal, offsets).size == 9
+  }
+}
