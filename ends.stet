@@ -1,13 +1,19 @@
 // The ends of open chains, each waiting at its crossing for the segment that continues it.
 
-import ./slots { Table }
+import ./slots { Hashed, Table }
 import ./geometry { Crossing, Point }
 
 // Which end of a chain this is, going in the outline's direction.
 pub type Tip = start | end
 
-pub spec fn Tip.agrees_with(self, surplus: Int) -> Bool {
-  if self is :start { surplus > 0 } else { surplus < 0 }
+// How many tips like this one are at a crossing that has this many more starts than ends.
+pub spec fn Tip.count_in(self, surplus: Int) -> Int {
+  max(if self is :start { surplus } else { -surplus }, 0)
+}
+
+// What a tip adds to its crossing's surplus.
+pub spec fn Tip.weight(self) -> Int {
+  if self is :start { 1 } else { -1 }
 }
 
 // Where a chain stops, and its step that's there.
@@ -19,54 +25,154 @@ const unused = End { crossing: Crossing { upper: origin, lower: origin }, step: 
 // A chain's start has an even number, and its end has the next. A start and an end never wait at
 // the same crossing, since they would have been joined.
 pub type Ends {
-  ends: List<End> = [],
+  pub readonly ends: List<End> = [],
   // The first of the unused pairs of ends, each of whose starts has the next as its `step`.
   first_free: Size = 0,
   // The latest end to arrive at each crossing.
-  waiting: Table<Entry> = Table.new(u64.max_value()),
+  waiting: Table<Entry> = Table.new(no_entry),
   // Earlier ones are piled up under it, which only happens if more than two triangles share the
   // edge. `depths` says where each of those is in its pile.
   piles: Map<Crossing, List<Size>> = Map(),
   depths: Map<Size, Size> = Map(),
+  // What `waiting` and `first_free` stand for. The last of `free` is the next to be used.
+  latest: ProofOnly<SpecMap<Crossing, Entry>> = proof_only(SpecMap<Crossing, Entry>()),
+  pub readonly free: ProofOnly<List<Size>> = proof_only([]),
+}
+  claim @waiting.vacant == no_entry
+  claim every crossing, entry in @latest {
+    number_in(entry) < @ends.size
+      and @ends[number_in(entry)].crossing == crossing
+      and entry.hash() == short_hash(crossing.hash())
+  }
+  claim every entry: Entry {
+    @waiting.count(entry) == Int(
+      number_in(entry) < @ends.size and @latest.get(@ends[number_in(entry)].crossing) == entry
+    )
+  }
+  claim every crossing, pile in @piles {
+    @latest.get(crossing) is some(top) and every depth, number in pile {
+      number < @ends.size
+        and @ends[number].crossing == crossing
+        and @depths.get(number) == depth
+        and number != number_in(top)
+        and number % 2 == number_in(top) % 2
+    }
+  }
+  claim every number, depth in @depths {
+    number < @ends.size
+      and @piles.get(@ends[number].crossing) is some(pile)
+      and depth < pile.size
+      and pile[depth] == number
+  }
+  claim @ends.size % 2 == 0 and @first_free == (@free.last() else @ends.size)
+  claim every at, start in @free {
+    start < @ends.size
+      and start % 2 == 0
+      and @ends[start].step == if at == 0 { @ends.size } else { @free[at - 1] }
+  }
+  claim every j in 0..@free.size {
+    every i in 0..j { @free[i] != @free[j] }
+  }
+  claim every start in @free { not @waits(start) and not @waits(start + 1) }
+
+pub spec fn Ends.waits(self, number: Int) -> Bool {
+  0 <= number < @ends.size
+    and (@depths.has(number)
+      or (@latest.get(@ends[number].crossing) is some(top) and number_in(top) == number))
+}
+
+// Whether a number has been given out, and isn't waiting.
+pub spec fn Ends.is_spare(self, number: Int) -> Bool {
+  0 <= number < @ends.size and not @waits(number) and not @free.has(number - number % 2)
+}
+
+// How many starts wait at a crossing, or minus how many ends do.
+pub spec fn Ends.surplus(self, crossing: Crossing) -> Int {
+  top = @latest.get(crossing) else return 0
+  count = 1 + (@piles.get(crossing)?.size else 0)
+  if number_in(top) % 2 == 0 { count } else { -count }
+}
+
+// Whether the same ends are waiting, in the same places.
+pub spec fn Ends.waits_as(self, before: Ends) -> Bool {
+  (every number: Int {
+    @waits(number) == before.waits(number)
+      and (not @waits(number) or @ends[number] == before.ends[number])
+  }) and every crossing: Crossing { @surplus(crossing) == before.surplus(crossing) }
+}
+
+// Whether the only change to what's waiting is that this end has joined it.
+pub spec fn Ends.has_added(self, before: Ends, number: Int) -> Bool {
+  @waits(number)
+    and not before.waits(number)
+    and (every other: Int { other == number or @waits(other) == before.waits(other) })
+    and every crossing: Crossing {
+      @surplus(crossing) - before.surplus(crossing)
+        == if crossing == @ends[number].crossing { tip_of(number).weight() } else { 0 }
+    }
 }
 
 // An end's number, under the high bits of its crossing's hash. Memory runs out before the numbers
 // do, since one plane's ends would take 35 terabytes.
-type Entry = u64
+type Entry { bits: u64 }
+
+Entry is Hashed {
+  inline fn hash(self) -> u64 { short_hash(@bits) }
+}
+
+const no_entry = Entry { bits: u64.max_value() }
 
 const number_mask: u64 = (1 << 40) - 1
 
 inline fn entry_of(hash: u64, number: Size) -> Entry {
   require number < number_mask
+  claim number_in(result) == number and result.hash() == short_hash(hash) and result != no_entry
 
-  short_hash(hash) | u64(number)
+  Entry { bits: short_hash(hash) | u64(number) }
 }
 
 inline fn short_hash(hash: u64) -> u64 { hash & ~number_mask }
-inline fn number_in(entry: Entry) -> Size { Int(entry & number_mask) }
+inline fn number_in(entry: Entry) -> Size { Int(entry.bits & number_mask) }
 
 // What a tip finds at its crossing: an opposite one, one like itself, or none.
 pub type Meeting = partner(Size) | twin | nobody
 
-pub fn Ends.new() -> Ends { Ends {} }
+// Whether a tip would find no partner at a crossing, but this.
+pub spec fn Ends.would_meet(self, crossing: Crossing, tip: Tip, met: Meeting) -> Bool {
+  if met is :twin { tip.count_in(@surplus(crossing)) > 0 } else { @surplus(crossing) == 0 }
+}
+
+pub fn Ends.new() -> Ends {
+  claim result.ends.is_empty() and every crossing: Crossing { result.surplus(crossing) == 0 }
+
+  Ends {}
+}
 
 pub inline fn Ends.get(self, number: Size) -> End { @ends[number] }
 
-pub inline fn other_end(number: Size) -> Size { number ^ 1 }
+pub inline fn other_end(number: Size) -> Size {
+  claim result == if number % 2 == 0 { number + 1 } else { number - 1 }
 
-inline fn tip_of(number: Size) -> Tip {
+  number ^ 1
+}
+
+pub inline fn tip_of(number: Size) -> Tip {
   if number % 2 == 0 { :start } else { :end }
 }
 
 // Returns the number of a new chain's start. Both of its ends are then to be put in place by
 // `wait`.
 pub inline fn Ends.new_pair(edit self) -> Size {
+  claim result % 2 == 0 and @is_spare(result) and @is_spare(result + 1)
+  claim @waits_as(old self)
+
   number = @first_free
   if number == @ends.size {
     @ends.grow_by(2, unused)
     @first_free = @ends.size
   } else {
     @first_free = @ends[number].step
+    @free = proof_only(@free[..@free.size - 1])
   }
 
   number
@@ -74,28 +180,50 @@ pub inline fn Ends.new_pair(edit self) -> Size {
 
 // Gives up the numbers of a chain whose ends are no longer waiting.
 pub inline fn Ends.free_pair(edit self, start: Size) {
+  proved require start % 2 == 0 and @is_spare(start) and @is_spare(start + 1)
+  claim @waits_as(old self)
+
   @ends[start].step = @first_free
   @first_free = start
+  @free = proof_only(@free + [start])
 }
 
 // Brings a tip to a crossing. If it finds a partner, that stops waiting.
 pub inline fn Ends.meet(edit self, crossing: Crossing, hash: u64, tip: Tip) -> Meeting {
+  proved require hash == crossing.hash()
+  claim @ends == old @ends and @free == old @free
+  claim if result is :partner(found) {
+    (old self).has_added(self, found) and @ends[found].crossing == crossing and tip_of(found) != tip
+  } else {
+    identical(self, old self) and @would_meet(crossing, tip, result)
+  }
+
   slot = @slot_at(crossing, hash) else return :nobody
-  number = number_in(@waiting.item(slot))
+  number = number_in(@waiting.slots[slot])
   if tip_of(number) == tip { return :twin }
 
   if not @piles.is_empty() and @dig_up(crossing) is some(earlier) {
-    @waiting.item(slot) = entry_of(hash, earlier)
+    @waiting.replace(slot, entry_of(hash, earlier))
+    @latest = proof_only(@latest.with_entry(crossing, entry_of(hash, earlier)))
   } else {
-    @waiting.remove(slot, short_hash)
+    @waiting.remove(slot)
+    @latest = proof_only(@latest.without(crossing))
   }
 
   :partner(number)
 }
 
 inline fn Ends.slot_at(self, crossing: Crossing, hash: u64) -> Size? {
+  proved require hash == crossing.hash()
+  claim if result is some(slot) {
+    @waiting.is_filled(slot) and @latest.get(crossing) == @waiting.slots[slot]
+  } else {
+    not @latest.has(crossing)
+  }
+
+  prove if @latest.get(crossing) is some(entry) { @waiting.count(entry) > 0 }
   @waiting.find(short_hash(hash), entry => {
-    short_hash(entry) == short_hash(hash) and @ends[number_in(entry)].crossing == crossing
+    entry.hash() == short_hash(hash) and @ends[number_in(entry)].crossing == crossing
   })
 }
 
@@ -108,36 +236,67 @@ pub inline fn Ends.wait(
   hash: u64,
   met: Meeting,
 ) {
+  proved require hash == crossing.hash() and @is_spare(number)
+  proved require @would_meet(crossing, tip_of(number), met)
+  claim @ends == (old @ends).with_item_at(number, End { crossing, step }) and @free == old @free
+  claim @has_added(old self, number)
+
   @ends[number].crossing = crossing
   @ends[number].step = step
   if met is :twin {
     @bury_twin(number)
   } else {
-    @waiting.add(short_hash(hash), entry_of(hash, number), short_hash)
+    @waiting.add(short_hash(hash), entry_of(hash, number))
+    @latest = proof_only(@latest.with_entry(crossing, entry_of(hash, number)))
   }
+}
+
+pub spec fn Ends.has_renumbered(self, before: Ends, from: Int, to: Int) -> Bool {
+  (every number: Int {
+    @waits(number) == (number == to or (number != from and before.waits(number)))
+  }) and every crossing: Crossing { @surplus(crossing) == before.surplus(crossing) }
 }
 
 // Gives a waiting end the number of one that isn't waiting.
 pub inline fn Ends.renumber(edit self, from: Size, to: Size) {
+  proved require @waits(from) and @is_spare(to) and from % 2 == to % 2
+  claim @ends == (old @ends).with_item_at(to, (old @ends)[from]) and @free == old @free
+  claim @has_renumbered(old self, from, to)
+
   @ends[to] = @ends[from]
   hash = @ends[from].crossing.hash()
   if @waiting.find(short_hash(hash), entry => number_in(entry) == from) is some(slot) {
-    @waiting.item(slot) = entry_of(hash, to)
+    @waiting.replace(slot, entry_of(hash, to))
+    @latest = proof_only(@latest.with_entry(@ends[from].crossing, entry_of(hash, to)))
   } else {
     @renumber_buried(from, to)
   }
 }
 
 fn Ends.bury_twin(edit self, number: Size) {
+  proved require @is_spare(number) and @would_meet(@ends[number].crossing, tip_of(number), :twin)
+  claim @ends == old @ends and @free == old @free and @has_added(old self, number)
+
   crossing = @ends[number].crossing
   slot = @slot_at(crossing, crossing.hash()) else panic("meet found it")
-  twin = number_in(replace(edit @waiting.item(slot), entry_of(crossing.hash(), number)))
+  twin = number_in(@waiting.slots[slot])
+  @waiting.replace(slot, entry_of(crossing.hash(), number))
+  @latest = proof_only(@latest.with_entry(crossing, entry_of(crossing.hash(), number)))
   edit pile = @piles.get_or_insert(crossing, [])
   @depths[twin] = pile.size
   pile.push(twin)
 }
 
 fn Ends.dig_up(edit self, crossing: Crossing) -> Size? {
+  claim if result is some(found) {
+    (old self).has_added(self, found)
+      and @ends[found].crossing == crossing
+      and @latest.get(crossing) is some(top)
+      and found % 2 == number_in(top) % 2
+  } else {
+    identical(self, old self) and not @piles.has(crossing)
+  }
+
   edit pile = try @piles.get(crossing)
   number = pile.pop() else panic("an empty pile is removed")
   if pile.is_empty() { @piles.swap_remove(crossing) }
@@ -146,19 +305,54 @@ fn Ends.dig_up(edit self, crossing: Crossing) -> Size? {
 }
 
 fn Ends.renumber_buried(edit self, from: Size, to: Size) {
+  proved require @waits(from) and @is_spare(to) and from % 2 == to % 2 and @ends[to] == @ends[from]
+  claim @ends == old @ends and @free == old @free and @has_renumbered(old self, from, to)
+
   depth = @depths.swap_remove(from) else panic("a waiting end is in the table or a pile")
   edit pile = @piles.get(@ends[from].crossing) else panic("it has a depth")
   pile[depth] = to
   @depths[to] = depth
 }
 
-pub fn Ends.is_empty(self) -> Bool { @waiting.size == 0 }
+pub fn Ends.is_empty(self) -> Bool {
+  claim if result {
+    (every crossing: Crossing { @surplus(crossing) == 0 })
+      and every number: Int { not @waits(number) }
+  }
+
+  prove every _, entry in @latest { @waiting.count(entry) > 0 }
+  @waiting.size == 0
+}
 
 // Returns every waiting tip, in the order of their crossings.
 pub fn Ends.list(self) -> List<(Crossing, Tip)> {
-  (@waiting.items().map(number_in) + @depths.keys())
-    .map(number => (@ends[number].crossing, tip_of(number)))
-    .sorted_by(((crossing, _)) => crossing)
+  claim every crossing: Crossing {
+    every tip: Tip {
+      result.count_of((crossing, tip)) == tip.count_in(@surplus(crossing))
+    }
+  }
+
+  var tips = List<(Crossing, Tip)>()
+  entries = @waiting.items()
+  for done, entry in entries {
+    invariant every crossing: Crossing {
+      every tip: Tip {
+        tips.count_of((crossing, tip))
+          == if @latest.get(crossing) is some(top) and entries[..done].count_of(top) > 0 {
+            tip.count_in(@surplus(crossing))
+          } else {
+            0
+          }
+      }
+    }
+
+    prove entries.count_of(entry) == 1 and entries[..done].count_of(entry) == 0
+    crossing = @ends[number_in(entry)].crossing
+    tips.grow_by(1 + (@piles.get(crossing)?.size else 0), (crossing, tip_of(number_in(entry))))
+  }
+
+  tips.sort_by(((crossing, _)) => crossing)
+  tips
 }
 
 // Returns whether so few are waiting that they're likely to be in the cache.
@@ -166,8 +360,13 @@ pub inline fn Ends.are_few(self) -> Bool { @waiting.size < 32 }
 
 // Returns the end that most likely waits at a crossing with this hash.
 pub inline fn Ends.guess(self, hash: u64) -> Size? {
-  slot = try @waiting.find(short_hash(hash), entry => short_hash(entry) == short_hash(hash))
-  number_in(@waiting.item(slot))
+  claim if result is none {
+    every crossing: Crossing { crossing.hash() != hash or @surplus(crossing) == 0 }
+  }
+
+  prove every _, entry in @latest { @waiting.count(entry) > 0 }
+  slot = try @waiting.find(short_hash(hash), entry => entry.hash() == short_hash(hash))
+  number_in(@waiting.slots[slot])
 }
 
 pub inline fn Ends.prefetch_slot(self, hash: u64) { @waiting.prefetch(hash) }

@@ -91,7 +91,7 @@ export fn Slicer.report(self) -> List<Section> {
 // Whether the loose ends are on just the cut edges whose triangles don't pair off. That report's
 // sections do this is only tested, in model.tests.
 spec fn shows_holes(section: Section, plane: Plane, mesh: [Triangle]) -> Bool {
-  (every end in section.loose_ends { end.tip.agrees_with(loose_starts(mesh, plane, end.edge)) })
+  (every end in section.loose_ends { end.tip.count_in(loose_starts(mesh, plane, end.edge)) > 0 })
     and every edge: Crossing {
       loose_starts(mesh, plane, edge) == 0 or any end in section.loose_ends { end.edge == edge }
     }

@@ -3,7 +3,7 @@
 // far less room than a chain takes, until its neighbor cancels it or something else needs its edge.
 
 import ./geometry { Crossing, Plane }
-import ./slots { Table }
+import ./slots { Hashed, Table }
 
 pub type Sheet {
   // The segments are shared out by hash, so that only a few are copied when a table grows.
@@ -13,6 +13,11 @@ pub type Sheet {
 
 // A segment, by its ends as their plane's view packs them.
 pub data Edge { from: u64, to: u64 }
+
+pub Edge is Hashed {
+  // It's the same in both directions.
+  inline fn hash(self) -> u64 { geometry.mix(@from) +% geometry.mix(@to) }
+}
 
 // What waits along an edge: a segment that runs the same way, one that runs against it, or neither.
 pub type Waiting = same | opposite | nothing
@@ -26,9 +31,6 @@ pub inline fn Sheet.is_empty(self) -> Bool { @size == 0 }
 // Returns whether so few segments are waiting that they're likely to be in the cache.
 pub inline fn Sheet.is_small(self) -> Bool { @size < 4096 }
 
-// It's the same in both directions.
-pub inline fn Edge.hash(self) -> u64 { geometry.mix(@from) +% geometry.mix(@to) }
-
 // Takes away the segment that waits along an edge, if there is one.
 pub inline fn Sheet.remove(edit self, edge: Edge, hash: u64) -> Waiting {
   if @size == 0 { return :nothing }
@@ -40,8 +42,8 @@ pub inline fn Sheet.remove(edit self, edge: Edge, hash: u64) -> Waiting {
   })
 
   slot = found else return :nothing
-  is_same_way = held.item(slot).from == edge.from
-  held.remove(slot, other => other.hash())
+  is_same_way = held.slots[slot].from == edge.from
+  held.remove(slot)
   @size -= 1
   if @size == 0 { @release() }
   if is_same_way { :same } else { :opposite }
@@ -50,7 +52,7 @@ pub inline fn Sheet.remove(edit self, edge: Edge, hash: u64) -> Waiting {
 // Adds a segment along an edge that has none.
 pub inline fn Sheet.add(edit self, edge: Edge, hash: u64) {
   if @size == 0 { @make_tables() }
-  @tables[Int(hash % table_count)].add(hash, edge, other => other.hash())
+  @tables[Int(hash % table_count)].add(hash, edge)
   @size += 1
 }
 

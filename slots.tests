@@ -1,20 +1,28 @@
 import random
 
+type Item { number: u64, factor: u64 }
+
+Item is Hashed {
+  fn hash(self) -> u64 { @number *% @factor }
+}
+
 test "a table holds what a set does, however badly its items are hashed" (seed: u64) {
-  var rng = random.new(seed), held = Table<u64>.new(999), model = Set<u64>()
+  var rng = random.new(seed), model = Set<u64>()
   factor = [u64(0), 1, u64.max_value(), seed][rng.below(4)]
+  var held = Table<Item>.new(Item { number: 999, factor })
   for _ in 0..rng.below(400) {
-    item = u64(rng.below(150))
-    if held.find(item *% factor, other => other == item) is some(slot) {
-      expect held.item(slot) == item and model.has(item)
-      held.remove(slot, other => other *% factor)
-      model.swap_remove(item)
+    item = Item { number: u64(rng.below(150)), factor }
+    if held.find(item.hash(), other => other == item) is some(slot) {
+      expect held.slots[slot] == item and model.has(item.number)
+      held.remove(slot)
+      model.swap_remove(item.number)
     } else {
-      expect not model.has(item)
-      held.add(item *% factor, item, other => other *% factor)
-      model.add(item)
+      expect not model.has(item.number)
+      held.add(item.hash(), item)
+      model.add(item.number)
     }
   }
 
-  expect held.size == model.size and held.items().sorted() == model.keys().sorted()
+  expect held.size == model.size
+  expect held.items().map(item => item.number).sorted() == model.keys().sorted()
 }
