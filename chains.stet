@@ -1,23 +1,42 @@
 // Joins one plane's segments, in any order, into chains, and gives a chain up as soon as it closes.
 // A chain is a linked list, so joining two takes the same time however long they are.
 
-import ./cut { Turn }
+import ./cut { Segment, Turn }
 import ./ends { End, Ends, other_end }
 import ./geometry { Crossing }
 import ./steps { Steps }
 
 pub type Chains { pub readonly ends: Ends = Ends.new(), steps: Steps = Steps.new() }
+  // A chain's two ends wait together.
+  claim every start: Int {
+    if start % 2 == 0 { @ends.waits(start) == @ends.waits(start + 1) }
+  }
 
 // A segment, with its crossings' hashes.
 pub data Piece { from: Crossing, to: Crossing, from_hash: u64, to_hash: u64, turn: Turn }
 
+pub spec fn Piece.is_valid(self) -> Bool {
+  @from_hash == @from.hash() and @to_hash == @to.hash() and @turn.joins(@from, @to)
+}
+
+pub spec fn Piece.segment(self) -> Segment { Segment { from: @from, to: @to } }
+
 // A chain that has closed, and its first and last steps.
 pub type Ring { pub readonly start: Crossing, first: Size, last: Size }
 
-pub fn Chains.new() -> Chains { Chains {} }
+pub fn Chains.new() -> Chains {
+  claim every crossing: Crossing { result.ends.surplus(crossing) == 0 }
+
+  Chains {}
+}
 
 // Adds a segment. If that closes a chain, it returns the chain, which is then to be removed.
 pub fn Chains.add(edit self, piece: Piece) -> Ring? {
+  proved require piece.is_valid()
+  claim every crossing: Crossing {
+    @ends.surplus(crossing) == (old @ends).surplus(crossing) + piece.segment().net_starts(crossing)
+  }
+
   step =
     @steps.add(piece.turn, if piece.turn is :new_upper { piece.to.upper } else { piece.to.lower })
   behind = @ends.meet(piece.from, piece.from_hash, :start)
@@ -30,10 +49,14 @@ pub fn Chains.add(edit self, piece: Piece) -> Ring? {
     (:partner(before), :partner(after)) => {
       @steps.link(@ends.get(before).step, step)
       first = @ends.get(after).step
-      @ends.free_pair(after)
-      if before == other_end(after) { return Ring { start: piece.to, first, last: step } }
+      if before == other_end(after) {
+        @ends.free_pair(after)
+        return Ring { start: piece.to, first, last: step }
+      }
+
       @steps.link(step, first)
       @ends.renumber(other_end(after), before)
+      @ends.free_pair(after)
     }
     (:partner(before), _) => {
       @steps.link(@ends.get(before).step, step)
@@ -60,6 +83,8 @@ pub fn Chains.least_ring_size(self) -> Size {
 
 // Frees a closed chain, and visits its crossings after the start, in order.
 pub inline fn Chains.remove(edit self, ring: Ring, visit: fn(Crossing)) {
+  claim every crossing: Crossing { @ends.surplus(crossing) == (old @ends).surplus(crossing) }
+
   // Fetching the steps in order is much faster than following their links through memory.
   for at in 0..@least_ring_size() by 4 { @steps.prefetch(at) }
   @steps.remove(ring.start, ring.first, ring.last, visit)

@@ -6,10 +6,15 @@
 // and a loop of no width along a valley, which outline.stet removes.
 
 import ./geometry { Crossing, Normal, Plane, Point, Triangle }
-import ./rules { is_cut, net_starts, sides_along }
+import ./rules { height, is_cut, net_starts, sides_along }
 
 // A piece of an outline. Seen from above the plane, the hull's inside is on its left.
 pub data Segment { from: Crossing, to: Crossing }
+
+// It's 1 where the segment starts, and -1 where it ends.
+pub spec fn Segment.net_starts(self, crossing: Crossing) -> Int {
+  Int(@from == crossing) - Int(@to == crossing)
+}
 
 // How a segment gets from one crossing to the next: the triangle's third corner replaces one end of
 // the edge, or else the segment runs along an edge that's in the plane.
@@ -21,6 +26,10 @@ pub inline fn Turn.from(self, crossing: Crossing, corner: Point) -> Crossing {
     :new_lower => Crossing { upper: crossing.upper, lower: corner }
     :along => crossing.reversed()
   }
+}
+
+pub spec fn Turn.joins(self, from: Crossing, to: Crossing) -> Bool {
+  @from(from, if self is :new_upper { to.upper } else { to.lower }) == to
 }
 
 // Returns the segment that starts on each of the triangle's edges, if one does.
@@ -63,6 +72,29 @@ pub fn segments(triangle: Triangle, plane: Plane) -> [Segment?; 3] {
     segment_from(second, third, first, rises),
     segment_from(third, first, second, rises),
   ]
+}
+
+// The segment that runs along an edge in the plane.
+pub spec fn along(from: Crossing) -> Segment { Segment { from, to: from.reversed() } }
+
+pub spec fn sides_of(triangle: Triangle) -> [Segment] {
+  Triangle { a, b, c } = triangle
+  [
+    along(Crossing { upper: a, lower: b }),
+    along(Crossing { upper: b, lower: c }),
+    along(Crossing { upper: c, lower: a }),
+  ]
+}
+
+// Whether a triangle has three different corners, which are all in the plane.
+pub spec fn is_face_in(triangle: Triangle, plane: Plane) -> Bool {
+  Triangle { a, b, c } = triangle
+  a != b
+    and b != c
+    and c != a
+    and height(plane, a) == 0
+    and height(plane, b) == 0
+    and height(plane, c) == 0
 }
 
 pub spec fn starts_at(found: [Segment?], edge: Crossing) -> Int {

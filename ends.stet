@@ -88,6 +88,8 @@ pub spec fn Ends.is_spare(self, number: Int) -> Bool {
 
 // How many starts wait at a crossing, or minus how many ends do.
 pub spec fn Ends.surplus(self, crossing: Crossing) -> Int {
+  opaque
+
   top = @latest.get(crossing) else return 0
   count = 1 + (@piles.get(crossing)?.size else 0)
   if number_in(top) % 2 == 0 { count } else { -count }

@@ -92,7 +92,24 @@ pub data View { across: Axis, up: Axis }
 // 0 for x, 1 for y and 2 for z.
 pub type Axis = u8 where it < 3
 
+pub spec fn Normal.is_zero(self) -> Bool { @x == 0 and @y == 0 and @z == 0 }
+
+// The part of a normal that points at the viewer.
+pub spec fn View.toward(self, normal: Normal) -> Int {
+  match (@across, @up) {
+    (1, 2) => normal.x
+    (2, 0) => normal.y
+    (0, 1) => normal.z
+    (2, 1) => -normal.x
+    (0, 2) => -normal.y
+    (1, 0) => -normal.z
+    else => 0
+  }
+}
+
 pub fn Normal.view(self) -> View {
+  claim @is_zero() or result.toward(self) > 0
+
   (x, y, z) = (Int(@x).abs(), Int(@y).abs(), Int(@z).abs())
   (toward, view) = if x >= y and x >= z {
     (@x, View { across: 1, up: 2 })
@@ -107,23 +124,75 @@ pub fn Normal.view(self) -> View {
 
 // Packs the two coordinates that the view shows. For a point of the plane, that loses nothing.
 pub inline fn View.pack(self, point: [i32]) -> u64 {
+  proved require point.size == 3
+  claim result == @packed(point_at(point, 0))
+
   (u64(u32.wrap(point[@across])) << 32) | u64(u32.wrap(point[@up]))
 }
 
+pub spec fn View.packed(self, point: Point) -> u64 {
+  opaque
+
+  claim i32.wrap(result >> 32) == point.along(@across) and i32.wrap(result) == point.along(@up)
+
+  (u64(u32.wrap(point.along(@across))) << 32) | u64(u32.wrap(point.along(@up)))
+}
+
+pub spec fn Point.along(self, axis: Int) -> i32 {
+  if axis == 0 { @x } else if axis == 1 { @y } else { @z }
+}
+
+pub proof fn packing_loses_nothing(plane: Plane, view: View, a: Point, b: Point) {
+  require view.toward(plane.normal) > 0
+  claim if rules.height(plane, a) == 0
+      and rules.height(plane, b) == 0
+      and view.packed(a) == view.packed(b) {
+    a == b
+  }
+}
+
 // Returns the point of the plane that its view packed.
-pub fn Plane.unpack(self, packed: u64) -> Point {
-  View { across, up } = @normal.view()
+pub fn Plane.unpack(self, view: View, packed: u64) -> Point {
+  proved require view.toward(@normal) > 0
+  claim every original: Point {
+    if rules.height(self, original) == 0 and view.packed(original) == packed { result == original }
+  }
+
+  View { across, up } = view
   hidden = 3 - across - up
   var point = [i32(0); 3]
   point[across] = i32.wrap(packed >> 32)
   point[up] = i32.wrap(packed)
-  point[hidden] = i32(-@height_of(point_at(point, 0)) / [@normal.x, @normal.y, @normal.z][hidden])
+  (height, slope) = (@height_of(point_at(point, 0)), [@normal.x, @normal.y, @normal.z][hidden])
+  prove every original: Point {
+    if rules.height(self, original) == 0 and view.packed(original) == packed {
+      -height == slope * original.along(hidden)
+    }
+  } by {
+    cases across, up
+  }
+
+  point[hidden] = i32(-height / slope)
+  prove every original: Point {
+    if -height == slope * original.along(hidden) { point[hidden] == original.along(hidden) }
+  }
+
   point_at(point, 0)
+}
+
+// Twice the signed area of a triangle, as the view shows it.
+pub spec fn View.shadow_of(self, triangle: Triangle) -> Int {
+  opaque
+
+  Triangle { a, b, c } = triangle
+  (b.along(@across) - a.along(@across)) * (c.along(@up) - a.along(@up))
+    - (b.along(@up) - a.along(@up)) * (c.along(@across) - a.along(@across))
 }
 
 // Returns whether a triangle's nine coordinates run counterclockwise in the view.
 pub fn View.is_counterclockwise(self, corners: [i32]) -> Bool {
   require corners.size == 9
+  claim result == (@shadow_of(triangle_at(corners, 0)) > 0)
 
   (ux, uy) = (Int(corners[3 + @across]) - corners[@across], Int(corners[3 + @up]) - corners[@up])
   (vx, vy) = (Int(corners[6 + @across]) - corners[@across], Int(corners[6 + @up]) - corners[@up])

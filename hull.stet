@@ -85,7 +85,7 @@ export fn Slicer.report(self) -> List<Section> {
   // **No area for an open section,** and one for every other.
   claim every section in result { (section.area is none) == (section.loose_ends.size > 0) }
 
-  List.filled_by(@builders.size, index => @builders[index].report(index))
+  @builders.map(builder => builder.report())
 }
 
 // Whether the loose ends are on just the cut edges whose triangles don't pair off. That report's

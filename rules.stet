@@ -4,6 +4,8 @@
 import ./geometry { Crossing, Plane, Point, Triangle }
 
 pub spec fn height(plane: Plane, point: Point) -> Int {
+  opaque
+
   Int(plane.normal.x) * point.x
     + Int(plane.normal.y) * point.y
     + Int(plane.normal.z) * point.z

@@ -1,9 +1,11 @@
 // Builds the section at one plane, a segment or a face at a time.
 
 import ./chains { Chains, Piece, Ring }
+import ./cut
 import ./ends { Tip }
-import ./geometry { Crossing, Plane, Position, View, point_at }
+import ./geometry { Crossing, Plane, Point, Position, View, point_at, triangle_at }
 import ./outline { Area, Tracer }
+import ./rules { height, is_cut }
 import ./sheet { Edge, Sheet }
 
 // A closed outline. Seen from above its plane, it runs counterclockwise around the hull, and
@@ -32,23 +34,85 @@ pub data Section {
   loose_ends: List<LooseEnd>,
 }
 
-// An edge has a segment in the sheet, or ends in the chains, but never both.
+// How many loose ends of one kind it reports on an edge.
+pub spec fn Section.tips_at(self, edge: Crossing, tip: Tip) -> Int {
+  @loose_ends.count(end => end.edge == edge and end.tip == tip)
+}
+
 pub type Builder {
   pub readonly chains: Chains = Chains.new(),
   sheet: Sheet = Sheet.new(),
   pub readonly view: View,
-  index: Size,
-  plane: Plane,
+  pub readonly index: Size,
+  pub readonly plane: Plane,
   outline_count: Int = 0,
   closed_area: Area,
 }
+  claim @view.toward(@plane.normal) > 0
+  claim every edge: Edge {
+    @sheet.count(edge) == 0
+      or any start: Crossing { lies_in(@plane, start) and packed(@view, start) == edge }
+  }
+  // An edge has one segment in the sheet, or ends in the chains, but never both.
+  claim every edge: Crossing {
+    @in_sheet(edge) == 0
+      or (@in_sheet(edge) == 1
+        and @in_sheet(edge.reversed()) == 0
+        and @chains.ends.surplus(edge) == 0
+        and @chains.ends.surplus(edge.reversed()) == 0)
+  }
+
+// How many more of its segments start at an edge than end there.
+pub spec fn Builder.surplus(self, edge: Crossing) -> Int {
+  @chains.ends.surplus(edge) + @in_sheet(edge) - @in_sheet(edge.reversed())
+}
+
+// How many of the sheet's segments start at a crossing.
+spec fn Builder.in_sheet(self, start: Crossing) -> Int {
+  if lies_in(@plane, start) { @sheet.count(packed(@view, start)) } else { 0 }
+}
+
+spec fn Builder.is_off_sheet(self, edge: Crossing) -> Bool {
+  @in_sheet(edge) == 0 and @in_sheet(edge.reversed()) == 0
+}
+
+spec fn lies_in(plane: Plane, edge: Crossing) -> Bool {
+  height(plane, edge.upper) == 0 and height(plane, edge.lower) == 0
+}
+
+spec fn packed(view: View, start: Crossing) -> Edge {
+  Edge { from: view.packed(start.upper), to: view.packed(start.lower) }
+}
+
+// No other edge in the plane is packed as this one is, in either direction.
+proof fn packs_uniquely(plane: Plane, view: View, edge: Crossing) {
+  require view.toward(plane.normal) > 0, lies_in(plane, edge)
+  claim every point: Point {
+    if height(plane, point) == 0 {
+      (view.packed(point) == view.packed(edge.upper)) == (point == edge.upper)
+        and (view.packed(point) == view.packed(edge.lower)) == (point == edge.lower)
+    }
+  } by {
+    geometry.packing_loses_nothing(plane, view, point, edge.upper)
+    geometry.packing_loses_nothing(plane, view, point, edge.lower)
+  }
+}
 
 pub fn Builder.new(index: Size, plane: Plane) -> Builder {
+  proved require not plane.normal.is_zero()
+  claim result.index == index and result.plane == plane
+  claim every edge: Crossing { result.surplus(edge) == 0 }
+
   Builder { view: plane.normal.view(), index, plane, closed_area: Area.zero(plane.normal) }
 }
 
 // Adds a segment, and appends the outline if it closes one.
 pub inline fn Builder.add(edit self, piece: Piece, edit closed: List<Outline>) {
+  proved require piece.is_valid() and is_cut(@plane, piece.from) and is_cut(@plane, piece.to)
+  claim every edge: Crossing {
+    @surplus(edge) == (old self).surplus(edge) + piece.segment().net_starts(edge)
+  }
+
   if not @sheet.is_empty() {
     @move_to_chains(piece.from, edit closed)
     @move_to_chains(piece.to, edit closed)
@@ -75,27 +139,71 @@ pub inline fn Builder.prefetch_face(self, corners: [i32]) {
 // Adds the three segments of a face that lies in the plane and looks up.
 pub fn Builder.add_face(edit self, corners: [i32], edit closed: List<Outline>) {
   require corners.size == 9
+  proved require cut.is_face_in(triangle_at(corners, 0), @plane)
+  claim every edge: Crossing {
+    @surplus(edge)
+      == (old self).surplus(edge)
+        + cut.sides_of(triangle_at(corners, 0)).sum(side => side.net_starts(edge))
+  }
 
+  spec sides = cut.sides_of(triangle_at(corners, 0))
   edges = @edges_of(corners)
   hashes = [edges[0].hash(), edges[1].hash(), edges[2].hash()]
   for side in 0..3 {
-    waited = @sheet.remove(edges[side], hashes[side])
-    if waited is :opposite { continue }
-
-    start = Crossing { upper: point_at(corners, side), lower: point_at(corners, (side + 1) % 3) }
-
-    // A wrong guess only sends the segment to the chains, which can take any.
-    if waited is :nothing and @chains.ends.guess(start.hash()) is none {
-      @sheet.add(edges[side], hashes[side])
-    } else {
-      if waited is :same { @chain_along(start, edit closed) }
-      @chain_along(start, edit closed)
+    invariant every edge: Crossing {
+      @surplus(edge) == (old self).surplus(edge) + sides[..side].sum(done => done.net_starts(edge))
     }
+
+    prove sides[side] == cut.along(side_of(corners, side))
+    @add_side(corners, side, edges[side], hashes[side], edit closed)
+  }
+}
+
+inline fn side_of(corners: [i32], side: Size) -> Crossing {
+  require corners.size == 9, side < 3
+
+  Crossing { upper: point_at(corners, side), lower: point_at(corners, (side + 1) % 3) }
+}
+
+inline fn Builder.add_side(
+  edit self,
+  corners: [i32],
+  side: Size,
+  edge: Edge,
+  hash: u64,
+  edit closed: List<Outline>,
+) {
+  proved require corners.size == 9 and side < 3
+  proved require lies_in(@plane, side_of(corners, side))
+    and side_of(corners, side).upper != side_of(corners, side).lower
+  proved require edge == packed(@view, side_of(corners, side)) and hash == edge.hash()
+  claim every other: Crossing {
+    @surplus(other)
+      == (old self).surplus(other) + cut.along(side_of(corners, side)).net_starts(other)
+  }
+
+  proof packs_uniquely(@plane, @view, side_of(corners, side))
+  waited = @sheet.remove(edge, hash)
+  if waited is :opposite { return }
+
+  start = side_of(corners, side)
+
+  // A wrong guess only sends the segment to the chains, which can take any.
+  if waited is :nothing and @chains.ends.guess(start.hash()) is none {
+    @sheet.add(edge, hash)
+  } else {
+    if waited is :same { @chain_along(start, edit closed) }
+    @chain_along(start, edit closed)
   }
 }
 
 // Moves any segment that the sheet has along this edge to the chains.
 fn Builder.move_to_chains(edit self, crossing: Crossing, edit closed: List<Outline>) {
+  proved require is_cut(@plane, crossing)
+  claim @is_off_sheet(crossing)
+  claim every other: Crossing { @in_sheet(other) <= (old self).in_sheet(other) }
+  claim every other: Crossing { @surplus(other) == (old self).surplus(other) }
+
   Crossing { upper, lower } = crossing
   if @plane.height_of(lower) != 0 { return }
 
@@ -104,6 +212,8 @@ fn Builder.move_to_chains(edit self, crossing: Crossing, edit closed: List<Outli
     to: @view.pack([lower.x, lower.y, lower.z]),
   }
 
+  proof packs_uniquely(@plane, @view, crossing)
+  prove edge == packed(@view, crossing)
   match @sheet.remove(edge, edge.hash()) {
     :same => @chain_along(crossing, edit closed)
     :opposite => @chain_along(crossing.reversed(), edit closed)
@@ -113,6 +223,12 @@ fn Builder.move_to_chains(edit self, crossing: Crossing, edit closed: List<Outli
 
 // Gives the chains a segment that runs along an edge in the plane.
 fn Builder.chain_along(edit self, from: Crossing, edit closed: List<Outline>) {
+  proved require @is_off_sheet(from)
+  claim identical(@sheet, old @sheet)
+  claim every edge: Crossing {
+    @surplus(edge) == (old self).surplus(edge) + cut.along(from).net_starts(edge)
+  }
+
   piece = Piece {
     from,
     to: from.reversed(),
@@ -125,6 +241,9 @@ fn Builder.chain_along(edit self, from: Crossing, edit closed: List<Outline>) {
 }
 
 fn Builder.close(edit self, ring: Ring, edit closed: List<Outline>) {
+  claim identical(@sheet, old @sheet)
+  claim every edge: Crossing { @surplus(edge) == (old self).surplus(edge) }
+
   var tracer = Tracer.new(@plane, ring.start, @chains.least_ring_size())
   @chains.remove(ring, crossing => tracer.add(crossing))
   var points = tracer.finish()
@@ -137,16 +256,53 @@ fn Builder.close(edit self, ring: Ring, edit closed: List<Outline>) {
   closed.push(Outline { plane: @index, points, area: area.value() })
 }
 
-pub fn Builder.report(self, index: Size) -> Section {
-  claim result.plane == index
+pub fn Builder.report(self) -> Section {
+  claim result.plane == @index
   claim (result.area is none) == (result.loose_ends.size > 0)
+  claim every edge: Crossing {
+    every tip: Tip { result.tips_at(edge, tip) == tip.count_in(@surplus(edge)) }
+  }
 
   var tips = @chains.ends.list()
-  for start in @sheet.starts(@plane) { tips.extend([(start, :start), (start.reversed(), :end)]) }
+  tips.append(@sheet_tips())
   tips.sort_by(((edge, _)) => edge)
   loose_ends =
     tips.map(((edge, tip)) => { LooseEnd { position: @plane.position_of(edge), edge, tip } })
 
   area = if loose_ends.is_empty() { some(@closed_area.value()) } else { none }
-  Section { plane: index, area, outline_count: @outline_count, loose_ends }
+  Section { plane: @index, area, outline_count: @outline_count, loose_ends }
+}
+
+// Returns both tips of each segment in the sheet.
+fn Builder.sheet_tips(self) -> List<(Crossing, Tip)> {
+  claim every edge: Crossing {
+    result.count_of((edge, :start)) == @in_sheet(edge)
+      and result.count_of((edge, :end)) == @in_sheet(edge.reversed())
+  }
+
+  var tips = List<(Crossing, Tip)>()
+  waiting = @sheet.list()
+  for done, segment in waiting {
+    invariant every edge: Crossing {
+      tips.count_of((edge, :start))
+        == if lies_in(@plane, edge) { waiting[..done].count_of(packed(@view, edge)) } else { 0 }
+    }
+
+    invariant every edge: Crossing {
+      tips.count_of((edge, :end)) == tips.count_of((edge.reversed(), :start))
+    }
+
+    start = Crossing {
+      upper: @plane.unpack(@view, segment.from),
+      lower: @plane.unpack(@view, segment.to),
+    }
+
+    prove @sheet.count(segment) > 0
+    prove lies_in(@plane, start) and packed(@view, start) == segment
+    proof packs_uniquely(@plane, @view, start)
+    tips.push((start, :start))
+    tips.push((start.reversed(), :end))
+  }
+
+  tips
 }
