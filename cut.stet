@@ -74,6 +74,18 @@ pub fn segments(triangle: Triangle, plane: Plane) -> [Segment?; 3] {
   ]
 }
 
+// The same as a list.
+pub spec fn segments_of(triangle: Triangle, plane: Plane) -> [Segment] {
+  opaque
+
+  found = segments(triangle, plane)
+  listed(found[0]) + listed(found[1]) + listed(found[2])
+}
+
+spec fn listed(found: Segment?) -> [Segment] {
+  if found is some(segment) { [segment] } else { [] }
+}
+
 // The segment that runs along an edge in the plane.
 pub spec fn along(from: Crossing) -> Segment { Segment { from, to: from.reversed() } }
 
@@ -89,9 +101,7 @@ pub spec fn sides_of(triangle: Triangle) -> [Segment] {
 // Whether a triangle has three different corners, which are all in the plane.
 pub spec fn is_face_in(triangle: Triangle, plane: Plane) -> Bool {
   Triangle { a, b, c } = triangle
-  a != b
-    and b != c
-    and c != a
+  rules.has_three_corners(triangle)
     and height(plane, a) == 0
     and height(plane, b) == 0
     and height(plane, c) == 0
@@ -130,6 +140,8 @@ fn descends(from: Corner, to: Corner) -> Bool {
 
 // Returns whether the triangle's outside faces the way that the normal points.
 fn faces_up(triangle: Triangle, normal: Normal) -> Bool {
+  claim result == (rules.lift(triangle, normal) > 0)
+
   Triangle { a, b, c } = triangle
   (ux, uy, uz) = (i128(b.x) - a.x, i128(b.y) - a.y, i128(b.z) - a.z)
   (vx, vy, vz) = (i128(c.x) - a.x, i128(c.y) - a.y, i128(c.z) - a.z)

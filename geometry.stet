@@ -189,6 +189,44 @@ pub spec fn View.shadow_of(self, triangle: Triangle) -> Int {
     - (b.along(@up) - a.along(@up)) * (c.along(@across) - a.along(@across))
 }
 
+pub proof fn shadow_shows_facing(plane: Plane, view: View, triangle: Triangle) {
+  require view.toward(plane.normal) > 0
+  require rules.height(plane, triangle.a) == 0,
+    rules.height(plane, triangle.b) == 0,
+    rules.height(plane, triangle.c) == 0
+  claim (view.shadow_of(triangle) > 0) == (rules.lift(triangle, plane.normal) > 0)
+  claim view.shadow_of(triangle) == 0 or rules.has_three_corners(triangle)
+
+  Triangle { a, b, c } = triangle
+  Normal { x, y, z } = plane.normal
+  (ux, uy, uz) = (Int(b.x) - a.x, Int(b.y) - a.y, Int(b.z) - a.z)
+  (vx, vy, vz) = (Int(c.x) - a.x, Int(c.y) - a.y, Int(c.z) - a.z)
+  cross_product_is_along((x, y, z), (ux, uy, uz), (vx, vy, vz))
+  cross_product_is_along((y, z, x), (uy, uz, ux), (vy, vz, vx))
+  cross_product_is_along((z, x, y), (uz, ux, uy), (vz, vx, vy))
+  square = Int(x) * x + Int(y) * y + Int(z) * z
+  prove square > 0
+  prove rules.lift(triangle, plane.normal) * view.toward(plane.normal)
+      == view.shadow_of(triangle) * square by {
+    cases view.across, view.up
+  }
+}
+
+// If two sides are square to a normal, their cross product is a multiple of it.
+proof fn cross_product_is_along(normal: (Int, Int, Int), u: (Int, Int, Int), v: (Int, Int, Int)) {
+  spec (x, y, z) = (normal.0, normal.1, normal.2)
+  spec (cx, cy, cz) = (u.1 * v.2 - u.2 * v.1, u.2 * v.0 - u.0 * v.2, u.0 * v.1 - u.1 * v.0)
+
+  require x * u.0 + y * u.1 + z * u.2 == 0, x * v.0 + y * v.1 + z * v.2 == 0
+
+  claim (cx * x + cy * y + cz * z) * z == cz * (x * x + y * y + z * z)
+
+  prove u.1 * (x * v.0 + y * v.1 + z * v.2) == 0 and v.1 * (x * u.0 + y * u.1 + z * u.2) == 0
+  prove u.0 * (x * v.0 + y * v.1 + z * v.2) == 0 and v.0 * (x * u.0 + y * u.1 + z * u.2) == 0
+  prove cx * z == cz * x and cy * z == cz * y
+  prove x * (cx * z - cz * x) == 0 and y * (cy * z - cz * y) == 0
+}
+
 // Returns whether a triangle's nine coordinates run counterclockwise in the view.
 pub fn View.is_counterclockwise(self, corners: [i32]) -> Bool {
   require corners.size == 9

@@ -37,13 +37,14 @@ export fn Slicer.new(planes: [Plane]) -> Slicer fails ZeroNormal {
     parallel.get_or_insert(plane.normal, []).push((plane.offset, index))
   }
 
-  stacks = parallel.map((normal, offsets) => Stack.new(normal, offsets))
+  all: ProofOnly<List<Plane>> = proof_only(planes)
+  stacks = parallel.map((normal, offsets) => Stack.new(normal, offsets, all))
   Slicer {
     builders: List.filled_by(planes.size, index => Builder.new(index, planes[index])),
     sieves: stacks.map(stack => stack.sieve()),
     stacks,
     ranks: planes.map(plane => (parallel.get(plane.normal) else panic("it was added"))[0].1),
-    planes: proof_only(planes),
+    planes: all,
   }
 }
 

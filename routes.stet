@@ -1,8 +1,9 @@
 // A triangle's segments depend only on which side of the plane each corner is on, so they're worked
 // out once for each pattern of sides, as the library is built.
 
-import ./cut { Segment, Turn }
-import ./geometry { Normal, Plane, Point, Triangle }
+import ./cut { Segment, Turn, segments_of }
+import ./geometry { Crossing, Normal, Plane, Point, Triangle }
+import ./rules { has_three_corners, height, is_cut, lift }
 
 // A triangle's corners are numbered from 0.
 type Corner = u8 where it < 3
@@ -24,6 +25,40 @@ pub const face_up: Pattern = 13
 pub const face_down: Pattern = 27
 
 pub const by_pattern: List<List<Route>> = List.filled_by(28, pattern => routes_of(pattern))
+
+// Here a face in the plane is taken to look up.
+pub spec fn pattern_at(triangle: Triangle, plane: Plane) -> Int {
+  9 * digit(plane, triangle.a) + 3 * digit(plane, triangle.b) + digit(plane, triangle.c)
+}
+
+spec fn digit(plane: Plane, corner: Point) -> Int {
+  if height(plane, corner) < 0 { 0 } else if height(plane, corner) == 0 { 1 } else { 2 }
+}
+
+pub spec fn Route.across(self, triangle: Triangle) -> Segment {
+  corners = [triangle.a, triangle.b, triangle.c]
+  Segment {
+    from: Crossing { upper: corners[@from_upper], lower: corners[@from_lower] },
+    to: Crossing { upper: corners[@to_upper], lower: corners[@to_lower] },
+  }
+}
+
+// The table gives any triangle just the segments that the rule does.
+pub proof fn table_follows_the_rule(triangle: Triangle, plane: Plane, pattern: Pattern) {
+  spec sides = pattern_at(triangle, plane)
+
+  require has_three_corners(triangle)
+  require pattern
+    == if sides == face_up and lift(triangle, plane.normal) <= 0 { face_down } else { sides }
+
+  claim by_pattern[pattern].map(route => route.across(triangle)) == segments_of(triangle, plane)
+  claim every route in by_pattern[pattern] {
+    Segment { from, to } = route.across(triangle)
+    route.turn.joins(from, to) and is_cut(plane, from) and is_cut(plane, to)
+  }
+
+  cases pattern
+}
 
 // Cuts a sample triangle, each of whose corners has its number as its x.
 fn routes_of(pattern: Int) -> List<Route> {

@@ -1,7 +1,7 @@
 // The terms that the claims are written in. They describe a whole mesh by its edges, in exact
 // arithmetic, and share no code with the slicer.
 
-import ./geometry { Crossing, Plane, Point, Triangle }
+import ./geometry { Crossing, Normal, Plane, Point, Triangle }
 
 pub spec fn height(plane: Plane, point: Point) -> Int {
   opaque
@@ -10,6 +10,25 @@ pub spec fn height(plane: Plane, point: Point) -> Int {
     + Int(plane.normal.y) * point.y
     + Int(plane.normal.z) * point.z
     - plane.offset
+}
+
+pub spec fn touches(triangle: Triangle, plane: Plane) -> Bool {
+  (a, b, c) = (height(plane, triangle.a), height(plane, triangle.b), height(plane, triangle.c))
+  min(a, min(b, c)) <= 0 <= max(a, max(b, c))
+}
+
+pub spec fn has_three_corners(triangle: Triangle) -> Bool {
+  triangle.a != triangle.b and triangle.b != triangle.c and triangle.c != triangle.a
+}
+
+// It's positive if the triangle's outside faces the way that the normal points.
+pub spec fn lift(triangle: Triangle, normal: Normal) -> Int {
+  opaque
+
+  Triangle { a, b, c } = triangle
+  (ux, uy, uz) = (Int(b.x) - a.x, Int(b.y) - a.y, Int(b.z) - a.z)
+  (vx, vy, vz) = (Int(c.x) - a.x, Int(c.y) - a.y, Int(c.z) - a.z)
+  (uy * vz - uz * vy) * normal.x + (uz * vx - ux * vz) * normal.y + (ux * vy - uy * vx) * normal.z
 }
 
 // An edge is cut if it passes through the plane, lies in it, or goes down from it.

@@ -1,63 +1,134 @@
 // Parallel planes, such as a hull's stations. They're sorted, so that a triangle only meets those
 // that it touches.
 
-import ./geometry { Normal }
-import ./routes { Pattern }
+import ./geometry { Normal, Plane, Triangle, triangle_at }
+import ./routes { Pattern, pattern_at }
+import ./rules { height, touches }
 import ./sieve { Sieve }
 
 pub type Stack {
-  normal: Normal,
+  pub readonly normal: Normal,
   offsets: List<Int>,
   // The planes' indexes in the caller's list.
   indexes: List<Size>,
+  // That whole list, of which the stack has each plane with its normal once.
+  pub readonly planes: ProofOnly<List<Plane>>,
 }
   claim @offsets.is_sorted() and @indexes.size == @offsets.size
+  claim every at, index in @indexes {
+    @planes.get(index) == Plane { normal: @normal, offset: @offsets[at] }
+  }
+  claim every index, plane in @planes {
+    @indexes.count(listed => listed == index) == Int(plane.normal == @normal)
+  }
+
+// A triangle, and a plane that it touches. Both are given by index.
+pub data Cut { plane: Size, triangle: Size, pattern: Pattern }
 
 // Each offset comes with its plane's index in the caller's list.
-pub fn Stack.new(normal: Normal, planes: [(Int, Size)]) -> Stack {
-  sorted = planes.sorted_by(((offset, _)) => offset)
+pub fn Stack.new(normal: Normal, members: [(Int, Size)], planes: ProofOnly<List<Plane>>) -> Stack {
+  proved require lists_parallel(members, normal, planes)
+  claim result.normal == normal and result.planes == planes
+
+  sorted = members.sorted_by(((offset, _)) => offset)
   Stack {
     normal,
     offsets: sorted.map(((offset, _)) => offset),
     indexes: sorted.map(((_, index)) => index),
+    planes,
   }
+}
+
+// Whether these are the offsets and indexes of just the planes that have this normal.
+pub spec fn lists_parallel(members: [(Int, Size)], normal: Normal, planes: [Plane]) -> Bool {
+  (every (offset, index) in members { planes.get(index) == Plane { normal, offset } })
+    and every index, plane in planes {
+      members.count(member => member.1 == index) == Int(plane.normal == normal)
+    }
 }
 
 pub fn Stack.sieve(self) -> Sieve { Sieve.new(@normal, @offsets) }
 
-// Visits the index of each plane that the triangle touches, from the lowest, with the sides of it
-// that the corners are on. The stack's sieve only speeds up the search.
-pub inline fn Stack.each_touched(self, corners: [i32], guide: Sieve, visit: fn(Size, Pattern)) {
+// Appends a cut for each plane that a triangle touches, from the lowest. The stack's sieve only
+// speeds up the search.
+pub inline fn Stack.cut(self, corners: [i32], number: Size, guide: Sieve, edit cuts: List<Cut>) {
+  spec triangle = triangle_at(corners, 0)
+
+  proved require corners.size == 9
+
+  // **No plane is skipped** that the triangle touches, and none is cut twice.
+  claim @has_cut(old cuts, cuts, triangle, number, @offsets.size)
+
   if not @normal.is_short() {
-    for (plane, pattern) in @touched_wide(corners) { visit(plane, pattern) }
+    @cut_wide(triangle_at(corners, 0), number, edit cuts)
     return
   }
 
   a = @normal.short_level_of(geometry.point_at(corners, 0))
   b = @normal.short_level_of(geometry.point_at(corners, 1))
   c = @normal.short_level_of(geometry.point_at(corners, 2))
+  prove @has_levels(triangle, a, b, c)
   (lowest, highest) = (min(a, min(b, c)), max(a, max(b, c)))
   for at in count_below(@offsets, lowest, guide.guess(lowest))..@offsets.size {
+    invariant @has_cut(old cuts, cuts, triangle, number, at)
+
     offset = @offsets[at]
     if offset > highest { break }
-    visit(@indexes[at], pattern_of(a, b, c, offset))
+    cuts.push(Cut { plane: @indexes[at], triangle: number, pattern: pattern_of(a, b, c, offset) })
   }
 }
 
 // The same for a normal that's so long that a level may not fit in an Int.
-fn Stack.touched_wide(self, corners: [i32]) -> List<(Size, Pattern)> {
-  triangle = geometry.triangle_at(corners, 0)
+fn Stack.cut_wide(self, triangle: Triangle, number: Size, edit cuts: List<Cut>) {
+  claim @has_cut(old cuts, cuts, triangle, number, @offsets.size)
+
   a = @normal.level_of(triangle.a)
   b = @normal.level_of(triangle.b)
   c = @normal.level_of(triangle.c)
-  var touched = List<(Size, Pattern)>()
+  prove @has_levels(triangle, a, b, c)
   for at in @offsets.partition_point(offset => offset < min(a, min(b, c)))..@offsets.size {
+    invariant @has_cut(old cuts, cuts, triangle, number, at)
+
     offset = i128(@offsets[at])
     if offset > max(a, max(b, c)) { break }
-    touched.push((@indexes[at], pattern_of(a, b, c, offset)))
+    cuts.push(Cut { plane: @indexes[at], triangle: number, pattern: pattern_of(a, b, c, offset) })
   }
+}
 
-  touched
+// Whether the cuts that were appended are just the triangle's, by this many of the lowest planes.
+spec fn Stack.has_cut(
+  self,
+  before: [Cut],
+  after: [Cut],
+  triangle: Triangle,
+  number: Int,
+  done: Int,
+) -> Bool {
+  before.is_prefix_of(after)
+    and 0 <= done <= @indexes.size
+    and (every cut in after[before.size..] {
+      cut.triangle == number
+        and cut.plane < @planes.size
+        and cut.pattern == pattern_at(triangle, @planes[cut.plane])
+    })
+    and every index, plane in @planes {
+      after[before.size..].count(cut => cut.plane == index)
+        == if touches(triangle, plane) {
+          @indexes[..done].count(listed => listed == index)
+        } else {
+          0
+        }
+    }
+}
+
+spec fn Stack.has_levels(self, triangle: Triangle, a: Int, b: Int, c: Int) -> Bool {
+  every plane in @planes {
+    if plane.normal == @normal {
+      height(plane, triangle.a) == a - plane.offset
+        and height(plane, triangle.b) == b - plane.offset
+        and height(plane, triangle.c) == c - plane.offset
+    }
+  }
 }
 
 inline fn side<Level: Ordered>(level: Level, offset: Level) -> Int {

@@ -8,9 +8,10 @@ test "the planes below a level are counted, whatever the guess" {
 
 test "a level that's too large for an Int is beyond every plane" {
   (low, high) = (i32.min_value(), i32.max_value())
-  stack = Stack.new(plane(low, low, low, 0).normal, [(Int.max_value(), 0), (Int.min_value(), 1)])
-  var touched = List<(Int, Int)>()
-  corners = [low, low, 0, high, high, high, high, high, 2]
-  stack.each_touched(corners, stack.sieve(), (index, pattern) => touched.push((index, pattern)))
-  expect touched == [(1, 2 * 9 + 1), (0, 2 * 9)]
+  planes = [plane(low, low, low, Int.max_value()), plane(low, low, low, Int.min_value())]
+  stack =
+    Stack.new(planes[0].normal, [(planes[0].offset, 0), (planes[1].offset, 1)], proof_only(planes))
+  var cuts = List<Cut>()
+  stack.cut([low, low, 0, high, high, high, high, high, 2], 0, stack.sieve(), edit cuts)
+  expect cuts.map(cut => (cut.plane, cut.pattern)) == [(1, 2 * 9 + 1), (0, 2 * 9)]
 }

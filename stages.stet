@@ -4,10 +4,10 @@
 
 import ./chains { Piece }
 import ./geometry { Crossing, Triangle, point_at }
-import ./routes { Pattern }
+import ./routes
 import ./section { Builder, Outline }
 import ./sieve { Candidate, Sieve }
-import ./stack { Stack }
+import ./stack { Cut, Stack }
 
 const stage_size = 128
 
@@ -18,9 +18,6 @@ pub type Stages {
   pieces: List<(Size, Piece)> = [],
   faces: List<Face> = [],
 }
-
-// A triangle, and a plane that it touches. Both are given by index.
-type Cut { plane: Size, triangle: Size, pattern: Pattern }
 
 // A triangle that lies in a plane and looks up, and how many of the pieces come before it.
 type Face { plane: Size, triangle: Size, after: Size }
@@ -65,11 +62,7 @@ fn find_cuts(
   cuts.clear()
   for done, Candidate { sieve: number, triangle } in candidates {
     if cuts.size >= 2 * stage_size { return done }
-    stacks[number].each_touched(
-      coordinates.chunk(triangle, 9),
-      sieves[number],
-      (plane, pattern) => { cuts.push(Cut { plane, triangle, pattern }) },
-    )
+    stacks[number].cut(coordinates.chunk(triangle, 9), triangle, sieves[number], edit cuts)
   }
 
   candidates.size
