@@ -3,6 +3,27 @@
 
 import ./geometry { Crossing, Normal, Plane, Point, Triangle }
 
+// The triangles in a list that has nine coordinates for each.
+pub spec fn triangles_in(coordinates: [i32]) -> [Triangle] {
+  opaque
+
+  claim result.size == coordinates.size / 9
+
+  range_list(0, coordinates.size / 9).map(n => {
+    Triangle {
+      a: point_from(coordinates, 9 * n),
+      b: point_from(coordinates, 9 * n + 3),
+      c: point_from(coordinates, 9 * n + 6),
+    }
+  })
+}
+
+spec fn point_from(coordinates: [i32], at: Int) -> Point {
+  require 0 <= at, at + 3 <= coordinates.size
+
+  Point { x: coordinates[at], y: coordinates[at + 1], z: coordinates[at + 2] }
+}
+
 pub spec fn height(plane: Plane, point: Point) -> Int {
   opaque
 
