@@ -18,6 +18,11 @@ pub spec fn triangles_in(coordinates: [i32]) -> [Triangle] {
   })
 }
 
+pub proof fn triangles_in_part(coordinates: [i32], from: Int, to: Int) {
+  require 0 <= from <= to <= coordinates.size / 9
+  claim triangles_in(coordinates[9 * from..9 * to]) == triangles_in(coordinates)[from..to]
+}
+
 spec fn point_from(coordinates: [i32], at: Int) -> Point {
   require 0 <= at, at + 3 <= coordinates.size
 
