@@ -78,6 +78,8 @@ pub fn segments(triangle: Triangle, plane: Plane) -> [Segment?; 3] {
 pub spec fn segments_of(triangle: Triangle, plane: Plane) -> [Segment] {
   opaque
 
+  claim result.is_empty() or (rules.touches(triangle, plane) and rules.has_three_corners(triangle))
+
   found = segments(triangle, plane)
   listed(found[0]) + listed(found[1]) + listed(found[2])
 }
@@ -96,6 +98,11 @@ pub spec fn sides_of(triangle: Triangle) -> [Segment] {
     along(Crossing { upper: b, lower: c }),
     along(Crossing { upper: c, lower: a }),
   ]
+}
+
+pub proof fn deck_gives_its_sides(triangle: Triangle, plane: Plane) {
+  require is_face_in(triangle, plane), rules.lift(triangle, plane.normal) > 0
+  claim segments_of(triangle, plane) == sides_of(triangle)
 }
 
 // Whether a triangle has three different corners, which are all in the plane.

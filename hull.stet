@@ -73,7 +73,7 @@ export fn Slicer.push_coordinates(edit self, coordinates: [i32]) -> List<Outline
 }
 
 fn Slicer.add(edit self, coordinates: [i32], edit closed: List<Outline>) {
-  @stages.run(coordinates, @sieves, @stacks, edit @builders, edit closed)
+  @stages.run(coordinates, @sieves, @stacks, edit @builders, edit closed, @planes)
 }
 
 // Returns a section for each plane, in the planes' order. Call it after the last push. Before that,

@@ -31,6 +31,11 @@ pub spec fn pattern_at(triangle: Triangle, plane: Plane) -> Int {
   9 * digit(plane, triangle.a) + 3 * digit(plane, triangle.b) + digit(plane, triangle.c)
 }
 
+pub spec fn pattern_to_follow(triangle: Triangle, plane: Plane) -> Int {
+  sides = pattern_at(triangle, plane)
+  if sides == face_up and lift(triangle, plane.normal) <= 0 { face_down } else { sides }
+}
+
 spec fn digit(plane: Plane, corner: Point) -> Int {
   if height(plane, corner) < 0 { 0 } else if height(plane, corner) == 0 { 1 } else { 2 }
 }
@@ -45,12 +50,7 @@ pub spec fn Route.across(self, triangle: Triangle) -> Segment {
 
 // The table gives any triangle just the segments that the rule does.
 pub proof fn table_follows_the_rule(triangle: Triangle, plane: Plane, pattern: Pattern) {
-  spec sides = pattern_at(triangle, plane)
-
-  require has_three_corners(triangle)
-  require pattern
-    == if sides == face_up and lift(triangle, plane.normal) <= 0 { face_down } else { sides }
-
+  require has_three_corners(triangle), pattern == pattern_to_follow(triangle, plane)
   claim by_pattern[pattern].map(route => route.across(triangle)) == segments_of(triangle, plane)
   claim every route in by_pattern[pattern] {
     Segment { from, to } = route.across(triangle)

@@ -47,7 +47,18 @@ pub spec fn lists_parallel(members: [(Int, Size)], normal: Normal, planes: [Plan
     }
 }
 
-pub fn Stack.sieve(self) -> Sieve { Sieve.new(@normal, @offsets) }
+pub fn Stack.sieve(self) -> Sieve {
+  claim @is_served_by(result)
+
+  prove every plane in @planes { plane.normal != @normal or @offsets.has(plane.offset) }
+  Sieve.new(@normal, @offsets)
+}
+
+pub spec fn Stack.is_served_by(self, sieve: Sieve) -> Bool {
+  sieve.normal == @normal and every plane in @planes {
+    plane.normal != @normal or sieve.exact_offsets.has(plane.offset)
+  }
+}
 
 // Appends a cut for each plane that a triangle touches, from the lowest. The stack's sieve only
 // speeds up the search.
