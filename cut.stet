@@ -100,6 +100,11 @@ pub spec fn sides_of(triangle: Triangle) -> [Segment] {
   ]
 }
 
+pub proof fn segments_follow_the_sides(triangle: Triangle, plane: Plane, edge: Crossing) {
+  claim segments_of(triangle, plane).sum(segment => segment.net_starts(edge))
+    == net_starts(triangle, plane, edge)
+}
+
 pub proof fn deck_gives_its_sides(triangle: Triangle, plane: Plane) {
   require is_face_in(triangle, plane), rules.lift(triangle, plane.normal) > 0
   claim segments_of(triangle, plane) == sides_of(triangle)

@@ -60,9 +60,13 @@ pub inline fn point_at(coordinates: [i32], number: Size) -> Point {
 
 // Replaces a list's contents with the triangles' coordinates.
 pub fn flatten(triangles: [Triangle], edit coordinates: List<i32>) {
+  claim coordinates.size == 9 * triangles.size and rules.triangles_in(coordinates) == triangles
+
   coordinates.clear()
   coordinates.grow_to(9 * triangles.size, 0)
   for at, Triangle { a, b, c } in triangles {
+    invariant every done in 0..at { triangle_at(coordinates, done) == triangles[done] }
+
     edit own = coordinates.chunk(at, 9)
     for k, coordinate in [a.x, a.y, a.z, b.x, b.y, b.z, c.x, c.y, c.z] { own[k] = coordinate }
   }

@@ -1,12 +1,13 @@
 // Slices a stream of hull triangles at chosen planes, and stitches the pieces into closed outlines
 // without keeping the mesh.
 
+import ./ends { Tip }
 import ./geometry { Crossing, Normal, Plane, Triangle }
-import ./rules { is_closed, loose_starts }
+import ./rules { is_closed, loose_starts, triangles_in }
 import ./section { Builder, Outline, Section }
 import ./sieve { Sieve }
-import ./stack { Stack }
-import ./stages { Stages }
+import ./stack { Stack, lists_parallel }
+import ./stages { Stages, are_for, are_set_up, mesh_tally }
 
 // The plane at this index has a normal of (0, 0, 0), so it isn't a plane.
 pub data ZeroNormal { plane: Size }
@@ -21,18 +22,30 @@ pub type Slicer {
   // For each plane, the first that has its normal. A push's outlines are sorted by that.
   ranks: List<Size>,
   stages: Stages = Stages.new(),
-  // This is only for the claims, and isn't stored.
+  // These are only for the claims, and aren't stored. The mesh is all that has been pushed.
   planes: ProofOnly<List<Plane>>,
+  mesh: ProofOnly<List<Triangle>> = proof_only([]),
 }
-  claim @builders.size == @planes.size
+  claim are_for(@builders, @planes) and are_set_up(@sieves, @stacks, @planes)
+  claim every builder in @builders {
+    every what: Crossing {
+      builder.surplus(what) == mesh_tally(@mesh, builder.plane, what)
+    }
+  }
 
 // Makes a slicer for these planes, which can be in any order. Results name a plane by its index.
 export fn Slicer.new(planes: [Plane]) -> Slicer fails ZeroNormal {
   claim fails == planes.any(plane => plane.normal == Normal { x: 0, y: 0, z: 0 })
-  claim if succeeds { result.planes == planes }
+  claim if succeeds { result.planes == planes and result.mesh.is_empty() }
 
   var parallel = Map<Normal, List<(Int, Size)>>()
   for index, plane in planes {
+    invariant every earlier in planes[..index] {
+      not earlier.normal.is_zero() and parallel.has(earlier.normal)
+    }
+
+    invariant every normal, members in parallel { lists_parallel(members, normal, planes[..index]) }
+
     if plane.normal == Normal { x: 0, y: 0, z: 0 } { fail ZeroNormal { plane: index } }
     parallel.get_or_insert(plane.normal, []).push((plane.offset, index))
   }
@@ -51,12 +64,16 @@ export fn Slicer.new(planes: [Plane]) -> Slicer fails ZeroNormal {
 // Takes any number of triangles, in any order, and returns the outlines that they close. The slicer
 // keeps neither.
 export fn Slicer.push(edit self, triangles: [Triangle]) -> List<Outline> {
-  claim @planes == old @planes
+  claim @planes == old @planes and @mesh == old @mesh + triangles
 
-  var closed = List<Outline>(), coordinates = List<i32>()
-  for batch in triangles.chunks(4096) {
+  var closed = List<Outline>(), coordinates = List<i32>(), done: Size = 0
+  while done < triangles.size {
+    invariant done <= triangles.size and @mesh == old @mesh + triangles[..done]
+
+    batch = triangles[done..].first_items(4096)
     geometry.flatten(batch, edit coordinates)
     @add(coordinates, edit closed)
+    done += batch.size
   }
 
   closed.sorted_by(outline => @ranks[outline.plane])
@@ -66,6 +83,7 @@ export fn Slicer.push(edit self, triangles: [Triangle]) -> List<Outline> {
 // them lies in C, and this reads it in place, where push has to copy it.
 export fn Slicer.push_coordinates(edit self, coordinates: [i32]) -> List<Outline> {
   require coordinates.size % 9 == 0
+  claim @planes == old @planes and @mesh == old @mesh + triangles_in(coordinates)
 
   var closed = List<Outline>()
   @add(coordinates, edit closed)
@@ -73,34 +91,60 @@ export fn Slicer.push_coordinates(edit self, coordinates: [i32]) -> List<Outline
 }
 
 fn Slicer.add(edit self, coordinates: [i32], edit closed: List<Outline>) {
+  proved require coordinates.size % 9 == 0
+  claim @mesh == old @mesh + triangles_in(coordinates)
+
   @stages.run(coordinates, @sieves, @stacks, edit @builders, edit closed, @planes)
+  @mesh = proof_only(@mesh + triangles_in(coordinates))
 }
 
 // Returns a section for each plane, in the planes' order. Call it after the last push. Before that,
 // it describes the triangles so far as if they were the whole mesh, and pushing can go on.
 export fn Slicer.report(self) -> List<Section> {
-  claim every index in 0..@planes.size {
-    any section in result { section.plane == index }
-  }
+  claim result.size == @planes.size and every at, section in result { section.plane == at }
 
   // **No area for an open section,** and one for every other.
   claim every section in result { (section.area is none) == (section.loose_ends.size > 0) }
 
+  // **Holes show.** The loose ends are on just the cut edges whose triangles don't pair off.
+  claim every at, section in result { shows_holes(section, @planes[at], @mesh) }
+
+  prove every plane in @planes {
+    every edge: Crossing {
+      mesh_tally(@mesh, plane, edge) == loose_starts(@mesh, plane, edge)
+    }
+  } by {
+    stages.tally_is_unpaired(@mesh, plane, edge)
+  }
+
   @builders.map(builder => builder.report())
 }
 
-// Whether the loose ends are on just the cut edges whose triangles don't pair off. That report's
-// sections do this is only tested, in model.tests.
+// Whether each cut edge has a loose end for each triangle that lacks a partner there, and no other
+// edge has any.
 spec fn shows_holes(section: Section, plane: Plane, mesh: [Triangle]) -> Bool {
-  (every end in section.loose_ends { end.tip.count_in(loose_starts(mesh, plane, end.edge)) > 0 })
-    and every edge: Crossing {
-      loose_starts(mesh, plane, edge) == 0 or any end in section.loose_ends { end.edge == edge }
-    }
+  every edge: Crossing {
+    section.tips_at(edge, :start) == max(loose_starts(mesh, plane, edge), 0)
+      and section.tips_at(edge, :end) == max(-loose_starts(mesh, plane, edge), 0)
+  }
 }
 
-// **No false alarm.** A closed surface has no loose ends, whatever lies in the plane.
-pub proof fn closed_is_never_loose(section: Section, plane: Plane, mesh: [Triangle]) {
-  require is_closed(mesh), shows_holes(section, plane, mesh)
+// **No false alarm.** A closed surface has an area at every plane, whatever lies in the plane.
+pub proof fn closed_is_never_loose(slicer: Slicer) {
+  require is_closed(slicer.mesh)
 
-  claim section.loose_ends.is_empty()
+  claim every section in slicer.report() {
+    section.loose_ends.is_empty() and section.area is not none
+  } by {
+    if section.loose_ends.first() is some(end) { prove section.tips_at(end.edge, end.tip) > 0 }
+  }
+}
+
+// The order of the triangles doesn't change where the loose ends are, even in a broken mesh.
+pub proof fn order_is_ignored(a: Slicer, b: Slicer, plane: Size, edge: Crossing, tip: Tip) {
+  require a.planes == b.planes, plane < a.planes.size, is_permutation(a.mesh, b.mesh)
+
+  claim if a.report() returns first and b.report() returns second {
+    first[plane].tips_at(edge, tip) == second[plane].tips_at(edge, tip)
+  }
 }

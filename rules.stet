@@ -92,10 +92,3 @@ pub spec fn is_closed(mesh: [Triangle]) -> Bool {
 pub spec fn loose_starts(mesh: [Triangle], plane: Plane, edge: Crossing) -> Int {
   if is_cut(plane, edge) { unpaired(mesh, edge) } else { 0 }
 }
-
-// The order of the triangles doesn't change where the loose ends are, even in a broken mesh.
-pub proof fn order_is_ignored(a: [Triangle], b: [Triangle], plane: Plane, edge: Crossing) {
-  require is_permutation(a, b)
-
-  claim loose_starts(a, plane, edge) == loose_starts(b, plane, edge)
-}

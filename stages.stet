@@ -52,6 +52,16 @@ pub spec fn mesh_tally(mesh: [Triangle], plane: Plane, what: Crossing) -> Int {
   mesh.sum(triangle => triangle_tally(triangle, plane, what))
 }
 
+pub proof fn tally_is_unpaired(mesh: [Triangle], plane: Plane, edge: Crossing) {
+  claim mesh_tally(mesh, plane, edge) == rules.loose_starts(mesh, plane, edge)
+
+  prove every triangle in mesh {
+    triangle_tally(triangle, plane, edge) == rules.net_starts(triangle, plane, edge)
+  } by {
+    cut.segments_follow_the_sides(triangle, plane, edge)
+  }
+}
+
 // Adds triangles of nine coordinates each, and appends the outlines that they close. Each builder
 // gets its segments in the triangles' order.
 pub fn Stages.run(
