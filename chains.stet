@@ -1,16 +1,45 @@
 // Joins one plane's segments, in any order, into chains, and gives a chain up as soon as it closes.
 // A chain is a linked list, so joining two takes the same time however long they are.
 
-import ./cut { Segment, Turn }
+import ./cut { Segment, Turn, is_ring }
 import ./ends { End, Ends, other_end }
 import ./geometry { Crossing }
-import ./steps { Steps }
+import ./steps { Steps, Walk, copy_is_in_a_chain }
 
-pub type Chains { pub readonly ends: Ends = Ends.new(), steps: Steps = Steps.new() }
+pub type Chains {
+  pub readonly ends: Ends = Ends.new(),
+  pub readonly steps: Steps = Steps.new(),
+  // The number of each open chain's start, by its first step.
+  starts: ProofOnly<SpecMap<Size, Size>> = proof_only(SpecMap<Size, Size>()),
+  // The first step of a chain that has closed, until it's removed.
+  pub readonly closing: ProofOnly<Size?> = proof_only(none),
+}
   // A chain's two ends wait together.
   claim every start: Int {
     if start % 2 == 0 { @ends.waits(start) == @ends.waits(start + 1) }
   }
+  claim every start: Size {
+    if start % 2 == 0 and @ends.waits(start) {
+      (head, tail) = (@ends.ends[start], @ends.ends[start + 1])
+      @starts.get(head.step) == start and @closing != head.step and are_ends_of(@steps, head, tail)
+    }
+  }
+  claim every first: Size {
+    @steps.chain(first).is_empty()
+      or @closing == first
+      or (@starts.get(first) is some(start)
+        and start % 2 == 0
+        and @ends.waits(start)
+        and @ends.ends[start].step == first)
+  }
+
+spec fn are_ends_of(steps: Steps, head: End, tail: End) -> Bool {
+  chain = steps.chain(head.step)
+  chain.size > 0
+    and chain[0].from == head.crossing
+    and chain[chain.size - 1].to == tail.crossing
+    and steps.last_of(head.step) == tail.step
+}
 
 // A segment, with its crossings' hashes.
 pub data Piece { from: Crossing, to: Crossing, from_hash: u64, to_hash: u64, turn: Turn }
@@ -19,57 +48,75 @@ pub spec fn Piece.is_valid(self) -> Bool {
   @from_hash == @from.hash() and @to_hash == @to.hash() and @turn.joins(@from, @to)
 }
 
-pub spec fn Piece.segment(self) -> Segment { Segment { from: @from, to: @to } }
-
-// A chain that has closed, and its first and last steps.
-pub type Ring { pub readonly start: Crossing, first: Size, last: Size }
+pub inline fn Piece.segment(self) -> Segment { Segment { from: @from, to: @to } }
 
 pub fn Chains.new() -> Chains {
+  claim result.closing is none and every segment: Segment { result.steps.copies(segment) == 0 }
   claim every crossing: Crossing { result.ends.surplus(crossing) == 0 }
 
   Chains {}
 }
 
-// Adds a segment. If that closes a chain, it returns the chain, which is then to be removed.
-pub fn Chains.add(edit self, piece: Piece) -> Ring? {
-  proved require piece.is_valid()
+// Adds a segment. If that closes a chain, it returns its start. The chain is then to be followed to
+// its last step, and removed.
+pub fn Chains.add(edit self, piece: Piece) -> Walk? {
+  proved require piece.is_valid() and @closing is none
   claim every crossing: Crossing {
     @ends.surplus(crossing) == (old @ends).surplus(crossing) + piece.segment().net_starts(crossing)
   }
 
-  step =
-    @steps.add(piece.turn, if piece.turn is :new_upper { piece.to.upper } else { piece.to.lower })
+  claim every segment: Segment {
+    @steps.copies(segment) == (old @steps).copies(segment) + Int(segment == piece.segment())
+  }
+
+  claim if result is some(walk) {
+    @closing == walk.first
+      and walk.passed == 0
+      and @steps.is_on(walk)
+      and is_ring(@steps.chain(walk.first))
+  } else {
+    @closing is none
+  }
+
+  step = @steps.add(piece.segment(), piece.turn)
   behind = @ends.meet(piece.from, piece.from_hash, :start)
   if piece.from_hash == piece.to_hash and piece.from == piece.to and behind is not :partner(_) {
-    return Ring { start: piece.from, first: step, last: step }  // It meets its own start.
+    @closing = proof_only(step)
+
+    // It meets its own start.
+    return Walk { crossing: piece.from, at: step, first: step, last: step }
   }
 
   ahead = @ends.meet(piece.to, piece.to_hash, :end)
   match (behind, ahead) {
     (:partner(before), :partner(after)) => {
-      @steps.link(@ends.get(before).step, step)
+      spec head = @ends.ends[before - 1].step
+      @steps.join(proof_only(head), @ends.get(before).step, step)
       first = @ends.get(after).step
       if before == other_end(after) {
         @ends.free_pair(after)
-        return Ring { start: piece.to, first, last: step }
+        @closing = proof_only(first)
+        return Walk { crossing: piece.to, at: first, first, last: step }
       }
 
-      @steps.link(step, first)
+      @steps.join(proof_only(head), step, first)
       @ends.renumber(other_end(after), before)
       @ends.free_pair(after)
     }
     (:partner(before), _) => {
-      @steps.link(@ends.get(before).step, step)
+      @steps.join(proof_only(@ends.ends[before - 1].step), @ends.get(before).step, step)
       @ends.wait(before, piece.to, step, piece.to_hash, ahead)
     }
     (_, :partner(after)) => {
-      @steps.link(step, @ends.get(after).step)
+      @steps.join(proof_only(step), step, @ends.get(after).step)
       @ends.wait(after, piece.from, step, piece.from_hash, behind)
+      @starts = proof_only(@starts.with_entry(step, after))
     }
     else => {
       number = @ends.new_pair()
       @ends.wait(number, piece.from, step, piece.from_hash, behind)
       @ends.wait(other_end(number), piece.to, step, piece.to_hash, ahead)
+      @starts = proof_only(@starts.with_entry(step, number))
     }
   }
 
@@ -81,16 +128,34 @@ pub fn Chains.least_ring_size(self) -> Size {
   if @ends.is_empty() { @steps.in_use() } else { 1 }
 }
 
-// Frees a closed chain, and visits its crossings after the start, in order.
-pub inline fn Chains.remove(edit self, ring: Ring, visit: fn(Crossing)) {
-  claim every crossing: Crossing { @ends.surplus(crossing) == (old @ends).surplus(crossing) }
-
-  // Fetching the steps in order is much faster than following their links through memory.
+// Fetching a closed chain's steps in order is much faster than following their links through
+// memory.
+pub inline fn Chains.prefetch_ring(self) {
   for at in 0..@least_ring_size() by 4 { @steps.prefetch(at) }
-  @steps.remove(ring.start, ring.first, ring.last, visit)
+}
+
+// Frees the chain that has closed.
+pub inline fn Chains.remove(edit self, walk: Walk) {
+  spec ring = (old @steps).chain(walk.first)
+
+  proved require @closing == walk.first and @steps.is_on(walk) and walk.at == walk.last
+  claim @closing is none
+  claim every crossing: Crossing { @ends.surplus(crossing) == (old @ends).surplus(crossing) }
+  claim every segment: Segment {
+    @steps.copies(segment) == (old @steps).copies(segment) - ring.count_of(segment)
+  }
+
+  @steps.remove(walk)
+  @closing = proof_only(none)
 
   // A plane that the stream has moved past then holds no memory.
-  if @ends.is_empty() { self = Chains {} }
+  if @ends.is_empty() {
+    prove every segment: Segment { @steps.copies(segment) == 0 } by {
+      copy_is_in_a_chain(@steps, segment)
+    }
+
+    self = Chains.new()
+  }
 }
 
 // These three start to fetch what adding a segment will need, given its hashes. Each reads what the

@@ -17,9 +17,14 @@ fn Chains.join(edit self, from: Int, to: Int) -> List<Int>? {
     turn: :new_upper,
   }
 
-  ring = try @add(piece)
-  var stops: List<Int> = [ring.start.upper.x]
-  @remove(ring, stop => stops.push(stop.upper.x))
+  var walk = try @add(piece)
+  var stops: List<Int> = [walk.crossing.upper.x]
+  while walk.at != walk.last {
+    @steps.advance(edit walk)
+    stops.push(walk.crossing.upper.x)
+  }
+
+  @remove(walk)
   stops
 }
 

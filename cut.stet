@@ -16,6 +16,15 @@ pub spec fn Segment.net_starts(self, crossing: Crossing) -> Int {
   Int(@from == crossing) - Int(@to == crossing)
 }
 
+// Whether each segment starts where the one before it ends.
+pub spec fn is_chain(chain: [Segment]) -> Bool {
+  every at in 1..chain.size { chain[at - 1].to == chain[at].from }
+}
+
+pub spec fn is_ring(chain: [Segment]) -> Bool {
+  is_chain(chain) and chain.size > 0 and chain[chain.size - 1].to == chain[0].from
+}
+
 // How a segment gets from one crossing to the next: the triangle's third corner replaces one end of
 // the edge, or else the segment runs along an edge that's in the plane.
 pub type Turn = new_upper | new_lower | along

@@ -1,12 +1,13 @@
 // Builds the section at one plane, a segment or a face at a time.
 
-import ./chains { Chains, Piece, Ring }
+import ./chains { Chains, Piece }
 import ./cut
 import ./ends { Tip }
 import ./geometry { Crossing, Plane, Point, Position, View, point_at, triangle_at }
 import ./outline { Area, Tracer }
 import ./rules { height, is_cut }
 import ./sheet { Edge, Sheet }
+import ./steps { Walk }
 
 // A closed outline. Seen from above its plane, it runs counterclockwise around the hull, and
 // clockwise around a hollow in it.
@@ -240,12 +241,18 @@ fn Builder.chain_along(edit self, from: Crossing, edit closed: List<Outline>) {
   if @chains.add(piece) is some(ring) { @close(ring, edit closed) }
 }
 
-fn Builder.close(edit self, ring: Ring, edit closed: List<Outline>) {
+fn Builder.close(edit self, take walk: Walk, edit closed: List<Outline>) {
   claim identical(@sheet, old @sheet)
   claim every edge: Crossing { @surplus(edge) == (old self).surplus(edge) }
 
-  var tracer = Tracer.new(@plane, ring.start, @chains.least_ring_size())
-  @chains.remove(ring, crossing => tracer.add(crossing))
+  var tracer = Tracer.new(@plane, walk.crossing, @chains.least_ring_size())
+  @chains.prefetch_ring()
+  while walk.at != walk.last {
+    @chains.steps.advance(edit walk)
+    tracer.add(walk.crossing)
+  }
+
+  @chains.remove(walk)
   var points = tracer.finish()
   if outline.is_graze(@plane.normal, points) { return }
 
