@@ -50,6 +50,14 @@ pub spec fn Piece.is_valid(self) -> Bool {
 
 pub inline fn Piece.segment(self) -> Segment { Segment { from: @from, to: @to } }
 
+// Whether a walk is at the start of a chain that has just closed.
+pub spec fn Chains.has_closed(self, walk: Walk) -> Bool {
+  @closing == walk.first
+    and walk.passed == 0
+    and @steps.is_on(walk)
+    and is_ring(@steps.chain(walk.first))
+}
+
 pub fn Chains.new() -> Chains {
   claim result.closing is none and every segment: Segment { result.steps.copies(segment) == 0 }
   claim every crossing: Crossing { result.ends.surplus(crossing) == 0 }
@@ -69,14 +77,7 @@ pub fn Chains.add(edit self, piece: Piece) -> Walk? {
     @steps.copies(segment) == (old @steps).copies(segment) + Int(segment == piece.segment())
   }
 
-  claim if result is some(walk) {
-    @closing == walk.first
-      and walk.passed == 0
-      and @steps.is_on(walk)
-      and is_ring(@steps.chain(walk.first))
-  } else {
-    @closing is none
-  }
+  claim if result is some(walk) { @has_closed(walk) } else { @closing is none }
 
   step = @steps.add(piece.segment(), piece.turn)
   behind = @ends.meet(piece.from, piece.from_hash, :start)

@@ -16,6 +16,16 @@ pub spec fn Segment.net_starts(self, crossing: Crossing) -> Int {
   Int(@from == crossing) - Int(@to == crossing)
 }
 
+// Something that's counted over segments: starts less ends at a crossing, or one segment's copies.
+pub spec type Tally = surplus(Crossing) | copies(Segment)
+
+pub spec fn Segment.tally(self, what: Tally) -> Int {
+  match what {
+    :surplus(crossing) => @net_starts(crossing)
+    :copies(segment) => Int(self == segment)
+  }
+}
+
 // Whether each segment starts where the one before it ends.
 pub spec fn is_chain(chain: [Segment]) -> Bool {
   every at in 1..chain.size { chain[at - 1].to == chain[at].from }

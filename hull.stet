@@ -1,13 +1,14 @@
 // Slices a stream of hull triangles at chosen planes, and stitches the pieces into closed outlines
 // without keeping the mesh.
 
+import ./cut { Segment, Tally }
 import ./ends { Tip }
 import ./geometry { Crossing, Normal, Plane, Triangle }
 import ./rules { is_closed, loose_starts, triangles_in }
 import ./section { Builder, Outline, Section }
 import ./sieve { Sieve }
 import ./stack { Stack, lists_parallel }
-import ./stages { Stages, are_for, are_set_up, mesh_tally }
+import ./stages { Stages, are_for, are_set_up, have_handed, mesh_tally }
 
 // The plane at this index has a normal of (0, 0, 0), so it isn't a plane.
 pub data ZeroNormal { plane: Size }
@@ -28,8 +29,8 @@ pub type Slicer {
 }
   claim are_for(@builders, @planes) and are_set_up(@sieves, @stacks, @planes)
   claim every builder in @builders {
-    every what: Crossing {
-      builder.surplus(what) == mesh_tally(@mesh, builder.plane, what)
+    every what: Tally {
+      builder.tally(what) == mesh_tally(@mesh, builder.plane, what)
     }
   }
 
@@ -65,10 +66,12 @@ export fn Slicer.new(planes: [Plane]) -> Slicer fails ZeroNormal {
 // keeps neither.
 export fn Slicer.push(edit self, triangles: [Triangle]) -> List<Outline> {
   claim @planes == old @planes and @mesh == old @mesh + triangles
+  claim have_handed(@builders, old @builders, result, [])
 
   var closed = List<Outline>(), coordinates = List<i32>(), done: Size = 0
   while done < triangles.size {
     invariant done <= triangles.size and @mesh == old @mesh + triangles[..done]
+    invariant have_handed(@builders, old @builders, closed, [])
 
     batch = triangles[done..].first_items(4096)
     geometry.flatten(batch, edit coordinates)
@@ -84,6 +87,7 @@ export fn Slicer.push(edit self, triangles: [Triangle]) -> List<Outline> {
 export fn Slicer.push_coordinates(edit self, coordinates: [i32]) -> List<Outline> {
   require coordinates.size % 9 == 0
   claim @planes == old @planes and @mesh == old @mesh + triangles_in(coordinates)
+  claim have_handed(@builders, old @builders, result, [])
 
   var closed = List<Outline>()
   @add(coordinates, edit closed)
@@ -93,6 +97,7 @@ export fn Slicer.push_coordinates(edit self, coordinates: [i32]) -> List<Outline
 fn Slicer.add(edit self, coordinates: [i32], edit closed: List<Outline>) {
   proved require coordinates.size % 9 == 0
   claim @mesh == old @mesh + triangles_in(coordinates)
+  claim have_handed(@builders, old @builders, closed, old closed)
 
   @stages.run(coordinates, @sieves, @stacks, edit @builders, edit closed, @planes)
   @mesh = proof_only(@mesh + triangles_in(coordinates))
@@ -111,7 +116,7 @@ export fn Slicer.report(self) -> List<Section> {
 
   prove every plane in @planes {
     every edge: Crossing {
-      mesh_tally(@mesh, plane, edge) == loose_starts(@mesh, plane, edge)
+      mesh_tally(@mesh, plane, :surplus(edge)) == loose_starts(@mesh, plane, edge)
     }
   } by {
     stages.tally_is_unpaired(@mesh, plane, edge)

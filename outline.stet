@@ -6,23 +6,50 @@ import ./geometry { Crossing, Normal, Plane, Position, View }
 // Collects a closed chain's points, in the same form whichever crossing the chain begins with. They
 // start at the least one, and none is repeated by the next, or by the first at the end.
 pub type Tracer {
-  plane: Plane,
+  pub readonly plane: Plane,
   points: List<Position>,
   // Where the least point is. An outline can pass through a vertex twice, so its crossing breaks a
   // tie.
   least: Size = 0,
   least_crossing: Crossing,
+  pub readonly crossings: ProofOnly<List<Crossing>>,
+}
+  claim @crossings.size > 0 and identical(@points, points_along(@plane, @crossings))
+
+// The crossings' positions, without any that repeats the one before it.
+spec fn points_along(plane: Plane, crossings: [Crossing]) -> [Position] {
+  without_repeats(crossings.map(crossing => plane.position_of(crossing)))
+}
+
+spec fn without_repeats(points: [Position]) -> [Position] {
+  point = points.last() else return []
+  before = without_repeats(points[..points.size - 1])
+  if before.last() == point { before } else { before + [point] }
+}
+
+// Whether the points are those of a ring's crossings, in order, beginning with any of them.
+pub spec fn traces(points: [Position], plane: Plane, crossings: [Crossing]) -> Bool {
+  opaque
+
+  all = points_along(plane, crossings)
+  once = if all.size > 1 and all[0] == all[all.size - 1] { all[..all.size - 1] } else { all }
+  any start in 0..once.size + 1 { identical(points, once[start..] + once[..start]) }
 }
 
 // Begins at a chain's first crossing, with room for this many.
 pub inline fn Tracer.new(plane: Plane, first: Crossing, room: Size) -> Tracer {
+  claim result.plane == plane and result.crossings == [first]
+
   var points = List<Position>()
   points.reserve_exact(room)
   points.push(plane.position_of(first))
-  Tracer { plane, points, least_crossing: first }
+  Tracer { plane, points, least_crossing: first, crossings: proof_only([first]) }
 }
 
 pub inline fn Tracer.add(edit self, crossing: Crossing) {
+  claim @plane == old @plane and @crossings == old @crossings + [crossing]
+
+  @crossings = proof_only(@crossings + [crossing])
   point = @plane.position_of(crossing)
   if point != @points[@points.size - 1] { @points.push(point) }
   if point.x <= @points[@least].x and (point, crossing) < (@points[@least], @least_crossing) {
@@ -32,6 +59,8 @@ pub inline fn Tracer.add(edit self, crossing: Crossing) {
 }
 
 pub inline fn Tracer.finish(take self) -> List<Position> {
+  claim traces(result, @plane, @crossings)
+
   if @points.size > 1 and @points.first() == @points.last() { _ = @points.pop() }
   @points.rotate_left(@least)
   take @points

@@ -1,13 +1,12 @@
 // Builds the section at one plane, a segment or a face at a time.
 
 import ./chains { Chains, Piece }
-import ./cut
+import ./cut { Segment, Tally }
 import ./ends { Tip }
 import ./geometry { Crossing, Plane, Point, Position, View, point_at, triangle_at }
-import ./outline { Area, Tracer }
+import ./rings { Rings }
 import ./rules { height, is_cut }
 import ./sheet { Edge, Sheet }
-import ./steps { Walk }
 
 // A closed outline. Seen from above its plane, it runs counterclockwise around the hull, and
 // clockwise around a hollow in it.
@@ -44,11 +43,10 @@ pub type Builder {
   pub readonly chains: Chains = Chains.new(),
   sheet: Sheet = Sheet.new(),
   pub readonly view: View,
-  pub readonly index: Size,
   pub readonly plane: Plane,
-  outline_count: Int = 0,
-  closed_area: Area,
+  pub readonly rings: Rings,
 }
+  claim @rings.plane == @plane and @chains.closing is none
   claim @view.toward(@plane.normal) > 0
   claim every edge: Edge {
     @sheet.count(edge) == 0
@@ -66,6 +64,40 @@ pub type Builder {
 // How many more of its segments start at an edge than end there.
 pub spec fn Builder.surplus(self, edge: Crossing) -> Int {
   @chains.ends.surplus(edge) + @in_sheet(edge) - @in_sheet(edge.reversed())
+}
+
+// How many times it has a segment, whether that's in a ring, an open chain or the sheet.
+pub spec fn Builder.copies(self, segment: Segment) -> Int {
+  @rings.copies(segment)
+    + @chains.steps.copies(segment)
+    + if segment == cut.along(segment.from) { @in_sheet(segment.from) } else { 0 }
+}
+
+pub spec fn Builder.tally(self, what: Tally) -> Int {
+  match what {
+    :surplus(edge) => @surplus(edge)
+    :copies(segment) => @copies(segment)
+  }
+}
+
+// Whether it has taken just these segments since it was `before`.
+pub spec fn Builder.has_taken(self, before: Builder, segments: [Segment]) -> Bool {
+  @plane == before.plane and @rings.index == before.rings.index and every what: Tally {
+    @tally(what) == before.tally(what) + segments.sum(segment => segment.tally(what))
+  }
+}
+
+// Whether a list has gained just the outlines of the rings that have closed since then.
+pub spec fn Builder.has_handed(
+  self,
+  before: Builder,
+  closed: [Outline],
+  earlier: [Outline],
+) -> Bool {
+  every given: Outline {
+    closed.count_of(given) - earlier.count_of(given)
+      == @rings.handed(given) - before.rings.handed(given)
+  }
 }
 
 // How many of the sheet's segments start at a crossing.
@@ -101,25 +133,24 @@ proof fn packs_uniquely(plane: Plane, view: View, edge: Crossing) {
 
 pub fn Builder.new(index: Size, plane: Plane) -> Builder {
   proved require not plane.normal.is_zero()
-  claim result.index == index and result.plane == plane
-  claim every edge: Crossing { result.surplus(edge) == 0 }
+  claim result.rings.index == index and result.rings.all.is_empty() and result.plane == plane
+  claim every what: Tally { result.tally(what) == 0 }
 
-  Builder { view: plane.normal.view(), index, plane, closed_area: Area.zero(plane.normal) }
+  Builder { view: plane.normal.view(), plane, rings: Rings.new(index, plane) }
 }
 
 // Adds a segment, and appends the outline if it closes one.
 pub inline fn Builder.add(edit self, piece: Piece, edit closed: List<Outline>) {
   proved require piece.is_valid() and is_cut(@plane, piece.from) and is_cut(@plane, piece.to)
-  claim every edge: Crossing {
-    @surplus(edge) == (old self).surplus(edge) + piece.segment().net_starts(edge)
-  }
+  claim @has_taken(old self, [piece.segment()])
+  claim @has_handed(old self, closed, old closed)
 
   if not @sheet.is_empty() {
     @move_to_chains(piece.from, edit closed)
     @move_to_chains(piece.to, edit closed)
   }
 
-  if @chains.add(piece) is some(ring) { @close(ring, edit closed) }
+  if @chains.add(piece) is some(walk) { @rings.close(edit @chains, walk, edit closed) }
 }
 
 // Returns the sides of a triangle that lies in the plane.
@@ -141,19 +172,14 @@ pub inline fn Builder.prefetch_face(self, corners: [i32]) {
 pub fn Builder.add_face(edit self, corners: [i32], edit closed: List<Outline>) {
   require corners.size == 9
   proved require cut.is_face_in(triangle_at(corners, 0), @plane)
-  claim every edge: Crossing {
-    @surplus(edge)
-      == (old self).surplus(edge)
-        + cut.sides_of(triangle_at(corners, 0)).sum(side => side.net_starts(edge))
-  }
+  claim @has_taken(old self, cut.sides_of(triangle_at(corners, 0)))
+  claim @has_handed(old self, closed, old closed)
 
   spec sides = cut.sides_of(triangle_at(corners, 0))
   edges = @edges_of(corners)
   hashes = [edges[0].hash(), edges[1].hash(), edges[2].hash()]
   for side in 0..3 {
-    invariant every edge: Crossing {
-      @surplus(edge) == (old self).surplus(edge) + sides[..side].sum(done => done.net_starts(edge))
-    }
+    invariant @has_taken(old self, sides[..side]) and @has_handed(old self, closed, old closed)
 
     prove sides[side] == cut.along(side_of(corners, side))
     @add_side(corners, side, edges[side], hashes[side], edit closed)
@@ -178,14 +204,15 @@ inline fn Builder.add_side(
   proved require lies_in(@plane, side_of(corners, side))
     and side_of(corners, side).upper != side_of(corners, side).lower
   proved require edge == packed(@view, side_of(corners, side)) and hash == edge.hash()
-  claim every other: Crossing {
-    @surplus(other)
-      == (old self).surplus(other) + cut.along(side_of(corners, side)).net_starts(other)
-  }
+  claim @has_taken(old self, [cut.along(side_of(corners, side))])
+  claim @has_handed(old self, closed, old closed)
 
   proof packs_uniquely(@plane, @view, side_of(corners, side))
   waited = @sheet.remove(edge, hash)
-  if waited is :opposite { return }
+  if waited is :opposite {
+    @rings.note_canceled(proof_only(side_of(corners, side)))
+    return
+  }
 
   start = side_of(corners, side)
 
@@ -203,7 +230,8 @@ fn Builder.move_to_chains(edit self, crossing: Crossing, edit closed: List<Outli
   proved require is_cut(@plane, crossing)
   claim @is_off_sheet(crossing)
   claim every other: Crossing { @in_sheet(other) <= (old self).in_sheet(other) }
-  claim every other: Crossing { @surplus(other) == (old self).surplus(other) }
+  claim @has_taken(old self, [])
+  claim @has_handed(old self, closed, old closed)
 
   Crossing { upper, lower } = crossing
   if @plane.height_of(lower) != 0 { return }
@@ -226,9 +254,8 @@ fn Builder.move_to_chains(edit self, crossing: Crossing, edit closed: List<Outli
 fn Builder.chain_along(edit self, from: Crossing, edit closed: List<Outline>) {
   proved require @is_off_sheet(from)
   claim identical(@sheet, old @sheet)
-  claim every edge: Crossing {
-    @surplus(edge) == (old self).surplus(edge) + cut.along(from).net_starts(edge)
-  }
+  claim @has_taken(old self, [cut.along(from)])
+  claim @has_handed(old self, closed, old closed)
 
   piece = Piece {
     from,
@@ -238,33 +265,11 @@ fn Builder.chain_along(edit self, from: Crossing, edit closed: List<Outline>) {
     turn: :along,
   }
 
-  if @chains.add(piece) is some(ring) { @close(ring, edit closed) }
-}
-
-fn Builder.close(edit self, take walk: Walk, edit closed: List<Outline>) {
-  claim identical(@sheet, old @sheet)
-  claim every edge: Crossing { @surplus(edge) == (old self).surplus(edge) }
-
-  var tracer = Tracer.new(@plane, walk.crossing, @chains.least_ring_size())
-  @chains.prefetch_ring()
-  while walk.at != walk.last {
-    @chains.steps.advance(edit walk)
-    tracer.add(walk.crossing)
-  }
-
-  @chains.remove(walk)
-  var points = tracer.finish()
-  if outline.is_graze(@plane.normal, points) { return }
-
-  points.shrink_to_fit()
-  area = Area.inside(@plane.normal, points)
-  @closed_area.add(area)
-  @outline_count += 1
-  closed.push(Outline { plane: @index, points, area: area.value() })
+  if @chains.add(piece) is some(walk) { @rings.close(edit @chains, walk, edit closed) }
 }
 
 pub fn Builder.report(self) -> Section {
-  claim result.plane == @index
+  claim result.plane == @rings.index and result.outline_count == @rings.outline_count
   claim (result.area is none) == (result.loose_ends.size > 0)
   claim every edge: Crossing {
     every tip: Tip { result.tips_at(edge, tip) == tip.count_in(@surplus(edge)) }
@@ -276,8 +281,8 @@ pub fn Builder.report(self) -> Section {
   loose_ends =
     tips.map(((edge, tip)) => { LooseEnd { position: @plane.position_of(edge), edge, tip } })
 
-  area = if loose_ends.is_empty() { some(@closed_area.value()) } else { none }
-  Section { plane: @index, area, outline_count: @outline_count, loose_ends }
+  area = if loose_ends.is_empty() { some(@rings.area.value()) } else { none }
+  Section { plane: @rings.index, area, outline_count: @rings.outline_count, loose_ends }
 }
 
 // Returns both tips of each segment in the sheet.

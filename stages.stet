@@ -5,7 +5,7 @@
 part proofs/stages
 
 import ./chains { Piece }
-import ./cut { Segment, is_face_in, segments_of, sides_of, deck_gives_its_sides }
+import ./cut { Segment, Tally, is_face_in, segments_of, sides_of, deck_gives_its_sides }
 import ./geometry { Crossing, Plane, Triangle, point_at, triangle_at }
 import ./routes { Pattern, Route, pattern_at }
 import ./rules { has_three_corners, is_cut, lift, touches, triangles_in }
@@ -37,26 +37,43 @@ pub spec fn are_set_up(sieves: [Sieve], stacks: [Stack], planes: [Plane]) -> Boo
 
 pub spec fn are_for(builders: [Builder], planes: [Plane]) -> Bool {
   builders.size == planes.size
-    and every at, builder in builders { builder.index == at and builder.plane == planes[at] }
+    and every at, builder in builders { builder.rings.index == at and builder.plane == planes[at] }
 }
 
-pub spec fn triangle_tally(triangle: Triangle, plane: Plane, what: Crossing) -> Int {
+// How many times the builders have handed an outline over.
+pub spec fn handed(builders: [Builder], given: Outline) -> Int {
+  if builders.get(given.plane) is some(builder) { builder.rings.handed(given) } else { 0 }
+}
+
+pub spec fn have_handed(
+  builders: [Builder],
+  before: [Builder],
+  closed: [Outline],
+  earlier: [Outline],
+) -> Bool {
+  every given: Outline {
+    closed.count_of(given) - earlier.count_of(given)
+      == handed(builders, given) - handed(before, given)
+  }
+}
+
+pub spec fn triangle_tally(triangle: Triangle, plane: Plane, what: Tally) -> Int {
   opaque
 
   claim result == 0 or (touches(triangle, plane) and has_three_corners(triangle))
 
-  segments_of(triangle, plane).sum(segment => segment.net_starts(what))
+  segments_of(triangle, plane).sum(segment => segment.tally(what))
 }
 
-pub spec fn mesh_tally(mesh: [Triangle], plane: Plane, what: Crossing) -> Int {
+pub spec fn mesh_tally(mesh: [Triangle], plane: Plane, what: Tally) -> Int {
   mesh.sum(triangle => triangle_tally(triangle, plane, what))
 }
 
 pub proof fn tally_is_unpaired(mesh: [Triangle], plane: Plane, edge: Crossing) {
-  claim mesh_tally(mesh, plane, edge) == rules.loose_starts(mesh, plane, edge)
+  claim mesh_tally(mesh, plane, :surplus(edge)) == rules.loose_starts(mesh, plane, edge)
 
   prove every triangle in mesh {
-    triangle_tally(triangle, plane, edge) == rules.net_starts(triangle, plane, edge)
+    triangle_tally(triangle, plane, :surplus(edge)) == rules.net_starts(triangle, plane, edge)
   } by {
     cut.segments_follow_the_sides(triangle, plane, edge)
   }
@@ -78,19 +95,21 @@ pub fn Stages.run(
   proved require coordinates.size % 9 == 0
     and are_set_up(sieves, stacks, planes)
     and are_for(builders, planes)
-  claim are_for(builders, planes) and every at, builder in builders {
-    every what: Crossing {
-      builder.surplus(what) == (old builders)[at].surplus(what) + mesh_tally(mesh, planes[at], what)
+  claim are_for(builders, planes) and have_handed(builders, old builders, closed, old closed)
+  claim every at, builder in builders {
+    every what: Tally {
+      builder.tally(what) == (old builders)[at].tally(what) + mesh_tally(mesh, planes[at], what)
     }
   }
 
   var done: Size = 0
   while 9 * done < coordinates.size {
     invariant done <= mesh.size
-    invariant are_for(builders, planes) and every at, builder in builders {
-      every what: Crossing {
-        builder.surplus(what)
-          == (old builders)[at].surplus(what) + mesh_tally(mesh[..done], planes[at], what)
+    invariant are_for(builders, planes) and have_handed(builders, old builders, closed, old closed)
+    invariant every at, builder in builders {
+      every what: Tally {
+        builder.tally(what)
+          == (old builders)[at].tally(what) + mesh_tally(mesh[..done], planes[at], what)
       }
     }
 
@@ -115,10 +134,11 @@ inline fn Stages.run_some(
     and are_set_up(sieves, stacks, planes)
     and are_for(builders, planes)
   claim result <= mesh.size
-  claim are_for(builders, planes) and every at, builder in builders {
-    every what: Crossing {
-      builder.surplus(what)
-        == (old builders)[at].surplus(what) + mesh_tally(mesh[..result], planes[at], what)
+  claim are_for(builders, planes) and have_handed(builders, old builders, closed, old closed)
+  claim every at, builder in builders {
+    every what: Tally {
+      builder.tally(what)
+        == (old builders)[at].tally(what) + mesh_tally(mesh[..result], planes[at], what)
     }
   }
 
@@ -128,10 +148,11 @@ inline fn Stages.run_some(
   var done: Size = 0
   while done < @candidates.size {
     invariant done <= @candidates.size
-    invariant are_for(builders, planes) and every at, builder in builders {
-      every what: Crossing {
-        builder.surplus(what)
-          == (old builders)[at].surplus(what)
+    invariant are_for(builders, planes) and have_handed(builders, old builders, closed, old closed)
+    invariant every at, builder in builders {
+      every what: Tally {
+        builder.tally(what)
+          == (old builders)[at].tally(what)
             + candidates_tally(@candidates[..done], stacks, mesh, planes[at], what)
       }
     }
@@ -311,10 +332,11 @@ fn join(
   proved require are_for(builders, planes)
     and can_join(pieces, planes)
     and lie_flat(faces, mesh, planes)
-  claim are_for(builders, planes) and every at, builder in builders {
-    every what: Crossing {
-      builder.surplus(what)
-        == (old builders)[at].surplus(what)
+  claim are_for(builders, planes) and have_handed(builders, old builders, closed, old closed)
+  claim every at, builder in builders {
+    every what: Tally {
+      builder.tally(what)
+        == (old builders)[at].tally(what)
           + pieces_tally(pieces, at, what)
           + faces_tally(faces, mesh, at, what)
     }
@@ -323,10 +345,11 @@ fn join(
   var done: Size = 0
   for number, face in faces {
     invariant done <= pieces.size
-    invariant are_for(builders, planes) and every at, builder in builders {
-      every what: Crossing {
-        builder.surplus(what)
-          == (old builders)[at].surplus(what)
+    invariant are_for(builders, planes) and have_handed(builders, old builders, closed, old closed)
+    invariant every at, builder in builders {
+      every what: Tally {
+        builder.tally(what)
+          == (old builders)[at].tally(what)
             + pieces_tally(pieces[..done], at, what)
             + faces_tally(faces[..number], mesh, at, what)
       }
@@ -351,17 +374,19 @@ inline fn join_pieces(
   planes: ProofOnly<List<Plane>>,
 ) {
   proved require are_for(builders, planes) and can_join(pieces, planes)
-  claim are_for(builders, planes) and every at, builder in builders {
-    every what: Crossing {
-      builder.surplus(what) == (old builders)[at].surplus(what) + pieces_tally(pieces, at, what)
+  claim are_for(builders, planes) and have_handed(builders, old builders, closed, old closed)
+  claim every at, builder in builders {
+    every what: Tally {
+      builder.tally(what) == (old builders)[at].tally(what) + pieces_tally(pieces, at, what)
     }
   }
 
   for done, (plane, piece) in pieces {
-    invariant are_for(builders, planes) and every at, builder in builders {
-      every what: Crossing {
-        builder.surplus(what)
-          == (old builders)[at].surplus(what) + pieces_tally(pieces[..done], at, what)
+    invariant are_for(builders, planes) and have_handed(builders, old builders, closed, old closed)
+    invariant every at, builder in builders {
+      every what: Tally {
+        builder.tally(what)
+          == (old builders)[at].tally(what) + pieces_tally(pieces[..done], at, what)
       }
     }
 

@@ -2,7 +2,7 @@
 
 part of stages
 
-spec fn tally_at(mesh: [Triangle], number: Int, plane: Plane, what: Crossing) -> Int {
+spec fn tally_at(mesh: [Triangle], number: Int, plane: Plane, what: Tally) -> Int {
   if mesh.get(number) is some(triangle) { triangle_tally(triangle, plane, what) } else { 0 }
 }
 
@@ -11,7 +11,7 @@ spec fn candidates_tally(
   stacks: [Stack],
   mesh: [Triangle],
   plane: Plane,
-  what: Crossing,
+  what: Tally,
 ) -> Int {
   candidates.sum(one => {
     if stacks.get(one.sieve) is some(stack) and stack.normal == plane.normal {
@@ -22,18 +22,18 @@ spec fn candidates_tally(
   })
 }
 
-spec fn cuts_tally(cuts: [Cut], mesh: [Triangle], at: Int, plane: Plane, what: Crossing) -> Int {
+spec fn cuts_tally(cuts: [Cut], mesh: [Triangle], at: Int, plane: Plane, what: Tally) -> Int {
   cuts.sum(one => if one.plane == at { tally_at(mesh, one.triangle, plane, what) } else { 0 })
 }
 
-spec fn pieces_tally(pieces: [(Size, Piece)], at: Int, what: Crossing) -> Int {
-  pieces.sum(one => if one.0 == at { one.1.segment().net_starts(what) } else { 0 })
+spec fn pieces_tally(pieces: [(Size, Piece)], at: Int, what: Tally) -> Int {
+  pieces.sum(one => if one.0 == at { one.1.segment().tally(what) } else { 0 })
 }
 
-spec fn faces_tally(faces: [Face], mesh: [Triangle], at: Int, what: Crossing) -> Int {
+spec fn faces_tally(faces: [Face], mesh: [Triangle], at: Int, what: Tally) -> Int {
   faces.sum(face => {
     if face.plane == at and mesh.get(face.triangle) is some(triangle) {
-      sides_of(triangle).sum(side => side.net_starts(what))
+      sides_of(triangle).sum(side => side.tally(what))
     } else {
       0
     }
@@ -73,7 +73,7 @@ spec fn are_cuts_of(
   planes: [Plane],
 ) -> Bool {
   have_their_patterns(cuts, mesh, planes) and every at, plane in planes {
-    every what: Crossing {
+    every what: Tally {
       cuts_tally(cuts, mesh, at, plane, what)
         == candidates_tally(candidates, stacks, mesh, plane, what)
     }
@@ -88,7 +88,7 @@ spec fn are_made_from(
   planes: [Plane],
 ) -> Bool {
   can_join(pieces, planes) and lie_flat(faces, mesh, planes) and every at, plane in planes {
-    every what: Crossing {
+    every what: Tally {
       pieces_tally(pieces, at, what) + faces_tally(faces, mesh, at, what)
         == cuts_tally(cuts, mesh, at, plane, what)
     }
@@ -102,9 +102,9 @@ spec fn has_added(
   segments: [Segment],
 ) -> Bool {
   every at: Int {
-    every what: Crossing {
+    every what: Tally {
       pieces_tally(after, at, what) - pieces_tally(before, at, what)
-        == if at == plane { segments.sum(segment => segment.net_starts(what)) } else { 0 }
+        == if at == plane { segments.sum(segment => segment.tally(what)) } else { 0 }
     }
   }
 }
@@ -112,7 +112,7 @@ spec fn has_added(
 proof fn one_cut_each(cuts: [Cut], triangle: Int, mesh: [Triangle], planes: [Plane]) {
   require every one in cuts { one.triangle == triangle }
   claim every at, plane in planes {
-    every what: Crossing {
+    every what: Tally {
       (count, tally) = (cuts.count(one => one.plane == at), cuts_tally(cuts, mesh, at, plane, what))
       (count != 0 or tally == 0) and (count != 1 or tally == tally_at(mesh, triangle, plane, what))
     }
@@ -134,7 +134,7 @@ proof fn sifting_loses_nothing(
     are_sifted(found, sieves, mesh, count),
     stacks.size <= 1 << 48
   claim every plane in planes {
-    every what: Crossing {
+    every what: Tally {
       candidates_tally(found, stacks, mesh, plane, what) == mesh_tally(mesh[..count], plane, what)
     }
   } by {
@@ -168,7 +168,7 @@ spec fn tally_before(
   mesh: [Triangle],
   count: Int,
   plane: Plane,
-  what: Crossing,
+  what: Tally,
 ) -> Int {
   found.sum(one => if one.sieve == own and one.triangle < count {
     tally_at(mesh, one.triangle, plane, what)
@@ -183,7 +183,7 @@ proof fn each_counts_once(
   mesh: [Triangle],
   count: Size,
   plane: Plane,
-  what: Crossing,
+  what: Tally,
 ) {
   require count <= mesh.size
   require every number in 0..count {
@@ -204,7 +204,7 @@ proof fn one_more_triangle(
   next: Candidate,
   mesh: [Triangle],
   plane: Plane,
-  what: Crossing,
+  what: Tally,
 ) {
   claim tally_before(found, next.sieve, mesh, next.triangle + 1, plane, what)
     == tally_before(found, next.sieve, mesh, next.triangle, plane, what)

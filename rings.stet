@@ -1,0 +1,124 @@
+// Turns one plane's chains into outlines as they close, and keeps their totals.
+
+import ./chains { Chains }
+import ./cut { Segment, along, is_ring }
+import ./geometry { Crossing, Plane, Position }
+import ./outline { Area, Tracer, traces }
+import ./section { Outline }
+import ./steps { Walk }
+
+pub type Rings {
+  pub readonly index: Size,
+  pub readonly plane: Plane,
+  pub readonly outline_count: Int = 0,
+  pub readonly area: Area,
+  pub readonly all: ProofOnly<List<Ring>> = proof_only([]),
+}
+  claim every ring in @all { ring.is_right(@index, @plane) }
+  claim @outline_count == @all.count(ring => ring.outline is not none)
+
+// A chain that has closed, and the outline that was handed over for it.
+pub spec data Ring { segments: List<Segment>, points: List<Position>?, outline: Outline? }
+
+// Whether it's a ring, and its outline goes through its crossings in order. It has none only if
+// it's a graze, or just goes along an edge and back.
+pub spec fn Ring.is_right(self, index: Int, plane: Plane) -> Bool {
+  opaque
+
+  claim if result { is_ring(@segments) }
+
+  if not is_ring(@segments) { return false }
+  points = @points else return @outline is none and @segments == there_and_back(@segments[0].from)
+  traces(points, plane, @segments.map(segment => segment.from)) and match @outline {
+    some(given) => given.plane == index and identical(given.points, points)
+    none => points.size <= Size.max_items()
+      and outline.is_graze(plane.normal, points) returns _
+      and outline.is_graze(plane.normal, points)
+  }
+}
+
+spec fn there_and_back(start: Crossing) -> [Segment] { [along(start), along(start.reversed())] }
+
+pub spec fn Rings.copies(self, segment: Segment) -> Int {
+  @all.sum(ring => ring.segments.count_of(segment))
+}
+
+// How many times an outline has been handed over.
+pub spec fn Rings.handed(self, given: Outline) -> Int {
+  claim result == 0 or given.plane == @index
+
+  @all.count(ring => ring.outline is some(own) and identical(own, given))
+}
+
+pub fn Rings.new(index: Size, plane: Plane) -> Rings {
+  claim result.index == index and result.plane == plane and result.all.is_empty()
+
+  Rings { index, plane, area: Area.zero(plane.normal) }
+}
+
+// Takes out the chain that has just closed, and appends its outline unless it's a graze.
+pub fn Rings.close(edit self, edit chains: Chains, start: Walk, edit closed: List<Outline>) {
+  spec segments = (old chains).steps.chain(start.first)
+
+  proved require chains.has_closed(start)
+  claim @index == old @index and @plane == old @plane and chains.closing is none
+  claim every edge: Crossing { chains.ends.surplus(edge) == (old chains).ends.surplus(edge) }
+  claim every segment: Segment {
+    @copies(segment) + chains.steps.copies(segment)
+      == (old self).copies(segment) + (old chains).steps.copies(segment)
+  }
+
+  claim every given: Outline {
+    closed.count_of(given) - @handed(given)
+      == (old closed).count_of(given) - (old self).handed(given)
+  }
+
+  var walk = start
+  var points = trace_ring(chains, edit walk, @plane)
+  chains.remove(walk)
+  if outline.is_graze(@plane.normal, points) {
+    @all = proof_only(@all + [Ring { segments, points, outline: none }])
+    return
+  }
+
+  points.shrink_to_fit()
+  area = Area.inside(@plane.normal, points)
+  made = Outline { plane: @index, points, area: area.value() }
+  @area.add(area)
+  @outline_count += 1
+  @all = proof_only(@all + [Ring { segments, points: made.points, outline: made }])
+  closed.push(made)
+}
+
+// Notes that two faces' segments have canceled in the sheet, which makes a ring of no width.
+pub inline fn Rings.note_canceled(edit self, start: ProofOnly<Crossing>) {
+  claim @index == old @index and @plane == old @plane
+  claim every given: Outline { @handed(given) == (old self).handed(given) }
+  claim every segment: Segment {
+    @copies(segment) - (old self).copies(segment)
+      == Int(segment == along(start)) + Int(segment == along(start.reversed()))
+  }
+
+  @all = proof_only(@all + [Ring { segments: there_and_back(start), points: none, outline: none }])
+}
+
+inline fn trace_ring(chains: Chains, edit walk: Walk, plane: Plane) -> List<Position> {
+  spec crossings = chains.steps.chain((old walk).first).map(segment => segment.from)
+
+  proved require chains.steps.is_on(walk) and walk.passed == 0
+  claim chains.steps.is_on(walk) and walk.first == (old walk).first and walk.at == walk.last
+  claim traces(result, plane, crossings)
+
+  var tracer = Tracer.new(plane, walk.crossing, chains.least_ring_size())
+  chains.prefetch_ring()
+  while walk.at != walk.last {
+    invariant chains.steps.is_on(walk) and walk.first == (old walk).first
+    invariant tracer.plane == plane and tracer.crossings == crossings[..walk.passed + 1]
+
+    chains.steps.advance(edit walk)
+    tracer.add(walk.crossing)
+  }
+
+  prove tracer.crossings == crossings
+  tracer.finish()
+}
