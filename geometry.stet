@@ -86,6 +86,9 @@ pub inline fn Normal.is_short(self) -> Bool {
 
 // The same as level_of, for a short normal.
 pub inline fn Normal.short_level_of(self, point: Point) -> Int {
+  proved require @is_short()
+  claim never panics
+
   Int(@x) * point.x + Int(@y) * point.y + Int(@z) * point.z
 }
 

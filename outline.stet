@@ -2,6 +2,7 @@
 
 import math { ExactSum }
 import ./geometry { Crossing, Normal, Plane, Position, View }
+import ./rules { are_cut, is_cut }
 
 // Collects a closed chain's points, in the same form whichever crossing the chain begins with. They
 // start at the least one, and none is repeated by the next, or by the first at the end.
@@ -14,11 +15,24 @@ pub type Tracer {
   least_crossing: Crossing,
   pub readonly crossings: ProofOnly<List<Crossing>>,
 }
-  claim @crossings.size > 0 and identical(@points, points_along(@plane, @crossings))
+  claim @crossings.size > 0
+  claim if are_cut(@plane, @crossings) { identical(@points, points_along(@plane, @crossings)) }
 
 // The crossings' positions, without any that repeats the one before it.
 spec fn points_along(plane: Plane, crossings: [Crossing]) -> [Position] {
-  without_repeats(crossings.map(crossing => plane.position_of(crossing)))
+  without_repeats(crossings.flat_map(crossing => if is_cut(plane, crossing) {
+    [position_on_cut(plane, crossing)]
+  } else {
+    []
+  }))
+}
+
+// The claims call this, so that they needn't suppose that position_of returns.
+fn position_on_cut(plane: Plane, crossing: Crossing) -> Position {
+  proved require is_cut(plane, crossing)
+  claim never panics
+
+  plane.position_of(crossing)
 }
 
 spec fn without_repeats(points: [Position]) -> [Position] {
@@ -59,7 +73,7 @@ pub inline fn Tracer.add(edit self, crossing: Crossing) {
 }
 
 pub inline fn Tracer.finish(take self) -> List<Position> {
-  claim traces(result, @plane, @crossings)
+  claim if are_cut(@plane, @crossings) { traces(result, @plane, @crossings) }
 
   if @points.size > 1 and @points.first() == @points.last() { _ = @points.pop() }
   @points.rotate_left(@least)

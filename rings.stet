@@ -4,6 +4,7 @@ import ./chains { Chains }
 import ./cut { Segment, along, is_ring }
 import ./geometry { Crossing, Plane, Position }
 import ./outline { Area, Tracer, traces }
+import ./rules { are_cut }
 import ./section { Outline }
 import ./steps { Walk }
 
@@ -29,7 +30,8 @@ pub spec fn Ring.is_right(self, index: Int, plane: Plane) -> Bool {
 
   if not is_ring(@segments) { return false }
   points = @points else return @outline is none and @segments == there_and_back(@segments[0].from)
-  traces(points, plane, @segments.map(segment => segment.from)) and match @outline {
+  crossings = @segments.map(segment => segment.from)
+  (not are_cut(plane, crossings) or traces(points, plane, crossings)) and match @outline {
     some(given) => given.plane == index and identical(given.points, points)
     none => points.size <= Size.max_items()
       and outline.is_graze(plane.normal, points) returns _
@@ -107,7 +109,7 @@ inline fn trace_ring(chains: Chains, edit walk: Walk, plane: Plane) -> List<Posi
 
   proved require chains.steps.is_on(walk) and walk.passed == 0
   claim chains.steps.is_on(walk) and walk.first == (old walk).first and walk.at == walk.last
-  claim traces(result, plane, crossings)
+  claim if are_cut(plane, crossings) { traces(result, plane, crossings) }
 
   var tracer = Tracer.new(plane, walk.crossing, chains.least_ring_size())
   chains.prefetch_ring()

@@ -63,6 +63,10 @@ pub spec fn is_cut(plane: Plane, edge: Crossing) -> Bool {
   (upper > 0 and lower < 0) or (upper == 0 and lower <= 0)
 }
 
+pub spec fn are_cut(plane: Plane, edges: [Crossing]) -> Bool {
+  every edge in edges { is_cut(plane, edge) }
+}
+
 // How many of a triangle's sides run from the one point to the other.
 pub spec fn sides_along(triangle: Triangle, from: Point, to: Point) -> Int {
   Triangle { a, b, c } = triangle
