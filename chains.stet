@@ -41,6 +41,24 @@ spec fn are_ends_of(steps: Steps, head: End, tail: End) -> Bool {
     and steps.last_of(head.step) == tail.step
 }
 
+// The first step of a chain that has this segment, if any does.
+pub spec fn Chains.first_with(self, segment: Segment) -> Int {
+  range_list(0, @steps.size()).find_where(first => @steps.chain(first).has(segment)) else 0
+}
+
+pub proof fn open_segment_leads_to_an_end(chains: Chains, segment: Segment) {
+  spec chain = chains.steps.chain(chains.first_with(segment))
+
+  require chains.closing is none, chains.steps.copies(segment) != 0
+
+  claim chain.has(segment) and chains.ends.surplus(chain[chain.size - 1].to) < 0
+  claim every other in chain { chains.steps.copies(other) > 0 }
+
+  copy_is_in_a_chain(chains.steps, segment)
+  prove chain.has(segment)
+  ends.waiting_end_shows(chains.ends, (chains.starts.get(chains.first_with(segment)) else 0) + 1)
+}
+
 // A segment, with its crossings' hashes.
 pub data Piece { from: Crossing, to: Crossing, from_hash: u64, to_hash: u64, turn: Turn }
 

@@ -124,6 +124,21 @@ pub proof fn segments_follow_the_sides(triangle: Triangle, plane: Plane, edge: C
     == net_starts(triangle, plane, edge)
 }
 
+// Whether two segments that start at one edge each have a side that runs down it, if they're cut.
+pub spec fn take_own_sides(triangle: Triangle, plane: Plane, a: Segment, b: Segment) -> Bool {
+  (found, sides) = (segments_of(triangle, plane), sides_along(triangle, a.from.upper, a.from.lower))
+  found.count_of(a) <= (if is_cut(plane, a.from) { sides } else { 0 })
+    and (a == b or found.count_of(a) + found.count_of(b) <= sides)
+}
+
+pub proof fn segments_take_own_sides(triangle: Triangle, plane: Plane, a: Segment, b: Segment) {
+  require a.from == b.from
+  claim take_own_sides(triangle, plane, a, b)
+
+  prove starts_at(segments(triangle, plane), a.from)
+    <= if is_cut(plane, a.from) { sides_along(triangle, a.from.upper, a.from.lower) } else { 0 }
+}
+
 pub proof fn deck_gives_its_sides(triangle: Triangle, plane: Plane) {
   require is_face_in(triangle, plane), rules.lift(triangle, plane.normal) > 0
   claim segments_of(triangle, plane) == sides_of(triangle)

@@ -95,6 +95,11 @@ pub spec fn Ends.surplus(self, crossing: Crossing) -> Int {
   if number_in(top) % 2 == 0 { count } else { -count }
 }
 
+pub proof fn waiting_end_shows(ends: Ends, number: Size) {
+  require ends.waits(number)
+  claim tip_of(number).count_in(ends.surplus(ends.ends[number].crossing)) > 0
+}
+
 // Whether the same ends are waiting, in the same places.
 pub spec fn Ends.waits_as(self, before: Ends) -> Bool {
   (every number: Int {

@@ -1,10 +1,16 @@
 // Slices a stream of hull triangles at chosen planes, and stitches the pieces into closed outlines
 // without keeping the mesh.
 
-import ./cut { Segment, Tally }
+part laws, proofs/laws
+
+import ./cut { Segment, Tally, is_chain, is_ring, segments_of }
 import ./ends { Tip }
 import ./geometry { Crossing, Normal, Plane, Triangle }
-import ./rules { is_closed, loose_starts, triangles_in }
+import ./outline { traces }
+import ./rings { Ring }
+import ./rules {
+  are_cut, is_closed, is_cut, repeats_no_side, sides_along, loose_starts, triangles_in,
+}
 import ./section { Builder, Outline, Section }
 import ./sieve { Sieve }
 import ./stack { Stack, lists_parallel }
@@ -131,25 +137,5 @@ spec fn shows_holes(section: Section, plane: Plane, mesh: [Triangle]) -> Bool {
   every edge: Crossing {
     section.tips_at(edge, :start) == max(loose_starts(mesh, plane, edge), 0)
       and section.tips_at(edge, :end) == max(-loose_starts(mesh, plane, edge), 0)
-  }
-}
-
-// **No false alarm.** A closed surface has an area at every plane, whatever lies in the plane.
-pub proof fn closed_is_never_loose(slicer: Slicer) {
-  require is_closed(slicer.mesh)
-
-  claim every section in slicer.report() {
-    section.loose_ends.is_empty() and section.area is not none
-  } by {
-    if section.loose_ends.first() is some(end) { prove section.tips_at(end.edge, end.tip) > 0 }
-  }
-}
-
-// The order of the triangles doesn't change where the loose ends are, even in a broken mesh.
-pub proof fn order_is_ignored(a: Slicer, b: Slicer, plane: Size, edge: Crossing, tip: Tip) {
-  require a.planes == b.planes, plane < a.planes.size, is_permutation(a.mesh, b.mesh)
-
-  claim if a.report() returns first and b.report() returns second {
-    first[plane].tips_at(edge, tip) == second[plane].tips_at(edge, tip)
   }
 }

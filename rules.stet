@@ -92,6 +92,14 @@ pub spec fn is_closed(mesh: [Triangle]) -> Bool {
   every edge: Crossing { unpaired(mesh, edge) == 0 }
 }
 
+// Whether no two sides run along an edge the same way, as none do in a sound mesh or any part of
+// one.
+pub spec fn repeats_no_side(mesh: [Triangle]) -> Bool {
+  every from: Point {
+    every to: Point { mesh.sum(triangle => sides_along(triangle, from, to)) <= 1 }
+  }
+}
+
 // How many loose starts a plane's section has at an edge, or minus how many loose ends.
 pub spec fn loose_starts(mesh: [Triangle], plane: Plane, edge: Crossing) -> Int {
   if is_cut(plane, edge) { unpaired(mesh, edge) } else { 0 }

@@ -117,6 +117,31 @@ spec fn packed(view: View, start: Crossing) -> Edge {
   Edge { from: view.packed(start.upper), to: view.packed(start.lower) }
 }
 
+pub spec fn Builder.open_chain_with(self, segment: Segment) -> [Segment] {
+  if @chains.steps.copies(segment) == 0 {
+    [segment]
+  } else {
+    @chains.steps.chain(@chains.first_with(segment))
+  }
+}
+
+// A segment that isn't in a ring is in a chain that has a loose end.
+pub proof fn open_segment_leads_to_an_end(builder: Builder, segment: Segment) {
+  spec chain = builder.open_chain_with(segment)
+
+  claim builder.copies(segment) >= builder.rings.copies(segment)
+  claim if builder.copies(segment) != builder.rings.copies(segment) {
+    chain.has(segment)
+      and cut.is_chain(chain)
+      and builder.surplus(chain[chain.size - 1].to) < 0
+      and every other in chain { builder.copies(other) > 0 }
+  }
+
+  if builder.chains.steps.copies(segment) != 0 {
+    chains.open_segment_leads_to_an_end(builder.chains, segment)
+  }
+}
+
 // No other edge in the plane is packed as this one is, in either direction.
 proof fn packs_uniquely(plane: Plane, view: View, edge: Crossing) {
   require view.toward(plane.normal) > 0, lies_in(plane, edge)

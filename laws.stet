@@ -1,0 +1,119 @@
+// What's true of every slicer, after any pushes.
+
+part of hull
+
+// How many times the rule for cutting gives a segment, over all that has been pushed.
+spec fn Slicer.times_cut(self, plane: Size, segment: Segment) -> Int {
+  require plane < @planes.size
+
+  @mesh.sum(triangle => segments_of(triangle, @planes[plane]).count_of(segment))
+}
+
+// The chains that have closed at a plane. A push claims that it returns just their new outlines.
+spec fn Slicer.rings_at(self, plane: Size) -> [Ring] {
+  require plane < @planes.size
+
+  @builders[plane].rings.all
+}
+
+spec fn Slicer.times_in_rings(self, plane: Size, segment: Segment) -> Int {
+  require plane < @planes.size
+
+  @rings_at(plane).sum(ring => ring.segments.count_of(segment))
+}
+
+// **No false alarm.** A closed surface has an area at every plane, whatever lies in the plane.
+pub proof fn closed_is_never_loose(slicer: Slicer) {
+  require is_closed(slicer.mesh)
+
+  claim if slicer.report() returns sections {
+    every section in sections { section.loose_ends.is_empty() and section.area is not none }
+  }
+
+  prove every section: Section {
+    if section.loose_ends.first() is some(end) { section.tips_at(end.edge, end.tip) > 0 }
+  }
+}
+
+// The order of the triangles doesn't change where the loose ends are, even in a broken mesh.
+pub proof fn order_is_ignored(a: Slicer, b: Slicer, plane: Size, edge: Crossing, tip: Tip) {
+  require a.planes == b.planes, plane < a.planes.size, is_permutation(a.mesh, b.mesh)
+
+  claim if a.report() returns first and b.report() returns second {
+    first[plane].tips_at(edge, tip) == second[plane].tips_at(edge, tip)
+  }
+}
+
+// **Never doubled, never missing.** The rings have no segment more often than it was cut, and where
+// the plane cuts no hole, they have them all.
+pub proof fn each_segment_is_used_once(slicer: Slicer, plane: Size, segment: Segment) {
+  require plane < slicer.planes.size
+
+  claim slicer.times_in_rings(plane, segment) <= slicer.times_cut(plane, segment)
+  claim if every edge: Crossing { loose_starts(slicer.mesh, slicer.planes[plane], edge) == 0 } {
+    slicer.times_in_rings(plane, segment) == slicer.times_cut(plane, segment)
+  }
+
+  builder_has_the_mesh(slicer, plane)
+  section.open_segment_leads_to_an_end(slicer.builders[plane], segment)
+}
+
+// An outline goes through the crossings of its ring, in order.
+pub proof fn outline_follows_its_ring(slicer: Slicer, plane: Size, number: Size) {
+  spec ring = slicer.rings_at(plane)[number]
+
+  require plane < slicer.planes.size, number < slicer.rings_at(plane).size
+
+  claim is_ring(ring.segments)
+  claim if ring.outline is some(given) {
+    given.plane == plane
+      and traces(given.points, slicer.planes[plane], ring.segments.map(segment => segment.from))
+  }
+
+  ring_was_cut(slicer, plane, number)
+  prove every segment in ring.segments { is_cut(slicer.planes[plane], segment.from) } by {
+    segments_need_sides(slicer, plane, segment, segment)
+  }
+}
+
+// **Once, and at once.** In a sound mesh, or any part of one, as soon as the segments of a ring
+// have all been cut, just one closed chain has them, and it has no others.
+pub proof fn ring_closes_at_once(slicer: Slicer, plane: Size, segments: [Segment]) {
+  require plane < slicer.planes.size, repeats_no_side(slicer.mesh), is_ring(segments)
+  require every segment in segments { slicer.times_cut(plane, segment) > 0 }
+
+  claim every segment in segments { slicer.times_in_rings(plane, segment) == 1 }
+  claim any ring in slicer.rings_at(plane) { have_same_segments(ring.segments, segments) }
+
+  prove every segment in segments { slicer.times_in_rings(plane, segment) == 1 } by {
+    ring_is_not_open(slicer, plane, segments, segment)
+  }
+
+  prove slicer.times_in_rings(plane, segments[0]) == 1
+  prove any ring in slicer.rings_at(plane) { ring.segments.has(segments[0]) }
+
+  number = slicer.rings_at(plane).find_where(ring => ring.segments.has(segments[0])) else 0
+  found = slicer.rings_at(plane)[number].segments
+  ring_was_cut(slicer, plane, number)
+  chains_never_fork(slicer, plane, found, segments)
+  ring_stays_in_ring(found, segments, segments[0])
+  ring_stays_in_ring(segments, found, segments[0])
+}
+
+spec fn have_same_segments(a: [Segment], b: [Segment]) -> Bool {
+  (every segment in a { b.has(segment) }) and every segment in b { a.has(segment) }
+}
+
+// **Any order.** A sound mesh, or any part of one, gives the same rings however it's pushed.
+pub proof fn rings_ignore_order(a: Slicer, b: Slicer, plane: Size, number: Size) {
+  require a.planes == b.planes, is_permutation(a.mesh, b.mesh), repeats_no_side(b.mesh)
+  require plane < a.planes.size, number < a.rings_at(plane).size
+
+  claim any ring in b.rings_at(plane) {
+    have_same_segments(ring.segments, a.rings_at(plane)[number].segments)
+  }
+
+  ring_was_cut(a, plane, number)
+  prove every segment: Segment { a.times_cut(plane, segment) == b.times_cut(plane, segment) }
+  ring_closes_at_once(b, plane, a.rings_at(plane)[number].segments)
+}

@@ -1,0 +1,135 @@
+// Lemmas for laws.stet.
+
+part of hull
+
+spec fn Slicer.has_cut(self, plane: Size, segments: [Segment]) -> Bool {
+  plane < @planes.size and every segment in segments { @times_cut(plane, segment) > 0 }
+}
+
+proof fn builder_has_the_mesh(slicer: Slicer, plane: Size) {
+  require plane < slicer.planes.size
+  claim every segment: Segment {
+    slicer.builders[plane].copies(segment) == slicer.times_cut(plane, segment)
+  } by {
+    prove slicer.builders[plane].tally(:copies(segment))
+      == mesh_tally(slicer.mesh, slicer.planes[plane], :copies(segment))
+    prove every triangle in slicer.mesh {
+      stages.triangle_tally(triangle, slicer.planes[plane], :copies(segment))
+        == segments_of(triangle, slicer.planes[plane]).count_of(segment)
+    }
+  }
+
+  claim every edge: Crossing {
+    slicer.builders[plane].surplus(edge) == loose_starts(slicer.mesh, slicer.planes[plane], edge)
+  } by {
+    stages.tally_is_unpaired(slicer.mesh, slicer.planes[plane], edge)
+    prove slicer.builders[plane].tally(:surplus(edge))
+      == mesh_tally(slicer.mesh, slicer.planes[plane], :surplus(edge))
+  }
+}
+
+proof fn ring_was_cut(slicer: Slicer, plane: Size, number: Int) {
+  spec segments = slicer.rings_at(plane)[number].segments
+
+  require plane < slicer.planes.size, 0 <= number < slicer.rings_at(plane).size
+
+  claim is_ring(segments) and slicer.has_cut(plane, segments)
+
+  prove every segment in segments { slicer.times_cut(plane, segment) > 0 } by {
+    each_segment_is_used_once(slicer, plane, segment)
+    prove slicer.times_in_rings(plane, segment) >= segments.count_of(segment) > 0
+  }
+}
+
+// Each segment that starts at an edge takes a side of its own that runs down that edge.
+proof fn segments_need_sides(slicer: Slicer, plane: Size, a: Segment, b: Segment) {
+  spec sides = slicer.mesh.sum(triangle => sides_along(triangle, a.from.upper, a.from.lower))
+
+  require plane < slicer.planes.size, a.from == b.from
+
+  claim slicer.times_cut(plane, a) <= if is_cut(slicer.planes[plane], a.from) { sides } else { 0 }
+  claim a == b or slicer.times_cut(plane, a) + slicer.times_cut(plane, b) <= sides
+
+  prove every triangle in slicer.mesh {
+    cut.take_own_sides(triangle, slicer.planes[plane], a, b)
+  } by {
+    cut.segments_take_own_sides(triangle, slicer.planes[plane], a, b)
+  }
+}
+
+spec fn never_fork(a: [Segment], b: [Segment]) -> Bool {
+  every one in a {
+    every other in b { one.from != other.from or one == other }
+  }
+}
+
+proof fn chains_never_fork(slicer: Slicer, plane: Size, a: [Segment], b: [Segment]) {
+  require repeats_no_side(slicer.mesh), slicer.has_cut(plane, a), slicer.has_cut(plane, b)
+  claim never_fork(a, b) and never_fork(b, a)
+
+  prove every one in a {
+    every other in b { one.from != other.from or one == other }
+  } by {
+    if one.from == other.from { segments_need_sides(slicer, plane, one, other) }
+  }
+}
+
+// A chain that meets a ring, and can't fork from it, stays in it from there on.
+proof fn chain_stays_in_ring(chain: [Segment], ring: [Segment], from: Int, to: Int) {
+  require is_chain(chain),
+    is_ring(ring),
+    never_fork(chain, ring),
+    0 <= from <= to < chain.size,
+    ring.has(chain[from])
+  decreases to - from
+  claim ring.has(chain[to]) and any next in ring { next.from == chain[to].to }
+
+  if from < to { chain_stays_in_ring(chain, ring, from, to - 1) }
+  prove ring.has(chain[to])
+  at = ring.find(chain[to]) else 0
+  prove ring[if at + 1 < ring.size { at + 1 } else { 0 }].from == chain[to].to
+}
+
+proof fn ring_stays_in_ring(a: [Segment], b: [Segment], shared: Segment) {
+  require is_ring(a), is_ring(b), never_fork(a, b), a.has(shared), b.has(shared)
+  claim every segment in a { b.has(segment) }
+
+  chain_stays_in_ring(a, b, a.find(shared) else 0, a.size - 1)
+  prove b.has(a[0])
+  prove every at in 0..a.size { b.has(a[at]) } by { chain_stays_in_ring(a, b, 0, at) }
+}
+
+// An open chain that had a ring's segment would end on the ring, where no end can be loose.
+proof fn ring_is_not_open(slicer: Slicer, plane: Size, ring: [Segment], segment: Segment) {
+  require repeats_no_side(slicer.mesh),
+    slicer.has_cut(plane, ring),
+    is_ring(ring),
+    ring.has(segment)
+  claim slicer.times_in_rings(plane, segment) == 1
+
+  builder = slicer.builders[plane]
+  builder_has_the_mesh(slicer, plane)
+  segments_need_sides(slicer, plane, segment, segment)
+  section.open_segment_leads_to_an_end(builder, segment)
+  if builder.copies(segment) == builder.rings.copies(segment) { return }
+
+  chain = builder.open_chain_with(segment)
+  chains_never_fork(slicer, plane, chain, ring)
+  chain_stays_in_ring(chain, ring, chain.find(segment) else 0, chain.size - 1)
+  end = chain[chain.size - 1].to
+  no_end_is_loose_before(slicer, plane, ring.first_where(next => next.from == end) else segment)
+}
+
+proof fn no_end_is_loose_before(slicer: Slicer, plane: Size, segment: Segment) {
+  require plane < slicer.planes.size,
+    repeats_no_side(slicer.mesh),
+    slicer.times_cut(plane, segment) > 0
+  claim loose_starts(slicer.mesh, slicer.planes[plane], segment.from) >= 0
+
+  segments_need_sides(slicer, plane, segment, segment)
+  Crossing { upper, lower } = segment.from
+  down = slicer.mesh.sum(triangle => sides_along(triangle, upper, lower))
+  up = slicer.mesh.sum(triangle => sides_along(triangle, lower, upper))
+  prove up <= 1 <= down
+  prove rules.unpaired(slicer.mesh, segment.from) == down - up
+}
