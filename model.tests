@@ -3,29 +3,13 @@
 
 import random { Rng }
 import ./geometry { Point, Triangle }
-import ./shapes { Sliced, box, plane, point, quad, slice }
-
-// Returns the triangles in another order, each starting at any of its corners.
-fn shuffled(mesh: [Triangle], edit rng: Rng) -> List<Triangle> {
-  var mixed = copy mesh
-  rng.shuffle(edit mixed)
-  for edit t in mixed {
-    for _ in 0..rng.below(3) { t = Triangle { a: t.b, b: t.c, c: t.a } }
-  }
-
-  mixed
-}
+import ./shapes { Sliced, box, plane, point, quad, shuffled, slice, whole }
 
 // A segment as seen from above: the x and y of its start, and of its end.
 type Line = ((Int, Int), (Int, Int))
 
 fn sides(polygon: [(Int, Int)]) -> List<Line> {
   List.filled_by(polygon.size, at => (polygon[at], polygon[(at + 1) % polygon.size]))
-}
-
-fn whole(x: F64) -> Int {
-  expect x == x.floor()
-  x.to_int() else panic("it's on a small grid")
 }
 
 fn lines_of(sliced: Sliced) -> List<Line> {

@@ -1,6 +1,7 @@
 import random
 import ./plain
 import ./geometry { Point }
+import ./shapes { point }
 
 const up = Normal { x: 0, y: 0, z: 1 }
 
@@ -36,6 +37,23 @@ test "so does one that passes through its least vertex twice" {
 
   chain.rotate_left(each(0..6))
   expect points_of(Plane { normal: up, offset: 0 }, chain)[1] == at(4.0, 3.0)
+}
+
+test "so does any ring, however many of its crossings are at the same place" (seed: u64) {
+  var rng = random.new(seed), ring = List<Crossing>()
+  for _ in 0..1 + rng.below(12) {
+    ring.push_unique(Crossing {
+      upper: point(rng.below(2), rng.below(2), rng.below(3) / 2),
+      lower: point(rng.below(3) - 1, rng.below(3) - 1, -1 - rng.below(2)),
+    })
+  }
+
+  plane = Plane { normal: up, offset: 0 }
+  expected = plain.points_of(plane, ring)
+  for _ in 0..ring.size {
+    ring.rotate_left(1)
+    expect points_of(plane, ring) == expected
+  }
 }
 
 test "an area's sign is as seen from the side that the normal points to" {

@@ -88,7 +88,7 @@ fn PlainSection.join(edit self, from: Crossing, to: Crossing) -> List<Crossing>?
   }
 }
 
-fn points_of(plane: Plane, crossings: [Crossing]) -> List<Position> {
+pub fn points_of(plane: Plane, crossings: [Crossing]) -> List<Position> {
   least = crossings.find_min_by(crossing => (position_of(plane, crossing), crossing))
   var points = crossings.map(crossing => position_of(plane, crossing))
   points.rotate_left(least else panic("a chain has a segment"))

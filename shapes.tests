@@ -24,6 +24,22 @@ pub fn flipped(mesh: [Triangle]) -> List<Triangle> {
   mesh.map(t => Triangle { ..t, b: t.c, c: t.b })
 }
 
+// Returns the triangles in another order, each starting at any of its corners.
+pub fn shuffled(mesh: [Triangle], edit rng: Rng) -> List<Triangle> {
+  var mixed = copy mesh
+  rng.shuffle(edit mixed)
+  for edit t in mixed {
+    for _ in 0..rng.below(3) { t = Triangle { a: t.b, b: t.c, c: t.a } }
+  }
+
+  mixed
+}
+
+pub fn whole(x: F64) -> Int {
+  expect x == x.floor()
+  x.to_int() else panic("it's on a small grid")
+}
+
 // Two triangles for each face, in the order -x, +x, -y, +y, -z, +z.
 pub fn box(low: Point, high: Point) -> List<Triangle> {
   (a, b, c, d) =
