@@ -32,6 +32,9 @@ pub type Chains {
         and @ends.waits(start)
         and @ends.ends[start].step == first)
   }
+  // Each end is in use or ready to be used again, and with no chain open there's no room for any.
+  claim every number: Int { not @ends.is_spare(number) }
+  claim if @closing is none and @ends.is_empty() { @ends.ends.is_empty() and @steps.size() == 0 }
 
 spec fn are_ends_of(steps: Steps, head: End, tail: End) -> Bool {
   chain = steps.chain(head.step)

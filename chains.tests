@@ -50,7 +50,7 @@ test "closed chains' links are used again while another chain stays open" {
     expect chains.join(1, 2) == [2, 0, 1]
   }
 
-  expect chains.steps.size() == 4
+  expect chains.steps.size() == 4 and chains.ends.ends.size == 4
 }
 
 test "each segment is in one closed chain, or else is held with the right loose ends" (

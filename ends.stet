@@ -172,6 +172,10 @@ pub inline fn tip_of(number: Size) -> Tip {
 pub inline fn Ends.new_pair(edit self) -> Size {
   claim result % 2 == 0 and @is_spare(result) and @is_spare(result + 1)
   claim @waits_as(old self)
+  claim @ends.size == old @ends.size + if (old @free).is_empty() { 2 } else { 0 }
+  claim every other: Int {
+    if @is_spare(other) { other / 2 == result / 2 or (old self).is_spare(other) }
+  }
 
   number = @first_free
   if number == @ends.size {
@@ -188,7 +192,7 @@ pub inline fn Ends.new_pair(edit self) -> Size {
 // Gives up the numbers of a chain whose ends are no longer waiting.
 pub inline fn Ends.free_pair(edit self, start: Size) {
   proved require start % 2 == 0 and @is_spare(start) and @is_spare(start + 1)
-  claim @waits_as(old self)
+  claim @waits_as(old self) and @ends.size == old @ends.size and @free == old @free + [start]
 
   @ends[start].step = @first_free
   @first_free = start
@@ -287,6 +291,11 @@ fn Ends.bury_twin(edit self, number: Size) {
   crossing = @ends[number].crossing
   slot = @slot_at(crossing, crossing.hash()) else panic("meet found it")
   twin = number_in(@waiting.slots[slot])
+  prove not @depths.has(twin) and twin != number and twin % 2 == number % 2
+  prove every _, others in @piles {
+    every other in others { other != twin and other != number }
+  }
+
   @waiting.replace(slot, entry_of(crossing.hash(), number))
   @latest = proof_only(@latest.with_entry(crossing, entry_of(crossing.hash(), number)))
   edit pile = @piles.get_or_insert(crossing, [])
@@ -322,9 +331,13 @@ fn Ends.renumber_buried(edit self, from: Size, to: Size) {
 }
 
 pub fn Ends.is_empty(self) -> Bool {
+  claim result == every number: Int { not @waits(number) }
   claim if result {
-    (every crossing: Crossing { @surplus(crossing) == 0 })
-      and every number: Int { not @waits(number) }
+    every crossing: Crossing { @surplus(crossing) == 0 }
+  }
+
+  prove every entry in @waiting.slots {
+    entry == no_entry or (@waiting.count(entry) > 0 and @waits(number_in(entry)))
   }
 
   prove every _, entry in @latest { @waiting.count(entry) > 0 }

@@ -72,6 +72,8 @@ export fn Slicer.new(planes: [Plane]) -> Slicer fails ZeroNormal {
 // keeps neither.
 export fn Slicer.push(edit self, triangles: [Triangle]) -> List<Outline> {
   claim @planes == old @planes and @mesh == old @mesh + triangles
+
+  // It returns the outline of each ring that it closes, once, and nothing else.
   claim have_handed(@builders, old @builders, result, [])
 
   var closed = List<Outline>(), coordinates = List<i32>(), done: Size = 0

@@ -22,6 +22,12 @@ spec fn Slicer.times_in_rings(self, plane: Size, segment: Segment) -> Int {
   @rings_at(plane).sum(ring => ring.segments.count_of(segment))
 }
 
+spec fn Slicer.cuts_no_hole(self, plane: Size) -> Bool {
+  require plane < @planes.size
+
+  every edge: Crossing { loose_starts(@mesh, @planes[plane], edge) == 0 }
+}
+
 // **No false alarm.** A closed surface has an area at every plane, whatever lies in the plane.
 pub proof fn closed_is_never_loose(slicer: Slicer) {
   require is_closed(slicer.mesh)
@@ -50,7 +56,7 @@ pub proof fn each_segment_is_used_once(slicer: Slicer, plane: Size, segment: Seg
   require plane < slicer.planes.size
 
   claim slicer.times_in_rings(plane, segment) <= slicer.times_cut(plane, segment)
-  claim if every edge: Crossing { loose_starts(slicer.mesh, slicer.planes[plane], edge) == 0 } {
+  claim if slicer.cuts_no_hole(plane) {
     slicer.times_in_rings(plane, segment) == slicer.times_cut(plane, segment)
   }
 
@@ -116,4 +122,14 @@ pub proof fn rings_ignore_order(a: Slicer, b: Slicer, plane: Size, number: Size)
   ring_was_cut(a, plane, number)
   prove every segment: Segment { a.times_cut(plane, segment) == b.times_cut(plane, segment) }
   ring_closes_at_once(b, plane, a.rings_at(plane)[number].segments)
+}
+
+// **The mesh isn't kept** for a plane whose chains have all closed.
+pub proof fn closed_section_keeps_nothing(slicer: Slicer, plane: Size) {
+  require plane < slicer.planes.size, slicer.cuts_no_hole(plane)
+
+  claim slicer.builders[plane].keeps_nothing()
+
+  builder_has_the_mesh(slicer, plane)
+  section.finished_builder_keeps_nothing(slicer.builders[plane])
 }

@@ -142,6 +142,28 @@ pub proof fn open_segment_leads_to_an_end(builder: Builder, segment: Segment) {
   }
 }
 
+// Whether it has no room set aside for segments, ends or faces' edges.
+pub spec fn Builder.keeps_nothing(self) -> Bool {
+  @chains.steps.size() == 0 and @chains.ends.ends.is_empty() and @sheet.tables.is_empty()
+}
+
+pub proof fn finished_builder_keeps_nothing(builder: Builder) {
+  require every edge: Crossing { builder.surplus(edge) == 0 }
+  claim builder.keeps_nothing()
+
+  prove every edge: Crossing {
+    builder.surplus(edge) == 0
+      and builder.in_sheet(edge) == 0
+      and builder.chains.ends.surplus(edge) == 0
+  }
+
+  prove every number: Size { not builder.chains.ends.waits(number) } by {
+    ends.waiting_end_shows(builder.chains.ends, number)
+  }
+
+  prove builder.sheet.is_empty() and builder.chains.ends.is_empty()
+}
+
 // No other edge in the plane is packed as this one is, in either direction.
 proof fn packs_uniquely(plane: Plane, view: View, edge: Crossing) {
   require view.toward(plane.normal) > 0, lies_in(plane, edge)

@@ -7,7 +7,7 @@ import ./slots { Hashed, Table }
 
 pub type Sheet {
   // The segments are shared out by hash, so that only a few are copied when a table grows.
-  tables: List<Table<Edge>> = [],
+  pub readonly tables: List<Table<Edge>> = [],
   size: Size = 0,
 }
   // A finished deck holds no memory.
@@ -62,10 +62,9 @@ pub fn Sheet.new() -> Sheet {
 }
 
 pub inline fn Sheet.is_empty(self) -> Bool {
-  claim if result {
-    every edge: Edge { @count(edge) == 0 }
-  }
+  claim result == every edge: Edge { @count(edge) == 0 }
 
+  prove every held in @tables { held.size == 0 or @count(held.some_item()) > 0 }
   @size == 0
 }
 

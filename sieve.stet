@@ -123,7 +123,7 @@ pub fn sift(
   proved require coordinates.size % 9 == 0 and found.is_empty()
 
   // **No triangle is dropped** that touches a plane, and none is let through twice.
-  claim result <= coordinates.size / 9
+  claim min(1, coordinates.size / 9) <= result <= coordinates.size / 9
   claim are_sifted(found, sieves, triangles_in(coordinates), result)
 
   count = coordinates.size / 9
@@ -175,7 +175,7 @@ simd fn sift_blocks(
   edit found: List<Candidate>,
 ) -> Size {
   proved require coordinates.size % 9 == 0 and found.is_empty()
-  claim result <= coordinates.size / 9
+  claim min(1, coordinates.size / 9) <= result <= coordinates.size / 9
   claim are_sifted(found, sieves, triangles_in(coordinates), result)
 
   spec mesh = triangles_in(coordinates)

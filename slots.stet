@@ -21,6 +21,14 @@ pub spec fn Table.count(self, item: T) -> Int {
   if item == @vacant { 0 } else { @slots.count_of(item) }
 }
 
+pub spec fn Table.some_item(self) -> T {
+  opaque
+
+  claim @size == 0 or @count(result) > 0
+
+  @slots.first_where(item => item != @vacant) else @vacant
+}
+
 pub spec fn Table.is_filled(self, slot: Int) -> Bool {
   0 <= slot < @slots.size and @slots[slot] != @vacant
 }
