@@ -59,6 +59,11 @@ export fn Slicer.new(planes: [Plane]) -> Slicer fails ZeroNormal {
 
   all: ProofOnly<List<Plane>> = proof_only(planes)
   stacks = parallel.map((normal, offsets) => Stack.new(normal, offsets, all))
+  prove every plane in planes { stacks.count(stack => stack.normal == plane.normal) == 1 } by {
+    prove parallel.has(plane.normal)
+    normal_has_one_stack(stacks, plane.normal)
+  }
+
   Slicer {
     builders: List.filled_by(planes.size, index => Builder.new(index, planes[index])),
     sieves: stacks.map(stack => stack.sieve()),
@@ -66,6 +71,17 @@ export fn Slicer.new(planes: [Plane]) -> Slicer fails ZeroNormal {
     ranks: planes.map(plane => (parallel.get(plane.normal) else panic("it was added"))[0].1),
     planes: all,
   }
+}
+
+proof fn normal_has_one_stack(stacks: [Stack], normal: Normal) {
+  require every j in 0..stacks.size {
+    every i in 0..j { stacks[i].normal != stacks[j].normal }
+  }
+
+  claim stacks.count(stack => stack.normal == normal)
+    == Int(any stack in stacks { stack.normal == normal })
+
+  if not stacks.is_empty() { normal_has_one_stack(stacks[..stacks.size - 1], normal) }
 }
 
 // Takes any number of triangles, in any order, and returns the outlines that they close. The slicer
