@@ -68,9 +68,6 @@ inline fn Boxes.measure_triangles(edit self, coordinates: [i32]) {
     invariant every at in 0..row * lanes { encloses(@of_triangles, at, mesh[at]) }
 
     @measure_row(row, coordinates.chunk(row, 9 * lanes))
-    prove every at in row * lanes..(row + 1) * lanes {
-      mesh[at] == triangles_in(coordinates.chunk(row, 9 * lanes))[at - row * lanes]
-    }
   }
 
   // A short row is filled up with its first triangle, which leaves the row's box as it is.
@@ -91,15 +88,8 @@ inline fn Boxes.measure_rows(edit self) {
   claim every at, side in @of_triangles { @of_rows[at / lanes] <= side }
 
   for side in 0..6 {
-    invariant are_on_grid(@of_rows)
-    invariant every at in 0..side * block_size { @of_rows[at / lanes] <= @of_triangles[at] }
-
     least = least_of_rows(@of_triangles.chunk(side, block_size))
     for k in 0..lanes { @of_rows[side * lanes + k] = least[k] }
-    prove every at in side * block_size..(side + 1) * block_size {
-      least[(at - side * block_size) / lanes]
-        <= @of_triangles.chunk(side, block_size)[at - side * block_size]
-    }
   }
 }
 
@@ -114,13 +104,12 @@ inline fn least_of_rows(sides: [F32]) -> Row {
     for k in 0..lanes { least[row][k] = sides[row * lanes + k] }
   }
 
+  // Each halving doubles the run of sides that a number stands for.
   prove are_least(least, sides, 1)
   halve(edit least, 8)
-  prove are_least(least, sides, 2)
   halve(edit least, 4)
   prove are_least(least, sides, 4)
   halve(edit least, 2)
-  prove are_least(least, sides, 8)
   halve(edit least, 1)
   least[0]
 }
@@ -141,15 +130,7 @@ inline fn halve(edit rows: [Row; lanes], count: Size) {
     every k in 0..lanes { rows[from / 2][from % 2 * 8 + k / 2] <= (old rows)[from][k] }
   }
 
-  for at in 0..count {
-    invariant every row in rows { are_on_grid(row) }
-    invariant every later in at..lanes { identical(rows[later], (old rows)[later]) }
-    invariant every from in 0..2 * at {
-      every k in 0..lanes { rows[from / 2][from % 2 * 8 + k / 2] <= (old rows)[from][k] }
-    }
-
-    rows[at] = lesser_of_pairs(rows[2 * at], rows[2 * at + 1])
-  }
+  for at in 0..count { rows[at] = lesser_of_pairs(rows[2 * at], rows[2 * at + 1]) }
 }
 
 inline fn Boxes.measure_row(edit self, row: Size, coordinates: [i32]) {

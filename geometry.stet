@@ -175,14 +175,9 @@ pub fn Plane.unpack(self, view: View, packed: u64) -> Point {
     if rules.height(self, original) == 0 and view.packed(original) == packed {
       -height == slope * original.along(hidden)
     }
-  } by {
-    cases across, up
   }
 
   point[hidden] = i32(-height / slope)
-  prove every original: Point {
-    if -height == slope * original.along(hidden) { point[hidden] == original.along(hidden) }
-  }
 
   point_at(point, 0)
 }
@@ -212,7 +207,6 @@ pub proof fn shadow_shows_facing(plane: Plane, view: View, triangle: Triangle) {
   cross_product_is_along((y, z, x), (uy, uz, ux), (vy, vz, vx))
   cross_product_is_along((z, x, y), (uz, ux, uy), (vz, vx, vy))
   square = Int(x) * x + Int(y) * y + Int(z) * z
-  prove square > 0
   prove rules.lift(triangle, plane.normal) * view.toward(plane.normal)
       == view.shadow_of(triangle) * square by {
     cases view.across, view.up
@@ -227,11 +221,6 @@ proof fn cross_product_is_along(normal: (Int, Int, Int), u: (Int, Int, Int), v: 
   require x * u.0 + y * u.1 + z * u.2 == 0, x * v.0 + y * v.1 + z * v.2 == 0
 
   claim (cx * x + cy * y + cz * z) * z == cz * (x * x + y * y + z * z)
-
-  prove u.1 * (x * v.0 + y * v.1 + z * v.2) == 0 and v.1 * (x * u.0 + y * u.1 + z * u.2) == 0
-  prove u.0 * (x * v.0 + y * v.1 + z * v.2) == 0 and v.0 * (x * u.0 + y * u.1 + z * u.2) == 0
-  prove cx * z == cz * x and cy * z == cz * y
-  prove x * (cx * z - cz * x) == 0 and y * (cy * z - cz * y) == 0
 }
 
 // Returns whether a triangle's nine coordinates run counterclockwise in the view.

@@ -94,9 +94,6 @@ export fn Slicer.push(edit self, triangles: [Triangle]) -> List<Outline> {
 
   var closed = List<Outline>(), coordinates = List<i32>(), done: Size = 0
   while done < triangles.size {
-    invariant done <= triangles.size and @mesh == old @mesh + triangles[..done]
-    invariant have_handed(@builders, old @builders, closed, [])
-
     batch = triangles[done..].first_items(4096)
     geometry.flatten(batch, edit coordinates)
     @add(coordinates, edit closed)

@@ -95,13 +95,12 @@ pub proof fn ring_closes_at_once(slicer: Slicer, plane: Size, segments: [Segment
     ring_is_not_open(slicer, plane, segments, segment)
   }
 
-  prove slicer.times_in_rings(plane, segments[0]) == 1
-  prove any ring in slicer.rings_at(plane) { ring.segments.has(segments[0]) }
-
   number = slicer.rings_at(plane).find_where(ring => ring.segments.has(segments[0])) else 0
   found = slicer.rings_at(plane)[number].segments
   ring_was_cut(slicer, plane, number)
   chains_never_fork(slicer, plane, found, segments)
+
+  // Two rings that share a segment and can't fork each stay in the other.
   ring_stays_in_ring(found, segments, segments[0])
   ring_stays_in_ring(segments, found, segments[0])
 }
@@ -120,7 +119,6 @@ pub proof fn rings_ignore_order(a: Slicer, b: Slicer, plane: Size, number: Size)
   }
 
   ring_was_cut(a, plane, number)
-  prove every segment: Segment { a.times_cut(plane, segment) == b.times_cut(plane, segment) }
   ring_closes_at_once(b, plane, a.rings_at(plane)[number].segments)
 }
 

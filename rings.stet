@@ -114,13 +114,11 @@ inline fn trace_ring(chains: Chains, edit walk: Walk, plane: Plane) -> List<Posi
   var tracer = Tracer.new(plane, walk.crossing, chains.least_ring_size())
   chains.prefetch_ring()
   while walk.at != walk.last {
-    invariant chains.steps.is_on(walk) and walk.first == (old walk).first
     invariant tracer.plane == plane and tracer.crossings == crossings[..walk.passed + 1]
 
     chains.steps.advance(edit walk)
     tracer.add(walk.crossing)
   }
 
-  prove tracer.crossings == crossings
   tracer.finish()
 }

@@ -36,7 +36,6 @@ pub proof fn margin_is_enough(plane: Plane, point: Point) {
 
   normal = plane.normal
   (x, y, z) = (Int(point.x) * normal.x, Int(point.y) * normal.y, Int(point.z) * normal.z)
-  prove height(plane, point) == x + y + z - plane.offset
   if x == 0 and y == 0 and z == 0 {
     zero_is_exact(normal, point)
     keeps_its_sign(plane.offset)

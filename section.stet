@@ -151,15 +151,7 @@ pub proof fn finished_builder_keeps_nothing(builder: Builder) {
   require every edge: Crossing { builder.surplus(edge) == 0 }
   claim builder.keeps_nothing()
 
-  prove every edge: Crossing {
-    builder.surplus(edge) == 0
-      and builder.in_sheet(edge) == 0
-      and builder.chains.ends.surplus(edge) == 0
-  }
-
-  prove every number: Size { not builder.chains.ends.waits(number) } by {
-    ends.waiting_end_shows(builder.chains.ends, number)
-  }
+  prove every number: Size { not builder.chains.ends.waits(number) }
 
   prove builder.sheet.is_empty() and builder.chains.ends.is_empty()
 }
@@ -358,7 +350,6 @@ fn Builder.sheet_tips(self) -> List<(Crossing, Tip)> {
 
     prove @sheet.count(segment) > 0
     prove lies_in(@plane, start) and packed(@view, start) == segment
-    proof packs_uniquely(@plane, @view, start)
     tips.push((start, :start))
     tips.push((start.reversed(), :end))
   }

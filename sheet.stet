@@ -86,7 +86,6 @@ pub inline fn Sheet.remove(edit self, edge: Edge, hash: u64) -> Waiting {
   edit held = @tables[Int(hash % table_count)]
   slot = held.find(hash, other => other.is_along(edge)) else return :nothing
   is_same_way = held.slots[slot].from == edge.from
-  prove held.slots[slot] == if is_same_way { edge } else { edge.reversed() }
   held.remove(slot)
   @size -= 1
   if @size == 0 {

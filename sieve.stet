@@ -84,7 +84,6 @@ pub fn Sieve.new(normal: Normal, offsets: [Int]) -> Sieve {
 
     spec earlier = before
     while before < offsets.size and sieve.cell_of(rounded[before]) < cell { before += 1 }
-    prove earlier <= before <= rounded.size
     prove before == rounded.size or rounded[earlier] <= rounded[before]
     first = rounded.get(before) else F32.infinity()
     while beyond < rounded.size and rounded[beyond] <= first { beyond += 1 }
@@ -133,10 +132,6 @@ pub fn sift(
 
   // So few are quicker to cut than to sift.
   for sieve in 0..sieves.size {
-    invariant every one: Candidate {
-      found.count_of(one) == Int(one.sieve < sieve and one.triangle < count)
-    }
-
     for triangle in 0..count {
       invariant every one: Candidate {
         found.count_of(one) == Int(
@@ -186,7 +181,6 @@ simd fn sift_blocks(
     part = coordinates[9 * done..].first_items(9 * block_size)
     block.measure(part)
     triangles: ProofOnly<List<Triangle>> = proof_only(triangles_in(part))
-    proof rules.triangles_in_part(coordinates, done, done + block.count)
     for number, sieve in sieves {
       invariant every one: Candidate {
         is_sifted(found, sieves, mesh, one, done + if one.sieve < number { block.count } else { 0 })
@@ -239,16 +233,10 @@ inline fn Sieve.sift_block(
   }
 
   rows = first_rows(@sift_rows(block, margins), block.count.ceil_div(lanes))
-  prove every at, triangle in triangles {
-    if @must_keep(triangle) { has_bit(rows, at / lanes) }
-  }
 
   if rows == 0 { return }
 
   kept = @sift_triangles(block, margins, rows, edit spans)
-  prove every at, triangle in triangles {
-    if @must_keep(triangle) { is_set(kept, at) }
-  }
 
   list_kept(kept, block.count, first, edit found)
 }
@@ -277,7 +265,6 @@ inline fn list_kept(
   spec all = kept
   var rows: u64 = masks.bitmask_x16(row => kept[row] != 0)
   while rows != 0 {  // One loop for both masks has only one exit to mispredict.
-    invariant every other in 0..64 { has_bit(rows, other) == (other < lanes and kept[other] != 0) }
     invariant every bit in 0..block_size {
       if is_set(kept, bit) { is_set(all, bit) }
     }
@@ -312,7 +299,6 @@ inline fn take_first(edit kept: [u16; lanes], edit rows: u64) -> Size {
     has_bit(masks.clear_first_set_bit(rows), other) == (has_bit(rows, other) and other != row)
   }
 
-  prove rows & (rows - 1) == masks.clear_first_set_bit(rows)
   rows &= rows - u64(kept[row] == 0)
   row * lanes + lane
 }
@@ -328,10 +314,6 @@ inline fn Sieve.margins(self, block: Boxes) -> Row {
     invariant every k in 0..lanes { identical(margins[k], @weighed_size(block, k, axis)) }
 
     for k in 0..lanes {
-      invariant every row in 0..lanes {
-        identical(margins[row], @weighed_size(block, row, axis + Int(row < k)))
-      }
-
       size = -lesser(block.of_rows[axis * lanes + k], block.of_rows[(axis + 3) * lanes + k])
       margins[k] = size.mul_add(@weights[axis], margins[k])
     }
@@ -418,10 +400,6 @@ fn Sieve.clear_rows(self, rows: u64, low: Row, high: Row) -> u64 {
 
   var clear: u64 = 0, rest = rows
   while rest != 0 {
-    invariant every k in 0..lanes {
-      if @brackets(low[k], high[k]) { not has_bit(clear, k) }
-    }
-
     row = take_row(edit rest)
     next = @offsets.get(@offsets.partition_point(offset => offset < low[row])) else F32.infinity()
     if next > high[row] { clear |= u64(1) << row }
@@ -480,9 +458,6 @@ inline fn Sieve.sift_by_level(self, block: Boxes, margins: Row, rows: u64) -> [u
     row = take_row(edit rest)
     (low, high) = @span(block.of_triangles, row * lanes, [margins[row]; lanes])
     kept[row] = masks.bitmask_x16(k => (low[k] <= @lowest) & (@lowest <= high[k]))
-    prove every k in 0..lanes {
-      if @may_touch(block.of_triangles, row * lanes + k, margins[row]) { has_bit(kept[row], k) }
-    }
   }
 
   kept

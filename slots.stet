@@ -148,7 +148,6 @@ fn Table.grow(edit self) {
 
   var larger = List.filled(max(32, 2 * @slots.size), @vacant)
   for at, item in @slots {
-    invariant larger.size == max(32, 2 * @slots.size) and can_find_all(larger, @vacant)
     invariant larger.size - larger.count_of(@vacant) == at - @slots[..at].count_of(@vacant)
     invariant every other: T {
       other == @vacant or larger.count_of(other) == @slots[..at].count_of(other)
@@ -195,7 +194,6 @@ inline fn close_gap<T: Plain + Equal + Hashed>(edit slots: [T], vacant: T, slot:
   spec stop = slots.find(vacant) else 0
   var gap = slot, at = after(slot, slots.size)
   while slots[at] != vacant {
-    invariant gap < slots.size and at < slots.size and gap != at and slots[gap] != vacant
     invariant slots[stop] == vacant
     invariant every i in 0..slots.size {
       if passes(gap, i, at) { slots[i] != vacant }
@@ -213,6 +211,7 @@ inline fn close_gap<T: Plain + Equal + Hashed>(edit slots: [T], vacant: T, slot:
       if passes(gap, i, at) { not passes(home_of(slots[i], slots.size), gap, i) }
     }
 
+    // The gap holds a stale copy, in place of the item that's being removed.
     invariant every other: T {
       slots.count_of(other)
         == (old slots).count_of(other) + Int(other == slots[gap]) - Int(other == (old slots)[slot])
@@ -221,7 +220,7 @@ inline fn close_gap<T: Plain + Equal + Hashed>(edit slots: [T], vacant: T, slot:
     first = home(slots[at].hash(), slots.size)
     prove first == home_of(slots[at], slots.size)
     stays = ((gap < first) != (first <= at)) == (at < gap)
-    prove stays == not passes(first, gap, at)
+    prove stays == not passes(first, gap, at)  // That's the same test, without a branch.
     slots[gap] = slots[at]
     gap = if stays { gap } else { at }
     at = after(at, slots.size)

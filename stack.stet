@@ -50,7 +50,6 @@ pub spec fn lists_parallel(members: [(Int, Size)], normal: Normal, planes: [Plan
 pub fn Stack.sieve(self) -> Sieve {
   claim @is_served_by(result)
 
-  prove every plane in @planes { plane.normal != @normal or @offsets.has(plane.offset) }
   Sieve.new(@normal, @offsets)
 }
 

@@ -105,7 +105,6 @@ pub fn Stages.run(
   var done: Size = 0
   while 9 * done < coordinates.size {
     invariant done <= mesh.size
-    invariant are_for(builders, planes) and have_handed(builders, old builders, closed, old closed)
     invariant every at, builder in builders {
       every what: Tally {
         builder.tally(what)
@@ -148,7 +147,6 @@ inline fn Stages.run_some(
   var done: Size = 0
   while done < @candidates.size {
     invariant done <= @candidates.size
-    invariant are_for(builders, planes) and have_handed(builders, old builders, closed, old closed)
     invariant every at, builder in builders {
       every what: Tally {
         builder.tally(what)
@@ -189,7 +187,6 @@ fn find_cuts(
     spec before = cuts
     corners = corners_of(coordinates, triangle)
     stacks[number].cut(corners, triangle, sieves[number], edit cuts)
-    prove cuts == before + cuts[before.size..]
     proof one_cut_each(cuts[before.size..], triangle, mesh, planes)
   }
 
@@ -345,7 +342,6 @@ fn join(
   var done: Size = 0
   for number, face in faces {
     invariant done <= pieces.size
-    invariant are_for(builders, planes) and have_handed(builders, old builders, closed, old closed)
     invariant every at, builder in builders {
       every what: Tally {
         builder.tally(what)
@@ -382,7 +378,6 @@ inline fn join_pieces(
   }
 
   for done, (plane, piece) in pieces {
-    invariant are_for(builders, planes) and have_handed(builders, old builders, closed, old closed)
     invariant every at, builder in builders {
       every what: Tally {
         builder.tally(what)

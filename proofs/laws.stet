@@ -37,7 +37,6 @@ proof fn ring_was_cut(slicer: Slicer, plane: Size, number: Int) {
 
   prove every segment in segments { slicer.times_cut(plane, segment) > 0 } by {
     each_segment_is_used_once(slicer, plane, segment)
-    prove slicer.times_in_rings(plane, segment) >= segments.count_of(segment) > 0
   }
 }
 
@@ -85,9 +84,6 @@ proof fn chain_stays_in_ring(chain: [Segment], ring: [Segment], from: Int, to: I
   claim ring.has(chain[to]) and any next in ring { next.from == chain[to].to }
 
   if from < to { chain_stays_in_ring(chain, ring, from, to - 1) }
-  prove ring.has(chain[to])
-  at = ring.find(chain[to]) else 0
-  prove ring[if at + 1 < ring.size { at + 1 } else { 0 }].from == chain[to].to
 }
 
 proof fn ring_stays_in_ring(a: [Segment], b: [Segment], shared: Segment) {
@@ -95,8 +91,6 @@ proof fn ring_stays_in_ring(a: [Segment], b: [Segment], shared: Segment) {
   claim every segment in a { b.has(segment) }
 
   chain_stays_in_ring(a, b, a.find(shared) else 0, a.size - 1)
-  prove b.has(a[0])
-  prove every at in 0..a.size { b.has(a[at]) } by { chain_stays_in_ring(a, b, 0, at) }
 }
 
 // An open chain that had a ring's segment would end on the ring, where no end can be loose.
@@ -130,6 +124,5 @@ proof fn no_end_is_loose_before(slicer: Slicer, plane: Size, segment: Segment) {
   Crossing { upper, lower } = segment.from
   down = slicer.mesh.sum(triangle => sides_along(triangle, upper, lower))
   up = slicer.mesh.sum(triangle => sides_along(triangle, lower, upper))
-  prove up <= 1 <= down
   prove rules.unpaired(slicer.mesh, segment.from) == down - up
 }

@@ -40,8 +40,6 @@ proof fn zero_is_exact(normal: Normal, point: Point) {
 proof fn keeps_its_sign(number: Int) {
   require Int.min_value() <= number <= Int.max_value()
   claim (number > 0 or F32(number) <= 0.0) and (number < 0 or F32(number) >= 0.0)
-
-  cases number > 0, number < 0
 }
 
 proof fn product_is_near(x: i32, y: i32) {
@@ -50,9 +48,6 @@ proof fn product_is_near(x: i32, y: i32) {
   claim make(F32(x).abs(), F32(y).abs(), F64(Int(x) * y).abs())
 
   rounds_twice(x, y)
-  term = F64(Int(x) * y)
-  makes_term(F32(x), F32(y), term)
-  makes_term(F32(x).abs(), F32(y).abs(), term.abs())
 }
 
 proof fn rounds_twice(x: i32, y: i32) {
@@ -63,12 +58,6 @@ proof fn rounds_twice(x: i32, y: i32) {
   claim (F64(F32(x).abs()) * F64(F32(y).abs()) - term.abs()).abs() <= 12.5e-8 * term.abs()
 
   cases x > 0, x < 0, y > 0, y < 0
-}
-
-proof fn makes_term(x: F32, y: F32, term: F64) {
-  require x.abs() <= 3e9, y.abs() <= 3e9, term.abs() <= 1e19
-  require (F64(x) * F64(y) - term).abs() <= 12.5e-8 * term.abs()
-  claim make(x, y, term)
 }
 
 proof fn has_a_size(x: Int, y: Int, z: Int) {
@@ -236,9 +225,6 @@ proof fn share_is_margin(total: F32, exact: F64, size: F64) {
     is_near(F64(total), exact, 33e-8 * size),
     0.999 * size <= exact <= 1.001 * size
   claim is_margin(total * margin_share, size)
-
-  prove 0.99 * size <= F64(total) <= 1.01 * size by { cases F64(total) - exact >= 0.0 }
-  prove total >= 0.5
 }
 
 proof fn integers_add(x: Int, y: Int, z: Int, size: F64) {
@@ -321,8 +307,6 @@ proof fn sum_is_within(a: F64, b: F64, first: F64, second: F64, limit: F64) {
     1.0 <= second <= 1e21,
     1.001 * (first + second) <= limit <= 1e22
   claim is_within(a + b, limit)
-
-  cases a + b >= 0.0
 }
 
 proof fn regroups(a: F64, b: F64, c: F64, size: F64) {
@@ -356,8 +340,4 @@ proof fn margin_covers(found: F32, start: F32, level: F64, offset: F32, size: F6
   }
 
   claim if F64(start) >= 40e-8 * size and level - F64(offset) >= -6.1e-8 * size { found >= offset }
-
-  cases level + F64(start) >= 0.0,
-    F64(found) - (level + F64(start)) >= 0.0,
-    level - F64(offset) >= 0.0
 }

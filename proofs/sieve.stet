@@ -141,7 +141,6 @@ proof fn boxes_may_touch(sieve: Sieve, block: Boxes, at: Int, triangle: Triangle
     box_spans_point(sieve, block.of_rows, at / lanes, margin, above)
     box_spans_point(sieve, block.of_triangles, at, margin, below)
     box_spans_point(sieve, block.of_triangles, at, margin, above)
-    prove identical(sieve.offsets[found], F32(plane.offset))
   }
 }
 
@@ -179,7 +178,6 @@ proof fn size_is_larger(sieve: Sieve, block: Boxes, row: Int, point: Point, axis
     <= limit(axis + 1)
 
   size = -lesser(block.of_rows[axis * lanes + row], block.of_rows[(axis + 3) * lanes + row])
-  prove 0.0 <= own <= size <= 3e9
   steps_ascend(own, size, sieve.weights[axis], sum, sieve.weighed_size(block, row, axis), axis)
 }
 
@@ -190,8 +188,6 @@ proof fn steps_ascend(a: F32, b: F32, weight: F32, c: F32, d: F32, axis: Int) {
     -limit(axis) <= c <= d <= limit(axis)
   claim -limit(axis + 1) <= a.mul_add(weight, c) <= b.mul_add(weight, d) <= limit(axis + 1)
   claim if a >= 0.0 and c >= 0.0 { a.mul_add(weight, c) >= 0.0 }
-
-  cases axis
 }
 
 proof fn signs_cancel(a: F32, b: F32, sum: F32) {

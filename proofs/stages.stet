@@ -138,7 +138,6 @@ proof fn sifting_loses_nothing(
       candidates_tally(found, stacks, mesh, plane, what) == mesh_tally(mesh[..count], plane, what)
     }
   } by {
-    prove stacks.count(stack => stack.normal == plane.normal) == 1
     own = stacks.find_where(stack => stack.normal == plane.normal) else 0
     is_the_only_one(stacks, plane, own)
     prove every one in found { found.count_of(one) > 0 and one.triangle < count }
@@ -156,9 +155,6 @@ proof fn is_the_only_one(stacks: [Stack], plane: Plane, own: Int) {
     stacks[own].normal == plane.normal,
     stacks.count(stack => stack.normal == plane.normal) == 1
   claim every at, stack in stacks { (stack.normal == plane.normal) == (at == own) }
-
-  prove stacks[..own].count(stack => stack.normal == plane.normal) == 0
-  prove stacks[own + 1..].count(stack => stack.normal == plane.normal) == 0
 }
 
 // What one sieve's candidates add up to, among this many of the first triangles.
