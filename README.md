@@ -83,34 +83,49 @@ that lies in a plane costs the most, since each of its edges is kept until its n
 | Job | Modules |
 |-|-|
 | Say how one triangle is cut | geometry, cut and routes |
-| Find the triangles that touch a plane | boxes and sieve, roughly, and then stack, exactly |
+| Find the triangles that touch a plane | boxes, rounding and sieve, roughly, and then stack, exactly |
 | Join their segments | slots, steps, ends and chains, and sheet for faces in the plane |
-| Make outlines and sections | outline and section |
+| Make outlines and sections | outline, rings and section |
 | Put those together | stages and hull |
 
-rules.stet has the terms that the claims use, and plain.tests has the same slicer with no tuning.
+The main claims are in hull.stet and laws.stet, in the terms of rules.stet, and the longer lemmas are
+in proofs/. plain.tests has the same slicer with no tuning.
 
 ## What's proved
 
-For any planes and triangles, in calls that return:
+These hold for any planes and triangles, pushed in any batches by `push` or `push_coordinates`, in
+calls that return. They're proved of the tuned code, with the sieve's rounding, the table of routes,
+the hash tables and the sheet. A *ring* is a closed chain of segments, which becomes an outline.
 
-- Every plane gets a section, and a section has an area exactly when it reports no loose ends.
-- The rule for cutting, `cut.segments`, gives a triangle with three different corners one segment end
+- **The report** has one section for each plane, in the planes' order. A section has an area exactly
+  when it has no loose ends.
+- **Holes show.** Each edge that a plane cuts has one loose end for each triangle that lacks a partner
+  there, and there are no others. An edge in the plane is cut at both of its ends. So the loose ends
+  are on the same edges in any order, and a closed surface has an area at every plane.
+- **No segment is doubled or missing.** A triangle with three different corners gets one segment end
   on each place where the plane cuts its edges, and no others, even where a corner is on the plane.
-  The slicer cuts by a table that's made from that rule, and that it follows the rule is only tested.
+  Each segment goes into at most one ring, and into just one if the plane cuts no hole.
+- **A sound mesh gives the same rings in any order,** and each is closed by the push that brings its
+  last segment. Which point an outline starts at is only tested.
+- **Each ring's outline is handed over once,** by the push that closes it, and a push returns no
+  others. Its points are at the ring's crossings, in order. A ring that's taken for a graze has no
+  outline, and telling which those are is only tested.
+- **A plane that has no loose ends keeps no memory** for segments, ends or the sheet's tables.
 
 ## What's only tested
 
-- That no triangle that touches a plane is missed.
-- That loose ends are reported on just those edges that the plane cuts and whose triangles don't pair
-  off, so that holes show in any order, and a closed surface has an area at every plane.
-- That the segments are linked into the right outlines, each handed over once, with none doubled or
-  lost, and the same in any order. The tests compare them with a model that clips the whole mesh.
-- The values of points and areas, the dropping of grazes, the number of loose ends on one edge, and
-  the order of the report. The tests compare every push with the plain slicer's.
-- The C++ class, the caller and the use of memory. test/hosts.sh runs these, and streams 20 million
-  triangles under a memory limit.
+- The last step to the same outlines in any order: that a ring's points start at the same one
+  wherever it closed. outline.tests tries each start of generated rings, and model.tests and
+  solids.tests shuffle whole meshes.
+- That just the grazes are dropped, and that what's left is the border of the hull's true section.
+  model.tests compares the outlines with clipped islands, and solids.tests with the sections of
+  solids that have overhangs and hollows, at sloping planes.
+- The values of points and areas, `outline_count`, and the order of a push's outlines and of a
+  section's loose ends. same.tests compares every push with the plain slicer's.
+- That calls return, and don't throw or run forever.
+- The C++ class, the caller, and how much memory open chains and a push take. test/hosts.sh runs
+  these, and streams 20 million triangles under a memory limit.
 
-A few of the library's own assumptions are checked as it runs, and a failure there throws
-`std::runtime_error`. It doesn't look for a surface that passes through itself, or a hole that no
-plane cuts.
+Indexes, overflow and a few of the library's own assumptions are checked as it runs, and a failure
+there throws `std::runtime_error`. It doesn't look for a surface that passes through itself, or a
+hole that no plane cuts.
