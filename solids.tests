@@ -7,8 +7,9 @@ import ./hull { Slicer }
 import ./section { Outline }
 import ./shapes { flipped, pick, plane, point, quad, shuffled, slice, whole }
 
-// A cube is this wide, so that every point of a section is a whole number.
-const unit = 120
+// A cube is this wide, so that every point of a section is a whole number, even on an edge that
+// spans the block.
+const unit = 720_720
 
 type Vector = [Int; 3]
 type Cell = [Vector; 4]
@@ -17,11 +18,14 @@ type Line = (Vector, Vector)
 fn minus(a: Vector, b: Vector) -> Vector { [a[0] - b[0], a[1] - b[1], a[2] - b[2]] }
 fn dot(a: Vector, b: Vector) -> Int { a[0] * b[0] + a[1] * b[1] + a[2] * b[2] }
 
-// It's positive if the three run counterclockwise, as seen from where `toward` points.
-fn turn(a: Vector, b: Vector, c: Vector, toward: Vector) -> Int {
+// The direction from which the three are seen to run counterclockwise. It's zero for a sliver.
+fn facing(a: Vector, b: Vector, c: Vector) -> Vector {
   (u, v) = (minus(b, a), minus(c, a))
-  dot([u[1] * v[2] - u[2] * v[1], u[2] * v[0] - u[0] * v[2], u[0] * v[1] - u[1] * v[0]], toward)
+  [u[1] * v[2] - u[2] * v[1], u[2] * v[0] - u[0] * v[2], u[0] * v[1] - u[1] * v[0]]
 }
+
+// It's positive if the three run counterclockwise, as seen from where `toward` points.
+fn turn(a: Vector, b: Vector, c: Vector, toward: Vector) -> Int { dot(facing(a, b, c), toward) }
 
 // Returns the six tetrahedra of each cube in a block.
 fn cells(width: Int) -> List<Cell> {
@@ -140,11 +144,7 @@ fn sound_skin(edit rng: Rng) -> List<Triangle> {
   skin(solid)
 }
 
-test "each push hands over just the outlines that the triangles so far give in any other order" (
-  seed: u64,
-) {
-  var rng = random.new(seed)
-  (mesh, planes) = (shuffled(sound_skin(edit rng), edit rng), any_planes(2, edit rng))
+fn expect_any_order(mesh: [Triangle], planes: [Plane], edit rng: Rng) {
   var slicer = Slicer.new(planes), handed = List<Outline>(), done = 0
   for batch in mesh.chunks(1 + mesh.size / 5) {
     handed.append(slicer.push(batch))
@@ -153,4 +153,120 @@ test "each push hands over just the outlines that the triangles so far give in a
     expect handed.sorted_by(outline => (outline.plane, outline.points)) == again.outlines
     expect slicer.report() == again.sections
   }
+}
+
+test "each push hands over just the outlines that the triangles so far give in any other order" (
+  seed: u64,
+) {
+  var rng = random.new(seed)
+  (mesh, planes) = (shuffled(sound_skin(edit rng), edit rng), any_planes(2, edit rng))
+  expect_any_order(mesh, planes, edit rng)
+}
+
+// Returns a heap of whole cubes, whose flat faces have all sorts of shapes. No two cubes touch
+// along just an edge.
+fn sound_heap(edit rng: Rng) -> List<Cell> {
+  var is_filled = [rng.below(2) == 0; 27]
+  for _ in 0..40 {
+    n = rng.below(27)
+    is_filled[n] = not is_filled[n]
+    if has_pinched_edge(is_filled) { is_filled[n] = not is_filled[n] }
+  }
+
+  all = cells(3)
+  List.filled_by(all.size, at => at).filter(at => is_filled[at / 6]).map(at => all[at])
+}
+
+fn has_pinched_edge(is_filled: [Bool; 27]) -> Bool {
+  for n in 0..27 {
+    for (i, j) in [(1, 3), (1, 9), (3, 9)] {
+      if n / i % 3 == 2 or n / j % 3 == 2 { continue }
+      around = (is_filled[n], is_filled[n + i], is_filled[n + i + j], is_filled[n + j])
+      if around is (true, false, true, false) | (false, true, false, true) { return true }
+    }
+  }
+
+  false
+}
+
+fn in_cubes(p: Point) -> Vector { [p.x / unit, p.y / unit, p.z / unit] }
+
+// Returns the same surface in other triangles, many of them slivers. Each step swaps the edge that
+// two triangles share for their other diagonal.
+fn remeshed(surface: [Triangle], edit rng: Rng) -> List<Triangle> {
+  var third = Map<(Point, Point), Point>()
+  for t in surface { note_sides(edit third, t.a, t.b, t.c) }
+  for _ in 0..4 * surface.size {
+    (a, b) = copy third.key_at(rng.below(third.size))
+    (c, d) = (third[(a, b)], third[(b, a)])
+    if c == d or third.has((c, d)) or not keeps_surface([a, b, c, d].map(in_cubes)) { continue }
+    third.swap_remove((a, b))
+    third.swap_remove((b, a))
+    note_sides(edit third, a, d, c)
+    note_sides(edit third, b, c, d)
+  }
+
+  third.map(((a, b), c) => Triangle { a, b, c }).filter(t => t.a < t.b and t.a < t.c)
+}
+
+fn note_sides(edit third: Map<(Point, Point), Point>, a: Point, b: Point, c: Point) {
+  third[(a, b)] = c
+  third[(b, c)] = a
+  third[(c, a)] = b
+}
+
+// Whether the four are in one plane, and neither diagonal folds a triangle back over the other.
+fn keeps_surface(corners: [Vector]) -> Bool {
+  [a, b, c, d] = corners else panic("two triangles have four corners")
+  turn(a, b, c, minus(d, a)) == 0
+    and turn(a, b, c, facing(b, a, d)) >= 0
+    and turn(a, d, c, facing(b, c, d)) >= 0
+}
+
+// Most of these hold some of the cubes' faces.
+fn heap_planes(edit rng: Rng) -> List<Plane> {
+  var planes = copy any_planes(3, edit rng)[..3]
+  for n in 0..12 {
+    var normal = [0; 3]
+    normal[n % 3] = pick([-1, 1], edit rng)
+    planes.push(plane(normal[0], normal[1], normal[2], normal[n % 3] * (n / 3) * unit))
+  }
+
+  planes
+}
+
+// For each point and direction, how many more of the lines start there than end there. That's the
+// same however they're divided, and a line that's drawn both ways doesn't cancel.
+fn turns_of(lines: [Line]) -> Map<(Vector, Vector), Int> {
+  var turns = Map<(Vector, Vector), Int>()
+  for (a, b) in lines {
+    [x, y, z] = minus(b, a)
+    steps = x.abs().gcd(y.abs()).gcd(z.abs())
+    direction = [x / steps, y / steps, z / steps]
+    turns.get_or_insert((a, direction), 0) += 1
+    turns.get_or_insert((b, direction), 0) -= 1
+  }
+
+  turns.filter((_, count) => count != 0)
+}
+
+test "a solid's outlines draw its true section once, however its skin is meshed" (seed: u64) {
+  var rng = random.new(seed)
+  (solid, planes) = (sound_heap(edit rng), heap_planes(edit rng))
+  mesh = shuffled(remeshed(skin(solid), edit rng), edit rng)
+  sliced = slice(mesh, planes, 1 + rng.below(300))
+  for index, Plane { normal, offset } in planes {
+    found = sliced.outlines.filter(outline => outline.plane == index)
+    expect turns_of(found.flat_map(lines_of))
+      == turns_of(border(solid, [normal.x, normal.y, normal.z], offset))
+    expect sliced.sections[index].area is not none
+    expect sliced.sections[index].outline_count == found.size
+  }
+}
+
+test "slivers don't make a push's outlines depend on the order" (seed: u64) {
+  var rng = random.new(seed)
+  mesh = shuffled(remeshed(skin(sound_heap(edit rng)), edit rng), edit rng)
+  planes = heap_planes(edit rng).filter(_ => rng.below(3) == 0)
+  expect_any_order(mesh, planes, edit rng)
 }
