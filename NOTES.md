@@ -24,6 +24,8 @@
   lies above.
 - Outlines keep a point for each edge that they cross, even along a straight side.
 - A triangle with a repeated corner is ignored.
+- A sliver, whose three corners are in line, may be part of a sound mesh, and can seal a T-junction.
+  An outline that runs along slivers in the plane only closes once every chain that meets them has.
 - A plane that's listed twice gets two sections.
 - A push's outlines come by normal, in the order that the normals are first listed, then by the
   triangle that closed them, and then by offset.

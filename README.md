@@ -85,7 +85,7 @@ that lies in a plane costs the most, since each of its edges is kept until its n
 | Say how one triangle is cut | geometry, cut and routes |
 | Find the triangles that touch a plane | boxes, rounding and sieve, roughly, and then stack, exactly |
 | Join their segments | slots, steps, ends and chains, and sheet for faces in the plane |
-| Make outlines and sections | outline, rings and section |
+| Make outlines and sections | outline, rings and section, and seams for slivers in the plane |
 | Put those together | stages and hull |
 
 The main claims are in hull.stet and laws.stet, in the terms of rules.stet, and the longer lemmas are
@@ -95,7 +95,8 @@ in proofs/. plain.tests has the same slicer with no tuning.
 
 These hold for any planes and triangles, pushed in any batches by `push` or `push_coordinates`, in
 calls that return. They're proved of the tuned code, with the sieve's rounding, the table of routes,
-the hash tables and the sheet. A *ring* is a closed chain of segments, which becomes an outline.
+the hash tables and the sheet. A *ring* is a closed chain of segments, which becomes an outline. A
+*sliver* is a triangle with three different corners that are in line.
 
 - **The report** has one section for each plane, in the planes' order. A section has an area exactly
   when it has no loose ends.
@@ -109,7 +110,8 @@ the hash tables and the sheet. A *ring* is a closed chain of segments, which bec
   last segment. Which point an outline starts at is only tested.
 - **Each ring's outline is handed over once,** by the push that closes it, and a push returns no
   others. Its points are at the ring's crossings, in order. A ring that's taken for a graze has no
-  outline, and telling which those are is only tested.
+  outline, and telling which those are is only tested. This leaves out the rings that meet a sliver
+  that lies in the plane, and the outlines that are sewn from them.
 - **A plane that has no loose ends keeps no memory** for segments, ends or the sheet's tables.
 
 ## What's only tested
@@ -120,7 +122,9 @@ the hash tables and the sheet. A *ring* is a closed chain of segments, which bec
 - That just the grazes are dropped, and that what's left is the border of the hull's true section.
   model.tests compares the outlines with clipped islands, and solids.tests with the sections of
   solids that have overhangs and hollows, at sloping planes.
-- The values of points and areas, `outline_count`, and the order of a push's outlines and of a
+- Sewing: that its outlines draw each line once, are the same in any order and are handed over once,
+  and that nothing is kept afterward. solids.tests meshes solids at random, with many slivers.
+ and areas, `outline_count`, and the order of a push's outlines and of a
   section's loose ends. same.tests compares every push with the plain slicer's.
 - That calls return, and don't throw or run forever.
 - The C++ class, the caller, and how much memory open chains and a push take. test/hosts.sh runs

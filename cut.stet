@@ -3,7 +3,8 @@
 // What lies exactly in the plane is treated as if it were nudged off it: a vertex goes up, and the
 // middle of an edge sags down. Every triangle that shares the vertex or the edge nudges it the same
 // way, so their segments always join up. The nudge leaves segments of no length around a vertex,
-// and a loop of no width along a valley, which outline.stet removes.
+// and a loop of no width along a valley, which outline.stet removes. A sliver in the plane can
+// leave segments that overlap, which seams.stet removes.
 
 import ./geometry { Crossing, Normal, Plane, Point, Triangle }
 import ./rules { height, is_cut, net_starts, sides_along }
@@ -81,7 +82,7 @@ pub fn segments(triangle: Triangle, plane: Plane) -> [Segment?; 3] {
   // A face in the plane is nudged away from the hull's inside, which puts it in the section.
   is_flat = first.height == 0 and second.height == 0 and third.height == 0
   rises = if is_flat {
-    faces_up(triangle, plane.normal)
+    lift_of(triangle, plane.normal) > 0
   } else {
     first.height > 0 or second.height > 0 or third.height > 0
   }
@@ -153,6 +154,26 @@ pub spec fn is_face_in(triangle: Triangle, plane: Plane) -> Bool {
     and height(plane, c) == 0
 }
 
+// Whether a triangle lies in the plane, with three different corners that are in line.
+pub spec fn is_sliver_in(triangle: Triangle, plane: Plane) -> Bool {
+  is_face_in(triangle, plane) and rules.lift(triangle, plane.normal) == 0
+}
+
+pub spec fn Segment.is_of_sliver(self, plane: Plane) -> Bool {
+  opaque
+
+  @from.upper == @to.upper
+    and height(plane, @from.lower) == 0
+    and height(plane, @to.lower) == 0
+    and rules.lift(Triangle { a: @from.upper, b: @from.lower, c: @to.lower }, plane.normal) == 0
+}
+
+pub proof fn segment_tells_its_sliver(triangle: Triangle, plane: Plane, segment: Segment) {
+  claim if segments_of(triangle, plane).has(segment) {
+    segment.is_of_sliver(plane) == is_sliver_in(triangle, plane)
+  }
+}
+
 pub spec fn starts_at(found: [Segment?], edge: Crossing) -> Int {
   found.count(one => one is some(segment) and segment.from == edge)
 }
@@ -184,13 +205,23 @@ fn descends(from: Corner, to: Corner) -> Bool {
   if from.height == 0 { to.height <= 0 } else { from.height > 0 and to.height < 0 }
 }
 
-// Returns whether the triangle's outside faces the way that the normal points.
-fn faces_up(triangle: Triangle, normal: Normal) -> Bool {
-  claim result == (rules.lift(triangle, normal) > 0)
+// Returns whether a segment goes around a corner of a sliver that lies in the plane.
+pub inline fn rounds_sliver(plane: Plane, from: Crossing, to: Crossing) -> Bool {
+  claim result == Segment { from, to }.is_of_sliver(plane)
+
+  // The first test is nearly always false, so it's cheap to predict.
+  plane.height_of(to.lower) == 0
+    and from.upper == to.upper
+    and plane.height_of(from.lower) == 0
+    and lift_of(Triangle { a: from.upper, b: from.lower, c: to.lower }, plane.normal) == 0
+}
+
+// It's positive if the triangle's outside faces the way that the normal points.
+fn lift_of(triangle: Triangle, normal: Normal) -> i128 {
+  claim result == rules.lift(triangle, normal)
 
   Triangle { a, b, c } = triangle
   (ux, uy, uz) = (i128(b.x) - a.x, i128(b.y) - a.y, i128(b.z) - a.z)
   (vx, vy, vz) = (i128(c.x) - a.x, i128(c.y) - a.y, i128(c.z) - a.z)
   (uy * vz - uz * vy) * normal.x + (uz * vx - ux * vz) * normal.y + (ux * vy - uy * vx) * normal.z
-    > 0
 }

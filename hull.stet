@@ -7,7 +7,7 @@ import ./cut { Segment, Tally, is_chain, is_ring, segments_of }
 import ./ends { Tip }
 import ./geometry { Crossing, Normal, Plane, Triangle }
 import ./outline { traces }
-import ./rings { Ring }
+import ./rings { Ring, meet_sliver }
 import ./rules {
   are_cut, is_closed, is_cut, repeats_no_side, sides_along, loose_starts, triangles_in,
 }
@@ -89,7 +89,8 @@ proof fn normal_has_one_stack(stacks: [Stack], normal: Normal) {
 export fn Slicer.push(edit self, triangles: [Triangle]) -> List<Outline> {
   claim @planes == old @planes and @mesh == old @mesh + triangles
 
-  // It returns the outline of each ring that it closes, once, and nothing else.
+  // It returns the outline of each ring that it closes, once, and nothing else. But for rings
+  // that meet a sliver it returns whatever seams.stet makes of them, which is only tested.
   claim have_handed(@builders, old @builders, result, [])
 
   var closed = List<Outline>(), coordinates = List<i32>(), done: Size = 0

@@ -1,3 +1,4 @@
+import ./geometry { Point }
 import ./shapes { box, flipped, plane, point, quad, slice, spindle }
 
 fn barge() -> List<Triangle> { box(point(0, 0, 0), point(10, 4, 2)) }
@@ -102,6 +103,45 @@ fn tee() -> List<Triangle> {
 test "slivers in a T-shaped deck don't cut it in two" {
   expect slice(tee(), [plane(0, 0, 1, 2)]).drawn()
     == ["0,0,2 9,0,2 9,4,2 6,4,2 6,8,2 3,8,2 3,4,2 0,4,2"]
+}
+
+test "an outline along a sliver waits for the other side of it, and then nothing is kept" {
+  var slicer = Slicer.new([plane(0, 0, 1, 2)])
+  mesh = tee()
+  expect slicer.push(mesh[..mesh.size - 1]).is_empty() and slicer.report()[0].area is none
+  expect slicer.push(mesh[mesh.size - 1..]).map(outline => outline.area) == [48.0]
+  expect slicer.report()[0].area == 48.0 and slicer.builders[0].rings.seams.is_empty()
+}
+
+test "an outline that only touches a sliver's corner doesn't wait for a hole beside it" {
+  // The bottom has a sliver from its first corner to a hole in its middle.
+  (a, b, c) = (point(0, 0, 0), point(9, 0, 0), point(9, 9, 0))
+  (near, far, beside) = (point(2, 2, 0), point(4, 4, 0), point(5, 2, 0))
+  patch = [
+    (a, far, near),
+    (a, c, far),
+    (a, near, b),
+    (near, beside, b),
+    (beside, far, b),
+    (far, c, b),
+  ]
+  mesh = box(a, point(9, 9, 2)).filter(t => t != Triangle { a, b: c, c: b })
+    + patch.map(((p, q, r)) => Triangle { a: p, b: q, c: r })
+  sliced = slice(mesh, [plane(0, 0, each(1, -1), 0)])
+  expect sliced.outlines.map(outline => outline.area) == [81.0]
+  expect sliced.sections[0].loose_ends.size == 6
+}
+
+test "slivers are sewn in a sloping plane, across the whole grid" {
+  mesh = tee().map(t => Triangle { a: stretched(t.a), b: stretched(t.b), c: stretched(t.c) })
+  (side, level) = (each(1, -1), each(0, 2))
+  sliced = slice(mesh, [plane(side, 0, 2 * side, 2 * side * level)])
+  expect sliced.outlines.map(outline => outline.points.size) == [8]
+}
+
+fn stretched(p: Point) -> Point {
+  x = 477_000_002 * Int(p.x) - (1 << 31)
+  point(x, 536_000_000 * Int(p.y) + 7 * p.x - (1 << 31), p.z - x / 2)
 }
 
 test "an undecked hull is open at its rim, and closed below it" {

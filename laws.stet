@@ -9,7 +9,8 @@ spec fn Slicer.times_cut(self, plane: Size, segment: Segment) -> Int {
   @mesh.sum(triangle => segments_of(triangle, @planes[plane]).count_of(segment))
 }
 
-// The chains that have closed at a plane. A push claims that it returns just their new outlines.
+// The chains that have closed at a plane. A push claims that it returns just their new outlines,
+// and any that it has sewn.
 spec fn Slicer.rings_at(self, plane: Size) -> [Ring] {
   require plane < @planes.size
 
@@ -79,6 +80,32 @@ pub proof fn outline_follows_its_ring(slicer: Slicer, plane: Size, number: Size)
   ring_was_cut(slicer, plane, number)
   prove every segment in ring.segments { is_cut(slicer.planes[plane], segment.from) } by {
     segments_need_sides(slicer, plane, segment, segment)
+  }
+}
+
+// Unless a sliver lies in the plane, no ring waits to be sewn, and each outline is a ring's own.
+pub proof fn only_slivers_need_sewing(slicer: Slicer, plane: Size) {
+  require plane < slicer.planes.size
+  require every triangle in slicer.mesh { not cut.is_sliver_in(triangle, slicer.planes[plane]) }
+
+  claim every ring in slicer.rings_at(plane) {
+    not meet_sliver(ring.segments, slicer.planes[plane])
+  }
+
+  claim slicer.builders[plane].rings.seams.is_empty()
+    and slicer.builders[plane].rings.sewn.is_empty()
+
+  prove every segment: Segment {
+    if segment.is_of_sliver(slicer.planes[plane]) { slicer.times_in_rings(plane, segment) == 0 }
+  } by {
+    each_segment_is_used_once(slicer, plane, segment)
+    prove every triangle in slicer.mesh {
+      if segment.is_of_sliver(slicer.planes[plane]) {
+        segments_of(triangle, slicer.planes[plane]).count_of(segment) == 0
+      }
+    } by {
+      cut.segment_tells_its_sliver(triangle, slicer.planes[plane], segment)
+    }
   }
 }
 

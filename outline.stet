@@ -80,6 +80,13 @@ pub inline fn Tracer.finish(take self) -> List<Position> {
   take @points
 }
 
+// Returns the points of a ring whose crossings are already in a list.
+pub fn points_of(plane: Plane, ring: [Crossing]) -> List<Position> {
+  var tracer = Tracer.new(plane, ring[0], 0)
+  for crossing in ring[1..] { tracer.add(crossing) }
+  tracer.finish()
+}
+
 // A signed area in one plane. It's kept as twice the area of its shadow along an axis, with nothing
 // rounded, so a total doesn't depend on the order of its parts, or suffer far from the origin.
 pub type Area { normal: Normal, view: View, twice_shadow: ExactSum }

@@ -12,12 +12,6 @@ fn vertex(x: i32, y: i32, depth: i32) -> Crossing {
   Crossing { upper: Point { x, y, z: 0 }, lower: Point { x, y, z: -depth } }
 }
 
-fn points_of(plane: Plane, chain: [Crossing]) -> List<Position> {
-  var tracer = Tracer.new(plane, chain[0], 0)
-  for crossing in chain[1..] { tracer.add(crossing) }
-  tracer.finish()
-}
-
 test "an outline has the same points wherever its chain begins, with each vertex once" {
   var chain = [vertex(0, 0, 2), vertex(0, 0, 1), vertex(4, 0, 1), vertex(4, 0, 2), vertex(0, 3, 1)]
   chain.rotate_left(each(0..5))

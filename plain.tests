@@ -5,6 +5,7 @@ import math { ExactSum }
 import ./cut
 import ./ends { Tip }
 import ./geometry { Crossing, Normal, Plane, Position, Triangle }
+import ./seams { Seams }
 import ./section { LooseEnd, Outline, Section }
 
 pub type PlainSlicer { sections: List<PlainSection> }
@@ -16,7 +17,10 @@ type PlainSection {
   segments: List<(Crossing, Size?)> = [],
   // The segments that have a loose tip at each crossing, with the latest last.
   tips: Map<(Crossing, Tip), List<Size>> = Map(),
-  outlines: List<List<Position>> = [],
+  // The rings before they're sewn, so that a section's area doesn't rely on that.
+  rings: List<List<Position>> = [],
+  seams: Seams = Seams.new(),
+  outline_count: Int = 0,
 }
 
 pub fn PlainSlicer.new(planes: [Plane]) -> PlainSlicer {
@@ -33,19 +37,25 @@ pub fn PlainSlicer.push(edit self, triangles: [Triangle]) -> List<Outline> {
     for at, triangle in triangles {
       for found in cut.segments(triangle, plane) {
         segment = found else continue
-        points = points_of(plane, section.join(segment.from, segment.to) else continue)
-        if is_graze(plane.normal, points) { continue }
-
-        section.outlines.push(points)
+        ring = section.join(segment.from, segment.to) else continue
         rank = (normals.find(plane.normal) else panic("it's listed"), at, plane.offset)
-        closed.push(
-          (rank, Outline { plane: section.index, points, area: area(plane.normal, [points]) })
-        )
+        for outline in section.close(ring) { closed.push((rank, outline)) }
       }
     }
   }
 
   closed.sorted_by(((rank, _)) => rank).map(((_, outline)) => outline)
+}
+
+// Every ring goes through the seams, whether or not it meets a sliver.
+fn PlainSection.close(edit self, ring: [Crossing]) -> List<Outline> {
+  @rings.push(points_of(@plane, ring))
+  outlines = @seams.add(@plane, ring)
+    .map(sewn => points_of(@plane, sewn))
+    .filter(points => not is_graze(@plane.normal, points))
+    .map(points => Outline { plane: @index, points, area: area(@plane.normal, [points]) })
+  @outline_count += outlines.size
+  outlines
 }
 
 pub fn PlainSlicer.report(self) -> List<Section> { @sections.map(section => section.report()) }
@@ -60,8 +70,8 @@ fn PlainSection.report(self) -> Section {
 
   Section {
     plane: @index,
-    area: if loose_ends.is_empty() { some(area(@plane.normal, @outlines)) } else { none },
-    outline_count: @outlines.size,
+    area: if loose_ends.is_empty() { some(area(@plane.normal, @rings)) } else { none },
+    outline_count: @outline_count,
     loose_ends: loose_ends.sorted_by(end => end.edge),
   }
 }

@@ -1,10 +1,11 @@
 // Turns one plane's chains into outlines as they close, and keeps their totals.
 
 import ./chains { Chains }
-import ./cut { Segment, along, is_ring }
+import ./cut { Segment, along, is_ring, rounds_sliver }
 import ./geometry { Crossing, Plane, Position }
 import ./outline { Area, Tracer, traces }
 import ./rules { are_cut }
+import ./seams { Loop, Seams }
 import ./section { Outline }
 import ./steps { Walk }
 
@@ -13,23 +14,32 @@ pub type Rings {
   pub readonly plane: Plane,
   pub readonly outline_count: Int = 0,
   pub readonly area: Area,
+  pub readonly seams: Seams = Seams.new(),
   pub readonly all: ProofOnly<List<Ring>> = proof_only([]),
+  // The outlines that were made from the rings that went to `seams`.
+  pub readonly sewn: ProofOnly<List<Outline>> = proof_only([]),
 }
   claim every ring in @all { ring.is_right(@index, @plane) }
-  claim @outline_count == @all.count(ring => ring.outline is not none)
+  claim @outline_count == @all.count(ring => ring.outline is not none) + @sewn.size
+  claim every given in @sewn { given.plane == @index }
+  claim (@sewn.is_empty() and @seams.is_empty())
+    or any ring in @all { meet_sliver(ring.segments, @plane) }
 
 // A chain that has closed, and the outline that was handed over for it.
 pub spec data Ring { segments: List<Segment>, points: List<Position>?, outline: Outline? }
 
 // Whether it's a ring, and its outline goes through its crossings in order. It has none only if
-// it's a graze, or just goes along an edge and back.
+// it's a graze, just goes along an edge and back, or meets a sliver and so goes to be sewn.
 pub spec fn Ring.is_right(self, index: Int, plane: Plane) -> Bool {
   opaque
 
   claim if result { is_ring(@segments) }
 
   if not is_ring(@segments) { return false }
-  points = @points else return @outline is none and @segments == there_and_back(@segments[0].from)
+  points = @points
+    else return @outline is none
+      and (@segments == there_and_back(@segments[0].from) or meet_sliver(@segments, plane))
+
   crossings = @segments.map(segment => segment.from)
   (not are_cut(plane, crossings) or traces(points, plane, crossings)) and match @outline {
     some(given) => given.plane == index and identical(given.points, points)
@@ -37,6 +47,10 @@ pub spec fn Ring.is_right(self, index: Int, plane: Plane) -> Bool {
       and outline.is_graze(plane.normal, points) returns _
       and outline.is_graze(plane.normal, points)
   }
+}
+
+pub spec fn meet_sliver(segments: [Segment], plane: Plane) -> Bool {
+  any segment in segments { segment.is_of_sliver(plane) }
 }
 
 spec fn there_and_back(start: Crossing) -> [Segment] { [along(start), along(start.reversed())] }
@@ -49,7 +63,7 @@ pub spec fn Rings.copies(self, segment: Segment) -> Int {
 pub spec fn Rings.handed(self, given: Outline) -> Int {
   claim result == 0 or given.plane == @index
 
-  @all.count(ring => ring.outline is some(own) and identical(own, given))
+  @all.count(ring => ring.outline is some(own) and identical(own, given)) + @sewn.count_of(given)
 }
 
 pub fn Rings.new(index: Size, plane: Plane) -> Rings {
@@ -58,7 +72,8 @@ pub fn Rings.new(index: Size, plane: Plane) -> Rings {
   Rings { index, plane, area: Area.zero(plane.normal) }
 }
 
-// Takes out the chain that has just closed, and appends its outline unless it's a graze.
+// Takes out the chain that has just closed, and appends its outline unless it's a graze. One that
+// meets a sliver may have to wait, or may finish others.
 pub fn Rings.close(edit self, edit chains: Chains, start: Walk, edit closed: List<Outline>) {
   spec segments = (old chains).steps.chain(start.first)
 
@@ -76,20 +91,55 @@ pub fn Rings.close(edit self, edit chains: Chains, start: Walk, edit closed: Lis
   }
 
   var walk = start
-  var points = trace_ring(chains, edit walk, @plane)
+  (points, has_sliver) = trace_ring(chains, edit walk, @plane)
+  if has_sliver {
+    ring = list_ring(chains, start)
+    chains.remove(walk)
+    @all = proof_only(@all + [Ring { segments, points: none, outline: none }])
+    @sew(ring, edit closed)
+    return
+  }
+
   chains.remove(walk)
   if outline.is_graze(@plane.normal, points) {
     @all = proof_only(@all + [Ring { segments, points, outline: none }])
     return
   }
 
-  points.shrink_to_fit()
-  area = Area.inside(@plane.normal, points)
-  made = Outline { plane: @index, points, area: area.value() }
-  @area.add(area)
+  made = measure(@index, @plane, points, edit @area)
   @outline_count += 1
   @all = proof_only(@all + [Ring { segments, points: made.points, outline: made }])
   closed.push(made)
+}
+
+// Gives the seams a ring that meets a sliver, and appends the outlines that this finishes.
+fn Rings.sew(edit self, take ring: Loop, edit closed: List<Outline>) {
+  proved require any met in @all { meet_sliver(met.segments, @plane) }
+  claim @index == old @index and @plane == old @plane and identical(@all, old @all)
+  claim every given: Outline {
+    closed.count_of(given) - @handed(given)
+      == (old closed).count_of(given) - (old self).handed(given)
+  }
+
+  for finished in @seams.add(@plane, ring) {
+    points = outline.points_of(@plane, finished)
+    if outline.is_graze(@plane.normal, points) { continue }
+
+    made = measure(@index, @plane, points, edit @area)
+    @outline_count += 1
+    @sewn = proof_only(@sewn + [made])
+    closed.push(made)
+  }
+}
+
+// Makes an outline, and adds its area to the total.
+fn measure(index: Size, plane: Plane, take points: List<Position>, edit total: Area) -> Outline {
+  claim result.plane == index and identical(result.points, old points)
+
+  points.shrink_to_fit()
+  area = Area.inside(plane.normal, points)
+  total.add(area)
+  Outline { plane: index, points, area: area.value() }
 }
 
 // Notes that two faces' segments have canceled in the sheet, which makes a ring of no width.
@@ -104,21 +154,40 @@ pub inline fn Rings.note_canceled(edit self, start: ProofOnly<Crossing>) {
   @all = proof_only(@all + [Ring { segments: there_and_back(start), points: none, outline: none }])
 }
 
-inline fn trace_ring(chains: Chains, edit walk: Walk, plane: Plane) -> List<Position> {
-  spec crossings = chains.steps.chain((old walk).first).map(segment => segment.from)
+// Returns a ring's points, and whether it meets a sliver.
+inline fn trace_ring(chains: Chains, edit walk: Walk, plane: Plane) -> (List<Position>, Bool) {
+  spec segments = chains.steps.chain((old walk).first)
+  spec crossings = segments.map(segment => segment.from)
 
-  proved require chains.steps.is_on(walk) and walk.passed == 0
+  proved require chains.steps.is_on(walk) and walk.passed == 0 and is_ring(segments)
   claim chains.steps.is_on(walk) and walk.first == (old walk).first and walk.at == walk.last
-  claim if are_cut(plane, crossings) { traces(result, plane, crossings) }
+  claim if are_cut(plane, crossings) { traces(result.0, plane, crossings) }
+  claim result.1 == meet_sliver(segments, plane)
 
-  var tracer = Tracer.new(plane, walk.crossing, chains.least_ring_size())
+  first = walk.crossing
+  var tracer = Tracer.new(plane, first, chains.least_ring_size()), has_sliver = false
   chains.prefetch_ring()
   while walk.at != walk.last {
     invariant tracer.plane == plane and tracer.crossings == crossings[..walk.passed + 1]
+    invariant has_sliver == meet_sliver(segments[..walk.passed], plane)
 
+    from = walk.crossing
     chains.steps.advance(edit walk)
     tracer.add(walk.crossing)
+    if rounds_sliver(plane, from, walk.crossing) { has_sliver = true }
   }
 
-  tracer.finish()
+  (tracer.finish(), has_sliver or rounds_sliver(plane, walk.crossing, first))
+}
+
+fn list_ring(chains: Chains, start: Walk) -> Loop {
+  proved require chains.steps.is_on(start)
+
+  var walk = start, ring: Loop = [start.crossing]
+  while walk.at != walk.last {
+    chains.steps.advance(edit walk)
+    ring.push(walk.crossing)
+  }
+
+  ring
 }

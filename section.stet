@@ -320,6 +320,10 @@ pub fn Builder.report(self) -> Section {
   loose_ends =
     tips.map(((edge, tip)) => { LooseEnd { position: @plane.position_of(edge), edge, tip } })
 
+  if loose_ends.is_empty() and not @rings.seams.is_empty() {
+    panic("a seam only waits for a chain that's open")
+  }
+
   area = if loose_ends.is_empty() { some(@rings.area.value()) } else { none }
   Section { plane: @rings.index, area, outline_count: @rings.outline_count, loose_ends }
 }
