@@ -127,7 +127,8 @@ pub proof fn segments_follow_the_sides(triangle: Triangle, plane: Plane, edge: C
 
 // Whether two segments that start at one edge each have a side that runs down it, if they're cut.
 pub spec fn take_own_sides(triangle: Triangle, plane: Plane, a: Segment, b: Segment) -> Bool {
-  (found, sides) = (segments_of(triangle, plane), sides_along(triangle, a.from.upper, a.from.lower))
+  found = segments_of(triangle, plane)
+  sides = rules.real_sides_along(triangle, a.from.upper, a.from.lower)
   found.count_of(a) <= (if is_cut(plane, a.from) { sides } else { 0 })
     and (a == b or found.count_of(a) + found.count_of(b) <= sides)
 }

@@ -9,7 +9,7 @@ import ./geometry { Crossing, Normal, Plane, Triangle }
 import ./outline { traces }
 import ./rings { Ring, meet_sliver }
 import ./rules {
-  are_cut, is_closed, is_cut, repeats_no_side, sides_along, loose_starts, triangles_in,
+  are_cut, is_closed, is_cut, repeats_no_side, real_sides_along, loose_starts, triangles_in,
 }
 import ./section { Builder, Outline, Section }
 import ./sieve { Sieve }

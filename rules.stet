@@ -73,6 +73,11 @@ pub spec fn sides_along(triangle: Triangle, from: Point, to: Point) -> Int {
   Int(a == from and b == to) + Int(b == from and c == to) + Int(c == from and a == to)
 }
 
+// The same, but a triangle with a repeated corner has no sides.
+pub spec fn real_sides_along(triangle: Triangle, from: Point, to: Point) -> Int {
+  if has_three_corners(triangle) { sides_along(triangle, from, to) } else { 0 }
+}
+
 // How many more of a triangle's sides run down the edge than up it.
 pub spec fn net_sides(triangle: Triangle, edge: Crossing) -> Int {
   sides_along(triangle, edge.upper, edge.lower) - sides_along(triangle, edge.lower, edge.upper)
@@ -96,7 +101,9 @@ pub spec fn is_closed(mesh: [Triangle]) -> Bool {
 // one.
 pub spec fn repeats_no_side(mesh: [Triangle]) -> Bool {
   every from: Point {
-    every to: Point { mesh.sum(triangle => sides_along(triangle, from, to)) <= 1 }
+    every to: Point {
+      mesh.sum(triangle => real_sides_along(triangle, from, to)) <= 1
+    }
   }
 }
 

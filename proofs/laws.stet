@@ -42,7 +42,7 @@ proof fn ring_was_cut(slicer: Slicer, plane: Size, number: Int) {
 
 // Each segment that starts at an edge takes a side of its own that runs down that edge.
 proof fn segments_need_sides(slicer: Slicer, plane: Size, a: Segment, b: Segment) {
-  spec sides = slicer.mesh.sum(triangle => sides_along(triangle, a.from.upper, a.from.lower))
+  spec sides = slicer.mesh.sum(triangle => real_sides_along(triangle, a.from.upper, a.from.lower))
 
   require plane < slicer.planes.size, a.from == b.from
 
@@ -122,7 +122,7 @@ proof fn no_end_is_loose_before(slicer: Slicer, plane: Size, segment: Segment) {
 
   segments_need_sides(slicer, plane, segment, segment)
   Crossing { upper, lower } = segment.from
-  down = slicer.mesh.sum(triangle => sides_along(triangle, upper, lower))
-  up = slicer.mesh.sum(triangle => sides_along(triangle, lower, upper))
+  down = slicer.mesh.sum(triangle => real_sides_along(triangle, upper, lower))
+  up = slicer.mesh.sum(triangle => real_sides_along(triangle, lower, upper))
   prove rules.unpaired(slicer.mesh, segment.from) == down - up
 }
