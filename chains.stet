@@ -34,7 +34,7 @@ pub type Chains {
   }
   // Each end is in use or ready to be used again, and with no chain open there's no room for any.
   claim every number: Int { not @ends.is_spare(number) }
-  claim if @closing is none and @ends.is_empty() { @ends.ends.is_empty() and @steps.size() == 0 }
+  claim if @closing is none and @ends.is_empty() { @ends.keeps_nothing() and @steps.size() == 0 }
 
 spec fn are_ends_of(steps: Steps, head: End, tail: End) -> Bool {
   chain = steps.chain(head.step)

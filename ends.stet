@@ -149,8 +149,12 @@ pub spec fn Ends.would_meet(self, crossing: Crossing, tip: Tip, met: Meeting) ->
   if met is :twin { tip.count_in(@surplus(crossing)) > 0 } else { @surplus(crossing) == 0 }
 }
 
+pub spec fn Ends.keeps_nothing(self) -> Bool {
+  @ends.is_empty() and @waiting.slots.is_empty() and @piles.is_empty() and @depths.is_empty()
+}
+
 pub fn Ends.new() -> Ends {
-  claim result.ends.is_empty() and every crossing: Crossing { result.surplus(crossing) == 0 }
+  claim result.keeps_nothing() and every crossing: Crossing { result.surplus(crossing) == 0 }
 
   Ends {}
 }

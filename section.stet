@@ -142,9 +142,9 @@ pub proof fn open_segment_leads_to_an_end(builder: Builder, segment: Segment) {
   }
 }
 
-// Whether it has no room set aside for segments, ends or faces' edges.
+// Whether it has no slots for segments, ends or faces' edges. A list's spare capacity isn't seen.
 pub spec fn Builder.keeps_nothing(self) -> Bool {
-  @chains.steps.size() == 0 and @chains.ends.ends.is_empty() and @sheet.tables.is_empty()
+  @chains.steps.size() == 0 and @chains.ends.keeps_nothing() and @sheet.tables.is_empty()
 }
 
 pub proof fn finished_builder_keeps_nothing(builder: Builder) {
