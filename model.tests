@@ -3,7 +3,7 @@
 
 import random { Rng }
 import ./geometry { Point, Triangle }
-import ./shapes { Sliced, box, plane, point, quad, shuffled, slice, whole }
+import ./shapes { Sliced, box, pick, plane, point, quad, shuffled, slice, whole }
 
 // A segment as seen from above: the x and y of its start, and of its end.
 type Line = ((Int, Int), (Int, Int))
@@ -105,6 +105,59 @@ test "a crater's rim in the plane isn't traced once from each side" {
   lines = lines_of(slice(island(land), [plane(0, 0, 1, 2)]))
   expect lines == contour(land, 2)
   expect lines.all(((a, b)) => not lines.has((b, a)))
+}
+
+// Returns land on the left of a row of points that are 2 high. Some of it is level, and the rest
+// slopes down.
+fn bank(row: [Point], y: Int, edit rng: Rng) -> List<Triangle> {
+  tips = row.map(p => point(p.x, y, pick([0, 2, 2], edit rng)))
+  var land = List<Triangle>()
+  for at in 0..row.size - 1 {
+    land.push(Triangle { a: row[at], b: row[at + 1], c: tips[at] })
+    if at > 0 {
+      land.push(Triangle { a: row[at], b: tips[at], c: tips[at - 1] })
+    }
+  }
+
+  land
+}
+
+// Fills a crack of no width.
+fn slivers(take rim: List<Point>, edit rng: Rng) -> List<Triangle> {
+  var mesh = List<Triangle>()
+  while rim.size > 2 {
+    rim.rotate_left(rng.below(rim.size))
+    mesh.push(Triangle { a: rim[2], b: rim[1], c: rim[0] })
+    rim.remove(1)
+  }
+
+  mesh
+}
+
+// Divides the lines that are along y = 0 at each point of the grid.
+fn in_steps(lines: [Line]) -> List<Line> {
+  var steps = lines.filter(((a, b)) => a.1 != 0 or b.1 != 0)
+  for (a, b) in lines.filter(((a, b)) => a.1 == 0 and b.1 == 0) {
+    way = (b.0 - a.0).sign()
+    for n in 0..(b.0 - a.0).abs() { steps.push(((a.0 + way * n, 0), (a.0 + way * (n + 1), 0))) }
+  }
+
+  steps.sorted()
+}
+
+test "two banks that a long seam of slivers joins are drawn as one piece of land" (seed: u64) {
+  var rng = random.new(seed)
+  (first, last) = (point(0, 0, 2), point(30, 0, 2))
+  between = List.filled_by(29, x => point(x + 1, 0, 2)).filter(p => p.x == 15 or rng.below(2) == 0)
+  north = between.filter(_ => rng.below(2) == 0)
+  south = between.filter(p => not north.has(p)).reversed()
+  land = bank([first] + north + [last], 5, edit rng) + bank([last] + south + [first], -5, edit rng)
+  mesh = island(land + slivers([first] + north + [last] + south, edit rng))
+  drawn = in_steps(contour(land, 2))
+
+  sliced = slice(mesh, [plane(0, 0, 1, 2)])
+  expect in_steps(lines_of(sliced)) == drawn.filter(((a, b)) => not drawn.has((b, a)))
+  expect slice(shuffled(mesh, edit rng), [plane(0, 0, 1, 2)], 1 + rng.below(9)) == sliced
 }
 
 // Returns the skin of some cubes that are 2 wide. Cubes may touch along only an edge.
