@@ -51,7 +51,8 @@ int main() {
 - **Triangles** have 32-bit coordinates, and run counterclockwise as seen from outside. Neighbors
   have to share both ends of an edge exactly.
 - **A plane** is an integer normal and an offset, so it can slope, or lie between grid points:
-  `{{2, 0, 0}, 5}` is x = 2.5. A face that lies in the plane is part of its section.
+  `{{2, 0, 0}, 5}` is x = 2.5, where `station(2.5)` would drop the half. A face that lies in the
+  plane is part of its section.
 - **An outline** runs counterclockwise as seen from the side that the normal points to. Around a
   hollow it runs clockwise, and its area is negative.
 - **Precision.** What's cut and what joins is decided in exact integers. The points are doubles,
@@ -105,14 +106,16 @@ the hash tables and the sheet. A *ring* is a closed chain of segments, which bec
   are on the same edges in any order, and a closed surface has an area at every plane.
 - **No segment is doubled or missing.** A triangle with three different corners gets one segment end
   on each place where the plane cuts its edges, and no others, even where a corner is on the plane.
-  Each segment goes into at most one ring, and into just one if the plane cuts no hole.
+  Each segment goes into at most one ring, and into just one if the plane cuts no hole. That
+  segments of different triangles don't draw the same line is only tested.
 - **A sound mesh gives the same rings in any order,** and each is closed by the push that brings its
   last segment. Which point an outline starts at is only tested.
 - **Each ring's outline is handed over once,** by the push that closes it, and a push returns no
   others. Its points are at the ring's crossings, in order. A ring that's taken for a graze has no
   outline, and telling which those are is only tested. This leaves out the rings that meet a sliver
   that lies in the plane, and the outlines that are sewn from them.
-- **A plane that has no loose ends keeps no memory** for segments, ends or the sheet's tables.
+- **A plane that has no loose ends has no slots left** for segments, ends or the sheet's edges. That
+  their memory is freed is only tested.
 
 ## What's only tested
 
@@ -131,5 +134,5 @@ the hash tables and the sheet. A *ring* is a closed chain of segments, which bec
   these, and streams 20 million triangles under a memory limit.
 
 Indexes, overflow and a few of the library's own assumptions are checked as it runs, and a failure
-there throws `std::runtime_error`. It doesn't look for a surface that passes through itself, or a
-hole that no plane cuts.
+there throws `std::runtime_error`. It doesn't look for a surface that passes through itself, a hole
+that no plane cuts, or a whole band of triangles that's repeated or flipped.
