@@ -341,7 +341,7 @@ fn join(
 
   var done: Size = 0
   for number, face in faces {
-    invariant done <= pieces.size
+    invariant done <= pieces.size and have_handed(builders, old builders, closed, old closed)
     invariant every at, builder in builders {
       every what: Tally {
         builder.tally(what)
