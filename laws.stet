@@ -129,7 +129,7 @@ pub proof fn ring_closes_at_once(slicer: Slicer, plane: Size, segments: [Segment
 
   // Two rings that share a segment and can't fork each stay in the other.
   ring_stays_in_ring(found, segments, segments[0])
-  ring_stays_in_ring(segments, found, segments[0])
+  ring_stays_in_ring(segments, found, segments[0])  // This is the other direction.
 }
 
 spec fn have_same_segments(a: [Segment], b: [Segment]) -> Bool {

@@ -146,7 +146,6 @@ inline fn Stages.run_some(
   proof sifting_loses_nothing(@candidates, sieves, stacks, mesh, count, planes)
   var done: Size = 0
   while done < @candidates.size {
-    invariant done <= @candidates.size
     invariant every at, builder in builders {
       every what: Tally {
         builder.tally(what)
