@@ -12,6 +12,7 @@ build() {
 
 build slicer_test
 dist/slicer_test
+sh hosts/cpp/planes_test.sh dist/c
 
 build sections
 sh hosts/cpp/sections_test.sh dist/sections

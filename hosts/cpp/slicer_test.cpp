@@ -96,6 +96,14 @@ static void a_hole_is_reported_until_it_is_patched() {
   EXPECT(slicer.push(&patch, 1).size() == 1 && slicer.report()[1].area);
 }
 
+static void a_plane_can_be_on_the_grid_or_between_its_points() {
+  hull::Point o{0, 0, 0}, x{8, 0, 0}, y{0, 8, 0}, z{0, 0, 8};
+  hull::Slicer slicer({hull::station(2), hull::station(short(2)), hull::station(2LL), hull::station(size_t(2)),
+                       {{2, 0, 0}, 5}});
+  EXPECT(slicer.push({{o, y, x}, {o, x, z}, {o, z, y}, {x, y, z}}).size() == 5);
+  for (const auto &section : slicer.report()) EXPECT(section.area == (section.plane < 4 ? 18 : 15.125));
+}
+
 static void failures_are_exceptions() {
   EXPECT(throws<std::invalid_argument>([] { hull::Slicer({hull::station(0), {{0, 0, 0}, 1}}); }));
 
@@ -116,6 +124,7 @@ int main() {
   areas_match_the_smooth_hull();
   order_and_other_threads_change_nothing();
   a_hole_is_reported_until_it_is_patched();
+  a_plane_can_be_on_the_grid_or_between_its_points();
   failures_are_exceptions();
   empty_input_and_moves_are_fine();
   std::puts("The C++ tests passed.");

@@ -1,0 +1,22 @@
+#!/bin/sh
+# Tests which planes the compiler refuses. The argument is the folder that has hull.h.
+set -eu
+library=$1
+
+compile() {
+  printf '#include "slicer.hpp"\nhull::Plane plane(double d) { return hull::%s; }\n' "$1" |
+    c++ -std=c++17 -w -fsyntax-only -I"$library" -I"$(dirname "$0")" -x c++ - 2>&1
+}
+
+expect_refused() {
+  if said=$(compile "$1"); then echo "FAILED: $1 compiles"; exit 1; fi
+  echo "$said" | grep 'error' | grep -qF '{{2, 0, 0}, 5}' ||
+    { printf "FAILED: the error for %s doesn't say what to write\n%s\n" "$1" "$said"; exit 1; }
+}
+
+compile 'station(2)'
+for call in 'station(2.5)' 'buttock(2.0)' 'waterline(-0.5f)' 'station(d)'; do
+  expect_refused "$call"
+done
+
+echo "The tests of refused planes passed."
