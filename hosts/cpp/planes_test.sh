@@ -4,8 +4,11 @@ set -eu
 library=$1
 
 compile() {
-  printf '#include "slicer.hpp"\nhull::Plane plane(double d) { return hull::%s; }\n' "$1" |
-    c++ -std=c++17 -w -fsyntax-only -I"$library" -I"$(dirname "$0")" -x c++ - 2>&1
+  c++ -std=c++17 -w -fsyntax-only -I"$library" -I"$(dirname "$0")" -x c++ - 2>&1 <<END
+#include "slicer.hpp"
+struct Length { double units; operator double() const { return units; } };
+hull::Plane plane(double d) { return hull::$1; }
+END
 }
 
 expect_refused() {
@@ -17,6 +20,10 @@ expect_refused() {
 compile 'station(2)'
 for call in 'station(2.5)' 'buttock(2.0)' 'waterline(-0.5f)' 'station(d)'; do
   expect_refused "$call"
+done
+
+for kind in station buttock waterline; do
+  for value in 2.0f d 2.5L 'Length{d}'; do expect_refused "$kind($value)"; done
 done
 
 echo "The tests of refused planes passed."

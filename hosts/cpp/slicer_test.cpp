@@ -2,9 +2,11 @@
 #include "slicer.hpp"
 
 #include <algorithm>
+#include <atomic>
 #include <cstdio>
 #include <cstdlib>
 #include <future>
+#include <limits>
 #include <random>
 
 #include "wigley.hpp"
@@ -104,6 +106,32 @@ static void a_plane_can_be_on_the_grid_or_between_its_points() {
   for (const auto &section : slicer.report()) EXPECT(section.area == (section.plane < 4 ? 18 : 15.125));
 }
 
+// Each kind of plane has to be at just this offset, or else throw because no plane can be.
+template <class Integer>
+static void expect_exact_or_refused(const Integer &asked) {
+  long double exact = asked;
+  for (auto make : {hull::station, hull::buttock, hull::waterline}) {
+    if (INT64_MIN <= exact && exact <= INT64_MAX) EXPECT(make(asked).offset == exact);
+    else EXPECT(throws<std::invalid_argument>([&] { make(asked); }));
+  }
+}
+
+template <class... Integer>
+static void try_the_limits_of() {
+  (expect_exact_or_refused(std::numeric_limits<Integer>::min()), ...);
+  (expect_exact_or_refused(Integer(std::numeric_limits<Integer>::max() / 2)), ...);
+  (expect_exact_or_refused(Integer(std::numeric_limits<Integer>::max() / 2 + 1)), ...);
+  (expect_exact_or_refused(std::numeric_limits<Integer>::max()), ...);
+}
+
+static void no_integer_moves_a_plane() {
+  try_the_limits_of<char, int8_t, uint8_t, short, unsigned short, int, unsigned, long, unsigned long, long long,
+                    unsigned long long, __int128, unsigned __int128>();
+  enum { midship = 50 };
+  expect_exact_or_refused(midship);
+  expect_exact_or_refused(std::atomic<int>(-3));
+}
+
 static void failures_are_exceptions() {
   EXPECT(throws<std::invalid_argument>([] { hull::Slicer({hull::station(0), {{0, 0, 0}, 1}}); }));
 
@@ -125,6 +153,7 @@ int main() {
   order_and_other_threads_change_nothing();
   a_hole_is_reported_until_it_is_patched();
   a_plane_can_be_on_the_grid_or_between_its_points();
+  no_integer_moves_a_plane();
   failures_are_exceptions();
   empty_input_and_moves_are_fine();
   std::puts("The C++ tests passed.");
