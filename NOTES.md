@@ -29,6 +29,7 @@
    none.
 5. An outline is handed over once, by the push that closes it.
 6. The mesh isn't kept: memory goes with the chains that are open, and not with the triangles pushed.
+7. A plane is cut where it was asked for, or is refused.
 
 ## Other rules
 - A plane that only grazes the hull, at a point or along a ridge, gives no outline there.

@@ -51,8 +51,9 @@ int main() {
 - **Triangles** have 32-bit coordinates, and run counterclockwise as seen from outside. Neighbors
   have to share both ends of an edge exactly.
 - **A plane** is an integer normal and an offset, so it can slope, or lie between grid points:
-  `{{2, 0, 0}, 5}` is x = 2.5, where `station(2.5)` would drop the half. A face that lies in the
-  plane is part of its section.
+  `{{2, 0, 0}, 5}` is x = 2.5. `station`, `buttock` and `waterline` take an integer of any type. A
+  floating-point value doesn't compile, and an integer that's too large for an `int64_t` throws
+  `std::invalid_argument`. A face that lies in the plane is part of its section.
 - **An outline** runs counterclockwise as seen from the side that the normal points to. Around a
   hollow it runs clockwise, and its area is negative.
 - **Precision.** What's cut and what joins is decided in exact integers. The points are doubles,

@@ -4,6 +4,7 @@
 
 #include <cstddef>
 #include <cstdint>
+#include <limits>
 #include <memory>
 #include <new>
 #include <optional>
@@ -26,9 +27,26 @@ using Plane = hull_Plane;
 using Position = hull_Position;
 using LooseEnd = hull_LooseEnd;
 
-inline Plane station(int64_t x) { return {{1, 0, 0}, x}; }
-inline Plane buttock(int64_t y) { return {{0, 1, 0}, y}; }
-inline Plane waterline(int64_t z) { return {{0, 0, 1}, z}; }
+// A plane's place along an axis. It takes an integer of any type, where an int64_t would also take a
+// fraction, and drop it. It throws std::invalid_argument if the integer doesn't fit in an int64_t.
+struct Offset {
+  template <class Number>
+  Offset(const Number &number) : value(number) {
+    auto asked = +number;  // An enum, or a class that stands for a number, becomes that number.
+    static_assert(std::numeric_limits<decltype(asked)>::is_integer,
+                  "station, buttock and waterline take an integer. For a plane between grid points, "
+                  "scale its normal: hull::Plane{{2, 0, 0}, 5} is x = 2.5");
+    if (decltype(asked)(value) != asked || (value > 0) != (asked > 0)) {
+      throw std::invalid_argument("a plane's offset doesn't fit in an int64_t");
+    }
+  }
+
+  int64_t value;
+};
+
+inline Plane station(Offset x) { return {{1, 0, 0}, x.value}; }
+inline Plane buttock(Offset y) { return {{0, 1, 0}, y.value}; }
+inline Plane waterline(Offset z) { return {{0, 0, 1}, z.value}; }
 
 struct Outline {
   size_t plane;
