@@ -1,8 +1,12 @@
 // Slices closed meshes that are pinched: more than two triangles share an edge in the plane.
 
-import random
-import ./geometry { Point, Triangle }
-import ./shapes { Sliced, plane, point, shuffled, slice }
+import random { Rng }
+import ./cut
+import ./geometry { Point, Position, Triangle }
+import ./section { Outline }
+import ./shapes { Sliced, pick, plane, point, quad, shuffled, slice, whole }
+
+const waterline = plane(0, 0, 1, 1)
 
 // Reads triangles such as "000 011 010, 021 011 121", which have a digit for each coordinate.
 fn mesh_of(text: Str) -> List<Triangle> {
@@ -12,10 +16,10 @@ fn mesh_of(text: Str) -> List<Triangle> {
   })
 }
 
-// Slices at z = 1, in the order given and then in many others.
+// Slices it in the order given and then in many others.
 fn in_many_orders(mesh: [Triangle]) -> List<Sliced> {
   var rng = random.new(1)
-  planes = [plane(0, 0, 1, 1)]
+  planes = [waterline]
   [slice(mesh, planes)] + List.filled_by(300, _ => slice(shuffled(mesh, edit rng), planes))
 }
 
@@ -61,4 +65,115 @@ test "a pinched edge inside an outline doesn't slit it" {
       or sliced.drawn() == ["1,0,1 2,0,1 2,1,1", "1,0,1 2,1,1 1,1,1"]
     expect sliced.areas() == [1.0]
   }
+}
+
+// Returns some tetrahedra that share their corners. They make a closed mesh, though they may
+// overlap, be flat or be inside out. Given even numbers, it crosses the waterline at an odd x.
+fn tangle(in_plane: [Point], edit rng: Rng) -> List<Triangle> {
+  corners = in_plane + List.filled_by(2 + rng.below(3), n => {
+    point(4 * rng.below(500) + n % 2 * 2, 2 * rng.below(1000), n % 2 * 2)
+  })
+
+  var mesh = List<Triangle>()
+  for _ in 0..2 + rng.below(30) {
+    (a, b) = (pick(in_plane, edit rng), pick(in_plane, edit rng))
+    (c, d) = (pick(corners, edit rng), pick(corners, edit rng))
+    mesh.append(quad(a, b, c, d) + quad(b, a, d, c))
+  }
+
+  mesh
+}
+
+fn corners_of(mesh: [Triangle]) -> Set<Point> { Set.of(mesh.flat_map(t => [t.a, t.b, t.c])) }
+
+// Splits some sides that lie in the waterline, each at a new corner, and seals them with slivers.
+fn with_slivers(surface: [Triangle], edit rng: Rng) -> List<Triangle> {
+  var mesh = shuffled(surface, edit rng), corners = corners_of(surface)
+  for _ in 0..pick([0, 10, 100], edit rng) {
+    at = rng.below(mesh.size)
+    Triangle { a, b, c } = mesh[at]
+    steps = Int(b.x - a.x).abs().gcd(Int(b.y - a.y).abs())
+    if a.z != 1 or b.z != 1 or a == b or c == a or c == b { continue }
+    part = 2 * rng.below(steps / 2)
+    between = point(a.x + (b.x - a.x) / steps * part, a.y + (b.y - a.y) / steps * part, 1)
+    if corners.has(between) { continue }
+    corners.add(between)
+    mesh[at] = Triangle { a, b, c: between }
+    mesh.extend([Triangle { a, b: between, c }, Triangle { a: between, b, c }])
+  }
+
+  shuffled(mesh, edit rng)
+}
+
+type Line = (Point, Point)
+
+fn on_grid(p: Position) -> Point { point(whole(p.x), whole(p.y), whole(p.z)) }
+
+fn lines_of(outline: Outline) -> List<Line> {
+  points = outline.points.map(on_grid)
+  List.filled_by(points.size, at => (points[at], points[(at + 1) % points.size]))
+}
+
+// Returns the lines that run along the mesh's edges, for each outline.
+fn edges_drawn(sliced: Sliced, mesh: [Triangle]) -> List<List<Line>> {
+  corners = corners_of(mesh)
+  sliced.outlines.map(one => lines_of(one).filter(((a, b)) => corners.has(a) and corners.has(b)))
+}
+
+fn is_in_line(a: Point, b: Point, c: Point) -> Bool {
+  (b.x - a.x) * (c.y - a.y) == (b.y - a.y) * (c.x - a.x)
+}
+
+// Whether one line runs back over any part of the other.
+fn runs_back(one: Line, other: Line) -> Bool {
+  ((a, b), (c, d)) = (one, other)
+  is_in_line(a, b, c) and is_in_line(a, b, d) and max(a, d) < min(b, c)
+}
+
+// For each point and slope, how many more of the lines start there than end there. That's the same
+// however they're divided, and whatever is drawn both ways cancels.
+fn net_of(lines: [Line]) -> Map<(Point, Int, Int), Int> {
+  var net = Map<(Point, Int, Int), Int>()
+  for (a, b) in lines {
+    if a == b { continue }
+    (x, y) = (Int(max(a, b).x - min(a, b).x), Int(max(a, b).y - min(a, b).y))
+    steps = x.gcd(y.abs())
+    net.get_or_insert((a, x / steps, y / steps), 0) += 1
+    net.get_or_insert((b, x / steps, y / steps), 0) -= 1
+  }
+
+  net.filter((_, count) => count != 0)
+}
+
+// The outlines have to add up to the triangles' own segments, and the section to its outlines.
+fn expect_nothing_lost(sliced: Sliced, mesh: [Triangle]) {
+  lines = mesh
+    .flat_map(t => cut.segments(t, waterline).filter_map(found => found))
+    .map(one => (on_grid(waterline.position_of(one.from)), on_grid(waterline.position_of(one.to))))
+  area = F64(lines.sum(((a, b)) => Int(a.x) * b.y - Int(a.y) * b.x)) / 2.0
+  expect net_of(sliced.outlines.flat_map(lines_of)) == net_of(lines)
+  expect sliced.areas() == [area] and sliced.outlines.sum(outline => outline.area) == area
+  expect sliced.sections[0].outline_count == sliced.outlines.size
+}
+
+test "no outline runs back over any part of an edge, however it's shared or split" (seed: u64) {
+  var rng = random.new(seed)
+
+  // No three of these are in line, so edges only overlap where slivers join them.
+  in_plane = List.filled_by(3 + rng.below(4), n => point(64 * n, 64 * n * n, 1))
+  mesh = with_slivers(tangle(in_plane, edit rng), edit rng)
+  sliced = slice(mesh, [waterline], 1 + rng.below(50))
+  expect_nothing_lost(sliced, mesh)
+  for edges in edges_drawn(sliced, mesh) {
+    expect edges.all(one => not edges.any(other => runs_back(one, other)))
+  }
+}
+
+test "no outline draws a line both ways, even where slivers are pinched or repeated" (seed: u64) {
+  var rng = random.new(seed)
+  in_plane = List.filled_by(4 + rng.below(5), n => point(8 * (n % 4), 8 * (n / 4), 1))
+  mesh = with_slivers(tangle(in_plane, edit rng), edit rng)
+  sliced = slice(mesh, [waterline], 1 + rng.below(50))
+  expect_nothing_lost(sliced, mesh)
+  for edges in edges_drawn(sliced, mesh) { expect edges.all(((a, b)) => not edges.has((b, a))) }
 }

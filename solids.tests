@@ -113,6 +113,7 @@ test "a solid's outlines have each side of its true section once, and no others"
   planes = any_planes(3, edit rng)
   mesh = shuffled(skin(solid), edit rng)
   sliced = slice(mesh, planes, 1 + rng.below(300))
+  for lines in sliced.outlines.map(lines_of) { expect lines.all(((a, b)) => not lines.has((b, a))) }
   for index, Plane { normal, offset } in planes {
     found = sliced.outlines.filter(outline => outline.plane == index).flat_map(lines_of)
 
