@@ -3,8 +3,8 @@
 // What lies exactly in the plane is treated as if it were nudged off it: a vertex goes up, and the
 // middle of an edge sags down. Every triangle that shares the vertex or the edge nudges it the same
 // way, so their segments always join up. The nudge leaves segments of no length around a vertex,
-// and a loop of no width along a valley, which outline.stet removes. A sliver in the plane can
-// leave segments that overlap, which seams.stet removes.
+// and a loop of no width along a valley, which outline.stet removes. A sliver in the plane, or an
+// edge there that more than two triangles share, can leave overlaps, which seams.stet removes.
 
 import ./geometry { Crossing, Normal, Plane, Point, Triangle }
 import ./rules { height, is_cut, net_starts, sides_along }

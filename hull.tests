@@ -92,6 +92,14 @@ test "a sliver in an L-shaped deck doesn't draw a spike into it" {
   expect slice(mesh, [plane(0, 0, 1, 2)]).drawn() == ["0,0,2 8,0,2 8,4,2 4,4,2 4,8,2 0,8,2 0,4,2"]
 }
 
+test "a sound hull that touches itself without sharing an edge isn't welded" {
+  // Two arms lie against each other along x = 4, and the east one is the longer.
+  rim = [(0, 0), (8, 0), (8, 9), (4, 9), (4, 3), (2, 2), (4, 5), (4, 8), (0, 8)]
+  deck = [(0, 1, 5), (1, 4, 5), (1, 2, 4), (2, 3, 4), (0, 5, 8), (5, 6, 8), (6, 7, 8)]
+  expect slice(pontoon(rim, deck), [plane(0, 0, 1, 2)]).drawn()
+    == ["0,0,2 8,0,2 8,9,2 4,9,2 4,3,2 2,2,2 4,5,2 4,8,2 0,8,2"]
+}
+
 // Two slivers lie along y = 4, where the stem meets the bar. The stem's deck comes last.
 fn tee() -> List<Triangle> {
   pontoon(

@@ -3,6 +3,7 @@
 import random { Rng }
 import ./cut
 import ./geometry { Point, Position, Triangle }
+import ./hull { Slicer }
 import ./section { Outline }
 import ./shapes { Sliced, pick, plane, point, quad, shuffled, slice, whole }
 
@@ -50,6 +51,12 @@ test "a pinched edge between two outlines doesn't tie them together" {
     expect sliced.outlines.map(outline => outline.area) == [0.5, 0.5]
     expect sliced.areas() == [1.0] and sliced.sections[0].outline_count == 2
   }
+}
+
+test "a pinched outline is handed over at once, though another chain is open" {
+  stray = Triangle { a: point(5, 5, 0), b: point(6, 5, 0), c: point(5, 5, 2) }
+  var slicer = Slicer.new([waterline])
+  expect slicer.push([stray] + mesh_of(tied)).size == 2 and slicer.report()[0].area is none
 }
 
 const slit = """

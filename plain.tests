@@ -47,7 +47,7 @@ pub fn PlainSlicer.push(edit self, triangles: [Triangle]) -> List<Outline> {
   closed.sorted_by(((rank, _)) => rank).map(((_, outline)) => outline)
 }
 
-// Every ring goes through the seams, whether or not it meets a sliver.
+// Every ring goes through the seams, whether or not it meets a sliver or doubles back.
 fn PlainSection.close(edit self, ring: [Crossing]) -> List<Outline> {
   @rings.push(points_of(@plane, ring))
   outlines = @seams.add(@plane, ring)

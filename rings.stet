@@ -5,7 +5,7 @@ import ./cut { Segment, along, is_ring, rounds_sliver }
 import ./geometry { Crossing, Plane, Position }
 import ./outline { Area, Tracer, traces }
 import ./rules { are_cut }
-import ./seams { Loop, Seams }
+import ./seams { Loop, Seams, drawn_both_ways }
 import ./section { Outline }
 import ./steps { Walk }
 
@@ -73,7 +73,7 @@ pub fn Rings.new(index: Size, plane: Plane) -> Rings {
 }
 
 // Takes out the chain that has just closed, and appends its outline unless it's a graze. One that
-// meets a sliver may have to wait, or may finish others.
+// meets a sliver may have to wait, or may finish others, and one that doubles back may be divided.
 pub fn Rings.close(edit self, edit chains: Chains, start: Walk, edit closed: List<Outline>) {
   spec segments = (old chains).steps.chain(start.first)
 
@@ -91,8 +91,8 @@ pub fn Rings.close(edit self, edit chains: Chains, start: Walk, edit closed: Lis
   }
 
   var walk = start
-  (points, has_sliver) = trace_ring(chains, edit walk, @plane)
-  if has_sliver {
+  (points, is_to_sew) = trace_ring(chains, edit walk, @plane)
+  if is_to_sew {
     ring = list_ring(chains, start)
     chains.remove(walk)
     @all = proof_only(@all + [Ring { segments, points: none, outline: none }])
@@ -112,7 +112,7 @@ pub fn Rings.close(edit self, edit chains: Chains, start: Walk, edit closed: Lis
   closed.push(made)
 }
 
-// Gives the seams a ring that meets a sliver, and appends the outlines that this finishes.
+// Gives the seams a ring, and appends the outlines that this finishes.
 fn Rings.sew(edit self, take ring: Loop, edit closed: List<Outline>) {
   proved require any met in @all { meet_sliver(met.segments, @plane) }
   claim @index == old @index and @plane == old @plane and identical(@all, old @all)
@@ -154,7 +154,7 @@ pub inline fn Rings.note_canceled(edit self, start: ProofOnly<Crossing>) {
   @all = proof_only(@all + [Ring { segments: there_and_back(start), points: none, outline: none }])
 }
 
-// Returns a ring's points, and whether it meets a sliver.
+// Returns a ring's points, and whether it has to be sewn.
 inline fn trace_ring(chains: Chains, edit walk: Walk, plane: Plane) -> (List<Position>, Bool) {
   spec segments = chains.steps.chain((old walk).first)
   spec crossings = segments.map(segment => segment.from)
@@ -166,6 +166,7 @@ inline fn trace_ring(chains: Chains, edit walk: Walk, plane: Plane) -> (List<Pos
 
   first = walk.crossing
   var tracer = Tracer.new(plane, first, chains.least_ring_size()), has_sliver = false
+  var edges = List<Crossing>()
   chains.prefetch_ring()
   while walk.at != walk.last {
     invariant tracer.plane == plane and tracer.crossings == crossings[..walk.passed + 1]
@@ -175,9 +176,14 @@ inline fn trace_ring(chains: Chains, edit walk: Walk, plane: Plane) -> (List<Pos
     chains.steps.advance(edit walk)
     tracer.add(walk.crossing)
     if rounds_sliver(plane, from, walk.crossing) { has_sliver = true }
+    if walk.crossing == from.reversed() { edges.push(from) }
   }
 
-  (tracer.finish(), has_sliver or rounds_sliver(plane, walk.crossing, first))
+  if first == walk.crossing.reversed() { edges.push(walk.crossing) }
+
+  // A ring of two segments is only a graze, and sound meshes have plenty of those.
+  is_pinched = walk.passed > 1 and not drawn_both_ways(edges).is_empty()
+  (tracer.finish(), has_sliver or rounds_sliver(plane, walk.crossing, first) or is_pinched)
 }
 
 fn list_ring(chains: Chains, start: Walk) -> Loop {

@@ -1,9 +1,12 @@
-// Sews up the rings that slivers leave apart.
+// Takes out the lines that rings draw both ways, along slivers and pinches.
 //
 // A sliver is a triangle whose corners are in line, and a seam is some slivers in the plane that
 // share edges. The triangles on a seam's two sides touch without sharing an edge, so both can give
 // a segment along it. A ring that runs along a seam therefore waits here until every ring around
 // that seam has closed, and then what's drawn both ways is taken out.
+//
+// A pinch is an edge in the plane that more than two triangles share, so that one ring can run both
+// ways along it. That ring has nothing to wait for.
 
 import ./cut { rounds_sliver }
 import ./geometry { Crossing, Plane, Point }
@@ -108,40 +111,83 @@ fn runs_along_seam(plane: Plane, ring: [Crossing], at: Int) -> Bool {
     and sliver_at(plane, ring, at + ring.size - 1) is not none
 }
 
-// Takes out what the rings draw both ways along their seams, which may join or divide them.
+// Takes out what the rings draw both ways on the line of a sliver or a pinch, which may join or
+// divide them.
 fn sew(plane: Plane, take rings: List<Loop>) -> List<Loop> {
-  var crossings = List<Crossing>(), next = List<Size>(), lines = Map<Line, List<Size>>()
+  if rings.is_empty() { return [] }
+
+  var crossings = List<Crossing>(), next = List<Size>(), along = List<Size>()
+  var lines = Map<Line, List<Size>>()
   for ring in take rings {
     first = crossings.size
+    var was_sliver = false
     for at, crossing in ring {
+      after = (at + 1) % ring.size
       crossings.push(crossing)
-      next.push(first + (at + 1) % ring.size)
-      if runs_along_seam(plane, ring, at) {
-        lines.get_or_insert(line_of(crossing), []).push(first + at)
-      }
+      next.push(first + after)
+      if ring[after] == crossing.reversed() { along.push(first + at) }
+
+      // Slivers that come one after another are on one line.
+      is_sliver = rounds_sliver(plane, crossing, ring[after])
+      if is_sliver and not was_sliver { lines[line_of(crossing)] = [] }
+      was_sliver = is_sliver
     }
+  }
+
+  for edge in drawn_both_ways(along.map(at => crossings[at])) { lines[line_of(edge)] = [] }
+  for at in along {
+    if edit lines.get(line_of(crossings[at])) is some(segments) { segments.push(at) }
   }
 
   for _, segments in lines { cancel_overlaps(segments, crossings, edit next) }
   loops_of(crossings, next)
 }
 
-// Where a segment from a to b overlaps one that runs back from c to d, the two trade their ends.
-// From a to d and from c to b is then just what they didn't share. The segments are all on one
-// line, and each is given by the place of its start in `crossings`.
-fn cancel_overlaps(segments: [Size], crossings: [Crossing], edit next: [Size]) {
-  // Points on a line sort in their order along it. The crossing breaks a tie, so that it doesn't
-  // matter which ring closed first.
-  sorted = segments.sorted_by(at => (min(crossings[at].upper, crossings[at].lower), crossings[at]))
-  var furthest = sorted[0]
-  for at in sorted[1..] {
-    (a, b) = (crossings[furthest].upper, crossings[next[furthest]].upper)
-    (c, d) = (crossings[at].upper, crossings[at].lower)
-    overlaps = (a < b) != (c < d) and min(c, d) < max(a, b)
-    if overlaps { next.swap(furthest, at) }
+// Given where some segments start that run along edges, returns the edges that have one each way.
+pub fn drawn_both_ways(starts: [Crossing]) -> List<Crossing> {
+  // Hardly any ring has one, so tallying hashes first spares a Set most of the edges.
+  var tally = List.filled(16 * starts.size, u8(0))
+  for edge in starts {
+    tally[slot_of(edge, tally.size)] |= if edge.upper < edge.lower { 1 } else { 2 }
+  }
 
-    // After a trade, the one that ran backward has what's left at the far end.
-    if not overlaps or d < c { furthest = at }
+  suspects = starts.filter(edge => tally[slot_of(edge, tally.size)] == 3)
+  drawn = Set.of(suspects)
+  suspects.filter(edge => drawn.has(edge.reversed()))
+}
+
+inline fn slot_of(edge: Crossing, slot_count: Size) -> Size {
+  Int(edge.hash().mul_high(u64(slot_count)))
+}
+
+// One end of a segment on a line. These sort in their order along it, and at each point, the
+// segments that reach no further come first. The crossing breaks a tie, so that it doesn't matter
+// which ring closed first.
+type End { point: Point, reaches_on: Bool, crossing: Crossing, is_start: Bool, at: Size }
+
+End is Ordered
+
+// Pairs the segments' starts and finishes afresh, as if they were brackets, which leaves just what
+// the two directions didn't share. The segments are all on one line, and each is given by the place
+// of its start in `crossings`.
+fn cancel_overlaps(segments: [Size], crossings: [Crossing], edit next: [Size]) {
+  var ends = List<End>(), open = List<End>()
+  for start in segments {
+    for (at, is_start) in [(start, true), (next[start], false)] {
+      crossing = crossings[at]
+      reaches_on = crossing.upper < crossing.lower
+      ends.push(End { point: crossing.upper, reaches_on, crossing, is_start, at })
+    }
+  }
+
+  ends.sort()
+  for end in ends {
+    if open.last() is some(other) and other.is_start != end.is_start {
+      if end.is_start { next[end.at] = other.at } else { next[other.at] = end.at }
+      _ = open.pop()
+    } else {
+      open.push(end)
+    }
   }
 }
 
