@@ -20,6 +20,9 @@ sh hosts/cpp/sections_test.sh dist/sections
 build stream_test
 dist/stream_test
 
+build seams_test
+dist/seams_test
+
 # These digests pin every number that comes back, and the push that gives it.
 build bench
 expect_digest() {
