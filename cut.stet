@@ -175,6 +175,49 @@ pub proof fn segment_tells_its_sliver(triangle: Triangle, plane: Plane, segment:
   }
 }
 
+// A sliver, by its corners in their order along its line.
+pub data Sliver { first: Point, middle: Point, last: Point }
+
+pub fn sliver_of(a: Point, b: Point, c: Point) -> Sliver {
+  (low, high) = (min(a, b), max(a, b))
+  Sliver { first: min(low, c), middle: max(low, min(high, c)), last: max(high, c) }
+}
+
+// Whether it goes around a corner of this sliver.
+pub spec fn Segment.rounds(self, sliver: Sliver, plane: Plane) -> Bool {
+  opaque
+
+  claim if result { @is_of_sliver(plane) }
+
+  @is_of_sliver(plane) and sliver_of(@from.upper, @from.lower, @to.lower) == sliver
+}
+
+pub proof fn corners_come_in_threes(triangle: Triangle, plane: Plane, sliver: Sliver) {
+  claim segments_of(triangle, plane).count(segment => segment.rounds(sliver, plane))
+    == 3 * Int(
+      is_sliver_in(triangle, plane) and sliver_of(triangle.a, triangle.b, triangle.c) == sliver
+    )
+
+  prove every segment in segments_of(triangle, plane) {
+    segment.is_of_sliver(plane) == is_sliver_in(triangle, plane)
+  } by {
+    segment_tells_its_sliver(triangle, plane, segment)
+  }
+
+  Triangle { a, b, c } = triangle
+  prove sliver_of(b, c, a) == sliver_of(a, b, c) and sliver_of(c, a, b) == sliver_of(a, b, c)
+  if is_sliver_in(triangle, plane) {
+    prove segments_of(triangle, plane) == [around(a, b, c), around(b, c, a), around(c, a, b)]
+  }
+}
+
+spec fn around(corner: Point, next: Point, previous: Point) -> Segment {
+  Segment {
+    from: Crossing { upper: corner, lower: next },
+    to: Crossing { upper: corner, lower: previous },
+  }
+}
+
 pub spec fn starts_at(found: [Segment?], edge: Crossing) -> Int {
   found.count(one => one is some(segment) and segment.from == edge)
 }

@@ -8,7 +8,9 @@
 // A pinch is an edge in the plane that more than two triangles share, so that one ring can run both
 // ways along it. That ring has nothing to wait for.
 
-import ./cut { rounds_sliver }
+part proofs/seams
+
+import ./cut { Segment, Sliver, rounds_sliver, sliver_of }
 import ./geometry { Crossing, Plane, Point }
 
 // A ring, by the crossings where its segments start.
@@ -19,9 +21,12 @@ pub type Seams {
   group_of: Map<Sliver, Int> = Map(),
   groups_made: Int = 0,
 }
-
-// Its corners, sorted.
-type Sliver = [Point; 3]
+  // Every group waits for a sliver of its own.
+  claim every id, group in @groups {
+    id < @groups_made and not group.unfinished.is_empty() and group.is_listed(id, @group_of)
+  }
+  // With no group, it's a new one. Claims can't see a Map's spare room, so the count stands for it.
+  claim if @groups.is_empty() { @group_of.is_empty() and @groups_made == 0 }
 
 // Some rings, and what they wait for. A sliver has a segment around each of its three corners, and
 // this counts those that are in a ring so far.
@@ -29,18 +34,56 @@ type Group { rings: List<Loop> = [], unfinished: Map<Sliver, Int> = Map() }
 
 fn Group.size(self) -> Int { @rings.size + @unfinished.size }
 
-pub fn Seams.new() -> Seams { Seams {} }
+spec fn Group.is_listed(self, id: Int, group_of: Map<Sliver, Int>) -> Bool {
+  every sliver, count in @unfinished { 0 < count < 3 and group_of.get(sliver) == id }
+}
+
+// How many of an unfinished sliver's corners it has counted. It's 0 for any other.
+pub spec fn Seams.counted(self, sliver: Sliver) -> Int {
+  id = @group_of.get(sliver) else return 0
+  group = @groups.get(id) else return 0
+  group.unfinished.get(sliver) else 0
+}
+
+pub spec fn Seams.keeps_nothing(self) -> Bool {
+  @groups.is_empty() and @group_of.is_empty() and @groups_made == 0
+}
+
+pub proof fn finished_seams_keep_nothing(seams: Seams) {
+  require every sliver: Sliver { seams.counted(sliver) == 0 }
+  claim seams.keeps_nothing()
+
+  if not seams.groups.is_empty() {
+    prove seams.counted(seams.groups.value_at(0).unfinished.key_at(0)) > 0
+  }
+}
+
+pub fn Seams.new() -> Seams {
+  claim result.keeps_nothing()
+
+  Seams {}
+}
 
 pub fn Seams.is_empty(self) -> Bool { @groups.is_empty() }
 
 // Takes a ring that has closed, and returns those that are now finished.
 pub fn Seams.add(edit self, plane: Plane, take ring: Loop) -> List<Loop> {
+  claim every sliver: Sliver {
+    @counted(sliver)
+      == ((old self).counted(sliver) + corners_in(plane, old ring, 0, (old ring).size, sliver)) % 3
+  }
+
   var finished = List<Loop>(), run = List<Sliver>(), awaited = List<Sliver>()
 
   // Slivers that come one after another are in one seam, so this begins where it won't split a run.
   var start = 0
   while start < ring.size and sliver_at(plane, ring, start) is not none { start += 1 }
-  for at in start + 1..=start + ring.size {
+  for at in start + 1..start + 1 + ring.size {
+    invariant every sliver: Sliver {
+      (@counted(sliver) + run.count_of(sliver) + awaited.count_of(sliver)) % 3
+        == ((old self).counted(sliver) + corners_in(plane, ring, start + 1, at, sliver)) % 3
+    }
+
     if sliver_at(plane, ring, at) is some(sliver) {
       run.push(sliver)
     } else if runs_along_seam(plane, ring, at) {
@@ -52,32 +95,47 @@ pub fn Seams.add(edit self, plane: Plane, take ring: Loop) -> List<Loop> {
 
   // A ring that has nothing but slivers is all one run.
   awaited.append(run)
+  proof any_lap_counts_the_same(plane, ring, start + 1)
   finished + sew(plane, @meet(awaited, [ring]))
 }
 
 // Counts a corner of each of the slivers, and puts them in one group with these rings. Returns the
 // group's rings if they have nothing more to wait for.
 fn Seams.meet(edit self, slivers: [Sliver], take rings: List<Loop>) -> List<Loop> {
+  claim every sliver: Sliver {
+    @counted(sliver) == ((old self).counted(sliver) + slivers.count_of(sliver)) % 3
+  }
+
   var met: List<(Int, Group)> = [(@groups_made, Group { rings })]
   @groups_made += 1
-  for sliver in slivers {
+  for done, sliver in slivers {
+    invariant every id, group in @groups { identical((old @groups).get(id), some(group)) }
+    invariant every (id, group) in met {
+      id < @groups_made and not @groups.has(id) and was_taken(group, old self, @groups)
+    }
+
+    invariant every other: Sliver {
+      if has_left(other, old self, @groups) {
+        any (_, group) in met { group.unfinished.has(other) }
+      }
+    }
+
+    invariant every other in slivers[..done] { not is_still_in(other, old self, @groups) }
+
     known = @group_of.get(sliver) else continue
     if @groups.swap_remove(known) is some(found) { met.push((known, found)) }
   }
 
-  // The largest takes in the others, so that a long seam isn't moved again for each ring.
-  met.sort_by(((_, found)) => found.size())
-  var (id, group) = met.pop() else panic("it has the new group")
-  for (_, smaller) in take met {
-    for sliver, count in smaller.unfinished {
-      group.unfinished[sliver] = count
-      @group_of[sliver] = id
+  var (id, group) = merge(met, edit @group_of)
+  for done, sliver in slivers {
+    invariant group.is_listed(id, @group_of)
+    invariant every number, kept in @groups { kept.is_listed(number, @group_of) }
+    invariant every other: Sliver {
+      is_still_in(other, old self, @groups)
+        or (group.unfinished.get(other) else 0)
+          == ((old self).counted(other) + slivers[..done].count_of(other)) % 3
     }
 
-    group.rings.append(take smaller.rings)
-  }
-
-  for sliver in slivers {
     group.unfinished.increment(sliver)
     @group_of[sliver] = id
     if group.unfinished[sliver] == 3 {
@@ -92,18 +150,67 @@ fn Seams.meet(edit self, slivers: [Sliver], take rings: List<Loop>) -> List<Loop
   }
 
   // A plane that the stream has moved past then holds no memory.
-  if @is_empty() { self = Seams.new() }
+  if @groups.is_empty() { self = Seams.new() }
   group.rings
 }
 
+// The largest takes in the others, so that a long seam isn't moved again for each ring.
+fn merge(take met: List<(Int, Group)>, edit group_of: Map<Sliver, Int>) -> (Int, Group) {
+  proved require every (id, group) in met { group.is_listed(id, group_of) }
+  claim result.1.is_listed(result.0, group_of) and any (id, _) in old met { id == result.0 }
+  claim every sliver: Sliver {
+    if result.1.unfinished.get(sliver) is some(count) {
+      any (_, group) in old met { group.unfinished.get(sliver) == count }
+    } else {
+      group_of.get(sliver) == (old group_of).get(sliver)
+        and every (_, group) in old met { not group.unfinished.has(sliver) }
+    }
+  }
+
+  met.sort_by(((_, found)) => found.size())
+  spec sorted = met
+  var (id, group) = met.pop() else panic("it has the new group")
+  for done, (_, smaller) in take met {
+    invariant group.is_listed(id, group_of)
+    invariant is_merged(group, sorted, done, group_of, old group_of)
+
+    for sliver, count in smaller.unfinished {
+      invariant group.is_listed(id, group_of)
+      invariant is_merged(group, sorted, done, group_of, old group_of)
+      invariant every other, _ in smaller.unfinished {
+        _rest.has(other) or group.unfinished.has(other)
+      }
+
+      group.unfinished[sliver] = count
+      group_of[sliver] = id
+    }
+
+    group.rings.append(take smaller.rings)
+  }
+
+  (id, group)
+}
+
+// How many of the segments in part of a ring go around a sliver's corners.
+pub spec fn corners_in(plane: Plane, ring: [Crossing], from: Int, to: Int, sliver: Sliver) -> Int {
+  range_list(from, to).count(at => rounds_at(plane, ring, at, sliver))
+}
+
+spec fn rounds_at(plane: Plane, ring: [Crossing], at: Int, sliver: Sliver) -> Bool {
+  opaque
+
+  at >= 0
+    and ring.size > 0
+    and Segment { from: ring[at % ring.size], to: ring[(at + 1) % ring.size] }.rounds(sliver, plane)
+}
+
 // Both of these count on past the end of the ring.
-fn sliver_at(plane: Plane, ring: [Crossing], at: Int) -> Sliver? {
+fn sliver_at(plane: Plane, ring: [Crossing], at: Size) -> Sliver? {
+  claim every sliver: Sliver { (result == sliver) == rounds_at(plane, ring, at, sliver) }
+
   (from, to) = (ring[at % ring.size], ring[(at + 1) % ring.size])
   if not rounds_sliver(plane, from, to) { return none }
-
-  var corners = [from.upper, from.lower, to.lower]
-  corners.sort()
-  corners
+  sliver_of(from.upper, from.lower, to.lower)
 }
 
 fn runs_along_seam(plane: Plane, ring: [Crossing], at: Int) -> Bool {

@@ -2,7 +2,7 @@ import random
 import ./shapes { point }
 
 fn sliver(number: Int) -> Sliver {
-  [point(0, number, 0), point(1, number, 0), point(2, number, 0)]
+  sliver_of(point(0, number, 0), point(1, number, 0), point(2, number, 0))
 }
 
 fn ring(number: Int) -> Loop {
