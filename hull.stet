@@ -3,14 +3,16 @@
 
 part laws, proofs/laws
 
-import ./cut { Segment, Tally, is_chain, is_ring, segments_of }
+import ./cut { Segment, Sliver, Tally, along, is_chain, is_ring, segments_of }
 import ./ends { Tip }
 import ./geometry { Crossing, Normal, Plane, Triangle }
 import ./outline { traces }
-import ./rings { Ring, meet_sliver }
+import ./rings { Ring, corners_rounded, double_back, meet_sliver, need_sewing }
 import ./rules {
-  are_cut, is_closed, is_cut, repeats_no_side, real_sides_along, loose_starts, triangles_in,
+  are_cut, is_closed, is_cut, repeats_no_side, repeats_no_side_in, real_sides_along, loose_starts,
+  triangles_in,
 }
+import ./seams
 import ./section { Builder, Outline, Section }
 import ./sieve { Sieve }
 import ./stack { Stack, lists_parallel }
@@ -90,7 +92,7 @@ export fn Slicer.push(edit self, triangles: [Triangle]) -> List<Outline> {
   claim @planes == old @planes and @mesh == old @mesh + triangles
 
   // It returns the outline of each ring that it closes, once, and nothing else. But for rings
-  // that meet a sliver it returns whatever seams.stet makes of them, which is only tested.
+  // that meet a sliver or double back, it returns what seams.stet makes of them.
   claim have_handed(@builders, old @builders, result, [])
 
   var closed = List<Outline>(), coordinates = List<i32>(), done: Size = 0

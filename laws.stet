@@ -83,8 +83,17 @@ pub proof fn outline_follows_its_ring(slicer: Slicer, plane: Size, number: Size)
   }
 }
 
-// Unless a sliver lies in the plane, no ring waits to be sewn, and each outline is a ring's own.
-pub proof fn only_slivers_need_sewing(slicer: Slicer, plane: Size) {
+// A ring that runs along an edge and back is never handed over as it is.
+pub proof fn doubled_ring_is_sewn(slicer: Slicer, plane: Size) {
+  require plane < slicer.planes.size
+
+  claim every ring in slicer.rings_at(plane) {
+    if double_back(ring.segments) { ring.outline is none }
+  }
+}
+
+// Unless a sliver lies in the plane, no ring waits to be sewn.
+pub proof fn only_slivers_make_rings_wait(slicer: Slicer, plane: Size) {
   require plane < slicer.planes.size
   require every triangle in slicer.mesh { not cut.is_sliver_in(triangle, slicer.planes[plane]) }
 
@@ -93,7 +102,6 @@ pub proof fn only_slivers_need_sewing(slicer: Slicer, plane: Size) {
   }
 
   claim slicer.builders[plane].rings.seams.is_empty()
-    and slicer.builders[plane].rings.sewn.is_empty()
 
   prove every segment: Segment {
     if segment.is_of_sliver(slicer.planes[plane]) { slicer.times_in_rings(plane, segment) == 0 }
@@ -106,6 +114,29 @@ pub proof fn only_slivers_need_sewing(slicer: Slicer, plane: Size) {
     } by {
       cut.segment_tells_its_sliver(triangle, slicer.planes[plane], segment)
     }
+  }
+
+  prove every ring in slicer.rings_at(plane) {
+    not meet_sliver(ring.segments, slicer.planes[plane])
+  }
+
+  seams.finished_seams_keep_nothing(slicer.builders[plane].rings.seams)
+}
+
+// Unless a sliver or a pinched edge lies in the plane, each outline is a ring's own.
+pub proof fn only_slivers_and_pinches_need_sewing(slicer: Slicer, plane: Size) {
+  require plane < slicer.planes.size, repeats_no_side_in(slicer.mesh, slicer.planes[plane])
+  require every triangle in slicer.mesh { not cut.is_sliver_in(triangle, slicer.planes[plane]) }
+
+  claim every ring in slicer.rings_at(plane) {
+    not need_sewing(ring.segments, slicer.planes[plane])
+  }
+
+  claim slicer.builders[plane].rings.sewn.is_empty()
+
+  only_slivers_make_rings_wait(slicer, plane)
+  prove every number, ring in slicer.rings_at(plane) { not double_back(ring.segments) } by {
+    only_pinches_double_back(slicer, plane, number)
   }
 }
 
@@ -149,12 +180,17 @@ pub proof fn rings_ignore_order(a: Slicer, b: Slicer, plane: Size, number: Size)
   ring_closes_at_once(b, plane, a.rings_at(plane)[number].segments)
 }
 
-// **The mesh isn't kept** for a plane whose chains have all closed.
+// **The mesh isn't kept** for a plane whose chains have all closed, and no ring waits in its seams.
 pub proof fn closed_section_keeps_nothing(slicer: Slicer, plane: Size) {
   require plane < slicer.planes.size, slicer.cuts_no_hole(plane)
 
   claim slicer.builders[plane].keeps_nothing()
 
   builder_has_the_mesh(slicer, plane)
+  prove every sliver: Sliver { slicer.builders[plane].rings.seams.counted(sliver) == 0 } by {
+    closed_section_rounds_each_corner(slicer, plane, sliver)
+  }
+
+  seams.finished_seams_keep_nothing(slicer.builders[plane].rings.seams)
   section.finished_builder_keeps_nothing(slicer.builders[plane])
 }

@@ -1,7 +1,7 @@
 // Turns one plane's chains into outlines as they close, and keeps their totals.
 
 import ./chains { Chains }
-import ./cut { Segment, along, is_ring, rounds_sliver }
+import ./cut { Segment, Sliver, along, is_ring, rounds_sliver }
 import ./geometry { Crossing, Plane, Position }
 import ./outline { Area, Tracer, traces }
 import ./rules { are_cut }
@@ -22,14 +22,16 @@ pub type Rings {
   claim every ring in @all { ring.is_right(@index, @plane) }
   claim @outline_count == @all.count(ring => ring.outline is not none) + @sewn.size
   claim every given in @sewn { given.plane == @index }
-  claim (@sewn.is_empty() and @seams.is_empty())
-    or any ring in @all { meet_sliver(ring.segments, @plane) }
+  claim @sewn.is_empty() or any ring in @all { need_sewing(ring.segments, @plane) }
+  claim every sliver: Sliver {
+    @seams.counted(sliver) == corners_rounded(@all, sliver, @plane) % 3
+  }
 
 // A chain that has closed, and the outline that was handed over for it.
 pub spec data Ring { segments: List<Segment>, points: List<Position>?, outline: Outline? }
 
 // Whether it's a ring, and its outline goes through its crossings in order. It has none only if
-// it's a graze, just goes along an edge and back, or meets a sliver and so goes to be sewn.
+// it's a graze, just goes along an edge and back, or goes to be sewn.
 pub spec fn Ring.is_right(self, index: Int, plane: Plane) -> Bool {
   opaque
 
@@ -38,8 +40,9 @@ pub spec fn Ring.is_right(self, index: Int, plane: Plane) -> Bool {
   if not is_ring(@segments) { return false }
   points = @points
     else return @outline is none
-      and (@segments == there_and_back(@segments[0].from) or meet_sliver(@segments, plane))
+      and (@segments == there_and_back(@segments[0].from) or need_sewing(@segments, plane))
 
+  if need_sewing(@segments, plane) { return false }
   crossings = @segments.map(segment => segment.from)
   (not are_cut(plane, crossings) or traces(points, plane, crossings)) and match @outline {
     some(given) => given.plane == index and identical(given.points, points)
@@ -47,6 +50,24 @@ pub spec fn Ring.is_right(self, index: Int, plane: Plane) -> Bool {
       and outline.is_graze(plane.normal, points) returns _
       and outline.is_graze(plane.normal, points)
   }
+}
+
+pub spec fn need_sewing(segments: [Segment], plane: Plane) -> Bool {
+  meet_sliver(segments, plane) or double_back(segments)
+}
+
+// Whether a ring runs both ways along an edge, and goes somewhere else as well.
+pub spec fn double_back(segments: [Segment]) -> Bool {
+  opaque
+
+  segments.size > 2 and any edge: Crossing {
+    edge.upper != edge.lower and segments.has(along(edge)) and segments.has(along(edge.reversed()))
+  }
+}
+
+// How many of the rings' segments go around a corner of a sliver.
+pub spec fn corners_rounded(all: [Ring], sliver: Sliver, plane: Plane) -> Int {
+  all.sum(ring => ring.segments.count(segment => segment.rounds(sliver, plane)))
 }
 
 pub spec fn meet_sliver(segments: [Segment], plane: Plane) -> Bool {
@@ -95,8 +116,7 @@ pub fn Rings.close(edit self, edit chains: Chains, start: Walk, edit closed: Lis
   if is_to_sew {
     ring = list_ring(chains, start)
     chains.remove(walk)
-    @all = proof_only(@all + [Ring { segments, points: none, outline: none }])
-    @sew(ring, edit closed)
+    @sew(ring, proof_only(segments), edit closed)
     return
   }
 
@@ -113,14 +133,26 @@ pub fn Rings.close(edit self, edit chains: Chains, start: Walk, edit closed: Lis
 }
 
 // Gives the seams a ring, and appends the outlines that this finishes.
-fn Rings.sew(edit self, take ring: Loop, edit closed: List<Outline>) {
-  proved require any met in @all { meet_sliver(met.segments, @plane) }
-  claim @index == old @index and @plane == old @plane and identical(@all, old @all)
+fn Rings.sew(
+  edit self,
+  take ring: Loop,
+  segments: ProofOnly<List<Segment>>,
+  edit closed: List<Outline>,
+) {
+  proved require is_ring(segments) and need_sewing(segments, @plane)
+  proved require ring == segments.map(segment => segment.from)
+  claim @index == old @index and @plane == old @plane
+  claim every segment: Segment {
+    @copies(segment) == (old self).copies(segment) + segments.count_of(segment)
+  }
+
   claim every given: Outline {
     closed.count_of(given) - @handed(given)
       == (old closed).count_of(given) - (old self).handed(given)
   }
 
+  proof seams.corners_are_the_rings(@plane, ring, segments)
+  @all = proof_only(@all + [Ring { segments, points: none, outline: none }])
   for finished in @seams.add(@plane, ring) {
     points = outline.points_of(@plane, finished)
     if outline.is_graze(@plane.normal, points) { continue }
@@ -144,6 +176,7 @@ fn measure(index: Size, plane: Plane, take points: List<Position>, edit total: A
 
 // Notes that two faces' segments have canceled in the sheet, which makes a ring of no width.
 pub inline fn Rings.note_canceled(edit self, start: ProofOnly<Crossing>) {
+  proved require start.upper != start.lower
   claim @index == old @index and @plane == old @plane
   claim every given: Outline { @handed(given) == (old self).handed(given) }
   claim every segment: Segment {
@@ -162,7 +195,7 @@ inline fn trace_ring(chains: Chains, edit walk: Walk, plane: Plane) -> (List<Pos
   proved require chains.steps.is_on(walk) and walk.passed == 0 and is_ring(segments)
   claim chains.steps.is_on(walk) and walk.first == (old walk).first and walk.at == walk.last
   claim if are_cut(plane, crossings) { traces(result.0, plane, crossings) }
-  claim result.1 == meet_sliver(segments, plane)
+  claim result.1 == need_sewing(segments, plane)
 
   first = walk.crossing
   var tracer = Tracer.new(plane, first, chains.least_ring_size()), has_sliver = false
@@ -171,6 +204,7 @@ inline fn trace_ring(chains: Chains, edit walk: Walk, plane: Plane) -> (List<Pos
   while walk.at != walk.last {
     invariant tracer.plane == plane and tracer.crossings == crossings[..walk.passed + 1]
     invariant has_sliver == meet_sliver(segments[..walk.passed], plane)
+    invariant every edge: Crossing { edges.has(edge) == segments[..walk.passed].has(along(edge)) }
 
     from = walk.crossing
     chains.steps.advance(edit walk)
@@ -180,17 +214,37 @@ inline fn trace_ring(chains: Chains, edit walk: Walk, plane: Plane) -> (List<Pos
   }
 
   if first == walk.crossing.reversed() { edges.push(walk.crossing) }
-
-  // A ring of two segments is only a graze, and sound meshes have plenty of those.
-  is_pinched = walk.passed > 1 and not drawn_both_ways(edges).is_empty()
+  is_pinched = has_pinch(edges, walk.passed + 1, proof_only(segments))
   (tracer.finish(), has_sliver or rounds_sliver(plane, walk.crossing, first) or is_pinched)
 }
 
+// Takes the edges that a ring runs along, and how many segments it has.
+inline fn has_pinch(edges: [Crossing], size: Int, segments: ProofOnly<List<Segment>>) -> Bool {
+  proved require size == segments.size
+  proved require every edge: Crossing { edges.has(edge) == segments.has(along(edge)) }
+  claim result == double_back(segments)
+
+  // A ring of two segments is only a graze, and sound meshes have plenty of those.
+  if size <= 2 or edges.size < 2 { return false }
+
+  doubled = drawn_both_ways(edges)
+  prove if doubled.first() is some(edge) {
+    edge.upper != edge.lower and segments.has(along(edge)) and segments.has(along(edge.reversed()))
+  }
+
+  not doubled.is_empty()
+}
+
 fn list_ring(chains: Chains, start: Walk) -> Loop {
-  proved require chains.steps.is_on(start)
+  spec crossings = chains.steps.chain(start.first).map(segment => segment.from)
+
+  proved require chains.steps.is_on(start) and start.passed == 0
+  claim result == crossings
 
   var walk = start, ring: Loop = [start.crossing]
   while walk.at != walk.last {
+    invariant ring == crossings[..walk.passed + 1]
+
     chains.steps.advance(edit walk)
     ring.push(walk.crossing)
   }

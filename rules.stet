@@ -107,6 +107,19 @@ pub spec fn repeats_no_side(mesh: [Triangle]) -> Bool {
   }
 }
 
+// The same, for just the edges that lie in a plane.
+pub spec fn repeats_no_side_in(mesh: [Triangle], plane: Plane) -> Bool {
+  claim result or not repeats_no_side(mesh)
+
+  every from: Point {
+    every to: Point {
+      if height(plane, from) == 0 and height(plane, to) == 0 {
+        mesh.sum(triangle => real_sides_along(triangle, from, to)) <= 1
+      }
+    }
+  }
+}
+
 // How many loose starts a plane's section has at an edge, or minus how many loose ends.
 pub spec fn loose_starts(mesh: [Triangle], plane: Plane, edge: Crossing) -> Int {
   if is_cut(plane, edge) { unpaired(mesh, edge) } else { 0 }

@@ -252,20 +252,37 @@ fn sew(plane: Plane, take rings: List<Loop>) -> List<Loop> {
 
 // Given where some segments start that run along edges, returns the edges that have one each way.
 pub fn drawn_both_ways(starts: [Crossing]) -> List<Crossing> {
-  // Hardly any ring has one, so tallying hashes first spares a Set most of the edges.
-  var tally = List.filled(16 * starts.size, u8(0))
-  for edge in starts {
-    tally[slot_of(edge, tally.size)] |= if edge.upper < edge.lower { 1 } else { 2 }
+  claim every edge: Crossing {
+    result.has(edge)
+      == (edge.upper != edge.lower and starts.has(edge) and starts.has(edge.reversed()))
   }
 
-  suspects = starts.filter(edge => tally[slot_of(edge, tally.size)] == 3)
+  // Hardly any ring has one, so a mark for each direction of each hash rules most edges out.
+  var marks = List.filled(8 * starts.size, [false; 2])
+  for done, edge in starts {
+    invariant every earlier in starts[..done] {
+      marks[slot_of(earlier, 8 * starts.size)][way_of(earlier)]
+    }
+
+    marks[slot_of(edge, marks.size)][way_of(edge)] = true
+  }
+
+  suspects = starts.filter(edge => marks[slot_of(edge, marks.size)] is [true, true])
   drawn = Set.of(suspects)
-  suspects.filter(edge => drawn.has(edge.reversed()))
+  prove every edge: Crossing { drawn.has(edge) == suspects.has(edge) }
+  prove every edge in suspects { starts.has(edge) }
+  prove every edge in starts {
+    if edge.upper != edge.lower and starts.has(edge.reversed()) { suspects.has(edge) }
+  }
+
+  suspects.filter(edge => edge.upper != edge.lower and drawn.has(edge.reversed()))
 }
 
-inline fn slot_of(edge: Crossing, slot_count: Size) -> Size {
-  Int(edge.hash().mul_high(u64(slot_count)))
+inline fn slot_of(edge: Crossing, count: Size) -> Size {
+  Int.wrap(edge.hash().mul_high(u64(count)))
 }
+
+inline fn way_of(edge: Crossing) -> Size { Int(edge.upper < edge.lower) }
 
 // One end of a segment on a line. These sort in their order along it, and at each point, the
 // segments that reach no further come first. The crossing breaks a tie, so that it doesn't matter

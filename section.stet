@@ -142,13 +142,18 @@ pub proof fn open_segment_leads_to_an_end(builder: Builder, segment: Segment) {
   }
 }
 
-// Whether it has no slots for segments, ends or faces' edges. A list's spare capacity isn't seen.
+// Whether it has no slots for segments, ends or faces' edges, and no ring or sliver in its seams. A
+// list's spare capacity isn't seen.
 pub spec fn Builder.keeps_nothing(self) -> Bool {
-  @chains.steps.size() == 0 and @chains.ends.keeps_nothing() and @sheet.tables.is_empty()
+  @chains.steps.size() == 0
+    and @chains.ends.keeps_nothing()
+    and @sheet.tables.is_empty()
+    and @rings.seams.keeps_nothing()
 }
 
 pub proof fn finished_builder_keeps_nothing(builder: Builder) {
   require every edge: Crossing { builder.surplus(edge) == 0 }
+  require builder.rings.seams.keeps_nothing()
   claim builder.keeps_nothing()
 
   prove every number: Size { not builder.chains.ends.waits(number) }

@@ -126,3 +126,78 @@ proof fn no_end_is_loose_before(slicer: Slicer, plane: Size, segment: Segment) {
   up = slicer.mesh.sum(triangle => real_sides_along(triangle, lower, upper))
   prove rules.unpaired(slicer.mesh, segment.from) == down - up
 }
+
+// Where only one segment starts at each end of an edge, the two along it follow each other.
+proof fn only_pinches_double_back(slicer: Slicer, plane: Size, number: Int) {
+  spec ring = slicer.rings_at(plane)[number].segments
+
+  require plane < slicer.planes.size, 0 <= number < slicer.rings_at(plane).size
+  require repeats_no_side_in(slicer.mesh, slicer.planes[plane])
+
+  claim not double_back(ring)
+
+  ring_was_cut(slicer, plane, number)
+  prove every edge: Crossing {
+    not (ring.size > 2 and ring.has(along(edge)) and ring.has(along(edge.reversed())))
+  } by {
+    if ring.size > 2 and ring.has(along(edge)) and ring.has(along(edge.reversed())) {
+      (there, back) = (along(edge), along(edge.reversed()))
+      segments_need_sides(slicer, plane, there, there)
+      segments_need_sides(slicer, plane, back, back)
+      prove every one in ring {
+        one == there or one == back or (one.from != there.from and one.from != back.from)
+      } by {
+        if one.from == there.from { segments_need_sides(slicer, plane, there, one) }
+        if one.from == back.from { segments_need_sides(slicer, plane, back, one) }
+      }
+
+      ring_stays_in_ring(ring, [there, back], there)
+      prove ring[0] == ring[2]
+      prove ring.count_of(ring[0]) >= 2
+      each_segment_is_used_once(slicer, plane, ring[0])
+    }
+  }
+}
+
+// The rings have all that was cut, and each sliver was cut into three.
+proof fn closed_section_rounds_each_corner(slicer: Slicer, plane: Size, sliver: Sliver) {
+  require plane < slicer.planes.size, slicer.cuts_no_hole(plane)
+  claim corners_rounded(slicer.rings_at(plane), sliver, slicer.planes[plane]) % 3 == 0
+
+  own = slicer.planes[plane]
+  in_rings = slicer.rings_at(plane).flat_map(ring => ring.segments)
+  all_cut = slicer.mesh.flat_map(triangle => segments_of(triangle, own))
+  rings_in_one_list(slicer.rings_at(plane), own, sliver)
+  cuts_in_one_list(slicer.mesh, own, sliver)
+  prove every segment: Segment { in_rings.count_of(segment) == all_cut.count_of(segment) } by {
+    each_segment_is_used_once(slicer, plane, segment)
+  }
+
+  prove is_permutation(in_rings, all_cut)
+}
+
+proof fn rings_in_one_list(all: [Ring], plane: Plane, sliver: Sliver) {
+  spec listed = all.flat_map(ring => ring.segments)
+
+  claim every one: Segment {
+    listed.count_of(one) == all.sum(ring => ring.segments.count_of(one))
+  }
+
+  claim listed.count(one => one.rounds(sliver, plane)) == corners_rounded(all, sliver, plane)
+
+  if not all.is_empty() { rings_in_one_list(all[..all.size - 1], plane, sliver) }
+}
+
+proof fn cuts_in_one_list(mesh: [Triangle], plane: Plane, sliver: Sliver) {
+  spec listed = mesh.flat_map(triangle => segments_of(triangle, plane))
+
+  claim every one: Segment {
+    listed.count_of(one) == mesh.sum(triangle => segments_of(triangle, plane).count_of(one))
+  }
+
+  claim listed.count(one => one.rounds(sliver, plane)) % 3 == 0
+
+  last = mesh.last() else return
+  cuts_in_one_list(mesh[..mesh.size - 1], plane, sliver)
+  cut.corners_come_in_threes(last, plane, sliver)
+}

@@ -52,3 +52,15 @@ proof fn any_lap_counts_the_same(plane: Plane, ring: [Crossing], start: Int) {
     }
   }
 }
+
+pub proof fn corners_are_the_rings(plane: Plane, ring: [Crossing], segments: [Segment]) {
+  require cut.is_ring(segments), ring == segments.map(segment => segment.from)
+  claim every sliver: Sliver {
+    corners_in(plane, ring, 0, ring.size, sliver)
+      == segments.count(segment => segment.rounds(sliver, plane))
+  } by {
+    prove every at in 0..ring.size {
+      rounds_at(plane, ring, at, sliver) == segments[at].rounds(sliver, plane)
+    }
+  }
+}
