@@ -7,7 +7,9 @@ import ./cut { Segment, Sliver, Tally, along, is_chain, is_ring, segments_of }
 import ./ends { Tip }
 import ./geometry { Crossing, Normal, Plane, Triangle }
 import ./outline { traces }
-import ./rings { Ring, corners_rounded, double_back, meet_sliver, need_sewing }
+import ./rings {
+  Ring, corners_rounded, double_back, meet_sliver, need_sewing, times_sewn, times_to_sew,
+}
 import ./rules {
   are_cut, is_closed, is_cut, repeats_no_side, repeats_no_side_in, real_sides_along, loose_starts,
   triangles_in,

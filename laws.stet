@@ -194,3 +194,14 @@ pub proof fn closed_section_keeps_nothing(slicer: Slicer, plane: Size) {
   seams.finished_seams_keep_nothing(slicer.builders[plane].rings.seams)
   section.finished_builder_keeps_nothing(slicer.builders[plane])
 }
+
+// **All is handed over** at such a plane. Whatever went to be sewn has come back in just one ring,
+// and a push has returned that ring's outline unless it's a graze.
+pub proof fn closed_section_has_sewn_everything(slicer: Slicer, plane: Size, crossing: Crossing) {
+  require plane < slicer.planes.size, slicer.cuts_no_hole(plane)
+
+  claim times_sewn(slicer.builders[plane].rings.sewn, crossing)
+    == times_to_sew(slicer.rings_at(plane), crossing, slicer.planes[plane])
+
+  closed_section_keeps_nothing(slicer, plane)
+}

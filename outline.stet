@@ -82,8 +82,15 @@ pub inline fn Tracer.finish(take self) -> List<Position> {
 
 // Returns the points of a ring whose crossings are already in a list.
 pub fn points_of(plane: Plane, ring: [Crossing]) -> List<Position> {
+  claim if are_cut(plane, ring) { traces(result, plane, ring) }
+
   var tracer = Tracer.new(plane, ring[0], 0)
-  for crossing in ring[1..] { tracer.add(crossing) }
+  for done, crossing in ring[1..] {
+    invariant tracer.plane == plane and tracer.crossings == ring[..done + 1]
+
+    tracer.add(crossing)
+  }
+
   tracer.finish()
 }
 

@@ -16,12 +16,18 @@ pub type Rings {
   pub readonly area: Area,
   pub readonly seams: Seams = Seams.new(),
   pub readonly all: ProofOnly<List<Ring>> = proof_only([]),
-  // The outlines that were made from the rings that went to `seams`.
-  pub readonly sewn: ProofOnly<List<Outline>> = proof_only([]),
+  // What `seams` has made of the rings that went to it.
+  pub readonly sewn: ProofOnly<List<Sewn>> = proof_only([]),
 }
   claim every ring in @all { ring.is_right(@index, @plane) }
-  claim @outline_count == @all.count(ring => ring.outline is not none) + @sewn.size
-  claim every given in @sewn { given.plane == @index }
+  claim @outline_count
+    == @all.count(ring => ring.outline is not none) + @sewn.count(ring => ring.outline is not none)
+  claim every ring in @sewn {
+    is_drawn(ring.crossings, ring.points, ring.outline, @index, @plane)
+  }
+  claim every one: Crossing {
+    @seams.held(one) + times_sewn(@sewn, one) == times_to_sew(@all, one, @plane)
+  }
   claim @sewn.is_empty() or any ring in @all { need_sewing(ring.segments, @plane) }
   claim every sliver: Sliver {
     @seams.counted(sliver) == corners_rounded(@all, sliver, @plane) % 3
@@ -42,9 +48,23 @@ pub spec fn Ring.is_right(self, index: Int, plane: Plane) -> Bool {
     else return @outline is none
       and (@segments == there_and_back(@segments[0].from) or need_sewing(@segments, plane))
 
-  if need_sewing(@segments, plane) { return false }
-  crossings = @segments.map(segment => segment.from)
-  (not are_cut(plane, crossings) or traces(points, plane, crossings)) and match @outline {
+  not need_sewing(@segments, plane)
+    and is_drawn(@segments.map(segment => segment.from), points, @outline, index, plane)
+}
+
+// A ring that has come back from the seams, and the outline that was handed over for it.
+pub spec data Sewn { crossings: List<Crossing>, points: List<Position>, outline: Outline? }
+
+// Whether the points are those of the crossings, and either they're the outline's or they're a
+// graze.
+spec fn is_drawn(
+  crossings: [Crossing],
+  points: [Position],
+  made: Outline?,
+  index: Int,
+  plane: Plane,
+) -> Bool {
+  (not are_cut(plane, crossings) or traces(points, plane, crossings)) and match made {
     some(given) => given.plane == index and identical(given.points, points)
     none => points.size <= Size.max_items()
       and outline.is_graze(plane.normal, points) returns _
@@ -70,6 +90,19 @@ pub spec fn corners_rounded(all: [Ring], sliver: Sliver, plane: Plane) -> Int {
   all.sum(ring => ring.segments.count(segment => segment.rounds(sliver, plane)))
 }
 
+// How many times a crossing is in the rings that need sewing.
+pub spec fn times_to_sew(all: [Ring], crossing: Crossing, plane: Plane) -> Int {
+  all.sum(ring => if need_sewing(ring.segments, plane) {
+    ring.segments.map(segment => segment.from).count_of(crossing)
+  } else {
+    0
+  })
+}
+
+pub spec fn times_sewn(sewn: [Sewn], crossing: Crossing) -> Int {
+  sewn.sum(ring => ring.crossings.count_of(crossing))
+}
+
 pub spec fn meet_sliver(segments: [Segment], plane: Plane) -> Bool {
   any segment in segments { segment.is_of_sliver(plane) }
 }
@@ -84,7 +117,8 @@ pub spec fn Rings.copies(self, segment: Segment) -> Int {
 pub spec fn Rings.handed(self, given: Outline) -> Int {
   claim result == 0 or given.plane == @index
 
-  @all.count(ring => ring.outline is some(own) and identical(own, given)) + @sewn.count_of(given)
+  @all.count(ring => ring.outline is some(own) and identical(own, given))
+    + @sewn.count(ring => ring.outline is some(own) and identical(own, given))
 }
 
 pub fn Rings.new(index: Size, plane: Plane) -> Rings {
@@ -153,13 +187,21 @@ fn Rings.sew(
 
   proof seams.corners_are_the_rings(@plane, ring, segments)
   @all = proof_only(@all + [Ring { segments, points: none, outline: none }])
-  for finished in @seams.add(@plane, ring) {
-    points = outline.points_of(@plane, finished)
-    if outline.is_graze(@plane.normal, points) { continue }
+  finished = @seams.add(@plane, ring)
+  for done, crossings in finished {
+    invariant every one: Crossing {
+      times_sewn(@sewn, one) == times_sewn(old @sewn, one) + seams.times_in(finished[..done], one)
+    }
+
+    points = outline.points_of(@plane, crossings)
+    if outline.is_graze(@plane.normal, points) {
+      @sewn = proof_only(@sewn + [Sewn { crossings, points, outline: none }])
+      continue
+    }
 
     made = measure(@index, @plane, points, edit @area)
     @outline_count += 1
-    @sewn = proof_only(@sewn + [made])
+    @sewn = proof_only(@sewn + [Sewn { crossings, points: made.points, outline: made }])
     closed.push(made)
   }
 }

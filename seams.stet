@@ -45,6 +45,17 @@ pub spec fn Seams.counted(self, sliver: Sliver) -> Int {
   group.unfinished.get(sliver) else 0
 }
 
+// How many times a crossing is in the rings that are waiting.
+pub spec fn Seams.held(self, crossing: Crossing) -> Int { times_in_groups(@groups, crossing) }
+
+spec fn times_in_groups(groups: Map<Int, Group>, crossing: Crossing) -> Int {
+  groups.values().sum(group => times_in(group.rings, crossing))
+}
+
+pub spec fn times_in(rings: [Loop], crossing: Crossing) -> Int {
+  rings.sum(ring => ring.count_of(crossing))
+}
+
 pub spec fn Seams.keeps_nothing(self) -> Bool {
   @groups.is_empty() and @group_of.is_empty() and @groups_made == 0
 }
@@ -73,6 +84,10 @@ pub fn Seams.add(edit self, plane: Plane, take ring: Loop) -> List<Loop> {
       == ((old self).counted(sliver) + corners_in(plane, old ring, 0, (old ring).size, sliver)) % 3
   }
 
+  claim every one: Crossing {
+    @held(one) + times_in(result, one) == (old self).held(one) + (old ring).count_of(one)
+  }
+
   var finished = List<Loop>(), run = List<Sliver>(), awaited = List<Sliver>()
 
   // Slivers that come one after another are in one seam, so this begins where it won't split a run.
@@ -83,6 +98,8 @@ pub fn Seams.add(edit self, plane: Plane, take ring: Loop) -> List<Loop> {
       (@counted(sliver) + run.count_of(sliver) + awaited.count_of(sliver)) % 3
         == ((old self).counted(sliver) + corners_in(plane, ring, start + 1, at, sliver)) % 3
     }
+
+    invariant every one: Crossing { @held(one) + times_in(finished, one) == (old self).held(one) }
 
     if sliver_at(plane, ring, at) is some(sliver) {
       run.push(sliver)
@@ -106,6 +123,10 @@ fn Seams.meet(edit self, slivers: [Sliver], take rings: List<Loop>) -> List<Loop
     @counted(sliver) == ((old self).counted(sliver) + slivers.count_of(sliver)) % 3
   }
 
+  claim every one: Crossing {
+    @held(one) + times_in(result, one) == (old self).held(one) + times_in(old rings, one)
+  }
+
   var met: List<(Int, Group)> = [(@groups_made, Group { rings })]
   @groups_made += 1
   for done, sliver in slivers {
@@ -121,6 +142,10 @@ fn Seams.meet(edit self, slivers: [Sliver], take rings: List<Loop>) -> List<Loop
     }
 
     invariant every other in slivers[..done] { not is_still_in(other, old self, @groups) }
+    invariant every one: Crossing {
+      times_in_groups(@groups, one) + times_met(met, one)
+        == (old self).held(one) + times_in(old rings, one)
+    }
 
     known = @group_of.get(sliver) else continue
     if @groups.swap_remove(known) is some(found) { met.push((known, found)) }
@@ -167,12 +192,18 @@ fn merge(take met: List<(Int, Group)>, edit group_of: Map<Sliver, Int>) -> (Int,
     }
   }
 
+  claim every one: Crossing { times_in(result.1.rings, one) == times_met(old met, one) }
+
   met.sort_by(((_, found)) => found.size())
   spec sorted = met
   var (id, group) = met.pop() else panic("it has the new group")
   for done, (_, smaller) in take met {
     invariant group.is_listed(id, group_of)
     invariant is_merged(group, sorted, done, group_of, old group_of)
+    invariant every one: Crossing {
+      times_in(group.rings, one)
+        == times_in(sorted[sorted.size - 1].1.rings, one) + times_met(sorted[..done], one)
+    }
 
     for sliver, count in smaller.unfinished {
       invariant group.is_listed(id, group_of)
@@ -221,14 +252,24 @@ fn runs_along_seam(plane: Plane, ring: [Crossing], at: Int) -> Bool {
 // Takes out what the rings draw both ways on the line of a sliver or a pinch, which may join or
 // divide them.
 fn sew(plane: Plane, take rings: List<Loop>) -> List<Loop> {
+  claim every one: Crossing { times_in(result, one) == times_in(old rings, one) }
+
   if rings.is_empty() { return [] }
 
   var crossings = List<Crossing>(), next = List<Size>(), along = List<Size>()
   var lines = Map<Line, List<Size>>()
-  for ring in take rings {
+  for done, ring in take rings {
+    invariant next.size == crossings.size
+    invariant every one: Crossing {
+      crossings.count_of(one) == times_in((old rings)[..done], one)
+    }
+
+    spec earlier = crossings
     first = crossings.size
     var was_sliver = false
     for at, crossing in ring {
+      invariant next.size == crossings.size and crossings == earlier + ring[..at]
+
       after = (at + 1) % ring.size
       crossings.push(crossing)
       next.push(first + after)
@@ -330,10 +371,23 @@ fn line_of(edge: Crossing) -> Line {
 
 // Returns the rings that are made by following `next`.
 fn loops_of(crossings: [Crossing], next: [Size]) -> List<Loop> {
+  proved require next.size == crossings.size
+  claim every one: Crossing { times_in(result, one) == crossings.count_of(one) }
+
   var rings = List<Loop>(), is_used = List.filled(next.size, false)
   for first in 0..next.size {
+    invariant is_used.size == next.size and every earlier in 0..first { is_used[earlier] }
+    invariant every one: Crossing { times_in(rings, one) == times_used(crossings, is_used, one) }
+
     var ring = List<Crossing>(), at = first
     while not is_used[at] {
+      invariant is_used.size == next.size and every earlier in 0..first { is_used[earlier] }
+      invariant at == first or is_used[first]
+      invariant every one: Crossing {
+        times_in(rings, one) + ring.count_of(one) == times_used(crossings, is_used, one)
+      }
+
+      proof one_more_used(crossings, is_used, at)
       is_used[at] = true
       ring.push(crossings[at])
       at = next[at]

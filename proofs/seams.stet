@@ -64,3 +64,34 @@ pub proof fn corners_are_the_rings(plane: Plane, ring: [Crossing], segments: [Se
     }
   }
 }
+
+spec fn times_met(met: [(Int, Group)], crossing: Crossing) -> Int {
+  met.sum(entry => times_in(entry.1.rings, crossing))
+}
+
+spec fn times_used(crossings: [Crossing], is_used: [Bool], crossing: Crossing) -> Int {
+  require is_used.size == crossings.size
+  claim if not is_used.has(true) { result == 0 }
+  claim if not is_used.has(false) { result == crossings.count_of(crossing) }
+
+  if crossings.is_empty() { return 0 }
+  last = crossings.size - 1
+  times_used(crossings[..last], is_used[..last], crossing)
+    + Int(is_used[last] and crossings[last] == crossing)
+}
+
+proof fn one_more_used(crossings: [Crossing], is_used: [Bool], at: Size) {
+  require is_used.size == crossings.size, at < is_used.size, not is_used[at]
+  claim every one: Crossing {
+    times_used(crossings, is_used.with_item_at(at, true), one)
+      == times_used(crossings, is_used, one) + Int(crossings[at] == one)
+  }
+
+  last = crossings.size - 1
+  if at < last {
+    one_more_used(crossings[..last], is_used[..last], at)
+    prove is_used.with_item_at(at, true)[..last] == is_used[..last].with_item_at(at, true)
+  } else {
+    prove is_used.with_item_at(at, true)[..last] == is_used[..last]
+  }
+}
