@@ -1,25 +1,11 @@
 # Notes
 
 ## Open questions about the spec
-- **What is a sound mesh?** Taken to be closed and not crossing itself, with each edge shared by
-  exactly two triangles, all wound counterclockwise as seen from outside. A flipped triangle, a
-  repeated triangle and a T-junction all show as loose ends, and nothing is welded or repaired.
-- **May a patch be pushed twice, or be flipped as a whole?** Taken as no. If it goes all the way around
-  an outline, that section has no loose ends, and its area is doubled or negative. Catching a repeat
-  would mean keeping something of every outline that has been handed over.
-- **Is a mesh sound if more than two triangles share an edge?** Taken as no. The order may decide
-  whether outlines that touch there come as one or as two, and so whether an edge in the plane is
-  drawn twice. It doesn't change the area or the loose ends. The alternative is to hold every outline
-  until the report.
-- **Should a plate of no thickness have an outline?** Taken not to matter. It gets one only where
-  rounding puts its points out of line, and that has next to no area.
-- **Does a hole that only touches a plane at a vertex open the section?** Taken as yes if it lies below
-  the plane, and no if it lies above, so reversing the normal changes the answer. The alternative is
-  to give the section its outline and area both ways.
-- **Does a face that lies in the plane belong to the section?** Taken as yes, whichever side the
-  hull is on, so that a cut at the flat of bottom, the deck or the transom gives that face.
-- **Is an undecked hull closed at a plane that holds its rim?** Taken as no. The plane runs along a
-  hole, so the section has loose ends and no area. Any plane below the rim closes.
+- **Is a mesh sound if it touches itself without sharing an edge,** as where two different edges
+  overlap, or an edge lies against a face? Taken as yes, by the rule below, so its answers haven't
+  changed. One outline can then run along that line once for each side, unless a sliver or a pinch on
+  the same line has it sewn. The alternative is to weld by position, which would change a sound
+  mesh's outlines and narrow the claims about them.
 
 ## Rules that must always hold
 1. The order of the triangles never changes the outlines of a sound mesh.
@@ -30,8 +16,26 @@
 5. An outline is handed over once, by the push that closes it.
 6. The mesh isn't kept: memory goes with the chains that are open, and not with the triangles pushed.
 7. A plane is cut where it was asked for, or is refused.
+8. No outline runs along an edge in the plane and back along it, in any order of the triangles.
+9. A section with no loose ends has handed over all of its outlines, and keeps nothing of the mesh.
 
 ## Other rules
+- A sound mesh is closed and doesn't cross itself. Each edge is shared by exactly two triangles, and
+  all are wound counterclockwise as seen from outside. A flipped triangle, a repeated triangle and a
+  T-junction all show as loose ends, and nothing is welded or repaired.
+- A patch mustn't be pushed twice, or be flipped as a whole. If it goes all the way around an outline,
+  that section has no loose ends, and its area is doubled or negative.
+- A mesh isn't sound if more than two triangles share an edge. The order may decide whether outlines
+  that touch there come as one or as two, and two may each draw that edge once. It doesn't change the
+  area or the loose ends.
+- Taking out a line that an outline would draw both ways may divide it. Each part is then an outline
+  like any other, and none waits any longer for it.
+- A plate of no thickness gets an outline only where rounding puts its points out of line, and that
+  has next to no area.
+- A hole that only touches a plane at a vertex opens the section if it lies below the plane, and not
+  if it lies above, so reversing the normal changes the answer.
+- A face that lies in the plane belongs to the section, whichever side the hull is on.
+- An undecked hull is open at a plane that holds its rim, and closed at any plane below that.
 - A plane that only grazes the hull, at a point or along a ridge, gives no outline there.
 - A section that's thinner than a millionth of a grid unit may be taken for a graze, or have a slightly
   negative area.

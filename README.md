@@ -53,9 +53,11 @@ int main() {
 - **A plane** is an integer normal and an offset, so it can slope, or lie between grid points:
   `{{2, 0, 0}, 5}` is x = 2.5. `station`, `buttock` and `waterline` take an integer of any type. A
   floating-point value doesn't compile, and an integer that's too large for an `int64_t` throws
-  `std::invalid_argument`. A face that lies in the plane is part of its section.
+  `std::invalid_argument`. For a `double` variable inside a plane's own braces, GCC only warns, unless
+  you pass `-Werror=narrowing`. A face that lies in the plane is part of its section.
 - **An outline** runs counterclockwise as seen from the side that the normal points to. Around a
-  hollow it runs clockwise, and its area is negative.
+  hollow it runs clockwise, and its area is negative. It never runs both ways along one edge of the
+  mesh, though two outlines that touch along an edge may each draw it.
 - **Precision.** What's cut and what joins is decided in exact integers. The points are doubles,
   within a millionth of a grid unit, and an area is that of those points.
 - **Memory** goes with the chains that are open at once: 16 bytes a segment, and about 100 more for
@@ -87,7 +89,7 @@ that lies in a plane costs the most, since each of its edges is kept until its n
 | Say how one triangle is cut | geometry, cut and routes |
 | Find the triangles that touch a plane | boxes, rounding and sieve, roughly, and then stack, exactly |
 | Join their segments | slots, steps, ends and chains, and sheet for faces in the plane |
-| Make outlines and sections | outline, rings and section, and seams for slivers in the plane |
+| Make outlines and sections | outline, rings and section, and seams for slivers and pinches |
 | Put those together | stages and hull |
 
 The main claims are in hull.stet and laws.stet, in the terms of rules.stet, and the longer lemmas are
@@ -98,7 +100,8 @@ in proofs/. plain.tests has the same slicer with no tuning.
 These hold for any planes and triangles, pushed in any batches by `push` or `push_coordinates`, in
 calls that return. They're proved of the tuned code, with the sieve's rounding, the table of routes,
 the hash tables and the sheet. A *ring* is a closed chain of segments, which becomes an outline. A
-*sliver* is a triangle with three different corners that are in line.
+*sliver* is a triangle with three different corners that are in line, and a *pinch* is an edge in the
+plane that two triangles run along the same way, as they do where more than two share it.
 
 - **The report** has one section for each plane, in the planes' order. A section has an area exactly
   when it has no loose ends.
@@ -113,10 +116,13 @@ the hash tables and the sheet. A *ring* is a closed chain of segments, which bec
   last segment. Which point an outline starts at is only tested.
 - **Each ring's outline is handed over once,** by the push that closes it, and a push returns no
   others. Its points are at the ring's crossings, in order. A ring that's taken for a graze has no
-  outline, and telling which those are is only tested. This leaves out the rings that meet a sliver
-  that lies in the plane, and the outlines that are sewn from them.
-- **A plane that has no loose ends has no slots left** for segments, ends or the sheet's edges. That
-  their memory is freed is only tested.
+  outline, and telling which those are is only tested. A ring that meets a sliver in the plane, or
+  runs along an edge and back, is sewn first, and this is then true of the rings that sewing returns.
+  Nothing is sewn unless a sliver or a pinch lies in the plane, and nothing waits unless a sliver does.
+- **A plane that has no loose ends has handed everything over,** for any mesh. No ring is still
+  waiting, and each crossing that went to be sewn has come back in just one ring.
+- **Such a plane keeps nothing:** it has no slots left for segments, ends or the sheet's edges, and no
+  rings or slivers in its seams. That their memory is freed is only tested.
 
 ## What's only tested
 
@@ -126,13 +132,15 @@ the hash tables and the sheet. A *ring* is a closed chain of segments, which bec
 - That just the grazes are dropped, and that what's left is the border of the hull's true section.
   model.tests compares the outlines with clipped islands, and solids.tests with the sections of
   solids that have overhangs and hollows, at sloping planes.
-- Sewing: that its outlines draw each line once, are the same in any order and are handed over once,
-  and that nothing is kept afterward. solids.tests meshes solids at random, with many slivers.
- and areas, `outline_count`, and the order of a push's outlines and of a
+- Sewing: that it joins the right crossings, so that no outline runs along an edge and back, and a
+  sound mesh's are the same in any order and come as soon as they can. solids.tests meshes solids at
+  random, with many slivers, and pinches.tests draws tangles whose edges many triangles share.
+- The values of points and areas, `outline_count`, and the order of a push's outlines and of a
   section's loose ends. same.tests compares every push with the plain slicer's.
 - That calls return, and don't throw or run forever.
-- The C++ class, the caller, and how much memory open chains and a push take. test/hosts.sh runs
-  these, and streams 20 million triangles under a memory limit.
+- The C++ class, which planes it refuses, the caller, and how much memory open chains, seams and a
+  push take. test/hosts.sh runs these, and streams 20 million triangles and 200 sewn decks under
+  memory limits.
 
 Indexes, overflow and a few of the library's own assumptions are checked as it runs, and a failure
 there throws `std::runtime_error`. It doesn't look for a surface that passes through itself, a hole
