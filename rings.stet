@@ -267,14 +267,7 @@ inline fn has_pinch(edges: [Crossing], size: Int, segments: ProofOnly<List<Segme
   claim result == double_back(segments)
 
   // A ring of two segments is only a graze, and sound meshes have plenty of those.
-  if size <= 2 or edges.size < 2 { return false }
-
-  doubled = drawn_both_ways(edges)
-  prove if doubled.first() is some(edge) {
-    edge.upper != edge.lower and segments.has(along(edge)) and segments.has(along(edge.reversed()))
-  }
-
-  not doubled.is_empty()
+  size > 2 and edges.size > 1 and not drawn_both_ways(edges).is_empty()
 }
 
 fn list_ring(chains: Chains, start: Walk) -> Loop {

@@ -63,10 +63,6 @@ pub spec fn Seams.keeps_nothing(self) -> Bool {
 pub proof fn finished_seams_keep_nothing(seams: Seams) {
   require every sliver: Sliver { seams.counted(sliver) == 0 }
   claim seams.keeps_nothing()
-
-  if not seams.groups.is_empty() {
-    prove seams.counted(seams.groups.value_at(0).unfinished.key_at(0)) > 0
-  }
 }
 
 pub fn Seams.new() -> Seams {
@@ -198,7 +194,6 @@ fn merge(take met: List<(Int, Group)>, edit group_of: Map<Sliver, Int>) -> (Int,
   spec sorted = met
   var (id, group) = met.pop() else panic("it has the new group")
   for done, (_, smaller) in take met {
-    invariant group.is_listed(id, group_of)
     invariant is_merged(group, sorted, done, group_of, old group_of)
     invariant every one: Crossing {
       times_in(group.rings, one)
@@ -259,17 +254,13 @@ fn sew(plane: Plane, take rings: List<Loop>) -> List<Loop> {
   var crossings = List<Crossing>(), next = List<Size>(), along = List<Size>()
   var lines = Map<Line, List<Size>>()
   for done, ring in take rings {
-    invariant next.size == crossings.size
     invariant every one: Crossing {
       crossings.count_of(one) == times_in((old rings)[..done], one)
     }
 
-    spec earlier = crossings
     first = crossings.size
     var was_sliver = false
     for at, crossing in ring {
-      invariant next.size == crossings.size and crossings == earlier + ring[..at]
-
       after = (at + 1) % ring.size
       crossings.push(crossing)
       next.push(first + after)
@@ -376,9 +367,6 @@ fn loops_of(crossings: [Crossing], next: [Size]) -> List<Loop> {
 
   var rings = List<Loop>(), is_used = List.filled(next.size, false)
   for first in 0..next.size {
-    invariant is_used.size == next.size and every earlier in 0..first { is_used[earlier] }
-    invariant every one: Crossing { times_in(rings, one) == times_used(crossings, is_used, one) }
-
     var ring = List<Crossing>(), at = first
     while not is_used[at] {
       invariant is_used.size == next.size and every earlier in 0..first { is_used[earlier] }

@@ -88,10 +88,5 @@ proof fn one_more_used(crossings: [Crossing], is_used: [Bool], at: Size) {
   }
 
   last = crossings.size - 1
-  if at < last {
-    one_more_used(crossings[..last], is_used[..last], at)
-    prove is_used.with_item_at(at, true)[..last] == is_used[..last].with_item_at(at, true)
-  } else {
-    prove is_used.with_item_at(at, true)[..last] == is_used[..last]
-  }
+  if at < last { one_more_used(crossings[..last], is_used[..last], at) }
 }
