@@ -1,11 +1,11 @@
 # Notes
 
 ## Open questions about the spec
-- **Is a mesh sound if it touches itself without sharing an edge,** as where two different edges
-  overlap, or an edge lies against a face? Taken as yes, by the rule below, so its answers haven't
-  changed. One outline can then run along that line once for each side, unless a sliver or a pinch on
-  the same line has it sewn. The alternative is to weld by position, which would change a sound
-  mesh's outlines and narrow the claims about them.
+- **Does rule 8 cover a mesh that touches itself without sharing an edge,** as where two different
+  edges overlap, or an edge lies against a face? Taken as no, since that mesh is sound and nothing is
+  welded. One outline can then run along the line once for each side, though overlapping edges do
+  cancel if it has a sliver or a pinch on the same line. The alternative is to weld by position, which
+  would change a sound mesh's outlines and narrow the claims about them.
 
 ## Rules that must always hold
 1. The order of the triangles never changes the outlines of a sound mesh.
