@@ -117,8 +117,9 @@ plane that two triangles run along the same way, as they do where more than two 
 - **Each ring's outline is handed over once,** by the push that closes it, and a push returns no
   others. Its points are at the ring's crossings, in order. A ring that's taken for a graze has no
   outline, and telling which those are is only tested. A ring that meets a sliver in the plane, or
-  runs along an edge and back, is sewn first, and this is then true of the rings that sewing returns.
-  Nothing is sewn unless a sliver or a pinch lies in the plane, and nothing waits unless a sliver does.
+  runs along an edge and back and has other segments too, is sewn instead. Each ring that sewing
+  returns is handed over once, unless it's taken for a graze. Nothing is sewn unless a sliver or a
+  pinch lies in the plane, and nothing waits unless a sliver does.
 - **A plane that has no loose ends has handed everything over,** for any mesh. No ring is still
   waiting, and each crossing that went to be sewn has come back in just one ring.
 - **Such a plane keeps nothing:** it has no slots left for segments, ends or the sheet's edges, and no
