@@ -1,11 +1,11 @@
 # Notes
 
 ## Open questions about the spec
-- **Does rule 8 cover a mesh that touches itself without sharing an edge,** as where two different
-  edges overlap, or an edge lies against a face? Taken as no, since that mesh is sound and nothing is
-  welded. One outline can then run along the line once for each side, though overlapping edges do
-  cancel if it has a sliver or a pinch on the same line. The alternative is to weld by position, which
-  would change a sound mesh's outlines and narrow the claims about them.
+- **Which gives way where a mesh touches itself: rule 11, or "the girth counts what's drawn"?** Whether
+  a line is drawn there can depend on triangles that are above the water. Taken as rule 11, for the
+  girth alone, and only at a pinched edge, at overlapping edges that are in line with a sliver, and at
+  a fin of no thickness whose open chain is all in line, which looks just like a graze. The alternative
+  is to weld by position, which the owner has ruled out.
 
 ## Rules that must always hold
 1. The order of the triangles never changes the outlines of a sound mesh.
@@ -14,20 +14,30 @@
 4. Every hole that a plane cuts shows as loose ends on that hole's edges, and a closed surface shows
    none.
 5. An outline is handed over once, by the push that closes it.
-6. The mesh isn't kept: memory goes with the chains that are open, and not with the triangles pushed.
+6. The mesh and the finished outlines aren't kept: memory goes with the chains that are open, and not
+   with the triangles pushed.
 7. A plane is cut where it was asked for, or is refused.
 8. No outline runs along an edge in the plane and back along it, in any order of the triangles.
 9. A section with no loose ends has handed over all of its outlines, and keeps nothing of the mesh.
+10. A section has immersed figures exactly when no loose end is under that water.
+11. Taking away triangles that are wholly above a water never changes its figures, beyond rounding.
+12. Each loose end is the tip of exactly one curve, and the outlines and curves together neither lose
+    nor double any piece of the cut.
+13. The order of the triangles never changes the curves or figures of a sound mesh, or any part of one.
+14. Asking for curves or figures changes no later answer.
 
 ## Other rules
 - A sound mesh is closed and doesn't cross itself. Each edge is shared by exactly two triangles, and
   all are wound counterclockwise as seen from outside. A flipped triangle, a repeated triangle and a
   T-junction all show as loose ends, and nothing is welded or repaired.
+- Nothing is welded by position. Where a mesh touches itself without sharing an edge, an outline or a
+  curve can run along the line once for each side, and the girth counts what's drawn. Overlapping edges
+  do cancel if the same outline or curve has a sliver or a pinch on their line.
 - A patch mustn't be pushed twice, or be flipped as a whole. If it goes all the way around an outline,
   that section has no loose ends, and its area is doubled or negative.
 - A mesh isn't sound if more than two triangles share an edge. The order may decide whether outlines
-  that touch there come as one or as two, and two may each draw that edge once. It doesn't change the
-  area or the loose ends.
+  that touch there come as one or as two, and two may each draw that edge once. The girth counts what's
+  drawn, but the order doesn't change the areas or the loose ends.
 - Taking out a line that an outline would draw both ways may divide it. Each part is then an outline
   like any other, and none waits any longer for it.
 - A plate of no thickness gets an outline only where rounding puts its points out of line, and that
@@ -48,3 +58,9 @@
   triangle that closed them, and then by offset.
 - A surface that's wound inside out has negative areas, and its faces that lie in a plane are left
   out of that section.
+- A waiting outline that lies against an open chain, across a sealed seam, is drawn as part of that
+  chain's curve. The other waiting outlines come in the order of their points, and grazes are left out.
+- Each free edge of a face that lies in the plane and looks up is a curve of its own.
+- A section that lies in a water's surface is wholly under it, and so are its loose ends.
+- An open chain that only goes along one line and back is drawn, but is a graze to the figures.
+- If a plane and a water both have a zero normal, the plane is the one that's named.
