@@ -145,6 +145,18 @@ pub fn Chains.add(edit self, piece: Piece) -> Walk? {
   none
 }
 
+// Returns each open chain's crossings, from its loose start to its loose end.
+pub fn Chains.list(self) -> List<List<Crossing>> {
+  var all = List<List<Crossing>>()
+  for start in @ends.starts() {
+    (head, tail) = (@ends.get(start), @ends.get(other_end(start)))
+    walk = Walk { crossing: head.crossing, at: head.step, first: head.step, last: tail.step }
+    all.push(@steps.list(walk) + [tail.crossing])
+  }
+
+  all
+}
+
 // Returns how many segments a chain that has just closed is sure to have.
 pub fn Chains.least_ring_size(self) -> Size {
   if @ends.is_empty() { @steps.in_use() } else { 1 }

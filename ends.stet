@@ -379,6 +379,13 @@ pub fn Ends.list(self) -> List<(Crossing, Tip)> {
   tips
 }
 
+// Returns the number of each open chain's start.
+pub fn Ends.starts(self) -> List<Size> {
+  claim every number in result { number % 2 == 0 and @waits(number) }
+
+  (@waiting.items().map(number_in) + @depths.keys()).filter(number => number % 2 == 0)
+}
+
 // Returns whether so few are waiting that they're likely to be in the cache.
 pub inline fn Ends.are_few(self) -> Bool { @waiting.size < 32 }
 

@@ -15,7 +15,7 @@ import ./rules {
   triangles_in,
 }
 import ./seams
-import ./section { Builder, Outline, Section }
+import ./section { Builder, Curve, Outline, Section }
 import ./sieve { Sieve }
 import ./stack { Stack, lists_parallel }
 import ./stages { Stages, are_for, are_set_up, have_handed, mesh_tally }
@@ -150,6 +150,10 @@ export fn Slicer.report(self) -> List<Section> {
 
   @builders.map(builder => builder.report())
 }
+
+// Returns each plane's curves, in the planes' order. A curve runs from each loose start, in their
+// order, to a loose end. It can be called at any time, and pushing can go on.
+export fn Slicer.curves(self) -> List<List<Curve>> { @builders.map(builder => builder.curves()) }
 
 // Whether each cut edge has a loose end for each triangle that lacks a partner there, and no other
 // edge has any.

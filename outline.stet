@@ -94,6 +94,13 @@ pub fn points_of(plane: Plane, ring: [Crossing]) -> List<Position> {
   tracer.finish()
 }
 
+// Returns the points of an open chain.
+pub fn points_on(plane: Plane, chain: [Crossing]) -> List<Position> {
+  var points = chain.map(crossing => plane.position_of(crossing))
+  points.dedup()
+  points
+}
+
 // A signed area in one plane. It's kept as twice the area of its shadow along an axis, with nothing
 // rounded, so a total doesn't depend on the order of its parts, or suffer far from the origin.
 pub type Area { normal: Normal, view: View, twice_shadow: ExactSum }

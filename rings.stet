@@ -148,7 +148,7 @@ pub fn Rings.close(edit self, edit chains: Chains, start: Walk, edit closed: Lis
   var walk = start
   (points, is_to_sew) = trace_ring(chains, edit walk, @plane)
   if is_to_sew {
-    ring = list_ring(chains, start)
+    ring = chains.steps.list(start)
     chains.remove(walk)
     @sew(ring, proof_only(segments), edit closed)
     return
@@ -268,21 +268,4 @@ inline fn has_pinch(edges: [Crossing], size: Int, segments: ProofOnly<List<Segme
 
   // A ring of two segments is only a graze, and sound meshes have plenty of those.
   size > 2 and edges.size > 1 and not drawn_both_ways(edges).is_empty()
-}
-
-fn list_ring(chains: Chains, start: Walk) -> Loop {
-  spec crossings = chains.steps.chain(start.first).map(segment => segment.from)
-
-  proved require chains.steps.is_on(start) and start.passed == 0
-  claim result == crossings
-
-  var walk = start, ring: Loop = [start.crossing]
-  while walk.at != walk.last {
-    invariant ring == crossings[..walk.passed + 1]
-
-    chains.steps.advance(edit walk)
-    ring.push(walk.crossing)
-  }
-
-  ring
 }

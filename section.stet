@@ -7,6 +7,7 @@ import ./geometry { Crossing, Plane, Point, Position, View, point_at, triangle_a
 import ./rings { Rings }
 import ./rules { height, is_cut }
 import ./sheet { Edge, Sheet }
+import ./outline
 
 // A closed outline. Seen from above its plane, it runs counterclockwise around the hull, and
 // clockwise around a hollow in it.
@@ -21,6 +22,13 @@ pub data Outline {
 
 // A place where a chain starts or stops, because no triangle carries it on across that edge.
 pub data LooseEnd { position: Position, edge: Crossing, tip: Tip }
+
+// An open chain, or an outline that's waiting for one. It runs the way that an outline does.
+pub data Curve {
+  // They lead from a loose start to a loose end, and none is repeated by the next. A waiting
+  // outline ends where it starts.
+  points: List<Position>,
+}
 
 // What has been found at one plane.
 pub data Section {
@@ -331,6 +339,20 @@ pub fn Builder.report(self) -> Section {
 
   area = if loose_ends.is_empty() { some(@rings.area.value()) } else { none }
   Section { plane: @rings.index, area, outline_count: @rings.outline_count, loose_ends }
+}
+
+pub fn Builder.curves(self) -> List<Curve> {
+  @open_chains().map(chain => Curve { points: outline.points_on(@plane, chain) })
+}
+
+// Returns each open chain's crossings, in the order of their loose starts.
+fn Builder.open_chains(self) -> List<List<Crossing>> {
+  var open = @chains.list()
+  for (edge, tip) in @sheet_tips() {
+    if tip is :start { open.push([edge, edge.reversed()]) }
+  }
+
+  open.sorted()
 }
 
 // Returns both tips of each segment in the sheet.

@@ -1,9 +1,9 @@
 // Meshes and helpers that the tests share.
 
 import random { Rng }
-import ./geometry { Normal, Plane, Point, Triangle }
+import ./geometry { Normal, Plane, Point, Position, Triangle }
 import ./hull { Slicer }
-import ./section { Outline, Section }
+import ./section { Curve, Outline, Section }
 
 pub fn point(x: Int, y: Int, z: Int) -> Point { Point { x: i32(x), y: i32(y), z: i32(z) } }
 
@@ -65,19 +65,58 @@ pub fn spindle(ring: [Point], top: Point, bottom: Point) -> List<Triangle> {
   mesh
 }
 
-pub data Sliced { outlines: List<Outline>, sections: List<Section> }
+// The skiff in README.md: its transom, its deck, and two triangles for each side.
+pub fn skiff() -> List<Triangle> {
+  (o, a, b) = (point(0, 0, 0), point(0, -80, 60), point(0, 80, 60))
+  (foot, bow) = (point(300, 0, 0), point(400, 0, 60))
+  mesh_with([(o, a, b), (a, bow, b), (o, foot, a), (foot, bow, a), (o, b, foot), (foot, b, bow)])
+}
+
+pub fn open_skiff() -> List<Triangle> { skiff()[..1] + skiff()[2..] }
+
+// The open skiff, with a T-junction up the middle of its transom, which a sliver seals.
+pub fn seamed_skiff() -> List<Triangle> {
+  (o, a, b) = (point(0, 0, 0), point(0, -80, 60), point(0, 80, 60))
+  (m, p) = (point(0, 0, 20), point(0, 0, 40))
+  mesh_with([(o, a, p), (a, b, p), (b, o, m), (b, m, p), (o, p, m)]) + skiff()[2..]
+}
+
+// A box that has no top, with a closed hollow in it.
+pub fn tank() -> List<Triangle> {
+  box(point(0, 0, 0), point(10, 10, 10))[..10] + flipped(box(point(2, 2, 2), point(8, 6, 4)))
+}
+
+pub fn mesh_with(corners: [(Point, Point, Point)]) -> List<Triangle> {
+  corners.map(((a, b, c)) => Triangle { a, b, c })
+}
+
+pub data Sliced { outlines: List<Outline>, sections: List<Section>, curves: List<List<Curve>> }
 
 // Slices a whole mesh. The outlines are sorted, so that two results can be compared.
 pub fn slice(mesh: [Triangle], planes: [Plane], batch_size: Int = 1000) -> Sliced {
   var slicer = Slicer.new(planes), outlines = List<Outline>()
   for batch in mesh.chunks(batch_size) { outlines.append(slicer.push(batch)) }
   outlines.sort_by(outline => (outline.plane, outline.points))
-  Sliced { outlines, sections: slicer.report() }
+  Sliced { outlines, sections: slicer.report(), curves: slicer.curves() }
 }
 
 pub fn Sliced.areas(self) -> List<F64?> { @sections.map(section => section.area) }
 
 // Returns each outline's points as text.
-pub fn Sliced.drawn(self) -> List<Text> {
-  @outlines.map(outline => outline.points.map(p => "{p.x},{p.y},{p.z}").join(" "))
+pub fn Sliced.drawn(self) -> List<Text> { @outlines.map(outline => text_of(outline.points)) }
+
+// The same for the first plane's curves.
+pub fn Sliced.curves_drawn(self) -> List<Text> { @curves[0].map(curve => text_of(curve.points)) }
+
+fn text_of(points: [Position]) -> Text { points.map(p => "{p.x},{p.y},{p.z}").join(" ") }
+
+// Slices a mesh in many orders, which have to agree.
+pub fn slice_any_way(mesh: [Triangle], planes: [Plane]) -> Sliced {
+  var rng = random.new(1)
+  sliced = slice(mesh, planes)
+  for _ in 0..50 {
+    expect slice(shuffled(mesh, edit rng), planes, 1 + rng.below(9)) == sliced
+  }
+
+  sliced
 }

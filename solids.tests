@@ -152,7 +152,7 @@ fn expect_any_order(mesh: [Triangle], planes: [Plane], edit rng: Rng) {
     done += batch.size
     again = slice(shuffled(mesh[..done], edit rng), planes)
     expect handed.sorted_by(outline => (outline.plane, outline.points)) == again.outlines
-    expect slicer.report() == again.sections
+    expect slicer.report() == again.sections and slicer.curves() == again.curves
   }
 }
 

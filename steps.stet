@@ -159,6 +159,24 @@ pub inline fn Steps.advance(self, edit walk: Walk) {
   walk.passed += 1
 }
 
+// Returns the crossings where a chain's segments start.
+pub fn Steps.list(self, start: Walk) -> List<Crossing> {
+  spec crossings = @chain(start.first).map(segment => segment.from)
+
+  proved require @is_on(start) and start.passed == 0
+  claim result == crossings
+
+  var walk = start, passed: List<Crossing> = [start.crossing]
+  while walk.at != walk.last {
+    invariant passed == crossings[..walk.passed + 1]
+
+    @advance(edit walk)
+    passed.push(walk.crossing)
+  }
+
+  passed
+}
+
 // Frees a chain that has been followed to its last step.
 pub inline fn Steps.remove(edit self, walk: Walk) {
   spec removed = (old self).chain(walk.first)
