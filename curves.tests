@@ -1,9 +1,10 @@
 // Examples of the curves that open sections have.
 
+import ./geometry { Triangle }
 import ./hull { Slicer }
 import ./shapes {
   box, flipped, mesh_with, open_skiff, plane, point, seamed_skiff, skiff, slice, slice_any_way,
-  tank,
+  tank, tee,
 }
 
 test "an undecked hull has a curve from rim to rim, until its deck comes" {
@@ -39,4 +40,36 @@ test "each copy of a repeated triangle has a curve" {
   side = skiff()[2..3]
   expect slice(side + side + side, [plane(1, 0, 0, 150)]).curves_drawn()
     == List.filled(3, "150,-40,30 150,0,0")
+}
+
+test "a sealed seam between a waiting outline and an open chain isn't drawn" {
+  mesh = tee()
+  sliced = slice_any_way(mesh[..mesh.size - 1], [plane(0, 0, 1, 2)])
+  expect sliced.outlines.is_empty()
+  expect sliced.curves_drawn()
+    == ["3,4,2 0,4,2 0,0,2 9,0,2 9,4,2 6,4,2 6,8,2", "3,8,2", "6,8,2 3,4,2"]
+}
+
+test "a waiting outline comes after the open chains, and is still handed over when it closes" {
+  // A side has a T-junction at the deck's edge, and lacks a triangle that only touches it there.
+  barge = box(point(0, 0, 0), point(10, 4, 2))
+  (Triangle { a, b, c }, middle) = (barge[5], point(5, 0, 2))
+  (left, right) = (point(3, 0, 1), point(7, 0, 1))
+  mesh = barge[..4] + barge[6..] + mesh_with([
+    (b, c, middle),
+    (a, left, c),
+    (left, middle, c),
+    (right, b, middle),
+    (a, right, left),
+    (a, point(10, 0, 0), right),
+    (point(10, 0, 0), b, right),
+  ])
+
+  planes = [plane(0, 0, 1, 2)]
+  expect slice_any_way(mesh, planes).curves_drawn() == ["5,0,2", "0,0,2 10,0,2 10,4,2 0,4,2 0,0,2"]
+
+  var slicer = Slicer.new(planes)
+  expect slicer.push(mesh).is_empty() and slicer.curves()[0].size == 2
+  expect slicer.push(mesh_with([(left, right, middle)])).map(outline => outline.area) == [40.0]
+  expect slicer.curves() == [[]]
 }

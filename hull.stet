@@ -152,7 +152,8 @@ export fn Slicer.report(self) -> List<Section> {
 }
 
 // Returns each plane's curves, in the planes' order. A curve runs from each loose start, in their
-// order, to a loose end. It can be called at any time, and pushing can go on.
+// order, to a loose end, and any outlines that are waiting come after those. It can be called at
+// any time, and pushing can go on.
 export fn Slicer.curves(self) -> List<List<Curve>> { @builders.map(builder => builder.curves()) }
 
 // Whether each cut edge has a loose end for each triangle that lacks a partner there, and no other

@@ -1,5 +1,5 @@
 import ./geometry { Point }
-import ./shapes { box, flipped, plane, point, quad, slice, spindle }
+import ./shapes { box, flipped, plane, point, pontoon, slice, spindle, tee }
 
 fn barge() -> List<Triangle> { box(point(0, 0, 0), point(10, 4, 2)) }
 
@@ -70,20 +70,6 @@ test "a T-junction is a crack, which a triangle of no area can seal" {
   expect sealed.areas() == [8.0, 8.0, 40.0, 20.0] and sealed.outlines.size == 4
 }
 
-// A hull that's 2 deep, with upright sides. Its deck's triangles are given by places in the rim.
-fn pontoon(rim: [(Int, Int)], deck: [(Int, Int, Int)]) -> List<Triangle> {
-  (low, high) = (rim.map(((x, y)) => point(x, y, 0)), rim.map(((x, y)) => point(x, y, 2)))
-  var mesh = List<Triangle>()
-  for at in 0..rim.size {
-    next = (at + 1) % rim.size
-    mesh.append(quad(low[at], low[next], high[next], high[at]))
-  }
-
-  mesh
-    + flipped(deck.map(((a, b, c)) => Triangle { a: low[a], b: low[b], c: low[c] }))
-    + deck.map(((a, b, c)) => Triangle { a: high[a], b: high[b], c: high[c] })
-}
-
 test "a sliver in an L-shaped deck doesn't draw a spike into it" {
   mesh = pontoon(
     [(0, 0), (8, 0), (8, 4), (4, 4), (4, 8), (0, 8), (0, 4)],
@@ -98,14 +84,6 @@ test "a sound hull that touches itself without sharing an edge isn't welded" {
   deck = [(0, 1, 5), (1, 4, 5), (1, 2, 4), (2, 3, 4), (0, 5, 8), (5, 6, 8), (6, 7, 8)]
   expect slice(pontoon(rim, deck), [plane(0, 0, 1, 2)]).drawn()
     == ["0,0,2 8,0,2 8,9,2 4,9,2 4,3,2 2,2,2 4,5,2 4,8,2 0,8,2"]
-}
-
-// Two slivers lie along y = 4, where the stem meets the bar. The stem's deck comes last.
-fn tee() -> List<Triangle> {
-  pontoon(
-    [(0, 0), (9, 0), (9, 4), (6, 4), (6, 8), (3, 8), (3, 4), (0, 4)],
-    [(0, 1, 2), (0, 2, 7), (7, 2, 3), (7, 3, 6), (6, 3, 4), (6, 4, 5)],
-  )
 }
 
 test "slivers in a T-shaped deck don't cut it in two" {

@@ -7,6 +7,7 @@ import ./geometry { Crossing, Plane, Point, Position, View, point_at, triangle_a
 import ./rings { Rings }
 import ./rules { height, is_cut }
 import ./sheet { Edge, Sheet }
+import ./unfinished { Unfinished }
 import ./outline
 
 // A closed outline. Seen from above its plane, it runs counterclockwise around the hull, and
@@ -342,17 +343,22 @@ pub fn Builder.report(self) -> Section {
 }
 
 pub fn Builder.curves(self) -> List<Curve> {
-  @open_chains().map(chain => Curve { points: outline.points_on(@plane, chain) })
+  Unfinished { open, waiting } = @unfinished()
+  drawn = open.map(chain => outline.points_on(@plane, chain))
+    + waiting
+      .map(ring => outline.points_of(@plane, ring))
+      .sorted()
+      .map(points => points + [points[0]])
+  drawn.map(points => Curve { points })
 }
 
-// Returns each open chain's crossings, in the order of their loose starts.
-fn Builder.open_chains(self) -> List<List<Crossing>> {
+fn Builder.unfinished(self) -> Unfinished {
   var open = @chains.list()
   for (edge, tip) in @sheet_tips() {
     if tip is :start { open.push([edge, edge.reversed()]) }
   }
 
-  open.sorted()
+  Unfinished.new(@plane, open, @rings.seams)
 }
 
 // Returns both tips of each segment in the sheet.

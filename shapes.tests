@@ -65,6 +65,28 @@ pub fn spindle(ring: [Point], top: Point, bottom: Point) -> List<Triangle> {
   mesh
 }
 
+// A hull that's 2 deep, with upright sides. Its deck's triangles are given by places in the rim.
+pub fn pontoon(rim: [(Int, Int)], deck: [(Int, Int, Int)]) -> List<Triangle> {
+  (low, high) = (rim.map(((x, y)) => point(x, y, 0)), rim.map(((x, y)) => point(x, y, 2)))
+  var mesh = List<Triangle>()
+  for at in 0..rim.size {
+    next = (at + 1) % rim.size
+    mesh.append(quad(low[at], low[next], high[next], high[at]))
+  }
+
+  mesh
+    + flipped(deck.map(((a, b, c)) => Triangle { a: low[a], b: low[b], c: low[c] }))
+    + deck.map(((a, b, c)) => Triangle { a: high[a], b: high[b], c: high[c] })
+}
+
+// Two slivers lie along y = 4, where the stem meets the bar. The stem's deck comes last.
+pub fn tee() -> List<Triangle> {
+  pontoon(
+    [(0, 0), (9, 0), (9, 4), (6, 4), (6, 8), (3, 8), (3, 4), (0, 4)],
+    [(0, 1, 2), (0, 2, 7), (7, 2, 3), (7, 3, 6), (6, 3, 4), (6, 4, 5)],
+  )
+}
+
 // The skiff in README.md: its transom, its deck, and two triangles for each side.
 pub fn skiff() -> List<Triangle> {
   (o, a, b) = (point(0, 0, 0), point(0, -80, 60), point(0, 80, 60))
