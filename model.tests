@@ -211,7 +211,9 @@ test "loose ends are on just the cut edges that lack a partner, however broken t
   })
 
   edges = mesh.flat_map(t => [(t.a, t.b), (t.b, t.c), (t.c, t.a)])
-  section = slice(mesh, [plane(0, 0, 1, 0)]).sections[0]
+  sliced = slice(mesh, [plane(0, 0, 1, 0)])
+  section = sliced.sections[0]
+  sliced.expect_curves_at_tips()
   for upper in corners {
     for lower in corners {
       is_cut = (upper.z, lower.z) is (1, -1) | (0, -1) | (0, 0)

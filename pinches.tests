@@ -152,11 +152,15 @@ fn net_of(lines: [Line]) -> Map<(Point, Int, Int), Int> {
   net.filter((_, count) => count != 0)
 }
 
-// The outlines have to add up to the triangles' own segments, and the section to its outlines.
-fn expect_nothing_lost(sliced: Sliced, mesh: [Triangle]) {
-  lines = mesh
+fn lines_cut(mesh: [Triangle]) -> List<Line> {
+  mesh
     .flat_map(t => cut.segments(t, waterline).filter_map(found => found))
     .map(one => (on_grid(waterline.position_of(one.from)), on_grid(waterline.position_of(one.to))))
+}
+
+// The outlines have to add up to the triangles' own segments, and the section to its outlines.
+fn expect_nothing_lost(sliced: Sliced, mesh: [Triangle]) {
+  lines = lines_cut(mesh)
   area = F64(lines.sum(((a, b)) => Int(a.x) * b.y - Int(a.y) * b.x)) / 2.0
   expect net_of(sliced.outlines.flat_map(lines_of)) == net_of(lines)
   expect sliced.areas() == [area] and sliced.outlines.sum(outline => outline.area) == area
@@ -183,4 +187,24 @@ test "no outline draws a line both ways, even where slivers are pinched or repea
   sliced = slice(mesh, [waterline], 1 + rng.below(50))
   expect_nothing_lost(sliced, mesh)
   for edges in edges_drawn(sliced, mesh) { expect edges.all(((a, b)) => not edges.has((b, a))) }
+}
+
+test "the outlines and curves of part of a tangle have all of its cut, once" (seed: u64) {
+  var rng = random.new(seed)
+  in_plane = List.filled_by(4 + rng.below(5), n => point(8 * (n % 4), 8 * (n / 4), 1))
+  odds = pick([2, 10, 50], edit rng)
+  mesh = with_slivers(tangle(in_plane, edit rng), edit rng).filter(_ => rng.below(odds) > 0)
+  sliced = slice(mesh, [waterline], 1 + rng.below(50))
+  sliced.expect_curves_at_tips()
+
+  corners = corners_of(mesh)
+  var drawn = sliced.outlines.flat_map(lines_of)
+  for curve in sliced.curves[0] {
+    points = curve.points.map(on_grid)
+    lines = List.filled_by(points.size - 1, at => (points[at], points[at + 1]))
+    expect not lines.any(((a, b)) => corners.has(a) and corners.has(b) and lines.has((b, a)))
+    drawn.append(lines)
+  }
+
+  expect net_of(drawn) == net_of(lines_cut(mesh))
 }

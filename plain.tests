@@ -6,15 +6,16 @@ import ./cut
 import ./ends { Tip }
 import ./geometry { Crossing, Normal, Plane, Position, Triangle }
 import ./seams { Seams }
-import ./section { LooseEnd, Outline, Section }
+import ./section { Curve, LooseEnd, Outline, Section }
+import ./unfinished { Chain, Unfinished }
 
 pub type PlainSlicer { sections: List<PlainSection> }
 
 type PlainSection {
   index: Size,
   plane: Plane,
-  // Each segment's start, and the number of the segment that follows it.
-  segments: List<(Crossing, Size?)> = [],
+  // Each segment's start, the number of the segment that follows it, and its end.
+  segments: List<(Crossing, Size?, Crossing)> = [],
   // The segments that have a loose tip at each crossing, with the latest last.
   tips: Map<(Crossing, Tip), List<Size>> = Map(),
   // The rings before they're sewn, so that a section's area doesn't rely on that.
@@ -76,10 +77,37 @@ fn PlainSection.report(self) -> Section {
   }
 }
 
+pub fn PlainSlicer.curves(self) -> List<List<Curve>> { @sections.map(section => section.curves()) }
+
+fn PlainSection.curves(self) -> List<Curve> {
+  var chains = List<Chain>()
+  for (edge, tip), firsts in @tips {
+    if tip is :end { continue }
+    for first in firsts {
+      var chain: Chain = [edge], next = some(first)
+      while next is some(at) {
+        chain.push(@segments[at].2)
+        next = @segments[at].1
+      }
+
+      chains.push(chain)
+    }
+  }
+
+  Unfinished { open, waiting } = Unfinished.new(@plane, chains, @seams)
+  var drawn = open.map(chain => chain.map(crossing => position_of(@plane, crossing)))
+  for points in waiting.map(ring => points_of(@plane, ring)).sorted() {
+    drawn.push(points + points[..1])
+  }
+
+  for edit points in drawn { points.dedup() }
+  drawn.map(points => Curve { points })
+}
+
 // Adds a segment, and returns the crossings of the chain that it closes.
 fn PlainSection.join(edit self, from: Crossing, to: Crossing) -> List<Crossing>? {
   added = @segments.size
-  @segments.push((from, none))
+  @segments.push((from, none, to))
   match @tips.get_or_insert((from, :end), []).pop() {
     some(before) => @segments[before].1 = added
     none => @tips.get_or_insert((from, :start), []).push(added)

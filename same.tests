@@ -13,7 +13,9 @@ fn expect_same(mesh: [Triangle], planes: [Plane], batch_size: Int) {
     closed = model.push(batch)
     geometry.flatten(batch, edit coordinates)
     expect slicer.push(batch) == closed and flat.push_coordinates(coordinates) == closed
-    expect slicer.report() == model.report()
+
+    // Only one of the two is asked, so this also shows that asking changes nothing.
+    expect slicer.report() == model.report() and slicer.curves() == model.curves()
   }
 }
 

@@ -132,6 +132,24 @@ pub fn Sliced.curves_drawn(self) -> List<Text> { @curves[0].map(curve => text_of
 
 fn text_of(points: [Position]) -> Text { points.map(p => "{p.x},{p.y},{p.z}").join(" ") }
 
+// Each loose end has to be the tip of just one curve, and any other curve has to end where it
+// starts.
+pub fn Sliced.expect_curves_at_tips(self) {
+  for section in @sections {
+    starts = section.loose_ends.filter(end => end.tip is :start).map(end => end.position)
+    ends = section.loose_ends.filter(end => end.tip is :end).map(end => end.position)
+    drawn = @curves[section.plane].map(curve => curve.points)
+    (open, waiting) = (drawn[..starts.size], drawn[starts.size..])
+    expect open.map(points => points[0]) == starts
+    expect open.map(points => points[points.size - 1]).sorted() == ends.sorted()
+    expect waiting.all(points => points.size > 3 and points.first() == points.last())
+    expect waiting.is_empty() or not open.is_empty()
+    for points in drawn {
+      for at in 1..points.size { expect points[at] != points[at - 1] }
+    }
+  }
+}
+
 // Slices a mesh in many orders, which have to agree.
 pub fn slice_any_way(mesh: [Triangle], planes: [Plane]) -> Sliced {
   var rng = random.new(1)

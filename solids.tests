@@ -2,7 +2,8 @@
 // heap of tetrahedra, so it has overhangs, tunnels and hollows, and the planes slope every way.
 
 import random { Rng }
-import ./geometry { Plane, Point, Triangle }
+import ./cut
+import ./geometry { Plane, Point, Position, Triangle }
 import ./hull { Slicer }
 import ./section { Outline }
 import ./shapes { flipped, pick, plane, point, quad, shuffled, slice, whole }
@@ -82,9 +83,11 @@ fn border(solid: [Cell], normal: Vector, offset: Int) -> List<Line> {
   lines.keys().filter(((a, b)) => not lines.has((b, a))).sorted()
 }
 
-fn lines_of(outline: Outline) -> List<Line> {
-  corners: List<Vector> = outline.points.map(p => [whole(p.x), whole(p.y), whole(p.z)])
-  List.filled_by(corners.size, at => (corners[at], corners[(at + 1) % corners.size]))
+fn lines_of(outline: Outline) -> List<Line> { lines_along(outline.points + outline.points[..1]) }
+
+fn lines_along(points: [Position]) -> List<Line> {
+  corners: List<Vector> = points.map(p => [whole(p.x), whole(p.y), whole(p.z)])
+  List.filled_by(corners.size - 1, at => (corners[at], corners[at + 1]))
 }
 
 fn triangles_along(mesh: [Triangle], a: Vector, b: Vector) -> Int {
@@ -270,4 +273,44 @@ test "slivers don't make a push's outlines depend on the order" (seed: u64) {
   mesh = shuffled(remeshed(skin(sound_heap(edit rng)), edit rng), edit rng)
   planes = heap_planes(edit rng).filter(_ => rng.below(3) == 0)
   expect_any_order(mesh, planes, edit rng)
+}
+
+// Returns the triangles' own segments, but for those of no length.
+fn lines_cut(mesh: [Triangle], at: Plane) -> List<Line> {
+  mesh
+    .flat_map(t => cut.segments(t, at).filter_map(found => found))
+    .flat_map(one => lines_along([at.position_of(one.from), at.position_of(one.to)]))
+    .filter(((a, b)) => a != b)
+}
+
+// Whether one line runs back over any part of the other.
+fn runs_back(one: Line, other: Line) -> Bool {
+  ((a, b), (c, d)) = (one, other)
+  max(a, d) < min(b, c) and facing(a, b, c) == [0, 0, 0] and facing(a, b, d) == [0, 0, 0]
+}
+
+fn is_sliver(t: Triangle) -> Bool {
+  facing(in_cubes(t.a), in_cubes(t.b), in_cubes(t.c)) == [0, 0, 0]
+}
+
+test "a holed solid's outlines and curves have all of its cut, and none of a sealed seam" (
+  seed: u64,
+) {
+  var rng = random.new(seed)
+  (odds, is_sealed) = (pick([2, 5, 30], edit rng), rng.below(3) > 0)
+  mesh = shuffled(remeshed(skin(sound_heap(edit rng)), edit rng), edit rng)
+    .filter(t => (is_sealed and is_sliver(t)) or rng.below(odds) > 0)
+  planes = heap_planes(edit rng)
+  sliced = slice(mesh, planes, 1 + rng.below(300))
+  sliced.expect_curves_at_tips()
+  for index, at in planes {
+    drawn = sliced.outlines.filter(outline => outline.plane == index).flat_map(lines_of)
+      + sliced.curves[index].flat_map(curve => lines_along(curve.points))
+
+    // What's drawn has to cancel the cut, when that's reversed.
+    both = lines_cut(mesh, at).map(((a, b)) => (b, a)) + drawn
+    expect turns_of(both.filter(((a, b)) => a < b))
+      == turns_of(both.filter(((a, b)) => a > b).map(((a, b)) => (b, a)))
+    expect not is_sealed or drawn.all(one => not drawn.any(other => runs_back(one, other)))
+  }
 }
