@@ -10,8 +10,14 @@
 #include "slicer.hpp"
 
 static const char usage[] =
-    "usage: sections PLANE... < TRIANGLES\n"
+    "usage: sections PLANE... [--curves] < TRIANGLES\n"
     "A plane is x=D, y=D, z=D, or A,B,C=D for the points where Ax + By + Cz = D.\n";
+
+struct Options {
+  std::vector<hull::Plane> planes;
+  std::vector<const char *> plane_names;  // As they were typed.
+  bool wants_curves = false;
+};
 
 // Each of these consumes the start of the text, and returns whether that was what it wanted.
 static bool skip(std::string_view &text, std::string_view prefix) {
@@ -56,11 +62,35 @@ static std::optional<hull::Triangle> parse_triangle(std::string_view text) {
   return triangle;
 }
 
-static void print_outlines(const std::vector<hull::Outline> &outlines, char **names) {
+// Returns nothing if the arguments are wrong.
+static std::optional<Options> parse_options(int argc, char **argv) {
+  Options options;
+  for (int i = 1; i < argc; i++) {
+    if (std::string_view(argv[i]) == "--curves") {
+      options.wants_curves = true;
+      continue;
+    }
+    auto plane = parse_plane(argv[i]);
+    if (!plane) {
+      std::fprintf(stderr, "sections: %s isn't a plane\n", argv[i]);
+      return {};
+    }
+    options.planes.push_back(*plane);
+    options.plane_names.push_back(argv[i]);
+  }
+  if (options.planes.empty()) return {};
+  return options;
+}
+
+static void print_points(const std::vector<hull::Position> &points) {
+  for (auto [x, y, z] : points) std::printf(" %.15g,%.15g,%.15g", x, y, z);
+  std::printf("\n");
+}
+
+static void print_outlines(const std::vector<hull::Outline> &outlines, const std::vector<const char *> &names) {
   for (const auto &outline : outlines) {
     std::printf("%s: outline of area %.15g:", names[outline.plane], outline.area);
-    for (auto [x, y, z] : outline.points) std::printf(" %.15g,%.15g,%.15g", x, y, z);
-    std::printf("\n");
+    print_points(outline.points);
   }
 }
 
@@ -75,9 +105,17 @@ static void print_section(const hull::Section &section, const char *name) {
   }
 }
 
+static void print_curves(const std::vector<hull::Curve> &curves) {
+  for (const auto &curve : curves) {
+    std::printf("  a curve:");
+    print_points(curve.points);
+  }
+}
+
 // Returns whether every section is closed.
-static bool slice_input(const std::vector<hull::Plane> &planes, char **names) {
-  hull::Slicer slicer(planes);
+static bool slice_input(const Options &options) {
+  const auto &names = options.plane_names;
+  hull::Slicer slicer(options.planes);
   std::vector<hull::Triangle> batch;
   std::string line;
   for (size_t number = 1; std::getline(std::cin, line); number++) {
@@ -96,9 +134,13 @@ static bool slice_input(const std::vector<hull::Plane> &planes, char **names) {
   if (std::cin.bad()) throw std::runtime_error("couldn't read the triangles");
   print_outlines(slicer.push(batch), names);
 
+  std::vector<std::vector<hull::Curve>> curves;
+  if (options.wants_curves) curves = slicer.curves();
+
   bool is_closed = true;
   for (const auto &section : slicer.report()) {
     print_section(section, names[section.plane]);
+    if (options.wants_curves) print_curves(curves[section.plane]);
     if (!section.area) is_closed = false;
   }
   if (std::fflush(stdout) != 0 || std::ferror(stdout)) throw std::runtime_error("couldn't write the sections");
@@ -107,21 +149,12 @@ static bool slice_input(const std::vector<hull::Plane> &planes, char **names) {
 
 int main(int argc, char **argv) try {
   std::ios::sync_with_stdio(false);
-  if (argc < 2) {
+  auto options = parse_options(argc, argv);
+  if (!options) {
     std::fputs(usage, stderr);
     return 2;
   }
-
-  std::vector<hull::Plane> planes;
-  for (int i = 1; i < argc; i++) {
-    auto plane = parse_plane(argv[i]);
-    if (!plane) {
-      std::fprintf(stderr, "sections: %s isn't a plane\n%s", argv[i], usage);
-      return 2;
-    }
-    planes.push_back(*plane);
-  }
-  return slice_input(planes, argv + 1) ? 0 : 1;
+  return slice_input(*options) ? 0 : 1;
 } catch (const std::exception &error) {
   std::fprintf(stderr, "sections: %s\n", error.what());
   return 2;

@@ -23,6 +23,19 @@ sed '$d' "$skiff" | expect 1 'z=30: open, so it has no area
   a chain starts at 150,40,30, on the edge from 0,80,60 to 300,0,0
   a chain ends at 350,0,30, on the edge from 400,0,60 to 300,0,0' z=30
 
+open_skiff() { grep -v '^#' "$skiff" | sed 2d; }
+
+open_skiff | expect 1 '-1,0,0=0: open, so it has no area
+  a chain starts at 0,-80,60, on the edge from 0,-80,60 to 0,80,60
+  a chain ends at 0,-80,60, on the edge from 0,-80,60 to 400,0,60
+  a chain ends at 0,80,60, on the edge from 0,80,60 to 0,-80,60
+  a chain starts at 0,80,60, on the edge from 0,80,60 to 400,0,60
+  a curve: 0,-80,60 0,80,60
+  a curve: 0,80,60 0,0,0 0,-80,60
+z=0: area 0' -1,0,0=0 --curves z=0
+
+expect 0 "$("$sections" x=0 < "$skiff")" x=0 --curves < "$skiff"
+
 for line in '1 2 3' '0 0 0 0 0 0 0 0 0 0' '0 0 0 0 0 0 0 0 2147483648' '0 0 0 0 0 0 0 0-1' '0 0 0 0 0 0 0 0 1.5'; do
   printf '\n%s\n' "$line" | expect 2 "sections: line 2 isn't nine 32-bit integers" y=1
 done
@@ -33,5 +46,6 @@ for plane in x x=1.5 w=1 1,2=3 1,2,2147483648=0; do
 $usage" "$plane" < "$skiff"
 done
 
+expect 2 "$usage" --curves < "$skiff"
 expect 2 'sections: plane 1 has a zero normal' x=1 0,0,0=1 < "$skiff"
 echo "The caller's tests passed."

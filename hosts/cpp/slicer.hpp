@@ -54,6 +54,10 @@ struct Outline {
   double area;
 };
 
+struct Curve {
+  std::vector<Position> points;
+};
+
 struct Section {
   size_t plane;
   std::optional<double> area;  // Empty if there are loose ends.
@@ -120,6 +124,22 @@ class Slicer {
     check(hull_try_drop_SectionList(&state->heap, &found));
     state_ = std::move(state);
     return sections;
+  }
+
+  // Returns each plane's curves, in the planes' order: one from each loose start, and then any outlines
+  // that are waiting for those.
+  [[nodiscard]] std::vector<std::vector<Curve>> curves() {
+    auto state = take_state();
+    hull_CurveListList found;
+    check(hull_try_Slicer_curves(&state->heap, &state->slicer, &found));
+
+    std::vector<std::vector<Curve>> curves(found.size);
+    for (size_t i = 0; i < found.size; i++) {
+      for (size_t k = 0; k < found.data[i].size; k++) curves[i].push_back({to_vector(found.data[i].data[k].points)});
+    }
+    check(hull_try_drop_CurveListList(&state->heap, &found));
+    state_ = std::move(state);
+    return curves;
   }
 
  private:

@@ -95,7 +95,11 @@ static void a_hole_is_reported_until_it_is_patched() {
     EXPECT(end.position.x == 12'345'678 && end.edge.lower.y == patch.a.y && end.edge.lower.z == patch.a.z);
   }
 
-  EXPECT(slicer.push(&patch, 1).size() == 1 && slicer.report()[1].area);
+  auto curves = slicer.curves();
+  EXPECT(curves.size() == 2 && curves[0].empty() && curves[1].size() == 1);
+  auto outlines = slicer.push(&patch, 1);
+  EXPECT(outlines.size() == 1 && slicer.report()[1].area);
+  EXPECT(outlines[0].points.size() == curves[1][0].points.size() && slicer.curves()[1].empty());
 }
 
 static void a_plane_can_be_on_the_grid_or_between_its_points() {
