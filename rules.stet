@@ -124,3 +124,39 @@ pub spec fn repeats_no_side_in(mesh: [Triangle], plane: Plane) -> Bool {
 pub spec fn loose_starts(mesh: [Triangle], plane: Plane, edge: Crossing) -> Int {
   if is_cut(plane, edge) { unpaired(mesh, edge) } else { 0 }
 }
+
+// Where a plane meets an edge that it cuts, as three numerators and their denominator.
+pub spec fn place_of(plane: Plane, edge: Crossing) -> (Int, Int, Int, Int) {
+  claim if is_cut(plane, edge) { result.3 > 0 and height_of_place(plane, result) == 0 }
+
+  Crossing { upper, lower } = edge
+  (rise, fall) = (height(plane, upper), -height(plane, lower))
+  if rise == 0 { return (upper.x, upper.y, upper.z, 1) }
+  (
+    upper.x * fall + lower.x * rise,
+    upper.y * fall + lower.y * rise,
+    upper.z * fall + lower.z * rise,
+    rise + fall,
+  )
+}
+
+// Such a place's height over a plane, times its denominator.
+pub spec fn height_of_place(plane: Plane, place: (Int, Int, Int, Int)) -> Int {
+  (x, y, z, scale) = place
+  plane.normal.x * x + plane.normal.y * y + plane.normal.z * z - plane.offset * scale
+}
+
+// Whether that place is under a water: below its surface, or on it if the plane is parallel to
+// that.
+pub spec fn is_under(plane: Plane, water: Plane, edge: Crossing) -> Bool {
+  opaque
+
+  over = height_of_place(water, place_of(plane, edge))
+  over < 0 or (over == 0 and are_parallel(plane.normal, water.normal))
+}
+
+spec fn are_parallel(a: Normal, b: Normal) -> Bool {
+  Int(a.y) * b.z == Int(a.z) * b.y
+    and Int(a.z) * b.x == Int(a.x) * b.z
+    and Int(a.x) * b.y == Int(a.y) * b.x
+}
