@@ -151,10 +151,12 @@ fn Area.add_run(edit self, start: Position, points: [Position]) {
 pub fn Area.add(edit self, other: Area) { @twice_shadow.merge(other.twice_shadow) }
 
 // Returns the area in square grid units, as measured in its own plane.
-pub fn Area.value(self) -> F64 {
-  (x, y, z) = (F64(@normal.x), F64(@normal.y), F64(@normal.z))
+pub fn Area.value(self) -> F64 { area_from(@normal, @twice_shadow.value()) }
+
+pub fn area_from(normal: Normal, twice_shadow: F64) -> F64 {
+  (x, y, z) = (F64(normal.x), F64(normal.y), F64(normal.z))
   stretch = (x * x + y * y + z * z).sqrt() / max(x.abs(), max(y.abs(), z.abs()))
-  @twice_shadow.value() / 2.0 * stretch
+  twice_shadow / 2.0 * stretch
 }
 
 // Returns whether the points of a closed chain are all on one line, as they are where a plane only
@@ -177,7 +179,7 @@ fn is_in_line(normal: Normal, a: Position, b: Position, c: Position) -> Bool {
   area.value() == 0.0
 }
 
-inline fn shadow(view: View, point: Position) -> (F64, F64) {
+pub inline fn shadow(view: View, point: Position) -> (F64, F64) {
   coordinates = [point.x, point.y, point.z]
   (coordinates[view.across], coordinates[view.up])
 }
