@@ -1,10 +1,9 @@
 // Examples of the curves that open sections have.
 
-import ./geometry { Triangle }
 import ./hull { Slicer }
 import ./shapes {
-  box, flipped, mesh_with, open_skiff, plane, point, seamed_skiff, skiff, slice, slice_any_way,
-  tank, tee,
+  mesh_with, open_skiff, plane, point, seamed_skiff, skiff, slice, slice_any_way, tank, tee,
+  waiting_barge,
 }
 
 test "an undecked hull has a curve from rim to rim, until its deck comes" {
@@ -51,25 +50,12 @@ test "a sealed seam between a waiting outline and an open chain isn't drawn" {
 }
 
 test "a waiting outline comes after the open chains, and is still handed over when it closes" {
-  // A side has a T-junction at the deck's edge, and lacks a triangle that only touches it there.
-  barge = box(point(0, 0, 0), point(10, 4, 2))
-  (Triangle { a, b, c }, middle) = (barge[5], point(5, 0, 2))
-  (left, right) = (point(3, 0, 1), point(7, 0, 1))
-  mesh = barge[..4] + barge[6..] + mesh_with([
-    (b, c, middle),
-    (a, left, c),
-    (left, middle, c),
-    (right, b, middle),
-    (a, right, left),
-    (a, point(10, 0, 0), right),
-    (point(10, 0, 0), b, right),
-  ])
-
+  (mesh, patch) = waiting_barge()
   planes = [plane(0, 0, 1, 2)]
   expect slice_any_way(mesh, planes).curves_drawn() == ["5,0,2", "0,0,2 10,0,2 10,4,2 0,4,2 0,0,2"]
 
   var slicer = Slicer.new(planes)
   expect slicer.push(mesh).is_empty() and slicer.curves()[0].size == 2
-  expect slicer.push(mesh_with([(left, right, middle)])).map(outline => outline.area) == [40.0]
+  expect slicer.push([patch]).map(outline => outline.area) == [40.0]
   expect slicer.curves() == [[]]
 }

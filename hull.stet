@@ -23,6 +23,9 @@ import ./stages { Stages, are_for, are_set_up, have_handed, mesh_tally }
 // The plane at this index has a normal of (0, 0, 0), so it isn't a plane.
 pub data ZeroNormal { plane: Size }
 
+// The same, for the water at this index.
+pub data ZeroWaterNormal { water: Size }
+
 // The sections of one mesh, as far as it has been pushed.
 pub type Slicer {
   // A builder for each plane, in the caller's order.
@@ -49,6 +52,25 @@ export fn Slicer.new(planes: [Plane]) -> Slicer fails ZeroNormal {
   claim fails == planes.any(plane => plane.normal == Normal { x: 0, y: 0, z: 0 })
   claim if succeeds { result.planes == planes and result.mesh.is_empty() }
 
+  Slicer.make(planes, [])
+}
+
+// The same, for a slicer whose report also gives what's under each water. A water's normal points
+// up, into the air.
+export fn Slicer.with_waters(planes: [Plane], waters: [Plane]) -> Slicer
+    fails ZeroNormal | ZeroWaterNormal {
+  slicer = Slicer.make(planes, waters)
+  if waters.find_where(water => water.normal == Normal { x: 0, y: 0, z: 0 }) is some(water) {
+    fail ZeroWaterNormal { water }
+  }
+
+  slicer
+}
+
+fn Slicer.make(planes: [Plane], waters: [Plane]) -> Slicer {
+  claim fails == planes.any(plane => plane.normal == Normal { x: 0, y: 0, z: 0 })
+  claim if succeeds { result.planes == planes and result.mesh.is_empty() }
+
   var parallel = Map<Normal, List<(Int, Size)>>()
   for index, plane in planes {
     invariant every earlier in planes[..index] {
@@ -69,7 +91,7 @@ export fn Slicer.new(planes: [Plane]) -> Slicer fails ZeroNormal {
   }
 
   Slicer {
-    builders: List.filled_by(planes.size, index => Builder.new(index, planes[index])),
+    builders: List.filled_by(planes.size, index => Builder.new(index, planes[index], waters)),
     sieves: stacks.map(stack => stack.sieve()),
     stacks,
     ranks: planes.map(plane => (parallel.get(plane.normal) else panic("it was added"))[0].1),

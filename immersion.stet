@@ -19,6 +19,8 @@ const block_size = 64
 pub fn immerse(plane: Plane, ring: [Crossing], waters: [Plane], edit totals: [Measures]) {
   require totals.size == waters.size
 
+  if waters.is_empty() { return }
+
   var points = List<Position>()
   points.reserve_exact(ring.size + 1)
   for crossing in ring { points.push(plane.position_of(crossing)) }

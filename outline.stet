@@ -173,6 +173,15 @@ pub fn is_graze(normal: Normal, points: [Position]) -> Bool {
     and points.all(point => is_in_line(normal, first, second, point))
 }
 
+// The same for an open chain, which also has to turn back beyond its tips. One that only leads from
+// tip to tip can be under water by less than its points are rounded.
+pub fn is_open_graze(normal: Normal, points: [Position]) -> Bool {
+  view = normal.view()
+  (start, end) = (shadow(view, points[0]), shadow(view, points[points.size - 1]))
+  is_graze(normal, points)
+    and not points.all(point => min(start, end) <= shadow(view, point) <= max(start, end))
+}
+
 fn is_in_line(normal: Normal, a: Position, b: Position, c: Position) -> Bool {
   var area = Area.zero(normal)
   area.add_sides(c, [a, b, c])

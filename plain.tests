@@ -74,6 +74,7 @@ fn PlainSection.report(self) -> Section {
     area: if loose_ends.is_empty() { some(area(@plane.normal, @rings)) } else { none },
     outline_count: @outline_count,
     loose_ends: loose_ends.sorted_by(end => end.edge),
+    immersed: [],
   }
 }
 

@@ -3,6 +3,8 @@
 import ./chains { Chains }
 import ./cut { Segment, Sliver, along, is_ring, rounds_sliver }
 import ./geometry { Crossing, Plane, Position }
+import ./immersion { immerse }
+import ./measures { Measures }
 import ./outline { Area, Tracer, traces }
 import ./rules { are_cut }
 import ./seams { Loop, Seams, drawn_both_ways }
@@ -14,6 +16,9 @@ pub type Rings {
   pub readonly plane: Plane,
   pub readonly outline_count: Int = 0,
   pub readonly area: Area,
+  // For each water, what the outlines that have been handed over had under it.
+  pub readonly waters: List<Plane>,
+  pub readonly immersed: List<Measures>,
   pub readonly seams: Seams = Seams.new(),
   pub readonly all: ProofOnly<List<Ring>> = proof_only([]),
   // What `seams` has made of the rings that went to it.
@@ -121,10 +126,11 @@ pub spec fn Rings.handed(self, given: Outline) -> Int {
     + @sewn.count(ring => ring.outline is some(own) and identical(own, given))
 }
 
-pub fn Rings.new(index: Size, plane: Plane) -> Rings {
+pub fn Rings.new(index: Size, plane: Plane, waters: [Plane]) -> Rings {
   claim result.index == index and result.plane == plane and result.all.is_empty()
 
-  Rings { index, plane, area: Area.zero(plane.normal) }
+  immersed = waters.map(_ => Measures.zero())
+  Rings { index, plane, area: Area.zero(plane.normal), waters, immersed }
 }
 
 // Takes out the chain that has just closed, and appends its outline unless it's a graze. One that
@@ -147,19 +153,19 @@ pub fn Rings.close(edit self, edit chains: Chains, start: Walk, edit closed: Lis
 
   var walk = start
   (points, is_to_sew) = trace_ring(chains, edit walk, @plane)
+  ring: Loop = if is_to_sew or not @waters.is_empty() { chains.steps.list(start) } else { [] }
+  chains.remove(walk)
   if is_to_sew {
-    ring = chains.steps.list(start)
-    chains.remove(walk)
     @sew(ring, proof_only(segments), edit closed)
     return
   }
 
-  chains.remove(walk)
   if outline.is_graze(@plane.normal, points) {
     @all = proof_only(@all + [Ring { segments, points, outline: none }])
     return
   }
 
+  immerse(@plane, ring, @waters, edit @immersed)
   made = measure(@index, @plane, points, edit @area)
   @outline_count += 1
   @all = proof_only(@all + [Ring { segments, points: made.points, outline: made }])
@@ -199,6 +205,7 @@ fn Rings.sew(
       continue
     }
 
+    immerse(@plane, crossings, @waters, edit @immersed)
     made = measure(@index, @plane, points, edit @area)
     @outline_count += 1
     @sewn = proof_only(@sewn + [Sewn { crossings, points: made.points, outline: made }])

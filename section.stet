@@ -8,6 +8,9 @@ import ./rings { Rings }
 import ./rules { height, is_cut }
 import ./sheet { Edge, Sheet }
 import ./unfinished { Unfinished }
+import ./water { Water }
+import ./immersion { immerse }
+import ./measures { Immersed }
 import ./outline
 
 // A closed outline. Seen from above its plane, it runs counterclockwise around the hull, and
@@ -41,6 +44,8 @@ pub data Section {
   outline_count: Int,
   // Two for each open chain, sorted by their edges.
   loose_ends: List<LooseEnd>,
+  // The figures for each water, in the waters' order, or none if a loose end is under it.
+  immersed: List<Immersed?>,
 }
 
 // How many loose ends of one kind it reports on an edge.
@@ -184,12 +189,12 @@ proof fn packs_uniquely(plane: Plane, view: View, edge: Crossing) {
   }
 }
 
-pub fn Builder.new(index: Size, plane: Plane) -> Builder {
+pub fn Builder.new(index: Size, plane: Plane, waters: [Plane]) -> Builder {
   proved require not plane.normal.is_zero()
   claim result.rings.index == index and result.rings.all.is_empty() and result.plane == plane
   claim every what: Tally { result.tally(what) == 0 }
 
-  Builder { view: plane.normal.view(), plane, rings: Rings.new(index, plane) }
+  Builder { view: plane.normal.view(), plane, rings: Rings.new(index, plane, waters) }
 }
 
 // Adds a segment, and appends the outline if it closes one.
@@ -339,7 +344,26 @@ pub fn Builder.report(self) -> Section {
   }
 
   area = if loose_ends.is_empty() { some(@rings.area.value()) } else { none }
-  Section { plane: @rings.index, area, outline_count: @rings.outline_count, loose_ends }
+  immersed = @immersed(loose_ends)
+  Section { plane: @rings.index, area, outline_count: @rings.outline_count, loose_ends, immersed }
+}
+
+fn Builder.immersed(self, loose_ends: [LooseEnd]) -> List<Immersed?> {
+  leaks = @rings.waters.map(surface => {
+    loose_ends.any(end => Water { plane: @plane, surface }.covers(end.edge))
+  })
+
+  var totals = copy @rings.immersed
+  if leaks.has(false) {
+    Unfinished { open, waiting } = @unfinished()
+    for ring in waiting { immerse(@plane, ring, @rings.waters, edit totals) }
+    for chain in open {
+      if outline.is_open_graze(@plane.normal, outline.points_on(@plane, chain)) { continue }
+      immerse(@plane, chain, @rings.waters, edit totals)
+    }
+  }
+
+  List.filled_by(leaks.size, at => if leaks[at] { none } else { some(totals[at].figures(@plane)) })
 }
 
 pub fn Builder.curves(self) -> List<Curve> {

@@ -108,6 +108,17 @@ pub fn tank() -> List<Triangle> {
   box(point(0, 0, 0), point(10, 10, 10))[..10] + flipped(box(point(2, 2, 2), point(8, 6, 4)))
 }
 
+// A barge whose side has a T-junction at the deck's edge, and the triangle that it lacks, which
+// only touches the deck there.
+pub fn waiting_barge() -> (List<Triangle>, Triangle) {
+  barge = box(point(0, 0, 0), point(10, 4, 2))
+  (Triangle { a, b, c }, middle) = (barge[5], point(5, 0, 2))
+  (left, right, foot) = (point(3, 0, 1), point(7, 0, 1), point(10, 0, 0))
+  top = [(b, c, middle), (a, left, c), (left, middle, c), (right, b, middle)]
+  bottom = [(a, right, left), (a, foot, right), (foot, b, right)]
+  (barge[..4] + barge[6..] + mesh_with(top[..] + bottom), Triangle { a: left, b: right, c: middle })
+}
+
 pub fn mesh_with(corners: [(Point, Point, Point)]) -> List<Triangle> {
   corners.map(((a, b, c)) => Triangle { a, b, c })
 }
@@ -115,8 +126,13 @@ pub fn mesh_with(corners: [(Point, Point, Point)]) -> List<Triangle> {
 pub data Sliced { outlines: List<Outline>, sections: List<Section>, curves: List<List<Curve>> }
 
 // Slices a whole mesh. The outlines are sorted, so that two results can be compared.
-pub fn slice(mesh: [Triangle], planes: [Plane], batch_size: Int = 1000) -> Sliced {
-  var slicer = Slicer.new(planes), outlines = List<Outline>()
+pub fn slice(
+  mesh: [Triangle],
+  planes: [Plane],
+  batch_size: Int = 1000,
+  waters: [Plane] = [],
+) -> Sliced {
+  var slicer = Slicer.with_waters(planes, waters), outlines = List<Outline>()
   for batch in mesh.chunks(batch_size) { outlines.append(slicer.push(batch)) }
   outlines.sort_by(outline => (outline.plane, outline.points))
   Sliced { outlines, sections: slicer.report(), curves: slicer.curves() }
@@ -151,11 +167,11 @@ pub fn Sliced.expect_curves_at_tips(self) {
 }
 
 // Slices a mesh in many orders, which have to agree.
-pub fn slice_any_way(mesh: [Triangle], planes: [Plane]) -> Sliced {
+pub fn slice_any_way(mesh: [Triangle], planes: [Plane], waters: [Plane] = []) -> Sliced {
   var rng = random.new(1)
-  sliced = slice(mesh, planes)
+  sliced = slice(mesh, planes, waters: waters)
   for _ in 0..50 {
-    expect slice(shuffled(mesh, edit rng), planes, 1 + rng.below(9)) == sliced
+    expect slice(shuffled(mesh, edit rng), planes, 1 + rng.below(9), waters) == sliced
   }
 
   sliced
