@@ -83,6 +83,14 @@ test "a box gives the plain answers, with triangles lost, flipped or repeated" (
 }
 
 test "a tangle of triangles on a few corners gives the plain answers" (seed: u64) {
+  expect_same_tangle(seed)
+}
+
+test "curves through repeated slivers don't depend on how their ends are stored" {
+  expect_same_tangle(172466957135)
+}
+
+fn expect_same_tangle(seed: u64) {
   var rng = random.new(seed)
   bits = pick([0, 1, 15, 31], edit rng)
   corners = List.filled_by(4 + rng.below(4), _ => {
