@@ -1,6 +1,7 @@
 // Slices closed meshes that are pinched: more than two triangles share an edge in the plane.
 
 import random { Rng }
+import ./clipped { expect_figures, place_at, without_dry }
 import ./cut
 import ./geometry { Point, Position, Triangle }
 import ./hull { Slicer }
@@ -207,4 +208,20 @@ test "the outlines and curves of part of a tangle have all of its cut, once" (se
   }
 
   expect net_of(drawn) == net_of(lines_cut(mesh))
+}
+
+test "a tangle's girth is what's drawn, and dry triangles don't change its area" (seed: u64) {
+  var rng = random.new(seed)
+  in_plane = List.filled_by(4 + rng.below(5), n => point(8 * (n % 4), 8 * (n / 4), 1))
+  mesh = with_slivers(tangle(in_plane, edit rng), edit rng)
+  water = plane(rng.below(3) - 1, pick([-1, 1], edit rng), 0, rng.below(20))
+  sliced = slice(mesh, [waterline], 1 + rng.below(50), [water])
+  drawn = sliced.outlines.flat_map(lines_of)
+    .map(((a, b)) => (place_at([a.x, a.y, a.z]), place_at([b.x, b.y, b.z])))
+  all = sliced.sections[0].immersed[0]
+  expect_figures(all, drawn, waterline, water, 2000.0)
+
+  part =
+    slice(without_dry(mesh, water, edit rng), [waterline], waters: [water]).sections[0].immersed[0]
+  expect part is some(a) and all is some(b) and (a.area - b.area).abs() < 1e-7
 }

@@ -2,9 +2,11 @@
 // heap of tetrahedra, so it has overhangs, tunnels and hollows, and the planes slope every way.
 
 import random { Rng }
+import ./clipped { expect_figures, expect_figures_unless_open, place_at, without_dry }
 import ./cut
 import ./geometry { Plane, Point, Position, Triangle }
 import ./hull { Slicer }
+import ./measures { Immersed }
 import ./section { Outline }
 import ./shapes { flipped, pick, plane, point, quad, shuffled, slice, whole }
 
@@ -149,11 +151,12 @@ fn sound_skin(edit rng: Rng) -> List<Triangle> {
 }
 
 fn expect_any_order(mesh: [Triangle], planes: [Plane], edit rng: Rng) {
-  var slicer = Slicer.new(planes), handed = List<Outline>(), done = 0
+  waters = copy any_planes(3, edit rng)[..2]
+  var slicer = Slicer.with_waters(planes, waters), handed = List<Outline>(), done = 0
   for batch in mesh.chunks(1 + mesh.size / 5) {
     handed.append(slicer.push(batch))
     done += batch.size
-    again = slice(shuffled(mesh[..done], edit rng), planes)
+    again = slice(shuffled(mesh[..done], edit rng), planes, waters: waters)
     expect handed.sorted_by(outline => (outline.plane, outline.points)) == again.outlines
     expect slicer.report() == again.sections and slicer.curves() == again.curves
   }
@@ -312,5 +315,44 @@ test "a holed solid's outlines and curves have all of its cut, and none of a sea
     expect turns_of(both.filter(((a, b)) => a < b))
       == turns_of(both.filter(((a, b)) => a > b).map(((a, b)) => (b, a)))
     expect not is_sealed or drawn.all(one => not drawn.any(other => runs_back(one, other)))
+  }
+}
+
+test "a solid has the figures of its true section, with or without what's above the water" (
+  seed: u64,
+) {
+  var rng = random.new(seed)
+  solid = sound_heap(edit rng)
+  planes = heap_planes(edit rng).filter(_ => rng.below(3) == 0)
+  waters = heap_planes(edit rng).filter(_ => rng.below(5) == 0)
+  mesh = shuffled(remeshed(skin(solid), edit rng), edit rng)
+  sliced = slice(mesh, planes, 1 + rng.below(300), waters)
+  expect sliced.outlines == slice(mesh, planes).outlines
+  for index, at in planes {
+    lines = border(solid, [at.normal.x, at.normal.y, at.normal.z], at.offset)
+      .map(((a, b)) => (place_at(a), place_at(b)))
+    for number, water in waters {
+      expect_figures(sliced.sections[index].immersed[number], lines, at, water, F64(3 * unit))
+    }
+  }
+
+  for number, water in waters {
+    for index, part in slice(without_dry(mesh, water, edit rng), planes, waters: waters).sections {
+      expect_figures_unless_open(part, planes[index], waters)
+      expect_near(part.immersed[number], sliced.sections[index].immersed[number])
+    }
+  }
+}
+
+// Sewing can divide a line at other points when some of its seam is missing, so they may round
+// apart.
+fn expect_near(found: Immersed?, expected: Immersed?) {
+  (some(a), some(b)) = (found, expected) else panic("no loose end is under water")
+  expect (a.area - b.area).abs() <= 1e-13 * b.area and (a.girth - b.girth).abs() <= 1e-13 * b.girth
+  match (a.centroid, b.centroid) {
+    (some(p), some(q)) => {
+      expect (p.x - q.x).abs() + (p.y - q.y).abs() + (p.z - q.z).abs() < 1e-7
+    }
+    else => { expect a.centroid == b.centroid }
   }
 }
