@@ -10,12 +10,13 @@
 #include "slicer.hpp"
 
 static const char usage[] =
-    "usage: sections PLANE... [--curves] < TRIANGLES\n"
-    "A plane is x=D, y=D, z=D, or A,B,C=D for the points where Ax + By + Cz = D.\n";
+    "usage: sections PLANE... [--curves] [--water PLANE]... < TRIANGLES\n"
+    "A plane is x=D, y=D, z=D, or A,B,C=D for the points where Ax + By + Cz = D.\n"
+    "A water is on the side of its plane where that sum is less.\n";
 
 struct Options {
-  std::vector<hull::Plane> planes;
-  std::vector<const char *> plane_names;  // As they were typed.
+  std::vector<hull::Plane> planes, waters;
+  std::vector<const char *> plane_names, water_names;  // As they were typed.
   bool wants_curves = false;
 };
 
@@ -70,13 +71,16 @@ static std::optional<Options> parse_options(int argc, char **argv) {
       options.wants_curves = true;
       continue;
     }
+    bool is_water = std::string_view(argv[i]) == "--water";
+    if (is_water && ++i == argc) return {};
+
     auto plane = parse_plane(argv[i]);
     if (!plane) {
       std::fprintf(stderr, "sections: %s isn't a plane\n", argv[i]);
       return {};
     }
-    options.planes.push_back(*plane);
-    options.plane_names.push_back(argv[i]);
+    (is_water ? options.waters : options.planes).push_back(*plane);
+    (is_water ? options.water_names : options.plane_names).push_back(argv[i]);
   }
   if (options.planes.empty()) return {};
   return options;
@@ -112,10 +116,20 @@ static void print_curves(const std::vector<hull::Curve> &curves) {
   }
 }
 
+static void print_immersed(const std::optional<hull::Immersed> &figures, const char *name) {
+  if (!figures) {
+    std::printf("  under %s: open, so it has no figures\n", name);
+    return;
+  }
+  std::printf("  under %s: area %.15g, ", name, figures->area);
+  if (auto at = figures->centroid) std::printf("centroid %.15g,%.15g,%.15g, ", at->x, at->y, at->z);
+  std::printf("girth %.15g\n", figures->girth);
+}
+
 // Returns whether every section is closed.
 static bool slice_input(const Options &options) {
   const auto &names = options.plane_names;
-  hull::Slicer slicer(options.planes);
+  hull::Slicer slicer(options.planes, options.waters);
   std::vector<hull::Triangle> batch;
   std::string line;
   for (size_t number = 1; std::getline(std::cin, line); number++) {
@@ -141,6 +155,7 @@ static bool slice_input(const Options &options) {
   for (const auto &section : slicer.report()) {
     print_section(section, names[section.plane]);
     if (options.wants_curves) print_curves(curves[section.plane]);
+    for (size_t i = 0; i < options.waters.size(); i++) print_immersed(section.immersed[i], options.water_names[i]);
     if (!section.area) is_closed = false;
   }
   if (std::fflush(stdout) != 0 || std::ferror(stdout)) throw std::runtime_error("couldn't write the sections");

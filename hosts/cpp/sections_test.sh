@@ -25,6 +25,22 @@ sed '$d' "$skiff" | expect 1 'z=30: open, so it has no area
 
 open_skiff() { grep -v '^#' "$skiff" | sed 2d; }
 
+open_skiff | expect 1 'x=150: open, so it has no area
+  a chain starts at 150,-50,60, on the edge from 400,0,60 to 0,-80,60
+  a chain ends at 150,50,60, on the edge from 400,0,60 to 0,80,60
+  a curve: 150,-50,60 150,-40,30 150,0,0 150,40,30 150,50,60
+  under z=0: area 0, girth 0
+  under z=30: area 1200, centroid 150,0,20, girth 100
+  under z=61: open, so it has no figures' x=150 --curves --water z=0 --water z=30 --water z=61
+
+expect 0 'x=0: outline of area 4800: 0,-80,60 0,0,0 0,80,60
+x=0: area 4800
+  under 0,0,2=60: area 1200, centroid 0,0,20, girth 100
+  under z=-1: area 0, girth 0
+x=401: area 0
+  under 0,0,2=60: area 0, girth 0
+  under z=-1: area 0, girth 0' --water 0,0,2=60 x=0 --water z=-1 x=401 < "$skiff"
+
 open_skiff | expect 1 '-1,0,0=0: open, so it has no area
   a chain starts at 0,-80,60, on the edge from 0,-80,60 to 0,80,60
   a chain ends at 0,-80,60, on the edge from 0,-80,60 to 400,0,60
@@ -47,5 +63,10 @@ $usage" "$plane" < "$skiff"
 done
 
 expect 2 "$usage" --curves < "$skiff"
+expect 2 "$usage" --water z=1 < "$skiff"
+expect 2 "$usage" x=0 --water < "$skiff"
+expect 2 "sections: z=1.5 isn't a plane
+$usage" x=0 --water z=1.5 < "$skiff"
+expect 2 'sections: water 1 has a zero normal' x=0 --water z=1 --water 0,0,0=1 < "$skiff"
 expect 2 'sections: plane 1 has a zero normal' x=1 0,0,0=1 < "$skiff"
 echo "The caller's tests passed."

@@ -10,6 +10,7 @@
 #include <optional>
 #include <stdexcept>
 #include <string>
+#include <tuple>
 #include <type_traits>
 #include <vector>
 
@@ -58,12 +59,27 @@ struct Curve {
   std::vector<Position> points;
 };
 
+struct Immersed {
+  double area;
+  std::optional<Position> centroid;  // Empty if the area is zero.
+  double girth;
+};
+
 struct Section {
   size_t plane;
   std::optional<double> area;  // Empty if there are loose ends.
   size_t outline_count;
   std::vector<LooseEnd> loose_ends;
+  // One for each water, which is empty if a loose end is under that water.
+  std::vector<std::optional<Immersed>> immersed = {};
 };
+
+// A structured binding takes a Section's first four members, as it did before there were waters.
+template <size_t n, class Any, class = std::enable_if_t<std::is_same_v<std::decay_t<Any>, Section>>>
+auto &&get(Any &&section) {
+  auto members = std::tuple(&Section::plane, &Section::area, &Section::outline_count, &Section::loose_ends);
+  return std::forward<Any>(section).*std::get<n>(members);
+}
 
 // Use a Slicer on one thread at a time. Separate ones share nothing.
 //
@@ -73,12 +89,20 @@ class Slicer {
  public:
   // Throws std::invalid_argument if a normal is zero. `memory_limit` is in bytes, and 0 means none.
   explicit Slicer(const std::vector<Plane> &planes, size_t memory_limit = 0)
+      : Slicer(planes, std::vector<Plane>(), memory_limit) {}
+
+  // The report then gives what's under each water too. A water's normal points up, into the air.
+  explicit Slicer(const std::vector<Plane> &planes, const std::vector<Plane> &waters, size_t memory_limit = 0)
       : state_(std::make_unique<State>()) {
     state_->heap.limit = memory_limit;
-    hull_SlicerOrZeroNormal made;
-    check(hull_try_Slicer_new(&state_->heap, {planes.data(), planes.size()}, &made));
-    if (made.kind == hull_SlicerOrZeroNormal_failed) {
-      throw std::invalid_argument("plane " + std::to_string(made.failed.plane) + " has a zero normal");
+    hull_SlicerOrZeroNormalOrZeroWaterNormal made;
+    check(hull_try_Slicer_with_waters(&state_->heap, {planes.data(), planes.size()},
+                                      {waters.data(), waters.size()}, &made));
+    if (made.kind == hull_SlicerOrZeroNormalOrZeroWaterNormal_failed) {
+      std::string name = made.failed.kind == hull_ZeroNormalOrZeroWaterNormal_ZeroNormal
+                             ? "plane " + std::to_string(made.failed.ZeroNormal.plane)
+                             : "water " + std::to_string(made.failed.ZeroWaterNormal.water);
+      throw std::invalid_argument(name + " has a zero normal");
     }
     state_->slicer = made.ok;
   }
@@ -120,6 +144,9 @@ class Slicer {
       auto area = section.area.is_some ? std::optional(section.area.value) : std::nullopt;
       sections.push_back(
           {size_t(section.plane), area, size_t(section.outline_count), to_vector(section.loose_ends)});
+      for (size_t k = 0; k < section.immersed.size; k++) {
+        sections.back().immersed.push_back(to_optional(section.immersed.data[k]));
+      }
     }
     check(hull_try_drop_SectionList(&state->heap, &found));
     state_ = std::move(state);
@@ -165,7 +192,19 @@ class Slicer {
     return {list.data, list.data + list.size};
   }
 
+  static std::optional<Immersed> to_optional(const hull_ImmersedOrNone &found) {
+    if (!found.is_some) return {};
+    const auto &[area, centroid, girth] = found.value;
+    return Immersed{area, centroid.is_some ? std::optional(centroid.value) : std::nullopt, girth};
+  }
+
   std::unique_ptr<State> state_;
 };
 
 }  // namespace hull
+
+template <>
+struct std::tuple_size<hull::Section> : std::integral_constant<size_t, 4> {};
+
+template <size_t n>
+struct std::tuple_element<n, hull::Section> : std::decay<decltype(hull::get<n>(hull::Section{}))> {};

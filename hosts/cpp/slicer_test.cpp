@@ -5,6 +5,7 @@
 #include <atomic>
 #include <cstdio>
 #include <cstdlib>
+#include <functional>
 #include <future>
 #include <limits>
 #include <random>
@@ -136,8 +137,34 @@ static void no_integer_moves_a_plane() {
   expect_exact_or_refused(std::atomic<int>(-3));
 }
 
+static void an_undecked_hull_has_the_figures_of_a_decked_one() {
+  auto mesh = whole_mesh();
+  auto is_deck = [](auto t) { return std::min({t.a.z, t.b.z, t.c.z}) == Wigley::depth; };
+  auto deck = std::stable_partition(mesh.begin(), mesh.end(), std::not_fn(is_deck));
+  hull::Slicer slicer({planes[0]}, {hull::waterline(0), hull::waterline(Wigley::depth), {{0, 1, 9}, 9 * Wigley::depth}});
+  EXPECT(slicer.push(mesh.data(), deck - mesh.begin()).empty());
+  auto open = slicer.report()[0].immersed;
+  EXPECT(open.size() == 3 && open[0]->area == 0 && !open[0]->centroid && open[0]->girth == 0 && !open[2]);
+
+  EXPECT(slicer.push(&*deck, mesh.end() - deck).size() == 1);
+  auto closed = slicer.report()[0];
+  EXPECT(open[1]->area == closed.area && open[1]->girth == closed.immersed[1]->girth && closed.immersed[2]);
+  EXPECT(open[1]->centroid->y == 0 && std::abs(open[1]->centroid->z / Wigley::depth - 0.625) < 1e-3);
+}
+
+static void callers_from_before_the_waters_still_compile() {
+  hull::Slicer bare({{{1, 0, 0}, 2}, {{0, 1, 0}, 3}}), unlimited(planes, 0), braced(planes, {1'000'000});
+  for (const auto &[plane, area, outline_count, loose_ends] : bare.report()) {
+    EXPECT(plane < 2 && area == 0.0 && outline_count == 0 && loose_ends.empty());
+  }
+  auto [plane, area, outline_count, loose_ends] = hull::Section{3, 1.5, 1, {}};
+  EXPECT(++plane == 4 && area == 1.5 && outline_count == 1 && loose_ends.empty());
+}
+
 static void failures_are_exceptions() {
   EXPECT(throws<std::invalid_argument>([] { hull::Slicer({hull::station(0), {{0, 0, 0}, 1}}); }));
+
+  EXPECT(throws<std::invalid_argument>([] { hull::Slicer(planes, {{{0, 0, 0}, 1}}); }));
 
   hull::Slicer starved(planes, 100'000);
   EXPECT(throws<std::bad_alloc>([&] { (void)starved.push(whole_mesh()); }));
@@ -158,6 +185,8 @@ int main() {
   a_hole_is_reported_until_it_is_patched();
   a_plane_can_be_on_the_grid_or_between_its_points();
   no_integer_moves_a_plane();
+  an_undecked_hull_has_the_figures_of_a_decked_one();
+  callers_from_before_the_waters_still_compile();
   failures_are_exceptions();
   empty_input_and_moves_are_fine();
   std::puts("The C++ tests passed.");
