@@ -1,11 +1,11 @@
-// Adds up the area, the moments and the length of a border, a side at a time. The area and moments
-// are exactly those of its points, so they don't suffer far from the origin, or where a hollow
-// takes nearly everything away.
+// Adds up the area, the moments and the length of a border, a side at a time. The area is exactly
+// that of its points, and each side's moments have twice a float's digits. So they don't suffer far
+// from the origin, or where a hollow takes nearly everything away.
 
 import math { ExactSum }
 import ./geometry { Plane, Position, View }
 import ./outline { area_from, shadow }
-import ./total { Total, split_product }
+import ./total { Total, split_product, split_sum }
 
 // What's under one water, in one section.
 pub data Immersed {
@@ -28,8 +28,8 @@ pub type Measures {
 
 pub fn Measures.zero() -> Measures { Measures {} }
 
-// Sums are much faster for many terms at once.
-const run_size = 64
+// Sums are much faster for many terms at once, so long as those are of like sizes.
+const run_size = 128
 
 // Measures the sides that lead from the first point to the last.
 pub fn Measures.along(view: View, points: [Position]) -> Measures {
@@ -37,25 +37,27 @@ pub fn Measures.along(view: View, points: [Position]) -> Measures {
   var across = ExactSum.new()
   var up = ExactSum.new()
   var girth = ExactSum.new()
-  var areas = [0.0; 4 * run_size], lengths = [0.0; run_size]
-  var acrosses = [0.0; 16 * run_size], ups = [0.0; 16 * run_size]
-  var from = points[0]
-  for run in points[1..].chunks(run_size) {
-    for at, to in run {
-      (a, b) = (shadow(view, from), shadow(view, to))
-      (plus, minus) = (split_product(a.0, b.1), split_product(-a.1, b.0))
-      cross = [plus.0, plus.1, minus.0, minus.1]
-      for k, part in cross { areas[4 * at + k] = part }
-      multiply_out(cross, [a.0, b.0], edit acrosses.chunk(at, 16))
-      multiply_out(cross, [a.1, b.1], edit ups.chunk(at, 16))
-      lengths[at] = distance(from, to)
-      from = to
+
+  var us = [0.0; run_size + 1], vs = [0.0; run_size + 1], lengths = [0.0; run_size]
+  var areas = [[0.0; run_size]; 4], acrosses = [[0.0; run_size]; 2], ups = [[0.0; run_size]; 2]
+  for start in 0..points.size - 1 by run_size {
+    run = points[start..].first_items(run_size + 1)
+    for at, point in run { (us[at], vs[at]) = shadow(view, point) }
+    size = run.size - 1
+    for at in 0..size {
+      (plus, minus) = (split_product(us[at], vs[at + 1]), split_product(-vs[at], us[at + 1]))
+      (areas[0][at], areas[1][at]) = plus
+      (areas[2][at], areas[3][at]) = minus
+      cross = wide_sum(plus, minus)
+      (acrosses[0][at], acrosses[1][at]) = wide_product(cross, split_sum(us[at], us[at + 1]))
+      (ups[0][at], ups[1][at]) = wide_product(cross, split_sum(vs[at], vs[at + 1]))
     }
 
-    twice_area.add_all(areas[..4 * run.size])
-    across.add_all(acrosses[..16 * run.size])
-    up.add_all(ups[..16 * run.size])
-    girth.add_all(lengths[..run.size])
+    for at in 0..size { lengths[at] = distance(run[at], run[at + 1]) }
+    for terms in areas { twice_area.add_all(terms[..size]) }
+    for terms in acrosses { across.add_all(terms[..size]) }
+    for terms in ups { up.add_all(terms[..size]) }
+    girth.add_all(lengths[..size])
   }
 
   Measures {
@@ -66,13 +68,16 @@ pub fn Measures.along(view: View, points: [Position]) -> Measures {
   }
 }
 
-// Writes terms that add up to the product of the two lists' sums.
-inline fn multiply_out(left: [F64; 4], right: [F64; 2], edit terms: [F64]) {
-  for j, b in right {
-    for i, a in left {
-      (terms[8 * j + i], terms[8 * j + 4 + i]) = split_product(a, b)
-    }
-  }
+// These two work on pairs of floats that stand for their sums, and keep about 104 bits.
+inline fn wide_sum(a: (F64, F64), b: (F64, F64)) -> (F64, F64) {
+  (high, low) = (split_sum(a.0, b.0), split_sum(a.1, b.1))
+  (sum, lost) = split_sum(high.0, high.1 + low.0)
+  (sum, lost + low.1)
+}
+
+inline fn wide_product(a: (F64, F64), b: (F64, F64)) -> (F64, F64) {
+  (product, lost) = split_product(a.0, b.0)
+  (product, lost + (a.0 * b.1 + a.1 * b.0))
 }
 
 pub inline fn distance(a: Position, b: Position) -> F64 {

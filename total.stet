@@ -40,7 +40,7 @@ pub fn Total.merge(edit self, other: Total, sign: F64) {
 pub fn Total.value(self) -> F64 { math.exact_sum(@parts) }
 
 // These two return a rounded answer, and just what the rounding lost.
-inline fn split_sum(a: F64, b: F64) -> (F64, F64) {
+pub inline fn split_sum(a: F64, b: F64) -> (F64, F64) {
   sum = a + b
   of_b = sum - a
   (sum, (a - (sum - of_b)) + (b - of_b))
