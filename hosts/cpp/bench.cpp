@@ -12,7 +12,7 @@
 #include "slicer.hpp"
 #include "wigley.hpp"
 
-static const char usage[] = "usage: bench ordered|patches|scattered COLUMNS ROWS PLANKS [BATCH]\n";
+static const char usage[] = "usage: bench ordered|patches|scattered COLUMNS ROWS PLANKS [BATCH [WATERS [undecked]]]\n";
 
 // Every fourth station and waterline runs through a row of vertices, and the last waterline is the
 // deck. The others are spaced unevenly.
@@ -33,6 +33,16 @@ static std::vector<hull::Plane> lines_plan(Wigley wigley) {
     planes.push_back({{x, y, z}, x * Wigley::length / 2 + z * int64_t(4'000'000)});
   }
   return planes;
+}
+
+// The drafts go up to the deck. Every other water is heeled by up to 30 degrees, with a little trim.
+static std::vector<hull::Plane> drafts(int count) {
+  std::vector<hull::Plane> waters;
+  for (int n = 1; n <= count; n++) {
+    int32_t x = n % 2 * 500 * (n % 7), y = n % 2 * 50'000 * (n % 12), z = 1'000'000;
+    waters.push_back({{x, y, z}, x * Wigley::length / 2 + z * (Wigley::depth * n / count)});
+  }
+  return waters;
 }
 
 // Visits each number below the count once, in an order that looks random, without storing them.
@@ -77,13 +87,15 @@ struct Digest {
 };
 
 int main(int argc, char **argv) {
-  std::string_view order = argc == 5 || argc == 6 ? argv[1] : "";
-  if (order != "ordered" && order != "patches" && order != "scattered") {
+  std::string_view order = 5 <= argc && argc <= 8 ? argv[1] : "";
+  bool is_decked = argc < 8;
+  if ((order != "ordered" && order != "patches" && order != "scattered") ||
+      (!is_decked && std::string_view(argv[7]) != "undecked")) {
     std::fputs(usage, stderr);
     return 2;
   }
   Wigley wigley{std::atoll(argv[2]), std::atoll(argv[3]), std::atoll(argv[4])};
-  size_t batch_size = argc == 6 ? std::atoll(argv[5]) : 4096;
+  size_t batch_size = argc > 5 ? std::atoll(argv[5]) : 4096;
 
   std::chrono::duration<double> time{};
   auto timed = [&](auto call) {
@@ -93,8 +105,8 @@ int main(int argc, char **argv) {
     return result;
   };
 
-  auto planes = lines_plan(wigley);
-  auto slicer = timed([&] { return hull::Slicer(planes); });
+  auto planes = lines_plan(wigley), waters = drafts(argc > 6 ? std::atoi(argv[6]) : 0);
+  auto slicer = timed([&] { return hull::Slicer(planes, waters); });
   std::vector<hull::Triangle> batch;
   Digest digest;
   size_t push_count = 0, point_count = 0;
@@ -108,7 +120,7 @@ int main(int argc, char **argv) {
     batch.clear();
   };
   auto visit = [&](int64_t number) {
-    batch.push_back(wigley.triangle(number));
+    if (is_decked || !wigley.is_in_deck(number)) batch.push_back(wigley.triangle(number));
     if (batch.size() == batch_size) push();
   };
 
@@ -117,7 +129,11 @@ int main(int argc, char **argv) {
   else for (int64_t n = 0; n < wigley.triangle_count(); n++) visit(n);
   push();
   for (const auto &section : timed([&] { return slicer.report(); })) {
-    digest.add({section.area.value(), double(section.outline_count)});
+    if (is_decked) digest.add({section.area.value(), double(section.outline_count)});
+    for (const auto &figures : section.immersed) {
+      if (figures) digest.add({figures->area, figures->girth});
+      if (figures && figures->centroid) digest.add({figures->centroid->x, figures->centroid->y, figures->centroid->z});
+    }
   }
 
   rusage used;

@@ -8,13 +8,13 @@
 #include "slicer.hpp"
 #include "wigley.hpp"
 
-// Pushes every triangle once, `stride` apart, and returns the sections' areas.
+// Pushes every triangle once, `stride` apart, and returns each section's area, and then its figures.
 static std::vector<double> stream(const char *title, Wigley wigley, const std::vector<hull::Plane> &planes,
-                                  int64_t stride, size_t memory_limit) {
+                                  int64_t stride, size_t memory_limit, const std::vector<hull::Plane> &waters = {}) {
   int64_t count = wigley.triangle_count();
   while (std::gcd(stride, count) != 1) stride++;
 
-  hull::Slicer slicer(planes, memory_limit);
+  hull::Slicer slicer(planes, waters, memory_limit);
   std::vector<hull::Triangle> batch;
   std::chrono::duration<double> time{};
   size_t outline_count = 0, point_count = 0;
@@ -34,9 +34,15 @@ static std::vector<double> stream(const char *title, Wigley wigley, const std::v
               count / 1e6, planes.size(), point_count / 1e6, time.count(), memory_limit >> 20);
   if (outline_count != planes.size()) throw std::runtime_error("a plane doesn't have one outline");
 
-  std::vector<double> areas;
-  for (const auto &section : slicer.report()) areas.push_back(section.area.value());
-  return areas;
+  std::vector<double> numbers;
+  for (const auto &section : slicer.report()) {
+    numbers.push_back(section.area.value());
+    for (const auto &figures : section.immersed) {
+      auto [area, centroid, girth] = figures.value();
+      numbers.insert(numbers.end(), {area, centroid.value().y, centroid.value().z, girth});
+    }
+  }
+  return numbers;
 }
 
 int main(int argc, char **argv) {
@@ -56,6 +62,23 @@ int main(int argc, char **argv) {
   for (size_t n = 0; n < 99; n++) {
     if (std::abs(in_order[n] / Wigley::station_area(planes[n].offset) - 1) > 1e-4) {
       throw std::runtime_error("a station's area is wrong");
+    }
+  }
+
+  // The stations' outlines would take 7 MB if they were kept for the waters.
+  planes.resize(99);
+  std::vector<hull::Plane> waters;
+  for (int64_t n = 1; n <= 50; n++) waters.push_back(hull::waterline(Wigley::depth * n / 50 - n % 2));
+  auto figures = stream("Fifty waters", wigley, planes, 1, 4 << 20, waters);
+  if (figures != stream("Scattered", wigley, planes, wigley.triangle_count() * 0.618, 50 << 20, waters)) {
+    throw std::runtime_error("the order changed a figure");
+  }
+  for (size_t n = 0; n < 99; n++) {
+    for (size_t k = 0; k < 50; k++) {
+      double draft = double(waters[k].offset) / Wigley::depth, part = draft * draft * (3 - draft) / 2;
+      if (std::abs(figures[201 * n + 1 + 4 * k] / in_order[n] / part - 1) > 1e-4) {
+        throw std::runtime_error("an immersed area is wrong");
+      }
     }
   }
 }

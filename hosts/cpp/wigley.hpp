@@ -24,6 +24,8 @@ struct Wigley {
     return number % 2 ? hull::Triangle{a, point(column, next), c} : hull::Triangle{a, c, point(column + 1, step)};
   }
 
+  bool is_in_deck(int64_t number) const { return number / 2 % ring_size() >= 2 * rows; }
+
   // The smooth hull's area at a station.
   static double station_area(int64_t x) { return 2.0 / 3 * beam * depth * taper(double(x) / length); }
 
