@@ -147,6 +147,8 @@ pub fn Chains.add(edit self, piece: Piece) -> Walk? {
 
 // Returns each open chain's crossings, from its loose start to its loose end.
 pub fn Chains.list(self) -> List<List<Crossing>> {
+  claim if @ends.keeps_nothing() { result.is_empty() }
+
   var all = List<List<Crossing>>()
   for start in @ends.starts() {
     (head, tail) = (@ends.get(start), @ends.get(other_end(start)))

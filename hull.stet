@@ -38,9 +38,11 @@ pub type Slicer {
   stages: Stages = Stages.new(),
   // These are only for the claims, and aren't stored. The mesh is all that has been pushed.
   planes: ProofOnly<List<Plane>>,
+  waters: ProofOnly<List<Plane>>,
   mesh: ProofOnly<List<Triangle>> = proof_only([]),
 }
   claim are_for(@builders, @planes) and are_set_up(@sieves, @stacks, @planes)
+  claim every builder in @builders { builder.rings.waters == @waters }
   claim every builder in @builders {
     every what: Tally {
       builder.tally(what) == mesh_tally(@mesh, builder.plane, what)
@@ -51,6 +53,7 @@ pub type Slicer {
 export fn Slicer.new(planes: [Plane]) -> Slicer fails ZeroNormal {
   claim fails == planes.any(plane => plane.normal == Normal { x: 0, y: 0, z: 0 })
   claim if succeeds { result.planes == planes and result.mesh.is_empty() }
+  claim if succeeds { result.waters.is_empty() }
 
   Slicer.make(planes, [])
 }
@@ -59,6 +62,11 @@ export fn Slicer.new(planes: [Plane]) -> Slicer fails ZeroNormal {
 // up, into the air.
 export fn Slicer.with_waters(planes: [Plane], waters: [Plane]) -> Slicer
     fails ZeroNormal | ZeroWaterNormal {
+  claim fails == (planes + waters).any(plane => plane.normal == Normal { x: 0, y: 0, z: 0 })
+  claim if succeeds {
+    result.planes == planes and result.waters == waters and result.mesh.is_empty()
+  }
+
   slicer = Slicer.make(planes, waters)
   if waters.find_where(water => water.normal == Normal { x: 0, y: 0, z: 0 }) is some(water) {
     fail ZeroWaterNormal { water }
@@ -69,7 +77,9 @@ export fn Slicer.with_waters(planes: [Plane], waters: [Plane]) -> Slicer
 
 fn Slicer.make(planes: [Plane], waters: [Plane]) -> Slicer {
   claim fails == planes.any(plane => plane.normal == Normal { x: 0, y: 0, z: 0 })
-  claim if succeeds { result.planes == planes and result.mesh.is_empty() }
+  claim if succeeds {
+    result.planes == planes and result.waters == waters and result.mesh.is_empty()
+  }
 
   var parallel = Map<Normal, List<(Int, Size)>>()
   for index, plane in planes {
@@ -96,6 +106,7 @@ fn Slicer.make(planes: [Plane], waters: [Plane]) -> Slicer {
     stacks,
     ranks: planes.map(plane => (parallel.get(plane.normal) else panic("it was added"))[0].1),
     planes: all,
+    waters: proof_only(waters),
   }
 }
 
@@ -114,6 +125,7 @@ proof fn normal_has_one_stack(stacks: [Stack], normal: Normal) {
 // keeps neither.
 export fn Slicer.push(edit self, triangles: [Triangle]) -> List<Outline> {
   claim @planes == old @planes and @mesh == old @mesh + triangles
+  claim @waters == old @waters
 
   // It returns the outline of each ring that it closes, once, and nothing else. But for rings
   // that meet a sliver or double back, it returns what seams.stet makes of them.
@@ -135,6 +147,7 @@ export fn Slicer.push(edit self, triangles: [Triangle]) -> List<Outline> {
 export fn Slicer.push_coordinates(edit self, coordinates: [i32]) -> List<Outline> {
   require coordinates.size % 9 == 0
   claim @planes == old @planes and @mesh == old @mesh + triangles_in(coordinates)
+  claim @waters == old @waters
   claim have_handed(@builders, old @builders, result, [])
 
   var closed = List<Outline>()
@@ -162,6 +175,9 @@ export fn Slicer.report(self) -> List<Section> {
   // **Holes show.** The loose ends are on just the cut edges whose triangles don't pair off.
   claim every at, section in result { shows_holes(section, @planes[at], @mesh) }
 
+  // **Figures for each water,** exactly when no loose end is under it.
+  claim every at, section in result { section.has_figures_for(@waters, @planes[at]) }
+
   prove every plane in @planes {
     every edge: Crossing {
       mesh_tally(@mesh, plane, :surplus(edge)) == loose_starts(@mesh, plane, edge)
@@ -176,7 +192,14 @@ export fn Slicer.report(self) -> List<Section> {
 // Returns each plane's curves, in the planes' order. A curve runs from each loose start, in their
 // order, to a loose end, and any outlines that are waiting come after those. It can be called at
 // any time, and pushing can go on.
-export fn Slicer.curves(self) -> List<List<Curve>> { @builders.map(builder => builder.curves()) }
+export fn Slicer.curves(self) -> List<List<Curve>> {
+  claim result.size == @planes.size
+  claim every at, builder in @builders {
+    if builder.keeps_nothing() { result[at].is_empty() }
+  }
+
+  @builders.map(builder => builder.curves())
+}
 
 // Whether each cut edge has a loose end for each triangle that lacks a partner there, and no other
 // edge has any.

@@ -205,3 +205,18 @@ pub proof fn closed_section_has_sewn_everything(slicer: Slicer, plane: Size, cro
 
   closed_section_keeps_nothing(slicer, plane)
 }
+
+// Such a plane has no curves, and has figures for every water.
+pub proof fn closed_section_has_figures_and_no_curves(slicer: Slicer, plane: Size) {
+  require plane < slicer.planes.size, slicer.cuts_no_hole(plane)
+
+  claim if slicer.curves() returns curves { curves[plane].is_empty() }
+  claim if slicer.report() returns sections {
+    every figures in sections[plane].immersed { figures is not none }
+  }
+
+  closed_section_keeps_nothing(slicer, plane)
+  prove every section: Section {
+    if section.loose_ends.first() is some(end) { section.tips_at(end.edge, end.tip) > 0 }
+  }
+}

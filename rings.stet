@@ -128,6 +128,7 @@ pub spec fn Rings.handed(self, given: Outline) -> Int {
 
 pub fn Rings.new(index: Size, plane: Plane, waters: [Plane]) -> Rings {
   claim result.index == index and result.plane == plane and result.all.is_empty()
+  claim result.waters == waters
 
   immersed = waters.map(_ => Measures.zero())
   Rings { index, plane, area: Area.zero(plane.normal), waters, immersed }

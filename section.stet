@@ -53,6 +53,13 @@ pub spec fn Section.tips_at(self, edge: Crossing, tip: Tip) -> Int {
   @loose_ends.count(end => end.edge == edge and end.tip == tip)
 }
 
+// Whether it has figures for just those waters that none of its loose ends is under.
+pub spec fn Section.has_figures_for(self, waters: [Plane], plane: Plane) -> Bool {
+  @immersed.size == waters.size and every at, water in waters {
+    (@immersed[at] is none) == any end in @loose_ends { rules.is_under(plane, water, end.edge) }
+  }
+}
+
 pub type Builder {
   pub readonly chains: Chains = Chains.new(),
   sheet: Sheet = Sheet.new(),
@@ -192,7 +199,7 @@ proof fn packs_uniquely(plane: Plane, view: View, edge: Crossing) {
 pub fn Builder.new(index: Size, plane: Plane, waters: [Plane]) -> Builder {
   proved require not plane.normal.is_zero()
   claim result.rings.index == index and result.rings.all.is_empty() and result.plane == plane
-  claim every what: Tally { result.tally(what) == 0 }
+  claim result.rings.waters == waters and every what: Tally { result.tally(what) == 0 }
 
   Builder { view: plane.normal.view(), plane, rings: Rings.new(index, plane, waters) }
 }
@@ -329,16 +336,12 @@ fn Builder.chain_along(edit self, from: Crossing, edit closed: List<Outline>) {
 pub fn Builder.report(self) -> Section {
   claim result.plane == @rings.index and result.outline_count == @rings.outline_count
   claim (result.area is none) == (result.loose_ends.size > 0)
+  claim result.has_figures_for(@rings.waters, @plane)
   claim every edge: Crossing {
     every tip: Tip { result.tips_at(edge, tip) == tip.count_in(@surplus(edge)) }
   }
 
-  var tips = @chains.ends.list()
-  tips.append(@sheet_tips())
-  tips.sort_by(((edge, _)) => edge)
-  loose_ends =
-    tips.map(((edge, tip)) => { LooseEnd { position: @plane.position_of(edge), edge, tip } })
-
+  loose_ends = @loose_ends()
   if loose_ends.is_empty() and not @rings.seams.is_empty() {
     panic("a seam only waits for a chain that's open")
   }
@@ -348,7 +351,24 @@ pub fn Builder.report(self) -> Section {
   Section { plane: @rings.index, area, outline_count: @rings.outline_count, loose_ends, immersed }
 }
 
+fn Builder.loose_ends(self) -> List<LooseEnd> {
+  claim every edge: Crossing {
+    every tip: Tip {
+      result.count(end => end.edge == edge and end.tip == tip) == tip.count_in(@surplus(edge))
+    }
+  }
+
+  var tips = @chains.ends.list()
+  tips.append(@sheet_tips())
+  tips.sort_by(((edge, _)) => edge)
+  tips.map(((edge, tip)) => { LooseEnd { position: @plane.position_of(edge), edge, tip } })
+}
+
 fn Builder.immersed(self, loose_ends: [LooseEnd]) -> List<Immersed?> {
+  claim result.size == @rings.waters.size and every at, water in @rings.waters {
+    (result[at] is none) == any end in loose_ends { rules.is_under(@plane, water, end.edge) }
+  }
+
   leaks = @rings.waters.map(surface => {
     loose_ends.any(end => Water { plane: @plane, surface }.covers(end.edge))
   })
@@ -367,6 +387,8 @@ fn Builder.immersed(self, loose_ends: [LooseEnd]) -> List<Immersed?> {
 }
 
 pub fn Builder.curves(self) -> List<Curve> {
+  claim if @keeps_nothing() { result.is_empty() }
+
   Unfinished { open, waiting } = @unfinished()
   drawn = open.map(chain => outline.points_on(@plane, chain))
     + waiting
@@ -377,9 +399,13 @@ pub fn Builder.curves(self) -> List<Curve> {
 }
 
 fn Builder.unfinished(self) -> Unfinished {
+  claim if @keeps_nothing() { result.open.is_empty() and result.waiting.is_empty() }
+
   var open = @chains.list()
-  for (edge, tip) in @sheet_tips() {
-    if tip is :start { open.push([edge, edge.reversed()]) }
+  if not @sheet.is_empty() {
+    for (edge, tip) in @sheet_tips() {
+      if tip is :start { open.push([edge, edge.reversed()]) }
+    }
   }
 
   Unfinished.new(@plane, open, @rings.seams)

@@ -18,6 +18,8 @@ pub data Unfinished {
 // Takes all of a plane's open chains, and a copy of its seams. Each chain goes through those as a
 // ring that has a gap in it. That brings every sliver's last corner, so nothing is left waiting.
 pub fn Unfinished.new(plane: Plane, take chains: List<Chain>, take seams: Seams) -> Unfinished {
+  claim if (old chains).is_empty() { result.open.is_empty() and result.waiting.is_empty() }
+
   // Where a sliver is repeated, the order of the chains decides which are sewn together.
   chains.sort()
   gap = gap_in(plane)
