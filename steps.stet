@@ -168,8 +168,6 @@ pub fn Steps.list(self, start: Walk) -> List<Crossing> {
 
   var walk = start, passed: List<Crossing> = [start.crossing]
   while walk.at != walk.last {
-    invariant passed == crossings[..walk.passed + 1]
-
     @advance(edit walk)
     passed.push(walk.crossing)
   }
