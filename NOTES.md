@@ -1,11 +1,11 @@
 # Notes
 
 ## Open questions about the spec
-- **Which gives way where a mesh touches itself: rule 11, or "the girth counts what's drawn"?** Whether
-  a line is drawn there can depend on triangles that are above the water. Taken as rule 11, for the
-  girth alone, and only at a pinched edge, at overlapping edges that are in line with a sliver, and at
-  a fin of no thickness whose open chain is all in line, which looks just like a graze. The alternative
-  is to weld by position, which the owner has ruled out.
+- **Where a mesh touches itself, can taking away dry triangles change the girth?** Rule 11 says no, but
+  the girth counts what's drawn, and that can depend on triangles above the water. Taken as yes, for the
+  girth alone, in three places: at an edge that more than two triangles share, at overlapping edges that
+  are in line with a sliver, and at a fin of no thickness that's all that's left of its chain, which
+  can't be told from a graze. The first two would need welding, or finished outlines to be kept.
 
 ## Rules that must always hold
 1. The order of the triangles never changes the outlines of a sound mesh.
@@ -36,8 +36,8 @@
 - A patch mustn't be pushed twice, or be flipped as a whole. If it goes all the way around an outline,
   that section has no loose ends, and its area is doubled or negative.
 - A mesh isn't sound if more than two triangles share an edge. The order may decide whether outlines
-  that touch there come as one or as two, and two may each draw that edge once. The girth counts what's
-  drawn, but the order doesn't change the areas or the loose ends.
+  that touch there come as one or as two, and two may each draw that edge once. That can change the
+  curves and the girth, but not the areas or the loose ends.
 - Taking out a line that an outline would draw both ways may divide it. Each part is then an outline
   like any other, and none waits any longer for it.
 - A plate of no thickness gets an outline only where rounding puts its points out of line, and that
@@ -48,7 +48,7 @@
 - An undecked hull is open at a plane that holds its rim, and closed at any plane below that.
 - A plane that only grazes the hull, at a point or along a ridge, gives no outline there.
 - A section that's thinner than a millionth of a grid unit may be taken for a graze, or have a slightly
-  negative area.
+  negative area. If it's taken for a graze, it has no girth.
 - Outlines keep a point for each edge that they cross, even along a straight side.
 - A triangle with a repeated corner is ignored.
 - A sliver, whose three corners are in line, may be part of a sound mesh, and can seal a T-junction.
@@ -61,6 +61,6 @@
 - A waiting outline that lies against an open chain, across a sealed seam, is drawn as part of that
   chain's curve. The other waiting outlines come in the order of their points, and grazes are left out.
 - Each free edge of a face that lies in the plane and looks up is a curve of its own.
-- A section that lies in a water's surface is wholly under it, and so are its loose ends.
+- The loose ends of a section that lies in a water's surface count as under it.
 - An open chain that only goes along one line and back is drawn, but is a graze to the figures.
 - If a plane and a water both have a zero normal, the plane is the one that's named.

@@ -2,7 +2,8 @@
 
 A library for C++ that slices a stream of hull triangles at chosen planes, without keeping the mesh.
 Push triangles in any order, and each outline comes back from the push that closes it. The report
-then gives each section's area or, where the surface has a hole, the loose ends around it.
+then gives each section's area or, where the surface has a hole, the loose ends around it. From the
+same pass you can have each open chain as a curve, and the area, centroid and girth under any waters.
 
 ## Build it and try it
 
@@ -22,6 +23,17 @@ the same skiff without its last triangle:
     z=30: open, so it has no area
       a chain starts at 150,40,30, on the edge from 0,80,60 to 300,0,0
       a chain ends at 350,0,30, on the edge from 400,0,60 to 300,0,0
+
+An undecked hull has no areas, but it has curves, and figures for any water that's no higher than
+its rim:
+
+    $ sed 4d hosts/cpp/skiff.txt | dist/sections x=150 --curves --water z=30 --water z=61
+    x=150: open, so it has no area
+      a chain starts at 150,-50,60, on the edge from 400,0,60 to 0,-80,60
+      a chain ends at 150,50,60, on the edge from 400,0,60 to 0,80,60
+      a curve: 150,-50,60 150,-40,30 150,0,0 150,40,30 150,50,60
+      under z=30: area 1200, centroid 150,0,20, girth 100
+      under z=61: open, so it has no figures
 
 ## Call it
 
@@ -58,12 +70,23 @@ int main() {
 - **An outline** runs counterclockwise as seen from the side that the normal points to. Around a
   hollow it runs clockwise, and its area is negative. It never runs both ways along one edge of the
   mesh, though two outlines that touch along an edge may each draw it.
-- **Precision.** What's cut and what joins is decided in exact integers. The points are doubles,
-  within a millionth of a grid unit, and an area is that of those points.
+- **Curves.** `slicer.curves()` gives a list of them for each plane, at any time. One runs from each
+  loose start, in the report's order, to a loose end, and doesn't draw a seam that slivers seal. Any
+  outlines that are waiting for those chains come last, and end where they start.
+- **Waters** are written like planes, with their normals up, as in
+  `hull::Slicer slicer(planes, {hull::waterline(3), {{0, 1, 4}, 12}})`. Each section's `immersed` then
+  has an `area`, a `centroid` and a `girth` for each water, or nothing if a loose end is strictly under
+  it. They count the outlines so far and the curves, and hollows subtract from the area. There's no
+  centroid if the area is zero. The girth is the border that's strictly under water. A section that's
+  parallel to a water is dry if it's above the surface, and otherwise wholly under.
+- **Precision.** What's cut, what joins and what's under water is decided in exact integers. The points
+  are doubles, within a millionth of a grid unit, and the figures are those of these points.
 - **Memory** goes with the chains that are open at once: 16 bytes a segment, and about 100 more for
-  each chain. A `Slicer` takes an optional limit, past which it throws `std::bad_alloc`.
+  each chain. Each water takes about 400 bytes for each plane. A `Slicer` takes an optional limit as
+  its last argument, past which it throws `std::bad_alloc`.
 - **From plain C,** `hull_Slicer_push_coordinates` reads the triangles in place, as the C++ class
   does. `hull_Slicer_push` gives the same answers, and copies them first.
+  `hull_Slicer_with_waters` makes a slicer that has waters.
 
 NOTES.md has the finer rules.
 
@@ -82,6 +105,10 @@ waterlines, 21 buttocks and 12 heeled waterplanes, and one of the waterlines lie
 `sh test/hosts.sh` builds the benchmark, and `dist/bench scattered 20000 2500 1` runs it. A triangle
 that lies in a plane costs the most, since each of its edges is kept until its neighbor comes.
 
+Fifty waters add about half a second to the first row, and `sh slow/waters.sh` checks that they don't
+double it. Each call of `curves`, or of `report` with waters, traces all the open chains afresh. That
+takes a few microseconds a chain, and half of a scattered mesh can have millions.
+
 ## The code
 
 | Job | Modules |
@@ -90,6 +117,8 @@ that lies in a plane costs the most, since each of its edges is kept until its n
 | Find the triangles that touch a plane | boxes, rounding and sieve, roughly, and then stack, exactly |
 | Join their segments | slots, steps, ends and chains, and sheet for faces in the plane |
 | Make outlines and sections | outline, rings and section, and seams for slivers and pinches |
+| Make curves | unfinished |
+| Measure what's under water | water, immersion, measures and total |
 | Put those together | stages and hull |
 
 The main claims are in hull.stet and laws.stet, in the terms of rules.stet, and the longer lemmas are
@@ -97,7 +126,7 @@ in proofs/. plain.tests has the same slicer with no tuning.
 
 ## What's proved
 
-These hold for any planes and triangles, pushed in any batches by `push` or `push_coordinates`, in
+These hold for any planes, waters and triangles, pushed in any batches by `push` or `push_coordinates`, in
 calls that return. They're proved of the tuned code, with the sieve's rounding, the table of routes,
 the hash tables and the sheet. A *ring* is a closed chain of segments, which becomes an outline. A
 *sliver* is a triangle with three different corners that are in line, and a *pinch* is an edge in the
@@ -124,6 +153,10 @@ plane that two triangles run along the same way, as they do where more than two 
   waiting, and each crossing that went to be sewn has come back in just one ring.
 - **Such a plane keeps nothing:** it has no slots left for segments, ends or the sheet's edges, and no
   rings or slivers in its seams. That their memory is freed is only tested.
+- **A section has figures for a water exactly when none of its loose ends is under it,** as judged by
+  exact fractions. So a plane that has no loose ends has figures for every water. It also has no curves.
+
+`report` and `curves` only read the slicer, so the compiler rules out their changing a later answer.
 
 ## What's only tested
 
@@ -138,8 +171,14 @@ plane that two triangles run along the same way, as they do where more than two 
   random, with many slivers, and pinches.tests draws tangles whose edges many triangles share.
 - The values of points and areas, `outline_count`, and the order of a push's outlines and of a
   section's loose ends. same.tests compares every push with the plain slicer's.
+- The curves of an open section: that each loose end is the tip of just one, that with the outlines
+  they have all of the cut once, and that they draw no sealed seam. solids.tests and pinches.tests take
+  triangles out of their meshes, and curves.tests has examples.
+- The values of the figures, and that triangles above the water don't change them. clipped.tests has a
+  model with exact fractions, for solids with slivers and for boxes of any size, place and slope.
+  solids.tests also compares the curves and figures of partial meshes in different orders.
 - That calls return, and don't throw or run forever.
-- The C++ class, which planes it refuses, the caller, and how much memory open chains, seams and a
+- The C++ class, which planes and waters it refuses, the caller, and how much memory open chains, seams and a
   push take. test/hosts.sh runs these, and streams 20 million triangles and 200 sewn decks under
   memory limits.
 
