@@ -1,6 +1,5 @@
 // Decides, exactly, which points of a section are under a water.
 
-import arrays
 import ./geometry { Crossing, Plane, Position }
 import ./rules
 
@@ -67,10 +66,13 @@ pub fn Bounds.around(points: [Position]) -> Bounds {
     }
   }
 
-  Bounds {
-    low: arrays.map(low, at => (at.floor().to_int() else panic("it's on the grid")) - 1),
-    high: arrays.map(high, at => (at.ceil().to_int() else panic("it's on the grid")) + 1),
+  var bounds = Bounds { low: [0; 3], high: [0; 3] }
+  for axis in 0..3 {
+    bounds.low[axis] = (low[axis].floor().to_int() else panic("it's on the grid")) - 1
+    bounds.high[axis] = (high[axis].ceil().to_int() else panic("it's on the grid")) + 1
   }
+
+  bounds
 }
 
 // Returns whether all of a box is under water, or none if the surface meets it.
