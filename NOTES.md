@@ -1,11 +1,10 @@
 # Notes
 
 ## Open questions about the spec
-- **Where a mesh touches itself, can taking away dry triangles change the girth?** Rule 11 says no, but
-  the girth counts what's drawn, and that can depend on triangles above the water. Taken as yes, for the
-  girth alone, in three places: at an edge that more than two triangles share, at overlapping edges that
-  are in line with a sliver, and at a fin of no thickness that's all that's left of its chain, which
-  can't be told from a graze. The first two would need welding, or finished outlines to be kept.
+- **Should a mirrored half's faces in y = 0 be left out?** Taken as no, since the whole hull is the half
+  together with its image. Such a face and its image lie back to back, as a fin of no thickness does. So
+  a half that's capped along y = 0 is two hulls that touch: the girth can count the wall between them,
+  and the section at y = 0 counts both caps.
 
 ## Rules that must always hold
 1. The order of the triangles never changes the outlines of a sound mesh.
@@ -21,10 +20,17 @@
 9. A section with no loose ends has handed over all of its outlines, and keeps nothing of the mesh.
 10. A section has immersed figures exactly when no loose end is under that water.
 11. Taking away triangles that are wholly above a water never changes its figures, beyond rounding.
+    The girth alone may change in three places: at an edge that more than two triangles share, at
+    overlapping edges that are in line with a sliver, and at a fin of no thickness that's all that's
+    left of its chain.
 12. Each loose end is the tip of exactly one curve, and the outlines and curves together neither lose
     nor double any piece of the cut.
 13. The order of the triangles never changes the curves or figures of a sound mesh, or any part of one.
 14. Asking for curves or figures changes no later answer.
+15. A mirrored half gives the answers of its whole hull, which is each triangle and then its image in
+    y = 0. Planes and waters aren't mirrored.
+16. A mirrored slicer refuses just the pushes that have a corner with y below 0, and a refused push
+    changes no later answer.
 
 ## Other rules
 - A sound mesh is closed and doesn't cross itself. Each edge is shared by exactly two triangles, and
@@ -64,3 +70,7 @@
 - The loose ends of a section that lies in a water's surface count as under it.
 - An open chain that only goes along one line and back is drawn, but is a graze to the figures.
 - If a plane and a water both have a zero normal, the plane is the one that's named.
+- A mirrored slicer refuses a corner with y below 0 even in a triangle that it would ignore, or that
+  no plane cuts.
+- The small caller pushes 4,096 triangles at a time, so it may have printed outlines before it stops at
+  a bad line. Within one push, a line that it can't read is named before one with y below 0.

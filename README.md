@@ -79,6 +79,10 @@ int main() {
   it. They count the outlines so far and the curves, and hollows subtract from the area. There's no
   centroid if the area is zero. The girth is the border that's strictly under water. A section that's
   parallel to a water is dry if it's above the surface, and otherwise wholly under.
+- **Dry triangles,** which are wholly above a water, can be left out without changing its area or
+  centroid, beyond rounding. The same goes for the girth, except in three places where a mesh touches
+  itself: an edge that more than two triangles share, overlapping edges that are in line with a sliver
+  (a triangle whose corners are in line), and a fin of no thickness that's all that's left of its chain.
 - **Precision.** What's cut, what joins and what's under water is decided in exact integers. The points
   are doubles, within a millionth of a grid unit, and the figures are those of these points.
 - **Memory** goes with the chains that are open at once: 16 bytes a segment, and about 100 more for
