@@ -3,8 +3,8 @@
 ## Open questions about the spec
 - **Should a mirrored half's faces in y = 0 be left out?** Taken as no, since the whole hull is the half
   together with its image. Such a face and its image lie back to back, as a fin of no thickness does. So
-  a half that's capped along y = 0 is two hulls that touch: the girth can count the wall between them,
-  and the section at y = 0 counts both caps.
+  if a half is capped along y = 0, the section at y = 0 counts both caps, and has twice the area. Planes
+  that cross the cap take it for a graze.
 
 ## Rules that must always hold
 1. The order of the triangles never changes the outlines of a sound mesh.

@@ -13,7 +13,7 @@ const open = "no figures"
 fn draft(z: Int) -> Plane { plane(0, 0, 1, z) }
 
 // Writes the area, the centroid and the girth, rounded to this many places.
-fn shown(found: Immersed?, places: Int = 4) -> Text {
+pub fn shown(found: Immersed?, places: Int = 4) -> Text {
   Immersed { area, centroid, girth } = found else return open
   place = centroid.map(p => [p.x, p.y, p.z].map(part => "{part.round_to(places)}").join(" "))
   "{area.round_to(places)}, {place else "none"}, {girth.round_to(places)}"

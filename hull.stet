@@ -1,11 +1,12 @@
 // Slices a stream of hull triangles at chosen planes, and stitches the pieces into closed outlines
 // without keeping the mesh.
 
-part laws, proofs/laws
+part half, laws, proofs/laws
 
 import ./cut { Segment, Sliver, Tally, along, is_chain, is_ring, segments_of }
 import ./ends { Tip }
 import ./geometry { Crossing, Normal, Plane, Triangle }
+import ./mirror
 import ./outline { traces }
 import ./rings {
   Ring, corners_rounded, double_back, meet_sliver, need_sewing, times_sewn, times_to_sew,
