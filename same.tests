@@ -1,8 +1,9 @@
-// Compares the slicer with the plain one, after every push.
+// Compares the slicer with the plain one, and a mirrored half with its whole hull, after every
+// push.
 
 import random { Rng }
 import ./geometry { Plane, Point, Triangle }
-import ./hull { Slicer }
+import ./hull { HalfSlicer, NegativeY, Slicer }
 import ./plain { PlainSlicer }
 import ./shapes { box, flipped, pick, plane, point, signed }
 
@@ -92,6 +93,11 @@ test "curves through repeated slivers don't depend on how their ends are stored"
 
 fn expect_same_tangle(seed: u64) {
   var rng = random.new(seed)
+  mesh = tangle(edit rng)
+  expect_same(mesh, planes_through(mesh, edit rng), 1 + rng.below(40))
+}
+
+fn tangle(edit rng: Rng) -> List<Triangle> {
   bits = pick([0, 1, 15, 31], edit rng)
   corners = List.filled_by(4 + rng.below(4), _ => {
     point(
@@ -101,11 +107,9 @@ fn expect_same_tangle(seed: u64) {
     )
   })
 
-  mesh = List.filled_by(1 + rng.below(80), _ => {
+  List.filled_by(1 + rng.below(80), _ => {
     Triangle { a: pick(corners, edit rng), b: pick(corners, edit rng), c: pick(corners, edit rng) }
   })
-
-  expect_same(mesh, planes_through(mesh, edit rng), 1 + rng.below(40))
 }
 
 test "thousands of triangles at a time give the plain answers" {
@@ -133,4 +137,66 @@ test "faces in a sloping plane give the plain answers, however they overlap" (se
 
   offset = a * origin.x + b * origin.y + c * origin.z
   expect_same(mesh, [plane(a, b, c, offset)], 1 + rng.below(20))
+}
+
+// Returns each triangle, and then its image in y = 0.
+fn written_out(half: [Triangle]) -> List<Triangle> {
+  half.flat_map(t => [t] + flipped([moved(t, p => point(p.x, -Int(p.y), p.z))]))
+}
+
+fn moved(t: Triangle, move: fn(Point) -> Point) -> Triangle {
+  Triangle { a: move(t.a), b: move(t.b), c: move(t.c) }
+}
+
+// Moves what's below y = 0 onto it, which leaves faces, slivers and repeated corners there.
+fn pressed(mesh: [Triangle]) -> List<Triangle> {
+  mesh.map(t => moved(t, p => Point { ..p, y: max(p.y, 0) }))
+}
+
+// Each batch is first pushed with some corners below y = 0, which the whole hull never sees.
+fn expect_same_as_whole(half: [Triangle], batch_size: Int, edit rng: Rng) {
+  mesh = written_out(half)
+  planes = planes_through(mesh, edit rng) + [plane(0, pick([1, -1], edit rng), 0, 0)]
+  waters = copy planes_through(mesh, edit rng)[..2]
+  var slicer = HalfSlicer.new(planes, waters), whole = Slicer.with_waters(planes, waters)
+  var coordinates = List<i32>()
+  for batch in half.chunks(batch_size) {
+    geometry.flatten(batch, edit coordinates)
+    var spoiled = copy coordinates
+    corners = List.filled_by(1 + rng.below(2), _ => rng.below(3 * batch.size)).sorted()
+    for corner in corners {
+      spoiled[3 * corner + 1] = pick([-1, i32.min_value()], edit rng)
+    }
+
+    var named: Int? = none
+    _ = slicer.push_coordinates(spoiled) catch NegativeY { triangle } { named = triangle }
+    expect named == corners[0] / 3
+
+    expect slicer.push_coordinates(coordinates) == whole.push(written_out(batch))
+    expect slicer.report() == whole.report() and slicer.curves() == whole.curves()
+  }
+}
+
+test "a half gives its whole hull's answers, whatever is refused in between" (seed: u64) {
+  var rng = random.new(seed)
+  var half = pressed(fine_box(rng.below(3), edit rng))
+  off_center = half.filter(t => [t.a, t.b, t.c].any(p => p.y > 0))
+  if rng.below(2) == 0 and not off_center.is_empty() { half = off_center }
+  if rng.below(2) == 0 { rng.shuffle(edit half) }
+  if rng.below(3) == 0 { half.append(copy half[..rng.below(half.size)]) }
+  expect_same_as_whole(half, 1 + half.size / (1 + rng.below(4)), edit rng)
+}
+
+test "a tangled half gives its whole hull's answers" (seed: u64) {
+  var rng = random.new(seed)
+  half = pressed(tangle(edit rng))
+  expect_same_as_whole(half, 1 + rng.below(40), edit rng)
+}
+
+test "thousands of a half's triangles at a time give its whole hull's answers" {
+  set_time_limit(120s)
+  var rng = random.new(u64(each(0..2)))
+  var half = fine_box(4, edit rng).map(t => moved(t, p => point(p.x, Int(p.y).abs(), p.z)))
+  if each(false, true) { rng.shuffle(edit half) }
+  expect_same_as_whole(half, each(2500, 3072), edit rng)
 }
