@@ -12,6 +12,7 @@
 #include <string>
 #include <tuple>
 #include <type_traits>
+#include <variant>
 #include <vector>
 
 // Without this the C types are hidden symbols, and GCC warns about every struct that holds one.
@@ -81,6 +82,14 @@ auto &&get(Any &&section) {
   return std::forward<Any>(section).*std::get<n>(members);
 }
 
+// What a mirrored slicer throws for a push that it refuses.
+struct NegativeY : std::invalid_argument {
+  explicit NegativeY(size_t place)
+      : std::invalid_argument("triangle " + std::to_string(place) + " has a corner with y below 0"), triangle(place) {}
+
+  size_t triangle;  // The first such triangle's place in that push, counting from 0.
+};
+
 // Use a Slicer on one thread at a time. Separate ones share nothing.
 //
 // A call that runs out of memory throws std::bad_alloc. The work so far is then lost, so later calls
@@ -93,27 +102,36 @@ class Slicer {
 
   // The report then gives what's under each water too. A water's normal points up, into the air.
   explicit Slicer(const std::vector<Plane> &planes, const std::vector<Plane> &waters, size_t memory_limit = 0)
-      : state_(std::make_unique<State>()) {
-    state_->heap.limit = memory_limit;
-    hull_SlicerOrZeroNormalOrZeroWaterNormal made;
-    check(hull_try_Slicer_with_waters(&state_->heap, {planes.data(), planes.size()},
-                                      {waters.data(), waters.size()}, &made));
-    if (made.kind == hull_SlicerOrZeroNormalOrZeroWaterNormal_failed) {
-      std::string name = made.failed.kind == hull_ZeroNormalOrZeroWaterNormal_ZeroNormal
-                             ? "plane " + std::to_string(made.failed.ZeroNormal.plane)
-                             : "water " + std::to_string(made.failed.ZeroWaterNormal.water);
-      throw std::invalid_argument(name + " has a zero normal");
-    }
-    state_->slicer = made.ok;
+      : Slicer(planes, waters, memory_limit, false) {}
+
+  // Makes a slicer that takes just the half where y is 0 or more, and answers for that half together with
+  // its image in y = 0. The planes and waters aren't mirrored.
+  static Slicer mirrored(const std::vector<Plane> &planes, size_t memory_limit = 0) {
+    return mirrored(planes, std::vector<Plane>(), memory_limit);
   }
 
-  // Returns the outlines that these triangles close. The triangles can be freed afterward.
+  static Slicer mirrored(const std::vector<Plane> &planes, const std::vector<Plane> &waters, size_t memory_limit = 0) {
+    return Slicer(planes, waters, memory_limit, true);
+  }
+
+  // Returns the outlines that these triangles close. The triangles can be freed afterward. A mirrored
+  // slicer throws NegativeY if a corner has y below 0. It has then taken none of them, and can go on.
   [[nodiscard]] std::vector<Outline> push(const Triangle *triangles, size_t count) {
     auto state = take_state();
     hull_OutlineList closed;
     static_assert(sizeof(Triangle) == 9 * sizeof(int32_t));
-    auto coordinates = reinterpret_cast<const int32_t *>(triangles);
-    check(hull_try_Slicer_push_coordinates(&state->heap, &state->slicer, {coordinates, 9 * count}, &closed));
+    hull_I32Slice coordinates{reinterpret_cast<const int32_t *>(triangles), 9 * count};
+    if (state->half()) {
+      hull_OutlineListOrNegativeY pushed;
+      check(hull_try_HalfSlicer_push_coordinates(&state->heap, state->half(), coordinates, &pushed));
+      if (pushed.kind == hull_OutlineListOrNegativeY_failed) {
+        state_ = std::move(state);
+        throw NegativeY(size_t(pushed.failed.triangle));
+      }
+      closed = pushed.ok;
+    } else {
+      check(hull_try_Slicer_push_coordinates(&state->heap, state->whole(), coordinates, &closed));
+    }
 
     // Each outline is freed once it's copied, so that the next copy can have its memory.
     std::vector<Outline> outlines;
@@ -136,7 +154,8 @@ class Slicer {
   [[nodiscard]] std::vector<Section> report() {
     auto state = take_state();
     hull_SectionList found;
-    check(hull_try_Slicer_report(&state->heap, &state->slicer, &found));
+    check(state->half() ? hull_try_HalfSlicer_report(&state->heap, state->half(), &found)
+                        : hull_try_Slicer_report(&state->heap, state->whole(), &found));
 
     std::vector<Section> sections;
     for (size_t i = 0; i < found.size; i++) {
@@ -158,7 +177,8 @@ class Slicer {
   [[nodiscard]] std::vector<std::vector<Curve>> curves() {
     auto state = take_state();
     hull_CurveListList found;
-    check(hull_try_Slicer_curves(&state->heap, &state->slicer, &found));
+    check(state->half() ? hull_try_HalfSlicer_curves(&state->heap, state->half(), &found)
+                        : hull_try_Slicer_curves(&state->heap, state->whole(), &found));
 
     std::vector<std::vector<Curve>> curves(found.size);
     for (size_t i = 0; i < found.size; i++) {
@@ -172,11 +192,40 @@ class Slicer {
  private:
   struct State {
     hull_Heap heap{};
-    hull_Slicer slicer{};
+    std::variant<hull_Slicer, hull_HalfSlicer> slicer;
     ~State() { hull_free_heap(&heap); }  // This frees the slicer too.
+
+    // One of these is null.
+    hull_Slicer *whole() { return std::get_if<hull_Slicer>(&slicer); }
+    hull_HalfSlicer *half() { return std::get_if<hull_HalfSlicer>(&slicer); }
   };
 
-  // A call holds the state while it runs and puts it back last, so any exception frees it.
+  explicit Slicer(const std::vector<Plane> &planes, const std::vector<Plane> &waters, size_t memory_limit,
+                  bool is_mirrored)
+      : state_(std::make_unique<State>()) {
+    state_->heap.limit = memory_limit;
+    hull_PlaneSlice all_planes{planes.data(), planes.size()}, all_waters{waters.data(), waters.size()};
+    if (is_mirrored) {
+      hull_HalfSlicerOrZeroNormalOrZeroWaterNormal made;
+      check(hull_try_HalfSlicer_new(&state_->heap, all_planes, all_waters, &made));
+      if (made.kind == hull_HalfSlicerOrZeroNormalOrZeroWaterNormal_failed) throw zero_normal(made.failed);
+      state_->slicer = made.ok;
+    } else {
+      hull_SlicerOrZeroNormalOrZeroWaterNormal made;
+      check(hull_try_Slicer_with_waters(&state_->heap, all_planes, all_waters, &made));
+      if (made.kind == hull_SlicerOrZeroNormalOrZeroWaterNormal_failed) throw zero_normal(made.failed);
+      state_->slicer = made.ok;
+    }
+  }
+
+  static std::invalid_argument zero_normal(const hull_ZeroNormalOrZeroWaterNormal &failed) {
+    std::string name = failed.kind == hull_ZeroNormalOrZeroWaterNormal_ZeroNormal
+                           ? "plane " + std::to_string(failed.ZeroNormal.plane)
+                           : "water " + std::to_string(failed.ZeroWaterNormal.water);
+    return std::invalid_argument(name + " has a zero normal");
+  }
+
+  // A call holds the state while it runs and puts it back last, so any exception but a refusal frees it.
   std::unique_ptr<State> take_state() {
     if (!state_) throw std::logic_error("this slicer was moved, or lost in an earlier failure");
     return std::move(state_);

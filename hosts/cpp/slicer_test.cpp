@@ -161,6 +161,49 @@ static void callers_from_before_the_waters_still_compile() {
   EXPECT(++plane == 4 && area == 1.5 && outline_count == 1 && loose_ends.empty());
 }
 
+// An empty brace would fit any option that a constructor took in its place.
+static void callers_from_before_the_mirror_still_compile() {
+  hull::Slicer no_planes({}), no_limit(planes, {}), neither(planes, {}, {});
+  EXPECT(no_planes.report().empty() && no_limit.push(whole_mesh()).size() == neither.report().size());
+
+  // Plain C's pushes still can't fail.
+  static_assert(std::is_same_v<decltype(hull_Slicer_push({}, {})), hull_OutlineList>);
+  static_assert(std::is_same_v<decltype(hull_Slicer_push_coordinates({}, {})), hull_OutlineList>);
+}
+
+// Its deck comes first.
+static std::vector<hull::Triangle> half_skiff() {
+  hull::Point o{0, 0, 0}, d{0, 0, 60}, b{0, 80, 60}, foot{300, 0, 0}, bow{400, 0, 60};
+  return {{d, bow, b}, {o, d, b}, {o, b, foot}, {foot, b, bow}};
+}
+
+static void a_half_gives_the_answers_of_its_whole_hull() {
+  auto slicer = hull::Slicer::mirrored({hull::station(150)}, {hull::waterline(30)});
+  auto mesh = half_skiff();
+  EXPECT(slicer.push(&mesh[1], 3).empty() && slicer.push(nullptr, 0).empty());
+  auto section = slicer.report()[0];
+  EXPECT(!section.area && section.loose_ends[0].edge.lower.y == -80 && section.immersed[0]->area == 1200);
+  EXPECT(slicer.curves()[0].size() == 1 && slicer.curves()[0][0].points.size() == 5);
+  EXPECT(slicer.push(&mesh[0], 1).at(0).area == 3900 && slicer.report()[0].area == 3900);
+}
+
+static void a_refused_push_leaves_the_slicer_as_it_was() {
+  for (int32_t y : {-1, INT32_MIN}) {
+    auto slicer = hull::Slicer::mirrored({hull::station(150)});
+    auto mesh = half_skiff();
+    mesh.push_back({{0, 0, 0}, {0, y, 0}, {0, 0, 1}});
+    try {
+      (void)slicer.push(mesh);
+      EXPECT(false);
+    } catch (const hull::NegativeY &refusal) {
+      EXPECT(refusal.triangle == 4 && refusal.what() == std::string("triangle 4 has a corner with y below 0"));
+    }
+    auto section = slicer.report()[0];
+    EXPECT(section.area == 0 && section.outline_count == 0 && section.loose_ends.empty());
+    EXPECT(slicer.push(mesh.data(), 4).size() == 1 && slicer.report()[0].area == 3900);
+  }
+}
+
 static void failures_are_exceptions() {
   EXPECT(throws<std::invalid_argument>([] { hull::Slicer({hull::station(0), {{0, 0, 0}, 1}}); }));
 
@@ -169,6 +212,10 @@ static void failures_are_exceptions() {
   hull::Slicer starved(planes, 100'000);
   EXPECT(throws<std::bad_alloc>([&] { (void)starved.push(whole_mesh()); }));
   EXPECT(throws<std::logic_error>([&] { (void)starved.report(); }));
+
+  EXPECT(throws<std::invalid_argument>([] { hull::Slicer::mirrored({{{0, 0, 0}, 1}}); }));
+  EXPECT(throws<std::invalid_argument>([] { hull::Slicer::mirrored(planes, {{{0, 0, 0}, 1}}); }));
+  EXPECT(throws<std::bad_alloc>([] { hull::Slicer::mirrored(planes, 100); }));
 }
 
 static void empty_input_and_moves_are_fine() {
@@ -187,6 +234,9 @@ int main() {
   no_integer_moves_a_plane();
   an_undecked_hull_has_the_figures_of_a_decked_one();
   callers_from_before_the_waters_still_compile();
+  callers_from_before_the_mirror_still_compile();
+  a_half_gives_the_answers_of_its_whole_hull();
+  a_refused_push_leaves_the_slicer_as_it_was();
   failures_are_exceptions();
   empty_input_and_moves_are_fine();
   std::puts("The C++ tests passed.");
