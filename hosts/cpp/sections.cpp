@@ -10,14 +10,15 @@
 #include "slicer.hpp"
 
 static const char usage[] =
-    "usage: sections PLANE... [--curves] [--water PLANE]... < TRIANGLES\n"
+    "usage: sections PLANE... [--mirror] [--curves] [--water PLANE]... < TRIANGLES\n"
     "A plane is x=D, y=D, z=D, or A,B,C=D for the points where Ax + By + Cz = D.\n"
-    "A water is on the side of its plane where that sum is less.\n";
+    "A water is on the side of its plane where that sum is less.\n"
+    "With --mirror, the triangles are the half of a hull where y is 0 or more.\n";
 
 struct Options {
   std::vector<hull::Plane> planes, waters;
   std::vector<const char *> plane_names, water_names;  // As they were typed.
-  bool wants_curves = false;
+  bool is_mirrored = false, wants_curves = false;
 };
 
 // Each of these consumes the start of the text, and returns whether that was what it wanted.
@@ -67,6 +68,10 @@ static std::optional<hull::Triangle> parse_triangle(std::string_view text) {
 static std::optional<Options> parse_options(int argc, char **argv) {
   Options options;
   for (int i = 1; i < argc; i++) {
+    if (std::string_view(argv[i]) == "--mirror") {
+      options.is_mirrored = true;
+      continue;
+    }
     if (std::string_view(argv[i]) == "--curves") {
       options.wants_curves = true;
       continue;
@@ -129,8 +134,21 @@ static void print_immersed(const std::optional<hull::Immersed> &figures, const c
 // Returns whether every section is closed.
 static bool slice_input(const Options &options) {
   const auto &names = options.plane_names;
-  hull::Slicer slicer(options.planes, options.waters);
+  auto slicer = options.is_mirrored ? hull::Slicer::mirrored(options.planes, options.waters)
+                                    : hull::Slicer(options.planes, options.waters);
   std::vector<hull::Triangle> batch;
+  std::vector<size_t> line_numbers;  // One for each triangle in the batch.
+  auto push = [&] {
+    try {
+      print_outlines(slicer.push(batch), names);
+    } catch (const hull::NegativeY &refusal) {
+      throw std::runtime_error("line " + std::to_string(line_numbers[refusal.triangle]) +
+                               " has a corner with y below 0");
+    }
+    batch.clear();
+    line_numbers.clear();
+  };
+
   std::string line;
   for (size_t number = 1; std::getline(std::cin, line); number++) {
     std::string_view text = line;
@@ -140,13 +158,11 @@ static bool slice_input(const Options &options) {
     auto triangle = parse_triangle(text);
     if (!triangle) throw std::runtime_error("line " + std::to_string(number) + " isn't nine 32-bit integers");
     batch.push_back(*triangle);
-    if (batch.size() == 4096) {
-      print_outlines(slicer.push(batch), names);
-      batch.clear();
-    }
+    line_numbers.push_back(number);
+    if (batch.size() == 4096) push();
   }
   if (std::cin.bad()) throw std::runtime_error("couldn't read the triangles");
-  print_outlines(slicer.push(batch), names);
+  push();
 
   std::vector<std::vector<hull::Curve>> curves;
   if (options.wants_curves) curves = slicer.curves();

@@ -3,6 +3,7 @@
 set -eu
 sections=$1
 skiff=$(dirname "$0")/skiff.txt
+half_skiff=$(dirname "$0")/half_skiff.txt
 
 # Takes the exit code and the output that are expected, and then the caller's arguments.
 expect() {
@@ -52,6 +53,23 @@ z=0: area 0' -1,0,0=0 --curves z=0
 
 expect 0 "$("$sections" x=0 < "$skiff")" x=0 --curves < "$skiff"
 
+for arguments in 'x=150 --mirror --water z=30' '--mirror x=150 --water z=30' '--water z=30 x=150 --mirror'; do
+  expect 0 'x=150: outline of area 3900: 150,-50,60 150,-40,30 150,0,0 150,40,30 150,50,60 150,0,60
+x=150: area 3900
+  under z=30: area 1200, centroid 150,0,20, girth 100' $arguments < "$half_skiff"
+done
+
+expect 1 'x=150: open, so it has no area
+  a chain starts at 150,0,0, on the edge from 300,0,0 to 0,0,0
+  a chain ends at 150,0,60, on the edge from 400,0,60 to 0,0,60
+  under z=30: open, so it has no figures' x=150 --water z=30 < "$half_skiff"
+
+expect 2 'sections: line 3 has a corner with y below 0' x=150 --mirror < "$skiff"
+
+# The line is in the second push, and blank lines count.
+awk 'BEGIN { for (n = 1; n <= 5000; n++) print "0 0 0 1 0 0 0", (n < 4500 ? 1 : -1), "0\n" }' |
+  expect 2 'sections: line 8999 has a corner with y below 0' x=150 --mirror
+
 for line in '1 2 3' '0 0 0 0 0 0 0 0 0 0' '0 0 0 0 0 0 0 0 2147483648' '0 0 0 0 0 0 0 0-1' '0 0 0 0 0 0 0 0 1.5'; do
   printf '\n%s\n' "$line" | expect 2 "sections: line 2 isn't nine 32-bit integers" y=1
 done
@@ -63,6 +81,7 @@ $usage" "$plane" < "$skiff"
 done
 
 expect 2 "$usage" --curves < "$skiff"
+expect 2 "$usage" --mirror < "$half_skiff"
 expect 2 "$usage" --water z=1 < "$skiff"
 expect 2 "$usage" x=0 --water < "$skiff"
 expect 2 "sections: z=1.5 isn't a plane
