@@ -55,6 +55,12 @@ pub inline fn Boxes.measure(edit self, coordinates: [i32]) {
   @measure_rows()
 }
 
+// Makes them the boxes around the triangles' images in y = 0, whose least y is the least -y.
+pub inline fn Boxes.mirror(edit self) {
+  for at in 0..block_size { @of_triangles.swap(block_size + at, 4 * block_size + at) }
+  for at in 0..lanes { @of_rows.swap(lanes + at, 4 * lanes + at) }
+}
+
 inline fn Boxes.measure_triangles(edit self, coordinates: [i32]) {
   spec mesh = triangles_in(coordinates)
 

@@ -8,12 +8,14 @@ pub data NegativeY { triangle: Size }
 // It's a type of its own because its pushes can be refused, and a Slicer's can't.
 pub type HalfSlicer {
   whole: Slicer,
-  // Some triangles and their images. The list is only kept so that a push needn't allocate.
-  batch: List<i32> = [],
+  // Which of some triangles are worth mirroring, and those with their images. The lists are only
+  // kept so that a push needn't allocate.
+  is_kept: List<Bool> = [],
+  pairs: List<i32> = [],
 }
 
 // How many triangles are mirrored at a time, so that a large push is never copied as a whole.
-const mirror_size = 1024
+const mirror_size = 2048
 
 // Makes a slicer that adds each triangle's image in y = 0. The planes and waters aren't mirrored.
 export fn HalfSlicer.new(planes: [Plane], waters: [Plane]) -> HalfSlicer
@@ -32,12 +34,19 @@ export fn HalfSlicer.push_coordinates(edit self, coordinates: [i32]) -> List<Out
   var closed = List<Outline>(), done: Size = 0
   while 9 * done < coordinates.size {
     part = coordinates[9 * done..].first_items(9 * mirror_size)
-    mirror.add_images(part, edit @batch)
-    @whole.add(@batch, edit closed)
+    @add(part, edit closed)
     done += part.size / 9
   }
 
   closed.sorted_by(outline => @whole.ranks[outline.plane])
+}
+
+// Mirroring a triangle costs more than sifting it, so those that no plane touches on either side
+// are dropped first.
+fn HalfSlicer.add(edit self, coordinates: [i32], edit closed: List<Outline>) {
+  sieve.sift_half(@whole.sieves, coordinates, edit @is_kept)
+  mirror.add_images(coordinates, @is_kept, edit @pairs)
+  @whole.add(@pairs, edit closed)
 }
 
 // Returns the whole hull's sections, as Slicer.report does.

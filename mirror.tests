@@ -120,6 +120,31 @@ test "a push with y below 0 is refused as a whole, and pushing can go on" {
   expect slicer.report()[0].area == 3900.0
 }
 
+test "a plane that touches only an image is cut, among many triangles that none touches" {
+  crowd = List.filled(each(0, 40, 3000), Triangle {
+    a: point(90, 0, 0),
+    b: point(91, 0, 0),
+    c: point(90, 0, 1),
+  })
+
+  half = crowd + box(point(0, 2, 0), point(10, 6, 4)) + crowd
+  planes = [
+    plane(0, 1, 0, -3),
+    plane(0, -2_147_483_648, 0, 6 << 31),
+    plane(0, 1, 1, -4),
+    plane(0, 1, 0, -7),
+  ]
+  expect slice_half(half, planes).areas() == [40.0, 40.0, 20.0 * 2.0.sqrt(), 0.0]
+}
+
+test "y below 0 is found at any corner of a push, and x or z below 0 is fine" {
+  var coordinates = List.filled_by(9 * 37, at => i32(if at % 3 == 1 { 0 } else { -1 }))
+  expect find_negative_y(coordinates) is none
+  corner = each(0..3 * 37)
+  coordinates[3 * corner + 1] = -1
+  expect find_negative_y(coordinates) == corner / 3
+}
+
 test "a half's planes and waters can't have a zero normal either" {
   (station, zero) = (plane(1, 0, 0, 0), plane(0, 0, 0, 1))
   expect HalfSlicer.new([station], [station, zero]) fails ZeroWaterNormal { water: 1 }

@@ -202,6 +202,42 @@ simd fn sift_blocks(
   done
 }
 
+// Sifts a half's triangles, and marks each one that may touch a plane, or whose image in y = 0 may.
+pub fn sift_half(sieves: [Sieve], coordinates: [i32], edit is_kept: List<Bool>) {
+  count = coordinates.size / 9
+  are_few = count <= 32  // So few are quicker to mirror than to sift.
+  is_kept.clear()
+  is_kept.grow_to(count, are_few)
+  if not are_few { sift_half_blocks(sieves, coordinates, edit is_kept) }
+}
+
+simd fn sift_half_blocks(sieves: [Sieve], coordinates: [i32], edit is_kept: [Bool]) {
+  var block = Boxes.new(), spans = Spans {}, found = List<Candidate>(), done: Size = 0
+  while 9 * done < coordinates.size {
+    part = coordinates[9 * done..].first_items(9 * block_size)
+    block.measure(part)
+    triangles: ProofOnly<List<Triangle>> = proof_only(triangles_in(part))
+    for is_image in [false, true] {
+      if is_image { block.mirror() }
+      for number, sieve in sieves {
+        // An image has its triangle's levels, unless the normal has a part in y.
+        if is_image and sieve.weights[1] == 0.0 { continue }
+        found.clear()
+        sieve.sift_block(
+          block,
+          triangles,
+          Candidate { sieve: number, triangle: done },
+          edit spans,
+          edit found,
+        )
+        for one in found { is_kept[one.triangle] = true }
+      }
+    }
+
+    done += block.count
+  }
+}
+
 // Appends a block's candidates. `first` is what its first triangle would be called.
 inline fn Sieve.sift_block(
   self,

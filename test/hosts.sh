@@ -31,3 +31,10 @@ expect_digest() {
 expect_digest ordered 5e3fa846832bf22a
 expect_digest patches 9eaf4fc0cb684b75
 expect_digest scattered 7a5b9e7c37b757f1
+
+# A mirrored half has the digest of its whole hull.
+for order in ordered patches scattered; do
+  whole=$(dist/bench $order 1000 200 100 4096 3 doubled)
+  dist/bench $order 1000 200 100 4096 3 half | grep "digest ${whole##* }" ||
+    { echo "FAILED: the $order half isn't its whole hull"; exit 1; }
+done

@@ -12,7 +12,10 @@
 #include "slicer.hpp"
 #include "wigley.hpp"
 
-static const char usage[] = "usage: bench ordered|patches|scattered COLUMNS ROWS PLANKS [BATCH [WATERS [undecked]]]\n";
+static const char usage[] =
+    "usage: bench ordered|patches|scattered COLUMNS ROWS PLANKS [BATCH [WATERS [undecked|half|doubled [STATIONS]]]]\n"
+    "half pushes one side to a mirrored slicer, and doubled writes out its images. Both need PLANKS to be even.\n"
+    "With STATIONS, that many take the place of the 273 planes.\n";
 
 // Every fourth station and waterline runs through a row of vertices, and the last waterline is the
 // deck. The others are spaced unevenly.
@@ -32,6 +35,12 @@ static std::vector<hull::Plane> lines_plan(Wigley wigley) {
     int32_t x = 500 * n, y = int32_t(1e6 * std::sin(heel)), z = int32_t(1e6 * std::cos(heel));
     planes.push_back({{x, y, z}, x * Wigley::length / 2 + z * int64_t(4'000'000)});
   }
+  return planes;
+}
+
+static std::vector<hull::Plane> stations(int count) {
+  std::vector<hull::Plane> planes;
+  for (int n = 1; n <= count; n++) planes.push_back(hull::station(Wigley::length * n / (count + 1)));
   return planes;
 }
 
@@ -74,6 +83,10 @@ static void in_patches(Wigley wigley, Visit visit) {
   });
 }
 
+static hull::Triangle image_of(hull::Triangle t) {
+  return {{t.a.x, -t.a.y, t.a.z}, {t.c.x, -t.c.y, t.c.z}, {t.b.x, -t.b.y, t.b.z}};
+}
+
 struct Digest {
   uint64_t value = 0;
 
@@ -87,10 +100,11 @@ struct Digest {
 };
 
 int main(int argc, char **argv) {
-  std::string_view order = 5 <= argc && argc <= 8 ? argv[1] : "";
-  bool is_decked = argc < 8;
+  std::string_view order = 5 <= argc && argc <= 9 ? argv[1] : "";
+  std::string_view shape = argc > 7 ? argv[7] : "";
+  bool is_decked = shape != "undecked", is_half = shape == "half", is_doubled = shape == "doubled";
   if ((order != "ordered" && order != "patches" && order != "scattered") ||
-      (!is_decked && std::string_view(argv[7]) != "undecked")) {
+      (argc > 7 && is_decked && !is_half && !is_doubled)) {
     std::fputs(usage, stderr);
     return 2;
   }
@@ -105,8 +119,9 @@ int main(int argc, char **argv) {
     return result;
   };
 
-  auto planes = lines_plan(wigley), waters = drafts(argc > 6 ? std::atoi(argv[6]) : 0);
-  auto slicer = timed([&] { return hull::Slicer(planes, waters); });
+  auto planes = argc > 8 ? stations(std::atoi(argv[8])) : lines_plan(wigley);
+  auto waters = drafts(argc > 6 ? std::atoi(argv[6]) : 0);
+  auto slicer = timed([&] { return is_half ? hull::Slicer::mirrored(planes, waters) : hull::Slicer(planes, waters); });
   std::vector<hull::Triangle> batch;
   Digest digest;
   size_t push_count = 0, point_count = 0;
@@ -120,8 +135,11 @@ int main(int argc, char **argv) {
     batch.clear();
   };
   auto visit = [&](int64_t number) {
-    if (is_decked || !wigley.is_in_deck(number)) batch.push_back(wigley.triangle(number));
-    if (batch.size() == batch_size) push();
+    if (!is_decked && wigley.is_in_deck(number)) return;
+    if ((is_half || is_doubled) && !wigley.is_in_half(number)) return;
+    batch.push_back(wigley.triangle(number));
+    if (is_doubled) batch.push_back(image_of(batch.back()));
+    if (batch.size() == batch_size * (is_doubled ? 2 : 1)) push();
   };
 
   if (order == "scattered") shuffled(wigley.triangle_count(), visit);

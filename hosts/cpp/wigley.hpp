@@ -26,6 +26,12 @@ struct Wigley {
 
   bool is_in_deck(int64_t number) const { return number / 2 % ring_size() >= 2 * rows; }
 
+  // Whether a triangle is in the half where y is 0 or more. The number of planks has to be even.
+  bool is_in_half(int64_t number) const {
+    int64_t step = number / 2 % ring_size();
+    return rows <= step && step < 2 * rows + planks / 2;
+  }
+
   // The smooth hull's area at a station.
   static double station_area(int64_t x) { return 2.0 / 3 * beam * depth * taper(double(x) / length); }
 
