@@ -204,6 +204,16 @@ static void a_refused_push_leaves_the_slicer_as_it_was() {
   }
 }
 
+static void one_large_push_of_a_half_is_never_copied_whole() {
+  // These are 18 MB of small solids, each of which the plane grazes at a corner.
+  hull::Point o{0, 1, 0}, x{8, 1, 0}, y{0, 9, 0}, z{0, 1, 8};
+  std::vector<hull::Triangle> half;
+  for (int n = 0; n < 125'000; n++) half.insert(half.end(), {{o, y, x}, {o, x, z}, {o, z, y}, {x, y, z}});
+
+  auto slicer = hull::Slicer::mirrored({hull::station(8)}, 1 << 20);
+  EXPECT(slicer.push(half).empty() && slicer.report()[0].area == 0);
+}
+
 static void failures_are_exceptions() {
   EXPECT(throws<std::invalid_argument>([] { hull::Slicer({hull::station(0), {{0, 0, 0}, 1}}); }));
 
@@ -237,6 +247,7 @@ int main() {
   callers_from_before_the_mirror_still_compile();
   a_half_gives_the_answers_of_its_whole_hull();
   a_refused_push_leaves_the_slicer_as_it_was();
+  one_large_push_of_a_half_is_never_copied_whole();
   failures_are_exceptions();
   empty_input_and_moves_are_fine();
   std::puts("The C++ tests passed.");
