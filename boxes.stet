@@ -1,7 +1,9 @@
 // Measures the boxes around a block of triangles, in rows of 16 that each fit in a vector.
 
+part proofs/boxes
+
 import ./geometry { Point, Triangle }
-import ./rules { triangles_in }
+import ./rules { image_of, is_in_half, triangles_in }
 
 pub const lanes = 16
 pub const block_size = lanes * lanes
@@ -56,10 +58,51 @@ pub inline fn Boxes.measure(edit self, coordinates: [i32]) {
 }
 
 // Makes them the boxes around the triangles' images in y = 0, whose least y is the least -y.
-pub inline fn Boxes.mirror(edit self) {
-  for at in 0..block_size { @of_triangles.swap(block_size + at, 4 * block_size + at) }
-  for at in 0..lanes { @of_rows.swap(lanes + at, 4 * lanes + at) }
+pub inline fn Boxes.mirror(edit self, half: ProofOnly<List<Triangle>>) {
+  proved require @are_around(half) and half.all(is_in_half)
+  claim @are_around(half.map(image_of))
+
+  swap_y_sides(edit @of_triangles, block_size)
+  swap_y_sides(edit @of_rows, lanes)
 }
+
+inline fn swap_y_sides(edit sides: [F32], count: Size) {
+  proved require sides.size == 6 * count and are_on_grid(sides)
+  claim are_on_grid(sides)
+  claim every at in 0..count {
+    every point: Point {
+      if point.y >= 0 and holds(old sides, at, point) { holds(sides, at, rules.mirrored(point)) }
+    }
+  }
+
+  for done in 0..count {
+    invariant every at, side in sides {
+      if count <= at < count + done {
+        identical(side, widened((old sides)[at + 3 * count]))
+      } else if 4 * count <= at < 4 * count + done {
+        identical(side, widened((old sides)[at - 3 * count]))
+      } else {
+        identical(side, (old sides)[at])
+      }
+    }
+
+    low = sides[count + done]
+    sides[count + done] = widened(sides[4 * count + done])
+    sides[4 * count + done] = widened(low)
+  }
+
+  prove every at in 0..count {
+    every point: Point {
+      if point.y >= 0 and holds(old sides, at, point) { holds(sides, at, rules.mirrored(point)) }
+    }
+  } by {
+    swapped_box_holds_image(old sides, sides, count, at, point)
+  }
+}
+
+// Moves a side out by more than a rounding. The prover doesn't know that y and -y round alike, and
+// with this it needn't.
+inline fn widened(side: F32) -> F32 { greater(side - side.abs() * 1e-6, -3e9) }
 
 inline fn Boxes.measure_triangles(edit self, coordinates: [i32]) {
   spec mesh = triangles_in(coordinates)

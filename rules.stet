@@ -29,6 +29,23 @@ spec fn point_from(coordinates: [i32], at: Int) -> Point {
   Point { x: coordinates[at], y: coordinates[at + 1], z: coordinates[at + 2] }
 }
 
+// Whether none of a triangle's corners has y below 0.
+pub spec fn is_in_half(triangle: Triangle) -> Bool {
+  triangle.a.y >= 0 and triangle.b.y >= 0 and triangle.c.y >= 0
+}
+
+// A point's image in y = 0. Only the least y wraps, and no half or image has that.
+pub spec fn mirrored(point: Point) -> Point { Point { ..point, y: i32.wrap(-point.y) } }
+
+pub spec fn image_of(triangle: Triangle) -> Triangle {
+  Triangle { a: mirrored(triangle.a), b: mirrored(triangle.c), c: mirrored(triangle.b) }
+}
+
+// A half's whole hull: each triangle, and then its image.
+pub spec fn with_images(half: [Triangle]) -> [Triangle] {
+  half.flat_map(triangle => [triangle, image_of(triangle)])
+}
+
 pub spec fn height(plane: Plane, point: Point) -> Int {
   opaque
 

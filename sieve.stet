@@ -7,7 +7,7 @@ import masks
 import ./boxes { Boxes, Row, Side, block_size, lanes, lesser, are_on_grid, encloses, holds }
 import ./geometry { Normal, Plane, Point, Triangle }
 import ./rounding { margin_at, margin_share, rough_level }
-import ./rules { height, touches, triangles_in }
+import ./rules { height, image_of, is_in_half, touches, triangles_in }
 
 // The rounded offsets of some parallel planes.
 pub type Sieve {
@@ -204,6 +204,12 @@ simd fn sift_blocks(
 
 // Sifts a half's triangles, and marks each one that may touch a plane, or whose image in y = 0 may.
 pub fn sift_half(sieves: [Sieve], coordinates: [i32], edit is_kept: List<Bool>) {
+  proved require coordinates.size % 9 == 0 and triangles_in(coordinates).all(is_in_half)
+
+  // **No triangle is dropped** that touches a plane, or whose image does.
+  claim is_kept.size == coordinates.size / 9
+    and are_marked(is_kept, sieves, triangles_in(coordinates))
+
   count = coordinates.size / 9
   are_few = count <= 32  // So few are quicker to mirror than to sift.
   is_kept.clear()
@@ -211,30 +217,90 @@ pub fn sift_half(sieves: [Sieve], coordinates: [i32], edit is_kept: List<Bool>) 
   if not are_few { sift_half_blocks(sieves, coordinates, edit is_kept) }
 }
 
+// Whether each of a half's triangles is marked if a sieve must keep it, or its image.
+pub spec fn are_marked(is_kept: [Bool], sieves: [Sieve], half: [Triangle]) -> Bool {
+  half.size <= is_kept.size and every at, triangle in half {
+    every sieve in sieves {
+      if sieve.must_keep(triangle) or sieve.must_keep(image_of(triangle)) { is_kept[at] }
+    }
+  }
+}
+
 simd fn sift_half_blocks(sieves: [Sieve], coordinates: [i32], edit is_kept: [Bool]) {
+  spec half = triangles_in(coordinates)
+
+  proved require coordinates.size == 9 * is_kept.size and half.all(is_in_half)
+  claim are_marked(is_kept, sieves, half)
+
   var block = Boxes.new(), spans = Spans {}, found = List<Candidate>(), done: Size = 0
   while 9 * done < coordinates.size {
+    invariant done <= half.size and are_marked(is_kept, sieves, half[..done])
+
     part = coordinates[9 * done..].first_items(9 * block_size)
     block.measure(part)
+    proof rules.triangles_in_part(coordinates, done, done + block.count)
     triangles: ProofOnly<List<Triangle>> = proof_only(triangles_in(part))
-    for is_image in [false, true] {
-      if is_image { block.mirror() }
-      for number, sieve in sieves {
-        // An image has its triangle's levels, unless the normal has a part in y.
-        if is_image and sieve.weights[1] == 0.0 { continue }
-        found.clear()
-        sieve.sift_block(
-          block,
-          triangles,
-          Candidate { sieve: number, triangle: done },
-          edit spans,
-          edit found,
-        )
-        for one in found { is_kept[one.triangle] = true }
+    edit marks = is_kept[done..done + block.count]
+    for number, sieve in sieves {
+      invariant every at, triangle in triangles {
+        every earlier in sieves[..number] { marks[at] or not earlier.must_keep(triangle) }
+      }
+
+      sieve.mark_block(block, triangles, edit spans, edit found, edit marks)
+    }
+
+    block.mirror(triangles)
+    images: ProofOnly<List<Triangle>> = proof_only(triangles.map(image_of))
+    for number, sieve in sieves {
+      invariant every at, triangle in triangles {
+        every one in sieves { marks[at] or not one.must_keep(triangle) }
+      }
+
+      invariant are_marked(marks, sieves[..number], triangles)
+
+      // An image has its triangle's levels, unless the normal has a part in y.
+      proof no_weight_ignores_y(sieve)
+      if sieve.weights[1] != 0.0 {
+        sieve.mark_block(block, images, edit spans, edit found, edit marks)
       }
     }
 
+    prove are_marked(marks, sieves, triangles)
+    prove every at in done..done + block.count {
+      is_kept[at] == is_kept[done..done + block.count][at - done]
+        and half[at] == triangles[at - done]
+    }
+
+    prove are_marked(is_kept, sieves, half[..done])
     done += block.count
+  }
+}
+
+// Marks a block's candidates. `spans` and `found` are scratch space.
+inline fn Sieve.mark_block(
+  self,
+  block: Boxes,
+  triangles: ProofOnly<List<Triangle>>,
+  edit spans: Spans,
+  edit found: List<Candidate>,
+  edit marks: [Bool],
+) {
+  proved require block.are_around(triangles) and marks.size == triangles.size
+  claim every at, triangle in triangles {
+    if (old marks)[at] or @must_keep(triangle) { marks[at] }
+  }
+
+  found.clear()
+  @sift_block(block, triangles, Candidate { sieve: 0, triangle: 0 }, edit spans, edit found)
+  prove every at, triangle in triangles {
+    if @must_keep(triangle) { found.count_of(Candidate { sieve: 0, triangle: at }) > 0 }
+  }
+
+  for done, one in found {
+    invariant every earlier in found[..done] { marks.get(earlier.triangle) == true }
+    invariant every at, mark in marks { mark or not (old marks)[at] }
+
+    marks[one.triangle] = true
   }
 }
 

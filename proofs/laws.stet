@@ -201,3 +201,40 @@ proof fn cuts_in_one_list(mesh: [Triangle], plane: Plane, sliver: Sliver) {
   cuts_in_one_list(mesh[..mesh.size - 1], plane, sliver)
   cut.corners_come_in_threes(last, plane, sliver)
 }
+
+proof fn dropping_loses_nothing(slicer: Slicer, half: [Triangle], is_kept: [Bool]) {
+  require sieve.are_marked(is_kept, slicer.sieves, half)
+  claim every plane in slicer.planes {
+    every what: Tally {
+      mesh_tally(mirror.kept_pairs(half, is_kept, half.size), plane, what)
+        == mesh_tally(with_images(half), plane, what)
+    }
+  } by {
+    own = slicer.stacks.find_where(stack => stack.normal == plane.normal) else 0
+    prove every triangle: Triangle {
+      if rules.touches(triangle, plane) { slicer.sieves[own].must_keep(triangle) }
+    }
+
+    untouched_adds_nothing(half, is_kept, half.size, plane, what)
+  }
+}
+
+proof fn untouched_adds_nothing(
+  half: [Triangle],
+  is_kept: [Bool],
+  count: Int,
+  plane: Plane,
+  what: Tally,
+) {
+  require 0 <= count <= half.size <= is_kept.size
+  require every at, triangle in half {
+    if rules.touches(triangle, plane) or rules.touches(image_of(triangle), plane) { is_kept[at] }
+  }
+
+  claim mesh_tally(mirror.kept_pairs(half, is_kept, count), plane, what)
+    == mesh_tally(with_images(half[..count]), plane, what)
+
+  if count > 0 {
+    untouched_adds_nothing(half, is_kept, count - 1, plane, what)
+  }
+}

@@ -144,6 +144,14 @@ proof fn boxes_may_touch(sieve: Sieve, block: Boxes, at: Int, triangle: Triangle
   }
 }
 
+proof fn no_weight_ignores_y(sieve: Sieve) {
+  claim every triangle: Triangle {
+    sieve.weights[1] != 0.0 or sieve.must_keep(image_of(triangle)) == sieve.must_keep(triangle)
+  }
+
+  prove sieve.weights[1] != 0.0 or sieve.normal.y == 0
+}
+
 proof fn row_has_margin(sieve: Sieve, block: Boxes, row: Int, point: Point) {
   require holds(block.of_rows, row, point)
   claim 0.0
