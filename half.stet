@@ -17,6 +17,7 @@ pub type HalfSlicer {
 }
   // **A half is its whole hull,** so all that's claimed of a Slicer's mesh holds of that.
   claim @whole.mesh == with_images(@half)
+  claim @half.all(is_in_half)
 
 // How many triangles are mirrored at a time, so that a large push is never copied as a whole.
 const mirror_size = 2048

@@ -220,3 +220,37 @@ pub proof fn closed_section_has_figures_and_no_curves(slicer: Slicer, plane: Siz
     if section.loose_ends.first() is some(end) { section.tips_at(end.edge, end.tip) > 0 }
   }
 }
+
+// **No false alarm down the middle.** A half that's open only along y = 0 has an area at every
+// plane.
+pub proof fn sound_half_is_never_loose(slicer: HalfSlicer) {
+  require every edge: Crossing {
+    unpaired(slicer.half, edge) == 0 or (edge.upper.y == 0 and edge.lower.y == 0)
+  }
+
+  claim if slicer.report() returns sections {
+    every section in sections { section.loose_ends.is_empty() and section.area is not none }
+  }
+
+  prove every edge: Crossing { unpaired(with_images(slicer.half), edge) == 0 } by {
+    holes_are_mirrored(slicer.half, edge)
+  }
+
+  closed_is_never_loose(slicer.whole)
+}
+
+// **The mirror hides no hole,** and makes none. Off y = 0, each of the half's edges lacks just the
+// partners that it did, and so does its image, which runs the other way.
+pub proof fn mirror_keeps_holes(slicer: HalfSlicer, edge: Crossing) {
+  require edge.upper.y >= 0, edge.lower.y >= 0, edge.upper.y > 0 or edge.lower.y > 0
+
+  claim unpaired(slicer.whole.mesh, edge) == unpaired(slicer.half, edge)
+  claim unpaired(slicer.whole.mesh, mirrored_edge(edge)) == -unpaired(slicer.half, edge)
+
+  holes_are_mirrored(slicer.half, edge)
+  holes_are_mirrored(slicer.half, mirrored_edge(edge))
+}
+
+spec fn mirrored_edge(edge: Crossing) -> Crossing {
+  Crossing { upper: rules.mirrored(edge.upper), lower: rules.mirrored(edge.lower) }
+}

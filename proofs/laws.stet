@@ -238,3 +238,13 @@ proof fn untouched_adds_nothing(
     untouched_adds_nothing(half, is_kept, count - 1, plane, what)
   }
 }
+
+proof fn holes_are_mirrored(half: [Triangle], edge: Crossing) {
+  claim unpaired(with_images(half), edge)
+    == unpaired(half, edge) - unpaired(half, mirrored_edge(edge))
+
+  if half.last() is some(last) {
+    holes_are_mirrored(half[..half.size - 1], edge)
+    prove rules.net_sides(image_of(last), edge) == -rules.net_sides(last, mirrored_edge(edge))
+  }
+}
