@@ -57,7 +57,6 @@ export fn HalfSlicer.push_coordinates(edit self, coordinates: [i32]) -> List<Out
   var closed = List<Outline>(), done: Size = 0
   while 9 * done < coordinates.size {
     invariant done <= triangles.size and @half == old @half + triangles[..done]
-    invariant have_handed(@whole.builders, old @whole.builders, closed, [])
 
     part = coordinates[9 * done..].first_items(9 * mirror_size)
     proof rules.triangles_in_part(coordinates, done, done + part.size / 9)

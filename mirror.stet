@@ -7,8 +7,10 @@ import ./rules { image_of, is_in_half, triangles_in }
 
 // Returns the place of the first triangle that has a corner with y below 0.
 pub fn find_negative_y(coordinates: [i32]) -> Size? {
+  spec mesh = triangles_in(coordinates)
+
   proved require coordinates.size % 9 == 0
-  claim result == triangles_in(coordinates).find_where(triangle => not is_in_half(triangle))
+  claim result == mesh.find_where(triangle => not is_in_half(triangle))
 
   // Nearly every push has none, so vectors rule most corners out first.
   runs = coordinates.size / (3 * lanes)
@@ -18,24 +20,13 @@ pub fn find_negative_y(coordinates: [i32]) -> Size? {
     lanes * runs
   }
 
-  spec mesh = triangles_in(coordinates)
-  prove every at, triangle in mesh {
-    is_in_half(triangle)
-      == (coordinates[3 * (3 * at) + 1] >= 0
-        and coordinates[3 * (3 * at + 1) + 1] >= 0
-        and coordinates[3 * (3 * at + 2) + 1] >= 0)
-  }
-
   for corner in first..coordinates.size / 3 {
-    invariant every earlier in 0..corner { coordinates[3 * earlier + 1] >= 0 }
-
     if coordinates[3 * corner + 1] < 0 {
       prove not is_in_half(mesh[corner / 3]) and every at in 0..corner / 3 { is_in_half(mesh[at]) }
       return corner / 3
     }
   }
 
-  prove every triangle in mesh { is_in_half(triangle) }
   none
 }
 

@@ -234,8 +234,6 @@ simd fn sift_half_blocks(sieves: [Sieve], coordinates: [i32], edit is_kept: [Boo
 
   var block = Boxes.new(), spans = Spans {}, found = List<Candidate>(), done: Size = 0
   while 9 * done < coordinates.size {
-    invariant done <= half.size and are_marked(is_kept, sieves, half[..done])
-
     part = coordinates[9 * done..].first_items(9 * block_size)
     block.measure(part)
     proof rules.triangles_in_part(coordinates, done, done + block.count)
@@ -265,12 +263,6 @@ simd fn sift_half_blocks(sieves: [Sieve], coordinates: [i32], edit is_kept: [Boo
       }
     }
 
-    prove are_marked(marks, sieves, triangles)
-    prove every at in done..done + block.count {
-      is_kept[at] == is_kept[done..done + block.count][at - done]
-        and half[at] == triangles[at - done]
-    }
-
     prove are_marked(is_kept, sieves, half[..done])
     done += block.count
   }
@@ -298,7 +290,6 @@ inline fn Sieve.mark_block(
 
   for done, one in found {
     invariant every earlier in found[..done] { marks.get(earlier.triangle) == true }
-    invariant every at, mark in marks { mark or not (old marks)[at] }
 
     marks[one.triangle] = true
   }

@@ -14,17 +14,9 @@ proof fn swapped_box_holds_image(before: [F32], after: [F32], count: Int, at: In
 
   if point.y >= 0 {
     (y, image) = (point.y, rules.mirrored(point).y)
-    nearly_cancel(y, image)
     widening_covers(before[4 * count + at], -F32(y), F32(image))
     widening_covers(before[count + at], F32(y), -F32(image))
   }
-}
-
-proof fn nearly_cancel(y: i32, image: i32) {
-  require y >= 0, image == -y
-  claim are_near(-F32(y), F32(image)) and are_near(F32(y), -F32(image))
-
-  cases y == 0
 }
 
 spec fn are_near(a: F32, b: F32) -> Bool {
@@ -36,6 +28,4 @@ spec fn are_near(a: F32, b: F32) -> Bool {
 proof fn widening_covers(side: F32, a: F32, b: F32) {
   require -3e9 <= side <= 3e9, are_near(a, b)
   claim side > a or widened(side) <= b
-
-  cases side >= 0.0, a > 0.0, a < 0.0
 }
