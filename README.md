@@ -4,6 +4,7 @@ A library for C++ that slices a stream of hull triangles at chosen planes, witho
 Push triangles in any order, and each outline comes back from the push that closes it. The report
 then gives each section's area or, where the surface has a hole, the loose ends around it. From the
 same pass you can have each open chain as a curve, and the area, centroid and girth under any waters.
+A symmetric hull can be pushed as just one half.
 
 ## Build it and try it
 
@@ -34,6 +35,13 @@ its rim:
       a curve: 150,-50,60 150,-40,30 150,0,0 150,40,30 150,50,60
       under z=30: area 1200, centroid 150,0,20, girth 100
       under z=61: open, so it has no figures
+
+With `--mirror`, half of the skiff gives the answers of the whole:
+
+    $ dist/sections x=150 --mirror --water z=30 < hosts/cpp/half_skiff.txt
+    x=150: outline of area 3900: 150,-50,60 150,-40,30 150,0,0 150,40,30 150,50,60 150,0,60
+    x=150: area 3900
+      under z=30: area 1200, centroid 150,0,20, girth 100
 
 ## Call it
 
@@ -83,6 +91,13 @@ int main() {
   centroid, beyond rounding. The same goes for the girth, except in three places where a mesh touches
   itself: an edge that more than two triangles share, overlapping edges that are in line with a sliver
   (a triangle whose corners are in line), and a fin of no thickness that's all that's left of its chain.
+- **A half hull.** `hull::Slicer::mirrored(planes)` makes a slicer for just the half where y is 0 or
+  more, and takes waters and a memory limit as the constructor does. Every answer is that of the whole
+  hull, as if you'd pushed each triangle and then its image in y = 0. Planes and waters aren't mirrored.
+  Leave the half open along y = 0: a cap there is mirrored too, so the section at y = 0 counts it twice.
+- **A refused push.** If a corner has y below 0, a mirrored slicer throws `hull::NegativeY`, which is a
+  `std::invalid_argument`. Its `triangle` is the first such triangle's place in that push, from 0. None
+  of the push is taken, and you can go on pushing.
 - **Precision.** What's cut, what joins and what's under water is decided in exact integers. The points
   are doubles, within a millionth of a grid unit, and the figures are those of these points.
 - **Memory** goes with the chains that are open at once: 16 bytes a segment, and about 100 more for
@@ -90,7 +105,8 @@ int main() {
   its last argument, past which it throws `std::bad_alloc`.
 - **From plain C,** `hull_Slicer_push_coordinates` reads the triangles in place, as the C++ class
   does. `hull_Slicer_push` gives the same answers, and copies them first.
-  `hull_Slicer_with_waters` makes a slicer that has waters.
+  `hull_Slicer_with_waters` makes a slicer that has waters. A mirrored one is a `hull_HalfSlicer`,
+  which has its own `new`, `push_coordinates`, `report` and `curves`.
 
 NOTES.md has the finer rules.
 
@@ -113,6 +129,9 @@ Fifty waters add about half a second to the first row, and `sh slow/waters.sh` c
 double it. Each call of `curves`, or of `report` with waters, traces all the open chains afresh. That
 takes a few microseconds a chain, and half of a scattered mesh can have millions.
 
+A mirrored half takes about the time and memory of its whole hull, which `sh slow/mirror.sh` checks. With
+pushes of under a hundred triangles, it can take about a third longer.
+
 ## The code
 
 | Job | Modules |
@@ -123,9 +142,10 @@ takes a few microseconds a chain, and half of a scattered mesh can have millions
 | Make outlines and sections | outline, rings and section, and seams for slivers and pinches |
 | Make curves | unfinished |
 | Measure what's under water | water, immersion, measures and total |
-| Put those together | stages and hull |
+| Check a half, and add its images | mirror |
+| Put those together | stages, hull and half |
 
-The main claims are in hull.stet and laws.stet, in the terms of rules.stet, and the longer lemmas are
+The main claims are in hull.stet, half.stet and laws.stet, in the terms of rules.stet, and the longer lemmas are
 in proofs/. plain.tests has the same slicer with no tuning.
 
 ## What's proved
@@ -159,6 +179,12 @@ plane that two triangles run along the same way, as they do where more than two 
   rings or slivers in its seams. That their memory is freed is only tested.
 - **A section has figures for a water exactly when none of its loose ends is under it,** as judged by
   exact fractions. So a plane that has no loose ends has figures for every water. It also has no curves.
+- **A mirrored half is sliced as its whole hull.** Each plane gets just the segments that the triangles
+  and their images give, so all of the above holds of that whole hull. A half that's open only along
+  y = 0 has an area at every plane, and any other hole in it is a hole on both sides. That every value
+  and order is the same as if you'd pushed the whole hull is only tested.
+- **A mirrored push is refused exactly when a corner has y below 0.** The refusal names the first such
+  triangle, and leaves the slicer just as it was. That the C++ class then goes on is only tested.
 
 `report` and `curves` only read the slicer, so the compiler rules out their changing a later answer.
 
@@ -181,6 +207,9 @@ plane that two triangles run along the same way, as they do where more than two 
 - The values of the figures, and that triangles above the water don't change them. clipped.tests has a
   model with exact fractions, for solids with slivers and for boxes of any size, place and slope.
   solids.tests also compares the curves and figures of partial meshes in different orders.
+- That a mirrored half's outlines, report and curves equal those of its whole hull, bit for bit and in
+  order. same.tests compares them after every push, with refused pushes in between, test/hosts.sh compares
+  the benchmark's digests, and mirror.tests has examples.
 - That calls return, and don't throw or run forever.
 - The C++ class, which planes and waters it refuses, the caller, and how much memory open chains, seams and a
   push take. test/hosts.sh runs these, and streams 20 million triangles and 200 sewn decks under
