@@ -150,43 +150,56 @@ in proofs/. plain.tests has the same slicer with no tuning.
 
 ## What's proved
 
-These hold for any planes, waters and triangles, pushed in any batches by `push` or `push_coordinates`, in
-calls that return. They're proved of the tuned code, with the sieve's rounding, the table of routes,
-the hash tables and the sheet. A *ring* is a closed chain of segments, which becomes an outline. A
-*sliver* is a triangle with three different corners that are in line, and a *pinch* is an edge in the
-plane that two triangles run along the same way, as they do where more than two share it.
+These rules hold of the tuned library, for any planes, waters and triangles, pushed in any batches, in
+calls that return. They say what's cut, what joins and what's handed over. **No point, area, centroid or
+girth is proved to have the right value.** Those are only tested, as is the C++ class.
+
+The rules use these words:
+
+- A *sound mesh* is closed and doesn't cross itself. Each edge has two triangles, which run along it in
+  opposite directions.
+- A *segment* is a piece of one triangle's cut. A *ring* is a closed chain of them, and becomes an outline.
+- A *graze* is a ring whose points are all in line, as where a plane only touches the hull. It has no outline.
+- A *sliver* is a triangle with three different corners that are in line.
+- A *pinch* is an edge that two triangles run along the same way, as they do where more than two share it.
+- *Sewing* takes out the lines that rings draw both ways, along slivers and pinches that lie in the plane.
+
+Which rings are grazes, and what shapes sewing makes, are only tested. So the proofs alone don't rule out
+an outline that's wrongly dropped or wrongly sewn.
 
 - **The report** has one section for each plane, in the planes' order. A section has an area exactly
   when it has no loose ends.
 - **Holes show.** Each edge that a plane cuts has one loose end for each triangle that lacks a partner
   there, and there are no others. An edge in the plane is cut at both of its ends. So the loose ends
   are on the same edges in any order, and a closed surface has an area at every plane.
-- **No segment is doubled or missing.** A triangle with three different corners gets one segment end
-  on each place where the plane cuts its edges, and no others, even where a corner is on the plane.
+- **No segment is doubled or missing,** even where a corner is on the plane. A triangle with three
+  different corners gets one segment end at each place where the plane cuts its edges, and no others.
   Each segment goes into at most one ring, and into just one if the plane cuts no hole. That
   segments of different triangles don't draw the same line is only tested.
 - **A sound mesh gives the same rings in any order,** and each is closed by the push that brings its
   last segment. Which point an outline starts at is only tested.
-- **Each ring's outline is handed over once,** by the push that closes it, and a push returns no
-  others. Its points are at the ring's crossings, in order. A ring that's taken for a graze has no
-  outline, and telling which those are is only tested. A ring that meets a sliver in the plane, or
-  runs along an edge and back and has other segments too, is sewn instead. Each ring that sewing
-  returns is handed over once, unless it's taken for a graze. Nothing is sewn unless a sliver or a
-  pinch lies in the plane, and nothing waits unless a sliver does.
-- **A plane that has no loose ends has handed everything over,** for any mesh. No ring is still
-  waiting, and each crossing that went to be sewn has come back in just one ring.
-- **Such a plane keeps nothing:** it has no slots left for segments, ends or the sheet's edges, and no
-  rings or slivers in its seams. That their memory is freed is only tested.
+- **Each outline is handed over once,** and a push returns no others. Unless its ring is sewn, it comes
+  from the push that closes the ring, and follows the ring's segments in order.
+- **Only slivers and pinches cause sewing.** A ring is sewn if it meets a sliver in the plane, or if part
+  of it runs along an edge and back. Nothing waits for a later push unless a sliver lies in the plane.
+- **A section with no loose ends is finished,** for any mesh. No ring is still waiting, sewing has given
+  back all that it took, and there are no curves. The section keeps no segments, edges or slivers. That
+  their memory is freed is only tested.
 - **A section has figures for a water exactly when none of its loose ends is under it,** as judged by
-  exact fractions. So a plane that has no loose ends has figures for every water. It also has no curves.
+  exact fractions. So a section with no loose ends has figures for every water.
 - **A mirrored half is sliced as its whole hull.** Each plane gets just the segments that the triangles
   and their images give, so all of the above holds of that whole hull. A half that's open only along
   y = 0 has an area at every plane, and any other hole in it is a hole on both sides. That every value
   and order is the same as if you'd pushed the whole hull is only tested.
 - **A mirrored push is refused exactly when a corner has y below 0.** The refusal names the first such
-  triangle, and leaves the slicer just as it was. That the C++ class then goes on is only tested.
+  triangle, and leaves the slicer just as it was.
 
-`report` and `curves` only read the slicer, so the compiler rules out their changing a later answer.
+A call of `report` or `curves` that returns changes no later answer, since the compiler only lets them read
+the slicer. But if any call runs out of memory, even one of those two, the C++ slicer loses all of its
+work, and later calls throw `std::logic_error`.
+
+Having an area doesn't show that a mesh is sound. The area is the sum of the outlines, so it counts twice
+where parts overlap, where they meet face to face in the plane, or where a model was pushed twice.
 
 ## What's only tested
 
