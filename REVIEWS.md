@@ -1,5 +1,61 @@
 # Reviews
 
+## 2027-01-08, a second look (3405411)
+
+**One bug found, in memory use.** No wrong outline, area or figure turned up.
+
+### Bug: one open chain makes a plane hold the memory of its finished outlines
+
+**Input.** Make a `hull::Slicer` with 2,000 stations, at x = 100000000 * n / 2001 for n from 1 to 2000. Push
+one triangle above the deck, as of a rail or a screen that runs the ship's length:
+
+    (0, 0, 7000000), (100000000, 0, 7000000), (100000000, 0, 8000000)
+
+Then push `Wigley{10000, 1250, 1}` from hosts/cpp/wigley.hpp, stern to bow and 4,096 triangles at a time, and
+drop each outline as it comes.
+
+**The right answer.** It should take about 7 MB, as it does if that triangle is pushed last, and so finish
+under a limit of 10 MB. Rule 6 in NOTES.md says that finished outlines aren't kept, and that "memory goes
+with the chains that are open, and not with the triangles pushed". The triangle adds one chain of one segment
+at each station, which by README.md's figures is about 0.25 MB in all.
+
+**What it did.** It took 244 MB. With a limit of 10 MB, `push` threw `std::bad_alloc` after 45 of the 2,000
+outlines, and the pass was lost. With 100 MB, it threw after 731. The peak grows with the triangles pushed,
+though the chains that are left open stay the same:
+
+| Hull | Triangles | Stations | That triangle last | That triangle first |
+|-|-|-|-|-|
+| `{10000, 1250, 1}` | 50 million | 200 | 3 MB | 27 MB |
+| `{10000, 125, 1}` | 5 million | 2,000 | 7 MB | 23 MB |
+| `{10000, 1250, 1}` | 50 million | 2,000 | 7 MB | 244 MB |
+| `{10000, 5000, 1}` | 200 million | 2,000 | 7 MB | 1,008 MB |
+| `{20000, 2500, 1}` | 200 million | 10,000 | 25 MB | 2,526 MB |
+
+A closed mesh does it too, mirrored or not. Let A, B, C and D be (0, 10, 7000000), (100000000, 10, 7000000),
+(100000000, 1000000, 7000000) and (100000000, 10, 8000000). At the same 2,000 stations, push ABD, then
+`Wigley{10000, 1250, 2}`, and then ACB, ADC and BCD. That takes 244 MB, against 7 MB with all four first.
+
+### What else was tried
+
+All of it ran against the release build, and found nothing.
+
+- 1,000 jagged lofted hulls, with up to 300 points around, against a separate model with exact fractions. They
+  had normals up to a billion, and waters almost parallel to a plane. The figures matched, held without dry
+  triangles, and didn't change with the order.
+- 2,000 halves with slivers along the centerline, and 1,500 that were capped in y = 0. Neither changed an area
+  or a figure, at the planes tried. The cap was only crossed, since y = 0 itself is item 2 below.
+- The host's settings: each rounding mode, flush to zero, floating-point traps, each vector width, a new thread
+  for every push, a shared library, C++20 and 23, valgrind and three sanitizers. All gave the same bits.
+- Leaks: 200,000 calls each of `report` and `curves`, and two million outlines, under 1 MB. 100,000 slicers in
+  turn, and 20,000 at once.
+- Fans, grids, open seams and loose triangles, at sizes of 100,000 and 400,000, where the time grew in
+  proportion. README.md's first row of times and memory held.
+
+One more load is slow with waters, though no hull is likely to have it. A zigzag of 400,000 sides, each of which
+crosses all of fifty waters, took 44 s to report.
+
+I have nothing to add to the five questions for the owner, which are below and still open.
+
 ## 2027-01-08, after the mirrored half (115271c)
 
 **No bug found.** Five known gaps could hurt a user, and are below for the owner to decide.
