@@ -14,6 +14,12 @@ fn half_skiff() -> List<Triangle> {
   mesh_with([(o, d, b), (d, bow, b), (o, b, foot), (foot, b, bow)])
 }
 
+// What closes that half along y = 0.
+fn wall() -> List<Triangle> {
+  (o, d, foot, bow) = (point(0, 0, 0), point(0, 0, 60), point(300, 0, 0), point(400, 0, 60))
+  mesh_with([(o, foot, d), (foot, bow, d)])
+}
+
 fn HalfSlicer.push(edit self, triangles: [Triangle]) -> List<Outline> {
   var coordinates = List<i32>()
   geometry.flatten(triangles, edit coordinates)
@@ -98,12 +104,33 @@ test "a half that stops short of its image isn't welded to it" {
     == ["end 150,-1,0", "end 150,1,60", "start 150,-1,60", "start 150,1,0"]
 }
 
-test "a cap along y = 0 cancels with its image, but the section at y = 0 counts both" {
+test "a half's wall in y = 0 is left out, whether it's whole or not" {
+  var rng = random.new(u64(each(0..50)))
+  half = shuffled(half_skiff() + wall()[..each(1, 2)], edit rng)
+  sliced = slice_half(half, [plane(0, 1, 0, 0), plane(1, 0, 0, 150)], [plane(0, 0, 1, 30)])
+  expect sliced.outlines.size == 2 and sliced.drawn()[0] == "0,0,0 0,0,60 400,0,60 300,0,0"
+  expect sliced.areas() == [21000.0, 3900.0]
+  expect sliced.sections.map(section => shown(section.immersed[0]))
+    == ["9750, 162.8205 0 15.3846, 388.3095", "1200, 150 0 20, 100"]
+}
+
+test "a wall alone gives nothing, but has its place in a refused push" {
+  planes = [plane(0, 1, 0, 0), plane(1, 0, 0, 150)]
+  sliced = slice_half(wall(), planes)
+  expect sliced.outlines.is_empty() and sliced.areas() == [0.0, 0.0]
+
+  stray = mesh_with([(point(0, 0, 0), point(0, -1, 0), point(0, 0, 1))])
+  expect slice_half(half_skiff() + wall() + stray, planes) fails NegativeY { triangle: 6 }
+}
+
+test "a closed box's face in y = 0 is a wall only if it's mirrored" {
   var rng = random.new(u64(each(0..50)))
   half = shuffled(box(point(0, 0, 0), point(10, 4, 2)), edit rng)
   sliced = slice_half(half, [plane(1, 0, 0, 5), plane(0, 1, 0, 0)], [plane(0, 0, 1, 1)])
-  expect sliced.areas() == [16.0, 40.0]
-  expect shown(sliced.sections[0].immersed[0]) == "8, 5 0 0.5, 10"
+  expect sliced.areas() == [16.0, 20.0] and sliced.sections[1].outline_count == 1
+  expect sliced.sections.map(section => shown(section.immersed[0]))
+    == ["8, 5 0 0.5, 10", "10, 5 0 0.5, 12"]
+  expect slice(half, [plane(0, 1, 0, 0)]).areas() == [20.0]
 }
 
 test "a push with y below 0 is refused as a whole, and pushing can go on" {

@@ -64,6 +64,9 @@ expect 1 'x=150: open, so it has no area
   a chain ends at 150,0,60, on the edge from 400,0,60 to 0,0,60
   under z=30: open, so it has no figures' x=150 --water z=30 < "$half_skiff"
 
+{ cat "$half_skiff"; echo '0 0 0  300 0 0  0 0 60'; echo '300 0 0  400 0 60  0 0 60'; } |
+  expect 0 "$("$sections" y=0 x=150 --mirror --water z=30 < "$half_skiff")" y=0 x=150 --mirror --water z=30
+
 expect 2 'sections: line 3 has a corner with y below 0' x=150 --mirror < "$skiff"
 
 # The line is in the second push, and blank lines count.
