@@ -13,7 +13,7 @@ import ./rings {
 }
 import ./rules {
   are_cut, is_closed, is_cut, repeats_no_side, repeats_no_side_in, real_sides_along, loose_starts,
-  image_of, is_in_half, triangles_in, unpaired, with_images,
+  image_of, is_in_half, is_wall, triangles_in, unpaired, with_images,
 }
 import ./seams
 import ./section { Builder, Curve, Outline, Section }

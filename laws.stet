@@ -239,6 +239,16 @@ pub proof fn sound_half_is_never_loose(slicer: HalfSlicer) {
   closed_is_never_loose(slicer.whole)
 }
 
+// **A wall changes nothing.** Halves that differ only in what lies in y = 0 have one whole hull.
+pub proof fn walls_are_ignored(a: HalfSlicer, b: HalfSlicer) {
+  require a.half.filter(one => not is_wall(one)) == b.half.filter(one => not is_wall(one))
+
+  claim a.whole.mesh == b.whole.mesh
+
+  walls_add_nothing(a.half)
+  walls_add_nothing(b.half)
+}
+
 // **The mirror hides no hole,** and makes none. Off y = 0, each of the half's edges lacks just the
 // partners that it did, and so does its image, which runs the other way.
 pub proof fn mirror_keeps_holes(slicer: HalfSlicer, edge: Crossing) {

@@ -41,9 +41,14 @@ pub spec fn image_of(triangle: Triangle) -> Triangle {
   Triangle { a: mirrored(triangle.a), b: mirrored(triangle.c), c: mirrored(triangle.b) }
 }
 
-// A half's whole hull: each triangle, and then its image.
+// Whether a triangle lies in y = 0, where a whole hull has no surface.
+pub spec fn is_wall(triangle: Triangle) -> Bool {
+  triangle.a.y == 0 and triangle.b.y == 0 and triangle.c.y == 0
+}
+
+// A half's whole hull: each triangle that isn't a wall, and then its image.
 pub spec fn with_images(half: [Triangle]) -> [Triangle] {
-  half.flat_map(triangle => [triangle, image_of(triangle)])
+  half.flat_map(triangle => if is_wall(triangle) { [] } else { [triangle, image_of(triangle)] })
 }
 
 pub spec fn height(plane: Plane, point: Point) -> Int {

@@ -153,7 +153,12 @@ fn pressed(mesh: [Triangle]) -> List<Triangle> {
   mesh.map(t => moved(t, p => Point { ..p, y: max(p.y, 0) }))
 }
 
-// Each batch is first pushed with some corners below y = 0, which the whole hull never sees.
+fn without_walls(half: [Triangle]) -> List<Triangle> {
+  half.filter(t => [t.a, t.b, t.c].any(p => p.y > 0))
+}
+
+// Each batch is first pushed with some corners below y = 0. The whole hull never sees those pushes,
+// or any wall.
 fn expect_same_as_whole(half: [Triangle], batch_size: Int, edit rng: Rng) {
   mesh = written_out(half)
   planes = planes_through(mesh, edit rng) + [plane(0, pick([1, -1], edit rng), 0, 0)]
@@ -172,7 +177,7 @@ fn expect_same_as_whole(half: [Triangle], batch_size: Int, edit rng: Rng) {
     _ = slicer.push_coordinates(spoiled) catch NegativeY { triangle } { named = triangle }
     expect named == corners[0] / 3
 
-    expect slicer.push_coordinates(coordinates) == whole.push(written_out(batch))
+    expect slicer.push_coordinates(coordinates) == whole.push(written_out(without_walls(batch)))
     expect slicer.report() == whole.report() and slicer.curves() == whole.curves()
   }
 }
@@ -180,7 +185,7 @@ fn expect_same_as_whole(half: [Triangle], batch_size: Int, edit rng: Rng) {
 test "a half gives its whole hull's answers, whatever is refused in between" (seed: u64) {
   var rng = random.new(seed)
   var half = pressed(fine_box(rng.below(3), edit rng))
-  off_center = half.filter(t => [t.a, t.b, t.c].any(p => p.y > 0))
+  off_center = without_walls(half)
   if rng.below(2) == 0 and not off_center.is_empty() { half = off_center }
   if rng.below(2) == 0 { rng.shuffle(edit half) }
   if rng.below(3) == 0 { half.append(copy half[..rng.below(half.size)]) }

@@ -239,6 +239,12 @@ proof fn untouched_adds_nothing(
   }
 }
 
+proof fn walls_add_nothing(half: [Triangle]) {
+  claim with_images(half) == with_images(half.filter(one => not is_wall(one)))
+
+  if not half.is_empty() { walls_add_nothing(half[..half.size - 1]) }
+}
+
 proof fn holes_are_mirrored(half: [Triangle], edge: Crossing) {
   claim unpaired(with_images(half), edge)
     == unpaired(half, edge) - unpaired(half, mirrored_edge(edge))
