@@ -1,10 +1,7 @@
 # Notes
 
 ## Open questions about the spec
-- **Should a mirrored half's faces in y = 0 be left out?** Taken as no, since the whole hull is the half
-  together with its image. Such a face and its image lie back to back, as a fin of no thickness does. So
-  if a half is capped along y = 0, the section at y = 0 counts both caps, and has twice the area. Planes
-  that cross the cap take it for a graze.
+None.
 
 ## Rules that must always hold
 1. The order of the triangles never changes the outlines of a sound mesh.
@@ -27,10 +24,11 @@
     nor double any piece of the cut.
 13. The order of the triangles never changes the curves or figures of a sound mesh, or any part of one.
 14. Asking for curves or figures changes no later answer.
-15. A mirrored half gives the answers of its whole hull, which is each triangle and then its image in
-    y = 0. Planes and waters aren't mirrored.
+15. A mirrored half gives the answers of its whole hull, which is each triangle that doesn't lie in
+    y = 0, and then its image. Planes and waters aren't mirrored.
 16. A mirrored slicer refuses just the pushes that have a corner with y below 0, and a refused push
     changes no later answer.
+17. A wall in y = 0 changes no answer of a mirrored half.
 
 ## Other rules
 - A sound mesh is closed and doesn't cross itself. Each edge is shared by exactly two triangles, and

@@ -94,10 +94,11 @@ int main() {
 - **A half hull.** `hull::Slicer::mirrored(planes)` makes a slicer for just the half where y is 0 or
   more, and takes waters and a memory limit as the constructor does. Every answer is that of the whole
   hull, as if you'd pushed each triangle and then its image in y = 0. Planes and waters aren't mirrored.
-  Leave the half open along y = 0: a cap there is mirrored too, so the section at y = 0 counts it twice.
+  A triangle whose three corners have y = 0 is left out, and so is its image, so the half may be open
+  there or closed by a wall. **A centerline fin of no thickness is left out too.**
 - **A refused push.** If a corner has y below 0, a mirrored slicer throws `hull::NegativeY`, which is a
-  `std::invalid_argument`. Its `triangle` is the first such triangle's place in that push, from 0. None
-  of the push is taken, and you can go on pushing.
+  `std::invalid_argument`. Its `triangle` is the first such triangle's place in that push, from 0 and
+  counting any that lie in y = 0. None of the push is taken, and you can go on pushing.
 - **Precision.** What's cut, what joins and what's under water is decided in exact integers. The points
   are doubles, within a millionth of a grid unit, and the figures are those of these points.
 - **Memory** goes with the chains that are open at once: 16 bytes a segment, and about 100 more for
@@ -188,7 +189,8 @@ an outline that's wrongly dropped or wrongly sewn.
 - **A section has figures for a water exactly when none of its loose ends is under it,** as judged by
   exact fractions. So a section with no loose ends has figures for every water.
 - **A mirrored half is sliced as its whole hull.** Each plane gets just the segments that the triangles
-  and their images give, so all of the above holds of that whole hull. A half that's open only along
+  and their images give, and none from a triangle that lies in y = 0. So all of the above holds of that
+  whole hull, which is the same with a wall as without one. A half that's open only along
   y = 0 has an area at every plane, and any other hole in it is a hole on both sides. That every value
   and order is the same as if you'd pushed the whole hull is only tested.
 - **A mirrored push is refused exactly when a corner has y below 0.** The refusal names the first such
@@ -221,7 +223,7 @@ where parts overlap, where they meet face to face in the plane, or where a model
   model with exact fractions, for solids with slivers and for boxes of any size, place and slope.
   solids.tests also compares the curves and figures of partial meshes in different orders.
 - That a mirrored half's outlines, report and curves equal those of its whole hull, bit for bit and in
-  order. same.tests compares them after every push, with refused pushes in between, test/hosts.sh compares
+  order, with a wall or without. same.tests compares them after every push, with refused pushes in between, test/hosts.sh compares
   the benchmark's digests, and mirror.tests has examples.
 - That calls return, and don't throw or run forever.
 - The C++ class, which planes and waters it refuses, the caller, and how much memory open chains, seams and a

@@ -22,7 +22,8 @@ pub type HalfSlicer {
 // How many triangles are mirrored at a time, so that a large push is never copied as a whole.
 const mirror_size = 2048
 
-// Makes a slicer that adds each triangle's image in y = 0. The planes and waters aren't mirrored.
+// Makes a slicer that adds each triangle's image in y = 0. The planes and waters aren't mirrored. A
+// triangle that lies in y = 0 is left out, whether it's part of a wall or of a fin of no thickness.
 export fn HalfSlicer.new(planes: [Plane], waters: [Plane]) -> HalfSlicer
     fails ZeroNormal | ZeroWaterNormal {
   claim fails == (planes + waters).any(plane => plane.normal == Normal { x: 0, y: 0, z: 0 })

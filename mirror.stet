@@ -3,7 +3,7 @@
 
 import ./boxes { lanes }
 import ./geometry { Triangle }
-import ./rules { image_of, is_in_half, triangles_in }
+import ./rules { image_of, is_in_half, is_wall, triangles_in }
 
 // Returns the place of the first triangle that has a corner with y below 0.
 pub fn find_negative_y(coordinates: [i32]) -> Size? {
@@ -52,7 +52,8 @@ simd fn has_negative_y(coordinates: [i32]) -> Bool {
   false
 }
 
-// Replaces a list's contents with each triangle that's kept, followed by its image in y = 0.
+// Replaces a list's contents with each triangle that's kept, followed by its image in y = 0. One
+// that lies in y = 0 is inside the whole hull, so it's left out.
 pub fn add_images(half: [i32], is_kept: [Bool], edit whole: List<i32>) {
   spec mesh = triangles_in(half)
 
@@ -68,26 +69,30 @@ pub fn add_images(half: [i32], is_kept: [Bool], edit whole: List<i32>) {
     proof nothing_is_kept(mesh, is_kept, done, done + skipped)
     spec before = whole
     own = half.chunk(done + skipped, 9)
-    whole.extend(own)
+    if own[1] != 0 or own[4] != 0 or own[7] != 0 {
+      whole.extend(own)
 
-    // Two corners change places, so that the image also runs counterclockwise from outside.
-    whole.extend([own[0], -own[1], own[2], own[6], -own[7], own[8], own[3], -own[4], own[5]])
-    prove triangles_in(whole)
-      == triangles_in(before) + [mesh[done + skipped], image_of(mesh[done + skipped])]
+      // Two corners change places, so that the image also runs counterclockwise from outside.
+      whole.extend([own[0], -own[1], own[2], own[6], -own[7], own[8], own[3], -own[4], own[5]])
+      prove triangles_in(whole)
+        == triangles_in(before) + [mesh[done + skipped], image_of(mesh[done + skipped])]
+    }
+
     done += skipped + 1
   }
 
   proof nothing_is_kept(mesh, is_kept, done, mesh.size)
 }
 
-// Those that are kept among this many of a half's triangles, each with its image.
+// Those that are kept among this many of a half's triangles, each with its image, but for any
+// walls.
 pub spec fn kept_pairs(half: [Triangle], is_kept: [Bool], count: Int) -> [Triangle] {
   require count <= half.size, count <= is_kept.size
 
   if count <= 0 { return [] }
   last = half[count - 1]
   kept_pairs(half, is_kept, count - 1)
-    + if is_kept[count - 1] { [last, image_of(last)] } else { [] }
+    + if is_kept[count - 1] and not is_wall(last) { [last, image_of(last)] } else { [] }
 }
 
 proof fn nothing_is_kept(half: [Triangle], is_kept: [Bool], from: Int, to: Int) {

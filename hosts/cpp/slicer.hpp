@@ -105,7 +105,8 @@ class Slicer {
       : Slicer(planes, waters, memory_limit, false) {}
 
   // Makes a slicer that takes just the half where y is 0 or more, and answers for that half together with
-  // its image in y = 0. The planes and waters aren't mirrored.
+  // its image in y = 0. The planes and waters aren't mirrored. A triangle that lies in y = 0 is left out,
+  // whether it's part of a wall or of a fin of no thickness.
   static Slicer mirrored(const std::vector<Plane> &planes, size_t memory_limit = 0) {
     return mirrored(planes, std::vector<Plane>(), memory_limit);
   }
