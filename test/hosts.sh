@@ -23,6 +23,9 @@ dist/stream_test
 build seams_test
 dist/seams_test
 
+build looks_test
+dist/looks_test
+
 # These digests pin every number that comes back, and the push that gives it.
 build bench
 expect_digest() {
