@@ -1,10 +1,23 @@
 // Asks for the curves or the report part way through a pass, under memory limits that the look may not fit in.
 #include <algorithm>
 #include <cstdio>
+#include <cstdlib>
 #include <random>
 
 #include "slicer.hpp"
 #include "wigley.hpp"
+
+// If this isn't negative, `new` fails after that many more calls.
+static long allocations_left = -1;
+
+void *operator new(size_t size) {
+  void *block = allocations_left >= 0 && allocations_left-- == 0 ? nullptr : std::malloc(size);
+  if (!block) throw std::bad_alloc();
+  return block;
+}
+
+[[gnu::noinline]] void operator delete(void *block) noexcept { std::free(block); }
+[[gnu::noinline]] void operator delete(void *block, size_t) noexcept { std::free(block); }
 
 using Numbers = std::vector<double>;
 
@@ -23,13 +36,6 @@ static void add(Numbers &numbers, const std::vector<hull::Section> &sections) {
   }
 }
 
-static std::vector<hull::Triangle> shuffled_mesh(Wigley wigley) {
-  std::vector<hull::Triangle> mesh;
-  for (int64_t n = 0; n < wigley.triangle_count(); n++) mesh.push_back(wigley.triangle(n));
-  std::shuffle(mesh.begin(), mesh.end(), std::mt19937(1));
-  return mesh;
-}
-
 static std::vector<hull::Plane> stations(int count) {
   std::vector<hull::Plane> planes;
   for (int n = 1; n <= count; n++) planes.push_back(hull::station(Wigley::length * n / (count + 1)));
@@ -46,30 +52,51 @@ static bool look(hull::Slicer &slicer, bool wants_curves) try {
   return false;
 }
 
-// Returns every number of a pass that calls `halfway` once, or nothing if the pass runs out of memory.
-template <class Action>
-static std::optional<Numbers> pass(const std::vector<hull::Triangle> &mesh, size_t limit, Action halfway) try {
-  hull::Slicer slicer(stations(30), waters, limit);
-  Numbers numbers;
-  for (size_t at = 0; at < mesh.size(); at += 4096) {
-    if (at / 4096 == mesh.size() / 8192) halfway(slicer);
-    add(numbers, slicer.push(&mesh[at], std::min<size_t>(4096, mesh.size() - at)));
+// A shuffled hull, or its half, that's cut at 30 stations.
+struct Job {
+  std::vector<hull::Triangle> mesh;
+  bool is_mirrored;
+
+  Job(Wigley wigley, bool is_half) : is_mirrored(is_half) {
+    for (int64_t n = 0; n < wigley.triangle_count(); n++) {
+      if (!is_half || wigley.is_in_half(n)) mesh.push_back(wigley.triangle(n));
+    }
+    std::shuffle(mesh.begin(), mesh.end(), std::mt19937(1));
   }
-  add(numbers, slicer.report());
-  return numbers;
-} catch (const std::bad_alloc &) {
-  return {};
-}
+
+  // Calls `between` before each push, and tells it if that's halfway. Returns every number that the pass
+  // gives, or nothing if it runs out of memory.
+  template <class Action>
+  std::optional<Numbers> pass(size_t limit, Action between) const try {
+    auto slicer = is_mirrored ? hull::Slicer::mirrored(stations(30), waters, limit)
+                              : hull::Slicer(stations(30), waters, limit);
+    Numbers numbers;
+    for (size_t at = 0; at < mesh.size(); at += 4096) {
+      between(slicer, at / 4096 == mesh.size() / 8192);
+      add(numbers, slicer.push(&mesh[at], std::min<size_t>(4096, mesh.size() - at)));
+    }
+    add(numbers, slicer.report());
+    return numbers;
+  } catch (const std::bad_alloc &) {
+    return {};
+  }
+
+  std::optional<Numbers> pass(size_t limit) const {
+    return pass(limit, [](auto &, bool) {});
+  }
+};
 
 static void a_pass_finishes_with_looks_wherever_it_does_without() {
-  auto mesh = shuffled_mesh({2000, 500, 2});
+  Job job({2000, 500, 2}, false);
   int succeeded = 0, failed = 0;
   for (size_t limit = 3 << 20; limit <= 8 << 20; limit += 1 << 18) {
-    auto expected = pass(mesh, limit, [](auto &) {});
+    auto expected = job.pass(limit);
     for (bool wants_curves : {true, false}) {
       for (int count : {1, 20}) {
-        auto found = pass(mesh, limit, [&](auto &slicer) {
-          for (int n = 0; n < count; n++) (look(slicer, wants_curves) ? succeeded : failed) += expected.has_value();
+        auto found = job.pass(limit, [&](auto &slicer, bool is_halfway) {
+          for (int n = 0; is_halfway && n < count; n++) {
+            (look(slicer, wants_curves) ? succeeded : failed) += expected.has_value();
+          }
         });
         if (found != expected) throw std::runtime_error("a look changed the pass at " + std::to_string(limit));
       }
@@ -78,7 +105,42 @@ static void a_pass_finishes_with_looks_wherever_it_does_without() {
   if (!succeeded || !failed) throw std::runtime_error("the limits should let some looks through, and stop others");
 }
 
+// Finds the least limit that a pass needs, to the byte, and then looks before every push.
+static void looks_take_no_room_from_a_pass(const Job &job) {
+  size_t too_little = 1, enough = 8 << 20;
+  while (enough - too_little > 1) {
+    size_t middle = (too_little + enough) / 2;
+    (job.pass(middle) ? enough : too_little) = middle;
+  }
+
+  int succeeded = 0, failed = 0;
+  auto look_both_ways = [&](auto &slicer, bool) {
+    for (bool wants_curves : {true, false}) ++(look(slicer, wants_curves) ? succeeded : failed);
+  };
+  if (job.pass(enough, look_both_ways) != job.pass(0)) throw std::runtime_error("looks took room from a pass");
+  if (job.pass(too_little, look_both_ways)) throw std::runtime_error("looks gave room to a pass");
+  if (!succeeded || !failed) throw std::runtime_error("the limit should let some looks through, and stop others");
+}
+
+// Each of a look's own allocations in C++ fails in turn.
+static void a_look_can_fail_while_it_is_copied(const Job &job) {
+  auto found = job.pass(0, [](auto &slicer, bool is_halfway) {
+    if (!is_halfway) return;
+    for (bool wants_curves : {true, false}) {
+      long allowed = 0;
+      do allocations_left = allowed++;
+      while (!look(slicer, wants_curves));
+      allocations_left = -1;
+    }
+  });
+  if (found != job.pass(0)) throw std::runtime_error("a look that failed in C++ changed the pass");
+}
+
 int main() {
   a_pass_finishes_with_looks_wherever_it_does_without();
+  for (bool is_half : {false, true}) {
+    looks_take_no_room_from_a_pass(Job({500, 100, 2}, is_half));
+    a_look_can_fail_while_it_is_copied(Job({300, 8, 2}, is_half));
+  }
   std::puts("Looking changed nothing.");
 }
