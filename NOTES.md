@@ -23,7 +23,8 @@ None.
 12. Each loose end is the tip of exactly one curve, and the outlines and curves together neither lose
     nor double any piece of the cut.
 13. The order of the triangles never changes the curves or figures of a sound mesh, or any part of one.
-14. Asking for curves or figures changes no later answer.
+14. Asking for the curves or the report changes no later answer, and leaves as much room as before, even
+    if it runs out of memory.
 15. A mirrored half gives the answers of its whole hull, which is each triangle that doesn't lie in
     y = 0, and then its image. Planes and waters aren't mirrored.
 16. A mirrored slicer refuses just the pushes that have a corner with y below 0, and a refused push

@@ -103,11 +103,26 @@ int main() {
   are doubles, within a millionth of a grid unit, and the figures are those of these points.
 - **Memory** goes with the chains that are open at once: 16 bytes a segment, and about 100 more for
   each chain. Each water takes about 400 bytes for each plane. A `Slicer` takes an optional limit as
-  its last argument, past which it throws `std::bad_alloc`.
+  its last argument, past which it throws `std::bad_alloc`. A push that throws that loses the slicer,
+  and later calls throw `std::logic_error`.
+- **A look** at the curves or the report counts against the limit, along with what the slicer holds, so
+  it can throw `std::bad_alloc` too. Whether it does or not, you can go on as if you hadn't looked, with
+  as much room as before.
 - **From plain C,** `hull_Slicer_push_coordinates` reads the triangles in place, as the C++ class
   does. `hull_Slicer_push` gives the same answers, and copies them first.
   `hull_Slicer_with_waters` makes a slicer that has waters. A mirrored one is a `hull_HalfSlicer`,
   which has its own `new`, `push_coordinates`, `report` and `curves`.
+- **A look from plain C needs a heap of its own.** With the slicer's heap, a `report` or `curves` that
+  runs out of memory loses the slicer, and one that returns may leave it less room. A limit of 0 means
+  none, so take care when there's no room left:
+
+  ```c
+  hull_Heap look = {0};
+  if (heap.limit != 0) look.limit = heap.size < heap.limit ? heap.limit - heap.size : 1;
+  hull_SectionList sections;
+  if (hull_try_Slicer_report(&look, &slicer, &sections) == hull_RETURNED) { /* Read the sections. */ }
+  hull_free_heap(&look);  // This frees them too.
+  ```
 
 NOTES.md has the finer rules.
 
@@ -197,8 +212,7 @@ an outline that's wrongly dropped or wrongly sewn.
   triangle, and leaves the slicer just as it was.
 
 A call of `report` or `curves` that returns changes no later answer, since the compiler only lets them read
-the slicer. But if any call runs out of memory, even one of those two, the C++ slicer loses all of its
-work, and later calls throw `std::logic_error`.
+the slicer. That it leaves as much room, and that one which runs out of memory does no harm, is only tested.
 
 Having an area doesn't show that a mesh is sound. The area is the sum of the outlines, so it counts twice
 where parts overlap, where they meet face to face in the plane, or where a model was pushed twice.
@@ -225,6 +239,8 @@ where parts overlap, where they meet face to face in the plane, or where a model
 - That a mirrored half's outlines, report and curves equal those of its whole hull, bit for bit and in
   order, with a wall or without. same.tests compares them after every push, with refused pushes in between, test/hosts.sh compares
   the benchmark's digests, and mirror.tests has examples.
+- That a look takes no room from a pass, whether it returns or runs out of memory. looks_test.cpp looks
+  before every push, at the least limit that the pass needs.
 - That calls return, and don't throw or run forever.
 - The C++ class, which planes and waters it refuses, the caller, and how much memory open chains, seams and a
   push take. test/hosts.sh runs these, and streams 20 million triangles and 200 sewn decks under

@@ -167,6 +167,9 @@ fn Slicer.add(edit self, coordinates: [i32], edit closed: List<Outline>) {
 
 // Returns a section for each plane, in the planes' order. Call it after the last push. Before that,
 // it describes the triangles so far as if they were the whole mesh, and pushing can go on.
+//
+// From C, make this call with a heap of its own, and free that when you've read the result. With
+// the slicer's heap, running out of memory loses the slicer, and returning may leave it less room.
 export fn Slicer.report(self) -> List<Section> {
   claim result.size == @planes.size and every at, section in result { section.plane == at }
 
@@ -192,7 +195,7 @@ export fn Slicer.report(self) -> List<Section> {
 
 // Returns each plane's curves, in the planes' order. A curve runs from each loose start, in their
 // order, to a loose end, and any outlines that are waiting come after those. It can be called at
-// any time, and pushing can go on.
+// any time, and pushing can go on. From C, give it a heap of its own, as for report.
 export fn Slicer.curves(self) -> List<List<Curve>> {
   claim result.size == @planes.size
   claim every at, builder in @builders {

@@ -136,11 +136,38 @@ static void a_look_can_fail_while_it_is_copied(const Job &job) {
   if (found != job.pass(0)) throw std::runtime_error("a look that failed in C++ changed the pass");
 }
 
+// This does what README.md tells callers of plain C to, under each limit up to one that's enough.
+static void a_bare_look_with_its_own_heap_leaves_the_slicer_alone() {
+  Job job({300, 8, 2}, false);
+  auto planes = stations(30);
+  hull_Heap heap{};
+  hull_SlicerOrZeroNormal made;
+  hull_OutlineList closed;
+  size_t half = job.mesh.size() / 2;
+  auto push = [&](size_t at) {
+    return hull_try_Slicer_push(&heap, &made.ok, {&job.mesh[at], half}, &closed) == hull_RETURNED;
+  };
+  bool is_right = hull_try_Slicer_new(&heap, {planes.data(), planes.size()}, &made) == hull_RETURNED && push(0);
+
+  size_t held = heap.size, limit = 1;
+  for (auto status = hull_OUT_OF_MEMORY; is_right && status == hull_OUT_OF_MEMORY; limit += 256) {
+    hull_Heap look{};
+    look.limit = limit;
+    hull_CurveListList curves;
+    status = hull_try_Slicer_curves(&look, &made.ok, &curves);
+    hull_free_heap(&look);
+    is_right = heap.size == held && (status == hull_RETURNED || status == hull_OUT_OF_MEMORY);
+  }
+  if (!is_right || limit < 1000 || !push(half) || closed.size != 30) throw std::runtime_error("a bare look did harm");
+  hull_free_heap(&heap);
+}
+
 int main() {
   a_pass_finishes_with_looks_wherever_it_does_without();
   for (bool is_half : {false, true}) {
     looks_take_no_room_from_a_pass(Job({500, 100, 2}, is_half));
     a_look_can_fail_while_it_is_copied(Job({300, 8, 2}, is_half));
   }
+  a_bare_look_with_its_own_heap_leaves_the_slicer_alone();
   std::puts("Looking changed nothing.");
 }

@@ -92,8 +92,11 @@ struct NegativeY : std::invalid_argument {
 
 // Use a Slicer on one thread at a time. Separate ones share nothing.
 //
-// A call that runs out of memory throws std::bad_alloc. The work so far is then lost, so later calls
-// throw std::logic_error and don't report on part of a mesh. So do calls after a move.
+// A call that runs out of memory throws std::bad_alloc. If it's a push, the work so far is then lost, so
+// later calls throw std::logic_error and don't report on part of a mesh. So do calls after a move.
+//
+// `report` and `curves` need room under the limit too, beside what the slicer holds. But whether they
+// return or throw, they leave the slicer as it was, with as much room.
 class Slicer {
  public:
   // Throws std::invalid_argument if a normal is zero. `memory_limit` is in bytes, and 0 means none.
@@ -153,10 +156,11 @@ class Slicer {
 
   // Returns a section for each plane, in the planes' order.
   [[nodiscard]] std::vector<Section> report() {
-    auto state = take_state();
+    State &state = live_state();
+    Heap look(state.heap.room());
     hull_SectionList found;
-    check(state->half() ? hull_try_HalfSlicer_report(&state->heap, state->half(), &found)
-                        : hull_try_Slicer_report(&state->heap, state->whole(), &found));
+    check(state.half() ? hull_try_HalfSlicer_report(&look, state.half(), &found)
+                       : hull_try_Slicer_report(&look, state.whole(), &found));
 
     std::vector<Section> sections;
     for (size_t i = 0; i < found.size; i++) {
@@ -168,33 +172,40 @@ class Slicer {
         sections.back().immersed.push_back(to_optional(section.immersed.data[k]));
       }
     }
-    check(hull_try_drop_SectionList(&state->heap, &found));
-    state_ = std::move(state);
     return sections;
   }
 
   // Returns each plane's curves, in the planes' order: one from each loose start, and then any outlines
   // that are waiting for those.
   [[nodiscard]] std::vector<std::vector<Curve>> curves() {
-    auto state = take_state();
+    State &state = live_state();
+    Heap look(state.heap.room());
     hull_CurveListList found;
-    check(state->half() ? hull_try_HalfSlicer_curves(&state->heap, state->half(), &found)
-                        : hull_try_Slicer_curves(&state->heap, state->whole(), &found));
+    check(state.half() ? hull_try_HalfSlicer_curves(&look, state.half(), &found)
+                       : hull_try_Slicer_curves(&look, state.whole(), &found));
 
     std::vector<std::vector<Curve>> curves(found.size);
     for (size_t i = 0; i < found.size; i++) {
       for (size_t k = 0; k < found.data[i].size; k++) curves[i].push_back({to_vector(found.data[i].data[k].points)});
     }
-    check(hull_try_drop_CurveListList(&state->heap, &found));
-    state_ = std::move(state);
     return curves;
   }
 
  private:
+  // A call that stops loses all of its heap, and one that returns may leave the heap larger. So a call
+  // that only reads the slicer gets a heap of its own.
+  struct Heap : hull_Heap {
+    explicit Heap(size_t memory_limit = 0) : hull_Heap{} { limit = memory_limit; }
+    Heap(const Heap &) = delete;
+    ~Heap() { hull_free_heap(this); }  // This frees every value that was made with it.
+
+    // Returns what's left of its limit, as a limit for another heap. Only no limit is 0.
+    size_t room() const { return limit == 0 ? 0 : size < limit ? limit - size : 1; }
+  };
+
   struct State {
-    hull_Heap heap{};
+    Heap heap;
     std::variant<hull_Slicer, hull_HalfSlicer> slicer;
-    ~State() { hull_free_heap(&heap); }  // This frees the slicer too.
 
     // One of these is null.
     hull_Slicer *whole() { return std::get_if<hull_Slicer>(&slicer); }
@@ -226,9 +237,14 @@ class Slicer {
     return std::invalid_argument(name + " has a zero normal");
   }
 
-  // A call holds the state while it runs and puts it back last, so any exception but a refusal frees it.
-  std::unique_ptr<State> take_state() {
+  State &live_state() {
     if (!state_) throw std::logic_error("this slicer was moved, or lost in an earlier failure");
+    return *state_;
+  }
+
+  // A push holds the state while it runs and puts it back last, so any exception but a refusal frees it.
+  std::unique_ptr<State> take_state() {
+    live_state();
     return std::move(state_);
   }
 
