@@ -43,6 +43,11 @@ test "a hollow is taken off the area" {
   expect sliced.outlines.map(outline => outline.area) == [12.0, -2.0] and sliced.areas() == [10.0]
 }
 
+test "parts that meet face to face are added up at the joint, and not beside it" {
+  blocks = box(point(0, 0, 0), point(10, 10, 10)) + box(point(10, 0, 0), point(20, 10, 10))
+  expect slice(blocks, [plane(1, 0, 0, 9), plane(1, 0, 0, 10)]).areas() == [100.0, 200.0]
+}
+
 test "a hole takes the area from the sections that cut it, even if another outline closes" {
   holed = barge()[1..] + box(point(20, 0, 0), point(21, 1, 2))
   sliced = slice(holed, [plane(0, 0, 1, 1), plane(1, 0, 0, 5)])
