@@ -128,7 +128,7 @@ pub fn without_dry(mesh: [Triangle], water: Plane, edit rng: Rng) -> List<Triang
 
 // Returns a plane of any slope, through one of the mesh's corners, next to it or part way to
 // another.
-fn plane_through(mesh: [Triangle], edit rng: Rng) -> Plane {
+pub fn plane_through(mesh: [Triangle], edit rng: Rng) -> Plane {
   bits = pick([0, 1, 20, 30], edit rng)
   var parts = List.filled_by(3, _ => rng.below(2) * signed(bits, edit rng))
   parts[rng.below(3)] |= 1
