@@ -30,6 +30,8 @@ None.
 16. A mirrored slicer refuses just the pushes that have a corner with y below 0, and a refused push
     changes no later answer.
 17. A wall in y = 0 changes no answer of a mirrored half.
+18. Where a plane crosses a flat plate of no thickness that stands alone, that's a graze, with no outline,
+    area, centroid or girth. This holds at any slope, and anywhere on the grid.
 
 ## Other rules
 - A sound mesh is closed and doesn't cross itself. Each edge is shared by exactly two triangles, and
@@ -45,15 +47,13 @@ None.
   curves and the girth, but not the areas or the loose ends.
 - Taking out a line that an outline would draw both ways may divide it. Each part is then an outline
   like any other, and none waits any longer for it.
-- A plate of no thickness gets an outline only where rounding puts its points out of line, and that
-  has next to no area.
 - A hole that only touches a plane at a vertex opens the section if it lies below the plane, and not
   if it lies above, so reversing the normal changes the answer.
 - A face that lies in the plane belongs to the section, whichever side the hull is on.
 - An undecked hull is open at a plane that holds its rim, and closed at any plane below that.
 - A plane that only grazes the hull, at a point or along a ridge, gives no outline there.
-- A section that's thinner than a millionth of a grid unit may be taken for a graze, or have a slightly
-  negative area. If it's taken for a graze, it has no girth.
+- A section that's thinner than a hundred-thousandth of a grid unit may be taken for a graze, or have a
+  slightly negative area. If it's taken for a graze, it has no girth.
 - Outlines keep a point for each edge that they cross, even along a straight side.
 - A triangle with a repeated corner is ignored.
 - A sliver, whose three corners are in line, may be part of a sound mesh, and can seal a T-junction.

@@ -99,6 +99,8 @@ int main() {
 - **A refused push.** If a corner has y below 0, a mirrored slicer throws `hull::NegativeY`, which is a
   `std::invalid_argument`. Its `triangle` is the first such triangle's place in that push, from 0 and
   counting any that lie in y = 0. None of the push is taken, and you can go on pushing.
+- **A flat plate** of no thickness that stands alone has no outline, area, centroid or girth where a plane
+  crosses it. Any other section that's thinner than a hundred-thousandth of a grid unit may be left out too.
 - **Precision.** What's cut, what joins and what's under water is decided in exact integers. The points
   are doubles, within a millionth of a grid unit, and the figures are those of these points.
 - **Memory** goes with the chains that are open at once: 16 bytes a segment, and about 100 more for
@@ -175,7 +177,8 @@ The rules use these words:
 - A *sound mesh* is closed and doesn't cross itself. Each edge has two triangles, which run along it in
   opposite directions.
 - A *segment* is a piece of one triangle's cut. A *ring* is a closed chain of them, and becomes an outline.
-- A *graze* is a ring whose points are all in line, as where a plane only touches the hull. It has no outline.
+- A *graze* is a ring whose points are all in line, as where a plane only touches the hull, or crosses a
+  flat plate. It has no outline.
 - A *sliver* is a triangle with three different corners that are in line.
 - A *pinch* is an edge that two triangles run along the same way, as they do where more than two share it.
 - *Sewing* takes out the lines that rings draw both ways, along slivers and pinches that lie in the plane.
@@ -224,7 +227,8 @@ where parts overlap, where they meet face to face in the plane, or where a model
   solids.tests shuffle whole meshes.
 - That just the grazes are dropped, and that what's left is the border of the hull's true section.
   model.tests compares the outlines with clipped islands, and solids.tests with the sections of
-  solids that have overhangs and hollows, at sloping planes.
+  solids that have overhangs and hollows, at sloping planes. plates.tests draws flat plates of any size,
+  place and slope, and sections that are just too thick to be grazes.
 - Sewing: that it joins the right crossings, so that no outline runs along an edge and back, and a
   sound mesh's are the same in any order and come as soon as they can. solids.tests meshes solids at
   random, with many slivers, and pinches.tests draws tangles whose edges many triangles share.

@@ -73,9 +73,9 @@ test "a small area is exact far from the origin" {
 }
 
 test "a point or a line is a graze, and a figure eight isn't" {
-  expect is_graze(up, [at(1.0, 1.0)]) and is_graze(up, [at(1.0, 1.0), at(2.0, 3.0)])
-  expect is_graze(up, [at(0.0, 0.0), at(2.0, 4.0), at(1.0, 2.0)])
-  expect not is_graze(up, [at(0.0, 0.0), at(2.0, 2.0), at(2.0, 0.0), at(0.0, 2.0)])
+  expect are_in_line(up, [at(1.0, 1.0)]) and are_in_line(up, [at(1.0, 1.0), at(2.0, 3.0)])
+  expect are_in_line(up, [at(0.0, 0.0), at(2.0, 4.0), at(1.0, 2.0)])
+  expect not are_in_line(up, [at(0.0, 0.0), at(2.0, 2.0), at(2.0, 0.0), at(0.0, 2.0)])
 }
 
 test "a long outline has the plain area" (seed: u64) {

@@ -18,7 +18,8 @@ type PlainSection {
   segments: List<(Crossing, Size?, Crossing)> = [],
   // The segments that have a loose tip at each crossing, with the latest last.
   tips: Map<(Crossing, Tip), List<Size>> = Map(),
-  // The rings before they're sewn, so that a section's area doesn't rely on that.
+  // The rings before they're sewn, so that a section's area doesn't rely on that. A plate's is
+  // here backward too, which takes away what rounding gave it.
   rings: List<List<Position>> = [],
   seams: Seams = Seams.new(),
   outline_count: Int = 0,
@@ -51,7 +52,13 @@ pub fn PlainSlicer.push(edit self, triangles: [Triangle]) -> List<Outline> {
 // Every ring goes through the seams, whether or not it meets a sliver or doubles back.
 fn PlainSection.close(edit self, ring: [Crossing]) -> List<Outline> {
   @rings.push(points_of(@plane, ring))
-  outlines = @seams.add(@plane, ring)
+  finished = @seams.add(@plane, ring)
+  for sewn in finished {
+    if is_plate(@plane, sewn) { @rings.push(points_of(@plane, sewn).reversed()) }
+  }
+
+  outlines = finished
+    .filter(sewn => not is_plate(@plane, sewn))
     .map(sewn => points_of(@plane, sewn))
     .filter(points => not is_graze(@plane.normal, points))
     .map(points => Outline { plane: @index, points, area: area(@plane.normal, [points]) })
@@ -172,6 +179,23 @@ fn is_graze(normal: Normal, points: [Position]) -> Bool {
   second =
     points.first_where(point => shadow(normal, point) != shadow(normal, points[0])) else return true
   points.all(point => area(normal, [[points[0], second, point]]) == 0.0)
+}
+
+// Whether the corners that put a ring's points where they are all lie in one plane, besides this.
+fn is_plate(plane: Plane, ring: [Crossing]) -> Bool {
+  corners = ring.flat_map(one => {
+    [one.upper, if plane.height_of(one.upper) == 0 { one.upper } else { one.lower }]
+  })
+
+  off = corners.first_where(corner => plane.height_of(corner) != 0) else return false
+  ways = corners.map(p => [i128(p.x) - off.x, i128(p.y) - off.y, i128(p.z) - off.z])
+  u = ways.first_where(way => way != [0; 3]) else return true
+  normals = ways.map(v => [0, 1, 2].map(k => {
+    u[(k + 1) % 3] * v[(k + 2) % 3] - u[(k + 2) % 3] * v[(k + 1) % 3]
+  }))
+
+  n = normals.first_where(normal => normal.any(part => part != 0)) else return true
+  ways.all(v => n[0] * v[0] + n[1] * v[1] + n[2] * v[2] == 0)
 }
 
 fn shadow(normal: Normal, point: Position) -> (F64, F64) {

@@ -71,10 +71,20 @@ spec fn is_drawn(
 ) -> Bool {
   (not are_cut(plane, crossings) or traces(points, plane, crossings)) and match made {
     some(given) => given.plane == index and identical(given.points, points)
-    none => points.size <= Size.max_items()
-      and outline.is_graze(plane.normal, points) returns _
-      and outline.is_graze(plane.normal, points)
+    none => are_flat(crossings, plane) or are_in_line(points, plane)
   }
+}
+
+spec fn are_flat(crossings: [Crossing], plane: Plane) -> Bool {
+  crossings.size <= Size.max_items()
+    and outline.is_flat(plane, crossings) returns _
+    and outline.is_flat(plane, crossings)
+}
+
+spec fn are_in_line(points: [Position], plane: Plane) -> Bool {
+  points.size <= Size.max_items()
+    and outline.are_in_line(plane.normal, points) returns _
+    and outline.are_in_line(plane.normal, points)
 }
 
 pub spec fn need_sewing(segments: [Segment], plane: Plane) -> Bool {
@@ -154,14 +164,16 @@ pub fn Rings.close(edit self, edit chains: Chains, start: Walk, edit closed: Lis
 
   var walk = start
   (points, is_to_sew) = trace_ring(chains, edit walk, @plane)
-  ring: Loop = if is_to_sew or not @waters.is_empty() { chains.steps.list(start) } else { [] }
+  needs_crossings =
+    is_to_sew or not @waters.is_empty() or outline.may_be_flat(@plane.normal, points)
+  ring: Loop = if needs_crossings { chains.steps.list(start) } else { [] }
   chains.remove(walk)
   if is_to_sew {
     @sew(ring, proof_only(segments), edit closed)
     return
   }
 
-  if outline.is_graze(@plane.normal, points) {
+  if outline.is_graze(@plane, ring, points) {
     @all = proof_only(@all + [Ring { segments, points, outline: none }])
     return
   }
@@ -201,7 +213,7 @@ fn Rings.sew(
     }
 
     points = outline.points_of(@plane, crossings)
-    if outline.is_graze(@plane.normal, points) {
+    if outline.is_graze(@plane, crossings, points) {
       @sewn = proof_only(@sewn + [Sewn { crossings, points, outline: none }])
       continue
     }

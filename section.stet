@@ -378,7 +378,7 @@ fn Builder.immersed(self, loose_ends: [LooseEnd]) -> List<Immersed?> {
     Unfinished { open, waiting } = @unfinished()
     for ring in waiting { immerse(@plane, ring, @rings.waters, edit totals) }
     for chain in open {
-      if outline.is_open_graze(@plane.normal, outline.points_on(@plane, chain)) { continue }
+      if outline.is_open_graze(@plane, chain) { continue }
       immerse(@plane, chain, @rings.waters, edit totals)
     }
   }
