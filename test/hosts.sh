@@ -23,6 +23,9 @@ dist/stream_test
 build seams_test
 dist/seams_test
 
+build memory_test
+dist/memory_test
+
 build looks_test
 dist/looks_test
 
