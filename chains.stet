@@ -44,6 +44,16 @@ spec fn are_ends_of(steps: Steps, head: End, tail: End) -> Bool {
     and steps.last_of(head.step) == tail.step
 }
 
+// Room is counted in steps, and an end takes as much as two. This much spare room is always
+// allowed, so that a few small chains can come and go without allocating.
+const slack = 32
+
+// Whether its room goes with the chains that are open now. A list's spare capacity isn't seen.
+pub spec fn Chains.is_trim(self) -> Bool {
+  open_ends = @ends.ends.size - 2 * @ends.free.size
+  @steps.size() + 2 * @ends.ends.size <= 2 * (@steps.segment_count() + 2 * open_ends) + slack
+}
+
 // The first step of a chain that has this segment, if any does.
 pub spec fn Chains.first_with(self, segment: Segment) -> Int {
   range_list(0, @steps.size()).find_where(first => @steps.chain(first).has(segment)) else 0

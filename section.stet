@@ -68,6 +68,8 @@ pub type Builder {
   pub readonly rings: Rings,
 }
   claim @rings.plane == @plane and @chains.closing is none
+  // **Finished outlines aren't kept,** whatever is still open.
+  claim @chains.is_trim()
   claim @view.toward(@plane.normal) > 0
   claim every edge: Edge {
     @sheet.count(edge) == 0

@@ -13,6 +13,10 @@ pub type Table<T: Plain + Equal + Hashed> {
   claim @size == @slots.size - @slots.count_of(@vacant)
   claim @slots.size % 2 == 0 and 2 * @size <= @slots.size
   claim can_find_all(@slots, @vacant)
+  // Its room goes with the items that it has now.
+  claim @slots.size <= max(least_slots, 8 * @size)
+
+const least_slots = 32
 
 // How many times the table holds an item.
 pub spec fn Table.count(self, item: T) -> Int {
@@ -146,7 +150,7 @@ fn Table.grow(edit self) {
   claim @vacant == old @vacant and @size == old @size and 2 * @size < @slots.size
   claim every item: T { @count(item) == (old self).count(item) }
 
-  var larger = List.filled(max(32, 2 * @slots.size), @vacant)
+  var larger = List.filled(max(least_slots, 2 * @slots.size), @vacant)
   for at, item in @slots {
     invariant larger.size - larger.count_of(@vacant) == at - @slots[..at].count_of(@vacant)
     invariant every other: T {

@@ -60,6 +60,8 @@ pub spec fn Steps.copies(self, segment: Segment) -> Int {
   @chains.sum(chain => chain.count_of(segment))
 }
 
+pub spec fn Steps.segment_count(self) -> Int { @chains.sum(chain => chain.size) }
+
 pub proof fn copy_is_in_a_chain(steps: Steps, segment: Segment) {
   claim steps.copies(segment) >= 0
   claim steps.copies(segment) == 0

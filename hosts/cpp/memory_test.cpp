@@ -2,6 +2,7 @@
 // only memory for a few planes' outlines.
 #include <algorithm>
 #include <cstdio>
+#include <cstdlib>
 #include <random>
 
 #include "slicer.hpp"
@@ -26,7 +27,7 @@ static void a_rail_holds_none_of_the_hull(Wigley wigley, bool is_half) {
   std::vector<hull::Plane> planes;
   for (int n = 1; n <= 2000; n++) planes.push_back(hull::station(Wigley::length * n / 2001));
   auto slicer = is_half ? hull::Slicer::mirrored(planes, 10'000'000) : hull::Slicer(planes, 10'000'000);
-  size_t sides = is_half ? 2 : 1;
+  size_t rails = is_half ? 2 : 1;
 
   hull::Point p{0, 10, 7'000'000}, q{100'000'000, 10, 7'000'000};
   hull::Point r{100'000'000, 1'000'000, 7'000'000}, t{100'000'000, 10, 8'000'000};
@@ -39,23 +40,29 @@ static void a_rail_holds_none_of_the_hull(Wigley wigley, bool is_half) {
       batch.clear();
     }
   }
-  EXPECT(outline_count == 2000 && has_loose_ends(slicer, 2 * sides));
-  EXPECT(slicer.push({{p, r, q}, {p, t, r}, {q, r, t}}).size() == 2000 * sides && has_loose_ends(slicer, 0));
+  EXPECT(outline_count == 2000 && has_loose_ends(slicer, 2 * rails));
+  EXPECT(slicer.push({{p, r, q}, {p, t, r}, {q, r, t}}).size() == 2000 * rails && has_loose_ends(slicer, 0));
 }
 
-// Its base is a square at z, with two triangles for each unit square.
-static Mesh pyramid(int32_t width, int32_t z, int32_t tip) {
+// A pyramid without its base, which is a square at z.
+static Mesh sides(int32_t width, int32_t z, int32_t tip) {
   Mesh mesh;
+  hull::Point top{width / 2, width / 2, tip};
+  for (int32_t n = 0; n < width; n++) {
+    mesh.insert(mesh.end(), {{{n + 1, 0, z}, {n, 0, z}, top}, {{width, n + 1, z}, {width, n, z}, top}});
+    mesh.insert(mesh.end(), {{{n, width, z}, {n + 1, width, z}, top}, {{0, n, z}, {0, n + 1, z}, top}});
+  }
+  return mesh;
+}
+
+// Its base has two triangles for each unit square.
+static Mesh pyramid(int32_t width, int32_t z, int32_t tip) {
+  Mesh mesh = sides(width, z, tip);
   for (int32_t x = 0; x < width; x++) {
     for (int32_t y = 0; y < width; y++) {
       mesh.push_back({{x, y, z}, {x + 1, y, z}, {x + 1, y + 1, z}});
       mesh.push_back({{x, y, z}, {x + 1, y + 1, z}, {x, y + 1, z}});
     }
-  }
-  hull::Point top{width / 2, width / 2, tip};
-  for (int32_t n = 0; n < width; n++) {
-    mesh.insert(mesh.end(), {{{n + 1, 0, z}, {n, 0, z}, top}, {{width, n + 1, z}, {width, n, z}, top}});
-    mesh.insert(mesh.end(), {{{n, width, z}, {n + 1, width, z}, top}, {{0, n, z}, {0, n + 1, z}, top}});
   }
   return mesh;
 }
@@ -71,7 +78,76 @@ static void a_mast_holds_none_of_the_decks() {
   }
 }
 
+// A deck at z whose diagonal is a seam of slivers.
+static Mesh seamed_pyramid(int32_t width, int32_t z) {
+  hull::Point a{0, 0, z}, b{width, 0, z}, c{width, width, z}, d{0, width, z}, tip{0, 0, z - 5};
+  Mesh mesh = {{b, a, tip}, {c, b, tip}, {d, c, tip}, {a, d, tip}};
+  for (int32_t i = 0; i < width; i++) mesh.push_back({{i, i, z}, {i + 1, i + 1, z}, d});
+  for (int32_t i = 1; i < width; i++) mesh.push_back({a, {i + 1, i + 1, z}, {i, i, z}});
+  mesh.push_back({a, b, c});
+  return mesh;
+}
+
+static Mesh flipped(Mesh mesh) {
+  for (auto &triangle : mesh) std::swap(triangle.b, triangle.c);
+  return mesh;
+}
+
+static Mesh repeated(const Mesh &mesh, size_t count) {
+  Mesh all;
+  for (auto triangle : mesh) all.insert(all.end(), count, triangle);
+  return all;
+}
+
+static Mesh without(Mesh mesh, size_t at) {
+  mesh.erase(mesh.begin() + at);
+  return mesh;
+}
+
+static Mesh moved_aside(Mesh mesh) {
+  for (auto &[a, b, c] : mesh) a.x -= 1000, b.x -= 1000, c.x -= 1000;
+  return mesh;
+}
+
+// Between them, these use each thing that a plane keeps: chains, their ends, piles of ends on one edge,
+// faces' edges and seams. Each is made for the plane at z.
+struct Kind {
+  const char *name;
+  Mesh (*make)(int32_t z);
+};
+
+static const Kind open_kinds[] = {
+    {"a chain", [](int32_t z) { return Mesh{{{0, 0, z - 1}, {4, 0, z - 1}, {4, 0, z + 1}}}; }},
+    {"a pile", [](int32_t z) { return repeated({{{0, 0, z - 1}, {4, 0, z - 1}, {4, 0, z + 1}}}, 3); }},
+    {"a face", [](int32_t z) { return Mesh{{{0, 0, z}, {4, 0, z}, {4, 4, z}}}; }},
+    {"a seam", [](int32_t z) { return without(seamed_pyramid(2, z), 7); }},
+};
+
+static const Kind passing_kinds[] = {
+    {"a side", [](int32_t z) { return shuffled(sides(400, z + 1, z - 4)); }},
+    {"many outlines on one edge", [](int32_t z) { return repeated(pyramid(1, z + 1, z - 4), 200); }},
+    {"a deck", [](int32_t z) { return shuffled(pyramid(40, z, z - 5)); }},
+    {"a small deck", [](int32_t z) { return shuffled(pyramid(5, z, z - 5)); }},
+    {"a bottom", [](int32_t z) { return shuffled(flipped(pyramid(30, z, z + 5))); }},
+    {"a seamed deck", [](int32_t z) { return seamed_pyramid(300, z); }},
+    {"a deck with a hole", [](int32_t z) { return shuffled(without(pyramid(40, z, z - 5), 1000)); }},
+};
+
+static void nothing_open_holds_what_has_passed(Kind open, Kind passing) try {
+  std::vector<hull::Plane> planes;
+  for (int z = 10; z <= 4000; z += 10) planes.push_back(hull::waterline(z));
+  hull::Slicer slicer(planes, 4'000'000);
+  for (auto plane : planes) EXPECT(slicer.push(moved_aside(open.make(int32_t(plane.offset)))).empty());
+  for (auto plane : planes) EXPECT(!slicer.push(passing.make(int32_t(plane.offset))).empty());
+} catch (const std::bad_alloc &) {
+  std::printf("FAILED: %s holds the memory of %s\n", open.name, passing.name);
+  std::exit(1);
+}
+
 int main() {
+  for (Kind open : open_kinds) {
+    for (Kind passing : passing_kinds) nothing_open_holds_what_has_passed(open, passing);
+  }
   a_rail_holds_none_of_the_hull({10000, 1250, 2}, false);
   a_rail_holds_none_of_the_hull({10000, 5000, 2}, false);
   a_rail_holds_none_of_the_hull({10000, 1250, 2}, true);
