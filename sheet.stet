@@ -6,16 +6,22 @@ import ./geometry
 import ./slots { Hashed, Table }
 
 pub type Sheet {
-  // The segments are shared out by hash, so that only a few are copied when a table grows.
+  // Many segments are shared out by hash, so that only a few are copied when a table grows.
   pub readonly tables: List<Table<Edge>> = [],
   size: Size = 0,
 }
-  // A finished deck holds no memory.
-  claim @tables.size == if @size == 0 { 0 } else { table_count }
+  // A finished deck holds no memory, and a few segments hold only one table.
+  claim if @size == 0 {
+    @tables.size == 0
+  } else {
+    @tables.size == 1 or (@tables.size == table_count and @size >= few)
+  }
   claim @size == @tables.sum(held => held.size)
   claim every held in @tables { held.vacant == no_edge }
   claim every at, held in @tables {
-    every edge: Edge { held.count(edge) == 0 or at == table_of(edge) }
+    every edge: Edge {
+      held.count(edge) == 0 or at == table_of(edge.hash(), @tables.size)
+    }
   }
 
 // How many segments run along an edge, in its direction.
@@ -24,10 +30,12 @@ pub spec fn Sheet.count(self, edge: Edge) -> Int {
 
   claim result >= 0
 
-  if @tables.get(table_of(edge)) is some(held) { held.count(edge) } else { 0 }
+  if @tables.get(table_of(edge.hash(), @tables.size)) is some(held) { held.count(edge) } else { 0 }
 }
 
-spec fn table_of(edge: Edge) -> Int { Int(edge.hash() % table_count) }
+inline fn table_of(hash: u64, tables: Size) -> Size {
+  if tables == table_count { Int(hash % table_count) } else { 0 }
+}
 
 // A segment, by its ends as their plane's view packs them.
 pub data Edge { from: u64, to: u64 }
@@ -53,6 +61,11 @@ inline fn Edge.is_along(self, other: Edge) -> Bool {
 pub type Waiting = same | opposite | nothing
 
 const table_count = 32
+
+// The segments are shared out once there are many, and go back to one table when there are few.
+const many = 1024
+const few = 256
+
 const no_edge = Edge { from: 0, to: 0 }
 
 pub fn Sheet.new() -> Sheet {
@@ -83,7 +96,7 @@ pub inline fn Sheet.remove(edit self, edge: Edge, hash: u64) -> Waiting {
 
   if @size == 0 { return :nothing }
 
-  edit held = @tables[Int(hash % table_count)]
+  edit held = @tables[table_of(hash, @tables.size)]
   slot = held.find(hash, other => other.is_along(edge)) else return :nothing
   is_same_way = held.slots[slot].from == edge.from
   held.remove(slot)
@@ -95,6 +108,8 @@ pub inline fn Sheet.remove(edit self, edge: Edge, hash: u64) -> Waiting {
     }
 
     release(edit @tables)
+  } else if @size < few and @tables.size > 1 {
+    @tables = shared_out(@tables, 1)
   }
 
   if is_same_way { :same } else { :opposite }
@@ -107,30 +122,33 @@ pub inline fn Sheet.add(edit self, edge: Edge, hash: u64) {
     @count(other) == (old self).count(other) + Int(other == edge)
   }
 
-  if @size == 0 { make_tables(edit @tables) }
-  @tables[Int(hash % table_count)].add(hash, edge)
+  if @size == 0 { @tables = shared_out(@tables, 1) }
+  if @size == many and @tables.size == 1 { @tables = shared_out(@tables, table_count) }
+  @tables[table_of(hash, @tables.size)].add(hash, edge)
   @size += 1
 }
 
-fn make_tables(edit tables: List<Table<Edge>>) {
-  tables = List.filled(table_count, Table.new(no_edge))
+// Returns the same segments in this many tables.
+fn shared_out(tables: [Table<Edge>], count: Size) -> List<Table<Edge>> {
+  var fresh = List.filled(count, Table.new(no_edge))
+  for edge in edges_in(tables) { fresh[table_of(edge.hash(), count)].add(edge.hash(), edge) }
+  fresh
+}
+
+fn edges_in(tables: [Table<Edge>]) -> List<Edge> {
+  var edges = List<Edge>()
+  for held in tables { edges.append(held.items()) }
+  edges
 }
 
 fn release(edit tables: List<Table<Edge>>) { tables = [] }
 
-pub inline fn Sheet.prefetch(self, hash: u64) { @tables[Int(hash % table_count)].prefetch(hash) }
+pub inline fn Sheet.prefetch(self, hash: u64) {
+  @tables[table_of(hash, @tables.size)].prefetch(hash)
+}
 
 pub fn Sheet.list(self) -> List<Edge> {
   claim every edge: Edge { result.count_of(edge) == @count(edge) }
 
-  var edges = List<Edge>()
-  for at, held in @tables {
-    invariant every edge: Edge {
-      edges.count_of(edge) == if table_of(edge) < at { @count(edge) } else { 0 }
-    }
-
-    edges.append(held.items())
-  }
-
-  edges
+  edges_in(@tables)
 }

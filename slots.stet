@@ -118,7 +118,7 @@ pub inline fn Table.add(edit self, hash: u64, item: T) {
     @count(other) == (old self).count(other) + Int(other == item)
   }
 
-  if 2 * @size >= @slots.size { @grow() }
+  if 2 * @size >= @slots.size { @slots = resized(@slots, @vacant, @size) }
   insert(edit @slots, @vacant, hash, item)
   @size += 1
 }
@@ -132,6 +132,7 @@ pub inline fn Table.remove(edit self, slot: Size) {
 
   close_gap(edit @slots, @vacant, slot)
   @size -= 1
+  if @slots.size > max(least_slots, 8 * @size) { @slots = resized(@slots, @vacant, @size) }
 }
 
 pub fn Table.items(self) -> List<T> {
@@ -146,21 +147,27 @@ pub inline fn Table.prefetch(self, hash: u64) {
   @slots.prefetch(home(hash, @slots.size) + 3)
 }
 
-fn Table.grow(edit self) {
-  claim @vacant == old @vacant and @size == old @size and 2 * @size < @slots.size
-  claim every item: T { @count(item) == (old self).count(item) }
-
-  var larger = List.filled(max(least_slots, 2 * @slots.size), @vacant)
-  for at, item in @slots {
-    invariant larger.size - larger.count_of(@vacant) == at - @slots[..at].count_of(@vacant)
-    invariant every other: T {
-      other == @vacant or larger.count_of(other) == @slots[..at].count_of(other)
-    }
-
-    if item != @vacant { insert(edit larger, @vacant, item.hash(), item) }
+// Returns new slots for this many items, which fill a quarter of them. So the count has to double
+// or halve before that's done again.
+fn resized<T: Plain + Equal + Hashed>(slots: [T], vacant: T, size: Size) -> List<T> {
+  proved require size == slots.size - slots.count_of(vacant)
+  claim result.size == max(least_slots, 4 * size) and size == result.size - result.count_of(vacant)
+  claim can_find_all(result, vacant)
+  claim every item: T {
+    item == vacant or result.count_of(item) == slots.count_of(item)
   }
 
-  @slots = larger
+  var fresh = List.filled(max(least_slots, 4 * size), vacant)
+  for at, item in slots {
+    invariant fresh.size - fresh.count_of(vacant) == at - slots[..at].count_of(vacant)
+    invariant every other: T {
+      other == vacant or fresh.count_of(other) == slots[..at].count_of(other)
+    }
+
+    if item != vacant { insert(edit fresh, vacant, item.hash(), item) }
+  }
+
+  fresh
 }
 
 inline fn insert<T: Plain + Equal + Hashed>(edit slots: [T], vacant: T, hash: u64, item: T) {

@@ -25,4 +25,12 @@ test "a table holds what a set does, however badly its items are hashed" (seed: 
 
   expect held.size == model.size
   expect held.items().map(item => item.number).sorted() == model.keys().sorted()
+
+  // It shrinks as it's emptied.
+  for number in model {
+    slot = held.find(number *% factor, other => other.number == number) else panic("it's lost")
+    held.remove(slot)
+  }
+
+  expect held.size == 0 and held.slots.size <= least_slots
 }
