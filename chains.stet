@@ -161,12 +161,15 @@ pub fn Chains.list(self) -> List<List<Crossing>> {
 
   var all = List<List<Crossing>>()
   for start in @ends.starts() {
-    (head, tail) = (@ends.get(start), @ends.get(other_end(start)))
-    walk = Walk { crossing: head.crossing, at: head.step, first: head.step, last: tail.step }
-    all.push(@steps.list(walk) + [tail.crossing])
+    all.push(@steps.list(walk_from(@ends, start)) + [@ends.get(other_end(start)).crossing])
   }
 
   all
+}
+
+inline fn walk_from(ends: Ends, start: Size) -> Walk {
+  (head, tail) = (ends.get(start), ends.get(other_end(start)))
+  Walk { crossing: head.crossing, at: head.step, first: head.step, last: tail.step }
 }
 
 // Returns how many segments a chain that has just closed is sure to have.
@@ -201,7 +204,43 @@ pub inline fn Chains.remove(edit self, walk: Walk) {
     }
 
     self = Chains.new()
+  } else if walk.passed > slack and 4 * walk.passed > @steps.in_use() {
+    @pack()  // A long ring pays for this itself, so it needn't wait for trim.
   }
+}
+
+// Frees its spare room, if that's more than the open chains use. So packing never takes longer than
+// it took to fill that room.
+pub inline fn Chains.trim(edit self) {
+  proved require @closing is none
+  claim @is_trim() and @has_the_same(old self)
+
+  spare = @steps.size() - @steps.in_use() + 2 * @ends.unused_count()
+  if 2 * spare > @steps.size() + 2 * @ends.ends.size + slack { @pack() }
+}
+
+spec fn Chains.has_the_same(self, before: Chains) -> Bool {
+  @closing is none
+    and (every crossing: Crossing { @ends.surplus(crossing) == before.ends.surplus(crossing) })
+    and every segment: Segment { @steps.copies(segment) == before.steps.copies(segment) }
+}
+
+// Moves the open chains to just the room that they need.
+fn Chains.pack(edit self) {
+  proved require @closing is none
+  claim @is_trim() and @has_the_same(old self)
+
+  _order = @ends.pack()
+  var steps = Steps.new(@steps.in_use())
+  @starts = proof_only(SpecMap<Size, Size>())
+  for pair in 0..@ends.ends.size / 2 {
+    (first, last) = steps.move_from(edit @steps, walk_from(@ends, 2 * pair))
+    @ends.set_step(2 * pair, first)
+    @ends.set_step(2 * pair + 1, last)
+    @starts = proof_only(@starts.with_entry(first, 2 * pair))
+  }
+
+  @steps = steps
 }
 
 // These three start to fetch what adding a segment will need, given its hashes. Each reads what the

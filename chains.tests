@@ -76,3 +76,39 @@ test "each segment is in one closed chain, or else is held with the right loose 
     expect tips.is_empty() == held.is_empty()
   }
 }
+
+test "packing changes no later ring, even where ends are piled up" (
+  steps: List<(Stop, Stop, Bool)>,
+) {
+  var packed = Chains.new(), plain = Chains.new()
+  for (from, to, packs) in steps {
+    expect packed.join(from, to) == plain.join(from, to)
+    if packs {
+      packed.pack()
+      expect packed.steps.size() == plain.steps.in_use()
+      expect packed.ends.ends.size == plain.ends.list().size
+    }
+
+    expect packed.list().sorted() == plain.list().sorted()
+  }
+}
+
+test "a long ring leaves no room behind, even beside a longer chain" {
+  var chains = Chains.new()
+  for stop in 1000..1300 { expect chains.join(stop, stop + 1) is none }
+  for stop in 0..99 { expect chains.join(stop, stop + 1) is none }
+  expect chains.join(99, 0) is not none
+  expect chains.steps.size() == 300 and chains.ends.ends.size == 2
+}
+
+test "chains that join up leave little room behind, though nothing closes" {
+  var chains = Chains.new()
+  for first in 0..2 {
+    for stop in first..1000 by 2 {
+      expect chains.join(stop, stop + 1) is none
+      chains.trim()
+    }
+  }
+
+  expect chains.steps.size() == 1000 and chains.ends.ends.size < 550
+}

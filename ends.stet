@@ -28,6 +28,7 @@ pub type Ends {
   pub readonly ends: List<End> = [],
   // The first of the unused pairs of ends, each of whose starts has the next as its `step`.
   first_free: Size = 0,
+  free_count: Size = 0,
   // The latest end to arrive at each crossing.
   waiting: Table<Entry> = Table.new(no_entry),
   // Earlier ones are piled up under it, which only happens if more than two triangles share the
@@ -65,6 +66,7 @@ pub type Ends {
       and pile[depth] == number
   }
   claim @ends.size % 2 == 0 and @first_free == (@free.last() else @ends.size)
+  claim @free_count == @free.size
   claim every at, start in @free {
     start < @ends.size
       and start % 2 == 0
@@ -161,6 +163,13 @@ pub fn Ends.new() -> Ends {
 
 pub inline fn Ends.get(self, number: Size) -> End { @ends[number] }
 
+// Returns how many ends it has memory for, but isn't using.
+pub inline fn Ends.unused_count(self) -> Int {
+  claim result == 2 * @free.size
+
+  2 * @free_count
+}
+
 pub inline fn other_end(number: Size) -> Size {
   claim result == if number % 2 == 0 { number + 1 } else { number - 1 }
 
@@ -187,6 +196,7 @@ pub inline fn Ends.new_pair(edit self) -> Size {
     @first_free = @ends.size
   } else {
     @first_free = @ends[number].step
+    @free_count -= 1
     @free = proof_only(@free[..@free.size - 1])
   }
 
@@ -200,6 +210,7 @@ pub inline fn Ends.free_pair(edit self, start: Size) {
 
   @ends[start].step = @first_free
   @first_free = start
+  @free_count += 1
   @free = proof_only(@free + [start])
 }
 
@@ -286,6 +297,85 @@ pub inline fn Ends.renumber(edit self, from: Size, to: Size) {
   } else {
     @renumber_buried(from, to)
   }
+}
+
+// Says which step a waiting end is at, once that has moved.
+pub fn Ends.set_step(edit self, number: Size, step: Size) {
+  proved require @waits(number)
+  claim @ends == (old @ends).with_item_at(number, End { ..(old @ends)[number], step })
+  claim @free == old @free and @has_renumbered(old self, number, number)
+
+  @ends[number].step = step
+}
+
+// Numbers the chains that are open from 0, and frees the room that the others had. Returns the
+// number that each one's start had before.
+pub fn Ends.pack(edit self) -> ProofOnly<List<Size>> {
+  proved require every start: Int {
+    if start % 2 == 0 { @waits(start) == @waits(start + 1) }
+  }
+
+  claim @ends.size == 2 * result.size and @free.is_empty()
+  claim @has_packed(old self, result, (old @ends).size)
+
+  var is_open = List.filled(@ends.size / 2, false), kept: Size = 0
+  for start in @starts() { is_open[start / 2] = true }
+  @forget_free()
+  var order: ProofOnly<List<Size>> = proof_only([])
+  for pair, stays in is_open {
+    if not stays { continue }
+    if kept < 2 * pair {
+      @renumber(2 * pair, kept)
+      @renumber(2 * pair + 1, kept + 1)
+    }
+
+    kept += 2
+    order = proof_only(order + [2 * pair])
+  }
+
+  @cut_off(kept)
+  order
+}
+
+// Whether the chains whose starts had numbers below `done` now have the lowest, in the same order.
+pub spec fn Ends.has_packed(self, before: Ends, order: [Size], done: Int) -> Bool {
+  (every number in 0..2 * order.size { @waits(number) })
+    and (every pair, start in order {
+      start % 2 == 0
+        and start < done
+        and before.waits(start)
+        and @ends.get(2 * pair) == before.ends.get(start)
+        and @ends.get(2 * pair + 1) == before.ends.get(start + 1)
+    })
+    and (every j in 0..order.size {
+      every i in 0..j { order[i] < order[j] }
+    })
+    and (every start in 0..done {
+      if start % 2 == 0 and before.waits(start) { order.has(start) }
+    })
+    and every crossing: Crossing { @surplus(crossing) == before.surplus(crossing) }
+}
+
+// Empties the list of unused pairs, which leaves their numbers spare.
+fn Ends.forget_free(edit self) {
+  claim @waits_as(old self) and @ends == old @ends and @free.is_empty()
+
+  (@first_free, @free_count) = (@ends.size, 0)
+  @free = proof_only([])
+}
+
+// Frees the numbers from `size` on, and any spare capacity.
+fn Ends.cut_off(edit self, size: Size) {
+  proved require size % 2 == 0 and size <= @ends.size and @free.is_empty()
+  proved require every number in size..@ends.size { not @waits(number) }
+  claim @waits_as(old self) and @ends == (old @ends)[..size] and @free.is_empty()
+
+  @ends.truncate(size)
+  @first_free = size
+  @ends.shrink_to_fit()
+  @depths.shrink_to_fit()
+  @piles.shrink_to_fit()
+  for _, edit pile in @piles { pile.shrink_to_fit() }
 }
 
 fn Ends.bury_twin(edit self, number: Size) {
@@ -382,6 +472,9 @@ pub fn Ends.list(self) -> List<(Crossing, Tip)> {
 // Returns the number of each open chain's start.
 pub fn Ends.starts(self) -> List<Size> {
   claim every number in result { number % 2 == 0 and @waits(number) }
+  claim every number: Size {
+    if number % 2 == 0 and @waits(number) { result.has(number) }
+  }
 
   (@waiting.items().map(number_in) + @depths.keys()).filter(number => number % 2 == 0)
 }

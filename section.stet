@@ -218,6 +218,7 @@ pub inline fn Builder.add(edit self, piece: Piece, edit closed: List<Outline>) {
   }
 
   if @chains.add(piece) is some(walk) { @rings.close(edit @chains, walk, edit closed) }
+  @chains.trim()
 }
 
 // Returns the sides of a triangle that lies in the plane.
@@ -333,6 +334,7 @@ fn Builder.chain_along(edit self, from: Crossing, edit closed: List<Outline>) {
   }
 
   if @chains.add(piece) is some(walk) { @rings.close(edit @chains, walk, edit closed) }
+  @chains.trim()
 }
 
 pub fn Builder.report(self) -> Section {

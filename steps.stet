@@ -22,6 +22,7 @@ pub type Steps {
       and @links.spell(path, @chains[first])
   }
   claim every chain in @chains { is_chain(chain) }
+  claim @links.steps.size == @free_count + @chains.sum(chain => chain.size)
   claim @free.size == @free_count
     and (@free.is_empty() or @free[0] == @first_free)
     and @links.lead_along(@free)
@@ -91,17 +92,24 @@ pub spec fn Steps.is_on(self, walk: Walk) -> Bool {
     and walk.last == @last_of(walk.first)
 }
 
-pub fn Steps.new() -> Steps {
+// It has room for this many steps.
+pub fn Steps.new(room: Size = 0) -> Steps {
   claim every first: Int { result.chain(first).is_empty() }
   claim every segment: Segment { result.copies(segment) == 0 }
 
-  Steps {}
+  var steps = Steps {}
+  steps.links.steps.reserve_exact(room)
+  steps
 }
 
 // Returns how many steps it has memory for, whether they're in use or free.
 pub fn Steps.size(self) -> Size { @links.steps.size }
 
-pub fn Steps.in_use(self) -> Size { @size() - @free_count }
+pub fn Steps.in_use(self) -> Size {
+  claim result == @segment_count()
+
+  @size() - @free_count
+}
 
 // Begins a chain with one segment, and returns the number of its step.
 pub inline fn Steps.add(edit self, segment: Segment, turn: Turn) -> Size {
@@ -195,6 +203,41 @@ pub inline fn Steps.remove(edit self, walk: Walk) {
   @paths = proof_only(@paths.with_item_at(walk.first, []))
 }
 
+// Moves a chain here from other steps, and returns its first step and its last.
+pub fn Steps.move_from(edit self, edit other: Steps, start: Walk) -> (Size, Size) {
+  spec moved = (old other).chain(start.first)
+
+  proved require other.is_on(start) and start.passed == 0 and @size() == @segment_count()
+  claim (old self).chain(result.0).is_empty() and @keeps_others(old self, result.0, result.0)
+  claim @chain(result.0) == moved and @last_of(result.0) == result.1
+  claim other.chain(start.first).is_empty()
+    and other.keeps_others(old other, start.first, start.first)
+  claim @size() == @segment_count()
+  claim every segment: Segment {
+    @copies(segment) + other.copies(segment)
+      == (old self).copies(segment) + (old other).copies(segment)
+  }
+
+  var walk = start
+  first = @copy_step(other, walk)
+  var last = first
+  while walk.at != walk.last {
+    other.advance(edit walk)
+    next = @copy_step(other, walk)
+    @join(proof_only(first), last, next)
+    last = next
+  }
+
+  other.remove(walk)
+  (first, last)
+}
+
+// Begins a chain with the segment that a walk has come to in other steps.
+inline fn Steps.copy_step(edit self, other: Steps, walk: Walk) -> Size {
+  step = other.links.steps[walk.at]
+  @add(Segment { from: walk.crossing, to: step.from(walk.crossing) }, step.turn())
+}
+
 pub inline fn Steps.prefetch(self, at: Size) { @links.steps.prefetch(at) }
 
 type Links {
@@ -208,16 +251,16 @@ type Step { corner: Point, link: i32 }
 
 const far = -(1 << 29)
 
-// Returns where the step's segment ends, given where it starts.
-inline fn Step.from(self, start: Crossing) -> Crossing {
-  turn: Turn = match @link & 3 {
+inline fn Step.turn(self) -> Turn {
+  match @link & 3 {
     0 => :new_upper
     1 => :new_lower
     else => :along
   }
-
-  turn.from(start, @corner)
 }
+
+// Returns where the step's segment ends, given where it starts.
+inline fn Step.from(self, start: Crossing) -> Crossing { @turn().from(start, @corner) }
 
 spec fn Links.after(self, at: Int) -> Int {
   step = @steps.get(at) else return -1
