@@ -88,6 +88,16 @@ static Mesh seamed_pyramid(int32_t width, int32_t z) {
   return mesh;
 }
 
+// A T-shaped deck at z. Its bar's outline waits for a triangle of its stem, across a seam.
+static Mesh unfinished_tee(int32_t z) {
+  hull::Point rim[] = {{0, 0, z}, {9, 0, z}, {9, 4, z}, {6, 4, z}, {6, 8, z}, {3, 8, z}, {3, 4, z}, {0, 4, z}};
+  int deck[][3] = {{0, 1, 2}, {0, 2, 7}, {7, 2, 3}, {7, 3, 6}, {6, 3, 4}};
+  Mesh mesh;
+  for (int n = 0; n < 8; n++) mesh.push_back({rim[(n + 1) % 8], rim[n], {4, 2, z - 5}});
+  for (auto [a, b, c] : deck) mesh.push_back({rim[a], rim[b], rim[c]});
+  return mesh;
+}
+
 static Mesh flipped(Mesh mesh) {
   for (auto &triangle : mesh) std::swap(triangle.b, triangle.c);
   return mesh;
@@ -120,7 +130,7 @@ static const Kind open_kinds[] = {
     {"a chain", [](int32_t z) { return Mesh{{{0, 0, z - 1}, {4, 0, z - 1}, {4, 0, z + 1}}}; }},
     {"a pile", [](int32_t z) { return repeated({{{0, 0, z - 1}, {4, 0, z - 1}, {4, 0, z + 1}}}, 3); }},
     {"a face", [](int32_t z) { return Mesh{{{0, 0, z}, {4, 0, z}, {4, 4, z}}}; }},
-    {"a seam", [](int32_t z) { return without(seamed_pyramid(2, z), 7); }},
+    {"a seam", unfinished_tee},
 };
 
 static const Kind passing_kinds[] = {
