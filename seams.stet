@@ -20,6 +20,8 @@ pub type Seams {
   groups: Map<Int, Group> = Map(),
   group_of: Map<Sliver, Int> = Map(),
   groups_made: Int = 0,
+  // How many crossings have gone by since the Maps' spare room was freed.
+  untrimmed: Int = 0,
 }
   // Every group waits for a sliver of its own.
   claim every id, group in @groups {
@@ -109,7 +111,25 @@ pub fn Seams.add(edit self, plane: Plane, take ring: Loop) -> List<Loop> {
   // A ring that has nothing but slivers is all one run.
   awaited.append(run)
   proof any_lap_counts_the_same(plane, ring, start + 1)
-  finished + sew(plane, @meet(awaited, [ring]))
+  size = ring.size
+  finished.append(sew(plane, @meet(awaited, [ring])))
+  if not @is_empty() { @trim(size) }
+  finished
+}
+
+// Frees the room that finished slivers had, given the size of the ring that has just gone by. Each
+// crossing counts at most one sliver's corner, so that room stays in step with the slivers that
+// wait.
+fn Seams.trim(edit self, ring_size: Size) {
+  claim identical(@groups, old @groups) and identical(@group_of, old @group_of)
+
+  @untrimmed += ring_size
+  if @untrimmed <= 3 * @group_of.size + 32 { return }
+
+  @untrimmed = 0
+  @group_of.shrink_to_fit()
+  @groups.shrink_to_fit()
+  for _, edit group in @groups { group.unfinished.shrink_to_fit() }
 }
 
 // Counts a corner of each of the slivers, and puts them in one group with these rings. Returns the
