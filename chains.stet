@@ -230,14 +230,51 @@ fn Chains.pack(edit self) {
   proved require @closing is none
   claim @is_trim() and @has_the_same(old self)
 
-  _order = @ends.pack()
+  order = @ends.pack()
   var steps = Steps.new(@steps.in_use())
   @starts = proof_only(SpecMap<Size, Size>())
   for pair in 0..@ends.ends.size / 2 {
+    invariant @ends.ends.size == 2 * order.size and @ends.free.is_empty()
+    invariant every number in 0..@ends.ends.size { @ends.waits(number) }
+    invariant every crossing: Crossing { @ends.surplus(crossing) == (old @ends).surplus(crossing) }
+    invariant steps.size() == steps.segment_count()
+    invariant every segment: Segment {
+      steps.copies(segment) + @steps.copies(segment) == (old @steps).copies(segment)
+    }
+
+    // The chains that have moved are in `steps`, and nothing else is.
+    invariant every done in 0..pair {
+      (head, tail) = (@ends.ends[2 * done], @ends.ends[2 * done + 1])
+      @starts.get(head.step) == 2 * done and are_ends_of(steps, head, tail)
+    }
+
+    invariant every step: Size {
+      steps.chain(step).is_empty()
+        or (@starts.get(step) is some(start)
+          and start % 2 == 0
+          and start < 2 * pair
+          and @ends.ends[start].step == step)
+    }
+
+    // The rest are where they were, and nothing else is.
+    invariant every later in pair..order.size {
+      (head, tail) = (@ends.ends[2 * later], @ends.ends[2 * later + 1])
+      (old @starts).get(head.step) == order[later] and are_ends_of(@steps, head, tail)
+    }
+
+    invariant every step: Size {
+      @steps.chain(step).is_empty()
+        or any later in pair..order.size { @ends.ends[2 * later].step == step }
+    }
+
     (first, last) = steps.move_from(edit @steps, walk_from(@ends, 2 * pair))
     @ends.set_step(2 * pair, first)
     @ends.set_step(2 * pair + 1, last)
     @starts = proof_only(@starts.with_entry(first, 2 * pair))
+  }
+
+  prove every segment: Segment { @steps.copies(segment) == 0 } by {
+    copy_is_in_a_chain(@steps, segment)
   }
 
   @steps = steps

@@ -319,10 +319,27 @@ pub fn Ends.pack(edit self) -> ProofOnly<List<Size>> {
   claim @has_packed(old self, result, (old @ends).size)
 
   var is_open = List.filled(@ends.size / 2, false), kept: Size = 0
-  for start in @starts() { is_open[start / 2] = true }
+  starts = @starts()
+  for done, start in starts {
+    invariant is_open.size == @ends.size / 2
+    invariant every pair, stays in is_open { stays == starts[..done].has(2 * pair) }
+
+    is_open[start / 2] = true
+  }
+
+  prove every pair, stays in is_open { stays == @waits(2 * pair) }
   @forget_free()
   var order: ProofOnly<List<Size>> = proof_only([])
   for pair, stays in is_open {
+    invariant kept == 2 * order.size <= 2 * pair
+      and @ends.size == (old @ends).size
+      and @free.is_empty()
+    invariant @has_packed(old self, order, 2 * pair)
+    invariant every number in kept..2 * pair { not @waits(number) }
+    invariant every number in 2 * pair..@ends.size {
+      @waits(number) == (old self).waits(number) and @ends[number] == (old @ends)[number]
+    }
+
     if not stays { continue }
     if kept < 2 * pair {
       @renumber(2 * pair, kept)

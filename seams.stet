@@ -121,7 +121,8 @@ pub fn Seams.add(edit self, plane: Plane, take ring: Loop) -> List<Loop> {
 // crossing counts at most one sliver's corner, so that room stays in step with the slivers that
 // wait.
 fn Seams.trim(edit self, ring_size: Size) {
-  claim identical(@groups, old @groups) and identical(@group_of, old @group_of)
+  claim every sliver: Sliver { @counted(sliver) == (old self).counted(sliver) }
+  claim every one: Crossing { @held(one) == (old self).held(one) }
 
   @untrimmed += ring_size
   if @untrimmed <= 3 * @group_of.size + 32 { return }
@@ -129,7 +130,12 @@ fn Seams.trim(edit self, ring_size: Size) {
   @untrimmed = 0
   @group_of.shrink_to_fit()
   @groups.shrink_to_fit()
-  for _, edit group in @groups { group.unfinished.shrink_to_fit() }
+  for id in @groups.keys() {
+    invariant every sliver: Sliver { @counted(sliver) == (old self).counted(sliver) }
+    invariant every one: Crossing { @held(one) == (old self).held(one) }
+
+    @groups[id].unfinished.shrink_to_fit()
+  }
 }
 
 // Counts a corner of each of the slivers, and puts them in one group with these rings. Returns the

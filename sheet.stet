@@ -17,12 +17,16 @@ pub type Sheet {
     @tables.size == 1 or (@tables.size == table_count and @size >= few)
   }
   claim @size == @tables.sum(held => held.size)
-  claim every held in @tables { held.vacant == no_edge }
-  claim every at, held in @tables {
-    every edge: Edge {
-      held.count(edge) == 0 or at == table_of(edge.hash(), @tables.size)
+  claim are_shared_out(@tables)
+
+// Whether each segment is in the table that its hash chooses.
+spec fn are_shared_out(tables: [Table<Edge>]) -> Bool {
+  tables.size <= table_count and every at, held in tables {
+    held.vacant == no_edge and every edge: Edge {
+      held.count(edge) == 0 or at == table_of(edge.hash(), tables.size)
     }
   }
+}
 
 // How many segments run along an edge, in its direction.
 pub spec fn Sheet.count(self, edge: Edge) -> Int {
@@ -30,7 +34,12 @@ pub spec fn Sheet.count(self, edge: Edge) -> Int {
 
   claim result >= 0
 
-  if @tables.get(table_of(edge.hash(), @tables.size)) is some(held) { held.count(edge) } else { 0 }
+  count_in(@tables, edge)
+}
+
+spec fn count_in(tables: [Table<Edge>], edge: Edge) -> Int {
+  at = if tables.size == table_count { Int(edge.hash() % table_count) } else { 0 }
+  if tables.get(at) is some(held) { held.count(edge) } else { 0 }
 }
 
 inline fn table_of(hash: u64, tables: Size) -> Size {
@@ -130,14 +139,40 @@ pub inline fn Sheet.add(edit self, edge: Edge, hash: u64) {
 
 // Returns the same segments in this many tables.
 fn shared_out(tables: [Table<Edge>], count: Size) -> List<Table<Edge>> {
+  proved require are_shared_out(tables) and (count == 1 or count == table_count)
+  claim result.size == count and are_shared_out(result)
+  claim result.sum(held => held.size) == tables.sum(held => held.size)
+  claim every edge: Edge { count_in(result, edge) == count_in(tables, edge) }
+
   var fresh = List.filled(count, Table.new(no_edge))
-  for edge in edges_in(tables) { fresh[table_of(edge.hash(), count)].add(edge.hash(), edge) }
+  edges = edges_in(tables)
+  for done, edge in edges {
+    invariant fresh.size == count and are_shared_out(fresh) and fresh.sum(held => held.size) == done
+    invariant every other: Edge { count_in(fresh, other) == edges[..done].count_of(other) }
+
+    prove edges.count_of(edge) > 0
+    fresh[table_of(edge.hash(), count)].add(edge.hash(), edge)
+  }
+
   fresh
 }
 
 fn edges_in(tables: [Table<Edge>]) -> List<Edge> {
+  proved require are_shared_out(tables)
+  claim result.size == tables.sum(held => held.size)
+  claim every edge: Edge { result.count_of(edge) == count_in(tables, edge) }
+
   var edges = List<Edge>()
-  for held in tables { edges.append(held.items()) }
+  for at, held in tables {
+    invariant edges.size == tables[..at].sum(earlier => earlier.size)
+    invariant every edge: Edge {
+      edges.count_of(edge)
+        == if table_of(edge.hash(), tables.size) < at { count_in(tables, edge) } else { 0 }
+    }
+
+    edges.append(held.items())
+  }
+
   edges
 }
 

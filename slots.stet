@@ -136,7 +136,7 @@ pub inline fn Table.remove(edit self, slot: Size) {
 }
 
 pub fn Table.items(self) -> List<T> {
-  claim every item: T { result.count_of(item) == @count(item) }
+  claim result.size == @size and every item: T { result.count_of(item) == @count(item) }
 
   @slots.filter(item => item != @vacant)
 }

@@ -96,6 +96,7 @@ pub spec fn Steps.is_on(self, walk: Walk) -> Bool {
 pub fn Steps.new(room: Size = 0) -> Steps {
   claim every first: Int { result.chain(first).is_empty() }
   claim every segment: Segment { result.copies(segment) == 0 }
+  claim result.size() == 0
 
   var steps = Steps {}
   steps.links.steps.reserve_exact(room)
@@ -222,6 +223,13 @@ pub fn Steps.move_from(edit self, edit other: Steps, start: Walk) -> (Size, Size
   first = @copy_step(other, walk)
   var last = first
   while walk.at != walk.last {
+    invariant other.is_on(walk) and walk.first == start.first and @size() == @segment_count()
+    invariant @chain(first) == moved[..walk.passed + 1] and @last_of(first) == last
+    invariant @keeps_others(old self, first, first)
+    invariant every segment: Segment {
+      @copies(segment) == (old self).copies(segment) + moved[..walk.passed + 1].count_of(segment)
+    }
+
     other.advance(edit walk)
     next = @copy_step(other, walk)
     @join(proof_only(first), last, next)
@@ -234,6 +242,13 @@ pub fn Steps.move_from(edit self, edit other: Steps, start: Walk) -> (Size, Size
 
 // Begins a chain with the segment that a walk has come to in other steps.
 inline fn Steps.copy_step(edit self, other: Steps, walk: Walk) -> Size {
+  spec segment = other.chain(walk.first)[walk.passed]
+
+  proved require other.is_on(walk) and @size() == @segment_count()
+  claim (old self).chain(result).is_empty() and @keeps_others(old self, result, result)
+  claim @chain(result) == [segment] and @last_of(result) == result and @size() == @segment_count()
+  claim every one: Segment { @copies(one) == (old self).copies(one) + Int(one == segment) }
+
   step = other.links.steps[walk.at]
   @add(Segment { from: walk.crossing, to: step.from(walk.crossing) }, step.turn())
 }
