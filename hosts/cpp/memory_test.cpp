@@ -1,5 +1,5 @@
 // Finishes outlines in one plane after another, while something else stays open in all of them. There's
-// only memory for a few planes' outlines.
+// only memory for a few planes' outlines. An argument sets the number of rows in the rail's hull.
 #include <algorithm>
 #include <cstdio>
 #include <cstdlib>
@@ -154,13 +154,12 @@ static void nothing_open_holds_what_has_passed(Kind open, Kind passing) try {
   std::exit(1);
 }
 
-int main() {
+int main(int argc, char **argv) {
   for (Kind open : open_kinds) {
     for (Kind passing : passing_kinds) nothing_open_holds_what_has_passed(open, passing);
   }
-  a_rail_holds_none_of_the_hull({10000, 1250, 2}, false);
-  a_rail_holds_none_of_the_hull({10000, 5000, 2}, false);
-  a_rail_holds_none_of_the_hull({10000, 1250, 2}, true);
+  Wigley wigley{10000, argc > 1 ? std::atoll(argv[1]) : 1250, 2};
+  for (bool is_half : {false, true}) a_rail_holds_none_of_the_hull(wigley, is_half);
   a_mast_holds_none_of_the_decks();
   std::puts("Finished outlines held no memory.");
 }
