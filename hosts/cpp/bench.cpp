@@ -124,7 +124,7 @@ int main(int argc, char **argv) {
   auto slicer = timed([&] { return is_half ? hull::Slicer::mirrored(planes, waters) : hull::Slicer(planes, waters); });
   std::vector<hull::Triangle> batch;
   Digest digest;
-  size_t push_count = 0, point_count = 0;
+  size_t taken = 0, push_count = 0, point_count = 0;
   auto push = [&] {
     for (const auto &outline : timed([&] { return slicer.push(batch); })) {
       digest.add({double(push_count), double(outline.plane), outline.area});
@@ -137,9 +137,10 @@ int main(int argc, char **argv) {
   auto visit = [&](int64_t number) {
     if (!is_decked && wigley.is_in_deck(number)) return;
     if ((is_half || is_doubled) && !wigley.is_in_half(number)) return;
-    batch.push_back(wigley.triangle(number));
-    if (is_doubled) batch.push_back(image_of(batch.back()));
-    if (batch.size() == batch_size * (is_doubled ? 2 : 1)) push();
+    hull::Triangle t = wigley.triangle(number);
+    if (!is_doubled) batch.push_back(t);
+    else if (t.a.y || t.b.y || t.c.y) batch.insert(batch.end(), {t, image_of(t)});  // A few at the ends are in y = 0.
+    if (++taken % batch_size == 0) push();
   };
 
   if (order == "scattered") shuffled(wigley.triangle_count(), visit);
