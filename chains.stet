@@ -215,7 +215,7 @@ pub inline fn Chains.trim(edit self) {
   proved require @closing is none
   claim @is_trim() and @has_the_same(old self)
 
-  spare = @steps.size() - @steps.in_use() + 2 * @ends.unused_count()
+  spare = @steps.unused_count() + 2 * @ends.unused_count()
   if 2 * spare > @steps.size() + 2 * @ends.ends.size + slack { @pack() }
 }
 

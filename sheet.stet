@@ -6,22 +6,22 @@ import ./geometry
 import ./slots { Hashed, Table }
 
 pub type Sheet {
-  // Many segments are shared out by hash, so that only a few are copied when a table grows.
+  // The segments are shared out by hash, so that only a few are copied when a table grows.
   pub readonly tables: List<Table<Edge>> = [],
   size: Size = 0,
 }
-  // A finished deck holds no memory, and a few segments hold only one table.
+  // A finished deck holds no memory, and a few segments hold only a few tables.
   claim if @size == 0 {
     @tables.size == 0
   } else {
-    @tables.size == 1 or (@tables.size == table_count and @size >= few)
+    @tables.size == few_tables or (@tables.size == many_tables and @size >= few)
   }
   claim @size == @tables.sum(held => held.size)
   claim are_shared_out(@tables)
 
 // Whether each segment is in the table that its hash chooses.
 spec fn are_shared_out(tables: [Table<Edge>]) -> Bool {
-  tables.size <= table_count and every at, held in tables {
+  tables.size <= many_tables and every at, held in tables {
     held.vacant == no_edge and every edge: Edge {
       held.count(edge) == 0 or at == table_of(edge.hash(), tables.size)
     }
@@ -38,12 +38,12 @@ pub spec fn Sheet.count(self, edge: Edge) -> Int {
 }
 
 spec fn count_in(tables: [Table<Edge>], edge: Edge) -> Int {
-  at = if tables.size == table_count { Int(edge.hash() % table_count) } else { 0 }
-  if tables.get(at) is some(held) { held.count(edge) } else { 0 }
+  if tables.size > many_tables { return 0 }
+  if tables.get(table_of(edge.hash(), tables.size)) is some(held) { held.count(edge) } else { 0 }
 }
 
 inline fn table_of(hash: u64, tables: Size) -> Size {
-  if tables == table_count { Int(hash % table_count) } else { 0 }
+  if tables == many_tables { Int(hash % many_tables) } else { Int(hash % few_tables) }
 }
 
 // A segment, by its ends as their plane's view packs them.
@@ -69,11 +69,14 @@ inline fn Edge.is_along(self, other: Edge) -> Bool {
 // What waits along an edge: a segment that runs the same way, one that runs against it, or neither.
 pub type Waiting = same | opposite | nothing
 
-const table_count = 32
+// Each table has a least size, so a sheet with few segments has few tables. One alone would be
+// fuller, and slower to search.
+const few_tables = 4
+const many_tables = 32
 
-// The segments are shared out once there are many, and go back to one table when there are few.
-const many = 1024
-const few = 256
+// It changes to the other number of tables at these numbers of segments.
+const many = 256
+const few = 128
 
 const no_edge = Edge { from: 0, to: 0 }
 
@@ -117,8 +120,8 @@ pub inline fn Sheet.remove(edit self, edge: Edge, hash: u64) -> Waiting {
     }
 
     release(edit @tables)
-  } else if @size < few and @tables.size > 1 {
-    @tables = shared_out(@tables, 1)
+  } else if @size < few and @tables.size == many_tables {
+    @tables = shared_out(@tables, few_tables)
   }
 
   if is_same_way { :same } else { :opposite }
@@ -131,15 +134,15 @@ pub inline fn Sheet.add(edit self, edge: Edge, hash: u64) {
     @count(other) == (old self).count(other) + Int(other == edge)
   }
 
-  if @size == 0 { @tables = shared_out(@tables, 1) }
-  if @size == many and @tables.size == 1 { @tables = shared_out(@tables, table_count) }
+  if @size == 0 { @tables = shared_out(@tables, few_tables) }
+  if @size == many and @tables.size == few_tables { @tables = shared_out(@tables, many_tables) }
   @tables[table_of(hash, @tables.size)].add(hash, edge)
   @size += 1
 }
 
 // Returns the same segments in this many tables.
 fn shared_out(tables: [Table<Edge>], count: Size) -> List<Table<Edge>> {
-  proved require are_shared_out(tables) and (count == 1 or count == table_count)
+  proved require are_shared_out(tables) and (count == few_tables or count == many_tables)
   claim result.size == count and are_shared_out(result)
   claim result.sum(held => held.size) == tables.sum(held => held.size)
   claim every edge: Edge { count_in(result, edge) == count_in(tables, edge) }

@@ -19,12 +19,13 @@ test "a sheet gives up its tables with its last segment, and can be used again" 
 
 test "a sheet's room goes with the segments that it has left, and it loses none of those" {
   var sheet = Sheet.new()
-  edges = List.filled_by(3 * many, n => Edge { from: u64(n), to: u64(n + 1) })
+  edges = List.filled_by(3000, n => Edge { from: u64(n), to: u64(n + 1) })
   for edge in edges { sheet.add(edge, edge.hash()) }
-  expect sheet.tables.size == table_count
+  expect sheet.tables.size == many_tables
   for done, edge in edges[..edges.size - 1] {
     expect sheet.cancel(edge.to, edge.from) is :opposite
-    expect sheet.tables.sum(held => held.slots.size) <= 32 + 12 * (edges.size - done - 1)
+    left = edges.size - done - 1
+    expect sheet.tables.sum(held => held.slots.size) <= 128 + 16 * left
   }
 
   expect sheet.list() == edges[edges.size - 1..]

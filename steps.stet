@@ -106,6 +106,12 @@ pub fn Steps.new(room: Size = 0) -> Steps {
 // Returns how many steps it has memory for, whether they're in use or free.
 pub fn Steps.size(self) -> Size { @links.steps.size }
 
+pub inline fn Steps.unused_count(self) -> Size {
+  claim result == @size() - @segment_count()
+
+  @free_count
+}
+
 pub fn Steps.in_use(self) -> Size {
   claim result == @segment_count()
 
