@@ -1,7 +1,10 @@
 # Notes
 
 ## Open questions about the spec
-None.
+- **May a plane keep spare room in step with what's open in it?** Taken as yes, since giving back every
+  byte at once would mean moving a plane's open chains for each small outline. A plane keeps about as much
+  spare as its open chains use at most, and a few kilobytes. That doesn't grow with what's been finished,
+  and a plane with nothing open keeps none.
 
 ## Rules that must always hold
 1. The order of the triangles never changes the outlines of a sound mesh.
@@ -10,8 +13,8 @@ None.
 4. Every hole that a plane cuts shows as loose ends on that hole's edges, and a closed surface shows
    none.
 5. An outline is handed over once, by the push that closes it.
-6. The mesh and the finished outlines aren't kept: memory goes with the chains that are open, and not
-   with the triangles pushed.
+6. The mesh isn't kept, and finished outlines hold no memory, whatever is still open. Memory goes with
+   what's open at once, over all the planes, and not with the triangles pushed.
 7. A plane is cut where it was asked for, or is refused.
 8. No outline runs along an edge in the plane and back along it, in any order of the triangles.
 9. A section with no loose ends has handed over all of its outlines, and keeps nothing of the mesh.

@@ -103,10 +103,11 @@ int main() {
   crosses it. Any other section that's thinner than a hundred-thousandth of a grid unit may be left out too.
 - **Precision.** What's cut, what joins and what's under water is decided in exact integers. The points
   are doubles, within a millionth of a grid unit, and the figures are those of these points.
-- **Memory** goes with the chains that are open at once: 16 bytes a segment, and about 100 more for
-  each chain. Each water takes about 400 bytes for each plane. A `Slicer` takes an optional limit as
-  its last argument, past which it throws `std::bad_alloc`. A push that throws that loses the slicer,
-  and later calls throw `std::logic_error`.
+- **Memory** goes with the chains that are open at once, over all the planes: 16 bytes a segment, and about
+  100 more for each chain. A finished outline's memory is given back whatever else is open, though a plane
+  may keep spare room in proportion to what's still open in it. Each water takes about 400 bytes for each
+  plane. A `Slicer` takes an optional limit as its last argument, past which it throws `std::bad_alloc`. A
+  push that throws that loses the slicer, and later calls throw `std::logic_error`.
 - **A look** at the curves or the report counts against the limit, along with what the slicer holds, so
   it can throw `std::bad_alloc` too. Whether it does or not, you can go on as if you hadn't looked, with
   as much room as before.
@@ -127,6 +128,15 @@ int main() {
   ```
 
 NOTES.md has the finer rules.
+
+## Limits
+
+Having an area doesn't show that a mesh is sound. None of these has loose ends, so nothing warns of them.
+
+- **Parts that overlap, or meet face to face in the plane, are added up.** Two blocks that meet at x = 10
+  give twice their area there. So **cut just beside a joint,** and not on it: `{{2, 0, 0}, 19}` is x = 9.5.
+- **A model that's pushed twice, or is inside out, isn't flagged.** Its areas are doubled, or negative.
+- **A bent sheet with two sides** has an outline of area 0, and both sides count in its girth.
 
 ## Speed
 
@@ -204,6 +214,10 @@ an outline that's wrongly dropped or wrongly sewn.
 - **A section with no loose ends is finished,** for any mesh. No ring is still waiting, sewing has given
   back all that it took, and there are no curves. The section keeps no segments, edges or slivers. That
   their memory is freed is only tested.
+- **A plane's room goes with what's open in it now,** however much it has finished. Its slots for
+  segments and ends take at most twice what its open chains use, and half a kilobyte. Each table of ends or of
+  faces' edges has at most 32 slots, or eight for each that's in use. That the rest is really freed, and what
+  seams keep, is only tested.
 - **A section has figures for a water exactly when none of its loose ends is under it,** as judged by
   exact fractions. So a section with no loose ends has figures for every water.
 - **A mirrored half is sliced as its whole hull.** Each plane gets just the segments that the triangles
@@ -216,9 +230,6 @@ an outline that's wrongly dropped or wrongly sewn.
 
 A call of `report` or `curves` that returns changes no later answer, since the compiler only lets them read
 the slicer. That it leaves as much room, and that one which runs out of memory does no harm, is only tested.
-
-Having an area doesn't show that a mesh is sound. The area is the sum of the outlines, so it counts twice
-where parts overlap, where they meet face to face in the plane, or where a model was pushed twice.
 
 ## What's only tested
 
@@ -248,7 +259,8 @@ where parts overlap, where they meet face to face in the plane, or where a model
 - That calls return, and don't throw or run forever.
 - The C++ class, which planes and waters it refuses, the caller, and how much memory open chains, seams and a
   push take. test/hosts.sh runs these, and streams 20 million triangles and 200 sewn decks under
-  memory limits.
+  memory limits. memory_test.cpp finishes each kind of outline while each kind of thing stays open, and passes
+  50 million triangles under a rail, or 200 million in `sh slow/memory.sh`.
 
 Indexes, overflow and a few of the library's own assumptions are checked as it runs, and a failure
 there throws `std::runtime_error`. It doesn't look for a surface that passes through itself, a hole
