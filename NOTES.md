@@ -2,8 +2,8 @@
 
 ## Open questions about the spec
 - **May a plane keep spare room in step with what's open in it?** Taken as yes, since giving back every
-  byte at once would mean moving a plane's open chains for each small outline. A plane keeps about as much
-  spare as its open chains use at most, and a few kilobytes. That doesn't grow with what's been finished,
+  byte at once would mean moving a plane's open chains for each small outline. A plane keeps at most a few
+  times what's open in it, and a few kilobytes. That doesn't grow with what's been finished,
   and a plane with nothing open keeps none.
 
 ## Rules that must always hold
