@@ -234,8 +234,6 @@ fn Chains.pack(edit self) {
   var steps = Steps.new(@steps.in_use())
   @starts = proof_only(SpecMap<Size, Size>())
   for pair in 0..@ends.ends.size / 2 {
-    invariant @ends.ends.size == 2 * order.size and @ends.free.is_empty()
-    invariant every number in 0..@ends.ends.size { @ends.waits(number) }
     invariant every crossing: Crossing { @ends.surplus(crossing) == (old @ends).surplus(crossing) }
     invariant steps.size() == steps.segment_count()
     invariant every segment: Segment {

@@ -321,7 +321,6 @@ pub fn Ends.pack(edit self) -> ProofOnly<List<Size>> {
   var is_open = List.filled(@ends.size / 2, false), kept: Size = 0
   starts = @starts()
   for done, start in starts {
-    invariant is_open.size == @ends.size / 2
     invariant every pair, stays in is_open { stays == starts[..done].has(2 * pair) }
 
     is_open[start / 2] = true
@@ -493,7 +492,14 @@ pub fn Ends.starts(self) -> List<Size> {
     if number % 2 == 0 and @waits(number) { result.has(number) }
   }
 
-  (@waiting.items().map(number_in) + @depths.keys()).filter(number => number % 2 == 0)
+  entries = @waiting.items()
+  prove every _, entry in @latest { entries.count_of(entry) > 0 }
+  numbers = entries.map(number_in) + @depths.keys()
+  prove every number: Size {
+    if @waits(number) { numbers.has(number) }
+  }
+
+  numbers.filter(number => number % 2 == 0)
 }
 
 // Returns whether so few are waiting that they're likely to be in the cache.

@@ -167,7 +167,6 @@ fn edges_in(tables: [Table<Edge>]) -> List<Edge> {
 
   var edges = List<Edge>()
   for at, held in tables {
-    invariant edges.size == tables[..at].sum(earlier => earlier.size)
     invariant every edge: Edge {
       edges.count_of(edge)
         == if table_of(edge.hash(), tables.size) < at { count_in(tables, edge) } else { 0 }

@@ -160,9 +160,6 @@ fn resized<T: Plain + Equal + Hashed>(slots: [T], vacant: T, size: Size) -> List
   var fresh = List.filled(max(least_slots, 4 * size), vacant)
   for at, item in slots {
     invariant fresh.size - fresh.count_of(vacant) == at - slots[..at].count_of(vacant)
-    invariant every other: T {
-      other == vacant or fresh.count_of(other) == slots[..at].count_of(other)
-    }
 
     if item != vacant { insert(edit fresh, vacant, item.hash(), item) }
   }

@@ -231,7 +231,6 @@ pub fn Steps.move_from(edit self, edit other: Steps, start: Walk) -> (Size, Size
   while walk.at != walk.last {
     invariant other.is_on(walk) and walk.first == start.first and @size() == @segment_count()
     invariant @chain(first) == moved[..walk.passed + 1] and @last_of(first) == last
-    invariant @keeps_others(old self, first, first)
     invariant every segment: Segment {
       @copies(segment) == (old self).copies(segment) + moved[..walk.passed + 1].count_of(segment)
     }
