@@ -10,6 +10,12 @@ build() {
     dist/c/hull_rt.o dist/c/hull_try.o dist/c/libhull.a -pthread -o "dist/$1"
 }
 
+# These two take the longest, so they run beside the rest.
+(build memory_test && dist/memory_test) &
+memory=$!
+(build looks_test && dist/looks_test) &
+looks=$!
+
 build slicer_test
 dist/slicer_test
 sh hosts/cpp/planes_test.sh dist/c
@@ -22,12 +28,6 @@ dist/stream_test
 
 build seams_test
 dist/seams_test
-
-build memory_test
-dist/memory_test
-
-build looks_test
-dist/looks_test
 
 # These digests pin every number that comes back, and the push that gives it.
 build bench
@@ -44,3 +44,6 @@ for order in ordered patches scattered; do
   dist/bench $order 1000 200 100 4096 3 half | grep "digest ${whole##* }" ||
     { echo "FAILED: the $order half isn't its whole hull"; exit 1; }
 done
+
+wait $memory
+wait $looks
