@@ -252,8 +252,8 @@ the slicer. That it leaves as much room, and that one which runs out of memory d
   model with exact fractions, for solids with slivers and for boxes of any size, place and slope.
   solids.tests also compares the curves and figures of partial meshes in different orders.
 - That a mirrored half's outlines, report and curves equal those of its whole hull, bit for bit and in
-  order, with a wall or without. same.tests compares them after every push, with refused pushes in between, test/hosts.sh compares
-  the benchmark's digests, and mirror.tests has examples.
+  order, with a wall or without. same.tests compares them after every push, with refused pushes in between,
+  test/hosts.sh compares the benchmark's digests, and mirror.tests has examples.
 - That a look takes no room from a pass, whether it returns or runs out of memory. looks_test.cpp looks
   before every push, at the least limit that the pass needs.
 - That calls return, and don't throw or run forever.
