@@ -4,7 +4,8 @@ import ./geometry { Plane, Point, Triangle }
 import ./hull { Slicer, ZeroNormal, ZeroWaterNormal }
 import ./measures { Immersed }
 import ./shapes {
-  mesh_with, open_skiff, plane, point, quad, seamed_skiff, skiff, slice_any_way, tank, tee,
+  flipped, mesh_with, open_skiff, plane, point, quad, seamed_skiff, skiff, slice, slice_any_way,
+  tank, tee,
 }
 
 const dry = "0, none, 0"
@@ -53,6 +54,19 @@ test "a section that's parallel to the water is wholly dry or wholly under" {
 
 test "a hollow that has been handed over counts with the open chain around it" {
   expect under(tank(), plane(1, 0, 0, 5), [draft(3)]) == ["26, 5 5.1538 1.3462, 22"]
+}
+
+test "a hull that's pushed twice has twice the area and the girth" {
+  sliced = slice(skiff() + skiff(), [plane(1, 0, 0, 150)], waters: [draft(30)])
+  expect sliced.outlines.map(outline => outline.area) == [3900.0, 3900.0]
+  expect sliced.areas() == [7800.0] and sliced.sections[0].loose_ends.is_empty()
+  expect shown(sliced.sections[0].immersed[0]) == "2400, 150 0 20, 200"
+}
+
+test "a hull that's inside out has a negative area, and the same centroid and girth" {
+  sliced = slice(flipped(skiff()), [plane(1, 0, 0, 150)], waters: [draft(30)])
+  expect sliced.areas() == [-3900.0]
+  expect shown(sliced.sections[0].immersed[0]) == "-1200, 150 0 20, 100"
 }
 
 test "a sealed seam adds no girth" {

@@ -1,5 +1,5 @@
 import ./geometry { Point }
-import ./shapes { box, flipped, plane, point, pontoon, slice, spindle, tee }
+import ./shapes { box, flipped, plane, point, pontoon, skiff, slice, spindle, tee }
 
 fn barge() -> List<Triangle> { box(point(0, 0, 0), point(10, 4, 2)) }
 
@@ -46,6 +46,22 @@ test "a hollow is taken off the area" {
 test "parts that meet face to face are added up at the joint, and not beside it" {
   blocks = box(point(0, 0, 0), point(10, 10, 10)) + box(point(10, 0, 0), point(20, 10, 10))
   expect slice(blocks, [plane(1, 0, 0, 9), plane(1, 0, 0, 10)]).areas() == [100.0, 200.0]
+}
+
+test "parts that overlap are added up where they do" {
+  blocks = box(point(0, 0, 0), point(10, 10, 10)) + box(point(6, 0, 0), point(16, 10, 10))
+  planes = [plane(1, 0, 0, 5), plane(1, 0, 0, 8), plane(2, 0, 0, 21)]
+  expect slice(blocks, planes).areas() == [100.0, 200.0, 100.0]
+}
+
+test "a hole that touches a plane at a corner opens the section only from below" {
+  holed = skiff()[..4] + skiff()[5..]
+  sliced = slice(holed, [plane(1, 0, 0, 300), plane(-1, 0, 0, -300)])
+  expect sliced.areas() == [none, 1200.0] and sliced.sections[1].loose_ends.is_empty()
+  expect sliced.sections[0].loose_ends.map(end => [end.position.x, end.position.y, end.position.z])
+    == [[300.0, 0.0, 0.0], [300.0, 0.0, 0.0]]
+  expect sliced.outlines.map(outline => (outline.plane, outline.area)) == [(1, 1200.0)]
+  expect sliced.drawn() == ["300,-20,60 300,20,60 300,0,0"]
 }
 
 test "a hole takes the area from the sections that cut it, even if another outline closes" {

@@ -23,6 +23,18 @@ test "a flat plate is a graze at every waterline, and at a slope, however far ou
   }
 }
 
+test "a flat plate isn't a graze in its own plane, from either side" {
+  (e, f, g, h) = (point(0, 0, 0), point(100, 31, 0), point(100, 31, 70), point(0, 0, 70))
+  planes = [plane(31, -100, 0, 0), plane(-31, 100, 0, 0)]
+  sliced = slice(quad(e, f, g, h) + quad(f, e, h, g), planes, waters: [plane(0, 0, 1, 35)])
+  expect sliced.outlines.map(outline => outline.plane) == [0, 1]
+  expect sliced.drawn() == ["0,0,0 100,31,0 100,31,70 0,0,70", "0,0,0 0,0,70 100,31,70 100,31,0"]
+  for section in sliced.sections {
+    expect section.area is some(area) and area.round_to(4) == 7328.6356
+    expect shown(section.immersed[0]) == "3664.3178, 50 15.5 17.5, 174.6948"
+  }
+}
+
 test "a section that's a ten-thousandth thick has its outline" {
   (o, x, y, z) = (point(0, 0, 0), point(100, 0, 0), point(0, 1, 0), point(0, 0, 10000))
   sliced = slice(mesh_with([(o, y, x), (o, x, z), (o, z, y), (x, y, z)]), [plane(0, 0, 1, 9999)])

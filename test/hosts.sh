@@ -5,8 +5,9 @@ set -eu
 stet build --lib c hull.stet -o dist/c
 (cd dist/c && cc -O2 -DSTET_HIDES_NOTHING -c hull_rt.c hull_try.c)
 
+# Takes a program's name, and the folder of its source if that isn't hosts/cpp.
 build() {
-  c++ -std=c++17 -O2 -Wall -Wextra -Werror -Idist/c "hosts/cpp/$1.cpp" \
+  c++ -std=c++17 -O2 -Wall -Wextra -Werror -Idist/c -Ihosts/cpp "${2:-hosts/cpp}/$1.cpp" \
     dist/c/hull_rt.o dist/c/hull_try.o dist/c/libhull.a -pthread -o "dist/$1"
 }
 
@@ -22,6 +23,16 @@ sh hosts/cpp/planes_test.sh dist/c
 
 build sections
 sh hosts/cpp/sections_test.sh dist/sections
+
+# README.md's example is built from its own text.
+sed -n '/^```cpp$/,/^```$/p' README.md | sed '1d;$d' > dist/example.cpp
+build example dist
+[ "$(dist/example)" = 'plane 0: an outline of 3 points
+plane 1: an outline of 3 points
+plane 2: an outline of 4 points
+plane 0: area 18
+plane 1: area 8
+plane 2: area 22.6274' ] || { echo "FAILED: README.md's example printed something else"; exit 1; }
 
 build stream_test
 dist/stream_test

@@ -77,6 +77,12 @@ for line in '1 2 3' '0 0 0 0 0 0 0 0 0 0' '0 0 0 0 0 0 0 0 2147483648' '0 0 0 0 
   printf '\n%s\n' "$line" | expect 2 "sections: line 2 isn't nine 32-bit integers" y=1
 done
 
+# In one push, a line that can't be read is named before one with y below 0.
+printf '0 -1 0 1 0 0 0 0 1\nx\n' | expect 2 "sections: line 2 isn't nine 32-bit integers" x=0 --mirror
+
+awk '{ printf "%s\r\n", $0 }' "$skiff" | expect 0 "$("$sections" x=0 < "$skiff")" x=0
+expect 0 'x=0: area 0' x=0 < /dev/null
+
 usage=$("$sections" 2>&1 || true)
 for plane in x x=1.5 w=1 1,2=3 1,2,2147483648=0; do
   expect 2 "sections: $plane isn't a plane

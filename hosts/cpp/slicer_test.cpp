@@ -214,6 +214,34 @@ static void one_large_push_of_a_half_is_never_copied_whole() {
   EXPECT(slicer.push(half).empty() && slicer.report()[0].area == 0);
 }
 
+static bool is_lost(hull::Slicer &slicer) {
+  return throws<std::logic_error>([&] { (void)slicer.push(half_skiff()); }) &&
+         throws<std::logic_error>([&] { (void)slicer.report(); }) &&
+         throws<std::logic_error>([&] { (void)slicer.curves(); });
+}
+
+static void a_half_that_is_moved_goes_on_in_its_new_place() {
+  auto first = hull::Slicer::mirrored({hull::station(150)});
+  auto mesh = half_skiff();
+  EXPECT(first.push(&mesh[0], 2).empty());
+  auto second = std::move(first);
+  EXPECT(is_lost(first));
+  auto outlines = second.push(&mesh[2], 2);
+  EXPECT(outlines.size() == 1 && outlines[0].area == 3900);
+}
+
+static void a_half_that_runs_out_of_memory_is_lost() {
+  Wigley wigley{2000, 500, 2};
+  std::vector<hull::Triangle> half;
+  for (int64_t n = 0; n < wigley.triangle_count(); n++) {
+    if (wigley.is_in_half(n)) half.push_back(wigley.triangle(n));
+  }
+
+  auto starved = hull::Slicer::mirrored({hull::waterline(3'000'000)}, 100'000);
+  EXPECT(throws<std::bad_alloc>([&] { (void)starved.push(half); }));
+  EXPECT(is_lost(starved));
+}
+
 static void failures_are_exceptions() {
   EXPECT(throws<std::invalid_argument>([] { hull::Slicer({hull::station(0), {{0, 0, 0}, 1}}); }));
 
@@ -248,6 +276,8 @@ int main() {
   a_half_gives_the_answers_of_its_whole_hull();
   a_refused_push_leaves_the_slicer_as_it_was();
   one_large_push_of_a_half_is_never_copied_whole();
+  a_half_that_is_moved_goes_on_in_its_new_place();
+  a_half_that_runs_out_of_memory_is_lost();
   failures_are_exceptions();
   empty_input_and_moves_are_fine();
   std::puts("The C++ tests passed.");
