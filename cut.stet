@@ -3,8 +3,8 @@
 // What lies exactly in the plane is treated as if it were nudged off it: a vertex goes up, and the
 // middle of an edge sags down. Every triangle that shares the vertex or the edge nudges it the same
 // way, so their segments always join up. The nudge leaves segments of no length around a vertex,
-// and a loop of no width along a valley, which outline.stet removes. A sliver in the plane, or an
-// edge there that more than two triangles share, can leave overlaps, which seams.stet removes.
+// and a loop of no width along a valley, which are dropped as grazes. A sliver in the plane, or
+// an edge there that more than two triangles share, can leave overlaps, which seams.stet removes.
 
 import ./geometry { Crossing, Normal, Plane, Point, Triangle }
 import ./rules { height, is_cut, net_starts, sides_along }
@@ -80,8 +80,8 @@ pub fn segments(triangle: Triangle, plane: Plane) -> [Segment?; 3] {
   third = Corner { point: c, height: plane.height_of(c) }
 
   // A face in the plane is nudged away from the hull's inside, which puts it in the section.
-  is_flat = first.height == 0 and second.height == 0 and third.height == 0
-  rises = if is_flat {
+  is_in_plane = first.height == 0 and second.height == 0 and third.height == 0
+  rises = if is_in_plane {
     lift_of(triangle, plane.normal) > 0
   } else {
     first.height > 0 or second.height > 0 or third.height > 0

@@ -3,8 +3,8 @@
 // from the origin, or where a hollow takes nearly everything away.
 
 import math { ExactSum }
+import ./area { area_from, shadow }
 import ./geometry { Plane, Position, View }
-import ./outline { area_from, shadow }
 import ./total { Total, split_product, split_sum }
 
 // What's under one water, in one section.

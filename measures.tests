@@ -1,8 +1,6 @@
 import random
-import ./outline { Area }
-import ./shapes { plane }
-
-fn at(x: F64, y: F64, z: F64 = 0.0) -> Position { Position { x, y, z } }
+import ./area { Area }
+import ./shapes { at, plane }
 
 fn around(plane: Plane, points: [Position]) -> Measures {
   Measures.along(plane.normal.view(), points + points[..1])

@@ -1,11 +1,13 @@
 // Turns one plane's chains into outlines as they close, and keeps their totals.
 
+import ./area { Area }
 import ./chains { Chains }
 import ./cut { Segment, Sliver, along, is_ring, rounds_sliver }
 import ./geometry { Crossing, Plane, Position }
+import ./graze
 import ./immersion { immerse }
 import ./measures { Measures }
-import ./outline { Area, Tracer, traces }
+import ./outline { Tracer, traces }
 import ./rules { are_cut }
 import ./seams { Loop, Seams, drawn_both_ways }
 import ./section { Outline }
@@ -71,20 +73,20 @@ spec fn is_drawn(
 ) -> Bool {
   (not are_cut(plane, crossings) or traces(points, plane, crossings)) and match made {
     some(given) => given.plane == index and identical(given.points, points)
-    none => are_flat(crossings, plane) or are_in_line(points, plane)
+    none => are_on_plate(crossings, plane) or are_in_line(points, plane)
   }
 }
 
-spec fn are_flat(crossings: [Crossing], plane: Plane) -> Bool {
+spec fn are_on_plate(crossings: [Crossing], plane: Plane) -> Bool {
   crossings.size <= Size.max_items()
-    and outline.is_flat(plane, crossings) returns _
-    and outline.is_flat(plane, crossings)
+    and graze.is_plate(plane, crossings) returns _
+    and graze.is_plate(plane, crossings)
 }
 
 spec fn are_in_line(points: [Position], plane: Plane) -> Bool {
   points.size <= Size.max_items()
-    and outline.are_in_line(plane.normal, points) returns _
-    and outline.are_in_line(plane.normal, points)
+    and graze.are_in_line(plane.normal, points) returns _
+    and graze.are_in_line(plane.normal, points)
 }
 
 pub spec fn need_sewing(segments: [Segment], plane: Plane) -> Bool {
@@ -164,8 +166,7 @@ pub fn Rings.close(edit self, edit chains: Chains, start: Walk, edit closed: Lis
 
   var walk = start
   (points, is_to_sew) = trace_ring(chains, edit walk, @plane)
-  needs_crossings =
-    is_to_sew or not @waters.is_empty() or outline.may_be_flat(@plane.normal, points)
+  needs_crossings = is_to_sew or not @waters.is_empty() or graze.may_be_plate(@plane.normal, points)
   ring: Loop = if needs_crossings { chains.steps.list(start) } else { [] }
   chains.remove(walk)
   if is_to_sew {
@@ -173,7 +174,7 @@ pub fn Rings.close(edit self, edit chains: Chains, start: Walk, edit closed: Lis
     return
   }
 
-  if outline.is_graze(@plane, ring, points) {
+  if graze.is_graze(@plane, ring, points) {
     @all = proof_only(@all + [Ring { segments, points, outline: none }])
     return
   }
@@ -213,7 +214,7 @@ fn Rings.sew(
     }
 
     points = outline.points_of(@plane, crossings)
-    if outline.is_graze(@plane, crossings, points) {
+    if graze.is_graze(@plane, crossings, points) {
       @sewn = proof_only(@sewn + [Sewn { crossings, points, outline: none }])
       continue
     }

@@ -12,6 +12,7 @@ import ./water { Water }
 import ./immersion { immerse }
 import ./measures { Immersed }
 import ./outline
+import ./graze
 
 // A closed outline. Seen from above its plane, it runs counterclockwise around the hull, and
 // clockwise around a hollow in it.
@@ -382,7 +383,7 @@ fn Builder.immersed(self, loose_ends: [LooseEnd]) -> List<Immersed?> {
     Unfinished { open, waiting } = @unfinished()
     for ring in waiting { immerse(@plane, ring, @rings.waters, edit totals) }
     for chain in open {
-      if outline.is_open_graze(@plane, chain) { continue }
+      if graze.is_open_graze(@plane, chain) { continue }
       immerse(@plane, chain, @rings.waters, edit totals)
     }
   }

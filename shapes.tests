@@ -7,6 +7,8 @@ import ./section { Curve, Outline, Section }
 
 pub fn point(x: Int, y: Int, z: Int) -> Point { Point { x: i32(x), y: i32(y), z: i32(z) } }
 
+pub fn at(x: F64, y: F64, z: F64 = 0.0) -> Position { Position { x, y, z } }
+
 pub fn plane(x: Int, y: Int, z: Int, offset: Int) -> Plane {
   Plane { normal: Normal { x: i32(x), y: i32(y), z: i32(z) }, offset }
 }

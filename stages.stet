@@ -218,18 +218,18 @@ fn make_pieces(
     invariant are_made_from(pieces, faces, cuts[..done], mesh, planes)
 
     corners = corners_of(coordinates, triangle)
-    is_flat = pattern == routes.face_up
-    proof if is_flat {
+    is_in_plane = pattern == routes.face_up
+    proof if is_in_plane {
       geometry.shadow_shows_facing(planes[plane], builders[plane].view, mesh[triangle])
     }
 
-    if is_flat and builders[plane].view.is_counterclockwise(corners) {
+    if is_in_plane and builders[plane].view.is_counterclockwise(corners) {
       proof deck_gives_its_sides(mesh[triangle], planes[plane])
       faces.push(Face { plane, triangle, after: pieces.size })
     } else {
       follow_routes(
         corners,
-        if is_flat { routes.face_down } else { pattern },
+        if is_in_plane { routes.face_down } else { pattern },
         plane,
         edit pieces,
         planes,
@@ -327,7 +327,7 @@ fn join(
 
   proved require are_for(builders, planes)
     and can_join(pieces, planes)
-    and lie_flat(faces, mesh, planes)
+    and lie_in_planes(faces, mesh, planes)
   claim are_for(builders, planes) and have_handed(builders, old builders, closed, old closed)
   claim every at, builder in builders {
     every what: Tally {

@@ -2,6 +2,7 @@
 
 import ./cut { rounds_sliver }
 import ./geometry { Crossing, Plane, Point }
+import ./graze
 import ./outline
 import ./seams { Loop, Seams, drawn_both_ways }
 
@@ -35,7 +36,7 @@ pub fn Unfinished.new(plane: Plane, take chains: List<Chain>, take seams: Seams)
       if ring.find(gap) is some(at) {
         ring.rotate_left(at)
         for part in ring[1..].split_where(crossing => crossing == gap) { open.push(copy part) }
-      } else if not outline.is_graze(plane, ring, outline.points_of(plane, ring)) {
+      } else if not graze.is_graze(plane, ring, outline.points_of(plane, ring)) {
         waiting.push(ring)
       }
     }

@@ -57,7 +57,7 @@ spec fn can_join(pieces: [(Size, Piece)], planes: [Plane]) -> Bool {
   }
 }
 
-spec fn lie_flat(faces: [Face], mesh: [Triangle], planes: [Plane]) -> Bool {
+spec fn lie_in_planes(faces: [Face], mesh: [Triangle], planes: [Plane]) -> Bool {
   every face in faces {
     face.plane < planes.size
       and face.triangle < mesh.size
@@ -87,7 +87,7 @@ spec fn are_made_from(
   mesh: [Triangle],
   planes: [Plane],
 ) -> Bool {
-  can_join(pieces, planes) and lie_flat(faces, mesh, planes) and every at, plane in planes {
+  can_join(pieces, planes) and lie_in_planes(faces, mesh, planes) and every at, plane in planes {
     every what: Tally {
       pieces_tally(pieces, at, what) + faces_tally(faces, mesh, at, what)
         == cuts_tally(cuts, mesh, at, plane, what)
