@@ -22,6 +22,13 @@ pub fn Area.inside(normal: Normal, points: [Position]) -> Area {
   area
 }
 
+// The same for just three points, which is quicker.
+pub inline fn triangle_area(normal: Normal, a: Position, b: Position, c: Position) -> F64 {
+  var area = Area.zero(normal)
+  area.add_sides(c, [a, b, c])
+  area.value()
+}
+
 // Adds the sides that lead from `start` through the points.
 fn Area.add_sides(edit self, start: Position, points: [Position]) {
   var from = shadow(@view, start)

@@ -5,7 +5,7 @@
 // - Where it crosses a flat plate of no thickness, rounding seldom leaves them so. That's decided
 //   from the ring's crossings, which have the mesh's own corners.
 
-import ./area { Area, shadow }
+import ./area { shadow, triangle_area }
 import ./geometry { Crossing, Normal, Plane, Point, Position }
 import ./outline
 
@@ -78,5 +78,18 @@ pub fn are_in_line(normal: Normal, points: [Position]) -> Bool {
 }
 
 fn is_in_line(normal: Normal, a: Position, b: Position, c: Position) -> Bool {
-  Area.inside(normal, [a, b, c]).value() == 0.0
+  triangle_area(normal, a, b, c) == 0.0
+}
+
+// The claims say these two, so that they needn't suppose that the calls return.
+pub spec fn lie_on_plate(crossings: [Crossing], plane: Plane) -> Bool {
+  crossings.size <= Size.max_items()
+    and is_plate(plane, crossings) returns _
+    and is_plate(plane, crossings)
+}
+
+pub spec fn lie_in_line(points: [Position], plane: Plane) -> Bool {
+  points.size <= Size.max_items()
+    and are_in_line(plane.normal, points) returns _
+    and are_in_line(plane.normal, points)
 }

@@ -43,7 +43,7 @@ pub type Slicer {
   mesh: ProofOnly<List<Triangle>> = proof_only([]),
 }
   claim are_for(@builders, @planes) and are_set_up(@sieves, @stacks, @planes)
-  claim every builder in @builders { builder.rings.waters == @waters }
+  claim every builder in @builders { builder.rings.finished.waters == @waters }
   claim every builder in @builders {
     every what: Tally {
       builder.tally(what) == mesh_tally(@mesh, builder.plane, what)

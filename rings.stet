@@ -1,12 +1,10 @@
-// Turns one plane's chains into outlines as they close, and keeps their totals.
+// Turns one plane's chains into outlines as they close, sewing those that need it.
 
-import ./area { Area }
 import ./chains { Chains }
 import ./cut { Segment, Sliver, along, is_ring, rounds_sliver }
+import ./finished { Finished }
 import ./geometry { Crossing, Plane, Position }
-import ./graze
-import ./immersion { immerse }
-import ./measures { Measures }
+import ./graze { lie_in_line, lie_on_plate }
 import ./outline { Tracer, traces }
 import ./rules { are_cut }
 import ./seams { Loop, Seams, drawn_both_ways }
@@ -14,23 +12,18 @@ import ./section { Outline }
 import ./steps { Walk }
 
 pub type Rings {
-  pub readonly index: Size,
   pub readonly plane: Plane,
-  pub readonly outline_count: Int = 0,
-  pub readonly area: Area,
-  // For each water, what the outlines that have been handed over had under it.
-  pub readonly waters: List<Plane>,
-  pub readonly immersed: List<Measures>,
+  pub readonly finished: Finished,
   pub readonly seams: Seams = Seams.new(),
   pub readonly all: ProofOnly<List<Ring>> = proof_only([]),
   // What `seams` has made of the rings that went to it.
   pub readonly sewn: ProofOnly<List<Sewn>> = proof_only([]),
 }
-  claim every ring in @all { ring.is_right(@index, @plane) }
-  claim @outline_count
+  claim every ring in @all { ring.is_right(@finished.index, @plane) }
+  claim @finished.outline_count
     == @all.count(ring => ring.outline is not none) + @sewn.count(ring => ring.outline is not none)
   claim every ring in @sewn {
-    is_drawn(ring.crossings, ring.points, ring.outline, @index, @plane)
+    is_drawn(ring.crossings, ring.points, ring.outline, @finished.index, @plane)
   }
   claim every one: Crossing {
     @seams.held(one) + times_sewn(@sewn, one) == times_to_sew(@all, one, @plane)
@@ -73,20 +66,8 @@ spec fn is_drawn(
 ) -> Bool {
   (not are_cut(plane, crossings) or traces(points, plane, crossings)) and match made {
     some(given) => given.plane == index and identical(given.points, points)
-    none => are_on_plate(crossings, plane) or are_in_line(points, plane)
+    none => lie_on_plate(crossings, plane) or lie_in_line(points, plane)
   }
-}
-
-spec fn are_on_plate(crossings: [Crossing], plane: Plane) -> Bool {
-  crossings.size <= Size.max_items()
-    and graze.is_plate(plane, crossings) returns _
-    and graze.is_plate(plane, crossings)
-}
-
-spec fn are_in_line(points: [Position], plane: Plane) -> Bool {
-  points.size <= Size.max_items()
-    and graze.are_in_line(plane.normal, points) returns _
-    and graze.are_in_line(plane.normal, points)
 }
 
 pub spec fn need_sewing(segments: [Segment], plane: Plane) -> Bool {
@@ -132,18 +113,17 @@ pub spec fn Rings.copies(self, segment: Segment) -> Int {
 
 // How many times an outline has been handed over.
 pub spec fn Rings.handed(self, given: Outline) -> Int {
-  claim result == 0 or given.plane == @index
+  claim result == 0 or given.plane == @finished.index
 
   @all.count(ring => ring.outline is some(own) and identical(own, given))
     + @sewn.count(ring => ring.outline is some(own) and identical(own, given))
 }
 
 pub fn Rings.new(index: Size, plane: Plane, waters: [Plane]) -> Rings {
-  claim result.index == index and result.plane == plane and result.all.is_empty()
-  claim result.waters == waters
+  claim result.finished.index == index and result.plane == plane and result.all.is_empty()
+  claim result.finished.waters == waters
 
-  immersed = waters.map(_ => Measures.zero())
-  Rings { index, plane, area: Area.zero(plane.normal), waters, immersed }
+  Rings { plane, finished: Finished.new(index, plane, waters) }
 }
 
 // Takes out the chain that has just closed, and appends its outline unless it's a graze. One that
@@ -152,7 +132,7 @@ pub fn Rings.close(edit self, edit chains: Chains, start: Walk, edit closed: Lis
   spec segments = (old chains).steps.chain(start.first)
 
   proved require chains.has_closed(start)
-  claim @index == old @index and @plane == old @plane and chains.closing is none
+  claim @finished.index == old @finished.index and @plane == old @plane and chains.closing is none
   claim every edge: Crossing { chains.ends.surplus(edge) == (old chains).ends.surplus(edge) }
   claim every segment: Segment {
     @copies(segment) + chains.steps.copies(segment)
@@ -166,24 +146,20 @@ pub fn Rings.close(edit self, edit chains: Chains, start: Walk, edit closed: Lis
 
   var walk = start
   (points, is_to_sew) = trace_ring(chains, edit walk, @plane)
-  needs_crossings = is_to_sew or not @waters.is_empty() or graze.may_be_plate(@plane.normal, points)
-  ring: Loop = if needs_crossings { chains.steps.list(start) } else { [] }
-  chains.remove(walk)
   if is_to_sew {
+    ring = chains.steps.list(start)
+    chains.remove(walk)
     @sew(ring, proof_only(segments), edit closed)
     return
   }
 
-  if graze.is_graze(@plane, ring, points) {
-    @all = proof_only(@all + [Ring { segments, points, outline: none }])
-    return
-  }
-
-  immerse(@plane, ring, @waters, edit @immersed)
-  made = measure(@index, @plane, points, edit @area)
-  @outline_count += 1
-  @all = proof_only(@all + [Ring { segments, points: made.points, outline: made }])
-  closed.push(made)
+  // Listing the crossings takes time and memory, and most rings can do without.
+  needs_crossings = @finished.needs_crossings(@plane, points)
+  crossings = if needs_crossings { some(chains.steps.list(start)) } else { none }
+  chains.remove(walk)
+  spec traced = points
+  made = @finished.hand_over(@plane, points, crossings, edit closed)
+  @all = proof_only(@all + [Ring { segments, points: traced, outline: made }])
 }
 
 // Gives the seams a ring, and appends the outlines that this finishes.
@@ -195,7 +171,7 @@ fn Rings.sew(
 ) {
   proved require is_ring(segments) and need_sewing(segments, @plane)
   proved require ring == segments.map(segment => segment.from)
-  claim @index == old @index and @plane == old @plane
+  claim @finished.index == old @finished.index and @plane == old @plane
   claim every segment: Segment {
     @copies(segment) == (old self).copies(segment) + segments.count_of(segment)
   }
@@ -207,40 +183,23 @@ fn Rings.sew(
 
   proof seams.corners_are_the_rings(@plane, ring, segments)
   @all = proof_only(@all + [Ring { segments, points: none, outline: none }])
-  finished = @seams.add(@plane, ring)
-  for done, crossings in finished {
+  loops = @seams.add(@plane, ring)
+  for done, crossings in loops {
     invariant every one: Crossing {
-      times_sewn(@sewn, one) == times_sewn(old @sewn, one) + seams.times_in(finished[..done], one)
+      times_sewn(@sewn, one) == times_sewn(old @sewn, one) + seams.times_in(loops[..done], one)
     }
 
     points = outline.points_of(@plane, crossings)
-    if graze.is_graze(@plane, crossings, points) {
-      @sewn = proof_only(@sewn + [Sewn { crossings, points, outline: none }])
-      continue
-    }
-
-    immerse(@plane, crossings, @waters, edit @immersed)
-    made = measure(@index, @plane, points, edit @area)
-    @outline_count += 1
-    @sewn = proof_only(@sewn + [Sewn { crossings, points: made.points, outline: made }])
-    closed.push(made)
+    spec traced = points
+    made = @finished.hand_over(@plane, points, crossings, edit closed)
+    @sewn = proof_only(@sewn + [Sewn { crossings, points: traced, outline: made }])
   }
-}
-
-// Makes an outline, and adds its area to the total.
-fn measure(index: Size, plane: Plane, take points: List<Position>, edit total: Area) -> Outline {
-  claim result.plane == index and identical(result.points, old points)
-
-  points.shrink_to_fit()
-  area = Area.inside(plane.normal, points)
-  total.add(area)
-  Outline { plane: index, points, area: area.value() }
 }
 
 // Notes that two faces' segments have canceled in the sheet, which makes a ring of no width.
 pub inline fn Rings.note_canceled(edit self, start: ProofOnly<Crossing>) {
   proved require start.upper != start.lower
-  claim @index == old @index and @plane == old @plane
+  claim @finished.index == old @finished.index and @plane == old @plane
   claim every given: Outline { @handed(given) == (old self).handed(given) }
   claim every segment: Segment {
     @copies(segment) - (old self).copies(segment)

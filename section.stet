@@ -106,9 +106,11 @@ pub spec fn Builder.tally(self, what: Tally) -> Int {
 
 // Whether it has taken just these segments since it was `before`.
 pub spec fn Builder.has_taken(self, before: Builder, segments: [Segment]) -> Bool {
-  @plane == before.plane and @rings.index == before.rings.index and every what: Tally {
-    @tally(what) == before.tally(what) + segments.sum(segment => segment.tally(what))
-  }
+  @plane == before.plane
+    and @rings.finished.index == before.rings.finished.index
+    and every what: Tally {
+      @tally(what) == before.tally(what) + segments.sum(segment => segment.tally(what))
+    }
 }
 
 // Whether a list has gained just the outlines of the rings that have closed since then.
@@ -201,8 +203,10 @@ proof fn packs_uniquely(plane: Plane, view: View, edge: Crossing) {
 
 pub fn Builder.new(index: Size, plane: Plane, waters: [Plane]) -> Builder {
   proved require not plane.normal.is_zero()
-  claim result.rings.index == index and result.rings.all.is_empty() and result.plane == plane
-  claim result.rings.waters == waters and every what: Tally { result.tally(what) == 0 }
+  claim result.rings.finished.index == index
+    and result.rings.all.is_empty()
+    and result.plane == plane
+  claim result.rings.finished.waters == waters and every what: Tally { result.tally(what) == 0 }
 
   Builder { view: plane.normal.view(), plane, rings: Rings.new(index, plane, waters) }
 }
@@ -339,9 +343,10 @@ fn Builder.chain_along(edit self, from: Crossing, edit closed: List<Outline>) {
 }
 
 pub fn Builder.report(self) -> Section {
-  claim result.plane == @rings.index and result.outline_count == @rings.outline_count
+  claim result.plane == @rings.finished.index
+    and result.outline_count == @rings.finished.outline_count
   claim (result.area is none) == (result.loose_ends.size > 0)
-  claim result.has_figures_for(@rings.waters, @plane)
+  claim result.has_figures_for(@rings.finished.waters, @plane)
   claim every edge: Crossing {
     every tip: Tip { result.tips_at(edge, tip) == tip.count_in(@surplus(edge)) }
   }
@@ -351,9 +356,15 @@ pub fn Builder.report(self) -> Section {
     panic("a seam only waits for a chain that's open")
   }
 
-  area = if loose_ends.is_empty() { some(@rings.area.value()) } else { none }
+  area = if loose_ends.is_empty() { some(@rings.finished.area.value()) } else { none }
   immersed = @immersed(loose_ends)
-  Section { plane: @rings.index, area, outline_count: @rings.outline_count, loose_ends, immersed }
+  Section {
+    plane: @rings.finished.index,
+    area,
+    outline_count: @rings.finished.outline_count,
+    loose_ends,
+    immersed,
+  }
 }
 
 fn Builder.loose_ends(self) -> List<LooseEnd> {
@@ -370,21 +381,21 @@ fn Builder.loose_ends(self) -> List<LooseEnd> {
 }
 
 fn Builder.immersed(self, loose_ends: [LooseEnd]) -> List<Immersed?> {
-  claim result.size == @rings.waters.size and every at, water in @rings.waters {
+  claim result.size == @rings.finished.waters.size and every at, water in @rings.finished.waters {
     (result[at] is none) == any end in loose_ends { rules.is_under(@plane, water, end.edge) }
   }
 
-  leaks = @rings.waters.map(surface => {
+  leaks = @rings.finished.waters.map(surface => {
     loose_ends.any(end => Water { plane: @plane, surface }.covers(end.edge))
   })
 
-  var totals = copy @rings.immersed
+  var totals = copy @rings.finished.immersed
   if leaks.has(false) {
     Unfinished { open, waiting } = @unfinished()
-    for ring in waiting { immerse(@plane, ring, @rings.waters, edit totals) }
+    for ring in waiting { immerse(@plane, ring, @rings.finished.waters, edit totals) }
     for chain in open {
       if graze.is_open_graze(@plane, chain) { continue }
-      immerse(@plane, chain, @rings.waters, edit totals)
+      immerse(@plane, chain, @rings.finished.waters, edit totals)
     }
   }
 

@@ -36,8 +36,9 @@ pub spec fn are_set_up(sieves: [Sieve], stacks: [Stack], planes: [Plane]) -> Boo
 }
 
 pub spec fn are_for(builders: [Builder], planes: [Plane]) -> Bool {
-  builders.size == planes.size
-    and every at, builder in builders { builder.rings.index == at and builder.plane == planes[at] }
+  builders.size == planes.size and every at, builder in builders {
+    builder.rings.finished.index == at and builder.plane == planes[at]
+  }
 }
 
 // How many times the builders have handed an outline over.
