@@ -4,6 +4,7 @@
 import ./cut { Segment, Turn, is_ring }
 import ./ends { End, Ends, other_end }
 import ./geometry { Crossing }
+import ./room
 import ./steps { Steps, Walk, copy_is_in_a_chain }
 
 pub type Chains {
@@ -44,14 +45,11 @@ spec fn are_ends_of(steps: Steps, head: End, tail: End) -> Bool {
     and steps.last_of(head.step) == tail.step
 }
 
-// Room is counted in steps, and an end takes as much as two. This much spare room is always
-// allowed, so that a few small chains can come and go without allocating.
-const slack = 32
-
-// Whether its room goes with the chains that are open now. A list's spare capacity isn't seen.
+// Whether its room goes with the chains that are open now. That's counted in steps, and an end
+// takes as much as two. A list's spare capacity isn't seen.
 pub spec fn Chains.is_trim(self) -> Bool {
   open_ends = @ends.ends.size - 2 * @ends.free.size
-  @steps.size() + 2 * @ends.ends.size <= 2 * (@steps.segment_count() + 2 * open_ends) + slack
+  @steps.size() + 2 * @ends.ends.size <= 2 * (@steps.segment_count() + 2 * open_ends) + 32
 }
 
 // The first step of a chain that has this segment, if any does.
@@ -204,19 +202,19 @@ pub inline fn Chains.remove(edit self, walk: Walk) {
     }
 
     self = Chains.new()
-  } else if walk.passed > slack and 4 * walk.passed > @steps.in_use() {
-    @pack()  // A long ring pays for this itself, so it needn't wait for trim.
+  } else if room.ring_pays_for_packing(walk.passed, @steps.in_use()) {
+    @pack()
   }
 }
 
-// Frees its spare room, if that's more than the open chains use. So packing never takes longer than
-// it took to fill that room.
+// Frees its spare room, if there's enough of that.
 pub inline fn Chains.trim(edit self) {
   proved require @closing is none
   claim @is_trim() and @has_the_same(old self)
 
   spare = @steps.unused_count() + 2 * @ends.unused_count()
-  if 2 * spare > @steps.size() + 2 * @ends.ends.size + slack { @pack() }
+  used = @steps.size() + 2 * @ends.ends.size - spare
+  if room.chains_should_pack(spare, used) { @pack() }
 }
 
 spec fn Chains.has_the_same(self, before: Chains) -> Bool {

@@ -12,6 +12,7 @@ part proofs/seams
 
 import ./cut { Segment, Sliver, rounds_sliver, sliver_of }
 import ./geometry { Crossing, Plane, Point }
+import ./room
 
 // A ring, by the crossings where its segments start.
 pub type Loop = List<Crossing>
@@ -117,15 +118,14 @@ pub fn Seams.add(edit self, plane: Plane, take ring: Loop) -> List<Loop> {
   finished
 }
 
-// Frees the room that finished slivers had, given the size of the ring that has just gone by. Each
-// crossing counts at most one sliver's corner, so that room stays in step with the slivers that
-// wait.
+// Frees the room that finished slivers had, if there may be enough of that. It takes the size of
+// the ring that has just gone by.
 fn Seams.trim(edit self, ring_size: Size) {
   claim every sliver: Sliver { @counted(sliver) == (old self).counted(sliver) }
   claim every one: Crossing { @held(one) == (old self).held(one) }
 
   @untrimmed += ring_size
-  if @untrimmed <= 3 * @group_of.size + 32 { return }
+  if not room.seams_should_shrink(@untrimmed, @group_of.size) { return }
 
   @untrimmed = 0
   @group_of.shrink_to_fit()

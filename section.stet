@@ -222,8 +222,7 @@ pub inline fn Builder.add(edit self, piece: Piece, edit closed: List<Outline>) {
     @move_to_chains(piece.to, edit closed)
   }
 
-  if @chains.add(piece) is some(walk) { @rings.close(edit @chains, walk, edit closed) }
-  @chains.trim()
+  @chain(piece, edit closed)
 }
 
 // Returns the sides of a triangle that lies in the plane.
@@ -337,6 +336,17 @@ fn Builder.chain_along(edit self, from: Crossing, edit closed: List<Outline>) {
     to_hash: from.hash(),
     turn: :along,
   }
+
+  @chain(piece, edit closed)
+}
+
+// Every segment reaches the chains through here, so that a ring is taken out as soon as it closes,
+// and spare room is always given back.
+inline fn Builder.chain(edit self, piece: Piece, edit closed: List<Outline>) {
+  proved require piece.is_valid() and @is_off_sheet(piece.from) and @is_off_sheet(piece.to)
+  claim identical(@sheet, old @sheet)
+  claim @has_taken(old self, [piece.segment()])
+  claim @has_handed(old self, closed, old closed)
 
   if @chains.add(piece) is some(walk) { @rings.close(edit @chains, walk, edit closed) }
   @chains.trim()

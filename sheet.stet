@@ -3,6 +3,7 @@
 // far less room than a chain takes, until its neighbor cancels it or something else needs its edge.
 
 import ./geometry
+import ./room
 import ./slots { Hashed, Table }
 
 pub type Sheet {
@@ -14,7 +15,7 @@ pub type Sheet {
   claim if @size == 0 {
     @tables.size == 0
   } else {
-    @tables.size == few_tables or (@tables.size == many_tables and @size >= few)
+    @tables.size == few_tables or (@tables.size == many_tables and @size >= 128)
   }
   claim @size == @tables.sum(held => held.size)
   claim are_shared_out(@tables)
@@ -74,10 +75,6 @@ pub type Waiting = same | opposite | nothing
 const few_tables = 4
 const many_tables = 32
 
-// It changes to the other number of tables at these numbers of segments.
-const many = 256
-const few = 128
-
 const no_edge = Edge { from: 0, to: 0 }
 
 pub fn Sheet.new() -> Sheet {
@@ -119,8 +116,8 @@ pub inline fn Sheet.remove(edit self, edge: Edge, hash: u64) -> Waiting {
       every other: Edge { emptied.count(other) == 0 }
     }
 
-    release(edit @tables)
-  } else if @size < few and @tables.size == many_tables {
+    @tables = []
+  } else if room.sheet_should_gather(@size) and @tables.size == many_tables {
     @tables = shared_out(@tables, few_tables)
   }
 
@@ -135,7 +132,10 @@ pub inline fn Sheet.add(edit self, edge: Edge, hash: u64) {
   }
 
   if @size == 0 { @tables = shared_out(@tables, few_tables) }
-  if @size == many and @tables.size == few_tables { @tables = shared_out(@tables, many_tables) }
+  if room.sheet_should_spread(@size) and @tables.size == few_tables {
+    @tables = shared_out(@tables, many_tables)
+  }
+
   @tables[table_of(hash, @tables.size)].add(hash, edge)
   @size += 1
 }
@@ -177,8 +177,6 @@ fn edges_in(tables: [Table<Edge>]) -> List<Edge> {
 
   edges
 }
-
-fn release(edit tables: List<Table<Edge>>) { tables = [] }
 
 pub inline fn Sheet.prefetch(self, hash: u64) {
   @tables[table_of(hash, @tables.size)].prefetch(hash)

@@ -2,6 +2,8 @@
 // index, and its slot can be fetched from memory before it's needed. It probes linearly, so a
 // search seldom leaves its first cache line.
 
+import ./room
+
 pub trait Hashed { hash(self) -> u64 }
 
 pub type Table<T: Plain + Equal + Hashed> {
@@ -14,9 +16,7 @@ pub type Table<T: Plain + Equal + Hashed> {
   claim @slots.size % 2 == 0 and 2 * @size <= @slots.size
   claim can_find_all(@slots, @vacant)
   // Its room goes with the items that it has now.
-  claim @slots.size <= max(least_slots, 8 * @size)
-
-const least_slots = 32
+  claim @slots.size <= max(32, 8 * @size)
 
 // How many times the table holds an item.
 pub spec fn Table.count(self, item: T) -> Int {
@@ -132,7 +132,7 @@ pub inline fn Table.remove(edit self, slot: Size) {
 
   close_gap(edit @slots, @vacant, slot)
   @size -= 1
-  if @slots.size > max(least_slots, 8 * @size) { @slots = resized(@slots, @vacant, @size) }
+  if room.table_should_shrink(@slots.size, @size) { @slots = resized(@slots, @vacant, @size) }
 }
 
 pub fn Table.items(self) -> List<T> {
@@ -147,17 +147,16 @@ pub inline fn Table.prefetch(self, hash: u64) {
   @slots.prefetch(home(hash, @slots.size) + 3)
 }
 
-// Returns new slots for this many items, which fill a quarter of them. So the count has to double
-// or halve before that's done again.
+// Returns the same items in as many slots as they should have now.
 fn resized<T: Plain + Equal + Hashed>(slots: [T], vacant: T, size: Size) -> List<T> {
   proved require size == slots.size - slots.count_of(vacant)
-  claim result.size == max(least_slots, 4 * size) and size == result.size - result.count_of(vacant)
+  claim result.size == max(32, 4 * size) and size == result.size - result.count_of(vacant)
   claim can_find_all(result, vacant)
   claim every item: T {
     item == vacant or result.count_of(item) == slots.count_of(item)
   }
 
-  var fresh = List.filled(max(least_slots, 4 * size), vacant)
+  var fresh = List.filled(room.table_slots(size), vacant)
   for at, item in slots {
     invariant fresh.size - fresh.count_of(vacant) == at - slots[..at].count_of(vacant)
 

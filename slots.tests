@@ -32,5 +32,5 @@ test "a table holds what a set does, however badly its items are hashed" (seed: 
     held.remove(slot)
   }
 
-  expect held.size == 0 and held.slots.size <= least_slots
+  expect held.size == 0 and held.slots.size <= 32
 }
