@@ -1,3 +1,4 @@
+import ./ends { Tip }
 import ./geometry { Point }
 
 // With so few crossings, generated segments often meet, and several often meet at one crossing.
@@ -28,10 +29,12 @@ fn Chains.join(edit self, from: Int, to: Int) -> List<Int>? {
   stops
 }
 
+fn Chains.sorted_tips(self) -> List<(Crossing, Tip)> { @ends.list().sorted_by(((at, _)) => at) }
+
 test "a chain comes out with the segment that closes it, and not before" {
   var chains = Chains.new()
   expect chains.join(2, 3) is none and chains.join(0, 1) is none and chains.join(1, 2) is none
-  expect chains.ends.list() == [(crossing(0), :start), (crossing(3), :end)]
+  expect chains.sorted_tips() == [(crossing(0), :start), (crossing(3), :end)]
   expect chains.join(3, 0) == [0, 1, 2, 3]
   expect chains.ends.is_empty() and chains.steps.size() == 0
 }
@@ -39,7 +42,7 @@ test "a chain comes out with the segment that closes it, and not before" {
 test "segments that run against each other aren't joined" {
   var chains = Chains.new()
   expect chains.join(0, 1) is none and chains.join(0, 1) is none
-  expect chains.ends.list().map(((_, tip)) => tip) == [:start, :start, :end, :end]
+  expect chains.sorted_tips().map(((_, tip)) => tip) == [:start, :start, :end, :end]
 }
 
 test "closed chains' links are used again while another chain stays open" {

@@ -454,7 +454,7 @@ pub fn Ends.is_empty(self) -> Bool {
   @waiting.size == 0
 }
 
-// Returns every waiting tip, in the order of their crossings.
+// Returns every waiting tip, in no order.
 pub fn Ends.list(self) -> List<(Crossing, Tip)> {
   claim every crossing: Crossing {
     every tip: Tip {
@@ -481,7 +481,6 @@ pub fn Ends.list(self) -> List<(Crossing, Tip)> {
     tips.grow_by(1 + (@piles.get(crossing)?.size else 0), (crossing, tip_of(number_in(entry))))
   }
 
-  tips.sort_by(((crossing, _)) => crossing)
   tips
 }
 

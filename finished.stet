@@ -31,7 +31,7 @@ pub fn Finished.needs_crossings(self, plane: Plane, points: [Position]) -> Bool 
 }
 
 // Drops a ring if it's a graze. Otherwise adds it to the totals, and appends its outline. The
-// result tells the claims which it did.
+// result tells the claims which it did. If this isn't inline, a push takes 15 KB more of the stack.
 pub inline fn Finished.hand_over(
   edit self,
   plane: Plane,

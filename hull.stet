@@ -3,11 +3,13 @@
 
 part half, laws, proofs/laws
 
+import ./builder { Builder, finished_builder_keeps_nothing, open_segment_leads_to_an_end }
 import ./cut { Segment, Sliver, Tally, along, is_chain, is_ring, segments_of }
 import ./ends { Tip }
 import ./geometry { Crossing, Normal, Plane, Triangle }
 import ./mirror
 import ./outline { traces }
+import ./report { curves_of, section_of }
 import ./rings {
   Ring, corners_rounded, double_back, meet_sliver, need_sewing, times_sewn, times_to_sew,
 }
@@ -16,7 +18,7 @@ import ./rules {
   image_of, is_in_half, is_wall, triangles_in, unpaired, with_images,
 }
 import ./seams
-import ./section { Builder, Curve, Outline, Section }
+import ./section { Curve, Outline, Section }
 import ./sieve { Sieve }
 import ./stack { Stack, lists_parallel }
 import ./stages { Stages, are_for, are_set_up, have_handed, mesh_tally }
@@ -190,7 +192,7 @@ export fn Slicer.report(self) -> List<Section> {
     stages.tally_is_unpaired(@mesh, plane, edge)
   }
 
-  @builders.map(builder => builder.report())
+  @builders.map(builder => section_of(builder))
 }
 
 // Returns each plane's curves, in the planes' order. A curve runs from each loose start, in their
@@ -202,7 +204,7 @@ export fn Slicer.curves(self) -> List<List<Curve>> {
     if builder.keeps_nothing() { result[at].is_empty() }
   }
 
-  @builders.map(builder => builder.curves())
+  @builders.map(builder => curves_of(builder))
 }
 
 // Whether each cut edge has a loose end for each triangle that lacks a partner there, and no other

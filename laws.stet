@@ -62,7 +62,7 @@ pub proof fn each_segment_is_used_once(slicer: Slicer, plane: Size, segment: Seg
   }
 
   builder_has_the_mesh(slicer, plane)
-  section.open_segment_leads_to_an_end(slicer.builders[plane], segment)
+  open_segment_leads_to_an_end(slicer.builders[plane], segment)
 }
 
 // An outline goes through the crossings of its ring, in order.
@@ -192,7 +192,7 @@ pub proof fn closed_section_keeps_nothing(slicer: Slicer, plane: Size) {
   }
 
   seams.finished_seams_keep_nothing(slicer.builders[plane].rings.seams)
-  section.finished_builder_keeps_nothing(slicer.builders[plane])
+  finished_builder_keeps_nothing(slicer.builders[plane])
 }
 
 // **All is handed over** at such a plane. Whatever went to be sewn has come back in just one ring,

@@ -4,12 +4,13 @@
 
 part proofs/stages
 
+import ./builder { Builder }
 import ./chains { Piece }
 import ./cut { Segment, Tally, is_face_in, segments_of, sides_of, deck_gives_its_sides }
 import ./geometry { Crossing, Plane, Triangle, point_at, triangle_at }
 import ./routes { Pattern, Route, pattern_at }
 import ./rules { has_three_corners, is_cut, lift, touches, triangles_in }
-import ./section { Builder, Outline }
+import ./section { Outline }
 import ./sieve { Candidate, Sieve, are_sifted }
 import ./stack { Cut, Stack }
 

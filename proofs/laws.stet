@@ -104,7 +104,7 @@ proof fn ring_is_not_open(slicer: Slicer, plane: Size, ring: [Segment], segment:
   builder = slicer.builders[plane]
   builder_has_the_mesh(slicer, plane)
   segments_need_sides(slicer, plane, segment, segment)
-  section.open_segment_leads_to_an_end(builder, segment)
+  open_segment_leads_to_an_end(builder, segment)
   if builder.copies(segment) == builder.rings.copies(segment) { return }
 
   chain = builder.open_chain_with(segment)
