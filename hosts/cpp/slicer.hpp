@@ -12,7 +12,7 @@
 #include <string>
 #include <tuple>
 #include <type_traits>
-#include <variant>
+#include <utility>
 #include <vector>
 
 // Without this the C types are hidden symbols, and GCC warns about every struct that holds one.
@@ -66,6 +66,9 @@ struct Immersed {
   double girth;
 };
 
+// A structured binding takes just the first four members, as in
+// `auto [plane, area, outline_count, loose_ends] = section`, and braces that make one can leave out the
+// fifth. The end of this file arranges the binding.
 struct Section {
   size_t plane;
   std::optional<double> area;  // Empty if there are loose ends.
@@ -74,13 +77,6 @@ struct Section {
   // One for each water, which is empty if a loose end is under that water.
   std::vector<std::optional<Immersed>> immersed = {};
 };
-
-// A structured binding takes a Section's first four members, as it did before there were waters.
-template <size_t n, class Any, class = std::enable_if_t<std::is_same_v<std::decay_t<Any>, Section>>>
-auto &&get(Any &&section) {
-  auto members = std::tuple(&Section::plane, &Section::area, &Section::outline_count, &Section::loose_ends);
-  return std::forward<Any>(section).*std::get<n>(members);
-}
 
 // What a mirrored slicer throws for a push that it refuses.
 struct NegativeY : std::invalid_argument {
@@ -105,7 +101,7 @@ class Slicer {
 
   // The report then gives what's under each water too. A water's normal points up, into the air.
   explicit Slicer(const std::vector<Plane> &planes, const std::vector<Plane> &waters, size_t memory_limit = 0)
-      : Slicer(planes, waters, memory_limit, false) {}
+      : handle_(std::make_unique<Whole>(planes, waters, memory_limit)) {}
 
   // Makes a slicer that takes just the half where y is 0 or more, and answers for that half together with
   // its image in y = 0. The planes and waters aren't mirrored. A triangle that lies in y = 0 is left out,
@@ -115,38 +111,32 @@ class Slicer {
   }
 
   static Slicer mirrored(const std::vector<Plane> &planes, const std::vector<Plane> &waters, size_t memory_limit = 0) {
-    return Slicer(planes, waters, memory_limit, true);
+    return Slicer(std::make_unique<Half>(planes, waters, memory_limit));
   }
 
   // Returns the outlines that these triangles close. The triangles can be freed afterward. A mirrored
   // slicer throws NegativeY if a corner has y below 0. It has then taken none of them, and can go on.
   [[nodiscard]] std::vector<Outline> push(const Triangle *triangles, size_t count) {
-    auto state = take_state();
-    hull_OutlineList closed;
+    auto handle = take_handle();
     static_assert(sizeof(Triangle) == 9 * sizeof(int32_t));
-    hull_I32Slice coordinates{reinterpret_cast<const int32_t *>(triangles), 9 * count};
-    if (state->half()) {
-      hull_OutlineListOrNegativeY pushed;
-      check(hull_try_HalfSlicer_push_coordinates(&state->heap, state->half(), coordinates, &pushed));
-      if (pushed.kind == hull_OutlineListOrNegativeY_failed) {
-        state_ = std::move(state);
-        throw NegativeY(size_t(pushed.failed.triangle));
-      }
-      closed = pushed.ok;
-    } else {
-      check(hull_try_Slicer_push_coordinates(&state->heap, state->whole(), coordinates, &closed));
+    hull_OutlineListOrNegativeY pushed;
+    check(handle->push({reinterpret_cast<const int32_t *>(triangles), 9 * count}, &pushed));
+    if (pushed.kind == hull_OutlineListOrNegativeY_failed) {
+      handle_ = std::move(handle);
+      throw NegativeY(size_t(pushed.failed.triangle));
     }
 
     // Each outline is freed once it's copied, so that the next copy can have its memory.
+    hull_OutlineList &closed = pushed.ok;
     std::vector<Outline> outlines;
     for (size_t i = 0; i < closed.size; i++) {
       hull_Outline &outline = closed.data[i];
       outlines.push_back({size_t(outline.plane), to_vector(outline.points), outline.area});
-      check(hull_try_drop_Outline(&state->heap, &outline));
+      check(hull_try_drop_Outline(&handle->heap, &outline));
     }
     closed.size = 0;
-    check(hull_try_drop_OutlineList(&state->heap, &closed));
-    state_ = std::move(state);
+    check(hull_try_drop_OutlineList(&handle->heap, &closed));
+    handle_ = std::move(handle);
     return outlines;
   }
 
@@ -156,11 +146,10 @@ class Slicer {
 
   // Returns a section for each plane, in the planes' order.
   [[nodiscard]] std::vector<Section> report() {
-    State &state = live_state();
-    Heap look(state.heap.room());
+    Handle &handle = live_handle();
+    Heap look(handle.heap.room());
     hull_SectionList found;
-    check(state.half() ? hull_try_HalfSlicer_report(&look, state.half(), &found)
-                       : hull_try_Slicer_report(&look, state.whole(), &found));
+    check(handle.report(&look, &found));
 
     std::vector<Section> sections;
     for (size_t i = 0; i < found.size; i++) {
@@ -178,11 +167,10 @@ class Slicer {
   // Returns each plane's curves, in the planes' order: one from each loose start, and then any outlines
   // that are waiting for those.
   [[nodiscard]] std::vector<std::vector<Curve>> curves() {
-    State &state = live_state();
-    Heap look(state.heap.room());
+    Handle &handle = live_handle();
+    Heap look(handle.heap.room());
     hull_CurveListList found;
-    check(state.half() ? hull_try_HalfSlicer_curves(&look, state.half(), &found)
-                       : hull_try_Slicer_curves(&look, state.whole(), &found));
+    check(handle.curves(&look, &found));
 
     std::vector<std::vector<Curve>> curves(found.size);
     for (size_t i = 0; i < found.size; i++) {
@@ -195,7 +183,7 @@ class Slicer {
   // A call that stops loses all of its heap, and one that returns may leave the heap larger. So a call
   // that only reads the slicer gets a heap of its own.
   struct Heap : hull_Heap {
-    explicit Heap(size_t memory_limit = 0) : hull_Heap{} { limit = memory_limit; }
+    explicit Heap(size_t memory_limit) : hull_Heap{} { limit = memory_limit; }
     Heap(const Heap &) = delete;
     ~Heap() { hull_free_heap(this); }  // This frees every value that was made with it.
 
@@ -203,31 +191,86 @@ class Slicer {
     size_t room() const { return limit == 0 ? 0 : size < limit ? limit - size : 1; }
   };
 
-  struct State {
-    Heap heap;
-    std::variant<hull_Slicer, hull_HalfSlicer> slicer;
+  // One of the library's two kinds of slicer, with the heap that it lives in. They differ only in which
+  // C functions they call.
+  struct Handle {
+    explicit Handle(size_t memory_limit) : heap(memory_limit) {}
+    virtual ~Handle() = default;
 
-    // One of these is null.
-    hull_Slicer *whole() { return std::get_if<hull_Slicer>(&slicer); }
-    hull_HalfSlicer *half() { return std::get_if<hull_HalfSlicer>(&slicer); }
+    virtual hull_TryStatus push(hull_I32Slice coordinates, hull_OutlineListOrNegativeY *pushed) = 0;
+    virtual hull_TryStatus report(Heap *look, hull_SectionList *found) = 0;
+    virtual hull_TryStatus curves(Heap *look, hull_CurveListList *found) = 0;
+
+    Heap heap;
   };
 
-  explicit Slicer(const std::vector<Plane> &planes, const std::vector<Plane> &waters, size_t memory_limit,
-                  bool is_mirrored)
-      : state_(std::make_unique<State>()) {
-    state_->heap.limit = memory_limit;
-    hull_PlaneSlice all_planes{planes.data(), planes.size()}, all_waters{waters.data(), waters.size()};
-    if (is_mirrored) {
-      hull_HalfSlicerOrZeroNormalOrZeroWaterNormal made;
-      check(hull_try_HalfSlicer_new(&state_->heap, all_planes, all_waters, &made));
-      if (made.kind == hull_HalfSlicerOrZeroNormalOrZeroWaterNormal_failed) throw zero_normal(made.failed);
-      state_->slicer = made.ok;
-    } else {
+  struct Whole final : Handle {
+    Whole(const std::vector<Plane> &planes, const std::vector<Plane> &waters, size_t memory_limit)
+        : Handle(memory_limit) {
       hull_SlicerOrZeroNormalOrZeroWaterNormal made;
-      check(hull_try_Slicer_with_waters(&state_->heap, all_planes, all_waters, &made));
+      check(hull_try_Slicer_with_waters(&heap, {planes.data(), planes.size()}, {waters.data(), waters.size()}, &made));
       if (made.kind == hull_SlicerOrZeroNormalOrZeroWaterNormal_failed) throw zero_normal(made.failed);
-      state_->slicer = made.ok;
+      slicer = made.ok;
     }
+
+    hull_TryStatus push(hull_I32Slice coordinates, hull_OutlineListOrNegativeY *pushed) override {
+      pushed->kind = hull_OutlineListOrNegativeY_ok;  // It refuses nothing.
+      return hull_try_Slicer_push_coordinates(&heap, &slicer, coordinates, &pushed->ok);
+    }
+
+    hull_TryStatus report(Heap *look, hull_SectionList *found) override {
+      return hull_try_Slicer_report(look, &slicer, found);
+    }
+
+    hull_TryStatus curves(Heap *look, hull_CurveListList *found) override {
+      return hull_try_Slicer_curves(look, &slicer, found);
+    }
+
+    hull_Slicer slicer;
+  };
+
+  struct Half final : Handle {
+    Half(const std::vector<Plane> &planes, const std::vector<Plane> &waters, size_t memory_limit)
+        : Handle(memory_limit) {
+      hull_HalfSlicerOrZeroNormalOrZeroWaterNormal made;
+      check(hull_try_HalfSlicer_new(&heap, {planes.data(), planes.size()}, {waters.data(), waters.size()}, &made));
+      if (made.kind == hull_HalfSlicerOrZeroNormalOrZeroWaterNormal_failed) throw zero_normal(made.failed);
+      slicer = made.ok;
+    }
+
+    hull_TryStatus push(hull_I32Slice coordinates, hull_OutlineListOrNegativeY *pushed) override {
+      return hull_try_HalfSlicer_push_coordinates(&heap, &slicer, coordinates, pushed);
+    }
+
+    hull_TryStatus report(Heap *look, hull_SectionList *found) override {
+      return hull_try_HalfSlicer_report(look, &slicer, found);
+    }
+
+    hull_TryStatus curves(Heap *look, hull_CurveListList *found) override {
+      return hull_try_HalfSlicer_curves(look, &slicer, found);
+    }
+
+    hull_HalfSlicer slicer;
+  };
+
+  // It's a template so that a caller's empty braces, as in `Slicer({})`, can only mean no planes.
+  template <class Kind>
+  explicit Slicer(std::unique_ptr<Kind> handle) : handle_(std::move(handle)) {}
+
+  Handle &live_handle() {
+    if (!handle_) throw std::logic_error("this slicer was moved, or lost in an earlier failure");
+    return *handle_;
+  }
+
+  // A push holds the handle while it runs and puts it back last, so any exception but a refusal frees it.
+  std::unique_ptr<Handle> take_handle() {
+    live_handle();
+    return std::move(handle_);
+  }
+
+  static void check(hull_TryStatus status) {
+    if (status == hull_OUT_OF_MEMORY) throw std::bad_alloc();
+    if (status != hull_RETURNED) throw std::runtime_error(hull_stopped());
   }
 
   static std::invalid_argument zero_normal(const hull_ZeroNormalOrZeroWaterNormal &failed) {
@@ -235,22 +278,6 @@ class Slicer {
                            ? "plane " + std::to_string(failed.ZeroNormal.plane)
                            : "water " + std::to_string(failed.ZeroWaterNormal.water);
     return std::invalid_argument(name + " has a zero normal");
-  }
-
-  State &live_state() {
-    if (!state_) throw std::logic_error("this slicer was moved, or lost in an earlier failure");
-    return *state_;
-  }
-
-  // A push holds the state while it runs and puts it back last, so any exception but a refusal frees it.
-  std::unique_ptr<State> take_state() {
-    live_state();
-    return std::move(state_);
-  }
-
-  static void check(hull_TryStatus status) {
-    if (status == hull_OUT_OF_MEMORY) throw std::bad_alloc();
-    if (status != hull_RETURNED) throw std::runtime_error(hull_stopped());
   }
 
   template <class List>
@@ -264,8 +291,16 @@ class Slicer {
     return Immersed{area, centroid.is_some ? std::optional(centroid.value) : std::nullopt, girth};
   }
 
-  std::unique_ptr<State> state_;
+  std::unique_ptr<Handle> handle_;
 };
+
+// The rest of this file makes a Section bind as four members, which leaves out `immersed`. A structured
+// binding asks std::tuple_size how many there are, std::tuple_element for their types, and `get` for each.
+template <size_t n, class Any, class = std::enable_if_t<std::is_same_v<std::decay_t<Any>, Section>>>
+auto &&get(Any &&section) {
+  auto members = std::tuple(&Section::plane, &Section::area, &Section::outline_count, &Section::loose_ends);
+  return std::forward<Any>(section).*std::get<n>(members);
+}
 
 }  // namespace hull
 

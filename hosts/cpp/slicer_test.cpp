@@ -152,24 +152,25 @@ static void an_undecked_hull_has_the_figures_of_a_decked_one() {
   EXPECT(open[1]->centroid->y == 0 && std::abs(open[1]->centroid->z / Wigley::depth - 0.625) < 1e-3);
 }
 
-static void callers_from_before_the_waters_still_compile() {
-  hull::Slicer bare({{{1, 0, 0}, 2}, {{0, 1, 0}, 3}}), unlimited(planes, 0), braced(planes, {1'000'000});
-  for (const auto &[plane, area, outline_count, loose_ends] : bare.report()) {
+static void a_section_binds_as_four_members_and_can_be_made_from_four() {
+  hull::Slicer slicer({{{1, 0, 0}, 2}, {{0, 1, 0}, 3}});
+  for (const auto &[plane, area, outline_count, loose_ends] : slicer.report()) {
     EXPECT(plane < 2 && area == 0.0 && outline_count == 0 && loose_ends.empty());
   }
   auto [plane, area, outline_count, loose_ends] = hull::Section{3, 1.5, 1, {}};
   EXPECT(++plane == 4 && area == 1.5 && outline_count == 1 && loose_ends.empty());
 }
 
-// An empty brace would fit any option that a constructor took in its place.
-static void callers_from_before_the_mirror_still_compile() {
+// Braces fit many types, so another constructor could make any of these ambiguous.
+static void the_planes_the_waters_and_the_limit_can_be_in_braces() {
+  hull::Slicer unlimited(planes, 0), braced(planes, {1'000'000});
   hull::Slicer no_planes({}), no_limit(planes, {}), neither(planes, {}, {});
   EXPECT(no_planes.report().empty() && no_limit.push(whole_mesh()).size() == neither.report().size());
-
-  // Plain C's pushes still can't fail.
-  static_assert(std::is_same_v<decltype(hull_Slicer_push({}, {})), hull_OutlineList>);
-  static_assert(std::is_same_v<decltype(hull_Slicer_push_coordinates({}, {})), hull_OutlineList>);
 }
+
+// From plain C, a whole hull's push returns its outlines directly, since it's never refused.
+static_assert(std::is_same_v<decltype(hull_Slicer_push({}, {})), hull_OutlineList>);
+static_assert(std::is_same_v<decltype(hull_Slicer_push_coordinates({}, {})), hull_OutlineList>);
 
 // Its deck comes first.
 static std::vector<hull::Triangle> half_skiff() {
@@ -271,8 +272,8 @@ int main() {
   a_plane_can_be_on_the_grid_or_between_its_points();
   no_integer_moves_a_plane();
   an_undecked_hull_has_the_figures_of_a_decked_one();
-  callers_from_before_the_waters_still_compile();
-  callers_from_before_the_mirror_still_compile();
+  a_section_binds_as_four_members_and_can_be_made_from_four();
+  the_planes_the_waters_and_the_limit_can_be_in_braces();
   a_half_gives_the_answers_of_its_whole_hull();
   a_refused_push_leaves_the_slicer_as_it_was();
   one_large_push_of_a_half_is_never_copied_whole();
