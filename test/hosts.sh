@@ -37,9 +37,6 @@ plane 2: area 22.6274' ] || { echo "FAILED: README.md's example printed somethin
 build stream_test
 dist/stream_test
 
-build seams_test
-dist/seams_test
-
 # These digests pin every number that comes back, and the push that gives it.
 build bench
 expect_digest() {

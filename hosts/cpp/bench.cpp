@@ -10,6 +10,7 @@
 #include <string_view>
 
 #include "slicer.hpp"
+#include "testing.hpp"
 #include "wigley.hpp"
 
 static const char usage[] =
@@ -19,8 +20,8 @@ static const char usage[] =
 
 // Every fourth station and waterline runs through a row of vertices, and the last waterline is the
 // deck. The others are spaced unevenly.
-static std::vector<hull::Plane> lines_plan(Wigley wigley) {
-  std::vector<hull::Plane> planes;
+static Planes lines_plan(Wigley wigley) {
+  Planes planes;
   for (int64_t n = 1; n <= 200; n++) {
     int64_t on_row = Wigley::length * (wigley.columns * n / 201) / wigley.columns;
     planes.push_back(hull::station(n % 4 ? Wigley::length * n / 201 + n * n * 7919 % 200'000 : on_row));
@@ -38,15 +39,9 @@ static std::vector<hull::Plane> lines_plan(Wigley wigley) {
   return planes;
 }
 
-static std::vector<hull::Plane> stations(int count) {
-  std::vector<hull::Plane> planes;
-  for (int n = 1; n <= count; n++) planes.push_back(hull::station(Wigley::length * n / (count + 1)));
-  return planes;
-}
-
 // The drafts go up to the deck. Every other water is heeled by up to 30 degrees, with a little trim.
-static std::vector<hull::Plane> drafts(int count) {
-  std::vector<hull::Plane> waters;
+static Planes drafts(int count) {
+  Planes waters;
   for (int n = 1; n <= count; n++) {
     int32_t x = n % 2 * 500 * (n % 7), y = n % 2 * 50'000 * (n % 12), z = 1'000'000;
     waters.push_back({{x, y, z}, x * Wigley::length / 2 + z * (Wigley::depth * n / count)});
@@ -56,7 +51,7 @@ static std::vector<hull::Plane> drafts(int count) {
 
 // Visits each number below the count once, in an order that looks random, without storing them.
 template <class Visit>
-static void shuffled(uint64_t count, Visit visit) {
+static void visit_shuffled(uint64_t count, Visit visit) {
   int bits = 2;
   while (count >> bits) bits++;
   for (uint64_t n = 0, mask = (uint64_t(1) << bits) - 1; n <= mask; n++) {
@@ -73,7 +68,7 @@ static void shuffled(uint64_t count, Visit visit) {
 template <class Visit>
 static void in_patches(Wigley wigley, Visit visit) {
   int64_t side = 12, ring_size = wigley.ring_size(), around = (ring_size + side - 1) / side;
-  shuffled((wigley.columns + side - 1) / side * around, [&](int64_t patch) {
+  visit_shuffled((wigley.columns + side - 1) / side * around, [&](int64_t patch) {
     int64_t first_column = patch / around * side, first_step = patch % around * side;
     for (int64_t column = first_column; column < std::min(first_column + side, wigley.columns); column++) {
       for (int64_t n = 2 * first_step; n < 2 * std::min(first_step + side, ring_size); n++) {
@@ -119,10 +114,10 @@ int main(int argc, char **argv) {
     return result;
   };
 
-  auto planes = argc > 8 ? stations(std::atoi(argv[8])) : lines_plan(wigley);
+  auto planes = argc > 8 ? Wigley::stations(std::atoi(argv[8])) : lines_plan(wigley);
   auto waters = drafts(argc > 6 ? std::atoi(argv[6]) : 0);
-  auto slicer = timed([&] { return is_half ? hull::Slicer::mirrored(planes, waters) : hull::Slicer(planes, waters); });
-  std::vector<hull::Triangle> batch;
+  auto slicer = timed([&] { return slicer_for(is_half, planes, waters); });
+  Mesh batch;
   Digest digest;
   size_t taken = 0, push_count = 0, point_count = 0;
   auto push = [&] {
@@ -143,7 +138,7 @@ int main(int argc, char **argv) {
     if (++taken % batch_size == 0) push();
   };
 
-  if (order == "scattered") shuffled(wigley.triangle_count(), visit);
+  if (order == "scattered") visit_shuffled(wigley.triangle_count(), visit);
   else if (order == "patches") in_patches(wigley, visit);
   else for (int64_t n = 0; n < wigley.triangle_count(); n++) visit(n);
   push();

@@ -2,9 +2,9 @@
 #include <algorithm>
 #include <cstdio>
 #include <cstdlib>
-#include <random>
 
 #include "slicer.hpp"
+#include "testing.hpp"
 #include "wigley.hpp"
 
 // If this isn't negative, `new` fails after that many more calls.
@@ -36,13 +36,7 @@ static void add(Numbers &numbers, const std::vector<hull::Section> &sections) {
   }
 }
 
-static std::vector<hull::Plane> stations(int count) {
-  std::vector<hull::Plane> planes;
-  for (int n = 1; n <= count; n++) planes.push_back(hull::station(Wigley::length * n / (count + 1)));
-  return planes;
-}
-
-static const std::vector<hull::Plane> waters = {hull::waterline(3'000'000)};
+static const Planes planes = Wigley::stations(30), waters = {hull::waterline(3'000'000)};
 
 // Returns whether the look had the memory that it needed.
 static bool look(hull::Slicer &slicer, bool wants_curves) try {
@@ -54,22 +48,16 @@ static bool look(hull::Slicer &slicer, bool wants_curves) try {
 
 // A shuffled hull, or its half, that's cut at 30 stations.
 struct Job {
-  std::vector<hull::Triangle> mesh;
-  bool is_mirrored;
+  Mesh mesh;
+  bool is_half;
 
-  Job(Wigley wigley, bool is_half) : is_mirrored(is_half) {
-    for (int64_t n = 0; n < wigley.triangle_count(); n++) {
-      if (!is_half || wigley.is_in_half(n)) mesh.push_back(wigley.triangle(n));
-    }
-    std::shuffle(mesh.begin(), mesh.end(), std::mt19937(1));
-  }
+  Job(Wigley wigley, bool half) : mesh(shuffled(wigley.mesh(half))), is_half(half) {}
 
   // Calls `between` before each push, and tells it if that's halfway. Returns every number that the pass
   // gives, or nothing if it runs out of memory.
   template <class Action>
   std::optional<Numbers> pass(size_t limit, Action between) const try {
-    auto slicer = is_mirrored ? hull::Slicer::mirrored(stations(30), waters, limit)
-                              : hull::Slicer(stations(30), waters, limit);
+    auto slicer = slicer_for(is_half, planes, waters, limit);
     Numbers numbers;
     for (size_t at = 0; at < mesh.size(); at += 4096) {
       between(slicer, at / 4096 == mesh.size() / 8192);
@@ -98,11 +86,11 @@ static void a_pass_finishes_with_looks_wherever_it_does_without() {
             (look(slicer, wants_curves) ? succeeded : failed) += expected.has_value();
           }
         });
-        if (found != expected) throw std::runtime_error("a look changed the pass at " + std::to_string(limit));
+        EXPECT(found == expected);
       }
     }
   }
-  if (!succeeded || !failed) throw std::runtime_error("the limits should let some looks through, and stop others");
+  EXPECT(succeeded > 0 && failed > 0);  // The limits have to let some looks through, and stop others.
 }
 
 // Finds the least limit that a pass needs, to the byte, and then looks before every push.
@@ -117,9 +105,9 @@ static void looks_take_no_room_from_a_pass(const Job &job) {
   auto look_both_ways = [&](auto &slicer, bool) {
     for (bool wants_curves : {true, false}) ++(look(slicer, wants_curves) ? succeeded : failed);
   };
-  if (job.pass(enough, look_both_ways) != job.pass(0)) throw std::runtime_error("looks took room from a pass");
-  if (job.pass(too_little, look_both_ways)) throw std::runtime_error("looks gave room to a pass");
-  if (!succeeded || !failed) throw std::runtime_error("the limit should let some looks through, and stop others");
+  EXPECT(job.pass(enough, look_both_ways) == job.pass(0));
+  EXPECT(!job.pass(too_little, look_both_ways));  // Nor do they give it any.
+  EXPECT(succeeded > 0 && failed > 0);  // The limit has to let some looks through, and stop others.
 }
 
 // Each of a look's own allocations in C++ fails in turn.
@@ -133,13 +121,12 @@ static void a_look_can_fail_while_it_is_copied(const Job &job) {
       allocations_left = -1;
     }
   });
-  if (found != job.pass(0)) throw std::runtime_error("a look that failed in C++ changed the pass");
+  EXPECT(found == job.pass(0));
 }
 
 // This does what README.md tells callers of plain C to, under each limit up to one that's enough.
 static void a_bare_look_with_its_own_heap_leaves_the_slicer_alone() {
   Job job({300, 8, 2}, false);
-  auto planes = stations(30);
   hull_Heap heap{};
   hull_SlicerOrZeroNormal made;
   hull_OutlineList closed;
@@ -147,18 +134,18 @@ static void a_bare_look_with_its_own_heap_leaves_the_slicer_alone() {
   auto push = [&](size_t at) {
     return hull_try_Slicer_push(&heap, &made.ok, {&job.mesh[at], half}, &closed) == hull_RETURNED;
   };
-  bool is_right = hull_try_Slicer_new(&heap, {planes.data(), planes.size()}, &made) == hull_RETURNED && push(0);
+  EXPECT(hull_try_Slicer_new(&heap, {planes.data(), planes.size()}, &made) == hull_RETURNED && push(0));
 
   size_t held = heap.size, limit = 1;
-  for (auto status = hull_OUT_OF_MEMORY; is_right && status == hull_OUT_OF_MEMORY; limit += 256) {
+  for (auto status = hull_OUT_OF_MEMORY; status == hull_OUT_OF_MEMORY; limit += 256) {
     hull_Heap look{};
     look.limit = limit;
     hull_CurveListList curves;
     status = hull_try_Slicer_curves(&look, &made.ok, &curves);
     hull_free_heap(&look);
-    is_right = heap.size == held && (status == hull_RETURNED || status == hull_OUT_OF_MEMORY);
+    EXPECT(heap.size == held && (status == hull_RETURNED || status == hull_OUT_OF_MEMORY));
   }
-  if (!is_right || limit < 1000 || !push(half) || closed.size != 30) throw std::runtime_error("a bare look did harm");
+  EXPECT(limit >= 1000 && push(half) && closed.size == 30);
   hull_free_heap(&heap);
 }
 

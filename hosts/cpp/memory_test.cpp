@@ -1,21 +1,18 @@
-// Finishes outlines in one plane after another, while something else stays open in all of them. There's
-// only memory for a few planes' outlines. An argument sets the number of rows in the rail's hull.
+// Finishes outlines in one plane after another, with memory for only a few planes' outlines. In most of the
+// tests, something else stays open in every plane. An argument sets the number of rows in the rail's hull.
 #include <algorithm>
 #include <cstdio>
 #include <cstdlib>
-#include <random>
 
 #include "slicer.hpp"
+#include "testing.hpp"
 #include "wigley.hpp"
 
-#define EXPECT(condition) \
-  ((condition) ? void() : (std::printf("FAILED at line %d: %s\n", __LINE__, #condition), std::exit(1)))
-
-using Mesh = std::vector<hull::Triangle>;
-
-static Mesh shuffled(Mesh mesh) {
-  std::shuffle(mesh.begin(), mesh.end(), std::mt19937(1));
-  return mesh;
+// Returns this many waterlines, which are 10 apart, from z = 10.
+static Planes waterlines(int count) {
+  Planes planes;
+  for (int n = 1; n <= count; n++) planes.push_back(hull::waterline(10 * n));
+  return planes;
 }
 
 static bool has_loose_ends(hull::Slicer &slicer, size_t count) {
@@ -24,22 +21,20 @@ static bool has_loose_ends(hull::Slicer &slicer, size_t count) {
 }
 
 static void a_rail_holds_none_of_the_hull(Wigley wigley, bool is_half) {
-  std::vector<hull::Plane> planes;
-  for (int n = 1; n <= 2000; n++) planes.push_back(hull::station(Wigley::length * n / 2001));
-  auto slicer = is_half ? hull::Slicer::mirrored(planes, 10'000'000) : hull::Slicer(planes, 10'000'000);
+  auto slicer = slicer_for(is_half, Wigley::stations(2000), {}, 10'000'000);
   size_t rails = is_half ? 2 : 1;
 
   hull::Point p{0, 10, 7'000'000}, q{100'000'000, 10, 7'000'000};
   hull::Point r{100'000'000, 1'000'000, 7'000'000}, t{100'000'000, 10, 8'000'000};
   size_t outline_count = slicer.push({{p, q, t}}).size();
   Mesh batch;
-  for (int64_t n = 0; n < wigley.triangle_count(); n++) {
-    if (!is_half || wigley.is_in_half(n)) batch.push_back(wigley.triangle(n));
-    if (batch.size() == 4096 || n + 1 == wigley.triangle_count()) {
-      outline_count += slicer.push(batch).size();
-      batch.clear();
-    }
-  }
+  wigley.for_each(is_half, [&](hull::Triangle triangle) {
+    batch.push_back(triangle);
+    if (batch.size() < 4096) return;
+    outline_count += slicer.push(batch).size();
+    batch.clear();
+  });
+  outline_count += slicer.push(batch).size();
   EXPECT(outline_count == 2000 && has_loose_ends(slicer, 2 * rails));
   EXPECT(slicer.push({{p, r, q}, {p, t, r}, {q, r, t}}).size() == 2000 * rails && has_loose_ends(slicer, 0));
 }
@@ -68,9 +63,7 @@ static Mesh pyramid(int32_t width, int32_t z, int32_t tip) {
 }
 
 static void a_mast_holds_none_of_the_decks() {
-  std::vector<hull::Plane> planes;
-  for (int z = 10; z <= 2000; z += 10) planes.push_back(hull::waterline(z));
-  hull::Slicer slicer(planes, 10'000'000);
+  hull::Slicer slicer(waterlines(200), 10'000'000);
   EXPECT(slicer.push({{{-9, 0, 0}, {-5, 0, 0}, {-5, 0, 3000}}}).empty());
   for (int z = 10; z <= 2000; z += 10) {
     auto outlines = slicer.push(shuffled(pyramid(100, z, z - 5)));
@@ -78,7 +71,7 @@ static void a_mast_holds_none_of_the_decks() {
   }
 }
 
-// A deck at z whose diagonal is a seam of slivers.
+// One half of its deck at z is a single triangle, and the other is a fan. Slivers seal the diagonal.
 static Mesh seamed_pyramid(int32_t width, int32_t z) {
   hull::Point a{0, 0, z}, b{width, 0, z}, c{width, width, z}, d{0, width, z}, tip{0, 0, z - 5};
   Mesh mesh = {{b, a, tip}, {c, b, tip}, {d, c, tip}, {a, d, tip}};
@@ -86,6 +79,15 @@ static Mesh seamed_pyramid(int32_t width, int32_t z) {
   for (int32_t i = 1; i < width; i++) mesh.push_back({a, {i + 1, i + 1, z}, {i, i, z}});
   mesh.push_back({a, b, c});
   return mesh;
+}
+
+static void sewn_decks_hold_none_of_their_seams() {
+  hull::Slicer slicer(waterlines(200), 4'000'000);
+  for (int z = 10; z <= 2000; z += 10) {
+    auto outlines = slicer.push(seamed_pyramid(2001, z));
+    EXPECT(outlines.size() == 1 && outlines[0].points.size() == 4);
+  }
+  for (const auto &section : slicer.report()) EXPECT(section.area == 2001.0 * 2001);
 }
 
 // A T-shaped deck at z. Its bar's outline waits for a triangle of its stem, across a seam.
@@ -144,8 +146,7 @@ static const Kind passing_kinds[] = {
 };
 
 static void nothing_open_holds_what_has_passed(Kind open, Kind passing) try {
-  std::vector<hull::Plane> planes;
-  for (int z = 10; z <= 4000; z += 10) planes.push_back(hull::waterline(z));
+  Planes planes = waterlines(400);
   hull::Slicer slicer(planes, 4'000'000);
   for (auto plane : planes) EXPECT(slicer.push(moved_aside(open.make(int32_t(plane.offset)))).empty());
   for (auto plane : planes) EXPECT(!slicer.push(passing.make(int32_t(plane.offset))).empty());
@@ -161,5 +162,6 @@ int main(int argc, char **argv) {
   Wigley wigley{10000, argc > 1 ? std::atoll(argv[1]) : 1250, 2};
   for (bool is_half : {false, true}) a_rail_holds_none_of_the_hull(wigley, is_half);
   a_mast_holds_none_of_the_decks();
+  sewn_decks_hold_none_of_their_seams();
   std::puts("Finished outlines held no memory.");
 }

@@ -4,36 +4,18 @@
 #include <algorithm>
 #include <atomic>
 #include <cstdio>
-#include <cstdlib>
 #include <functional>
 #include <future>
 #include <limits>
 #include <random>
 
+#include "testing.hpp"
 #include "wigley.hpp"
 
-#define EXPECT(condition) \
-  ((condition) ? void() : (std::printf("FAILED at line %d: %s\n", __LINE__, #condition), std::exit(1)))
-
-template <class Exception, class Action>
-static bool throws(Action action) {
-  try {
-    action();
-  } catch (const Exception &) {
-    return true;
-  }
-  return false;
-}
-
-static std::vector<hull::Triangle> whole_mesh() {
-  Wigley wigley{100, 50};
-  std::vector<hull::Triangle> mesh;
-  for (int64_t n = 0; n < wigley.triangle_count(); n++) mesh.push_back(wigley.triangle(n));
-  return mesh;
-}
+static Mesh whole_mesh() { return Wigley{100, 50}.mesh(); }
 
 // The first of each kind holds vertices of the mesh. The last is a diagonal.
-static const std::vector<hull::Plane> planes = {
+static const Planes planes = {
     hull::station(50'000'000), hull::station(12'345'678), hull::waterline(Wigley::depth),
     hull::waterline(1'234'567), hull::buttock(0), hull::buttock(1'000'001), {{0, 1, 1}, 4'000'000},
 };
@@ -173,7 +155,7 @@ static_assert(std::is_same_v<decltype(hull_Slicer_push({}, {})), hull_OutlineLis
 static_assert(std::is_same_v<decltype(hull_Slicer_push_coordinates({}, {})), hull_OutlineList>);
 
 // Its deck comes first.
-static std::vector<hull::Triangle> half_skiff() {
+static Mesh half_skiff() {
   hull::Point o{0, 0, 0}, d{0, 0, 60}, b{0, 80, 60}, foot{300, 0, 0}, bow{400, 0, 60};
   return {{d, bow, b}, {o, d, b}, {o, b, foot}, {foot, b, bow}};
 }
@@ -208,7 +190,7 @@ static void a_refused_push_leaves_the_slicer_as_it_was() {
 static void one_large_push_of_a_half_is_never_copied_whole() {
   // These are 18 MB of small solids, each of which the plane grazes at a corner.
   hull::Point o{0, 1, 0}, x{8, 1, 0}, y{0, 9, 0}, z{0, 1, 8};
-  std::vector<hull::Triangle> half;
+  Mesh half;
   for (int n = 0; n < 125'000; n++) half.insert(half.end(), {{o, y, x}, {o, x, z}, {o, z, y}, {x, y, z}});
 
   auto slicer = hull::Slicer::mirrored({hull::station(8)}, 1 << 20);
@@ -232,12 +214,7 @@ static void a_half_that_is_moved_goes_on_in_its_new_place() {
 }
 
 static void a_half_that_runs_out_of_memory_is_lost() {
-  Wigley wigley{2000, 500, 2};
-  std::vector<hull::Triangle> half;
-  for (int64_t n = 0; n < wigley.triangle_count(); n++) {
-    if (wigley.is_in_half(n)) half.push_back(wigley.triangle(n));
-  }
-
+  Mesh half = Wigley{2000, 500, 2}.mesh(true);
   auto starved = hull::Slicer::mirrored({hull::waterline(3'000'000)}, 100'000);
   EXPECT(throws<std::bad_alloc>([&] { (void)starved.push(half); }));
   EXPECT(is_lost(starved));
@@ -258,7 +235,7 @@ static void failures_are_exceptions() {
 }
 
 static void empty_input_and_moves_are_fine() {
-  hull::Slicer slicer(std::vector<hull::Plane>{});
+  hull::Slicer slicer(Planes{});
   EXPECT(slicer.push(whole_mesh()).empty() && slicer.report().empty());
 
   slicer = hull::Slicer(planes);

@@ -6,16 +6,17 @@
 #include <numeric>
 
 #include "slicer.hpp"
+#include "testing.hpp"
 #include "wigley.hpp"
 
 // Pushes every triangle once, `stride` apart, and returns each section's area, and then its figures.
-static std::vector<double> stream(const char *title, Wigley wigley, const std::vector<hull::Plane> &planes,
-                                  int64_t stride, size_t memory_limit, const std::vector<hull::Plane> &waters = {}) {
+static std::vector<double> stream(const char *title, Wigley wigley, const Planes &planes,
+                                  int64_t stride, size_t memory_limit, const Planes &waters = {}) {
   int64_t count = wigley.triangle_count();
   while (std::gcd(stride, count) != 1) stride++;
 
   hull::Slicer slicer(planes, waters, memory_limit);
-  std::vector<hull::Triangle> batch;
+  Mesh batch;
   std::chrono::duration<double> time{};
   size_t outline_count = 0, point_count = 0;
   for (int64_t done = 0, number = 0; done < count; batch.clear()) {
@@ -32,7 +33,7 @@ static std::vector<double> stream(const char *title, Wigley wigley, const std::v
 
   std::printf("%s: %.1fM triangles, %zu planes and %.1fM points in %.2f s, within %zu MB\n", title,
               count / 1e6, planes.size(), point_count / 1e6, time.count(), memory_limit >> 20);
-  if (outline_count != planes.size()) throw std::runtime_error("a plane doesn't have one outline");
+  EXPECT(outline_count == planes.size());
 
   std::vector<double> numbers;
   for (const auto &section : slicer.report()) {
@@ -48,7 +49,7 @@ static std::vector<double> stream(const char *title, Wigley wigley, const std::v
 int main(int argc, char **argv) {
   Wigley wigley{argc > 1 ? std::atoll(argv[1]) : 5000, 1000};
 
-  std::vector<hull::Plane> planes;
+  Planes planes;
   for (int64_t n = 1; n < 100; n++) planes.push_back(hull::station(Wigley::length * n / 100 + n % 2));
   for (int64_t n = 1; n <= 10; n++) planes.push_back(hull::waterline(Wigley::depth * n / 10 - n % 2));
   for (int64_t n = -4; n <= 4; n++) planes.push_back(hull::buttock(Wigley::beam * n / 10));
@@ -57,28 +58,22 @@ int main(int argc, char **argv) {
   size_t columns = wigley.columns;
   auto in_order = stream("Stern to bow", wigley, planes, 1, (2 << 20) + columns * 4'000);
   auto scattered = stream("Scattered", wigley, planes, wigley.triangle_count() * 0.618, (50 << 20) + columns * 10'000);
-  if (scattered != in_order) throw std::runtime_error("the order changed an area");
+  EXPECT(scattered == in_order);
 
   for (size_t n = 0; n < 99; n++) {
-    if (std::abs(in_order[n] / Wigley::station_area(planes[n].offset) - 1) > 1e-4) {
-      throw std::runtime_error("a station's area is wrong");
-    }
+    EXPECT(std::abs(in_order[n] / Wigley::station_area(planes[n].offset) - 1) <= 1e-4);
   }
 
   // The stations' outlines would take 7 MB if they were kept for the waters.
   planes.resize(99);
-  std::vector<hull::Plane> waters;
+  Planes waters;
   for (int64_t n = 1; n <= 50; n++) waters.push_back(hull::waterline(Wigley::depth * n / 50 - n % 2));
   auto figures = stream("Fifty waters", wigley, planes, 1, 4 << 20, waters);
-  if (figures != stream("Scattered", wigley, planes, wigley.triangle_count() * 0.618, 50 << 20, waters)) {
-    throw std::runtime_error("the order changed a figure");
-  }
+  EXPECT(figures == stream("Scattered", wigley, planes, wigley.triangle_count() * 0.618, 50 << 20, waters));
   for (size_t n = 0; n < 99; n++) {
     for (size_t k = 0; k < 50; k++) {
       double draft = double(waters[k].offset) / Wigley::depth, part = draft * draft * (3 - draft) / 2;
-      if (std::abs(figures[201 * n + 1 + 4 * k] / in_order[n] / part - 1) > 1e-4) {
-        throw std::runtime_error("an immersed area is wrong");
-      }
+      EXPECT(std::abs(figures[201 * n + 1 + 4 * k] / in_order[n] / part - 1) <= 1e-4);
     }
   }
 }

@@ -4,7 +4,7 @@
 
 #include <cmath>
 
-#include "slicer.hpp"
+#include "testing.hpp"
 
 struct Wigley {
   // In micrometers. The bow is at x = length, the keel at z = 0 and the deck at z = depth.
@@ -30,6 +30,27 @@ struct Wigley {
   bool is_in_half(int64_t number) const {
     int64_t step = number / 2 % ring_size();
     return rows <= step && step < 2 * rows + planks / 2;
+  }
+
+  // Visits the triangles from stern to bow, or just those of that half.
+  template <class Visit>
+  void for_each(bool is_half, Visit visit) const {
+    for (int64_t n = 0; n < triangle_count(); n++) {
+      if (!is_half || is_in_half(n)) visit(triangle(n));
+    }
+  }
+
+  Mesh mesh(bool is_half = false) const {
+    Mesh all;
+    for_each(is_half, [&](hull::Triangle one) { all.push_back(one); });
+    return all;
+  }
+
+  // Returns this many stations, evenly spaced between the stern and the bow.
+  static Planes stations(int count) {
+    Planes planes;
+    for (int n = 1; n <= count; n++) planes.push_back(hull::station(length * n / (count + 1)));
+    return planes;
   }
 
   // The smooth hull's area at a station.
