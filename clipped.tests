@@ -7,7 +7,9 @@ import ./cut { Segment }
 import ./geometry { Crossing, Plane, Triangle }
 import ./measures { Immersed }
 import ./section { Section }
-import ./shapes { box, flipped, pick, plane, point, shuffled, signed, slice }
+import ./shapes {
+  box, flipped, pick, plane, plane_through, point, shuffled, signed, slice, without_dry,
+}
 
 // A point, as three numerators over a positive scale.
 pub type Place { parts: List<Integer>, scale: Integer }
@@ -117,27 +119,6 @@ pub fn expect_figures(
       expect (coordinate - start[k] - moment[k] / area).abs()
         <= rounding * (2.0 + 8.0 * girth * width / area.abs())
     }
-  }
-}
-
-// Leaves out some of the triangles that are wholly above a water.
-pub fn without_dry(mesh: [Triangle], water: Plane, edit rng: Rng) -> List<Triangle> {
-  odds = pick([1, 2, 10], edit rng)
-  mesh.filter(t => [t.a, t.b, t.c].any(p => water.height_of(p) <= 0) or rng.below(odds) > 0)
-}
-
-// Returns a plane of any slope, through one of the mesh's corners, next to it or part way to
-// another.
-pub fn plane_through(mesh: [Triangle], edit rng: Rng) -> Plane {
-  bits = pick([0, 1, 20, 30], edit rng)
-  var parts = List.filled_by(3, _ => rng.below(2) * signed(bits, edit rng))
-  parts[rng.below(3)] |= 1
-  normal = plane(parts[0], parts[1], parts[2], 0).normal
-  (level, other) =
-    (normal.level_of(pick(mesh, edit rng).a), normal.level_of(pick(mesh, edit rng).b))
-  Plane {
-    normal,
-    offset: Int(pick([level, level + 1, (level + other) / 2, (2 * level + other) / 3], edit rng)),
   }
 }
 

@@ -4,21 +4,14 @@ import ./geometry { Plane, Point, Triangle }
 import ./hull { Slicer, ZeroNormal, ZeroWaterNormal }
 import ./measures { Immersed }
 import ./shapes {
-  flipped, mesh_with, open_skiff, plane, point, quad, seamed_skiff, skiff, slice, slice_any_way,
-  tank, tee,
+  flipped, mesh_with, moved, open_skiff, plane, point, quad, seamed_skiff, shown, skiff, slice,
+  slice_any_way, tank, tee,
 }
 
 const dry = "0, none, 0"
 const open = "no figures"
 
 fn draft(z: Int) -> Plane { plane(0, 0, 1, z) }
-
-// Writes the area, the centroid and the girth, rounded to this many places.
-pub fn shown(found: Immersed?, places: Int = 4) -> Text {
-  Immersed { area, centroid, girth } = found else return open
-  place = centroid.map(p => [p.x, p.y, p.z].map(part => "{part.round_to(places)}").join(" "))
-  "{area.round_to(places)}, {place else "none"}, {girth.round_to(places)}"
-}
 
 fn immersed(mesh: [Triangle], at: Plane, waters: [Plane]) -> List<Immersed?> {
   slice_any_way(mesh, [at], waters).sections[0].immersed
@@ -108,13 +101,11 @@ test "a side that's along the surface, or a loose end that's on it, is found exa
 
 const far = 2_000_000_000
 
-fn moved(p: Point) -> Point { point(p.x + far, p.y - far, p.z + far) }
-
 test "a hull that's far from the origin has the same figures" {
   mesh = each(open_skiff(), skiff())
   near = immersed(mesh, plane(1, 0, 0, 150), [60, 61].map(draft))
   found = immersed(
-    mesh_with(mesh.map(t => (moved(t.a), moved(t.b), moved(t.c)))),
+    moved(mesh, p => point(p.x + far, p.y - far, p.z + far)),
     plane(1, 0, 0, 150 + far),
     [60 + far, 61 + far].map(draft),
   )

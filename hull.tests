@@ -1,5 +1,5 @@
 import ./geometry { Point }
-import ./shapes { box, flipped, plane, point, pontoon, skiff, slice, spindle, tee }
+import ./shapes { box, flipped, moved, plane, point, pontoon, skiff, slice, spindle, tee }
 
 fn barge() -> List<Triangle> { box(point(0, 0, 0), point(10, 4, 2)) }
 
@@ -140,7 +140,7 @@ test "an outline that only touches a sliver's corner doesn't wait for a hole bes
 }
 
 test "slivers are sewn in a sloping plane, across the whole grid" {
-  mesh = tee().map(t => Triangle { a: stretched(t.a), b: stretched(t.b), c: stretched(t.c) })
+  mesh = moved(tee(), stretched)
   (side, level) = (each(1, -1), each(0, 2))
   sliced = slice(mesh, [plane(side, 0, 2 * side, 2 * side * level)])
   expect sliced.outlines.map(outline => outline.points.size) == [8]

@@ -1,11 +1,10 @@
 // Examples of mirrored halves.
 
 import random
-import ./figures { shown }
 import ./geometry { Crossing, Plane, Triangle }
 import ./hull { HalfSlicer, NegativeY, ZeroNormal, ZeroWaterNormal }
 import ./section { Outline }
-import ./shapes { Sliced, box, mesh_with, plane, point, shuffled, slice }
+import ./shapes { Sliced, box, mesh_with, moved, plane, point, shown, shuffled, slice }
 
 // Its transom, its deck, and two triangles for its side.
 fn half_skiff() -> List<Triangle> {
@@ -93,12 +92,8 @@ test "one hull of a catamaran gives its own outline and then its image's" {
 }
 
 test "a half that stops short of its image isn't welded to it" {
-  moved = half_skiff().map(t => {
-    [a, b, c] = [t.a, t.b, t.c].map(p => point(p.x, p.y + 1, p.z)) else panic("it has three")
-    Triangle { a, b, c }
-  })
-
-  sliced = slice_half(moved, [plane(1, 0, 0, 150)])
+  short = moved(half_skiff(), p => point(p.x, p.y + 1, p.z))
+  sliced = slice_half(short, [plane(1, 0, 0, 150)])
   expect sliced.areas() == [none]
   expect tips(sliced).sorted()
     == ["end 150,-1,0", "end 150,1,60", "start 150,-1,60", "start 150,1,0"]

@@ -3,7 +3,7 @@
 
 import random { Rng }
 import ./geometry { Point, Triangle }
-import ./shapes { Sliced, box, pick, plane, point, quad, shuffled, slice, whole }
+import ./shapes { Sliced, box, moved, pick, plane, point, quad, shuffled, slice, whole }
 
 // A segment as seen from above: the x and y of its start, and of its end.
 type Line = ((Int, Int), (Int, Int))
@@ -69,18 +69,13 @@ fn contour(land: [Triangle], level: Int) -> List<Line> {
   lines.filter(((a, b)) => not lines.has((b, a))).sorted()
 }
 
-fn tilted(p: Point, dx: Int, dy: Int) -> Point { point(p.x, p.y, p.z + dx * p.x + dy * p.y) }
-
 test "an island's outlines have just the model's segments, in any order of triangles" (seed: u64) {
   var rng = random.new(seed)
   steps = 2 + rng.below(3)
   heights = List.filled_by(cells * cells, _ => 2 * rng.below(steps))
   land = hills(edit rng, (x, y) => heights[x * cells + y])
   (dx, dy) = (rng.below(5) - 2, rng.below(5) - 2)
-  mesh = island(land).map(t => {
-    Triangle { a: tilted(t.a, dx, dy), b: tilted(t.b, dx, dy), c: tilted(t.c, dx, dy) }
-  })
-
+  mesh = moved(island(land), p => point(p.x, p.y, p.z + dx * p.x + dy * p.y))
   for level in 0..=6 {
     expected = contour(land, level)
     twice_shadow = expected.sum(((a, b)) => a.0 * b.1 - a.1 * b.0)

@@ -1,12 +1,12 @@
 // Slices closed meshes that are pinched: more than two triangles share an edge in the plane.
 
 import random { Rng }
-import ./clipped { expect_figures, place_at, without_dry }
+import ./clipped { expect_figures, place_at }
 import ./cut
 import ./geometry { Point, Position, Triangle }
 import ./hull { Slicer }
 import ./section { Outline }
-import ./shapes { Sliced, pick, plane, point, quad, shuffled, slice, whole }
+import ./shapes { Sliced, pick, plane, point, quad, shuffled, slice, whole, without_dry }
 
 const waterline = plane(0, 0, 1, 1)
 

@@ -1,12 +1,11 @@
 // Plates that have no thickness, and sections that have next to none.
 
 import random { Rng }
-import ./clipped { plane_through, without_dry }
-import ./figures { shown }
 import ./geometry { Point, Triangle }
 import ./measures { Immersed }
 import ./shapes {
-  flipped, mesh_with, open_skiff, pick, plane, point, quad, shuffled, signed, slice,
+  flipped, mesh_with, open_skiff, pick, plane, plane_through, point, quad, shown, shuffled, signed,
+  slice, without_dry,
 }
 
 const nothing = Immersed { area: 0.0, centroid: none, girth: 0.0 }

@@ -5,7 +5,7 @@ import random { Rng }
 import ./geometry { Plane, Point, Triangle }
 import ./hull { HalfSlicer, NegativeY, Slicer }
 import ./plain { PlainSlicer }
-import ./shapes { box, flipped, pick, plane, point, signed }
+import ./shapes { box, flipped, moved, pick, plane, point, signed }
 
 fn expect_same(mesh: [Triangle], planes: [Plane], batch_size: Int) {
   var slicer = Slicer.new(planes), model = PlainSlicer.new(planes)
@@ -83,21 +83,22 @@ test "a box gives the plain answers, with triangles lost, flipped or repeated" (
   expect_same(mesh, planes, 1 + mesh.size / (1 + rng.below(4)))
 }
 
-test "a tangle of triangles on a few corners gives the plain answers" (seed: u64) {
-  expect_same_tangle(seed)
+test "a jumble of triangles on a few corners gives the plain answers" (seed: u64) {
+  expect_same_jumble(seed)
 }
 
 test "curves through repeated slivers don't depend on how their ends are stored" {
-  expect_same_tangle(172466957135)
+  expect_same_jumble(172466957135)
 }
 
-fn expect_same_tangle(seed: u64) {
+fn expect_same_jumble(seed: u64) {
   var rng = random.new(seed)
-  mesh = tangle(edit rng)
+  mesh = jumble(edit rng)
   expect_same(mesh, planes_through(mesh, edit rng), 1 + rng.below(40))
 }
 
-fn tangle(edit rng: Rng) -> List<Triangle> {
+// Returns any triangles at all on a few corners, so they seldom make a surface.
+fn jumble(edit rng: Rng) -> List<Triangle> {
   bits = pick([0, 1, 15, 31], edit rng)
   corners = List.filled_by(4 + rng.below(4), _ => {
     point(
@@ -141,17 +142,11 @@ test "faces in a sloping plane give the plain answers, however they overlap" (se
 
 // Returns each triangle, and then its image in y = 0.
 fn written_out(half: [Triangle]) -> List<Triangle> {
-  half.flat_map(t => [t] + flipped([moved(t, p => point(p.x, -Int(p.y), p.z))]))
-}
-
-fn moved(t: Triangle, move: fn(Point) -> Point) -> Triangle {
-  Triangle { a: move(t.a), b: move(t.b), c: move(t.c) }
+  half.flat_map(t => [t] + flipped(moved([t], p => point(p.x, -Int(p.y), p.z))))
 }
 
 // Moves what's below y = 0 onto it, which leaves faces, slivers and repeated corners there.
-fn pressed(mesh: [Triangle]) -> List<Triangle> {
-  mesh.map(t => moved(t, p => Point { ..p, y: max(p.y, 0) }))
-}
+fn pressed(mesh: [Triangle]) -> List<Triangle> { moved(mesh, p => Point { ..p, y: max(p.y, 0) }) }
 
 fn without_walls(half: [Triangle]) -> List<Triangle> {
   half.filter(t => [t.a, t.b, t.c].any(p => p.y > 0))
@@ -192,16 +187,16 @@ test "a half gives its whole hull's answers, whatever is refused in between" (se
   expect_same_as_whole(half, 1 + half.size / (1 + rng.below(4)), edit rng)
 }
 
-test "a tangled half gives its whole hull's answers" (seed: u64) {
+test "a jumbled half gives its whole hull's answers" (seed: u64) {
   var rng = random.new(seed)
-  half = pressed(tangle(edit rng))
+  half = pressed(jumble(edit rng))
   expect_same_as_whole(half, 1 + rng.below(40), edit rng)
 }
 
 test "thousands of a half's triangles at a time give its whole hull's answers" {
   set_time_limit(120s)
   var rng = random.new(u64(each(0..2)))
-  var half = fine_box(4, edit rng).map(t => moved(t, p => point(p.x, Int(p.y).abs(), p.z)))
+  var half = moved(fine_box(4, edit rng), p => point(p.x, Int(p.y).abs(), p.z))
   if each(false, true) { rng.shuffle(edit half) }
   expect_same_as_whole(half, each(2500, 3072), edit rng)
 }

@@ -3,6 +3,7 @@
 import random { Rng }
 import ./geometry { Normal, Plane, Point, Position, Triangle }
 import ./hull { Slicer }
+import ./measures { Immersed }
 import ./section { Curve, Outline, Section }
 
 pub fn point(x: Int, y: Int, z: Int) -> Point { Point { x: i32(x), y: i32(y), z: i32(z) } }
@@ -35,6 +36,32 @@ pub fn shuffled(mesh: [Triangle], edit rng: Rng) -> List<Triangle> {
   }
 
   mixed
+}
+
+// Moves each triangle's corners.
+pub fn moved(mesh: [Triangle], move: fn(Point) -> Point) -> List<Triangle> {
+  mesh.map(t => Triangle { a: move(t.a), b: move(t.b), c: move(t.c) })
+}
+
+// Leaves out some of the triangles that are wholly above a water.
+pub fn without_dry(mesh: [Triangle], water: Plane, edit rng: Rng) -> List<Triangle> {
+  odds = pick([1, 2, 10], edit rng)
+  mesh.filter(t => [t.a, t.b, t.c].any(p => water.height_of(p) <= 0) or rng.below(odds) > 0)
+}
+
+// Returns a plane of any slope, through one of the mesh's corners, next to it or part way to
+// another.
+pub fn plane_through(mesh: [Triangle], edit rng: Rng) -> Plane {
+  bits = pick([0, 1, 20, 30], edit rng)
+  var parts = List.filled_by(3, _ => rng.below(2) * signed(bits, edit rng))
+  parts[rng.below(3)] |= 1
+  normal = plane(parts[0], parts[1], parts[2], 0).normal
+  (level, other) =
+    (normal.level_of(pick(mesh, edit rng).a), normal.level_of(pick(mesh, edit rng).b))
+  Plane {
+    normal,
+    offset: Int(pick([level, level + 1, (level + other) / 2, (2 * level + other) / 3], edit rng)),
+  }
 }
 
 pub fn whole(x: F64) -> Int {
@@ -149,6 +176,13 @@ pub fn Sliced.drawn(self) -> List<Text> { @outlines.map(outline => text_of(outli
 pub fn Sliced.curves_drawn(self) -> List<Text> { @curves[0].map(curve => text_of(curve.points)) }
 
 fn text_of(points: [Position]) -> Text { points.map(p => "{p.x},{p.y},{p.z}").join(" ") }
+
+// Writes the area, the centroid and the girth, rounded to this many places.
+pub fn shown(found: Immersed?, places: Int = 4) -> Text {
+  Immersed { area, centroid, girth } = found else return "no figures"
+  place = centroid.map(p => [p.x, p.y, p.z].map(part => "{part.round_to(places)}").join(" "))
+  "{area.round_to(places)}, {place else "none"}, {girth.round_to(places)}"
+}
 
 // Each loose end has to be the tip of just one curve, and any other curve has to end where it
 // starts.

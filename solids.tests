@@ -2,13 +2,13 @@
 // heap of tetrahedra, so it has overhangs, tunnels and hollows, and the planes slope every way.
 
 import random { Rng }
-import ./clipped { expect_figures, expect_figures_unless_open, place_at, without_dry }
+import ./clipped { expect_figures, expect_figures_unless_open, place_at }
 import ./cut
 import ./geometry { Plane, Point, Position, Triangle }
 import ./hull { Slicer }
 import ./measures { Immersed }
 import ./section { Outline }
-import ./shapes { flipped, pick, plane, point, quad, shuffled, slice, whole }
+import ./shapes { flipped, pick, plane, point, quad, shuffled, slice, whole, without_dry }
 
 // A cube is this wide, so that every point of a section is a whole number, even on an edge that
 // spans the block.
