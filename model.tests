@@ -6,13 +6,13 @@ import ./geometry { Point, Triangle }
 import ./shapes { Sliced, box, moved, pick, plane, point, quad, shuffled, slice, whole }
 
 // A segment as seen from above: the x and y of its start, and of its end.
-type Line = ((Int, Int), (Int, Int))
+type Side = ((Int, Int), (Int, Int))
 
-fn sides(polygon: [(Int, Int)]) -> List<Line> {
+fn sides(polygon: [(Int, Int)]) -> List<Side> {
   List.filled_by(polygon.size, at => (polygon[at], polygon[(at + 1) % polygon.size]))
 }
 
-fn lines_of(sliced: Sliced) -> List<Line> {
+fn sides_drawn(sliced: Sliced) -> List<Side> {
   sliced.outlines
     .flat_map(outline => sides(outline.points.map(p => (whole(p.x), whole(p.y)))))
     .sorted()
@@ -47,8 +47,8 @@ fn island(land: [Triangle]) -> List<Triangle> {
 
 // The model: clip each triangle to what's at or above the level, drop what has no area, and keep
 // the sides that two of the pieces don't share.
-fn contour(land: [Triangle], level: Int) -> List<Line> {
-  var lines = List<Line>()
+fn contour(land: [Triangle], level: Int) -> List<Side> {
+  var lines = List<Side>()
   for t in land {
     var piece = List<(Int, Int)>()
     for (a, b) in [(t.a, t.b), (t.b, t.c), (t.c, t.a)] {
@@ -82,13 +82,13 @@ test "an island's outlines have just the model's segments, in any order of trian
     expected_area = F64(twice_shadow) / 2.0 * F64(1 + dx * dx + dy * dy).sqrt()
 
     from_above = slice(mesh, [plane(-dx, -dy, 1, level)])
-    expect lines_of(from_above) == expected
+    expect sides_drawn(from_above) == expected
     expect from_above.sections[0].area is some(area) and (area - expected_area).abs() < 1e-9
     expect slice(shuffled(mesh, edit rng), [plane(-dx, -dy, 1, level)], 1 + rng.below(9))
       == from_above
 
     from_below = slice(shuffled(mesh, edit rng), [plane(dx, dy, -1, -level)])
-    expect lines_of(from_below) == expected.map(((a, b)) => (b, a)).sorted()
+    expect sides_drawn(from_below) == expected.map(((a, b)) => (b, a)).sorted()
     expect from_below.areas() == from_above.areas()
   }
 }
@@ -97,7 +97,7 @@ test "a crater's rim in the plane isn't traced once from each side" {
   var rng = random.new(1)
   land =
     hills(edit rng, (x, y) => if 1 <= x <= 3 and 1 <= y <= 3 and (x, y) != (2, 2) { 2 } else { 0 })
-  lines = lines_of(slice(island(land), [plane(0, 0, 1, 2)]))
+  lines = sides_drawn(slice(island(land), [plane(0, 0, 1, 2)]))
   expect lines == contour(land, 2)
   expect lines.all(((a, b)) => not lines.has((b, a)))
 }
@@ -130,7 +130,7 @@ fn slivers(take rim: List<Point>, edit rng: Rng) -> List<Triangle> {
 }
 
 // Divides the lines that are along y = 0 at each point of the grid.
-fn in_steps(lines: [Line]) -> List<Line> {
+fn in_steps(lines: [Side]) -> List<Side> {
   var steps = lines.filter(((a, b)) => a.1 != 0 or b.1 != 0)
   for (a, b) in lines.filter(((a, b)) => a.1 == 0 and b.1 == 0) {
     way = (b.0 - a.0).sign()
@@ -151,7 +151,7 @@ test "two banks that a long seam of slivers joins are drawn as one piece of land
   drawn = in_steps(contour(land, 2))
 
   sliced = slice(mesh, [plane(0, 0, 1, 2)])
-  expect in_steps(lines_of(sliced)) == drawn.filter(((a, b)) => not drawn.has((b, a)))
+  expect in_steps(sides_drawn(sliced)) == drawn.filter(((a, b)) => not drawn.has((b, a)))
   expect slice(shuffled(mesh, edit rng), [plane(0, 0, 1, 2)], 1 + rng.below(9)) == sliced
 }
 

@@ -2,11 +2,10 @@
 
 import random { Rng }
 import ./clipped { expect_figures, place_at }
-import ./cut
-import ./geometry { Point, Position, Triangle }
+import ./geometry { Point, Triangle }
 import ./hull { Slicer }
-import ./section { Outline }
-import ./shapes { Sliced, pick, plane, point, quad, shuffled, slice, whole, without_dry }
+import ./lines { Line, add_up_the_same, any_runs_back, lines_along, lines_cut, lines_of, vector_to }
+import ./shapes { Sliced, pick, plane, point, quad, shuffled, slice, without_dry }
 
 const waterline = plane(0, 0, 1, 1)
 
@@ -113,57 +112,19 @@ fn with_slivers(surface: [Triangle], edit rng: Rng) -> List<Triangle> {
   shuffled(mesh, edit rng)
 }
 
-type Line = (Point, Point)
-
-fn on_grid(p: Position) -> Point { point(whole(p.x), whole(p.y), whole(p.z)) }
-
-fn lines_of(outline: Outline) -> List<Line> {
-  points = outline.points.map(on_grid)
-  List.filled_by(points.size, at => (points[at], points[(at + 1) % points.size]))
+// Returns those of the lines that run along the mesh's edges.
+fn along_edges(lines: [Line], mesh: [Triangle]) -> List<Line> {
+  corners = Set.of(corners_of(mesh).map(vector_to))
+  lines.filter(((a, b)) => corners.has(a) and corners.has(b))
 }
 
-// Returns the lines that run along the mesh's edges, for each outline.
-fn edges_drawn(sliced: Sliced, mesh: [Triangle]) -> List<List<Line>> {
-  corners = corners_of(mesh)
-  sliced.outlines.map(one => lines_of(one).filter(((a, b)) => corners.has(a) and corners.has(b)))
-}
-
-fn is_in_line(a: Point, b: Point, c: Point) -> Bool {
-  (b.x - a.x) * (c.y - a.y) == (b.y - a.y) * (c.x - a.x)
-}
-
-// Whether one line runs back over any part of the other.
-fn runs_back(one: Line, other: Line) -> Bool {
-  ((a, b), (c, d)) = (one, other)
-  is_in_line(a, b, c) and is_in_line(a, b, d) and max(a, d) < min(b, c)
-}
-
-// For each point and slope, how many more of the lines start there than end there. That's the same
-// however they're divided, and whatever is drawn both ways cancels.
-fn net_of(lines: [Line]) -> Map<(Point, Int, Int), Int> {
-  var net = Map<(Point, Int, Int), Int>()
-  for (a, b) in lines {
-    if a == b { continue }
-    (x, y) = (Int(max(a, b).x - min(a, b).x), Int(max(a, b).y - min(a, b).y))
-    steps = x.gcd(y.abs())
-    net.get_or_insert((a, x / steps, y / steps), 0) += 1
-    net.get_or_insert((b, x / steps, y / steps), 0) -= 1
-  }
-
-  net.filter((_, count) => count != 0)
-}
-
-fn lines_cut(mesh: [Triangle]) -> List<Line> {
-  mesh
-    .flat_map(t => cut.segments(t, waterline).filter_map(found => found))
-    .map(one => (on_grid(waterline.position_of(one.from)), on_grid(waterline.position_of(one.to))))
-}
+fn has_any_both_ways(lines: [Line]) -> Bool { lines.any(((a, b)) => lines.has((b, a))) }
 
 // The outlines have to add up to the triangles' own segments, and the section to its outlines.
 fn expect_nothing_lost(sliced: Sliced, mesh: [Triangle]) {
-  lines = lines_cut(mesh)
-  area = F64(lines.sum(((a, b)) => Int(a.x) * b.y - Int(a.y) * b.x)) / 2.0
-  expect net_of(sliced.outlines.flat_map(lines_of)) == net_of(lines)
+  lines = lines_cut(mesh, waterline)
+  area = F64(lines.sum(((a, b)) => a[0] * b[1] - a[1] * b[0])) / 2.0
+  expect add_up_the_same(sliced.outlines.flat_map(lines_of), lines)
   expect sliced.areas() == [area] and sliced.outlines.sum(outline => outline.area) == area
   expect sliced.sections[0].outline_count == sliced.outlines.size
 }
@@ -176,8 +137,8 @@ test "no outline runs back over any part of an edge, however it's shared or spli
   mesh = with_slivers(tangle(in_plane, edit rng), edit rng)
   sliced = slice(mesh, [waterline], 1 + rng.below(50))
   expect_nothing_lost(sliced, mesh)
-  for edges in edges_drawn(sliced, mesh) {
-    expect edges.all(one => not edges.any(other => runs_back(one, other)))
+  for outline in sliced.outlines {
+    expect not any_runs_back(along_edges(lines_of(outline), mesh))
   }
 }
 
@@ -187,7 +148,9 @@ test "no outline draws a line both ways, even where slivers are pinched or repea
   mesh = with_slivers(tangle(in_plane, edit rng), edit rng)
   sliced = slice(mesh, [waterline], 1 + rng.below(50))
   expect_nothing_lost(sliced, mesh)
-  for edges in edges_drawn(sliced, mesh) { expect edges.all(((a, b)) => not edges.has((b, a))) }
+  for outline in sliced.outlines {
+    expect not has_any_both_ways(along_edges(lines_of(outline), mesh))
+  }
 }
 
 test "the outlines and curves of part of a tangle have all of its cut, once" (seed: u64) {
@@ -198,16 +161,14 @@ test "the outlines and curves of part of a tangle have all of its cut, once" (se
   sliced = slice(mesh, [waterline], 1 + rng.below(50))
   sliced.expect_curves_at_tips()
 
-  corners = corners_of(mesh)
   var drawn = sliced.outlines.flat_map(lines_of)
   for curve in sliced.curves[0] {
-    points = curve.points.map(on_grid)
-    lines = List.filled_by(points.size - 1, at => (points[at], points[at + 1]))
-    expect not lines.any(((a, b)) => corners.has(a) and corners.has(b) and lines.has((b, a)))
+    lines = lines_along(curve.points)
+    expect not has_any_both_ways(along_edges(lines, mesh))
     drawn.append(lines)
   }
 
-  expect net_of(drawn) == net_of(lines_cut(mesh))
+  expect add_up_the_same(drawn, lines_cut(mesh, waterline))
 }
 
 test "a tangle's girth is what's drawn, and dry triangles don't change its area" (seed: u64) {
@@ -216,8 +177,7 @@ test "a tangle's girth is what's drawn, and dry triangles don't change its area"
   mesh = with_slivers(tangle(in_plane, edit rng), edit rng)
   water = plane(rng.below(3) - 1, pick([-1, 1], edit rng), 0, rng.below(20))
   sliced = slice(mesh, [waterline], 1 + rng.below(50), [water])
-  drawn = sliced.outlines.flat_map(lines_of)
-    .map(((a, b)) => (place_at([a.x, a.y, a.z]), place_at([b.x, b.y, b.z])))
+  drawn = sliced.outlines.flat_map(lines_of).map(((a, b)) => (place_at(a), place_at(b)))
   all = sliced.sections[0].immersed[0]
   expect_figures(all, drawn, waterline, water, 2000.0)
 

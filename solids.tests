@@ -3,29 +3,23 @@
 
 import random { Rng }
 import ./clipped { expect_figures, expect_figures_unless_open, place_at }
-import ./cut
-import ./geometry { Plane, Point, Position, Triangle }
+import ./geometry { Plane, Point, Triangle }
 import ./hull { Slicer }
+import ./lines {
+  Line, Vector, add_up_the_same, any_runs_back, facing, lines_along, lines_cut, lines_of, minus,
+  turns_of,
+}
 import ./measures { Immersed }
 import ./section { Outline }
-import ./shapes { flipped, pick, plane, point, quad, shuffled, slice, whole, without_dry }
+import ./shapes { flipped, pick, plane, point, quad, shuffled, slice, without_dry }
 
 // A cube is this wide, so that every point of a section is a whole number, even on an edge that
 // spans the block.
 const unit = 720_720
 
-type Vector = [Int; 3]
 type Cell = [Vector; 4]
-type Line = (Vector, Vector)
 
-fn minus(a: Vector, b: Vector) -> Vector { [a[0] - b[0], a[1] - b[1], a[2] - b[2]] }
 fn dot(a: Vector, b: Vector) -> Int { a[0] * b[0] + a[1] * b[1] + a[2] * b[2] }
-
-// The direction from which the three are seen to run counterclockwise. It's zero for a sliver.
-fn facing(a: Vector, b: Vector, c: Vector) -> Vector {
-  (u, v) = (minus(b, a), minus(c, a))
-  [u[1] * v[2] - u[2] * v[1], u[2] * v[0] - u[0] * v[2], u[0] * v[1] - u[1] * v[0]]
-}
 
 // It's positive if the three run counterclockwise, as seen from where `toward` points.
 fn turn(a: Vector, b: Vector, c: Vector, toward: Vector) -> Int { dot(facing(a, b, c), toward) }
@@ -83,13 +77,6 @@ fn cell_section(cell: Cell, normal: Vector, offset: Int) -> List<Line> {
 fn border(solid: [Cell], normal: Vector, offset: Int) -> List<Line> {
   lines = Set.of(solid.flat_map(cell => cell_section(cell, normal, offset)))
   lines.keys().filter(((a, b)) => not lines.has((b, a))).sorted()
-}
-
-fn lines_of(outline: Outline) -> List<Line> { lines_along(outline.points + outline.points[..1]) }
-
-fn lines_along(points: [Position]) -> List<Line> {
-  corners: List<Vector> = points.map(p => [whole(p.x), whole(p.y), whole(p.z)])
-  List.filled_by(corners.size - 1, at => (corners[at], corners[at + 1]))
 }
 
 fn triangles_along(mesh: [Triangle], a: Vector, b: Vector) -> Int {
@@ -242,21 +229,6 @@ fn heap_planes(edit rng: Rng) -> List<Plane> {
   planes
 }
 
-// For each point and direction, how many more of the lines start there than end there. That's the
-// same however they're divided, and a line that's drawn both ways doesn't cancel.
-fn turns_of(lines: [Line]) -> Map<(Vector, Vector), Int> {
-  var turns = Map<(Vector, Vector), Int>()
-  for (a, b) in lines {
-    [x, y, z] = minus(b, a)
-    steps = x.abs().gcd(y.abs()).gcd(z.abs())
-    direction = [x / steps, y / steps, z / steps]
-    turns.get_or_insert((a, direction), 0) += 1
-    turns.get_or_insert((b, direction), 0) -= 1
-  }
-
-  turns.filter((_, count) => count != 0)
-}
-
 test "a solid's outlines draw its true section once, however its skin is meshed" (seed: u64) {
   var rng = random.new(seed)
   (solid, planes) = (sound_heap(edit rng), heap_planes(edit rng))
@@ -278,20 +250,6 @@ test "slivers don't make a push's outlines depend on the order" (seed: u64) {
   expect_any_order(mesh, planes, edit rng)
 }
 
-// Returns the triangles' own segments, but for those of no length.
-fn lines_cut(mesh: [Triangle], at: Plane) -> List<Line> {
-  mesh
-    .flat_map(t => cut.segments(t, at).filter_map(found => found))
-    .flat_map(one => lines_along([at.position_of(one.from), at.position_of(one.to)]))
-    .filter(((a, b)) => a != b)
-}
-
-// Whether one line runs back over any part of the other.
-fn runs_back(one: Line, other: Line) -> Bool {
-  ((a, b), (c, d)) = (one, other)
-  max(a, d) < min(b, c) and facing(a, b, c) == [0, 0, 0] and facing(a, b, d) == [0, 0, 0]
-}
-
 fn is_sliver(t: Triangle) -> Bool {
   facing(in_cubes(t.a), in_cubes(t.b), in_cubes(t.c)) == [0, 0, 0]
 }
@@ -310,11 +268,8 @@ test "a holed solid's outlines and curves have all of its cut, and none of a sea
     drawn = sliced.outlines.filter(outline => outline.plane == index).flat_map(lines_of)
       + sliced.curves[index].flat_map(curve => lines_along(curve.points))
 
-    // What's drawn has to cancel the cut, when that's reversed.
-    both = lines_cut(mesh, at).map(((a, b)) => (b, a)) + drawn
-    expect turns_of(both.filter(((a, b)) => a < b))
-      == turns_of(both.filter(((a, b)) => a > b).map(((a, b)) => (b, a)))
-    expect not is_sealed or drawn.all(one => not drawn.any(other => runs_back(one, other)))
+    expect add_up_the_same(drawn, lines_cut(mesh, at))
+    expect not is_sealed or not any_runs_back(drawn)
   }
 }
 
