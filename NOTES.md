@@ -3,7 +3,11 @@
 README.md says what the words in these rules mean.
 
 ## Open questions about the spec
-There are none.
+- **May dry triangles change the girth of a section that's thin enough to be taken for a graze?** Today
+  they can, though rule 10 doesn't list this place. Cut a billionth off a box's edge that's 10 long, with a
+  water through that cut. The whole box is a graze, with no girth. Without its dry triangles, the wet side
+  is an open chain, with a girth of 10. It's left so, since any cure changes an answer: an open chain can't
+  know how thin its section is, so such sections would have to keep their outlines. clipped.tests has it.
 
 ## Rules that must always hold
 1. The order of the triangles never changes the outlines, curves or figures of a sound mesh, or of any

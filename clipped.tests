@@ -8,7 +8,7 @@ import ./geometry { Crossing, Plane, Triangle }
 import ./measures { Immersed }
 import ./section { Section }
 import ./shapes {
-  box, flipped, pick, plane, plane_through, point, shuffled, signed, slice, without_dry,
+  box, flipped, pick, plane, plane_through, point, shown, shuffled, signed, slice, without_dry,
 }
 
 // A point, as three numerators over a positive scale.
@@ -123,25 +123,56 @@ pub fn expect_figures(
 }
 
 test "a hollow box has the model's figures, at any size, place and slope" (seed: u64) {
-  expect_hollow_box(seed)
-}
-
-test "a section that's thin enough to be taken for a graze has no girth" {
-  expect_hollow_box(268292378005422)
-}
-
-fn expect_hollow_box(seed: u64) {
   var rng = random.new(seed)
   (place, size) = pick([(3, 4), (30, 4), (30, 14), (0, 30)], edit rng)
   low = List.filled_by(3, _ => signed(place, edit rng))
-  high = low.map(at => at + 3 + rng.below((1 << size) - 3))
+  shells = hollow_box(low, low.map(at => at + 3 + rng.below((1 << size) - 3)))
+  planes = List.filled_by(4, _ => plane_through(shells[0] + shells[1], edit rng))
+  expect_box_figures(shells, planes[0], planes, F64((1 << place) + (1 << size)), edit rng)
+}
+
+test "a section that's thin enough to be taken for a graze has no girth" {
+  var rng = random.new(u64(each(0..10)))
+  shells =
+    hollow_box([-314_558_480, -842_451_895, 987_847_668], [-314_558_471, -842_451_892, 987_847_671])
+  at = plane(314_627_502, 754_072_725, 1, -734_238_743_951_533_163)
+  waters = [
+    plane(1, -704_246_361, 0, 593_293_680_352_499_256),
+    plane(0, 0, -1, -987_847_667),
+    plane(1, -1, 0, 527_893_423),
+    at,
+  ]
+
+  expect_box_figures(shells, at, waters, F64((1 << 30) + (1 << 4)), edit rng)
+}
+
+test "a section that's taken for a graze has its wet side's girth, once its dry side is left out" {
+  // The plane cuts a billionth off the box's edge along x, and the water passes through that cut.
+  far = 1_000_000_000
+  mesh = box(point(0, far, far), point(10, far + 10, far + 10))
+  at = plane(0, far, far, 2 * far * far + 1)
+  water = plane(0, 2 * far, -2 * far, -1)
+  wet = mesh.filter(t => [t.a, t.b, t.c].any(p => water.height_of(p) <= 0))
+  expect shown(slice(mesh, [at], waters: [water]).sections[0].immersed[0]) == "0, none, 0"
+  expect shown(slice(wet, [at], waters: [water]).sections[0].immersed[0]) == "0, none, 10"
+}
+
+// Returns its outside and its inside. Its walls are 1 thick.
+fn hollow_box(low: [Int], high: [Int]) -> List<List<Triangle>> {
   outside = box(point(low[0], low[1], low[2]), point(high[0], high[1], high[2]))
   inside =
     box(point(low[0] + 1, low[1] + 1, low[2] + 1), point(high[0] - 1, high[1] - 1, high[2] - 1))
-  shells = [outside, flipped(inside)]
+  [outside, flipped(inside)]
+}
+
+fn expect_box_figures(
+  shells: [List<Triangle>],
+  at: Plane,
+  waters: [Plane],
+  reach: F64,
+  edit rng: Rng,
+) {
   mesh = shells.flat_map(shell => copy shell)
-  at = plane_through(mesh, edit rng)
-  waters = List.filled_by(3, _ => plane_through(mesh, edit rng)) + [at]
 
   // A graze isn't part of the border, and nor is an edge in the plane that has a segment each way.
   segments = shells
@@ -155,9 +186,27 @@ fn expect_hollow_box(seed: u64) {
 
   whole = slice(shuffled(mesh, edit rng), [at], waters: waters).sections[0]
   for number, water in waters {
-    expect_figures(whole.immersed[number], border, at, water, F64((1 << place) + (1 << size)))
+    expect_figures(whole.immersed[number], border, at, water, reach)
     part = slice(without_dry(mesh, water, edit rng), [at], waters: waters).sections[0]
-    expect part.immersed[number] == whole.immersed[number]
+    if shells.any(shell => is_thin_at_the_surface(shell, at, water)) {
+      expect part.immersed[number]?.area == whole.immersed[number]?.area
+      expect part.immersed[number]?.centroid == whole.immersed[number]?.centroid
+    } else {
+      expect part.immersed[number] == whole.immersed[number]
+    }
+
     expect_figures_unless_open(part, at, waters)
   }
+}
+
+// Whether the plane cuts a section that's taken for a graze, and a corner is dry by less than such
+// a section may be thick. Dry triangles can then change the girth, which is NOTES.md's open
+// question.
+fn is_thin_at_the_surface(shell: [Triangle], at: Plane, water: Plane) -> Bool {
+  corners = shell.flat_map(t => [t.a, t.b, t.c])
+  up = length([F64(water.normal.x), F64(water.normal.y), F64(water.normal.z)])
+  corners.any(p => at.height_of(p) > 0)
+    and corners.any(p => at.height_of(p) < 0)
+    and slice(shell, [at]).outlines.is_empty()
+    and corners.any(p => 0.0 < F64(water.height_of(p)) < 1e-5 * up)
 }

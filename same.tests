@@ -5,7 +5,7 @@ import random { Rng }
 import ./geometry { Plane, Point, Triangle }
 import ./hull { HalfSlicer, NegativeY, Slicer }
 import ./plain { PlainSlicer }
-import ./shapes { box, flipped, moved, pick, plane, point, signed }
+import ./shapes { box, flipped, moved, pick, plane, planes_through, point, signed }
 
 fn expect_same(mesh: [Triangle], planes: [Plane], batch_size: Int) {
   var slicer = Slicer.new(planes), model = PlainSlicer.new(planes)
@@ -20,20 +20,11 @@ fn expect_same(mesh: [Triangle], planes: [Plane], batch_size: Int) {
   }
 }
 
-// Returns a few families of parallel planes, which pass through the mesh's corners or between them.
-fn planes_through(mesh: [Triangle], edit rng: Rng) -> List<Plane> {
+// Returns a few families of parallel planes, in any order.
+fn families_through(mesh: [Triangle], edit rng: Rng) -> List<Plane> {
   var planes = List<Plane>()
   for _ in 0..3 {
-    bits = pick([0, 1, 20, 31], edit rng)
-    var parts = List.filled_by(3, _ => rng.below(2) * signed(bits, edit rng))
-    parts[rng.below(3)] |= 1
-    normal = plane(parts[0], parts[1], parts[2], 0).normal
-    for _ in 0..pick([1, 2, 5], edit rng) {
-      Triangle { a, b, .. } = pick(mesh, edit rng)
-      (level, other) = (normal.level_of(a), normal.level_of(b))
-      offset = pick([level, level, level + 1, level - 1, (level + other) / 2], edit rng)
-      planes.push(Plane { normal, offset: Int(offset.clamp(Int.min_value(), Int.max_value())) })
-    }
+    planes.append(planes_through(mesh, pick([1, 2, 5], edit rng), edit rng))
   }
 
   rng.shuffle(edit planes)
@@ -69,7 +60,7 @@ fn fine_box(splits: Int, edit rng: Rng) -> List<Triangle> {
 test "a box gives the plain answers, with triangles lost, flipped or repeated" (seed: u64) {
   var rng = random.new(seed)
   var mesh = fine_box(rng.below(3), edit rng)
-  planes = planes_through(mesh, edit rng)
+  planes = families_through(mesh, edit rng)
   if rng.below(2) == 0 { rng.shuffle(edit mesh) }
   part = copy mesh[..rng.below(mesh.size)]
   match rng.below(5) {
@@ -84,17 +75,26 @@ test "a box gives the plain answers, with triangles lost, flipped or repeated" (
 }
 
 test "a jumble of triangles on a few corners gives the plain answers" (seed: u64) {
-  expect_same_jumble(seed)
+  var rng = random.new(seed)
+  mesh = jumble(edit rng)
+  expect_same(mesh, families_through(mesh, edit rng), 1 + rng.below(40))
 }
 
 test "curves through repeated slivers don't depend on how their ends are stored" {
-  expect_same_jumble(172466957135)
-}
+  // Each word is a triangle, and each digit is one of the corners.
+  corners = [point(0, 1, -1), point(0, 1, 0), point(0, 1, 1), point(1, 1, 1)]
+  words = """
+    211 130 033 022 000 000 201 230 301 030 310 212 123 213 331 232 001 233 233 033 310 001 223
+    103 323 100 100 031 030 210 100 313 322 310 020 320 020 210 200 100 030 211 320 313 011 123
+    203 300 323 202 123 320 110 021 030 022 330 310 132 032 233 220 010 302 212 203 331 333 033
+    """
 
-fn expect_same_jumble(seed: u64) {
-  var rng = random.new(seed)
-  mesh = jumble(edit rng)
-  expect_same(mesh, planes_through(mesh, edit rng), 1 + rng.below(40))
+  mesh = words.words().map(word => {
+    Triangle { a: corners[word[0] - '0'], b: corners[word[1] - '0'], c: corners[word[2] - '0'] }
+  })
+
+  planes = [0, -1, 1].map(x => plane(1, 0, 0, x)) + [0, 1].map(y => plane(0, 1, 0, y))
+  expect_same(mesh, planes + [plane(0, 1, -217_599, 0)], 16)
 }
 
 // Returns any triangles at all on a few corners, so they seldom make a surface.
@@ -120,7 +120,7 @@ test "thousands of triangles at a time give the plain answers" {
   if each(false, true) { rng.shuffle(edit mesh) }
   top = mesh.map(t => t.a.z).max() else panic("a box has triangles")
   deck = [plane(0, 0, 1, top), plane(0, 0, -1, -Int(top))]
-  expect_same(mesh, planes_through(mesh, edit rng) + deck, 5001)
+  expect_same(mesh, families_through(mesh, edit rng) + deck, 5001)
 }
 
 test "faces in a sloping plane give the plain answers, however they overlap" (seed: u64) {
@@ -156,8 +156,8 @@ fn without_walls(half: [Triangle]) -> List<Triangle> {
 // or any wall.
 fn expect_same_as_whole(half: [Triangle], batch_size: Int, edit rng: Rng) {
   mesh = written_out(half)
-  planes = planes_through(mesh, edit rng) + [plane(0, pick([1, -1], edit rng), 0, 0)]
-  waters = copy planes_through(mesh, edit rng)[..2]
+  planes = families_through(mesh, edit rng) + [plane(0, pick([1, -1], edit rng), 0, 0)]
+  waters = copy families_through(mesh, edit rng)[..2]
   var slicer = HalfSlicer.new(planes, waters), whole = Slicer.with_waters(planes, waters)
   var coordinates = List<i32>()
   for batch in half.chunks(batch_size) {

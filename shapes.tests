@@ -49,19 +49,24 @@ pub fn without_dry(mesh: [Triangle], water: Plane, edit rng: Rng) -> List<Triang
   mesh.filter(t => [t.a, t.b, t.c].any(p => water.height_of(p) <= 0) or rng.below(odds) > 0)
 }
 
-// Returns a plane of any slope, through one of the mesh's corners, next to it or part way to
-// another.
-pub fn plane_through(mesh: [Triangle], edit rng: Rng) -> Plane {
-  bits = pick([0, 1, 20, 30], edit rng)
+// Returns parallel planes of any slope. Each is through one of the mesh's corners, next to it or
+// part way to another.
+pub fn planes_through(mesh: [Triangle], count: Size, edit rng: Rng) -> List<Plane> {
+  bits = pick([0, 1, 20, 30, 31], edit rng)
   var parts = List.filled_by(3, _ => rng.below(2) * signed(bits, edit rng))
   parts[rng.below(3)] |= 1
   normal = plane(parts[0], parts[1], parts[2], 0).normal
-  (level, other) =
-    (normal.level_of(pick(mesh, edit rng).a), normal.level_of(pick(mesh, edit rng).b))
-  Plane {
-    normal,
-    offset: Int(pick([level, level + 1, (level + other) / 2, (2 * level + other) / 3], edit rng)),
-  }
+  List.filled_by(count, _ => {
+    Triangle { a, b, .. } = pick(mesh, edit rng)
+    (level, other) =
+      (normal.level_of(a), normal.level_of(pick([b, pick(mesh, edit rng).b], edit rng)))
+    offsets = [level, level, level + 1, level - 1, (level + other) / 2, (2 * level + other) / 3]
+    Plane { normal, offset: Int(pick(offsets, edit rng).clamp(Int.min_value(), Int.max_value())) }
+  })
+}
+
+pub fn plane_through(mesh: [Triangle], edit rng: Rng) -> Plane {
+  planes_through(mesh, 1, edit rng)[0]
 }
 
 pub fn whole(x: F64) -> Int {
