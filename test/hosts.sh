@@ -34,6 +34,11 @@ plane 0: area 18
 plane 1: area 8
 plane 2: area 22.6274' ] || { echo "FAILED: README.md's example printed something else"; exit 1; }
 
+# Each command that it shows after a $ has to print what it shows.
+shown=$(sed -n '/^    \$ /,/^$/s/^    //p' README.md)
+ran=$(echo "$shown" | sed -n 's/^\$ //p' | while read -r line; do echo "\$ $line"; sh -c "$line" || true; done)
+[ -n "$shown" ] && [ "$ran" = "$shown" ] || { printf "FAILED: README.md's commands gave\n%s\n" "$ran"; exit 1; }
+
 build stream_test
 dist/stream_test
 
