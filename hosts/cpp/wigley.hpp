@@ -4,7 +4,7 @@
 
 #include <cmath>
 
-#include "testing.hpp"
+#include "slicer.hpp"
 
 struct Wigley {
   // In micrometers. The bow is at x = length, the keel at z = 0 and the deck at z = depth.
@@ -40,15 +40,15 @@ struct Wigley {
     }
   }
 
-  Mesh mesh(bool is_half = false) const {
-    Mesh all;
+  std::vector<hull::Triangle> mesh(bool is_half = false) const {
+    std::vector<hull::Triangle> all;
     for_each(is_half, [&](hull::Triangle one) { all.push_back(one); });
     return all;
   }
 
   // Returns this many stations, evenly spaced between the stern and the bow.
-  static Planes stations(int count) {
-    Planes planes;
+  static std::vector<hull::Plane> stations(int count) {
+    std::vector<hull::Plane> planes;
     for (int n = 1; n <= count; n++) planes.push_back(hull::station(length * n / (count + 1)));
     return planes;
   }
